@@ -1,0 +1,34 @@
+# Notes
+
+## Open questions
+- **How much does trimming take?** The brief doesn't say. The buyer sets it for each top, and it starts at 1/4″ off each of a plank's two edges.
+- **Does "long and thick enough" leave room for planing and squaring the ends?** Not here: a plank as long and as thick as the top will do. The form tells the buyer to post the size that's needed in the rough.
+- **Is a plank offered for one top, or to the shop?** To the shop. It's considered for every top of its wood until it's sold.
+- **Who may be a sawyer?** Anyone who confirms an email address, so anyone can read the posted tops. To admit only those who are invited, change share/joining.stet.
+
+## Rules that always hold
+Who may see and do what:
+- **A visitor** can only join or sign in.
+- **A sawyer** sees the tops that still need lumber, and their own logs, planks, sets and orders. Only they can add, change or withdraw their logs and planks.
+- **A buyer** sees everything on offer. Only a buyer can post, change or remove a top, accept a set, or cancel or receive an order. A buyer can't offer planks.
+- **An admin** is a buyer who also gives out roles.
+
+Sets and orders:
+- A suggested set comes from one log, of the top's wood.
+- Each of its planks is long and thick enough, and together they reach the top's full width after both edges of each are trimmed.
+- Planks are taken widest first, and no more are taken once they span the top.
+- Every log that can make a top is suggested for it.
+- Accepting a set takes all of its planks or none.
+- The buyer gets just the planks and prices that they were shown, or is told what happened and gets nothing.
+- No plank serves two tables, and no table has two sets.
+- While an order stands, its top, its log's description, its planks and their prices can't change.
+- An order that has been received can't be canceled.
+
+Prices:
+- No sawyer can find out another's prices, or where their own set ranks.
+
+## Other rules
+- Sizes are in inches, to the sixteenth. A finer size is refused, and not rounded.
+- Of two planks that are equally wide, the cheaper is taken first, and then the one with the lower number.
+- A plank that trimming would use up is left out.
+- Waste is all the wood that's bought and isn't in the top: edges, ends, extra width and extra thickness.
