@@ -1,7 +1,7 @@
 # Notes
 
 ## Open questions
-- **How much does trimming take?** The brief doesn't say. The buyer sets it for each top, and it starts at 1/4″ off each of a plank's two edges.
+- **How much does trimming take?** The brief doesn't say. The buyer sets it for each top, and it starts at 1/4” off each of a plank's two edges.
 - **Does "long and thick enough" leave room for planing and squaring the ends?** Not here: a plank as long and as thick as the top will do. The form tells the buyer to post the size that's needed in the rough.
 - **Is a plank offered for one top, or to the shop?** To the shop. It's considered for every top of its wood until it's sold.
 - **Who may be a sawyer?** Anyone who confirms an email address, so anyone can read the posted tops. To admit only those who are invited, change share/joining.stet.

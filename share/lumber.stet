@@ -1,0 +1,47 @@
+// The words of the trade, which the server and the page both use. A form shows the message that
+// follows each `where`.
+import time
+import ./inches { Inches }
+
+pub table Wood | label: Str {
+  walnut       | "Walnut"
+  cherry       | "Cherry"
+  white_oak    | "White oak"
+  red_oak      | "Red oak"
+  hard_maple   | "Hard maple"
+  brown_maple  | "Brown maple"
+  hickory      | "Hickory"
+  ash          | "Ash"
+  elm          | "Elm"
+  sycamore     | "Sycamore"
+  poplar       | "Poplar"
+  pine         | "Pine"
+}
+
+pub type Length = Inches
+  where 18 * 16 <= it.sixteenths <= 288 * 16, "Enter from 18 to 288 inches. For feet, write 8'."
+
+pub type Width = Inches where 16 <= it.sixteenths <= 96 * 16, "Enter from 1 to 96 inches."
+pub type Thickness = Inches where 4 <= it.sixteenths <= 8 * 16, "Enter from 1/4 to 8 inches."
+
+// What comes off each of a plank's two edges, to straighten them for gluing.
+pub type Trim = Inches where 1 <= it.sixteenths <= 3 * 16, "Enter from 1/16 to 3 inches."
+
+pub data Dimensions { length: Length, width: Width, thickness: Thickness }
+
+pub fn Dimensions.label(self) -> Text { "{@length}” × {@width}” × {@thickness}”" }
+
+pub type Title = Text
+  where not it.is_blank() and it.char_count() <= 60, "Enter a name of up to 60 characters."
+
+pub type Note = Text where it.char_count() <= 300, "Keep the note to 300 characters."
+
+// A tabletop that's to be built.
+pub data Top {
+  title: Title,
+  wood: Wood,
+  size: Dimensions,
+  trim: Trim = Inches { sixteenths: 4 },
+  needed_by: time.Date? = none,
+  note: Note = "",
+}

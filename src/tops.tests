@@ -1,0 +1,48 @@
+import test_tabs { css }
+import time
+import server/scenarios { anonymous }
+import ./account { joined, signed_in }
+import ./fixtures { farm_table }
+import ./main { play }
+
+test "the buyer posts a top, and is told about a mistake first" with scenarios, test_tabs {
+  play(() => {
+    tab = signed_in("admin").open_tab("/")
+    expect tab.has_text(css(".empty"), "No tops need lumber right now.")
+    tab.click("Post a top")
+    tab.type("Name", "Farm table")
+    tab.type("Wood", "Walnut")
+    tab.type("Length", "8")
+    tab.type("Width", "42.5")
+    tab.type("Thickness", "1.3")
+    tab.click("Post")
+    expect tab.texts(css(".field-error")) == [
+      "Enter from 18 to 288 inches. For feet, write 8'.",
+      "This must be inches to the nearest sixteenth, such as 1 3/4.",
+    ]
+
+    tab.type("Length", "8'")
+    tab.type("Thickness", "6/4")
+    tab.click("Post")
+    expect tab.is_visible("Walnut, 96” × 42 1/2” × 1 1/2”")
+  })
+}
+
+test "a sawyer sees the tops, soonest first, and can't post one" with scenarios, test_tabs {
+  play(() => {
+    (buyer, eli) = (signed_in("admin"), joined("eli"))
+    for (title, day) in [("Whenever", ""), ("May", "2027-05-01"), ("April", "2027-04-01")] {
+      _ = buyer.send(Server.tops.post(Top {
+        ..farm_table(),
+        title,
+        needed_by: time.Date.parse(day),
+      }))
+    }
+
+    tab = eli.open_tab("/")
+    expect tab.texts(css(".cards h2")) == ["April", "May", "Whenever"]
+    expect not tab.is_visible("Post a top")
+    expect eli.send(Server.tops.post(farm_table())) fails e and e.kind is :forbidden
+    expect anonymous().send(Server.tops.list()) fails e and e.kind is :signed_out
+  })
+}
