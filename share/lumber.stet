@@ -45,3 +45,9 @@ pub data Top {
   needed_by: time.Date? = none,
   note: Note = "",
 }
+
+pub type Usd = Decimal(2)
+pub type Price = Usd where 0.01 <= it <= 50_000, "Enter a price from $0.01 to $50,000."
+
+// A plank goes by its number within its log, which the sawyer writes on its end.
+pub data Plank { key number: Int, size: Dimensions, price: Price }
