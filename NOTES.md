@@ -32,3 +32,4 @@ Prices:
 - Of two planks that are equally wide, the cheaper is taken first, and then the one with the lower number.
 - A plank that trimming would use up is left out.
 - Waste is all the wood that's bought and isn't in the top: edges, ends, extra width and extra thickness.
+- A sawyer can't give two of their logs the same mark, whatever its capitals.

@@ -46,6 +46,18 @@ pub data Top {
   note: Note = "",
 }
 
+pub table Drying | label: Str {
+  kiln_dried     | "Kiln-dried"
+  air_dried      | "Air-dried"
+  green          | "Green"
+}
+
+// What the sawyer has painted on a log's planks, to tell them from another's.
+pub type Mark = Text
+  where not it.is_blank() and it.char_count() <= 20, "Enter a mark of up to 20 characters."
+
+pub data LogDetails { mark: Mark, wood: Wood, drying: Drying = :kiln_dried, note: Note = "" }
+
 pub type Usd = Decimal(2)
 pub type Price = Usd where 0.01 <= it <= 50_000, "Enter a price from $0.01 to $50,000."
 

@@ -3,7 +3,7 @@
 import server/members
 import server/saved_state
 import server/store
-import ../share/lumber { Top }
+import ../share/lumber { LogDetails, Top }
 import ./roles { Role }
 
 // A form shows the message that follows each `where`.
@@ -12,10 +12,19 @@ pub type UserName = Text
 
 pub data Posting { top: Top, posted_at: Moment }
 
+pub data SavedLog { sawyer_id: Text, details: LogDetails }
+
+pub data LogIndexes { sawyer: store.Index<Text> }
+
+pub LogIndexes is store.Indexes<Text, SavedLog> {
+  fn add_keys(edit self, _id: Text, log: SavedLog) { @sawyer.add(log.sawyer_id) }
+}
+
 pub type State {
   // By user id. Show these to others, and not email addresses.
   pub names: store.Table<Text, UserName> = store.Table(),
-  pub tops: store.Table<Text, Posting> = store.Table(),  // by id
+  pub tops: store.Table<Text, Posting> = store.Table(),                               // by id
+  pub logs: store.Table<Text, SavedLog, store.InMemory, LogIndexes> = store.Table(),  // by id
 }
 
 pub State is store.Tables
@@ -41,7 +50,7 @@ pub State is saved_state.Stored {
   // This runs after every change, whichever mutation, job or sign-up made it. If a rule is broken,
   // nothing is saved.
   fn rules(before: State, after: State, edit tx: saved_state.Tx) {
-    State { names, tops } = after
+    State { names, tops, logs } = after
     is_buyer = roles.is_buyer(tx.role)
 
     only_own_name = names.all_changes(before.names, (member_id, _, _) => member_id == tx.user_id)
@@ -49,5 +58,13 @@ pub State is saved_state.Stored {
 
     only_buyers_post = tops.all_changes(before.tops, (_, _, _) => is_buyer)
     tx.guard_rule("only a buyer can post, change or remove a top", only_buyers_post)
+
+    only_own_logs = logs.all_old_rows(before.logs, log => log.sawyer_id == tx.user_id)
+      and logs.all_new_values(
+        before.logs,
+        log => log.sawyer_id,
+        id => id == tx.user_id and not is_buyer,
+      )
+    tx.guard_rule("only a sawyer has logs, and only they can change them", only_own_logs)
   }
 }

@@ -1,13 +1,16 @@
 // These tests break each rule in `State.rules` on purpose. The mutations never do, so nothing else
 // would notice if a rule were weakened or removed.
-import ./fixtures { farm_table }
+import ./fixtures { farm_table, walnut }
 
 fn posting() -> Posting { Posting { top: farm_table(), posted_at: Moment.epoch() } }
+
+fn log_of(sawyer_id: Str) -> SavedLog { SavedLog { sawyer_id, details: walnut("W-1") } }
 
 // Returns the rule that this edit breaks, or "" if it's allowed. Ruth is the buyer.
 fn broken_rule(user_id: Str, make_edit: fn(edit State)) -> Text {
   var before = State {}
   before.tops.insert("farm", posting())
+  before.logs.insert("w1", log_of("eli"))
   role = if user_id == "ruth" { Role.buyer } else { Role.sawyer }
   var after = copy before, tx = saved_state.fake_tx(user_id, Moment.epoch(), role.rank())
   make_edit(edit after)
@@ -24,4 +27,13 @@ test "only a buyer can post, change or remove a top" {
   expect broken_rule("ruth", db => db.tops.put("new", posting())) == ""
   expect broken_rule("eli", db => db.tops.put("new", posting())).contains("only a buyer can post")
   expect broken_rule("eli", db => db.tops.remove("farm")).contains("only a buyer can post")
+}
+
+test "only a sawyer has logs, and only they can change them" {
+  rule = "only a sawyer has logs"
+  expect broken_rule("eli", db => db.logs.put("new", log_of("eli"))) == ""
+  expect broken_rule("ruth", db => db.logs.put("new", log_of("ruth"))).contains(rule)
+  expect broken_rule("amos", db => db.logs.put("new", log_of("eli"))).contains(rule)
+  expect broken_rule("amos", db => db.logs.put("w1", log_of("amos"))).contains(rule)
+  expect broken_rule(each("amos", "ruth"), db => db.logs.remove("w1")).contains(rule)
 }

@@ -2,6 +2,8 @@
 import avatar { Avatar }
 import icons { Icon }
 import router
+import widgets/dialog
+import widgets/toasts
 import ../../src/account
 import ./sign_in { SignInAgain }
 
@@ -41,21 +43,30 @@ pub view Shell(children: view()) in Layout {
     </header>
     <main class="flow">children()</main>
   </div>
+  <dialog.ConfirmDialog/>
+  <toasts.ToastList/>
 }
 
 view Navigation(is_buyer: Bool) {
-  live section = Text(router.segments().first() else "tops")
-
   <nav>
-    <a href="/" aria-current={if @section == "tops" { "page" }}>
-      <Icon name={icons.rows_3}/>"Tabletops"
-    </a>
+    <NavLink href="/" section="tops"><Icon name={icons.rows_3}/>"Tabletops"</NavLink>
+    <NavLink href="/logs" section="logs">
+      <Icon name={icons.trees}/>
+      if is_buyer { "Lumber" } else { "My logs" }
+    </NavLink>
     if is_buyer {
-      <a href="/people" aria-current={if @section == "people" { "page" }}>
-        <Icon name={icons.users}/>"People"
-      </a>
+      <NavLink href="/people" section="people"><Icon name={icons.users}/>"People"</NavLink>
     }
   </nav>
+}
+
+// It's marked as the current page on every screen whose path begins with `section`.
+view NavLink(section: Str, children: view(), ...a) {
+  live is_current = (router.segments().first() else "tops") == section
+
+  <a aria-current={if @is_current { "page" }} ...>
+    children()
+  </a>
 }
 
 // An input and its label. If what's typed is refused, Stet puts the reason after the label, inside

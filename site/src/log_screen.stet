@@ -1,0 +1,44 @@
+// One log. Its sawyer changes it here, and the buyer can only look.
+import calls
+import router
+import widgets/dialog
+import ../../src/account
+import ../../src/logs { ListedLog }
+import ./layout { Shell }
+import ./log_form { LogEditor }
+
+view LogScreen(id: Text) at "/logs/{id}" in Shell {
+  live is_buyer = await Server.account.is_buyer()
+  live log = await Server.logs.one(id)
+  live details = @log.details
+
+  <title>"Log {@details.mark}"</title>
+  <header>
+    <hgroup>
+      <h1>"Log {@details.mark}"</h1>
+      <p>"{@details.wood.label} · {@details.drying.label} · {@log.sawyer}"</p>
+    </hgroup>
+    if not @is_buyer { <LogButtons log={@log}/> }
+  </header>
+  if not @details.note.is_blank() { <p class="note">{@details.note}</p> }
+}
+
+view LogButtons(log: ListedLog) {
+  live decision = calls.deciding_on(log)
+  var is_editing = false
+
+  <button class="ghost" on.click={@is_editing = true}>"Edit log"</button>
+  <button
+    class="ghost"
+    on.click={
+      question: Text = "Remove log {log.details.mark} and its planks?"
+      if await dialog.confirm(question, accept: "Remove", is_destructive: true) {
+        await Server.logs.remove(@decision.seen)
+        router.replace("/logs")
+      }
+    }
+  >
+    "Remove log"
+  </button>
+  if @is_editing { <LogEditor log={log} on.close={@is_editing = false}/> }
+}

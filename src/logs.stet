@@ -1,0 +1,59 @@
+// The logs that sawyers have sawn into planks.
+import calls { Edit, Seen }
+import unicode
+import server/backend { Tx, User }
+import ../share/lumber { LogDetails }
+import ./access
+import ./account
+import ./state { SavedLog, State }
+
+pub data ListedLog { key id: Text, sawyer: Text, details: LogDetails }
+
+fn listed(db: State, id: Str, saved: SavedLog) -> ListedLog {
+  ListedLog { id, sawyer: account.name_of(db, saved.sawyer_id), details: saved.details }
+}
+
+// Gives the newest first.
+export query list(user: User, db: State) -> List<ListedLog> {
+  access.logs(db, user).reversed().map(((id, saved)) => listed(db, id, saved))
+}
+
+export query one(user: User, db: State, id: Text) -> ListedLog {
+  listed(db, id, access.log(db, user, id))
+}
+
+export mutation add(user: User, edit db: State, edit tx: Tx, details: LogDetails) -> Text {
+  access.check_sawyer(user)
+  id = tx.new_id()
+  check_mark_is_free(db, user, id, details.mark)
+  db.logs.insert(id, SavedLog { sawyer_id: user.id, details })
+  id
+}
+
+export mutation update(
+  user: User,
+  edit db: State,
+  id: Text,
+  change: Edit<LogDetails>,
+) -> LogDetails {
+  saved = access.log_to_change(db, user, id)
+  details = change.over(saved.details)
+  check_mark_is_free(db, user, id, details.mark)
+  db.logs.put(id, SavedLog { ..saved, details })
+  details
+}
+
+export mutation remove(user: User, edit db: State, seen: Seen<ListedLog>) {
+  id = seen.value.id
+  seen.check_unchanged(listed(db, id, access.log_to_change(db, user, id)))
+  db.logs.remove(id)
+}
+
+// If two of a sawyer's logs had one mark, an order could be filled from the wrong stack.
+fn check_mark_is_free(db: State, user: User, id: Str, mark: Str) {
+  for (other_id, other) in access.logs(db, user) {
+    if other_id != id and unicode.name_key(other.details.mark) == unicode.name_key(mark) {
+      fail calls.invalid("You already have a log with that mark.", field: "mark")
+    }
+  }
+}

@@ -1,0 +1,56 @@
+import test_tabs { css }
+import server/scenarios
+import ./account { joined, signed_in }
+import ./fixtures { walnut }
+import ./main { play }
+
+test "a sawyer adds a log, edits it and removes it" with scenarios, test_tabs {
+  play(() => {
+    tab = joined("eli").open_tab("/logs")
+    tab.click("Add a log")
+    tab.type("Mark", "C-3")
+    tab.type("Wood", "Cherry")
+    tab.click("Next: its planks")
+    expect tab.is_visible("Log C-3") and tab.is_visible("Cherry · Kiln-dried · eli")
+
+    tab.click("Edit log")
+    tab.type("Drying", "Air-dried")
+    tab.click("Save")
+    expect tab.is_visible("Cherry · Air-dried · eli")
+
+    tab.click("Remove log")
+    tab.click("Remove")
+    expect tab.address() == "/logs" and tab.has_text(css(".empty"), "Add a log")
+  })
+}
+
+test "one sawyer can't use a mark twice, but two sawyers can share one" with scenarios {
+  play(() => {
+    (eli, amos) = (joined("eli"), joined("amos"))
+    _ = eli.send(Server.logs.add(walnut("W-1")))
+    _ = amos.send(Server.logs.add(walnut("W-1")))
+    expect eli.send(Server.logs.add(walnut(" w-1"))) fails e and e.field == "mark"
+
+    second = eli.send(Server.logs.add(walnut("W-2")))
+    renaming = Server.logs.update(second, Edit.of(walnut("W-2"), walnut("W-1")))
+    expect eli.send(renaming) fails e and e.field == "mark"
+  })
+}
+
+test "the buyer can only look at a log, and another sawyer can't even do that" with scenarios {
+  play(() => {
+    (buyer, eli, amos) = (signed_in("admin"), joined("eli"), joined("amos"))
+    id = eli.send(Server.logs.add(walnut("W-1")))
+    removing = Server.logs.remove(Seen.of(buyer.send(Server.logs.one(id))))
+    renaming = Server.logs.update(id, Edit.of(walnut("W-1"), walnut("Mine")))
+
+    expect buyer.send(Server.logs.add(walnut("W-2"))) fails e and e.kind is :forbidden
+    expect buyer.send(removing) fails e and e.kind is :forbidden
+    expect buyer.send(renaming) fails e and e.kind is :forbidden
+
+    expect amos.send(Server.logs.list()).is_empty()
+    expect amos.send(Server.logs.one(id)) fails e and e.kind is :not_found
+    expect amos.send(removing) fails e and e.kind is :not_found
+    expect amos.send(renaming) fails e and e.kind is :not_found
+  })
+}
