@@ -62,4 +62,6 @@ pub type Usd = Decimal(2)
 pub type Price = Usd where 0.01 <= it <= 50_000, "Enter a price from $0.01 to $50,000."
 
 // A plank goes by its number within its log, which the sawyer writes on its end.
-pub data Plank { key number: Int, size: Dimensions, price: Price }
+pub type PlankNumber = Int where 1 <= it <= 99, "Enter a number from 1 to 99."
+
+pub data Plank { key number: PlankNumber, size: Dimensions, price: Price }

@@ -22,3 +22,4 @@ dialog:has(.fields) { width: 36rem }
 .cards { display: grid; grid-template-columns: repeat(auto-fill, minmax(min(18rem, 100%), 1fr)); gap: 1rem; padding: 0; list-style: none }
 
 .note { max-width: 46rem; white-space: pre-line; overflow-wrap: anywhere; border-inline-start: 3px solid var(--border); padding-inline-start: 0.75rem }
+.fields > button { margin-top: 1.65rem }

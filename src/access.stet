@@ -2,9 +2,10 @@
 // test the user themselves.
 import calls
 import server/backend { User }
-import ../share/lumber { Top }
+import server/private_rows { Private }
+import ../share/lumber { Plank, Price, Top }
 import ./roles
-import ./state { SavedLog, State }
+import ./state { PlankKey, SavedLog, SavedPlank, State }
 
 pub fn check_buyer(user: User) {
   if not roles.is_buyer(user.role) { fail calls.forbidden("Only the shop's buyer can do that.") }
@@ -43,4 +44,29 @@ pub fn log(db: State, user: User, id: Str) -> SavedLog {
 pub fn log_to_change(db: State, user: User, id: Str) -> SavedLog {
   check_sawyer(user)
   log(db, user, id)
+}
+
+// ## Planks and prices
+
+// This is the only way to read a saved price. It returns none if the price is another sawyer's.
+pub fn price(user: User, stored: Private<Price>) -> Price? {
+  claim (result is not none) == (stored.owner == user.id or user.role > roles.Role.sawyer.rank())
+
+  reader_id = if roles.is_buyer(user.role) { stored.owner } else { user.id }
+  stored.read(private_rows.read_as(reader_id))
+}
+
+fn priced(db: State, user: User, key: PlankKey, saved: SavedPlank) -> Plank? {
+  Plank { number: key.1, size: saved.size, price: try price(user, try db.prices.get(key)) }
+}
+
+// These are in the order of their numbers. Another sawyer gets none of them.
+pub fn planks_on_offer(db: State, user: User, log_id: Str) -> List<Plank> {
+  db.planks.all().under(log_id).to_list().filter_map(((key, saved)) => priced(db, user, key, saved))
+}
+
+pub fn plank_to_change(db: State, user: User, key: PlankKey) -> Plank {
+  _ = log_to_change(db, user, key.0)
+  saved = db.planks.get(key) else fail calls.not_found("That plank has been withdrawn.")
+  priced(db, user, key, saved) else panic("a plank is saved with its sawyer's price")
 }

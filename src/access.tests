@@ -2,7 +2,7 @@ import server/access_test { Customer }
 import server/scenarios { anonymous }
 import server/two_worlds
 import ./account { joined, signed_in }
-import ./fixtures { farm_table }
+import ./fixtures { farm_table, offer_log, plank, walnut }
 import ./main { play }
 import ./people { invited }
 import ./tops
@@ -15,6 +15,9 @@ test "each route keeps users apart" with scenarios {
     :shared("/_calls/account/join"),
     :shared("/_calls/reset/*"),
     :shared("/_calls/tops/list"),
+
+    // A mark is only a label, and two sawyers may use the same one.
+    :shared_input("/_calls/logs/*", "mark"),
   ])
 }
 
@@ -47,6 +50,7 @@ fn set_up_users(name: Str) -> Customer {
   ((clerk, _), (leaver, leaver_id)) =
     (invited("clerk-{name}", :buyer), invited("left-{name}", :buyer))
   _ = admin.send(Server.tops.post(farm_table()))
+  _ = offer_log(user, walnut(name), [plank(1, "96", "40", "2", 100)])
   Customer {
     people: [user],
     staff: [copy admin, copy clerk],  // They may see every user's data.

@@ -1,6 +1,9 @@
 // The tops and lumber that the tests share.
+import server/scenarios { TestClient }
 import ../share/inches { inches }
-import ../share/lumber { Dimensions, LogDetails, Top }
+import ../share/lumber { Dimensions, LogDetails, Plank, Price, Top }
+import ./logs
+import ./planks
 
 pub fn sized(length: Str, width: Str, thickness: Str) -> Dimensions {
   Dimensions { length: inches(length), width: inches(width), thickness: inches(thickness) }
@@ -12,3 +15,26 @@ pub fn farm_table() -> Top {
 }
 
 pub fn walnut(mark: Str) -> LogDetails { LogDetails { mark, wood: :walnut } }
+
+pub fn plank(number: Int, length: Str, width: Str, thickness: Str, price: Price) -> Plank {
+  Plank { number, size: sized(length, width, thickness), price }
+}
+
+// Returns the log's id.
+pub fn offer_log(sawyer: TestClient, details: LogDetails, sawn: [Plank]) -> Text {
+  id = sawyer.send(Server.logs.add(details))
+  for offered in sawn { sawyer.send(Server.planks.offer(id, offered)) }
+  id
+}
+
+// Planks 2, 3 and 1 make the farm table, for $330.50. The two widest are too short and too thin.
+pub fn offer_elis_log(eli: TestClient) -> Text {
+  offer_log(eli, walnut("E-1"), [
+    plank(1, "96", "12", "2", 100),
+    plank(2, "96", "15", "2", 120.50),
+    plank(3, "96", "13 1/2", "2", 110),
+    plank(4, "96", "9", "2", 70),
+    plank(5, "60", "18", "2", 90),
+    plank(6, "96", "18", "1", 60),
+  ])
+}

@@ -2,24 +2,30 @@
 import calls { Edit, Seen }
 import unicode
 import server/backend { Tx, User }
-import ../share/lumber { LogDetails }
+import ../share/lumber { LogDetails, Plank }
 import ./access
 import ./account
+import ./planks
 import ./state { SavedLog, State }
 
-pub data ListedLog { key id: Text, sawyer: Text, details: LogDetails }
+pub data ListedLog { key id: Text, sawyer: Text, details: LogDetails, on_offer: List<Plank> }
 
-fn listed(db: State, id: Str, saved: SavedLog) -> ListedLog {
-  ListedLog { id, sawyer: account.name_of(db, saved.sawyer_id), details: saved.details }
+fn listed(db: State, user: User, id: Str, saved: SavedLog) -> ListedLog {
+  ListedLog {
+    id,
+    sawyer: account.name_of(db, saved.sawyer_id),
+    details: saved.details,
+    on_offer: access.planks_on_offer(db, user, id),
+  }
 }
 
 // Gives the newest first.
 export query list(user: User, db: State) -> List<ListedLog> {
-  access.logs(db, user).reversed().map(((id, saved)) => listed(db, id, saved))
+  access.logs(db, user).reversed().map(((id, saved)) => listed(db, user, id, saved))
 }
 
 export query one(user: User, db: State, id: Text) -> ListedLog {
-  listed(db, id, access.log(db, user, id))
+  listed(db, user, id, access.log(db, user, id))
 }
 
 export mutation add(user: User, edit db: State, edit tx: Tx, details: LogDetails) -> Text {
@@ -45,7 +51,8 @@ export mutation update(
 
 export mutation remove(user: User, edit db: State, seen: Seen<ListedLog>) {
   id = seen.value.id
-  seen.check_unchanged(listed(db, id, access.log_to_change(db, user, id)))
+  seen.check_unchanged(listed(db, user, id, access.log_to_change(db, user, id)))
+  for key in db.planks.all().under(id).keys() { planks.remove(edit db, key) }
   db.logs.remove(id)
 }
 

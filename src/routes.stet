@@ -5,6 +5,7 @@ import ./account
 import ./account_mail
 import ./logs
 import ./people
+import ./planks
 import ./reset
 import ./state { database }
 import ./tops
@@ -21,6 +22,7 @@ pub fn add(edit router: backend.Router) {
   account.add_routes(edit router)
   logs.add_routes(edit router)
   people.add_routes(edit router)
+  planks.add_routes(edit router)
   reset.add_routes(edit router)
   tops.add_routes(edit router)
   backend.add_sign_out(edit router, database)

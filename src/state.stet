@@ -1,9 +1,10 @@
 // What the server saves, and the rules that it follows. Rows are held in memory, and each change is
 // synced to a log on disk before the reply is sent.
 import server/members
+import server/private_rows { Private }
 import server/saved_state
 import server/store
-import ../share/lumber { LogDetails, Top }
+import ../share/lumber { Dimensions, LogDetails, Price, Top }
 import ./roles { Role }
 
 // A form shows the message that follows each `where`.
@@ -20,11 +21,20 @@ pub LogIndexes is store.Indexes<Text, SavedLog> {
   fn add_keys(edit self, _id: Text, log: SavedLog) { @sawyer.add(log.sawyer_id) }
 }
 
+// A plank's log's id, and its number.
+pub type PlankKey = (Text, Int)
+
+pub data SavedPlank { size: Dimensions }
+
 pub type State {
   // By user id. Show these to others, and not email addresses.
   pub names: store.Table<Text, UserName> = store.Table(),
   pub tops: store.Table<Text, Posting> = store.Table(),                               // by id
   pub logs: store.Table<Text, SavedLog, store.InMemory, LogIndexes> = store.Table(),  // by id
+  pub planks: store.Table<PlankKey, SavedPlank> = store.Table(),
+
+  // Each price belongs to its sawyer, and only access.price can look inside one.
+  pub prices: store.Table<PlankKey, Private<Price>> = store.Table(),
 }
 
 pub State is store.Tables
@@ -50,7 +60,7 @@ pub State is saved_state.Stored {
   // This runs after every change, whichever mutation, job or sign-up made it. If a rule is broken,
   // nothing is saved.
   fn rules(before: State, after: State, edit tx: saved_state.Tx) {
-    State { names, tops, logs } = after
+    State { names, tops, logs, planks, prices } = after
     is_buyer = roles.is_buyer(tx.role)
 
     only_own_name = names.all_changes(before.names, (member_id, _, _) => member_id == tx.user_id)
@@ -66,5 +76,15 @@ pub State is saved_state.Stored {
         id => id == tx.user_id and not is_buyer,
       )
     tx.guard_rule("only a sawyer has logs, and only they can change them", only_own_logs)
+
+    only_own_planks = planks.all_changes(before.planks, (key, old_plank, new_plank) => {
+      old_plank?.size == new_plank?.size or before.logs.get(key.0)?.sawyer_id == tx.user_id
+    })
+      and prices.all_changes(before.prices, (key, _, price) => {
+        before.logs.get(key.0)?.sawyer_id == tx.user_id
+          and (price is none or price?.owner == tx.user_id)
+      })
+
+    tx.guard_rule("only its sawyer can offer, change, price or withdraw a plank", only_own_planks)
   }
 }

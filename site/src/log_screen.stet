@@ -6,6 +6,8 @@ import ../../src/account
 import ../../src/logs { ListedLog }
 import ./layout { Shell }
 import ./log_form { LogEditor }
+import ./plank_forms { NewPlankForm }
+import ./plank_table { PlankTable }
 
 view LogScreen(id: Text) at "/logs/{id}" in Shell {
   live is_buyer = await Server.account.is_buyer()
@@ -21,6 +23,11 @@ view LogScreen(id: Text) at "/logs/{id}" in Shell {
     if not @is_buyer { <LogButtons log={@log}/> }
   </header>
   if not @details.note.is_blank() { <p class="note">{@details.note}</p> }
+  if not @is_buyer { <NewPlankForm log={@log}/> }
+  <section>
+    <h2>"Planks"</h2>
+    <PlankTable log={@log} may_change={not @is_buyer}/>
+  </section>
 }
 
 view LogButtons(log: ListedLog) {

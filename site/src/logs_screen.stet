@@ -2,10 +2,13 @@
 import fields
 import icons { Icon }
 import extra/data_table { column, DataTable }
+import ../../share/lumber { Usd }
+import ../../share/tally
 import ../../src/account
 import ../../src/logs { ListedLog }
 import ./layout { Shell }
 import ./log_form { NewLogForm }
+import ./wording { board_feet, dollars }
 
 view LogsScreen() at "/logs" in Shell {
   live is_buyer = await Server.account.is_buyer()
@@ -45,7 +48,17 @@ view LogsScreen() at "/logs" in Shell {
   if @is_adding { <NewLogForm on.close={@is_adding = false}/> }
 }
 
-data LogRow { id: Text, mark: Text, sawyer: Text, wood: Text, drying: Text }
+data LogRow {
+  id: Text,
+  mark: Text,
+  sawyer: Text,
+  wood: Text,
+  drying: Text,
+  planks: Int,
+  volume: Int,
+  price: Usd,
+}
+
 LogRow is fields.Fields
 
 fn log_row(log: ListedLog) -> LogRow {
@@ -55,6 +68,9 @@ fn log_row(log: ListedLog) -> LogRow {
     sawyer: log.sawyer,
     wood: log.details.wood.label,
     drying: log.details.drying.label,
+    planks: log.on_offer.size,
+    volume: tally.volume(log.on_offer),
+    price: tally.price(log.on_offer),
   }
 }
 
@@ -64,6 +80,9 @@ view LogTable(rows: List<LogRow>, is_buyer: Bool) {
     column("sawyer", "Sawyer", filter: true),
     column("wood", "Wood", filter: true),
     column("drying", "Drying"),
+    column("planks", "Planks on offer"),
+    column("volume", "Board feet", searchable: false),
+    column("price", "Asking"),
   ].filter(it => is_buyer or it.field != "sawyer")
   live table = data_table.table(rows, row => row.id, @columns)
 
@@ -71,6 +90,8 @@ view LogTable(rows: List<LogRow>, is_buyer: Bool) {
     view cell(row, field) {
       match field {
         "mark" => <a class="row-link" href="/logs/{row.id}">{row.mark}</a>
+        "volume" => "{board_feet(row.volume)}"
+        "price" => "{dollars(row.price)}"
         else => "{@table.cell_text(row, field)}"
       }
     }

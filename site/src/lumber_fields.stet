@@ -15,9 +15,9 @@ pub view WoodField(edit wood: Draft<Wood>) {
   </div>
 }
 
-pub view SizeFields(edit size: Draft<Dimensions>) {
+pub view SizeFields(edit size: Draft<Dimensions>, width_id: HtmlName? = none) {
   <Field label="Length" value={edit @size.length} required autocomplete="off"/>
-  <Field label="Width" value={edit @size.width} required autocomplete="off"/>
+  <Field label="Width" id={width_id} value={edit @size.width} required autocomplete="off"/>
   <Field label="Thickness" value={edit @size.thickness} required autocomplete="off"/>
 }
 

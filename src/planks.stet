@@ -1,0 +1,48 @@
+// Offering, changing and withdrawing a log's planks.
+import calls { Edit, Seen }
+import server/backend { User }
+import server/private_rows { Private }
+import ../share/lumber { Dimensions, Plank, PlankNumber, Price }
+import ./access
+import ./state { PlankKey, SavedPlank, State }
+
+// What a sawyer can change about a plank.
+pub data Terms { size: Dimensions, price: Price }
+
+export mutation offer(user: User, edit db: State, log_id: Text, plank: Plank) {
+  _ = access.log_to_change(db, user, log_id)
+  if db.planks.has((log_id, plank.number)) {
+    fail calls.invalid("This log already has a plank {plank.number}.")
+  }
+
+  save(edit db, user, (log_id, plank.number), Terms { size: plank.size, price: plank.price })
+}
+
+export mutation update(
+  user: User,
+  edit db: State,
+  log_id: Text,
+  number: PlankNumber,
+  change: Edit<Terms>,
+) -> Terms {
+  saved = access.plank_to_change(db, user, (log_id, number))
+  terms = change.over(Terms { size: saved.size, price: saved.price })
+  save(edit db, user, (log_id, number), terms)
+  terms
+}
+
+export mutation withdraw(user: User, edit db: State, log_id: Text, seen: Seen<Plank>) {
+  key: PlankKey = (log_id, seen.value.number)
+  seen.check_unchanged(access.plank_to_change(db, user, key))
+  remove(edit db, key)
+}
+
+fn save(edit db: State, user: User, key: PlankKey, terms: Terms) {
+  db.planks.put(key, SavedPlank { size: terms.size })
+  db.prices.put(key, Private(user.id, terms.price))
+}
+
+pub fn remove(edit db: State, key: PlankKey) {
+  db.planks.remove(key)
+  db.prices.remove(key)
+}
