@@ -34,3 +34,4 @@ Prices:
 - Waste is all the wood that's bought and isn't in the top: edges, ends, extra width and extra thickness.
 - A sawyer can't give two of their logs the same mark, whatever its capitals.
 - A plank has a number from 1 to 99, which no other plank of its log has. Its price is for the whole plank, in dollars.
+- Tops are listed by the day that they're needed. One whose day has passed is marked, and stays on the board.

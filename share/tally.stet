@@ -1,5 +1,6 @@
 // Adding up planks. Volumes are in cubic sixteenths of an inch, so that they're exact.
-import ./lumber { Dimensions, Plank, Usd }
+import ./lumber { Dimensions, Plank, Top, Usd }
+import ./matching
 
 // A board foot is 12 by 12 by 1 inches.
 pub const board_foot = 144 * 16 * 16 * 16
@@ -15,6 +16,18 @@ pub fn price(planks: [Plank]) -> Usd { Usd.units(planks.sum(plank => plank.price
 // This is rounded to the nearest cent.
 pub fn price_per_board_foot(plank: Plank) -> Usd {
   Usd.units(rounded_quotient(plank.price.units * board_foot, volume_of(plank.size)))
+}
+
+// How wide the planks are side by side, in sixteenths of an inch, once their edges are trimmed.
+pub fn trimmed_width(top: Top, planks: [Plank]) -> Int {
+  planks.sum(plank => matching.trimmed_width(top, plank.size))
+}
+
+// All of a set's wood that doesn't end up in the top.
+pub fn waste(top: Top, set: [Plank]) -> Int { volume(set) - volume_of(top.size) }
+
+pub fn waste_percent(top: Top, set: [Plank]) -> Int {
+  rounded_quotient(100 * waste(top, set), volume(set))
 }
 
 pub fn rounded_quotient(amount: Int, divisor: Int) -> Int { (amount + divisor / 2) / divisor }

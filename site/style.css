@@ -23,3 +23,12 @@ dialog:has(.fields) { width: 36rem }
 
 .note { max-width: 46rem; white-space: pre-line; overflow-wrap: anywhere; border-inline-start: 3px solid var(--border); padding-inline-start: 0.75rem }
 .fields > button { margin-top: 1.65rem }
+
+/* A card's link covers all of it. */
+.top-card { position: relative; display: flex; flex-direction: column; gap: 0.25rem }
+.top-card:hover { border-color: var(--primary) }
+.top-card a { color: inherit; text-decoration: none }
+.top-card a::after { content: ""; position: absolute; inset: 0 }
+.top-card .row { margin-top: auto; padding-top: 0.5rem }
+
+.facts { --gap: 0.25rem 1.5rem }

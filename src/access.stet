@@ -5,7 +5,7 @@ import server/backend { User }
 import server/private_rows { Private }
 import ../share/lumber { Plank, Price, Top }
 import ./roles
-import ./state { PlankKey, SavedLog, SavedPlank, State }
+import ./state { PlankKey, Posting, SavedLog, SavedPlank, State }
 
 pub fn check_buyer(user: User) {
   if not roles.is_buyer(user.role) { fail calls.forbidden("Only the shop's buyer can do that.") }
@@ -22,6 +22,10 @@ pub fn check_sawyer(user: User) {
 // Everyone who is signed in may see the tops that still need lumber. They come with their ids.
 pub fn open_tops(db: State, _user: User) -> List<(Text, Top)> {
   db.tops.all().map(row => (row.key(), row.value().top))
+}
+
+pub fn posting(db: State, _user: User, id: Str) -> Posting {
+  db.tops.get(id) else fail calls.not_found("That top isn't on the board.")
 }
 
 // ## Logs

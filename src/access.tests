@@ -15,6 +15,8 @@ test "each route keeps users apart" with scenarios {
     :shared("/_calls/account/join"),
     :shared("/_calls/reset/*"),
     :shared("/_calls/tops/list"),
+    :shared_input("/_calls/tops/compare", "id"),
+    :shared_reply("/_calls/tops/compare"),
 
     // A mark is only a label, and two sawyers may use the same one.
     :shared_input("/_calls/logs/*", "mark"),

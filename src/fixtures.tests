@@ -38,3 +38,8 @@ pub fn offer_elis_log(eli: TestClient) -> Text {
     plank(6, "96", "18", "1", 60),
   ])
 }
+
+// These four make the farm table with far less waste than Eli's, but cost $380.
+pub fn offer_amoss_log(amos: TestClient) -> Text {
+  offer_log(amos, walnut("A-7"), [1, 2, 3, 4].map(number => plank(number, "74", "10", "1 1/2", 95)))
+}

@@ -20,9 +20,11 @@ fn listed(db: State, user: User, id: Str, saved: SavedLog) -> ListedLog {
 }
 
 // Gives the newest first.
-export query list(user: User, db: State) -> List<ListedLog> {
+pub fn visible_to(db: State, user: User) -> List<ListedLog> {
   access.logs(db, user).reversed().map(((id, saved)) => listed(db, user, id, saved))
 }
+
+export query list(user: User, db: State) -> List<ListedLog> { visible_to(db, user) }
 
 export query one(user: User, db: State, id: Text) -> ListedLog {
   listed(db, user, id, access.log(db, user, id))

@@ -2,21 +2,48 @@
 import server/backend { Tx, User }
 import ../share/lumber { Top }
 import ./access
+import ./logs
+import ./sets { PlankSet, Shortfall }
 import ./state { Posting, State }
 
-pub data PostedTop { key id: Text, top: Top }
+// These two have only the sets that the user may see, which for a sawyer are their own.
+pub data PostedTop { key id: Text, top: Top, set_count: Int, cheapest: PlankSet? }
+
+pub data Comparison {
+  id: Text,
+  top: Top,
+  posted_at: Moment,
+  sets: List<PlankSet>,
+  shortfalls: List<Shortfall>,
+}
 
 // Gives the tops that are needed soonest first, and those with no date last.
 export query list(user: User, db: State) -> List<PostedTop> {
   var open = access.open_tops(db, user)
   open.sort_with((a, b) => is_needed_sooner(a.1, b.1))
-  open.map(((id, top)) => PostedTop { id, top })
+  offered = logs.visible_to(db, user)
+  open.map(((id, top)) => {
+    suggested = sets.suggest(top, offered)
+    PostedTop { id, top, set_count: suggested.size, cheapest: suggested.first() }
+  })
 }
 
 fn is_needed_sooner(top: Top, other: Top) -> Bool {
   day = top.needed_by else return false
   other_day = other.needed_by else return true
   day < other_day
+}
+
+export query compare(user: User, db: State, id: Text) -> Comparison {
+  Posting { top, posted_at } = access.posting(db, user, id)
+  offered = logs.visible_to(db, user)
+  Comparison {
+    id,
+    top,
+    posted_at,
+    sets: sets.suggest(top, offered),
+    shortfalls: sets.shortfalls(top, offered),
+  }
 }
 
 export mutation post(user: User, edit db: State, edit tx: Tx, top: Top) -> Text {

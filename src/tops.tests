@@ -46,3 +46,17 @@ test "a sawyer sees the tops, soonest first, and can't post one" with scenarios,
     expect anonymous().send(Server.tops.list()) fails e and e.kind is :signed_out
   })
 }
+
+test "a top stays on the board after its date, and says that it's late" with scenarios, test_tabs {
+  play(() => {
+    buyer = signed_in("admin")
+
+    // A scene starts on March 1.
+    for day in ["2027-02-28", "2027-03-01"] {
+      _ = buyer.send(Server.tops.post(Top { ..farm_table(), needed_by: time.Date.parse(day) }))
+    }
+
+    expect buyer.open_tab("/").texts(css(".cards small"))
+      == ["Was needed by Feb 28, 2027", "Needed by Mar 1, 2027"]
+  })
+}

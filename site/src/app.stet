@@ -9,6 +9,7 @@ import ./logs_screen
 import ./people_screen
 import ./reset_screens
 import ./sign_in { SignInForm }
+import ./top_screen
 import ./tops_screen
 
 // The page's settings.

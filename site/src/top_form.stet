@@ -1,5 +1,6 @@
 // The form that posts a top.
 import editing { Draft }
+import router
 import widgets/dialog
 import ../../share/lumber { Top }
 import ../../src/tops
@@ -14,8 +15,8 @@ pub view TopForm(on.close) {
       edits={edit @draft}
       key={1}
       on.submit={
-        _ = await Server.tops.post(form)
-        on.close()
+        id = await Server.tops.post(form)
+        router.push("/tops/{id}")
       }
     >
       <h2>"Post a top"</h2>

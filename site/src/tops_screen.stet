@@ -1,10 +1,12 @@
 // The first screen, which has every top that still needs lumber.
 import icons { Icon }
-import locale
+import ../../share/tally
 import ../../src/account
 import ../../src/tops { PostedTop }
 import ./layout { Shell }
+import ./needed_by { NeededBy }
 import ./top_form { TopForm }
+import ./wording { dollars }
 
 view TopsScreen() at "/" in Shell {
   live is_buyer = await Server.account.is_buyer()
@@ -13,7 +15,18 @@ view TopsScreen() at "/" in Shell {
 
   <title>"Tabletops"</title>
   <header>
-    <h1>"Tabletops to build"</h1>
+    <hgroup>
+      <h1>"Tabletops to build"</h1>
+      <p>
+        if @is_buyer {
+          "Open a top to compare the sets that can make it, each from a single log."
+        } else {
+          "The shop needs lumber for these. "
+          <a href="/logs">"List your planks"</a>
+          ", and they're matched to every top."
+        }
+      </p>
+    </hgroup>
     if @is_buyer {
       <button class="primary" on.click={@is_posting = true}>
         <Icon name={icons.plus}/>"Post a top"
@@ -22,17 +35,33 @@ view TopsScreen() at "/" in Shell {
   </header>
   if @posted_tops.is_empty() { <p class="empty">"No tops need lumber right now."</p> }
   <ul class="cards">
-    for posted in @posted_tops { <TopCard posted={posted}/> }
+    for posted in @posted_tops { <TopCard posted={posted} is_buyer={@is_buyer}/> }
   </ul>
   if @is_posting { <TopForm on.close={@is_posting = false}/> }
 }
 
-view TopCard(posted: PostedTop) {
+view TopCard(posted: PostedTop, is_buyer: Bool) {
   live top = posted.top
 
-  <li class="card stack">
-    <h2>{@top.title}</h2>
+  <li class="card top-card">
+    <h2><a href="/tops/{posted.id}">{@top.title}</a></h2>
     <p class="muted">"{@top.wood.label}, {@top.size.label()}"</p>
-    if @top.needed_by is some(day) { <small>"Needed by {locale.date(day)}"</small> }
+    <div class="row">
+      <SetCount posted={posted} is_buyer={is_buyer}/>
+      if @top.needed_by is some(day) { <NeededBy day={day} class="end"/> }
+    </div>
   </li>
+}
+
+view SetCount(posted: PostedTop, is_buyer: Bool) {
+  match (posted.cheapest, is_buyer) {
+    (some(set), true) => <span class="badge success">
+      "{posted.set_count.with_noun("set", "sets")}, from {dollars(tally.price(set.planks))}"
+    </span>
+    (some(_), false) => <span class="badge success">
+      "{posted.set_count} of your logs can make it"
+    </span>
+    (none, true) => <span class="badge">"No set yet"</span>
+    (none, false) => <span class="badge">"No set from you yet"</span>
+  }
 }

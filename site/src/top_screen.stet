@@ -1,0 +1,93 @@
+// One top, with the sets that can make it and the logs that fall short.
+import locale
+import ../../share/matching { Misfit }
+import ../../src/account
+import ../../src/sets { Shortfall }
+import ../../src/tops
+import ./layout { Shell }
+import ./needed_by { NeededBy }
+import ./set_details { SetDetails }
+import ./set_table { SetTable }
+import ./wording { in_inches }
+
+// `log` is the id of the log whose set is open. At first that's the cheapest.
+view TopScreen(id: Text, edit log: Text = "") at "/tops/{id}" in Shell {
+  live is_buyer = await Server.account.is_buyer()
+  live comparison = await Server.tops.compare(id)
+  live top = @comparison.top
+  live open_set = @comparison.sets.first_where(set => @log.is_empty() or set.log_id == @log)
+
+  <title>{@top.title}</title>
+  <header>
+    <hgroup>
+      <h1>{@top.title}</h1>
+      <p>"{@top.wood.label}, {@top.size.label()}"</p>
+    </hgroup>
+  </header>
+  <div class="row facts">
+    <small>"{@top.trim}” is trimmed from each edge of a plank"</small>
+    <small>"Posted {locale.date_time(@comparison.posted_at)}"</small>
+    if @top.needed_by is some(day) { <NeededBy day={day}/> }
+  </div>
+  if not @top.note.is_blank() { <p class="note">{@top.note}</p> }
+
+  if @comparison.sets.is_empty() {
+    <p class="empty">
+      if @is_buyer {
+        "No single log can make this top yet. Sets appear here as sawyers offer planks."
+      } else {
+        "None of your logs can make this top yet."
+      }
+    </p>
+  } else {
+    <section>
+      <h2>
+        if @is_buyer { "Compare the sets" } else { "Your sets" }
+      </h2>
+      <SetTable
+        top={@top}
+        sets={@comparison.sets}
+        open_id={@open_set?.log_id else ""}
+        is_ranked={@is_buyer}
+        on.open={@log = value}
+      />
+      if @open_set is some(set) {
+        <SetDetails key={set.log_id} top={@top} set={set}/>
+      } else {
+        <p class="alert warning">
+          "The set that you had open is no longer on offer. Choose another above."
+        </p>
+      }
+    </section>
+  }
+  if not @comparison.shortfalls.is_empty() { <Shortfalls shortfalls={@comparison.shortfalls}/> }
+}
+
+const most_shortfalls = 8
+
+view Shortfalls(shortfalls: List<Shortfall>) {
+  <section>
+    <h2>"Logs that fall short"</h2>
+    <ul class="list shortfalls">
+      for shortfall in shortfalls[..min(shortfalls.size, most_shortfalls)] {
+        <li>
+          <div>
+            <a href="/logs/{shortfall.log_id}">"Log {shortfall.mark}"</a>
+            <small>{([shortfall.sawyer] + left_out(shortfall.misfits)).join(" · ")}</small>
+          </div>
+          <span>"{in_inches(shortfall.short_by)} short of the width"</span>
+        </li>
+      }
+    </ul>
+    if shortfalls.size > most_shortfalls {
+      <small class="muted">"These are the nearest {most_shortfalls} of {shortfalls.size}."</small>
+    }
+  </section>
+}
+
+// Gives a phrase such as "2 planks too short" for each reason that applies.
+fn left_out(misfits: [Misfit]) -> List<Text> {
+  Misfit.all.filter(reason => misfits.has(reason)).map(reason => {
+    Text("{misfits.count(it => it == reason).with_noun("plank", "planks")} {reason.label}")
+  })
+}

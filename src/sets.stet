@@ -1,0 +1,59 @@
+// What each log can do for a top: make it, or fall short.
+import ../share/lumber { LogDetails, Plank, Top }
+import ../share/matching { Misfit }
+import ../share/tally
+import ./logs { ListedLog }
+
+// Planks from one log that make a top, widest first.
+pub data PlankSet { key log_id: Text, sawyer: Text, log: LogDetails, planks: List<Plank> }
+
+// A log of the right wood whose planks don't span the top. `short_by` is in sixteenths of an inch,
+// and `misfits` has the reason for each plank that was left out.
+pub data Shortfall {
+  key log_id: Text,
+  sawyer: Text,
+  mark: Text,
+  short_by: Int,
+  misfits: List<Misfit>,
+}
+
+pub fn set_from(top: Top, log: ListedLog) -> PlankSet? {
+  claim if result is some(set) {
+    set.log_id == log.id
+      and log.details.wood == top.wood
+      and every plank in set.planks { log.on_offer.has(plank) }
+  }
+
+  claim if log.details.wood == top.wood { result?.planks == matching.choose_set(top, log.on_offer) }
+
+  if log.details.wood != top.wood { return none }
+  planks = try matching.choose_set(top, log.on_offer)
+  PlankSet { log_id: log.id, sawyer: log.sawyer, log: log.details, planks }
+}
+
+// Gives the cheapest first, and settles a tie by the least waste.
+pub fn suggest(top: Top, offered: [ListedLog]) -> List<PlankSet> {
+  offered
+    .filter_map(log => set_from(top, log))
+    .sorted_by(set => (tally.price(set.planks).units, tally.volume(set.planks)))
+}
+
+// Gives the nearest first.
+pub fn shortfalls(top: Top, offered: [ListedLog]) -> List<Shortfall> {
+  offered
+    .filter(log => log.details.wood == top.wood and not log.on_offer.is_empty())
+    .map(log => shortfall_of(top, log))
+    .filter(shortfall => shortfall.short_by > 0)
+    .sorted_by(shortfall => shortfall.short_by)
+}
+
+fn shortfall_of(top: Top, log: ListedLog) -> Shortfall {
+  fitting = log.on_offer.filter(plank => matching.misfit(top, plank.size) is none)
+  Shortfall {
+    log_id: log.id,
+    sawyer: log.sawyer,
+    mark: log.details.mark,
+    short_by: top.size.width.sixteenths - tally.trimmed_width(top, fitting),
+    misfits: log.on_offer.filter_map(plank => matching.misfit(top, plank.size)),
+  }
+}
