@@ -22,13 +22,19 @@ dialog:has(.fields) { width: 36rem }
 .cards { display: grid; grid-template-columns: repeat(auto-fill, minmax(min(18rem, 100%), 1fr)); gap: 1rem; padding: 0; list-style: none }
 
 .note { max-width: 46rem; white-space: pre-line; overflow-wrap: anywhere; border-inline-start: 3px solid var(--border); padding-inline-start: 0.75rem }
-.fields > button { margin-top: 1.65rem }
+.fields > button { margin-top: 1.75rem }
+form.card:has(.fields) { max-width: none }
+small.danger { color: var(--destructive); font-weight: 600 }
 
 /* A card's link covers all of it. */
 .top-card { position: relative; display: flex; flex-direction: column; gap: 0.25rem }
+.top-card > *, .set-details > * { margin-block: 0; overflow-wrap: anywhere }
 .top-card:hover { border-color: var(--primary) }
 .top-card a { color: inherit; text-decoration: none }
 .top-card a::after { content: ""; position: absolute; inset: 0 }
 .top-card .row { margin-top: auto; padding-top: 0.5rem }
 
 .facts { --gap: 0.25rem 1.5rem }
+
+.set-planks { display: grid; gap: 1rem 2rem; align-items: start }
+@media (min-width: 52rem) { .set-planks { grid-template-columns: 3fr 2fr } }

@@ -1,4 +1,4 @@
-import test_tabs { css }
+import test_tabs { BrowserTab, css }
 import server/scenarios { becomes_true }
 import ./account { joined, signed_in }
 import ./fixtures { farm_table, offer_amoss_log, offer_elis_log, offer_log, plank, walnut }
@@ -34,6 +34,29 @@ test "the buyer compares each log's set by price and waste" with scenarios, test
     expect tab.texts(css(".stats dd"))
       == ["38”", "2” to spare", "12%", "3.8 of 30.8 board feet", "$380.00", "for 4 planks"]
   })
+}
+
+test "a set is drawn with each plank's size, and the part that goes into the top"
+    with scenarios, test_tabs {
+  play(() => {
+    buyer = signed_in("admin")
+    _ = (buyer.send(Server.tops.post(farm_table())), offer_elis_log(joined("eli")))
+    tab = buyer.open_tab("/")
+
+    // The last plank only has to give 8 1/2” of its 11 1/2”.
+    in_top: List<Text> = ["72.0 × 14.5", "72.0 × 13.0", "72.0 × 8.5"]
+    expect drawn_sizes(tab, ".top > *") == in_top
+    tab.click("Farm table")
+    expect drawn_sizes(tab, ".kept") == in_top
+    expect drawn_sizes(tab, ".sawn") == ["96.0 × 15.0", "96.0 × 13.5", "96.0 × 12.0"]
+  })
+}
+
+// Measures parts of a drawing in inches, going by the top's length of 72”.
+fn drawn_sizes(tab: BrowserTab, parts: Str) -> List<Text> {
+  inch = tab.bounding_boxes(css(".top, .kept"))[0].width / 72
+  tab.bounding_boxes(css(parts))
+    .map(box => Text("{(box.width / inch).to_fixed(1)} × {(box.height / inch).to_fixed(1)}"))
 }
 
 test "planks from two logs, or of another wood, never make a set" with scenarios, test_tabs {

@@ -3,6 +3,7 @@ import ../../share/lumber { Top }
 import ../../share/matching
 import ../../share/tally
 import ../../src/sets { PlankSet }
+import ./drawings { SetDrawing }
 import ./wording { board_feet, dollars, in_inches }
 
 // The children are buttons that act on the set.
@@ -14,17 +15,22 @@ pub view SetDetails(top: Top, set: PlankSet, children: view()) {
       <div class="row end">children()</div>
     </header>
     if not set.log.note.is_blank() { <p class="note">{set.log.note}</p> }
-    <ul class="list">
-      for plank in set.planks {
-        <li>
-          <div>
-            "No. {plank.number}: {plank.size.label()}"
-            <small>"{in_inches(matching.trimmed_width(top, plank.size))} wide once trimmed"</small>
-          </div>
-          <span class="number">{dollars(plank.price)}</span>
-        </li>
-      }
-    </ul>
+    <div class="set-planks">
+      <SetDrawing top={top} set={set.planks}/>
+      <ul class="list">
+        for plank in set.planks {
+          <li>
+            <div>
+              "No. {plank.number}: {plank.size.label()}"
+              <small>
+                "{in_inches(matching.trimmed_width(top, plank.size))} wide once trimmed"
+              </small>
+            </div>
+            <span class="number">{dollars(plank.price)}</span>
+          </li>
+        }
+      </ul>
+    </div>
     <SetTotals top={top} set={set}/>
   </article>
 }

@@ -3,6 +3,7 @@ import icons { Icon }
 import ../../share/tally
 import ../../src/account
 import ../../src/tops { PostedTop }
+import ./drawings { TopDrawing }
 import ./layout { Shell }
 import ./needed_by { NeededBy }
 import ./top_form { TopForm }
@@ -44,6 +45,7 @@ view TopCard(posted: PostedTop, is_buyer: Bool) {
   live top = posted.top
 
   <li class="card top-card">
+    <TopDrawing top={@top} set={posted.cheapest?.planks else []}/>
     <h2><a href="/tops/{posted.id}">{@top.title}</a></h2>
     <p class="muted">"{@top.wood.label}, {@top.size.label()}"</p>
     <div class="row">
