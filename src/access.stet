@@ -28,6 +28,11 @@ pub fn posting(db: State, _user: User, id: Str) -> Posting {
   db.tops.get(id) else fail calls.not_found("That top isn't on the board.")
 }
 
+pub fn posting_to_change(db: State, user: User, id: Str) -> Posting {
+  check_buyer(user)
+  posting(db, user, id)
+}
+
 // ## Logs
 
 // A buyer sees every log, and a sawyer only their own. They come with their ids, oldest first.

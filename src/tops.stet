@@ -1,4 +1,5 @@
 // The tabletops that the shop needs lumber for.
+import calls { Edit, Seen }
 import server/backend { Tx, User }
 import ../share/lumber { Top }
 import ./access
@@ -51,4 +52,16 @@ export mutation post(user: User, edit db: State, edit tx: Tx, top: Top) -> Text 
   id = tx.new_id()
   db.tops.insert(id, Posting { top, posted_at: tx.now })
   id
+}
+
+export mutation update(user: User, edit db: State, id: Text, change: Edit<Top>) -> Top {
+  posting = access.posting_to_change(db, user, id)
+  top = change.over(posting.top)
+  db.tops.put(id, Posting { ..posting, top })
+  top
+}
+
+export mutation remove(user: User, edit db: State, id: Text, seen: Seen<Top>) {
+  seen.check_unchanged(access.posting_to_change(db, user, id).top)
+  db.tops.remove(id)
 }

@@ -2,7 +2,7 @@ import test_tabs { css }
 import time
 import server/scenarios { anonymous }
 import ./account { joined, signed_in }
-import ./fixtures { farm_table }
+import ./fixtures { farm_table, offer_elis_log }
 import ./main { play }
 
 test "the buyer posts a top, and is told about a mistake first" with scenarios, test_tabs {
@@ -58,5 +58,39 @@ test "a top stays on the board after its date, and says that it's late" with sce
 
     expect buyer.open_tab("/").texts(css(".cards small"))
       == ["Was needed by Feb 28, 2027", "Needed by Mar 1, 2027"]
+  })
+}
+
+test "a wider trim takes another plank, and a top can be removed" with scenarios, test_tabs {
+  play(() => {
+    buyer = signed_in("admin")
+    _ = offer_elis_log(joined("eli"))
+    tab = buyer.open_tab("/tops/{buyer.send(Server.tops.post(farm_table()))}")
+    tab.click("Edit top")
+    tab.type("Trim per edge", "1")
+    tab.click("Save")
+    expect tab.is_visible("for 4 planks")
+      and tab.is_visible("41 1/2”")
+      and tab.is_visible("$400.50")
+
+    tab.click("Remove top")
+    tab.click("Remove")
+    expect tab.has_text(css(".empty"), "No tops need lumber right now.")
+  })
+}
+
+test "a top isn't changed or removed by a sawyer, or from a screen that's behind" with scenarios {
+  play(() => {
+    (buyer, eli) = (signed_in("admin"), joined("eli"))
+    id = buyer.send(Server.tops.post(farm_table()))
+    to_oak = Server.tops.update(id, Edit.of(farm_table(), Top { ..farm_table(), wood: :red_oak }))
+    to_ash = Server.tops.update(id, Edit.of(farm_table(), Top { ..farm_table(), wood: :ash }))
+    removing = Server.tops.remove(id, Seen.of(farm_table()))
+    expect eli.send(to_oak) fails e and e.kind is :forbidden
+    expect eli.send(removing) fails e and e.kind is :forbidden
+
+    _ = buyer.send(to_oak)
+    expect buyer.send(to_ash) fails e and e.code == "changed_elsewhere"
+    expect buyer.send(removing) fails e and e.code == "changed_elsewhere"
   })
 }

@@ -1,4 +1,4 @@
-// The form that posts a top.
+// The forms that post a top and change one.
 import editing { Draft }
 import router
 import widgets/dialog
@@ -24,6 +24,28 @@ pub view TopForm(on.close) {
       <footer>
         <button type="button" on.click={on.close()}>"Cancel"</button>
         <button class="primary">"Post"</button>
+      </footer>
+    </form>
+  </dialog.Dialog>
+}
+
+pub view TopEditor(id: Text, top: Top, on.close) {
+  var draft = Draft.of(top)
+
+  <dialog.Dialog aria-label="Edit this top" on.close={on.close()}>
+    <form
+      edits={edit @draft}
+      key={id}
+      on.submit={
+        await Server.tops.update(id, form)
+        on.close()
+      }
+    >
+      <h2>"Edit this top"</h2>
+      <TopFields top={edit @draft}/>
+      <footer>
+        <button type="button" on.click={on.close()}>"Cancel"</button>
+        <button class="primary">"Save"</button>
       </footer>
     </form>
   </dialog.Dialog>

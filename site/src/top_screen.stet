@@ -1,5 +1,9 @@
 // One top, with the sets that can make it and the logs that fall short.
+import calls
 import locale
+import router
+import widgets/dialog
+import ../../share/lumber { Top }
 import ../../share/matching { Misfit }
 import ../../src/account
 import ../../src/sets { Shortfall }
@@ -8,6 +12,7 @@ import ./layout { Shell }
 import ./needed_by { NeededBy }
 import ./set_details { SetDetails }
 import ./set_table { SetTable }
+import ./top_form { TopEditor }
 import ./wording { in_inches }
 
 // `log` is the id of the log whose set is open. At first that's the cheapest.
@@ -23,6 +28,7 @@ view TopScreen(id: Text, edit log: Text = "") at "/tops/{id}" in Shell {
       <h1>{@top.title}</h1>
       <p>"{@top.wood.label}, {@top.size.label()}"</p>
     </hgroup>
+    if @is_buyer { <TopButtons id={id} top={@top}/> }
   </header>
   <div class="row facts">
     <small>"{@top.trim}” is trimmed from each edge of a plank"</small>
@@ -61,6 +67,27 @@ view TopScreen(id: Text, edit log: Text = "") at "/tops/{id}" in Shell {
     </section>
   }
   if not @comparison.shortfalls.is_empty() { <Shortfalls shortfalls={@comparison.shortfalls}/> }
+}
+
+view TopButtons(id: Text, top: Top) {
+  live decision = calls.deciding_on(top)
+  var is_editing = false
+
+  <button class="ghost" on.click={@is_editing = true}>"Edit top"</button>
+  <button
+    class="ghost"
+    on.click={
+      if await dialog.confirm("Remove {top.title}?", accept: "Remove", is_destructive: true) {
+        await Server.tops.remove(id, @decision.seen)
+        router.replace("/")
+      }
+    }
+  >
+    "Remove top"
+  </button>
+  if @is_editing {
+    <TopEditor id={id} top={top} on.close={@is_editing = false}/>
+  }
 }
 
 const most_shortfalls = 8
