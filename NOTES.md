@@ -21,7 +21,7 @@ Sets and orders:
 - Accepting a set takes all of its planks or none.
 - The buyer gets just the planks and prices that they were shown, or is told what happened and gets nothing.
 - No plank serves two tables, and no table has two sets.
-- While an order stands, its top, its log's description, its planks and their prices can't change.
+- While an order stands, its top, its planks, their prices, and their log's mark and wood can't change.
 - An order that has been received can't be canceled.
 
 Prices:

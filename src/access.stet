@@ -19,17 +19,33 @@ pub fn check_sawyer(user: User) {
 
 // ## Tops
 
+const top_is_gone = "That top is no longer on the board."
+
 // Everyone who is signed in may see the tops that still need lumber. They come with their ids.
 pub fn open_tops(db: State, _user: User) -> List<(Text, Top)> {
-  db.tops.all().map(row => (row.key(), row.value().top))
+  var open = List<(Text, Top)>()
+  for row in db.tops.all() {
+    if not db.orders.has(row.key()) { open.push((row.key(), row.value().top)) }
+  }
+
+  open
 }
 
-pub fn posting(db: State, _user: User, id: Str) -> Posting {
-  db.tops.get(id) else fail calls.not_found("That top isn't on the board.")
+// Once a top has its order, the only sawyer who may see it is the one who fills that.
+pub fn posting(db: State, user: User, id: Str) -> Posting {
+  if db.orders.get(id) is some(placed) and not may_see_log(db, user, placed.log_id) {
+    fail calls.not_found(top_is_gone)
+  }
+
+  db.tops.get(id) else fail calls.not_found(top_is_gone)
 }
 
 pub fn posting_to_change(db: State, user: User, id: Str) -> Posting {
   check_buyer(user)
+  if db.orders.has(id) {
+    fail calls.invalid("A set has already been accepted for this top.")
+  }
+
   posting(db, user, id)
 }
 
@@ -41,12 +57,13 @@ pub fn logs(db: State, user: User) -> List<(Text, SavedLog)> {
   db.logs.all_with_key(it => it.sawyer, user.id).to_list()
 }
 
+fn may_see_log(db: State, user: User, id: Str) -> Bool {
+  roles.is_buyer(user.role) or db.logs.get(id)?.sawyer_id == user.id
+}
+
 // To a sawyer, another's log looks just like one that doesn't exist.
 pub fn log(db: State, user: User, id: Str) -> SavedLog {
-  if db.logs.get(id) is some(saved) and (roles.is_buyer(user.role) or saved.sawyer_id == user.id) {
-    return saved
-  }
-
+  if db.logs.get(id) is some(saved) and may_see_log(db, user, id) { return saved }
   fail calls.not_found("That log isn't on the board.")
 }
 
@@ -71,11 +88,17 @@ fn priced(db: State, user: User, key: PlankKey, saved: SavedPlank) -> Plank? {
 
 // These are in the order of their numbers. Another sawyer gets none of them.
 pub fn planks_on_offer(db: State, user: User, log_id: Str) -> List<Plank> {
-  db.planks.all().under(log_id).to_list().filter_map(((key, saved)) => priced(db, user, key, saved))
+  db.planks.all().under(log_id).to_list().filter_map(((key, saved)) => {
+    if saved.sold_for is none { priced(db, user, key, saved) } else { none }
+  })
 }
 
 pub fn plank_to_change(db: State, user: User, key: PlankKey) -> Plank {
   _ = log_to_change(db, user, key.0)
   saved = db.planks.get(key) else fail calls.not_found("That plank has been withdrawn.")
+  if saved.sold_for is not none {
+    fail calls.invalid("The shop has already bought that plank.")
+  }
+
   priced(db, user, key, saved) else panic("a plank is saved with its sawyer's price")
 }

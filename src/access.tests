@@ -57,7 +57,8 @@ fn set_up_users(name: Str) -> Customer {
     people: [user],
     staff: [copy admin, copy clerk],  // They may see every user's data.
     staff_only: [
-      "/_calls/people/*", "/_calls/tops/post", "/_calls/tops/update", "/_calls/tops/remove",
+      "/_calls/people/*", "/_calls/orders/accept",
+      "/_calls/tops/post", "/_calls/tops/update", "/_calls/tops/remove",
     ],
     refused: [(signed_out, "/_calls/account/my_name"), (clerk, only_for_admins)],
     leavers: [(leaver, admin.new_call(Server.people.set_disabled(leaver_id, true)))],

@@ -1,9 +1,12 @@
 // The tops and lumber that the tests share.
+import calls { ExportCall, Seen }
 import server/scenarios { TestClient }
 import ../share/inches { inches }
 import ../share/lumber { Dimensions, LogDetails, Plank, Price, Top }
 import ./logs
+import ./orders { Deal }
 import ./planks
+import ./tops
 
 pub fn sized(length: Str, width: Str, thickness: Str) -> Dimensions {
   Dimensions { length: inches(length), width: inches(width), thickness: inches(thickness) }
@@ -42,4 +45,14 @@ pub fn offer_elis_log(eli: TestClient) -> Text {
 // These four make the farm table with far less waste than Eli's, but cost $380.
 pub fn offer_amoss_log(amos: TestClient) -> Text {
   offer_log(amos, walnut("A-7"), [1, 2, 3, 4].map(number => plank(number, "74", "10", "1 1/2", 95)))
+}
+
+pub fn cheapest_deal(buyer: TestClient, top_id: Text) -> Deal {
+  comparison = buyer.send(Server.tops.compare(top_id))
+  Deal { top_id, top: comparison.top, set: comparison.sets[0] }
+}
+
+// The call that accepts a top's cheapest set, as that is now.
+pub fn accepting(buyer: TestClient, top_id: Text) -> ExportCall<()> {
+  Server.orders.accept(Seen.of(cheapest_deal(buyer, top_id)))
 }

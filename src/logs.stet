@@ -10,7 +10,7 @@ import ./state { SavedLog, State }
 
 pub data ListedLog { key id: Text, sawyer: Text, details: LogDetails, on_offer: List<Plank> }
 
-fn listed(db: State, user: User, id: Str, saved: SavedLog) -> ListedLog {
+pub fn listed(db: State, user: User, id: Str, saved: SavedLog) -> ListedLog {
   ListedLog {
     id,
     sawyer: account.name_of(db, saved.sawyer_id),
@@ -46,6 +46,13 @@ export mutation update(
 ) -> LogDetails {
   saved = access.log_to_change(db, user, id)
   details = change.over(saved.details)
+  is_same_log = details.mark == saved.details.mark and details.wood == saved.details.wood
+  if not is_same_log and db.has_sold_planks(id) {
+    fail calls.invalid(
+      "The shop has bought planks from this log, so its mark and wood have to stay."
+    )
+  }
+
   check_mark_is_free(db, user, id, details.mark)
   db.logs.put(id, SavedLog { ..saved, details })
   details
@@ -53,7 +60,12 @@ export mutation update(
 
 export mutation remove(user: User, edit db: State, seen: Seen<ListedLog>) {
   id = seen.value.id
-  seen.check_unchanged(listed(db, user, id, access.log_to_change(db, user, id)))
+  saved = access.log_to_change(db, user, id)
+  if db.has_sold_planks(id) {
+    fail calls.invalid("The shop has bought planks from this log, so it can't be removed.")
+  }
+
+  seen.check_unchanged(listed(db, user, id, saved))
   for key in db.planks.all().under(id).keys() { planks.remove(edit db, key) }
   db.logs.remove(id)
 }

@@ -1,5 +1,7 @@
 // What the server saves, and the rules that it follows. Rows are held in memory, and each change is
 // synced to a log on disk before the reply is sent.
+part order_rules
+
 import server/members
 import server/private_rows { Private }
 import server/saved_state
@@ -24,7 +26,11 @@ pub LogIndexes is store.Indexes<Text, SavedLog> {
 // A plank's log's id, and its number.
 pub type PlankKey = (Text, Int)
 
-pub data SavedPlank { size: Dimensions }
+// `sold_for` is a top's id, or none while the plank is on offer.
+pub data SavedPlank { size: Dimensions, sold_for: Text? = none }
+
+// An accepted set, whose planks are listed widest first. `log` is how its log was described then.
+pub data Order { log_id: Text, log: LogDetails, numbers: List<Int>, accepted_at: Moment }
 
 pub type State {
   // By user id. Show these to others, and not email addresses.
@@ -33,11 +39,18 @@ pub type State {
   pub logs: store.Table<Text, SavedLog, store.InMemory, LogIndexes> = store.Table(),  // by id
   pub planks: store.Table<PlankKey, SavedPlank> = store.Table(),
 
+  // By the top's id, so that a top can't have two.
+  pub orders: store.Table<Text, Order> = store.Table(),
+
   // Each price belongs to its sawyer, and only access.price can look inside one.
   pub prices: store.Table<PlankKey, Private<Price>> = store.Table(),
 }
 
 pub State is store.Tables
+
+pub fn State.has_sold_planks(self, log_id: Str) -> Bool {
+  @planks.all().under(log_id).values().any(plank => plank.sold_for is not none)
+}
 
 pub const database = saved_state.Database<State>.new()
 
@@ -46,8 +59,7 @@ pub const store_options: saved_state.Options = saved_state.Options {
   members: members.Options {
     token_transport: :cookie,
     names: :confirmed_emails,
-    // So that an admin who leaves can be removed by another. Any admin can then demote or disable
-    // the rest, so say that in your README.
+    // So that an admin who leaves can be removed by another.
     top_role: Role.admin.rank(),
   },
 }
@@ -60,7 +72,7 @@ pub State is saved_state.Stored {
   // This runs after every change, whichever mutation, job or sign-up made it. If a rule is broken,
   // nothing is saved.
   fn rules(before: State, after: State, edit tx: saved_state.Tx) {
-    State { names, tops, logs, planks, prices } = after
+    State { names, tops, logs, planks, orders, prices } = after
     is_buyer = roles.is_buyer(tx.role)
 
     only_own_name = names.all_changes(before.names, (member_id, _, _) => member_id == tx.user_id)
@@ -86,5 +98,28 @@ pub State is saved_state.Stored {
       })
 
     tx.guard_rule("only its sawyer can offer, change, price or withdraw a plank", only_own_planks)
+
+    only_buyers_order = orders.all_changes(before.orders, (_, _, _) => is_buyer)
+    tx.guard_rule("only a buyer can place or change an order", only_buyers_order)
+
+    tx.guard_rule(
+      "a sold plank isn't sold again, changed or withdrawn",
+      sold_planks_stay_put(before, after),
+    )
+    tx.guard_rule("an order's top, planks and prices are fixed", terms_stay_fixed(before, after))
+    tx.guard_rule(
+      "a log with sold planks keeps its mark and wood",
+      sold_logs_stay_put(before, after),
+    )
+  }
+
+  // These are also tested on all the rows that a new release starts with.
+  fn invariants(before: State, after: State, edit checks: saved_state.Checks) {
+    checks.guard_rule("an order takes all of its planks", orders_have_their_planks(before, after))
+    checks.guard_rule(
+      "a plank is only sold as part of an order",
+      sold_planks_are_ordered(before, after),
+    )
+    checks.guard_rule("an order's planks make its top", orders_make_their_tops(before, after))
   }
 }

@@ -14,12 +14,40 @@ fn offer(edit db: State, number: Int) {
 
 fn price_of(owner: Str, price: Price) -> Private<Price> { Private(owner, price) }
 
+// Saves an order, and sells the planks in `taken`, with none of `accept`'s checks.
+fn force_order(edit db: State, top_id: Text, numbers: List<Int>, taken: List<Int>) {
+  db.orders.put(top_id, Order {
+    log_id: "w1",
+    log: walnut("W-1"),
+    numbers,
+    accepted_at: Moment.epoch(),
+  })
+
+  for number in taken { set_sold_for(edit db, number, top_id) }
+}
+
+fn set_sold_for(edit db: State, number: Int, top_id: Text?) {
+  _ = db.planks.update(("w1", number), plank => { plank.sold_for = top_id })
+}
+
+// Eli's planks 1 and 2 are sold for the top "ordered", and the top "farm" still needs lumber.
+// Planks 3 and 4 would make it, and the last three are each a sixteenth too small.
+fn sample_state() -> State {
+  var db = State {}
+  for id in ["farm", "ordered"] { db.tops.insert(id, posting()) }
+  db.tops.insert("cherry", Posting { ..posting(), top: Top { ..farm_table(), wood: :cherry } })
+  db.logs.insert("w1", log_of("eli"))
+  for number in 1..=4 { offer(edit db, number) }
+  db.planks.insert(("w1", 7), SavedPlank { size: sized("71 15/16", "18 1/2", "1 1/2") })
+  db.planks.insert(("w1", 8), SavedPlank { size: sized("72", "18 7/16", "1 1/2") })
+  db.planks.insert(("w1", 9), SavedPlank { size: sized("72", "18 1/2", "1 7/16") })
+  force_order(edit db, "ordered", [1, 2], [1, 2])
+  db
+}
+
 // Returns the rule that this edit breaks, or "" if it's allowed. Ruth is the buyer.
 fn broken_rule(user_id: Str, make_edit: fn(edit State)) -> Text {
-  var before = State {}
-  before.tops.insert("farm", posting())
-  before.logs.insert("w1", log_of("eli"))
-  for number in 1..=4 { offer(edit before, number) }
+  before = sample_state()
   role = if user_id == "ruth" { Role.buyer } else { Role.sawyer }
   var after = copy before, tx = saved_state.fake_tx(user_id, Moment.epoch(), role.rank())
   make_edit(edit after)
@@ -56,4 +84,47 @@ test "only its sawyer can offer, change, price or withdraw a plank" {
   expect broken_rule(other, db => db.planks.remove(("w1", 4))).contains(rule)
   expect broken_rule(other, db => db.prices.put(("w1", 4), price_of(other, 1))).contains(rule)
   expect broken_rule("eli", db => db.prices.put(("w1", 4), price_of("amos", 1))).contains(rule)
+}
+
+test "only a buyer can place an order" {
+  expect broken_rule("ruth", db => force_order(edit db, "farm", [3, 4], [3, 4])) == ""
+  expect broken_rule("eli", db => force_order(edit db, "farm", [3, 4], [3, 4]))
+    .contains("only a buyer")
+}
+
+test "an order takes all of its planks, and no others" {
+  expect broken_rule("ruth", db => force_order(edit db, "farm", [3, 4, 8], [3, 4]))
+    .contains("takes all")
+  expect broken_rule("ruth", db => set_sold_for(edit db, 3, each("farm", "ordered")))
+    .contains("part of an order")
+}
+
+test "a sold plank isn't sold again, changed or withdrawn" {
+  rule = "isn't sold again"
+  expect broken_rule("ruth", db => force_order(edit db, "farm", [2, 3], [2, 3])).contains(rule)
+  expect broken_rule("eli", db => set_sold_for(edit db, 1, none)).contains(rule)
+  expect broken_rule("eli", db => db.planks.remove(("w1", 1))).contains(rule)
+}
+
+test "an order's planks make its top" {
+  numbers: List<Int> = [3, each(3, 7, 8, 9)]
+  expect broken_rule("ruth", db => force_order(edit db, "farm", numbers, numbers))
+    .contains("make its top")
+  expect broken_rule("ruth", db => force_order(edit db, "cherry", [3, 4], [3, 4]))
+    .contains("make its top")
+}
+
+test "an order's top, planks and prices are fixed" {
+  expect broken_rule("ruth", db => db.tops.remove("ordered")).contains("are fixed")
+  expect broken_rule("ruth", db => force_order(edit db, "ordered", [1, 2, 3], [3]))
+    .contains("are fixed")
+  expect broken_rule("eli", db => db.prices.put(("w1", 1), price_of("eli", 99)))
+    .contains("are fixed")
+}
+
+test "a log with sold planks keeps its mark and wood" {
+  details = each(walnut("W-2"), LogDetails { mark: "W-1", wood: :pine })
+  changed = SavedLog { sawyer_id: "eli", details }
+  expect broken_rule("eli", db => db.logs.put("w1", changed)).contains("keeps its mark")
+  expect broken_rule("eli", db => db.logs.remove("w1")).contains("keeps its mark")
 }

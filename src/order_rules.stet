@@ -1,0 +1,64 @@
+// The tests behind the rules about orders, which state.stet names and applies to every change.
+part of state
+
+// Whether every plank that this order lists is sold for its top.
+fn State.holds_planks(self, top_id: Text, order: Order) -> Bool {
+  order.numbers.all(number => @planks.get((order.log_id, number))?.sold_for == top_id)
+}
+
+fn State.order_lists(self, top_id: Text, key: PlankKey) -> Bool {
+  @orders.get(top_id) is some(order) and order.log_id == key.0 and order.numbers.has(key.1)
+}
+
+fn orders_have_their_planks(before: State, after: State) -> Bool {
+  after.orders.all_changes(before.orders, (top_id, _, order) => {
+    after.holds_planks(top_id, order else return true)
+  })
+}
+
+fn sold_planks_are_ordered(before: State, after: State) -> Bool {
+  after.planks.all_changes(before.planks, (key, _, plank) => {
+    after.order_lists(plank?.sold_for else return true, key)
+  })
+}
+
+fn sold_planks_stay_put(before: State, after: State) -> Bool {
+  after.planks.all_old_rows(before.planks, plank => {
+    not after.orders.has(plank.sold_for else return true)
+  })
+}
+
+fn terms_stay_fixed(before: State, after: State) -> Bool {
+  after.tops.all_changes(before.tops, (id, _, _) => not after.orders.has(id))
+    and after.prices.all_changes(
+      before.prices,
+      (key, _, _) => after.planks.get(key)?.sold_for is none,
+    )
+    and after.orders.all_old_rows(before.orders, _ => false)
+}
+
+fn sold_logs_stay_put(before: State, after: State) -> Bool {
+  after.logs.all_changes(before.logs, (id, old_log, new_log) => {
+    was = old_log?.details else return true
+    not after.has_sold_planks(id)
+      or (new_log?.details is some(now) and now.mark == was.mark and now.wood == was.wood)
+  })
+}
+
+// This measures the saved planks afresh, and doesn't rely on the code that chose them.
+fn State.sold_planks_make_top(self, top_id: Text, log_id: Text) -> Bool {
+  top = @tops.get(top_id)?.top else return false
+  sold = @planks.all().under(log_id).values().filter(plank => plank.sold_for == top_id)
+  sawn_width = sold.sum(plank => Int(plank.size.width.sixteenths))
+
+  @logs.get(log_id)?.details.wood == top.wood
+    and sold.all(plank => plank.size.length.sixteenths >= top.size.length.sixteenths)
+    and sold.all(plank => plank.size.thickness.sixteenths >= top.size.thickness.sixteenths)
+    and sawn_width - 2 * sold.size * top.trim.sixteenths >= top.size.width.sixteenths
+}
+
+fn orders_make_their_tops(before: State, after: State) -> Bool {
+  after.orders.all_changes(before.orders, (top_id, _, order) => {
+    after.sold_planks_make_top(top_id, order?.log_id else return true)
+  })
+}

@@ -1,0 +1,38 @@
+// Accepting a set, which makes it the top's order.
+import calls { Seen }
+import server/backend { Tx, User }
+import ../share/lumber { Top }
+import ./access
+import ./logs
+import ./sets { PlankSet }
+import ./state { Order, SavedPlank, State }
+
+// All that the buyer was shown when they chose to accept.
+pub data Deal { top_id: Text, top: Top, set: PlankSet }
+
+// The set is worked out again from what's saved. The one from the browser is only compared with it.
+export mutation accept(user: User, edit db: State, edit tx: Tx, seen: Seen<Deal>) {
+  (top_id, log_id) = (seen.value.top_id, seen.value.set.log_id)
+  top = access.posting_to_change(db, user, top_id).top
+  set = sets.set_from(top, logs.listed(db, user, log_id, access.log(db, user, log_id)))
+    else fail calls.invalid("That log can no longer make this top, so nothing was ordered.")
+  seen.check_unchanged(
+    Deal { top_id, top, set },
+    message: "That set has changed since you saw it, so nothing was ordered. Look it over again.",
+  )
+
+  numbers = set.planks.map(plank => Int(plank.number))
+  place(edit db, top_id, Order { log_id, log: set.log, numbers, accepted_at: tx.now })
+}
+
+// A mutation is one transaction, so this takes every plank or none.
+fn place(edit db: State, top_id: Text, order: Order) {
+  for number in order.numbers {
+    key = (order.log_id, number)
+    plank = db.planks.get(key) else panic("a set has only saved planks")
+    if plank.sold_for is not none { panic("a set has only unsold planks") }
+    db.planks.put(key, SavedPlank { ..plank, sold_for: top_id })
+  }
+
+  db.orders.insert(top_id, order)
+}

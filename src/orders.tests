@@ -1,0 +1,136 @@
+import calls { Edit }
+import tasks
+import server/scenarios { TestClient, anonymous, kill, start }
+import ../share/lumber { LogDetails }
+import ./account { joined, signed_in }
+import ./fixtures {
+  accepting, cheapest_deal, farm_table, offer_amoss_log, offer_elis_log, plank, sized, walnut,
+}
+import ./main { play }
+import ./planks { Terms }
+import ./tops
+
+with scenarios
+
+pub data Board { buyer: TestClient, eli: TestClient, top_id: Text, log_id: Text }
+
+// The farm table is posted, and Eli's planks 2, 3 and 1 can make it.
+pub fn set_up() -> Board {
+  (buyer, eli) = (signed_in("admin"), joined("eli"))
+  Board {
+    top_id: buyer.send(Server.tops.post(farm_table())),
+    log_id: offer_elis_log(eli),
+    buyer,
+    eli,
+  }
+}
+
+fn on_offer(sawyer: TestClient, log_id: Text) -> List<Int> {
+  sawyer.send(Server.logs.one(log_id)).on_offer.map(it => Int(it.number))
+}
+
+test "accepting takes the set's planks, and the top leaves the board" {
+  play(() => {
+    Board { buyer, eli, top_id, log_id } = set_up()
+    buyer.send(accepting(buyer, top_id))
+    kill()
+    start([])
+    expect on_offer(eli, log_id) == [4, 5, 6]
+    expect eli.send(Server.tops.list()).is_empty()
+    expect joined("amos").send(Server.tops.compare(top_id)) fails e and e.kind is :not_found
+  })
+}
+
+test "only a buyer can accept, and only the set that the app suggests" {
+  play(() => {
+    Board { buyer, eli, top_id, log_id } = set_up()
+    expect eli.send(accepting(buyer, top_id)) fails e and e.kind is :forbidden
+    expect anonymous().send(accepting(buyer, top_id)) fails e and e.kind is :signed_out
+
+    var forged = cheapest_deal(buyer, top_id)
+    if each(true, false) { forged.set.planks.truncate(2) } else { forged.set.planks[0].price = 1 }
+    expect buyer.send(Server.orders.accept(Seen.of(forged))) fails e
+      and e.code == "changed_elsewhere"
+    expect on_offer(eli, log_id).size == 6
+  })
+}
+
+test "nothing is taken if a price has gone up, or a plank has been withdrawn" {
+  play(() => {
+    Board { buyer, eli, top_id, log_id } = set_up()
+    as_seen = accepting(buyer, top_id)
+    terms = Terms { size: sized("96", "12", "2"), price: 100 }
+    _ = eli.send(Server.planks.update(log_id, 1, Edit.of(terms, Terms { ..terms, price: 900 })))
+    expect buyer.send(as_seen) fails e and e.message.contains("has changed since you saw it")
+
+    eli.send(Server.planks.withdraw(log_id, Seen.of(plank(2, "96", "15", "2", 120.50))))
+    expect buyer.send(as_seen) fails e and e.message.contains("can no longer make this top")
+    expect on_offer(eli, log_id) == [1, 3, 4, 5, 6]
+  })
+}
+
+test "three tables race for the same planks, and one gets them" {
+  play(() => {
+    Board { buyer, eli, log_id, .. } = set_up()
+    attempts = [1, 2, 3].map(_ => accepting(buyer, buyer.send(Server.tops.post(farm_table()))))
+    simulate(only: [], () => {
+      replies = tasks.map_index(3, i => buyer.post_call(attempts[i]))
+      expect replies.count(reply => reply.status() == 200) == 1
+      expect replies.count(reply => reply.contains("can no longer make this top")) == 2
+    })
+
+    expect on_offer(eli, log_id) == [4, 5, 6] and buyer.send(Server.tops.list()).size == 3
+  })
+}
+
+test "two sets race for the same table, and it gets one" {
+  play(() => {
+    Board { buyer, top_id, log_id, .. } = set_up()
+    other_log_id = offer_amoss_log(joined("amos"))
+    deals = buyer.send(Server.tops.compare(top_id)).sets
+      .map(set => Deal { top_id, top: farm_table(), set })
+    simulate(only: [], () => {
+      replies = tasks.map_index(2, i => buyer.post_call(Server.orders.accept(Seen.of(deals[i]))))
+      expect replies.count(reply => reply.contains("already been accepted")) == 1
+    })
+
+    left = (on_offer(buyer, log_id).size, on_offer(buyer, other_log_id).size)
+    expect left == (3, 4) or left == (6, 0)
+  })
+}
+
+test "a crash or a failing disk leaves all of a set taken or none, and it's safe to try again" {
+  play(() => {
+    Board { buyer, eli, top_id, log_id } = set_up()
+    (call, same_request) = (accepting(buyer, top_id), buyer.with_header("idempotency-key", "k1"))
+    _ = simulate(() => same_request.post_call(call))
+    left = on_offer(eli, log_id)
+    expect left == [4, 5, 6] or left == [1, 2, 3, 4, 5, 6]
+    same_request.send(call)
+    expect on_offer(eli, log_id) == [4, 5, 6]
+  })
+}
+
+test "what was bought can't be changed afterward, by the sawyer or the buyer" {
+  play(() => {
+    Board { buyer, eli, top_id, log_id } = set_up()
+    buyer.send(accepting(buyer, top_id))
+
+    terms = Terms { size: sized("96", "12", "2"), price: 100 }
+    dearer = Server.planks.update(log_id, 1, Edit.of(terms, Terms { ..terms, price: 900 }))
+    expect eli.send(dearer) fails e and e.message.contains("already bought")
+    first = plank(1, "96", "12", "2", 100)
+    expect eli.send(Server.planks.withdraw(log_id, Seen.of(first))) fails e
+      and e.message.contains("already bought")
+    expect eli.send(Server.planks.offer(log_id, first)) fails e
+      and e.message.contains("already has")
+
+    removing = Server.logs.remove(Seen.of(eli.send(Server.logs.one(log_id))))
+    expect eli.send(removing) fails e and e.message.contains("can't be removed")
+    to_pine = Edit.of(walnut("E-1"), LogDetails { mark: "E-1", wood: :pine })
+    expect eli.send(Server.logs.update(log_id, to_pine)) fails e
+      and e.message.contains("have to stay")
+    expect buyer.send(Server.tops.remove(top_id, Seen.of(farm_table()))) fails e
+      and e.message.contains("already been accepted")
+  })
+}
