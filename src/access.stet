@@ -5,7 +5,7 @@ import server/backend { User }
 import server/private_rows { Private }
 import ../share/lumber { Plank, Price, Top }
 import ./roles
-import ./state { PlankKey, Posting, SavedLog, SavedPlank, State }
+import ./state { Order, PlankKey, Posting, SavedLog, SavedPlank, State }
 
 pub fn check_buyer(user: User) {
   if not roles.is_buyer(user.role) { fail calls.forbidden("Only the shop's buyer can do that.") }
@@ -101,4 +101,26 @@ pub fn plank_to_change(db: State, user: User, key: PlankKey) -> Plank {
   }
 
   priced(db, user, key, saved) else panic("a plank is saved with its sawyer's price")
+}
+
+// ## Orders
+
+// A buyer sees every order, and a sawyer only those that they fill. They come with their tops' ids.
+pub fn orders(db: State, user: User) -> List<(Text, Order)> {
+  db.orders.all().to_list().filter(((_, placed)) => may_see_log(db, user, placed.log_id))
+}
+
+pub fn order(db: State, user: User, top_id: Str) -> Order {
+  if db.orders.get(top_id) is some(placed) and may_see_log(db, user, placed.log_id) {
+    return placed
+  }
+
+  fail calls.not_found("There's no such order.")
+}
+
+pub fn planks_in(db: State, user: User, placed: Order) -> List<Plank> {
+  placed.numbers.filter_map(number => {
+    key = (placed.log_id, number)
+    priced(db, user, key, try db.planks.get(key))
+  })
 }

@@ -1,8 +1,9 @@
 import server/access_test { Customer }
 import server/scenarios { anonymous }
 import server/two_worlds
+import ../share/lumber { LogDetails, Top, Wood }
 import ./account { joined, signed_in }
-import ./fixtures { farm_table, offer_log, plank, walnut }
+import ./fixtures { accepting, farm_table, offer_log, plank }
 import ./main { play }
 import ./people { invited }
 import ./tops
@@ -51,8 +52,18 @@ fn set_up_users(name: Str) -> Customer {
   expect signed_out.post("/_calls/sign_out", "").status() == 204
   ((clerk, _), (leaver, leaver_id)) =
     (invited("clerk-{name}", :buyer), invited("left-{name}", :buyer))
-  _ = admin.send(Server.tops.post(farm_table()))
-  _ = offer_log(user, walnut(name), [plank(1, "96", "40", "2", 100)])
+
+  // Each sawyer has a wood of their own, so that each gets an order.
+  wood = if name == access_test.names[0] { Wood.walnut } else { Wood.cherry }
+  top = Top { ..farm_table(), wood }
+  _ = offer_log(
+    user,
+    LogDetails { mark: name, wood },
+    [1, 2].map(n => plank(n, "96", "40", "2", 100)),
+  )
+  admin.send(accepting(admin, admin.send(Server.tops.post(top))))
+  _ = admin.send(Server.tops.post(top))
+
   Customer {
     people: [user],
     staff: [copy admin, copy clerk],  // They may see every user's data.

@@ -1,11 +1,33 @@
-// Accepting a set, which makes it the top's order.
+// Orders. A top gets one when the buyer accepts a set for it.
 import calls { Seen }
 import server/backend { Tx, User }
 import ../share/lumber { Top }
 import ./access
+import ./account
 import ./logs
 import ./sets { PlankSet }
 import ./state { Order, SavedPlank, State }
+
+pub data ListedOrder { key top_id: Text, top: Top, set: PlankSet, accepted_at: Moment }
+
+fn listed(db: State, user: User, top_id: Str, order: Order) -> ListedOrder {
+  sawyer = account.name_of(db, access.log(db, user, order.log_id).sawyer_id)
+  planks = access.planks_in(db, user, order)
+  ListedOrder {
+    top_id,
+    top: access.posting(db, user, top_id).top,
+    set: PlankSet { log_id: order.log_id, sawyer, log: order.log, planks },
+    accepted_at: order.accepted_at,
+  }
+}
+
+export query list(user: User, db: State) -> List<ListedOrder> {
+  access.orders(db, user).map(((top_id, order)) => listed(db, user, top_id, order))
+}
+
+export query one(user: User, db: State, top_id: Text) -> ListedOrder {
+  listed(db, user, top_id, access.order(db, user, top_id))
+}
 
 // All that the buyer was shown when they chose to accept.
 pub data Deal { top_id: Text, top: Top, set: PlankSet }

@@ -1,10 +1,12 @@
 import calls { Edit }
 import tasks
-import server/scenarios { TestClient, anonymous, kill, start }
+import test_tabs { css }
+import server/scenarios { TestClient, anonymous, becomes_true, kill, start, wait }
 import ../share/lumber { LogDetails }
 import ./account { joined, signed_in }
 import ./fixtures {
-  accepting, cheapest_deal, farm_table, offer_amoss_log, offer_elis_log, plank, sized, walnut,
+  accepting, cheapest_deal, farm_table, offer_amoss_log, offer_elis_log, offer_log, plank, sized,
+  walnut,
 }
 import ./main { play }
 import ./planks { Terms }
@@ -132,5 +134,74 @@ test "what was bought can't be changed afterward, by the sawyer or the buyer" {
       and e.message.contains("have to stay")
     expect buyer.send(Server.tops.remove(top_id, Seen.of(farm_table()))) fails e
       and e.message.contains("already been accepted")
+  })
+}
+
+// ## Through the page
+
+test "the buyer accepts the dearer set, and only its sawyer sees the order" with test_tabs {
+  play(() => {
+    Board { buyer, eli, top_id, .. } = set_up()
+    amos = joined("amos")
+    _ = offer_amoss_log(amos)
+    expect not eli.open_tab("/tops/{top_id}").has_text(css("main"), "Accept")
+
+    tab = buyer.open_tab("/tops/{top_id}")
+    tab.click("Log A-7")
+    tab.click("Accept for $380.00")
+    expect tab.is_visible("Buy 4 planks for $380.00?")
+    tab.click("Accept")
+    expect tab.address() == "/orders/{top_id}" and tab.is_visible("Log A-7 from amos")
+    expect tab.count(css(".set-details li")) == 4 and tab.is_visible("$380.00")
+
+    expect amos.open_tab("/orders").texts(css("tbody td"))
+      == ["Farm table", "A-7", "1, 2, 3, 4", "Mar 1, 2027", "$380.00"]
+    expect eli.open_tab("/orders").has_text(css(".empty"), "When the shop accepts")
+    expect eli.send(Server.orders.one(top_id)) fails e and e.kind is :not_found
+  })
+}
+
+test "a set is accepted once, whatever the network does" with test_tabs {
+  play(() => {
+    Board { buyer, top_id, .. } = set_up()
+    tab = buyer.open_tab("/tops/{top_id}")
+    tab.click("Accept for $330.50")
+    tab.set_network(each(:lost_request(1), :lost_reply(1), :repeat(5s)))
+    tab.click("Accept")
+    wait(45s)
+    expect buyer.send(Server.orders.list()).size == 1 and tab.address() == "/orders/{top_id}"
+  })
+}
+
+test "a cheaper set that arrives while the buyer confirms isn't bought unseen" with test_tabs {
+  play(() => {
+    Board { buyer, eli, top_id, .. } = set_up()
+    tab = buyer.open_tab("/tops/{top_id}")
+    tab.click("Accept for $330.50")
+    _ = offer_log(eli, walnut("Cracked"), [plank(1, "72", "40", "2", 300)])
+    expect becomes_true(15s, () => tab.has_text(css("main"), "Log Cracked"))
+    tab.click("Accept")
+    expect tab.has_text(css("body"), "changed since")
+      and buyer.send(Server.orders.list()).is_empty()
+  })
+}
+
+test "the buyer is told if the planks go to another table while they confirm" with test_tabs {
+  play(() => {
+    Board { buyer, top_id, .. } = set_up()
+    tab = buyer.open_tab("/tops/{top_id}")
+    tab.click("Accept for $330.50")
+    buyer.send(accepting(buyer, buyer.send(Server.tops.post(farm_table()))))
+    has_page_heard = each(false, true)
+    if has_page_heard {
+      wait(15s)
+      expect tab.has_text(css("#notices"), "This page changed before you could answer")
+      expect tab.is_visible("27 1/2” short of the width")
+    } else {
+      tab.click("Accept")
+      expect tab.has_text(css("#notices"), "can no longer make this top, so nothing was ordered.")
+    }
+
+    expect buyer.send(Server.orders.one(top_id)) fails e and e.kind is :not_found
   })
 }

@@ -14,6 +14,7 @@ pub data Comparison {
   id: Text,
   top: Top,
   posted_at: Moment,
+  is_ordered: Bool,
   sets: List<PlankSet>,
   shortfalls: List<Shortfall>,
 }
@@ -42,6 +43,7 @@ export query compare(user: User, db: State, id: Text) -> Comparison {
     id,
     top,
     posted_at,
+    is_ordered: db.orders.has(id),
     sets: sets.suggest(top, offered),
     shortfalls: sets.shortfalls(top, offered),
   }

@@ -6,6 +6,8 @@ import ./layout { Layout }
 import ./account_screen
 import ./log_screen
 import ./logs_screen
+import ./order_screen
+import ./orders_screen
 import ./people_screen
 import ./reset_screens
 import ./sign_in { SignInForm }

@@ -54,6 +54,7 @@ view Navigation(is_buyer: Bool) {
       <Icon name={icons.trees}/>
       if is_buyer { "Lumber" } else { "My logs" }
     </NavLink>
+    <NavLink href="/orders" section="orders"><Icon name={icons.clipboard_list}/>"Orders"</NavLink>
     if is_buyer {
       <NavLink href="/people" section="people"><Icon name={icons.users}/>"People"</NavLink>
     }

@@ -9,11 +9,11 @@ import ./wording { board_feet, dollars, in_inches }
 // The children are buttons that act on the set.
 pub view SetDetails(top: Top, set: PlankSet, children: view()) {
   <article class="card stack set-details">
-    <header class="row">
-      <h3><a href="/logs/{set.log_id}">"Log {set.log.mark} from {set.sawyer}"</a></h3>
+    <div class="row">
+      <h3><a href="/logs/{set.log_id}">"Log {set.log.mark}"</a> " from {set.sawyer}"</h3>
       <span class="badge" class.warning={set.log.drying is :green}>{set.log.drying.label}</span>
       <div class="row end">children()</div>
-    </header>
+    </div>
     if not set.log.note.is_blank() { <p class="note">{set.log.note}</p> }
     <div class="set-planks">
       <SetDrawing top={top} set={set.planks}/>

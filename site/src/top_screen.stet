@@ -1,26 +1,26 @@
 // One top, with the sets that can make it and the logs that fall short.
 import calls
-import locale
 import router
 import widgets/dialog
 import ../../share/lumber { Top }
 import ../../share/matching { Misfit }
+import ../../share/tally
 import ../../src/account
+import ../../src/orders { Deal }
 import ../../src/sets { Shortfall }
-import ../../src/tops
+import ../../src/tops { Comparison }
 import ./layout { Shell }
 import ./needed_by { NeededBy }
 import ./set_details { SetDetails }
 import ./set_table { SetTable }
 import ./top_form { TopEditor }
-import ./wording { in_inches }
+import ./wording { day_of, dollars, in_inches }
 
 // `log` is the id of the log whose set is open. At first that's the cheapest.
 view TopScreen(id: Text, edit log: Text = "") at "/tops/{id}" in Shell {
   live is_buyer = await Server.account.is_buyer()
   live comparison = await Server.tops.compare(id)
   live top = @comparison.top
-  live open_set = @comparison.sets.first_where(set => @log.is_empty() or set.log_id == @log)
 
   <title>{@top.title}</title>
   <header>
@@ -32,41 +32,78 @@ view TopScreen(id: Text, edit log: Text = "") at "/tops/{id}" in Shell {
   </header>
   <div class="row facts">
     <small>"{@top.trim}” is trimmed from each edge of a plank"</small>
-    <small>"Posted {locale.date_time(@comparison.posted_at)}"</small>
+    <small>"Posted {day_of(@comparison.posted_at)}"</small>
     if @top.needed_by is some(day) { <NeededBy day={day}/> }
   </div>
   if not @top.note.is_blank() { <p class="note">{@top.note}</p> }
 
-  if @comparison.sets.is_empty() {
+  if @comparison.is_ordered {
+    <p class="alert success">
+      <span>
+        "A set has been accepted for this top. " <a href="/orders/{id}">"See the order"</a>
+      </span>
+    </p>
+    return
+  }
+
+  if not @comparison.sets.is_empty() {
+    <Sets comparison={@comparison} is_buyer={@is_buyer} log_id={edit @log}/>
+  } else if @is_buyer {
     <p class="empty">
-      if @is_buyer {
-        "No single log can make this top yet. Sets appear here as sawyers offer planks."
-      } else {
-        "None of your logs can make this top yet."
-      }
+      "No single log can make this top yet. Sets appear here as sawyers offer planks."
     </p>
   } else {
-    <section>
-      <h2>
-        if @is_buyer { "Compare the sets" } else { "Your sets" }
-      </h2>
-      <SetTable
-        top={@top}
-        sets={@comparison.sets}
-        open_id={@open_set?.log_id else ""}
-        is_ranked={@is_buyer}
-        on.open={@log = value}
-      />
-      if @open_set is some(set) {
-        <SetDetails key={set.log_id} top={@top} set={set}/>
-      } else {
-        <p class="alert warning">
-          "The set that you had open is no longer on offer. Choose another above."
-        </p>
-      }
-    </section>
+    <p class="empty">"None of your logs can make this top yet."</p>
   }
   if not @comparison.shortfalls.is_empty() { <Shortfalls shortfalls={@comparison.shortfalls}/> }
+}
+
+view Sets(comparison: Comparison, is_buyer: Bool, edit log_id: Text) {
+  live top = comparison.top
+  live open_set = comparison.sets.first_where(set => @log_id.is_empty() or set.log_id == @log_id)
+
+  <section>
+    <h2>
+      if is_buyer { "Compare the sets" } else { "Your sets" }
+    </h2>
+    <SetTable
+      top={@top}
+      sets={comparison.sets}
+      open_id={@open_set?.log_id else ""}
+      is_ranked={is_buyer}
+      on.open={@log_id = value}
+    />
+    if @open_set is some(set) {
+      <SetDetails top={@top} set={set}>
+        if is_buyer {
+          <AcceptButton key={@log_id} deal={Deal { top_id: comparison.id, top: @top, set }}/>
+        }
+      </SetDetails>
+    } else {
+      <p class="alert warning">
+        "The set that you had open is no longer on offer. Choose another above."
+      </p>
+    }
+  </section>
+}
+
+view AcceptButton(deal: Deal) {
+  live decision = calls.deciding_on(deal)
+  live price = dollars(tally.price(deal.set.planks))
+
+  <button
+    class="primary"
+    on.click={
+      question: Text = "Buy {deal.set.planks.size.with_noun("plank", "planks")} for {@price}?"
+      detail: Text = "This orders the set from {deal.set.sawyer}, out of log {deal.set.log.mark}."
+      if await dialog.confirm(question, detail: detail, accept: "Accept") {
+        await Server.orders.accept(@decision.seen)
+        router.push("/orders/{deal.top_id}")
+      }
+    }
+  >
+    "Accept for {@price}"
+  </button>
 }
 
 view TopButtons(id: Text, top: Top) {
