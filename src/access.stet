@@ -93,6 +93,14 @@ pub fn planks_on_offer(db: State, user: User, log_id: Str) -> List<Plank> {
   })
 }
 
+// Each comes with the id of the top that it was sold for.
+pub fn sold_planks(db: State, user: User, log_id: Str) -> List<(Plank, Text)> {
+  db.planks.all().under(log_id).to_list().filter_map(((key, saved)) => {
+    top_id = try saved.sold_for
+    some((try priced(db, user, key, saved), top_id))
+  })
+}
+
 pub fn plank_to_change(db: State, user: User, key: PlankKey) -> Plank {
   _ = log_to_change(db, user, key.0)
   saved = db.planks.get(key) else fail calls.not_found("That plank has been withdrawn.")

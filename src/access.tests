@@ -18,6 +18,7 @@ test "each route keeps users apart" with scenarios {
     :shared("/_calls/tops/list"),
     :shared_input("/_calls/tops/compare", "id"),
     :shared_reply("/_calls/tops/compare"),
+    :shared_reply("/_calls/tops/for_log"),
 
     // A mark is only a label, and two sawyers may use the same one.
     :shared_input("/_calls/logs/*", "mark"),

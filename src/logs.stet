@@ -8,15 +8,28 @@ import ./account
 import ./planks
 import ./state { SavedLog, State }
 
-pub data ListedLog { key id: Text, sawyer: Text, details: LogDetails, on_offer: List<Plank> }
+pub data SoldPlank { plank: Plank, top_id: Text }
 
-pub fn listed(db: State, user: User, id: Str, saved: SavedLog) -> ListedLog {
+pub data ListedLog {
+  key id: Text,
+  sawyer: Text,
+  details: LogDetails,
+  on_offer: List<Plank>,
+  sold: List<SoldPlank>,
+}
+
+fn listed(db: State, user: User, id: Str, saved: SavedLog) -> ListedLog {
   ListedLog {
     id,
     sawyer: account.name_of(db, saved.sawyer_id),
     details: saved.details,
     on_offer: access.planks_on_offer(db, user, id),
+    sold: access.sold_planks(db, user, id).map(((plank, top_id)) => SoldPlank { plank, top_id }),
   }
+}
+
+pub fn find(db: State, user: User, id: Str) -> ListedLog {
+  listed(db, user, id, access.log(db, user, id))
 }
 
 // Gives the newest first.
@@ -26,9 +39,7 @@ pub fn visible_to(db: State, user: User) -> List<ListedLog> {
 
 export query list(user: User, db: State) -> List<ListedLog> { visible_to(db, user) }
 
-export query one(user: User, db: State, id: Text) -> ListedLog {
-  listed(db, user, id, access.log(db, user, id))
-}
+export query one(user: User, db: State, id: Text) -> ListedLog { find(db, user, id) }
 
 export mutation add(user: User, edit db: State, edit tx: Tx, details: LogDetails) -> Text {
   access.check_sawyer(user)

@@ -1,8 +1,10 @@
 import test_tabs { css }
 import server/scenarios
+import ../share/lumber { Top }
 import ./account { joined, signed_in }
-import ./fixtures { walnut }
+import ./fixtures { accepting, farm_table, offer_log, plank, sized, walnut }
 import ./main { play }
+import ./tops
 
 test "a sawyer adds a log, edits it and removes it" with scenarios, test_tabs {
   play(() => {
@@ -52,5 +54,31 @@ test "the buyer can only look at a log, and another sawyer can't even do that" w
     expect amos.send(Server.logs.one(id)) fails e and e.kind is :not_found
     expect amos.send(removing) fails e and e.kind is :not_found
     expect amos.send(renaming) fails e and e.kind is :not_found
+  })
+}
+
+test "a log shows which planks are sold, and which tops the rest can make"
+    with scenarios, test_tabs {
+  play(() => {
+    (buyer, eli) = (signed_in("admin"), joined("eli"))
+    id = offer_log(eli, walnut("W-1"), [
+      plank(1, "72", "20", "2", 90), plank(2, "72", "40", "2", 300),
+    ])
+    buyer.send(accepting(buyer, buyer.send(Server.tops.post(farm_table()))))
+    bench = Top { title: "Bench", wood: :walnut, size: sized("48", "14", "2") }
+    for top in [farm_table(), bench, Top { ..farm_table(), wood: :ash }] {
+      _ = buyer.send(Server.tops.post(top))
+    }
+
+    tab = eli.open_tab("/logs/{id}")
+    expect tab.texts(css("tbody td:nth-child(2)")) == ["On offer", "Sold"]
+    expect tab.texts(css(".prospects a")) == ["Farm table", "Bench"]
+    expect tab.texts(css(".prospects .badge"))
+      == ["16 1/2” short of the width", "This log makes it, for $90.00"]
+    expect tab.value("Plank no.") == "3"
+    expect not tab.is_visible("Edit plank 2") and not tab.is_visible("Remove log")
+
+    tab.click("My logs")
+    expect tab.texts(css("tbody td")) == ["W-1", "Walnut", "Kiln-dried", "1", "20.0", "$90.00"]
   })
 }

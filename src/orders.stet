@@ -36,7 +36,7 @@ pub data Deal { top_id: Text, top: Top, set: PlankSet }
 export mutation accept(user: User, edit db: State, edit tx: Tx, seen: Seen<Deal>) {
   (top_id, log_id) = (seen.value.top_id, seen.value.set.log_id)
   top = access.posting_to_change(db, user, top_id).top
-  set = sets.set_from(top, logs.listed(db, user, log_id, access.log(db, user, log_id)))
+  set = sets.set_from(top, logs.find(db, user, log_id))
     else fail calls.invalid("That log can no longer make this top, so nothing was ordered.")
   seen.check_unchanged(
     Deal { top_id, top, set },

@@ -21,8 +21,8 @@ test "a sawyer lists planks, typing only a width and a price after the first"
     tab.type("Price ($)", "85.50")
     tab.click("Offer plank")
     expect tab.texts(css("tbody td")) == [
-      "No. 1", "96”", "12”", "2”", "16.0", "$100.00", "$6.25", "",
-      "No. 2", "96”", "9 1/2”", "2”", "12.7", "$85.50", "$6.75", "",
+      "No. 1", "On offer", "96”", "12”", "2”", "16.0", "$100.00", "$6.25", "",
+      "No. 2", "On offer", "96”", "9 1/2”", "2”", "12.7", "$85.50", "$6.75", "",
     ]
 
     tab.click("My logs")

@@ -47,7 +47,7 @@ pub fn shortfalls(top: Top, offered: [ListedLog]) -> List<Shortfall> {
     .sorted_by(shortfall => shortfall.short_by)
 }
 
-fn shortfall_of(top: Top, log: ListedLog) -> Shortfall {
+pub fn shortfall_of(top: Top, log: ListedLog) -> Shortfall {
   fitting = log.on_offer.filter(plank => matching.misfit(top, plank.size) is none)
   Shortfall {
     log_id: log.id,

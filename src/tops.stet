@@ -19,15 +19,19 @@ pub data Comparison {
   shortfalls: List<Shortfall>,
 }
 
-// Gives the tops that are needed soonest first, and those with no date last.
 export query list(user: User, db: State) -> List<PostedTop> {
-  var open = access.open_tops(db, user)
-  open.sort_with((a, b) => is_needed_sooner(a.1, b.1))
   offered = logs.visible_to(db, user)
-  open.map(((id, top)) => {
+  soonest_first(db, user).map(((id, top)) => {
     suggested = sets.suggest(top, offered)
     PostedTop { id, top, set_count: suggested.size, cheapest: suggested.first() }
   })
+}
+
+// Tops with no date come last.
+fn soonest_first(db: State, user: User) -> List<(Text, Top)> {
+  var open = access.open_tops(db, user)
+  open.sort_with((a, b) => is_needed_sooner(a.1, b.1))
+  open
 }
 
 fn is_needed_sooner(top: Top, other: Top) -> Bool {
@@ -47,6 +51,24 @@ export query compare(user: User, db: State, id: Text) -> Comparison {
     sets: sets.suggest(top, offered),
     shortfalls: sets.shortfalls(top, offered),
   }
+}
+
+pub type Outcome = makes(PlankSet) | falls_short(Shortfall)
+pub data Prospect { key top_id: Text, top: Top, outcome: Outcome }
+
+// Says how one log does for each top of its wood.
+export query for_log(user: User, db: State, log_id: Text) -> List<Prospect> {
+  log = logs.find(db, user, log_id)
+  soonest_first(db, user)
+    .filter(((_, top)) => top.wood == log.details.wood)
+    .map(((top_id, top)) => {
+      outcome: Outcome = match sets.set_from(top, log) {
+        some(set) => :makes(set)
+        none => :falls_short(sets.shortfall_of(top, log))
+      }
+
+      Prospect { top_id, top, outcome }
+    })
 }
 
 export mutation post(user: User, edit db: State, edit tx: Tx, top: Top) -> Text {

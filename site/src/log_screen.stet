@@ -2,16 +2,20 @@
 import calls
 import router
 import widgets/dialog
+import ../../share/tally
 import ../../src/account
 import ../../src/logs { ListedLog }
+import ../../src/tops { Prospect }
 import ./layout { Shell }
 import ./log_form { LogEditor }
 import ./plank_forms { NewPlankForm }
 import ./plank_table { PlankTable }
+import ./wording { dollars, in_inches }
 
 view LogScreen(id: Text) at "/logs/{id}" in Shell {
   live is_buyer = await Server.account.is_buyer()
   live log = await Server.logs.one(id)
+  live prospects = await Server.tops.for_log(id)
   live details = @log.details
 
   <title>"Log {@details.mark}"</title>
@@ -28,6 +32,30 @@ view LogScreen(id: Text) at "/logs/{id}" in Shell {
     <h2>"Planks"</h2>
     <PlankTable log={@log} may_change={not @is_buyer}/>
   </section>
+  <section>
+    <h2>"Tops in {@details.wood.label.lower_ascii()}"</h2>
+    if @prospects.is_empty() { <p class="muted">"The shop needs none right now."</p> }
+    <ul class="list prospects">
+      for prospect in @prospects { <ProspectRow prospect={prospect}/> }
+    </ul>
+  </section>
+}
+
+view ProspectRow(prospect: Prospect) {
+  <li>
+    <div>
+      <a href="/tops/{prospect.top_id}">{prospect.top.title}</a>
+      <small>{prospect.top.size.label()}</small>
+    </div>
+    match prospect.outcome {
+      :makes(set) => <span class="badge success">
+        "This log makes it, for {dollars(tally.price(set.planks))}"
+      </span>
+      :falls_short(shortfall) => <span class="badge">
+        "{in_inches(shortfall.short_by)} short of the width"
+      </span>
+    }
+  </li>
 }
 
 view LogButtons(log: ListedLog) {
@@ -35,17 +63,19 @@ view LogButtons(log: ListedLog) {
   var is_editing = false
 
   <button class="ghost" on.click={@is_editing = true}>"Edit log"</button>
-  <button
-    class="ghost"
-    on.click={
-      question: Text = "Remove log {log.details.mark} and its planks?"
-      if await dialog.confirm(question, accept: "Remove", is_destructive: true) {
-        await Server.logs.remove(@decision.seen)
-        router.replace("/logs")
+  if log.sold.is_empty() {
+    <button
+      class="ghost"
+      on.click={
+        question: Text = "Remove log {log.details.mark} and its planks?"
+        if await dialog.confirm(question, accept: "Remove", is_destructive: true) {
+          await Server.logs.remove(@decision.seen)
+          router.replace("/logs")
+        }
       }
-    }
-  >
-    "Remove log"
-  </button>
+    >
+      "Remove log"
+    </button>
+  }
   if @is_editing { <LogEditor log={log} on.close={@is_editing = false}/> }
 }

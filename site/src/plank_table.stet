@@ -20,11 +20,12 @@ data PlankRow {
   volume: Int,
   price: Usd,
   unit_price: Usd,
+  sold_for: Text?,
 }
 
 PlankRow is fields.Fields
 
-fn plank_row(plank: Plank) -> PlankRow {
+fn plank_row(plank: Plank, sold_for: Text?) -> PlankRow {
   PlankRow {
     number: plank.number,
     length: plank.size.length.sixteenths,
@@ -33,12 +34,14 @@ fn plank_row(plank: Plank) -> PlankRow {
     volume: tally.volume_of(plank.size),
     price: plank.price,
     unit_price: tally.price_per_board_foot(plank),
+    sold_for,
   }
 }
 
 pub view PlankTable(log: ListedLog, may_change: Bool) {
   live columns = [
     column("number", "Plank"),
+    column("sold_for", "Status", sortable: false, cell_class: "card-top"),
     column("length", "Length"),
     column("width", "Width"),
     column("thickness", "Thickness"),
@@ -48,7 +51,8 @@ pub view PlankTable(log: ListedLog, may_change: Bool) {
     data_table.actions_column("Change", width: 104),
   ].filter(it => may_change or not it.is_actions)
   var query = data_table.Query { page_size: 100 }  // A log's planks all fit on one page.
-  live rows = log.on_offer.map(plank_row)
+  live rows = log.on_offer.map(plank => plank_row(plank, none))
+    + log.sold.map(sold => plank_row(sold.plank, sold.top_id))
   live table = data_table.table(
     @rows,
     row => "{row.number}",
@@ -63,6 +67,11 @@ pub view PlankTable(log: ListedLog, may_change: Bool) {
     view cell(row, field) {
       match field {
         "number" => "No. {row.number}"
+        "sold_for" => if row.sold_for is some(top_id) {
+          <a href="/orders/{top_id}">"Sold"</a>
+        } else {
+          "On offer"
+        }
         "length" => "{in_inches(row.length)}"
         "width" => "{in_inches(row.width)}"
         "thickness" => "{in_inches(row.thickness)}"
