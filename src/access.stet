@@ -123,7 +123,14 @@ pub fn order(db: State, user: User, top_id: Str) -> Order {
     return placed
   }
 
-  fail calls.not_found("There's no such order.")
+  fail calls.not_found("There's no such order. It may have been canceled.")
+}
+
+pub fn order_to_change(db: State, user: User, top_id: Str) -> Order {
+  check_buyer(user)
+  placed = order(db, user, top_id)
+  if placed.received_at is not none { fail calls.invalid("That order has already been received.") }
+  placed
 }
 
 pub fn planks_in(db: State, user: User, placed: Order) -> List<Plank> {

@@ -70,6 +70,8 @@ fn set_up_users(name: Str) -> Customer {
     staff: [copy admin, copy clerk],  // They may see every user's data.
     staff_only: [
       "/_calls/people/*", "/_calls/orders/accept",
+      "/_calls/orders/cancel",
+      "/_calls/orders/receive",
       "/_calls/tops/post", "/_calls/tops/update", "/_calls/tops/remove",
     ],
     refused: [(signed_out, "/_calls/account/my_name"), (clerk, only_for_admins)],

@@ -20,6 +20,12 @@ fn sold_planks_are_ordered(before: State, after: State) -> Bool {
   after.planks.all_changes(before.planks, (key, _, plank) => {
     after.order_lists(plank?.sold_for else return true, key)
   })
+    and after.orders.all_changes(before.orders, (top_id, old_order, new_order) => {
+      (some(canceled), none) = (old_order, new_order) else return true
+      canceled.numbers.all(
+        number => after.planks.get((canceled.log_id, number))?.sold_for != top_id
+      )
+    })
 }
 
 fn sold_planks_stay_put(before: State, after: State) -> Bool {
@@ -34,7 +40,10 @@ fn terms_stay_fixed(before: State, after: State) -> Bool {
       before.prices,
       (key, _, _) => after.planks.get(key)?.sold_for is none,
     )
-    and after.orders.all_old_rows(before.orders, _ => false)
+    and after.orders.all_changes(before.orders, (_, old_order, new_order) => {
+      (some(was), some(now)) = (old_order, new_order) else return true
+      now == Order { ..was, received_at: now.received_at }
+    })
 }
 
 fn sold_logs_stay_put(before: State, after: State) -> Bool {

@@ -8,7 +8,13 @@ import ./logs
 import ./sets { PlankSet }
 import ./state { Order, SavedPlank, State }
 
-pub data ListedOrder { key top_id: Text, top: Top, set: PlankSet, accepted_at: Moment }
+pub data ListedOrder {
+  key top_id: Text,
+  top: Top,
+  set: PlankSet,
+  accepted_at: Moment,
+  received_at: Moment?,
+}
 
 fn listed(db: State, user: User, top_id: Str, order: Order) -> ListedOrder {
   sawyer = account.name_of(db, access.log(db, user, order.log_id).sawyer_id)
@@ -18,6 +24,7 @@ fn listed(db: State, user: User, top_id: Str, order: Order) -> ListedOrder {
     top: access.posting(db, user, top_id).top,
     set: PlankSet { log_id: order.log_id, sawyer, log: order.log, planks },
     accepted_at: order.accepted_at,
+    received_at: order.received_at,
   }
 }
 
@@ -57,4 +64,30 @@ fn place(edit db: State, top_id: Text, order: Order) {
   }
 
   db.orders.insert(top_id, order)
+}
+
+export mutation receive(user: User, edit db: State, edit tx: Tx, seen: Seen<ListedOrder>) {
+  top_id = seen.value.top_id
+  order = access.order_to_change(db, user, top_id)
+  seen.check_unchanged(listed(db, user, top_id, order))
+  db.orders.put(top_id, Order { ..order, received_at: tx.now })
+}
+
+// The planks go back on offer, and the top goes back on the board.
+export mutation cancel(user: User, edit db: State, seen: Seen<ListedOrder>) {
+  top_id = seen.value.top_id
+  order = access.order_to_change(db, user, top_id)
+  seen.check_unchanged(listed(db, user, top_id, order))
+  release(edit db, top_id, order)
+}
+
+fn release(edit db: State, top_id: Text, order: Order) {
+  for number in order.numbers {
+    key = (order.log_id, number)
+    plank = db.planks.get(key) else panic("an order's planks are saved")
+    if plank.sold_for != top_id { panic("an order's planks are sold for its top") }
+    db.planks.put(key, SavedPlank { ..plank, sold_for: none })
+  }
+
+  db.orders.remove(top_id)
 }

@@ -137,6 +137,19 @@ test "what was bought can't be changed afterward, by the sawyer or the buyer" {
   })
 }
 
+test "a late cancellation doesn't undo a newer order for the same top" {
+  play(() => {
+    Board { buyer, eli, top_id, log_id } = set_up()
+    buyer.send(accepting(buyer, top_id))
+    first = Seen.of(buyer.send(Server.orders.one(top_id)))
+    buyer.send(Server.orders.cancel(first))
+    buyer.send(accepting(buyer, top_id))
+    expect buyer.send(Server.orders.cancel(first)) fails e and e.code == "changed_elsewhere"
+    expect buyer.send(Server.orders.receive(first)) fails e and e.code == "changed_elsewhere"
+    expect on_offer(eli, log_id) == [4, 5, 6]
+  })
+}
+
 // ## Through the page
 
 test "the buyer accepts the dearer set, and only its sawyer sees the order" with test_tabs {
@@ -155,7 +168,7 @@ test "the buyer accepts the dearer set, and only its sawyer sees the order" with
     expect tab.count(css(".set-details li")) == 4 and tab.is_visible("$380.00")
 
     expect amos.open_tab("/orders").texts(css("tbody td"))
-      == ["Farm table", "A-7", "1, 2, 3, 4", "Mar 1, 2027", "$380.00"]
+      == ["Farm table", "A-7", "1, 2, 3, 4", "Mar 1, 2027", "Awaited", "$380.00"]
     expect eli.open_tab("/orders").has_text(css(".empty"), "When the shop accepts")
     expect eli.send(Server.orders.one(top_id)) fails e and e.kind is :not_found
   })
@@ -203,5 +216,42 @@ test "the buyer is told if the planks go to another table while they confirm" wi
     }
 
     expect buyer.send(Server.orders.one(top_id)) fails e and e.kind is :not_found
+  })
+}
+
+test "canceling an order frees its planks and its top" with test_tabs {
+  play(() => {
+    Board { buyer, eli, top_id, log_id } = set_up()
+    buyer.send(accepting(buyer, top_id))
+    tab = buyer.open_tab("/orders/{top_id}")
+    tab.click("Cancel order")
+    tab.click("Cancel it")
+    expect tab.is_visible("Accept for $330.50")
+    expect on_offer(eli, log_id).size == 6 and eli.send(Server.orders.list()).is_empty()
+  })
+}
+
+test "only the buyer can receive or cancel an order, and a received one stays" with test_tabs {
+  play(() => {
+    Board { buyer, eli, top_id, .. } = set_up()
+    buyer.send(accepting(buyer, top_id))
+    awaited = Seen.of(eli.send(Server.orders.one(top_id)))
+    expect eli.send(Server.orders.receive(awaited)) fails e and e.kind is :forbidden
+    expect eli.send(Server.orders.cancel(awaited)) fails e and e.kind is :forbidden
+
+    wait(24h)
+    expect eli.open_tab("/orders/{top_id}").count(css(".set-details button")) == 0
+    tab = buyer.open_tab("/orders/{top_id}")
+    tab.click("Mark as received")
+    tab.click("Yes, all of them")
+    expect tab.is_visible("Accepted Mar 1, 2027") and tab.is_visible("Received Mar 2, 2027")
+    expect not tab.is_visible("Cancel order")
+    received = Seen.of(buyer.send(Server.orders.one(top_id)))
+    expect buyer.send(Server.orders.cancel(received)) fails e
+      and e.message.contains("already been received")
+
+    tab.click("Orders")
+    expect tab.texts(css("tbody td"))
+      == ["Farm table", "eli", "E-1", "1, 2, 3", "Mar 1, 2027", "Received", "$330.50"]
   })
 }

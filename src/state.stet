@@ -30,7 +30,13 @@ pub type PlankKey = (Text, Int)
 pub data SavedPlank { size: Dimensions, sold_for: Text? = none }
 
 // An accepted set, whose planks are listed widest first. `log` is how its log was described then.
-pub data Order { log_id: Text, log: LogDetails, numbers: List<Int>, accepted_at: Moment }
+pub data Order {
+  log_id: Text,
+  log: LogDetails,
+  numbers: List<Int>,
+  accepted_at: Moment,
+  received_at: Moment? = none,
+}
 
 pub type State {
   // By user id. Show these to others, and not email addresses.
@@ -107,6 +113,9 @@ pub State is saved_state.Stored {
       sold_planks_stay_put(before, after),
     )
     tx.guard_rule("an order's top, planks and prices are fixed", terms_stay_fixed(before, after))
+    stays_received = orders.all_old_rows(before.orders, order => order.received_at is none)
+    tx.guard_rule("a received order isn't canceled or changed", stays_received)
+
     tx.guard_rule(
       "a log with sold planks keeps its mark and wood",
       sold_logs_stay_put(before, after),

@@ -47,7 +47,10 @@ fn sample_state() -> State {
 
 // Returns the rule that this edit breaks, or "" if it's allowed. Ruth is the buyer.
 fn broken_rule(user_id: Str, make_edit: fn(edit State)) -> Text {
-  before = sample_state()
+  broken_rule_from(sample_state(), user_id, make_edit)
+}
+
+fn broken_rule_from(before: State, user_id: Str, make_edit: fn(edit State)) -> Text {
   role = if user_id == "ruth" { Role.buyer } else { Role.sawyer }
   var after = copy before, tx = saved_state.fake_tx(user_id, Moment.epoch(), role.rank())
   make_edit(edit after)
@@ -127,4 +130,21 @@ test "a log with sold planks keeps its mark and wood" {
   changed = SavedLog { sawyer_id: "eli", details }
   expect broken_rule("eli", db => db.logs.put("w1", changed)).contains("keeps its mark")
   expect broken_rule("eli", db => db.logs.remove("w1")).contains("keeps its mark")
+}
+
+fn force_cancel(edit db: State, freed: [Int]) {
+  db.orders.remove("ordered")
+  for number in freed { set_sold_for(edit db, number, none) }
+}
+
+test "a canceled order frees all of its planks" {
+  expect broken_rule("ruth", db => force_cancel(edit db, [1, 2])) == ""
+  expect broken_rule("ruth", db => force_cancel(edit db, [1])).contains("part of an order")
+}
+
+test "a received order isn't canceled" {
+  var received = sample_state()
+  _ = received.orders.update("ordered", order => { order.received_at = Moment.epoch() })
+  expect broken_rule_from(received, "ruth", db => force_cancel(edit db, [1, 2]))
+    .contains("a received order")
 }

@@ -1,11 +1,17 @@
 // One order. It prints on a single sheet, for a workshop or a mill that has no screen.
+import calls
 import icons { Icon }
-import ../../src/orders
+import router
+import widgets/dialog
+import ../../src/account
+import ../../src/orders { ListedOrder }
 import ./layout { Shell }
+import ./needed_by { NeededBy }
 import ./set_details { SetDetails }
 import ./wording { day_of }
 
 view OrderScreen(top_id: Text) at "/orders/{top_id}" in Shell {
+  live is_buyer = await Server.account.is_buyer()
   live order = await Server.orders.one(top_id)
   live top = @order.top
 
@@ -20,7 +26,46 @@ view OrderScreen(top_id: Text) at "/orders/{top_id}" in Shell {
   <div class="row facts">
     <small>"{@top.trim}” is trimmed from each edge of a plank"</small>
     <small>"Accepted {day_of(@order.accepted_at)}"</small>
+    if @order.received_at is some(moment) {
+      <span class="badge success">"Received {day_of(moment)}"</span>
+    } else {
+      if @top.needed_by is some(day) { <NeededBy day={day}/> }
+      <span class="badge warning">"Awaited at the shop"</span>
+    }
   </div>
   if not @top.note.is_blank() { <p class="note">{@top.note}</p> }
-  <SetDetails top={@top} set={@order.set}/>
+  <SetDetails top={@top} set={@order.set}>
+    if @is_buyer and @order.received_at is none { <OrderButtons order={@order}/> }
+  </SetDetails>
+}
+
+view OrderButtons(order: ListedOrder) {
+  live decision = calls.deciding_on(order)
+
+  fn cancel() {
+    if await dialog.confirm(
+      "Cancel this order?",
+      detail: "Its planks go back on offer, and the top goes back on the board.",
+      accept: "Cancel it",
+      decline: "Keep it",
+      is_destructive: true,
+    ) {
+      await Server.orders.cancel(@decision.seen)
+      router.replace("/tops/{order.top_id}")
+    }
+  }
+
+  fn receive() {
+    if await dialog.confirm(
+      "Have all the planks arrived?",
+      detail: "After this, the order can't be canceled.",
+      accept: "Yes, all of them",
+      decline: "Not yet",
+    ) {
+      await Server.orders.receive(@decision.seen)
+    }
+  }
+
+  <button class="ghost" on.click={await cancel()}>"Cancel order"</button>
+  <button class="primary" on.click={await receive()}>"Mark as received"</button>
 }

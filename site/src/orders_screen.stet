@@ -30,6 +30,8 @@ data OrderRow {
   mark: Text,
   numbers: Text,
   accepted_at: Moment,
+  is_awaited: Bool,
+  status: Text,
   price: Usd,
 }
 
@@ -46,6 +48,8 @@ fn order_row(order: ListedOrder) -> OrderRow {
       .map(plank => Text("{plank.number}"))
       .join(", "),
     accepted_at: order.accepted_at,
+    is_awaited: order.received_at is none,
+    status: if order.received_at is none { "Awaited" } else { "Received" },
     price: tally.price(order.set.planks),
   }
 }
@@ -57,6 +61,7 @@ view OrderTable(rows: List<OrderRow>, is_buyer: Bool) {
     column("mark", "Log"),
     column("numbers", "Plank numbers"),
     column("accepted_at", "Accepted"),
+    column("status", "Status", filter: true, cell_class: "card-top"),
     column("price", "Price"),
   ].filter(it => is_buyer or it.field != "sawyer")
   live table = data_table.table(rows, row => row.top_id, @columns, default_sort: "-accepted_at")
@@ -66,6 +71,7 @@ view OrderTable(rows: List<OrderRow>, is_buyer: Bool) {
       match field {
         "title" => <a class="row-link" href="/orders/{row.top_id}">{row.title}</a>
         "accepted_at" => "{day_of(row.accepted_at)}"
+        "status" => <span class="badge" class.warning={row.is_awaited}>{row.status}</span>
         "price" => "{dollars(row.price)}"
         else => "{@table.cell_text(row, field)}"
       }
