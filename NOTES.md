@@ -36,3 +36,4 @@ Prices:
 - A plank has a number from 1 to 99, which no other plank of its log has. Its price is for the whole plank, in dollars.
 - Tops are listed by the day that they're needed. One whose day has passed is marked, and stays on the board.
 - Canceling an order puts its planks back on offer and its top back on the board. No record of it is shown afterward.
+- A sawyer's unsold planks are off the board while their account is disabled, or has another role. Their orders stand.

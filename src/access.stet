@@ -51,9 +51,13 @@ pub fn posting_to_change(db: State, user: User, id: Str) -> Posting {
 
 // ## Logs
 
-// A buyer sees every log, and a sawyer only their own. They come with their ids, oldest first.
+// A buyer gets every current sawyer's logs, and a sawyer only their own. They come with their ids,
+// oldest first.
 pub fn logs(db: State, user: User) -> List<(Text, SavedLog)> {
-  if roles.is_buyer(user.role) { return db.logs.all().to_list() }
+  if roles.is_buyer(user.role) {
+    return db.logs.all().to_list().filter(((_, saved)) => not db.not_selling.has(saved.sawyer_id))
+  }
+
   db.logs.all_with_key(it => it.sawyer, user.id).to_list()
 }
 
@@ -88,6 +92,8 @@ fn priced(db: State, user: User, key: PlankKey, saved: SavedPlank) -> Plank? {
 
 // These are in the order of their numbers. Another sawyer gets none of them.
 pub fn planks_on_offer(db: State, user: User, log_id: Str) -> List<Plank> {
+  if db.logs.get(log_id) is some(saved) and db.not_selling.has(saved.sawyer_id) { return [] }
+
   db.planks.all().under(log_id).to_list().filter_map(((key, saved)) => {
     if saved.sold_for is none { priced(db, user, key, saved) } else { none }
   })

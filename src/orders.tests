@@ -9,6 +9,7 @@ import ./fixtures {
   walnut,
 }
 import ./main { play }
+import ./people { invited }
 import ./planks { Terms }
 import ./tops
 
@@ -147,6 +148,24 @@ test "a late cancellation doesn't undo a newer order for the same top" {
     expect buyer.send(Server.orders.cancel(first)) fails e and e.code == "changed_elsewhere"
     expect buyer.send(Server.orders.receive(first)) fails e and e.code == "changed_elsewhere"
     expect on_offer(eli, log_id) == [4, 5, 6]
+  })
+}
+
+test "a sawyer's planks leave the board while they're disabled, or are a buyer" {
+  play(() => {
+    (buyer, (eli, eli_id)) = (signed_in("admin"), invited("eli"))
+    (top_id, _) = (buyer.send(Server.tops.post(farm_table())), offer_elis_log(eli))
+    as_seen = accepting(buyer, top_id)
+    buyer.send(
+      each(Server.people.set_disabled(eli_id, true), Server.people.set_role(eli_id, :buyer))
+    )
+    expect buyer.send(Server.tops.compare(top_id)).sets.is_empty()
+    expect buyer.send(Server.logs.list()).is_empty()
+    expect buyer.send(as_seen) fails e and e.message.contains("can no longer make this top")
+
+    buyer.send(Server.people.set_disabled(eli_id, false))
+    buyer.send(Server.people.set_role(eli_id, :sawyer))
+    buyer.send(as_seen)
   })
 }
 

@@ -1,4 +1,4 @@
-// What staff and admins do to other people's accounts. Each can change those of a lower rank, and
+// What buyers and admins do to other people's accounts. Each can change those of a lower rank, and
 // admins can also demote or disable each other. Nobody can change their own, so an admin is always
 // left.
 //
@@ -74,15 +74,16 @@ export mutation withdraw(staff: Staff, edit db: State, edit tx: Tx, id: Text) {
   db.names.remove(id)
 }
 
-export mutation set_role(staff: Staff, edit _db: State, edit tx: Tx, id: Text, role: Role) {
+export mutation set_role(staff: Staff, edit db: State, edit tx: Tx, id: Text, role: Role) {
   roles.check_at_least(staff.role, :admin)
   members.set_role(edit tx, id, role.rank(), members.as_staff(staff), database)
+  note_whether_selling(edit db, tx, id)
 }
 
 // For someone who has left. They're signed out and can't sign in, and their rows stay.
 export mutation set_disabled(
   staff: Staff,
-  edit _db: State,
+  edit db: State,
   edit tx: Tx,
   id: Text,
   is_disabled: Bool,
@@ -92,4 +93,13 @@ export mutation set_disabled(
   } else {
     members.enable(edit tx, id, members.as_staff(staff), database)
   }
+
+  note_whether_selling(edit db, tx, id)
+}
+
+// Someone who can no longer act as a sawyer couldn't fill an order, or withdraw their planks.
+fn note_whether_selling(edit db: State, tx: Tx, id: Str) {
+  is_selling =
+    tx.members.get(id) is some(member) and not member.disabled and not roles.is_buyer(member.role)
+  if is_selling { db.not_selling.remove(id) } else { db.not_selling.put(id, ()) }
 }

@@ -41,6 +41,10 @@ pub data Order {
 pub type State {
   // By user id. Show these to others, and not email addresses.
   pub names: store.Table<Text, UserName> = store.Table(),
+
+  // The people whose planks are off the board, since they've been disabled or have joined the shop.
+  pub not_selling: store.Table<Text, ()> = store.Table(),
+
   pub tops: store.Table<Text, Posting> = store.Table(),                               // by id
   pub logs: store.Table<Text, SavedLog, store.InMemory, LogIndexes> = store.Table(),  // by id
   pub planks: store.Table<PlankKey, SavedPlank> = store.Table(),
@@ -78,11 +82,14 @@ pub State is saved_state.Stored {
   // This runs after every change, whichever mutation, job or sign-up made it. If a rule is broken,
   // nothing is saved.
   fn rules(before: State, after: State, edit tx: saved_state.Tx) {
-    State { names, tops, logs, planks, orders, prices } = after
+    State { names, not_selling, tops, logs, planks, orders, prices } = after
     is_buyer = roles.is_buyer(tx.role)
 
     only_own_name = names.all_changes(before.names, (member_id, _, _) => member_id == tx.user_id)
     tx.guard_rule("only a buyer can set someone else's name", only_own_name or is_buyer)
+
+    only_buyers_bar = not_selling.all_changes(before.not_selling, (_, _, _) => is_buyer)
+    tx.guard_rule("only a buyer decides who may sell", only_buyers_bar)
 
     only_buyers_post = tops.all_changes(before.tops, (_, _, _) => is_buyer)
     tx.guard_rule("only a buyer can post, change or remove a top", only_buyers_post)

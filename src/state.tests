@@ -63,6 +63,11 @@ test "only a buyer can set someone else's name" {
   expect broken_rule("amos", db => db.names.put("eli", "Eli")).contains("someone else's name")
 }
 
+test "only a buyer decides who may sell" {
+  expect broken_rule("ruth", db => db.not_selling.put("eli", ())) == ""
+  expect broken_rule("amos", db => db.not_selling.put("eli", ())).contains("who may sell")
+}
+
 test "only a buyer can post, change or remove a top" {
   expect broken_rule("ruth", db => db.tops.put("new", posting())) == ""
   expect broken_rule("eli", db => db.tops.put("new", posting())).contains("only a buyer can post")
