@@ -37,3 +37,4 @@ Prices:
 - Tops are listed by the day that they're needed. One whose day has passed is marked, and stays on the board.
 - Canceling an order puts its planks back on offer and its top back on the board. No record of it is shown afterward.
 - A sawyer's unsold planks are off the board while their account is disabled, or has another role. Their orders stand.
+- A sawyer is emailed when one of their sets is accepted, and when its order is canceled, unless their account is disabled.

@@ -5,6 +5,7 @@ import ../share/lumber { Top }
 import ./access
 import ./account
 import ./logs
+import ./order_mail
 import ./sets { PlankSet }
 import ./state { Order, SavedPlank, State }
 
@@ -16,8 +17,12 @@ pub data ListedOrder {
   received_at: Moment?,
 }
 
+fn sawyer_of(db: State, user: User, order: Order) -> Text {
+  access.log(db, user, order.log_id).sawyer_id
+}
+
 fn listed(db: State, user: User, top_id: Str, order: Order) -> ListedOrder {
-  sawyer = account.name_of(db, access.log(db, user, order.log_id).sawyer_id)
+  sawyer = account.name_of(db, sawyer_of(db, user, order))
   planks = access.planks_in(db, user, order)
   ListedOrder {
     top_id,
@@ -51,7 +56,9 @@ export mutation accept(user: User, edit db: State, edit tx: Tx, seen: Seen<Deal>
   )
 
   numbers = set.planks.map(plank => Int(plank.number))
-  place(edit db, top_id, Order { log_id, log: set.log, numbers, accepted_at: tx.now })
+  order = Order { log_id, log: set.log, numbers, accepted_at: tx.now }
+  place(edit db, top_id, order)
+  order_mail.tell_accepted(edit tx, sawyer_of(db, user, order), listed(db, user, top_id, order))
 }
 
 // A mutation is one transaction, so this takes every plank or none.
@@ -74,10 +81,11 @@ export mutation receive(user: User, edit db: State, edit tx: Tx, seen: Seen<List
 }
 
 // The planks go back on offer, and the top goes back on the board.
-export mutation cancel(user: User, edit db: State, seen: Seen<ListedOrder>) {
+export mutation cancel(user: User, edit db: State, edit tx: Tx, seen: Seen<ListedOrder>) {
   top_id = seen.value.top_id
   order = access.order_to_change(db, user, top_id)
   seen.check_unchanged(listed(db, user, top_id, order))
+  order_mail.tell_canceled(edit tx, sawyer_of(db, user, order), listed(db, user, top_id, order))
   release(edit db, top_id, order)
 }
 

@@ -1,0 +1,74 @@
+// Tells a sawyer when the shop accepts or cancels one of their sets, since few will watch the
+// board.
+import error
+import json { Json }
+import smtp
+import server/backend { Tx }
+import server/jobs
+import server/mail
+import ../share/tally
+import ./mail_settings { Mailer }
+import ./orders { ListedOrder }
+import ./state { database }
+
+// A letter is written when it's queued, because a canceled order is gone by the time it's sent.
+data Letter { sawyer_id: Text, subject: Text, text: Text }
+Letter is Json { is_saved = true }
+
+data Letters {}
+
+Letters is jobs.Queue {
+  name = "order_letters"
+  Value = Letter
+}
+
+pub fn tell_accepted(edit tx: Tx, sawyer_id: Text, order: ListedOrder) {
+  text: Text = "Please set these planks aside for the shop.\n\n{plank_list(order)}"
+  Letters {}.add(edit tx, sawyer_id, Letter {
+    sawyer_id,
+    subject: "The shop has accepted your planks",
+    text,
+  })
+}
+
+pub fn tell_canceled(edit tx: Tx, sawyer_id: Text, order: ListedOrder) {
+  text: Text = "The order is canceled, and these planks are back on offer.\n\n{plank_list(order)}"
+  Letters {}.add(edit tx, sawyer_id, Letter {
+    sawyer_id,
+    subject: "The shop has canceled an order",
+    text,
+  })
+}
+
+fn plank_list(order: ListedOrder) -> Text {
+  var text: Text = "From log {order.set.log.mark}, for {order.top.title}:\n"
+  for plank in order.set.planks {
+    text.add("No. {plank.number}: {plank.size.label()}, ${plank.price}\n")
+  }
+
+  text + "Total: ${tally.price(order.set.planks)}"
+}
+
+// Sends letters until the server stops. account_mail logs what's wrong with the settings.
+pub fn send_letters() {
+  mailer = mail_settings.mailer() catch _ { return }
+  site_url = mail_settings.site_url() catch _ { return }
+  Letters {}.run_calls(database, :one_peer, job => send(mailer, site_url, job))
+}
+
+fn send(mailer: Mailer, site_url: Href, job: jobs.Job<Letter>) {
+  sawyer = database.members().get(job.value.sawyer_id) else return
+  if sawyer.disabled { return }
+
+  address =
+    smtp.Address.parse_international(sawyer.name) else fail jobs.give_up(error.other("bad address"))
+  link: Href = "{site_url}/orders"
+  message = smtp.Mail {
+    sender: smtp.Mailbox { name: "", address: mailer.sender },
+    to: [smtp.Mailbox { name: "", address }],
+    subject: job.value.subject,
+    text: "{job.value.text}\n\nYour orders as they stand now: {link}\n",
+  }
+
+  jobs.require_sent(mail.try_send_smtp(mailer.relay, job.idempotency_key, message))
+}

@@ -1,0 +1,34 @@
+import calls { Seen }
+import server/scenarios { checkpoint, last_as_reply, wait }
+import ./account { joined }
+import ./fixtures { accepting, offer_amoss_log }
+import ./main { play }
+import ./orders { Board, set_up }
+
+test "only the set's sawyer is mailed when it's accepted, and again when it's canceled"
+    with scenarios {
+  play(() => {
+    Board { buyer, top_id, .. } = set_up()
+    _ = offer_amoss_log(joined("amos"))
+    since = checkpoint()
+    buyer.send(accepting(buyer, top_id))
+    wait(20s)
+    expect last_as_reply(since.outgoing_calls("MAIL eli@example.com")).body.lines() == [
+      "Please set these planks aside for the shop.",
+      "",
+      "From log E-1, for Farm table:",
+      "No. 2: 96” × 15” × 2”, $120.50",
+      "No. 3: 96” × 13 1/2” × 2”, $110.00",
+      "No. 1: 96” × 12” × 2”, $100.00",
+      "Total: $330.50",
+      "",
+      "Your orders as they stand now: https://app.example/orders",
+    ]
+
+    buyer.send(Server.orders.cancel(Seen.of(buyer.send(Server.orders.one(top_id)))))
+    wait(20s)
+    to_eli = since.outgoing_calls("MAIL eli@example.com")
+    expect to_eli.size == 2 and last_as_reply(to_eli).contains("The order is canceled")
+    expect since.outgoing_calls("MAIL amos@example.com").is_empty()
+  })
+}
