@@ -24,8 +24,9 @@ Sets and orders:
 - While an order stands, its top, its planks, their prices, and their log's mark and wood can't change.
 - An order that has been received can't be canceled.
 
-Prices:
+Privacy:
 - No sawyer can find out another's prices, or where their own set ranks.
+- A person's phone is only shown on their orders, to the shop and to that order's sawyer.
 
 ## Other rules
 - Sizes are in inches, to the sixteenth. A finer size is refused, and not rounded.

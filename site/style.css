@@ -39,4 +39,6 @@ small.danger { color: var(--destructive); font-weight: 600 }
 .set-planks { display: grid; gap: 1rem 2rem; align-items: start }
 @media (min-width: 52rem) { .set-planks { grid-template-columns: 3fr 2fr } }
 
+.parties > div { display: grid; align-content: start }
+
 @media print { main header button, .set-details button { display: none } }

@@ -1,16 +1,33 @@
 // Joining, signing in, and a user's own account.
-import calls
+import calls { Edit }
 import server/backend { Password, Session, User }
 import ../share/joining { anyone_may_join }
 import ./account_mail
 import ./roles { Role }
-import ./state { database, State }
+import ./state { database, Phone, State }
 
 pub type UserName = state.UserName
 
 pub fn name_of(db: State, user_id: Str) -> Text { db.names.get(user_id) else "" }
 
 export query my_name(user: User, db: State) -> Text { name_of(db, user.id) }
+
+// How to reach someone about an order. `phone` may be blank.
+pub data Contact { name: UserName, phone: Phone }
+
+pub fn contact_of(db: State, user_id: Str) -> Contact {
+  name = db.names.get(user_id) else panic("every account is saved with a name")
+  Contact { name, phone: db.phones.get(user_id) else "" }
+}
+
+export query my_contact(user: User, db: State) -> Contact { contact_of(db, user.id) }
+
+export mutation update_contact(user: User, edit db: State, change: Edit<Contact>) -> Contact {
+  contact = change.over(contact_of(db, user.id))
+  db.names.put(user.id, contact.name)
+  db.phones.put(user.id, contact.phone)
+  contact
+}
 
 export query is_buyer(user: User) -> Bool { roles.is_buyer(user.role) }
 export query is_admin(user: User) -> Bool { user.role >= Role.admin.rank() }

@@ -3,7 +3,7 @@ import calls { Seen }
 import server/backend { Tx, User }
 import ../share/lumber { Top }
 import ./access
-import ./account
+import ./account { Contact }
 import ./logs
 import ./order_mail
 import ./sets { PlankSet }
@@ -41,6 +41,16 @@ export query one(user: User, db: State, top_id: Text) -> ListedOrder {
   listed(db, user, top_id, access.order(db, user, top_id))
 }
 
+pub data Parties { sawyer: Contact, buyer: Contact }
+
+export query parties(user: User, db: State, top_id: Text) -> Parties {
+  order = access.order(db, user, top_id)
+  Parties {
+    sawyer: account.contact_of(db, sawyer_of(db, user, order)),
+    buyer: account.contact_of(db, order.buyer_id),
+  }
+}
+
 // All that the buyer was shown when they chose to accept.
 pub data Deal { top_id: Text, top: Top, set: PlankSet }
 
@@ -56,7 +66,7 @@ export mutation accept(user: User, edit db: State, edit tx: Tx, seen: Seen<Deal>
   )
 
   numbers = set.planks.map(plank => Int(plank.number))
-  order = Order { log_id, log: set.log, numbers, accepted_at: tx.now }
+  order = Order { log_id, log: set.log, numbers, buyer_id: user.id, accepted_at: tx.now }
   place(edit db, top_id, order)
   order_mail.tell_accepted(edit tx, sawyer_of(db, user, order), listed(db, user, top_id, order))
 }

@@ -274,3 +274,20 @@ test "only the buyer can receive or cancel an order, and a received one stays" w
       == ["Farm table", "eli", "E-1", "1, 2, 3", "Mar 1, 2027", "Received", "$330.50"]
   })
 }
+
+test "an order shows how its sawyer and its buyer can reach each other" with test_tabs {
+  play(() => {
+    Board { buyer, eli, top_id, .. } = set_up()
+    buyer.send(accepting(buyer, top_id))
+    tab = eli.open_tab("/account")
+    tab.type("Name", "Eli Yoder")
+    tab.type("Phone", "330-555-0142")
+    tab.click("Save")
+
+    expect buyer.open_tab("/orders/{top_id}").texts(css(".parties div > *")) == [
+      "Sawyer", "Eli Yoder", "330-555-0142",
+      "Buyer for the shop", "Admin", "No phone given",
+    ]
+    expect joined("amos").send(Server.orders.parties(top_id)) fails e and e.kind is :not_found
+  })
+}

@@ -13,6 +13,8 @@ import ./roles { Role }
 pub type UserName = Text
   where not it.is_blank() and it.char_count() <= 100, "Enter a name of up to 100 characters."
 
+pub type Phone = Text where it.char_count() <= 80, "Keep this to 80 characters."
+
 pub data Posting { top: Top, posted_at: Moment }
 
 pub data SavedLog { sawyer_id: Text, details: LogDetails }
@@ -34,6 +36,7 @@ pub data Order {
   log_id: Text,
   log: LogDetails,
   numbers: List<Int>,
+  buyer_id: Text,
   accepted_at: Moment,
   received_at: Moment? = none,
 }
@@ -41,6 +44,7 @@ pub data Order {
 pub type State {
   // By user id. Show these to others, and not email addresses.
   pub names: store.Table<Text, UserName> = store.Table(),
+  pub phones: store.Table<Text, Phone> = store.Table(),
 
   // The people whose planks are off the board, since they've been disabled or have joined the shop.
   pub not_selling: store.Table<Text, ()> = store.Table(),
@@ -82,11 +86,14 @@ pub State is saved_state.Stored {
   // This runs after every change, whichever mutation, job or sign-up made it. If a rule is broken,
   // nothing is saved.
   fn rules(before: State, after: State, edit tx: saved_state.Tx) {
-    State { names, not_selling, tops, logs, planks, orders, prices } = after
+    State { names, phones, not_selling, tops, logs, planks, orders, prices } = after
     is_buyer = roles.is_buyer(tx.role)
 
     only_own_name = names.all_changes(before.names, (member_id, _, _) => member_id == tx.user_id)
     tx.guard_rule("only a buyer can set someone else's name", only_own_name or is_buyer)
+
+    only_own_phone = phones.all_changes(before.phones, (member_id, _, _) => member_id == tx.user_id)
+    tx.guard_rule("nobody can set someone else's phone", only_own_phone)
 
     only_buyers_bar = not_selling.all_changes(before.not_selling, (_, _, _) => is_buyer)
     tx.guard_rule("only a buyer decides who may sell", only_buyers_bar)

@@ -20,6 +20,7 @@ fn force_order(edit db: State, top_id: Text, numbers: List<Int>, taken: List<Int
     log_id: "w1",
     log: walnut("W-1"),
     numbers,
+    buyer_id: "ruth",
     accepted_at: Moment.epoch(),
   })
 
@@ -61,6 +62,11 @@ fn broken_rule_from(before: State, user_id: Str, make_edit: fn(edit State)) -> T
 test "only a buyer can set someone else's name" {
   expect broken_rule(each("eli", "ruth"), db => db.names.put("eli", "Eli")) == ""
   expect broken_rule("amos", db => db.names.put("eli", "Eli")).contains("someone else's name")
+}
+
+test "nobody can set someone else's phone" {
+  expect broken_rule("eli", db => db.phones.put("eli", "555")) == ""
+  expect broken_rule(each("amos", "ruth"), db => db.phones.put("eli", "555")).contains("phone")
 }
 
 test "only a buyer decides who may sell" {

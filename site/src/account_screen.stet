@@ -1,14 +1,44 @@
 // A user's own account.
-import ../../src/account
+import editing { Draft }
+import widgets/toasts
+import ../../src/account { Contact }
 import ./layout { Field, Shell }
 
 view AccountScreen() at "/account" in Shell {
-  var is_changed = false
+  live contact = await Server.account.my_contact()
 
   <title>"Your account"</title>
-  <h1>"Your account"</h1>
+  <header><h1>"Your account"</h1></header>
+  <div class="columns">
+    <section><h2>"How to reach you"</h2><ContactForm contact={@contact}/></section>
+    <section><h2>"Your password"</h2><PasswordForm/></section>
+  </div>
+}
+
+view ContactForm(contact: Contact) {
+  var draft = Draft.of(contact)
+
   <form
-    class="card"
+    edits={edit @draft}
+    key={1}
+    on.submit={
+      await Server.account.update_contact(form)
+      toasts.show("Your name and phone have been saved.", kind: :success)
+    }
+  >
+    <Field label="Name" value={edit @draft.name} required autocomplete="name"/>
+    <Field label="Phone" type="tel" value={edit @draft.phone} autocomplete="tel"/>
+    <small class="muted">
+      "Your phone is only shown on your orders, to the shop and that order's sawyer."
+    </small>
+    <button class="primary">"Save"</button>
+  </form>
+}
+
+view PasswordForm() {
+  var is_changed = false
+
+  <form
     on.submit={
       @is_changed = false
       await Server.account.change_password(form)
@@ -30,7 +60,7 @@ view AccountScreen() at "/account" in Shell {
       required
       autocomplete="new-password"
     />
-    <button class="primary">"Change password"</button>
+    <button>"Change password"</button>
     <p role="status">
       if @is_changed { "Your password has been changed." }
     </p>

@@ -3,7 +3,7 @@ import calls
 import icons { Icon }
 import router
 import widgets/dialog
-import ../../src/account
+import ../../src/account { Contact }
 import ../../src/orders { ListedOrder }
 import ./layout { Shell }
 import ./needed_by { NeededBy }
@@ -13,6 +13,7 @@ import ./wording { day_of }
 view OrderScreen(top_id: Text) at "/orders/{top_id}" in Shell {
   live is_buyer = await Server.account.is_buyer()
   live order = await Server.orders.one(top_id)
+  live parties = await Server.orders.parties(top_id)
   live top = @order.top
 
   <title>"Lumber for {@top.title}"</title>
@@ -37,6 +38,22 @@ view OrderScreen(top_id: Text) at "/orders/{top_id}" in Shell {
   <SetDetails top={@top} set={@order.set}>
     if @is_buyer and @order.received_at is none { <OrderButtons order={@order}/> }
   </SetDetails>
+  <div class="columns parties">
+    <Party role="Sawyer" contact={@parties.sawyer}/>
+    <Party role="Buyer for the shop" contact={@parties.buyer}/>
+  </div>
+}
+
+view Party(role: Str, contact: Contact) {
+  <div>
+    <small>{role}</small>
+    <strong>{contact.name}</strong>
+    if contact.phone.is_blank() {
+      <span class="muted">"No phone given"</span>
+    } else {
+      <span>{contact.phone}</span>
+    }
+  </div>
 }
 
 view OrderButtons(order: ListedOrder) {
