@@ -1,11 +1,15 @@
+import calls { Edit, Seen }
 import server/access_test { Customer }
-import server/scenarios { anonymous }
+import server/scenarios { Reply, TestClient, anonymous }
 import server/two_worlds
-import ../share/lumber { LogDetails, Top, Wood }
+import ../share/lumber { LogDetails, Price, Top, Wood }
 import ./account { joined, signed_in }
-import ./fixtures { accepting, farm_table, offer_log, plank }
+import ./fixtures { accepting, farm_table, offer_amoss_log, offer_log, plank, walnut }
 import ./main { play }
+import ./orders { Deal, ListedOrder }
 import ./people { invited }
+import ./planks { Terms }
+import ./sets { PlankSet }
 import ./tops
 
 // This fails if a user can see or change what's another's, or use what's only for staff. It finds
@@ -37,7 +41,57 @@ test "only staff can tell what a member's email address is" with scenarios {
       () => admin.post_call(Server.people.invite("Ann", "ann@example.com", :sawyer)),
       () => admin.post_call(Server.people.invite("Ann", "amy@example.com", :sawyer)),
     )
+    guess_at_lumber(bo, "no-top", "no-log")
   })
+}
+
+// Eli's planks undercut Amos's in one world, and cost more in the other. One of them is then sold.
+test "nothing that a sawyer reads or does tells them another's prices" with scenarios {
+  set_time_limit(5m)
+  two_worlds.run(play, worlds => {
+    (buyer, eli, amos) = (signed_in("admin"), joined("eli"), joined("amos"))
+    top_ids = [1, 2].map(_ => buyer.send(Server.tops.post(farm_table())))
+    (log_id, _) = (offer_log(eli, walnut("E-1"), []), offer_amoss_log(amos))
+    _ = worlds.secretly_either(
+      owner: eli,
+      outsiders: [amos, anonymous()],
+      () => offer_two_slabs(eli, log_id, 100),
+      () => offer_two_slabs(eli, log_id, 900),
+    )
+
+    set = buyer.send(Server.tops.compare(top_ids[0])).sets.first_where(it => it.log_id == log_id)
+      else never
+    buyer.send(Server.orders.accept(Seen.of(Deal { top_id: top_ids[0], top: farm_table(), set })))
+    for top_id in top_ids { guess_at_lumber(amos, top_id, log_id) }
+  })
+}
+
+fn offer_two_slabs(sawyer: TestClient, log_id: Text, price: Price) -> Reply {
+  sawyer.send(Server.planks.offer(log_id, plank(1, "96", "40", "2", price)))
+  sawyer.post_call(Server.planks.offer(log_id, plank(2, "96", "40", "2", price)))
+}
+
+// Sends the writes that two_worlds can't make up. They guess that a slab costs $100, in case a
+// refusal says whether that's right.
+fn guess_at_lumber(outsider: TestClient, top_id: Text, log_id: Text) {
+  (top, accepted_at) = (farm_table(), Moment.epoch())
+  _ = outsider.post_call(Server.tops.post(top))
+  _ = outsider.post_call(Server.tops.update(top_id, Edit.of(top, top)))
+  _ = outsider.post_call(Server.tops.remove(top_id, Seen.of(top)))
+
+  for number in 1..=2 {
+    slab = plank(number, "96", "40", "2", 100)
+    terms = Terms { size: slab.size, price: slab.price }
+    _ = outsider.post_call(Server.planks.offer(log_id, slab))
+    _ = outsider.post_call(Server.planks.update(log_id, number, Edit.of(terms, terms)))
+    _ = outsider.post_call(Server.planks.withdraw(log_id, Seen.of(slab)))
+
+    set = PlankSet { log_id, sawyer: "eli", log: walnut("E-1"), planks: [slab] }
+    order = Seen.of(ListedOrder { top_id, top, set, accepted_at, received_at: none })
+    _ = outsider.post_call(Server.orders.accept(Seen.of(Deal { top_id, top, set })))
+    _ = outsider.post_call(Server.orders.receive(order))
+    _ = outsider.post_call(Server.orders.cancel(order))
+  }
 }
 
 // List what a lower role may use after `except`, so that a route that's added later is refused too.
@@ -69,9 +123,8 @@ fn set_up_users(name: Str) -> Customer {
     people: [user],
     staff: [copy admin, copy clerk],  // They may see every user's data.
     staff_only: [
-      "/_calls/people/*", "/_calls/orders/accept",
-      "/_calls/orders/cancel",
-      "/_calls/orders/receive",
+      "/_calls/people/*",
+      "/_calls/orders/accept", "/_calls/orders/cancel", "/_calls/orders/receive",
       "/_calls/tops/post", "/_calls/tops/update", "/_calls/tops/remove",
     ],
     refused: [(signed_out, "/_calls/account/my_name"), (clerk, only_for_admins)],
