@@ -1,6 +1,24 @@
 // The tests behind the rules about orders, which state.stet names and applies to every change.
 part of state
 
+// Every plank that an order lists is sold for that order's top. `State.rules` proves that each
+// change keeps this true.
+spec fn State.is_valid(self) -> Bool {
+  every top_id: Text {
+    if @orders.row(top_id) is some(order) {
+      every number in order.numbers { @planks.row((order.log_id, number))?.sold_for == top_id }
+    }
+  }
+}
+
+pub proof fn new_state_is_valid() { claim State {}.is_valid() }
+
+pub proof fn no_plank_serves_two_tables(db: State, key: PlankKey, top_id: Text, other_id: Text) {
+  claim if db.is_valid() and db.order_lists(top_id, key) and db.order_lists(other_id, key) {
+    top_id == other_id
+  }
+}
+
 // Whether every plank that this order lists is sold for its top.
 fn State.holds_planks(self, top_id: Text, order: Order) -> Bool {
   order.numbers.all(number => @planks.get((order.log_id, number))?.sold_for == top_id)
@@ -11,8 +29,9 @@ fn State.order_lists(self, top_id: Text, key: PlankKey) -> Bool {
 }
 
 fn orders_have_their_planks(before: State, after: State) -> Bool {
-  after.orders.all_changes(before.orders, (top_id, _, order) => {
-    after.holds_planks(top_id, order else return true)
+  after.orders.all_changes(before.orders, (top_id, old_order, new_order) => {
+    (none, some(placed)) = (old_order, new_order) else return true
+    after.holds_planks(top_id, placed)
   })
 }
 
@@ -35,7 +54,7 @@ fn sold_planks_stay_put(before: State, after: State) -> Bool {
 }
 
 fn terms_stay_fixed(before: State, after: State) -> Bool {
-  after.tops.all_changes(before.tops, (id, _, _) => not after.orders.has(id))
+  after.tops.all_changes(before.tops, (id, was, _) => was is none or not after.orders.has(id))
     and after.prices.all_changes(
       before.prices,
       (key, _, _) => after.planks.get(key)?.sold_for is none,
@@ -49,7 +68,7 @@ fn terms_stay_fixed(before: State, after: State) -> Bool {
 fn sold_logs_stay_put(before: State, after: State) -> Bool {
   after.logs.all_changes(before.logs, (id, old_log, new_log) => {
     was = old_log?.details else return true
-    not after.has_sold_planks(id)
+    not before.has_sold_planks(id)
       or (new_log?.details is some(now) and now.mark == was.mark and now.wood == was.wood)
   })
 }

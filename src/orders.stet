@@ -7,7 +7,7 @@ import ./account { Contact }
 import ./logs
 import ./order_mail
 import ./sets { PlankSet }
-import ./state { Order, SavedPlank, State }
+import ./state { Order, PlankKey, Planks, SavedPlank, State }
 
 pub data ListedOrder {
   key top_id: Text,
@@ -67,20 +67,9 @@ export mutation accept(user: User, edit db: State, edit tx: Tx, seen: Seen<Deal>
 
   numbers = set.planks.map(plank => Int(plank.number))
   order = Order { log_id, log: set.log, numbers, buyer_id: user.id, accepted_at: tx.now }
-  place(edit db, top_id, order)
-  order_mail.tell_accepted(edit tx, sawyer_of(db, user, order), listed(db, user, top_id, order))
-}
-
-// A mutation is one transaction, so this takes every plank or none.
-fn place(edit db: State, top_id: Text, order: Order) {
-  for number in order.numbers {
-    key = (order.log_id, number)
-    plank = db.planks.get(key) else panic("a set has only saved planks")
-    if plank.sold_for is not none { panic("a set has only unsold planks") }
-    db.planks.put(key, SavedPlank { ..plank, sold_for: top_id })
-  }
-
+  reassign(edit db.planks, order, from: none, to: top_id)
   db.orders.insert(top_id, order)
+  order_mail.tell_accepted(edit tx, sawyer_of(db, user, order), listed(db, user, top_id, order))
 }
 
 export mutation receive(user: User, edit db: State, edit tx: Tx, seen: Seen<ListedOrder>) {
@@ -96,16 +85,40 @@ export mutation cancel(user: User, edit db: State, edit tx: Tx, seen: Seen<Liste
   order = access.order_to_change(db, user, top_id)
   seen.check_unchanged(listed(db, user, top_id, order))
   order_mail.tell_canceled(edit tx, sawyer_of(db, user, order), listed(db, user, top_id, order))
-  release(edit db, top_id, order)
+  reassign(edit db.planks, order, from: top_id, to: none)
+  db.orders.remove(top_id)
 }
 
-fn release(edit db: State, top_id: Text, order: Order) {
-  for number in order.numbers {
-    key = (order.log_id, number)
-    plank = db.planks.get(key) else panic("an order's planks are saved")
-    if plank.sold_for != top_id { panic("an order's planks are sold for its top") }
-    db.planks.put(key, SavedPlank { ..plank, sold_for: none })
-  }
+// Changes which top each of an order's planks is sold for. A mutation is one transaction, so either
+// all of these changes are saved or none is.
+fn reassign(edit planks: Planks, order: Order, from: Text? = none, to: Text? = none) {
+  claim are_reassigned(old planks, planks, order.log_id, order.numbers, from, to)
 
-  db.orders.remove(top_id)
+  for done, number in order.numbers {
+    invariant are_reassigned(old planks, planks, order.log_id, order.numbers[..done], from, to)
+
+    key = (order.log_id, number)
+    plank = planks.get(key) else panic("an order lists only saved planks")
+    if plank.sold_for != from { panic("an order never lists another order's plank") }
+    planks.put(key, SavedPlank { ..plank, sold_for: to })
+  }
+}
+
+spec fn are_reassigned(
+  before: Planks,
+  after: Planks,
+  log_id: Text,
+  numbers: [Int],
+  from: Text?,
+  to: Text?,
+) -> Bool {
+  every key: PlankKey {
+    if key.0 == log_id and numbers.has(key.1) {
+      before.row(key) is some(was)
+        and was.sold_for == from
+        and after.row(key) == SavedPlank { ..was, sold_for: to }
+    } else {
+      after.row(key) == before.row(key)
+    }
+  }
 }

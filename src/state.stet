@@ -31,6 +31,8 @@ pub type PlankKey = (Text, Int)
 // `sold_for` is a top's id, or none while the plank is on offer.
 pub data SavedPlank { size: Dimensions, sold_for: Text? = none }
 
+pub type Planks = store.Table<PlankKey, SavedPlank>
+
 // An accepted set, whose planks are listed widest first. `log` is how its log was described then.
 pub data Order {
   log_id: Text,
@@ -51,7 +53,7 @@ pub type State {
 
   pub tops: store.Table<Text, Posting> = store.Table(),                               // by id
   pub logs: store.Table<Text, SavedLog, store.InMemory, LogIndexes> = store.Table(),  // by id
-  pub planks: store.Table<PlankKey, SavedPlank> = store.Table(),
+  pub planks: Planks = store.Table(),
 
   // By the top's id, so that a top can't have two.
   pub orders: store.Table<Text, Order> = store.Table(),
@@ -90,16 +92,21 @@ pub State is saved_state.Stored {
     is_buyer = roles.is_buyer(tx.role)
 
     only_own_name = names.all_changes(before.names, (member_id, _, _) => member_id == tx.user_id)
-    tx.guard_rule("only a buyer can set someone else's name", only_own_name or is_buyer)
+    kept = tx.keeps_rule("only a buyer can set someone else's name", only_own_name or is_buyer)
+    proved require kept
 
     only_own_phone = phones.all_changes(before.phones, (member_id, _, _) => member_id == tx.user_id)
-    tx.guard_rule("nobody can set someone else's phone", only_own_phone)
+    kept_only_own_phone = tx.keeps_rule("nobody can set someone else's phone", only_own_phone)
+    proved require kept_only_own_phone
 
     only_buyers_bar = not_selling.all_changes(before.not_selling, (_, _, _) => is_buyer)
-    tx.guard_rule("only a buyer decides who may sell", only_buyers_bar)
+    kept_only_buyers_bar = tx.keeps_rule("only a buyer decides who may sell", only_buyers_bar)
+    proved require kept_only_buyers_bar
 
     only_buyers_post = tops.all_changes(before.tops, (_, _, _) => is_buyer)
-    tx.guard_rule("only a buyer can post, change or remove a top", only_buyers_post)
+    kept_only_buyers_post =
+      tx.keeps_rule("only a buyer can post, change or remove a top", only_buyers_post)
+    proved require kept_only_buyers_post
 
     only_own_logs = logs.all_old_rows(before.logs, log => log.sawyer_id == tx.user_id)
       and logs.all_new_values(
@@ -107,7 +114,9 @@ pub State is saved_state.Stored {
         log => log.sawyer_id,
         id => id == tx.user_id and not is_buyer,
       )
-    tx.guard_rule("only a sawyer has logs, and only they can change them", only_own_logs)
+    kept_only_own_logs =
+      tx.keeps_rule("only a sawyer has logs, and only they can change them", only_own_logs)
+    proved require kept_only_own_logs
 
     only_own_planks = planks.all_changes(before.planks, (key, old_plank, new_plank) => {
       old_plank?.size == new_plank?.size or before.logs.get(key.0)?.sawyer_id == tx.user_id
@@ -117,32 +126,46 @@ pub State is saved_state.Stored {
           and (price is none or price?.owner == tx.user_id)
       })
 
-    tx.guard_rule("only its sawyer can offer, change, price or withdraw a plank", only_own_planks)
+    kept_only_own_planks =
+      tx.keeps_rule("only its sawyer can offer, change, price or withdraw a plank", only_own_planks)
+    proved require kept_only_own_planks
 
     only_buyers_order = orders.all_changes(before.orders, (_, _, _) => is_buyer)
-    tx.guard_rule("only a buyer can place or change an order", only_buyers_order)
+    kept_only_buyers_order =
+      tx.keeps_rule("only a buyer can place or change an order", only_buyers_order)
+    proved require kept_only_buyers_order
 
-    tx.guard_rule(
-      "a sold plank isn't sold again, changed or withdrawn",
-      sold_planks_stay_put(before, after),
-    )
-    tx.guard_rule("an order's top, planks and prices are fixed", terms_stay_fixed(before, after))
+    sales_stand = sold_planks_stay_put(before, after)
+    kept_sales = tx.keeps_rule("a sold plank isn't sold again, changed or withdrawn", sales_stand)
+    proved require kept_sales
+
+    terms_stand = terms_stay_fixed(before, after)
+    kept_terms = tx.keeps_rule("an order's top, planks and prices are fixed", terms_stand)
+    proved require kept_terms
+
     stays_received = orders.all_old_rows(before.orders, order => order.received_at is none)
-    tx.guard_rule("a received order isn't canceled or changed", stays_received)
+    kept_received = tx.keeps_rule("a received order isn't canceled or changed", stays_received)
+    proved require kept_received
 
-    tx.guard_rule(
-      "a log with sold planks keeps its mark and wood",
-      sold_logs_stay_put(before, after),
-    )
+    marks_stand = sold_logs_stay_put(before, after)
+    kept_marks = tx.keeps_rule("a log with sold planks keeps its mark and wood", marks_stand)
+    proved require kept_marks
+
+    if not tx.skips_proof {
+      proved require if before.is_valid() { after.is_valid() }
+    }
   }
 
   // These are also tested on all the rows that a new release starts with.
   fn invariants(before: State, after: State, edit checks: saved_state.Checks) {
-    checks.guard_rule("an order takes all of its planks", orders_have_their_planks(before, after))
-    checks.guard_rule(
-      "a plank is only sold as part of an order",
-      sold_planks_are_ordered(before, after),
-    )
+    takes_all = orders_have_their_planks(before, after)
+    kept_takes_all = checks.keeps_rule("an order takes all of its planks", takes_all)
+    proved require kept_takes_all
+
+    no_strays = sold_planks_are_ordered(before, after)
+    kept_no_strays = checks.keeps_rule("a plank is only sold as part of an order", no_strays)
+    proved require kept_no_strays
+
     checks.guard_rule("an order's planks make its top", orders_make_their_tops(before, after))
   }
 }
