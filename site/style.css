@@ -13,6 +13,11 @@ fieldset[name=code] { display: contents }
 
 :root { --font-heading: "Iowan Old Style", "Palatino Linotype", Palatino, Georgia, serif; --radius: 6px; --font-size: 15px }
 
+.welcome { display: grid; gap: 1.5rem 4rem; align-content: center; align-items: center; max-width: 64rem; min-height: 100dvh; margin-inline: auto; padding: 1.5rem }
+.welcome h1 { font-size: clamp(2rem, 4vw, 2.75rem) }
+.welcome > div > p { font-size: 1.125rem; color: var(--muted-foreground) }
+@media (min-width: 52rem) { .welcome { grid-template-columns: 1fr 22rem } }
+
 .account-link { color: inherit; text-decoration: none }
 
 /* Fields that sit side by side, and wrap on a phone. */

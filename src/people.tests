@@ -58,3 +58,14 @@ test "an admin can disable another, even the first, but not themselves" with sce
     expect ann.send(Server.people.set_disabled(ann_id, true)) fails e and e.kind is :forbidden
   })
 }
+
+test "an admin is asked before a sawyer is given everyone's prices" with scenarios, test_tabs {
+  play(() => {
+    (eli, _) = invited("eli")
+    office = signed_in("admin").open_tab("/people")
+    office.click("Make eli@example.com buyer")
+    expect not eli.send(Server.account.is_buyer())
+    office.click("Add them")
+    expect eli.send(Server.account.is_buyer())
+  })
+}
