@@ -42,8 +42,11 @@ small.danger { color: var(--destructive); font-weight: 600 }
 .facts { --gap: 0.25rem 1.5rem }
 
 .set-planks { display: grid; gap: 1rem 2rem; align-items: start }
-@media (min-width: 52rem) { .set-planks { grid-template-columns: 3fr 2fr } }
+@media print, (min-width: 52rem) { .set-planks { grid-template-columns: 3fr 2fr } }
+
+.plank-buttons { display: flex; gap: 0.25rem; justify-content: end }
+.plank-buttons > button { margin-inline: 0 }
 
 .parties > div { display: grid; align-content: start }
 
-@media print { main header button, .set-details button { display: none } }
+@media print { .shell > header, main header button, .set-details button { display: none } }

@@ -17,7 +17,7 @@
 }
 .top > .grain { background-size: 600px }
 .top > .grain + .grain { box-shadow: inset 0 1px rgb(0 0 0 / 40%) }
-.top.wanted { border: 2px dashed var(--wood); background: color-mix(in srgb, var(--wood) 20%, transparent); box-shadow: none }
+.top.wanted { border: 2px dashed color-mix(in srgb, var(--wood) 70%, var(--foreground)); background: color-mix(in srgb, var(--wood) 20%, transparent); box-shadow: none }
 
 figure { margin: 0 }
 .planks { display: grid; gap: 3px; margin-bottom: 0.5rem }

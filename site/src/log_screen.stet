@@ -62,10 +62,9 @@ view LogButtons(log: ListedLog) {
   live decision = calls.deciding_on(log)
   var is_editing = false
 
-  <button class="ghost" on.click={@is_editing = true}>"Edit log"</button>
+  <button on.click={@is_editing = true}>"Edit log"</button>
   if log.sold.is_empty() {
     <button
-      class="ghost"
       on.click={
         question: Text = "Remove log {log.details.mark} and its planks?"
         if await dialog.confirm(question, accept: "Remove", is_destructive: true) {

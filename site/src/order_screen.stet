@@ -1,4 +1,4 @@
-// One order. It prints on a single sheet, for a workshop or a mill that has no screen.
+// One order. It can be printed, for a workshop or a mill that has no screen.
 import calls
 import icons { Icon }
 import router
@@ -22,7 +22,7 @@ view OrderScreen(top_id: Text) at "/orders/{top_id}" in Shell {
       <h1>"Lumber for {@top.title}"</h1>
       <p>"{@top.wood.label}, {@top.size.label()}"</p>
     </hgroup>
-    <button class="ghost" on.click={Window.print()}><Icon name={icons.printer}/>"Print"</button>
+    <button on.click={Window.print()}><Icon name={icons.printer}/>"Print"</button>
   </header>
   <div class="row facts">
     <small>"{@top.trim}” is trimmed from each edge of a plank"</small>

@@ -92,28 +92,30 @@ pub view PlankTable(log: ListedLog, may_change: Bool) {
 view PlankButtons(log_id: Text, plank: Plank, on.edit) {
   live decision = calls.deciding_on(plank)
 
-  <button
-    class="ghost icon small"
-    aria-label="Edit plank {plank.number}"
-    title="Edit"
-    on.click={on.edit()}
-  >
-    <Icon name={icons.pencil}/>
-  </button>
-  <button
-    class="ghost icon small"
-    aria-label="Withdraw plank {plank.number}"
-    title="Withdraw"
-    on.click={
-      if await dialog.confirm(
-        "Withdraw plank {plank.number}?",
-        accept: "Withdraw",
-        is_destructive: true,
-      ) {
-        await Server.planks.withdraw(log_id, @decision.seen)
+  <div class="plank-buttons">
+    <button
+      class="ghost icon small"
+      aria-label="Edit plank {plank.number}"
+      title="Edit"
+      on.click={on.edit()}
+    >
+      <Icon name={icons.pencil}/>
+    </button>
+    <button
+      class="ghost icon small"
+      aria-label="Withdraw plank {plank.number}"
+      title="Withdraw"
+      on.click={
+        if await dialog.confirm(
+          "Withdraw plank {plank.number}?",
+          accept: "Withdraw",
+          is_destructive: true,
+        ) {
+          await Server.planks.withdraw(log_id, @decision.seen)
+        }
       }
-    }
-  >
-    <Icon name={icons.trash_2}/>
-  </button>
+    >
+      <Icon name={icons.trash_2}/>
+    </button>
+  </div>
 }

@@ -40,9 +40,9 @@ pub view SetTable(top: Top, sets: List<PlankSet>, open_id: Str, is_ranked: Bool,
   live least_waste = @rows.map(row => row.waste).min()
   live columns = [
     column("mark", "Log"),
-    column("sawyer", "Sawyer"),
+    column("sawyer", "Sawyer", cell_class: "card-top"),
     column("drying", "Drying"),
-    column("planks", "Planks"),
+    column("planks", "Planks", cell_class: "wide-only"),
     column("waste", "Waste"),
     column("price", "Price"),
   ]

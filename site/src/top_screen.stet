@@ -110,9 +110,8 @@ view TopButtons(id: Text, top: Top) {
   live decision = calls.deciding_on(top)
   var is_editing = false
 
-  <button class="ghost" on.click={@is_editing = true}>"Edit top"</button>
+  <button on.click={@is_editing = true}>"Edit top"</button>
   <button
-    class="ghost"
     on.click={
       if await dialog.confirm("Remove {top.title}?", accept: "Remove", is_destructive: true) {
         await Server.tops.remove(id, @decision.seen)
