@@ -39,3 +39,4 @@ Privacy:
 - Canceling an order puts its planks back on offer and its top back on the board. No record of it is shown afterward.
 - A sawyer's unsold planks are off the board while their account is disabled, or has another role. Their orders stand.
 - A sawyer is emailed when one of their sets is accepted, and when its order is canceled, unless their account is disabled.
+- The buyer is warned, but not stopped, if accepting a set would leave another top without any.

@@ -57,3 +57,15 @@ pub fn shortfall_of(top: Top, log: ListedLog) -> Shortfall {
     misfits: log.on_offer.filter_map(plank => matching.misfit(top, plank.size)),
   }
 }
+
+// Accepting the set from this log would leave the top with this title without any.
+pub data Conflict { log_id: Text, title: Text }
+
+// Taking the widest planks for a small top can spoil the only log that could make a large one.
+pub fn conflict_with(other_top: Top, suggested: [PlankSet], offered: [ListedLog]) -> Conflict? {
+  [only_log] = offered.filter(log => set_from(other_top, log) is not none) else return none
+  set = try suggested.first_where(it => it.log_id == only_log.id)
+  left = only_log.on_offer.filter(plank => not set.planks.has(plank))
+  if matching.choose_set(other_top, left) is not none { return none }
+  Conflict { log_id: set.log_id, title: other_top.title }
+}

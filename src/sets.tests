@@ -1,7 +1,7 @@
 import test_tabs { BrowserTab, css }
 import server/scenarios { becomes_true }
 import ./account { joined, signed_in }
-import ./fixtures { farm_table, offer_amoss_log, offer_elis_log, offer_log, plank, walnut }
+import ./fixtures { farm_table, offer_amoss_log, offer_elis_log, offer_log, plank, sized, walnut }
 import ./main { play }
 import ./planks
 import ./tops
@@ -98,5 +98,29 @@ test "a sawyer sees only their own sets, with no ranking" with scenarios, test_t
     expect becomes_true(15s, () => tab.is_visible("2 of your logs can make it"))
     tab.click("Farm table")
     expect tab.texts(css(".sets td:last-child")) == ["$380.00", "$500.00"]
+  })
+}
+
+test "the buyer is warned if a set would leave another top without any" with scenarios, test_tabs {
+  play(() => {
+    buyer = signed_in("admin")
+    _ = (offer_elis_log(joined("eli")), offer_amoss_log(joined("amos")))
+
+    // Only Eli's log is long enough for the first two, but his plank 4 would be left for the shelf.
+    for (title, length, width) in [
+      ("Long table", "96", "30"), ("Shelf", "96", "8"), ("Desk", "60", "30"),
+    ] {
+      _ = buyer.send(Server.tops.post(Top {
+        title,
+        wood: :walnut,
+        size: sized(length, width, "1 1/2"),
+      }))
+    }
+
+    tab = buyer.open_tab("/tops/{buyer.send(Server.tops.post(farm_table()))}")
+    expect tab.texts(css(".alert"))
+      == ["Accepting this set would leave no log that can make “Long table”."]
+    tab.click("Log A-7")
+    expect tab.count(css(".alert")) == 0
   })
 }

@@ -4,7 +4,7 @@ import server/backend { Tx, User }
 import ../share/lumber { Top }
 import ./access
 import ./logs
-import ./sets { PlankSet, Shortfall }
+import ./sets { Conflict, PlankSet, Shortfall }
 import ./state { Posting, State }
 
 // These two have only the sets that the user may see, which for a sawyer are their own.
@@ -16,6 +16,7 @@ pub data Comparison {
   posted_at: Moment,
   is_ordered: Bool,
   sets: List<PlankSet>,
+  conflicts: List<Conflict>,
   shortfalls: List<Shortfall>,
 }
 
@@ -43,12 +44,15 @@ fn is_needed_sooner(top: Top, other: Top) -> Bool {
 export query compare(user: User, db: State, id: Text) -> Comparison {
   Posting { top, posted_at } = access.posting(db, user, id)
   offered = logs.visible_to(db, user)
+  suggested = sets.suggest(top, offered)
+  other_tops = soonest_first(db, user).filter(((other_id, _)) => other_id != id)
   Comparison {
     id,
     top,
     posted_at,
     is_ordered: db.orders.has(id),
-    sets: sets.suggest(top, offered),
+    sets: suggested,
+    conflicts: other_tops.filter_map(((_, other)) => sets.conflict_with(other, suggested, offered)),
     shortfalls: sets.shortfalls(top, offered),
   }
 }
