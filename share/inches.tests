@@ -23,3 +23,7 @@ test "fractions are written in lowest terms" {
 test "what's written reads back the same" (sixteenths: Sixteenths) {
   expect Inches.read(written(sixteenths)) == Inches(sixteenths)
 }
+
+test "whatever is typed is either refused, or saved as it was read" (typed: Text) {
+  if Inches.read(typed) is some(size) { expect Inches.read("{size}") == size }
+}

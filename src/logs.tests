@@ -26,7 +26,7 @@ test "a sawyer adds a log, edits it and removes it" with scenarios, test_tabs {
   })
 }
 
-test "one sawyer can't use a mark twice, but two sawyers can share one" with scenarios {
+test "one sawyer can't use a mark twice, but two sawyers can share one" with scenarios, test_tabs {
   play(() => {
     (eli, amos) = (joined("eli"), joined("amos"))
     _ = eli.send(Server.logs.add(walnut("W-1")))
@@ -36,6 +36,12 @@ test "one sawyer can't use a mark twice, but two sawyers can share one" with sce
     second = eli.send(Server.logs.add(walnut("W-2")))
     renaming = Server.logs.update(second, Edit.of(walnut("W-2"), walnut("W-1")))
     expect eli.send(renaming) fails e and e.field == "mark"
+
+    tab = eli.open_tab("/logs/{second}")
+    tab.click("Edit log")
+    tab.type("Mark", "W-1")
+    tab.click("Save")
+    expect tab.texts(css("dialog .field-error")) == ["You already have a log with that mark."]
   })
 }
 

@@ -138,6 +138,16 @@ test "what was bought can't be changed afterward, by the sawyer or the buyer" {
   })
 }
 
+test "a log's drying can change after a sale, but the order keeps what was accepted" {
+  play(() => {
+    Board { buyer, eli, top_id, log_id } = set_up()
+    buyer.send(accepting(buyer, top_id))
+    green = LogDetails { ..walnut("E-1"), drying: :green }
+    expect eli.send(Server.logs.update(log_id, Edit.of(walnut("E-1"), green))) == green
+    expect buyer.send(Server.orders.one(top_id)).set.log == walnut("E-1")
+  })
+}
+
 test "a late cancellation doesn't undo a newer order for the same top" {
   play(() => {
     Board { buyer, eli, top_id, log_id } = set_up()

@@ -33,6 +33,8 @@ pub fn set_from(top: Top, log: ListedLog) -> PlankSet? {
 
 // Gives the cheapest first, and settles a tie by the least waste.
 pub fn suggest(top: Top, offered: [ListedLog]) -> List<PlankSet> {
+  claim is_permutation(result, offered.filter_map(log => set_from(top, log)))
+
   offered
     .filter_map(log => set_from(top, log))
     .sorted_by(set => (tally.price(set.planks).units, tally.volume(set.planks)))
