@@ -65,6 +65,7 @@ test "planks from two logs, or of another wood, never make a set" with scenarios
     top_id = buyer.send(Server.tops.post(farm_table()))
     first = offer_log(eli, walnut("E-1"), [plank(1, "72", "33", "2", 200)])
     _ = offer_log(eli, LogDetails { mark: "C-1", wood: :cherry }, [plank(1, "72", "40", "2", 200)])
+    _ = offer_log(eli, walnut("No planks"), [])
     _ = offer_log(eli, walnut("E-2"), [
       plank(1, "72", "20", "2", 100),
       plank(2, "60", "20", "2", 100),
