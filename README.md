@@ -19,7 +19,7 @@ To work on it, use `stet run --watch`, `stet test` and `stet prove`. They need N
 - **Who may change what.** Only a buyer or an admin can change a top or an order. Only its sawyer can change a log, or its planks' sizes and prices. That rests on `roles.is_buyer`, and on the role that signing in supplies.
 - **Who may read a price.** One function can read a saved price, and it answers only the price's sawyer and the shop's people.
 
-The proofs take Stet's store and accounts on trust. That an order's planks make its top is also checked each time that one is saved.
+The proofs take Stet's store and accounts on trust, and cover what this version saves. That an order's planks make its top is also checked each time that one is saved.
 
 ## What's only tested
 - **That no reply gives a price away indirectly.** A test plays one scene at two prices, and compares all that another sawyer is sent.

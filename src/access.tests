@@ -9,6 +9,7 @@ import ./main { play }
 import ./orders { Deal, ListedOrder }
 import ./people { invited }
 import ./planks { Terms }
+import ./reset
 import ./sets { PlankSet }
 import ./tops
 
@@ -63,6 +64,7 @@ test "nothing that a sawyer reads or does tells them another's prices" with scen
       else never
     buyer.send(Server.orders.accept(Seen.of(Deal { top_id: top_ids[0], top: farm_table(), set })))
     for top_id in top_ids { guess_at_lumber(amos, top_id, log_id) }
+    _ = amos.post_call(Server.reset.set_password("a-guess", "another-password"))
   })
 }
 

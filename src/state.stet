@@ -92,8 +92,9 @@ pub State is saved_state.Stored {
     is_buyer = roles.is_buyer(tx.role)
 
     only_own_name = names.all_changes(before.names, (member_id, _, _) => member_id == tx.user_id)
-    kept = tx.keeps_rule("only a buyer can set someone else's name", only_own_name or is_buyer)
-    proved require kept
+    kept_names =
+      tx.keeps_rule("only a buyer can set someone else's name", only_own_name or is_buyer)
+    proved require kept_names
 
     only_own_phone = phones.all_changes(before.phones, (member_id, _, _) => member_id == tx.user_id)
     kept_only_own_phone = tx.keeps_rule("nobody can set someone else's phone", only_own_phone)

@@ -15,7 +15,9 @@ view PeopleScreen() at "/people" in Shell {
   <header>
     <hgroup>
       <h1>"People"</h1>
-      <p>"A buyer or an admin sees every sawyer's prices, so give those roles only to the shop's own people."</p>
+      <p>
+        "A buyer or an admin sees every sawyer's prices, so give those roles only to the shop's own people."
+      </p>
     </hgroup>
   </header>
   <PeopleTable everyone={@everyone} is_admin={@is_admin}/>
@@ -26,8 +28,21 @@ data PersonRow { id: Text, name: Text, email: Text, role: Text, status: Text }
 PersonRow is fields.Fields
 
 fn person_row(person: Person) -> PersonRow {
-  status = if person.is_disabled { "Disabled" } else if person.is_invited { "Invited" } else { "Active" }
-  PersonRow { id: person.id, name: person.name, email: person.email, role: person.role.name, status }
+  status = if person.is_disabled {
+    "Disabled"
+  } else if person.is_invited {
+    "Invited"
+  } else {
+    "Active"
+  }
+
+  PersonRow {
+    id: person.id,
+    name: person.name,
+    email: person.email,
+    role: person.role.name,
+    status,
+  }
 }
 
 view PeopleTable(everyone: List<Person>, is_admin: Bool) {
@@ -56,23 +71,40 @@ view PersonButtons(person: Person, is_admin: Bool) {
   // One slip here would show a sawyer everyone's prices, which can't be taken back.
   fn give(role: Role) {
     detail = "They'll see every sawyer's prices, and their own planks will leave the board."
-    if person.role != :sawyer or await dialog.confirm("Add {person.name} to the shop?", detail: detail, accept: "Add them") {
+    if person.role != :sawyer
+        or await dialog.confirm(
+          "Add {person.name} to the shop?",
+          detail: detail,
+          accept: "Add them",
+        ) {
       await Server.people.set_role(person.id, role)
     }
   }
 
   <div class="row">
     for role in Role.all.filter(it => is_admin and it != person.role) key role {
-      <button class="small" aria-label="Make {person.email} {role.name}" on.click={await give(role)}>
+      <button
+        class="small"
+        aria-label="Make {person.email} {role.name}"
+        on.click={await give(role)}
+      >
         "Make {role.name}"
       </button>
     }
     verb = if person.is_disabled { "Enable" } else { "Disable" }
-    <button class="small" aria-label="{verb} {person.email}" on.click={await Server.people.set_disabled(person.id, not person.is_disabled)}>
+    <button
+      class="small"
+      aria-label="{verb} {person.email}"
+      on.click={await Server.people.set_disabled(person.id, not person.is_disabled)}
+    >
       {verb}
     </button>
     if person.is_invited {
-      <button class="small" aria-label="Delete {person.email}" on.click={await Server.people.withdraw(person.id)}>
+      <button
+        class="small"
+        aria-label="Delete {person.email}"
+        on.click={await Server.people.withdraw(person.id)}
+      >
         "Delete"
       </button>
     }
@@ -100,6 +132,8 @@ view InvitationForm(is_admin: Bool) {
       </label>
       <button class="primary">"Invite"</button>
     </div>
-    if is_admin { <small class="muted">"An admin can demote or disable any other admin, including you."</small> }
+    if is_admin {
+      <small class="muted">"An admin can demote or disable any other admin, including you."</small>
+    }
   </form>
 }

@@ -74,9 +74,12 @@ view Sets(comparison: Comparison, is_buyer: Bool, edit log_id: Text) {
       on.open={@log_id = value}
     />
     if @open_set is some(set) {
-      stranded = comparison.conflicts.filter(it => it.log_id == set.log_id).map(it => Text("“{it.title}”"))
+      stranded =
+        comparison.conflicts.filter(it => it.log_id == set.log_id).map(it => Text("“{it.title}”"))
       if is_buyer and not stranded.is_empty() {
-        <p class="alert warning">"Accepting this set would leave no log that can make {stranded.join(" or ")}."</p>
+        <p class="alert warning">
+          "Accepting this set would leave no log that can make {stranded.join(" or ")}."
+        </p>
       }
       <SetDetails top={@top} set={set}>
         if is_buyer {

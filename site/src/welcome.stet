@@ -21,7 +21,9 @@ pub view Welcome() {
   <main class="welcome">
     <div class="stack">
       <h1>"Boards for One Tabletop"</h1>
-      <p>"The shop posts the tops it has to build, and sawyers list their planks. The board finds each log that can make a whole top, so the grain matches from edge to edge."</p>
+      <p>
+        "The shop posts the tops it has to build, and sawyers list their planks. The board finds each log that can make a whole top, so the grain matches from edge to edge."
+      </p>
       <div class="wide-only"><SetDrawing top={pictured_top} set={pictured_set}/></div>
     </div>
     <SignInForm/>
