@@ -1,9 +1,9 @@
 import calls { Edit, Seen }
 import server/access_test { Customer }
-import server/scenarios { Reply, TestClient, anonymous }
+import server/scenarios { Reply, TestClient, anonymous, checkpoint }
 import server/two_worlds
 import ../share/lumber { LogDetails, Price, Top, Wood }
-import ./account { joined, signed_in }
+import ./account { joined, mailed_code, signed_in }
 import ./fixtures { accepting, farm_table, offer_amoss_log, offer_log, plank, walnut }
 import ./main { play }
 import ./orders { Deal, ListedOrder }
@@ -64,8 +64,15 @@ test "nothing that a sawyer reads or does tells them another's prices" with scen
       else never
     buyer.send(Server.orders.accept(Seen.of(Deal { top_id: top_ids[0], top: farm_table(), set })))
     for top_id in top_ids { guess_at_lumber(amos, top_id, log_id) }
-    _ = amos.post_call(Server.reset.set_password("a-guess", "another-password"))
+    reset_a_password()
   })
+}
+
+// two_worlds can't make up a mailed code, so this shows it a request that works.
+fn reset_a_password() {
+  (_, since) = (joined("levi"), checkpoint())
+  anonymous().send(Server.reset.send_link("levi@example.com"))
+  anonymous().send(Server.reset.set_password(mailed_code("levi", since), "another-password"))
 }
 
 fn offer_two_slabs(sawyer: TestClient, log_id: Text, price: Price) -> Reply {
