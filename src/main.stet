@@ -10,6 +10,7 @@ import server/compression
 import server/config
 import server/earlier_pages
 import server/http
+import server/members
 import server/private_rows
 import server/saved_state
 import ./access
@@ -19,6 +20,11 @@ import ./state { database }
 
 // No other code can look inside a saved price. This doesn't cover a copy of one.
 claim never uses private_rows.read_as except [access.price]
+
+// These two keep `not_selling` in step with the accounts, so no other code may change those.
+claim never uses members.set_role except [people.give_role]
+claim never uses members.disable except [people.set_disabled]
+claim never uses members.enable except [people.set_disabled]
 
 fn main() {
   system.private_file_modes()  // so that this machine's other users can't read what it saves

@@ -1,10 +1,12 @@
 import test_tabs { open_tab }
-import server/scenarios { TestClient, anonymous, checkpoint }
+import server/scenarios { TestClient, anonymous, checkpoint, wait }
 import ./account { mailed_code, signed_in }
+import ./fixtures { farm_table, offer_elis_log }
 import ./main { play }
 import ./people
 import ./reset
 import ./roles { Role }
+import ./tops
 
 // Returns someone whom the admin has invited, and their account's id.
 pub fn invited(name: Str, role: Role = :sawyer) -> (TestClient, Text) {
@@ -67,5 +69,19 @@ test "an admin is asked before a sawyer is given everyone's prices" with scenari
     expect not eli.send(Server.account.is_buyer())
     office.click("Add them")
     expect eli.send(Server.account.is_buyer())
+  })
+}
+
+test "someone who was made a buyer by mistake, and is invited again as a sawyer, can sell"
+    with scenarios {
+  play(() => {
+    admin = signed_in("admin")
+    admin.send(Server.people.invite("eli", "eli@example.com", :sawyer))
+    admin.send(Server.people.set_role(id_of(admin, "eli"), :buyer))
+    wait(1m)  // so that the first invitation has been mailed
+    (eli, _) = invited("eli")
+    _ = offer_elis_log(eli)
+    top_id = admin.send(Server.tops.post(farm_table()))
+    expect admin.send(Server.tops.compare(top_id)).sets.size == 1
   })
 }
