@@ -44,6 +44,20 @@ pub fn choose_set(top: Top, offered: [Plank]) -> List<Plank>? {
     }
   }
 
+  // The set is listed widest first. Of two that are equally wide, the cheaper comes first and is
+  // the one that's taken, and then the one with the lower number.
+  claim if result is some(set) {
+    every later in 0..set.size {
+      every earlier in 0..later { not is_preferred(set[later], set[earlier]) }
+    }
+  }
+
+  claim if result is some(set) {
+    every other in usable {
+      set.has(other) or every plank in set { not is_preferred(other, plank) }
+    }
+  }
+
   // The shop never pays for a plank that the top could do without.
   claim if result is some(set) {
     every plank in set {
@@ -81,4 +95,11 @@ spec fn is_usable(top: Top, plank: Plank) -> Bool {
   plank.size.length.sixteenths >= top.size.length.sixteenths
     and plank.size.thickness.sixteenths >= top.size.thickness.sixteenths
     and kept_width(top, plank) > 0
+}
+
+spec fn is_preferred(plank: Plank, other: Plank) -> Bool {
+  (width, other_width) = (plank.size.width.sixteenths, other.size.width.sixteenths)
+  if width != other_width { return width > other_width }
+  if plank.price != other.price { return plank.price < other.price }
+  plank.number < other.number
 }

@@ -9,9 +9,17 @@ pub fn volume_of(size: Dimensions) -> Int {
   size.length.sixteenths * size.width.sixteenths * size.thickness.sixteenths
 }
 
-pub fn volume(planks: [Plank]) -> Int { planks.sum(plank => volume_of(plank.size)) }
+pub fn volume(planks: [Plank]) -> Int {
+  claim result == wood_in(planks)
 
-pub fn price(planks: [Plank]) -> Usd { Usd.units(planks.sum(plank => plank.price.units)) }
+  planks.sum(plank => volume_of(plank.size))
+}
+
+pub fn price(planks: [Plank]) -> Usd {
+  claim result.units == cents(planks)
+
+  Usd.units(planks.sum(plank => plank.price.units))
+}
 
 // This is rounded to the nearest cent.
 pub fn price_per_board_foot(plank: Plank) -> Usd {
@@ -24,10 +32,25 @@ pub fn trimmed_width(top: Top, planks: [Plank]) -> Int {
 }
 
 // All of a set's wood that doesn't end up in the top.
-pub fn waste(top: Top, set: [Plank]) -> Int { volume(set) - volume_of(top.size) }
+pub fn waste(top: Top, set: [Plank]) -> Int {
+  claim result
+      + top.size.length.sixteenths * top.size.width.sixteenths * top.size.thickness.sixteenths
+    == wood_in(set)
+
+  volume(set) - volume_of(top.size)
+}
 
 pub fn waste_percent(top: Top, set: [Plank]) -> Int {
   rounded_quotient(100 * waste(top, set), volume(set))
 }
 
 pub fn rounded_quotient(amount: Int, divisor: Int) -> Int { (amount + divisor / 2) / divisor }
+
+// Claims use these in place of the functions above, so that one slip can't change both.
+pub spec fn cents(planks: [Plank]) -> Int { planks.sum(plank => plank.price.units) }
+
+pub spec fn wood_in(planks: [Plank]) -> Int {
+  planks.sum(plank => {
+    plank.size.length.sixteenths * plank.size.width.sixteenths * plank.size.thickness.sixteenths
+  })
+}

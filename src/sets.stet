@@ -34,10 +34,21 @@ pub fn set_from(top: Top, log: ListedLog) -> PlankSet? {
 // Gives the cheapest first, and settles a tie by the least waste.
 pub fn suggest(top: Top, offered: [ListedLog]) -> List<PlankSet> {
   claim is_permutation(result, offered.filter_map(log => set_from(top, log)))
+  claim every later in 0..result.size {
+    every earlier in 0..later { not is_better_buy(result[later], result[earlier]) }
+  }
 
   offered
     .filter_map(log => set_from(top, log))
     .sorted_by(set => (tally.price(set.planks).units, tally.volume(set.planks)))
+}
+
+spec fn is_better_buy(set: PlankSet, other: PlankSet) -> Bool {
+  if tally.cents(set.planks) != tally.cents(other.planks) {
+    return tally.cents(set.planks) < tally.cents(other.planks)
+  }
+
+  tally.wood_in(set.planks) < tally.wood_in(other.planks)
 }
 
 // Gives the nearest first.
