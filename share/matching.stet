@@ -14,6 +14,13 @@ pub fn trimmed_width(top: Top, plank: Dimensions) -> Int {
 
 // Returns why a plank can't be in this top, or none if it can.
 pub fn misfit(top: Top, plank: Dimensions) -> Misfit? {
+  claim match result {
+    some(:short) => plank.length.sixteenths < top.size.length.sixteenths
+    some(:thin) => plank.thickness.sixteenths < top.size.thickness.sixteenths
+    some(:narrow) => plank.width.sixteenths <= top.trim.sixteenths + top.trim.sixteenths
+    none => true
+  }
+
   if plank.length.sixteenths < top.size.length.sixteenths { return :short }
   if plank.thickness.sixteenths < top.size.thickness.sixteenths { return :thin }
   if trimmed_width(top, plank) <= 0 { return :narrow }
@@ -89,9 +96,14 @@ spec fn kept_width(top: Top, plank: Plank) -> Int {
   plank.size.width.sixteenths - top.trim.sixteenths - top.trim.sixteenths
 }
 
-spec fn span(top: Top, planks: [Plank]) -> Int { planks.sum(plank => kept_width(top, plank)) }
+pub spec fn span(top: Top, planks: [Plank]) -> Int { planks.sum(plank => kept_width(top, plank)) }
 
-spec fn is_usable(top: Top, plank: Plank) -> Bool {
+// How wide a top all the usable planks would make.
+pub spec fn reach(top: Top, planks: [Plank]) -> Int {
+  span(top, planks.filter(plank => is_usable(top, plank)))
+}
+
+pub spec fn is_usable(top: Top, plank: Plank) -> Bool {
   plank.size.length.sixteenths >= top.size.length.sixteenths
     and plank.size.thickness.sixteenths >= top.size.thickness.sixteenths
     and kept_width(top, plank) > 0

@@ -17,7 +17,12 @@ pub data Shortfall {
   misfits: List<Misfit>,
 }
 
+pub spec fn can_make(top: Top, log: ListedLog) -> Bool {
+  log.details.wood == top.wood and matching.reach(top, log.on_offer) >= top.size.width.sixteenths
+}
+
 pub fn set_from(top: Top, log: ListedLog) -> PlankSet? {
+  claim (result is not none) == can_make(top, log)
   claim if result is some(set) {
     set.log_id == log.id
       and log.details.wood == top.wood
@@ -34,6 +39,7 @@ pub fn set_from(top: Top, log: ListedLog) -> PlankSet? {
 // Gives the cheapest first, and settles a tie by the least waste.
 pub fn suggest(top: Top, offered: [ListedLog]) -> List<PlankSet> {
   claim is_permutation(result, offered.filter_map(log => set_from(top, log)))
+  claim if logs_differ(offered) { sets_differ(result) }
   claim every later in 0..result.size {
     every earlier in 0..later { not is_better_buy(result[later], result[earlier]) }
   }
@@ -53,14 +59,37 @@ spec fn is_better_buy(set: PlankSet, other: PlankSet) -> Bool {
 
 // Gives the nearest first.
 pub fn shortfalls(top: Top, offered: [ListedLog]) -> List<Shortfall> {
-  offered
-    .filter(log => log.details.wood == top.wood and not log.on_offer.is_empty())
-    .map(log => shortfall_of(top, log))
-    .filter(shortfall => shortfall.short_by > 0)
-    .sorted_by(shortfall => shortfall.short_by)
+  // A log of the top's wood that has planks on offer gets a set or a shortfall, and never both.
+  claim is_permutation(
+    result,
+    offered.filter(log => falls_short(top, log)).map(log => shortfall_of(top, log)),
+  )
+  claim every shortfall in result { shortfall.short_by > 0 }
+  claim every at in 1..result.size { result[at - 1].short_by <= result[at].short_by }
+
+  var found = List<Shortfall>()
+  for at, log in offered {
+    invariant found
+      == offered[..at].filter(it => falls_short(top, it)).map(it => shortfall_of(top, it))
+
+    if log.details.wood != top.wood or log.on_offer.is_empty() { continue }
+    shortfall = shortfall_of(top, log)
+    if shortfall.short_by > 0 { found.push(shortfall) }
+  }
+
+  found.sort_by(shortfall => shortfall.short_by)
+  found
+}
+
+spec fn falls_short(top: Top, log: ListedLog) -> Bool {
+  log.details.wood == top.wood and log.on_offer.size > 0 and not can_make(top, log)
 }
 
 pub fn shortfall_of(top: Top, log: ListedLog) -> Shortfall {
+  claim result.log_id == log.id
+  claim result.short_by + matching.reach(top, log.on_offer) == top.size.width.sixteenths
+  claim result.misfits.size == log.on_offer.count(plank => not matching.is_usable(top, plank))
+
   fitting = log.on_offer.filter(plank => matching.misfit(top, plank.size) is none)
   Shortfall {
     log_id: log.id,
@@ -76,9 +105,47 @@ pub data Conflict { log_id: Text, title: Text }
 
 // Taking the widest planks for a small top can spoil the only log that could make a large one.
 pub fn conflict_with(other_top: Top, suggested: [PlankSet], offered: [ListedLog]) -> Conflict? {
+  // No warning is a false alarm.
+  claim if result is some(conflict) and logs_differ(offered) {
+    conflict.title == other_top.title and any set in suggested {
+      set.log_id == conflict.log_id and strands(set, other_top, offered)
+    }
+  }
+
+  // No set that needs a warning goes without.
+  claim if logs_differ(offered) and sets_differ(suggested) {
+    every set in suggested {
+      if strands(set, other_top, offered) { result?.log_id == set.log_id }
+    }
+  }
+
   [only_log] = offered.filter(log => set_from(other_top, log) is not none) else return none
   set = try suggested.first_where(it => it.log_id == only_log.id)
   left = only_log.on_offer.filter(plank => not set.planks.has(plank))
   if matching.choose_set(other_top, left) is not none { return none }
   Conflict { log_id: set.log_id, title: other_top.title }
+}
+
+// Some log can make the top now, and none could once this set's planks were gone.
+pub spec fn strands(set: PlankSet, top: Top, offered: [ListedLog]) -> Bool {
+  (any log in offered { can_make(top, log) })
+    and every log in offered { not can_make_without(set, top, log) }
+}
+
+spec fn can_make_without(set: PlankSet, top: Top, log: ListedLog) -> Bool {
+  if log.id != set.log_id { return can_make(top, log) }
+  left = log.on_offer.filter(plank => not set.planks.has(plank))
+  log.details.wood == top.wood and matching.reach(top, left) >= top.size.width.sixteenths
+}
+
+pub spec fn logs_differ(offered: [ListedLog]) -> Bool {
+  every later in 0..offered.size {
+    every earlier in 0..later { offered[earlier].id != offered[later].id }
+  }
+}
+
+spec fn sets_differ(suggested: [PlankSet]) -> Bool {
+  every set in suggested {
+    every other in suggested { set.log_id != other.log_id or set == other }
+  }
 }
