@@ -77,7 +77,7 @@ export mutation remove(user: User, edit db: State, seen: Seen<ListedLog>) {
   }
 
   seen.check_unchanged(listed(db, user, id, saved))
-  for (_, number) in db.planks.all().under(id).keys() { planks.remove(edit db, (id, number)) }
+  planks.remove_all(edit db, id)
   db.logs.remove(id)
 }
 

@@ -2,7 +2,9 @@ import test_tabs { css }
 import server/scenarios
 import ../share/lumber { Top }
 import ./account { joined, signed_in }
-import ./fixtures { accepting, farm_table, offer_log, plank, sized, walnut }
+import ./fixtures {
+  accepting, farm_table, offer_amoss_log, offer_elis_log, offer_log, plank, sized, walnut,
+}
 import ./main { play }
 import ./tops
 
@@ -23,6 +25,15 @@ test "a sawyer adds a log, edits it and removes it" with scenarios, test_tabs {
     tab.click("Remove log")
     tab.click("Remove")
     expect tab.address() == "/logs" and tab.has_text(css(".empty"), "Add a log")
+  })
+}
+
+test "removing a log takes its planks off the board, and leaves the other logs'" with scenarios {
+  play(() => {
+    (buyer, eli) = (signed_in("admin"), joined("eli"))
+    (id, other_id) = (offer_elis_log(eli), offer_amoss_log(eli))
+    eli.send(Server.logs.remove(Seen.of(eli.send(Server.logs.one(id)))))
+    expect buyer.send(Server.logs.list()).map(log => (log.id, log.on_offer.size)) == [(other_id, 4)]
   })
 }
 

@@ -1,17 +1,14 @@
 // The tests behind the rules about orders, which state.stet names and applies to every change.
 part of state
 
-// Every plank that an order lists is sold for that order's top. `State.rules` proves that each
-// change keeps this true.
-spec fn State.is_valid(self) -> Bool {
+// Every plank that an order lists is sold for that order's top.
+spec fn State.orders_hold_their_planks(self) -> Bool {
   every top_id: Text {
     if @orders.row(top_id) is some(order) {
       every number in order.numbers { @planks.row((order.log_id, number))?.sold_for == top_id }
     }
   }
 }
-
-pub proof fn new_state_is_valid() { claim State {}.is_valid() }
 
 pub proof fn no_plank_serves_two_tables(db: State, key: PlankKey, top_id: Text, other_id: Text) {
   claim if db.is_valid() and db.order_lists(top_id, key) and db.order_lists(other_id, key) {
@@ -29,6 +26,8 @@ fn State.order_lists(self, top_id: Text, key: PlankKey) -> Bool {
 }
 
 fn orders_have_their_planks(before: State, after: State) -> Bool {
+  claim if result and is_start(before, after) { after.orders_hold_their_planks() }
+
   after.orders.all_changes(before.orders, (top_id, old_order, new_order) => {
     (none, some(placed)) = (old_order, new_order) else return true
     after.holds_planks(top_id, placed)

@@ -1,12 +1,13 @@
 // What the server saves, and the rules that it follows. Rows are held in memory, and each change is
 // synced to a log on disk before the reply is sent.
 part order_rules
+part plank_rules
 
 import server/members
 import server/private_rows { Private }
 import server/saved_state
 import server/store
-import ../share/lumber { Dimensions, LogDetails, Price, Top }
+import ../share/lumber { Dimensions, LogDetails, PlankNumber, Price, Top }
 import ./roles { Role }
 
 // A form shows the message that follows each `where`.
@@ -64,7 +65,25 @@ pub type State {
 
 pub State is store.Tables
 
+// What's true of the saved rows at all times. `State.invariants` proves that each start and each
+// change keeps it so, and other claims rest on it.
+pub spec fn State.is_valid(self) -> Bool { @orders_hold_their_planks() and @planks_are_complete() }
+
+pub proof fn new_state_is_valid() { claim State {}.is_valid() }
+
+// A start tests the saved rows as if one change had added them all to empty tables.
+spec fn is_start(before: State, after: State) -> Bool {
+  before.planks.is_new()
+    and after.planks.has_same_origin(before.planks)
+    and before.prices.is_new()
+    and after.prices.has_same_origin(before.prices)
+    and before.orders.is_new()
+    and after.orders.has_same_origin(before.orders)
+}
+
 pub fn State.has_sold_planks(self, log_id: Str) -> Bool {
+  claim result == any key: PlankKey { key.0 == log_id and @planks.row(key)?.sold_for is not none }
+
   @planks.all().under(log_id).values().any(plank => plank.sold_for is not none)
 }
 
@@ -151,10 +170,6 @@ pub State is saved_state.Stored {
     marks_stand = sold_logs_stay_put(before, after)
     kept_marks = tx.keeps_rule("a log with sold planks keeps its mark and wood", marks_stand)
     proved require kept_marks
-
-    if not tx.skips_proof {
-      proved require if before.is_valid() { after.is_valid() }
-    }
   }
 
   // These are also tested on all the rows that a new release starts with.
@@ -168,5 +183,11 @@ pub State is saved_state.Stored {
     proved require kept_no_strays
 
     checks.guard_rule("an order's planks make its top", orders_make_their_tops(before, after))
+
+    are_complete = planks_have_logs_and_prices(before, after)
+    kept_complete = checks.keeps_rule("each plank has a log and its sawyer's price", are_complete)
+    proved require kept_complete
+
+    proved require if before.is_valid() and checks.have_passed() { after.is_valid() }
   }
 }

@@ -8,7 +8,11 @@ fn log_of(sawyer_id: Str) -> SavedLog { SavedLog { sawyer_id, details: walnut("W
 
 // Two of these planks make the farm table.
 fn offer(edit db: State, number: Int) {
-  db.planks.put(("w1", number), SavedPlank { size: sized("72", "18 1/2", "1 1/2") })
+  offer_sized(edit db, number, sized("72", "18 1/2", "1 1/2"))
+}
+
+fn offer_sized(edit db: State, number: Int, size: Dimensions) {
+  db.planks.put(("w1", number), SavedPlank { size })
   db.prices.put(("w1", number), price_of("eli", 50))
 }
 
@@ -39,9 +43,9 @@ fn sample_state() -> State {
   db.tops.insert("cherry", Posting { ..posting(), top: Top { ..farm_table(), wood: :cherry } })
   db.logs.insert("w1", log_of("eli"))
   for number in 1..=4 { offer(edit db, number) }
-  db.planks.insert(("w1", 7), SavedPlank { size: sized("71 15/16", "18 1/2", "1 1/2") })
-  db.planks.insert(("w1", 8), SavedPlank { size: sized("72", "18 7/16", "1 1/2") })
-  db.planks.insert(("w1", 9), SavedPlank { size: sized("72", "18 1/2", "1 7/16") })
+  offer_sized(edit db, 7, sized("71 15/16", "18 1/2", "1 1/2"))
+  offer_sized(edit db, 8, sized("72", "18 7/16", "1 1/2"))
+  offer_sized(edit db, 9, sized("72", "18 1/2", "1 7/16"))
   force_order(edit db, "ordered", [1, 2], [1, 2])
   db
 }
@@ -98,6 +102,28 @@ test "only its sawyer can offer, change, price or withdraw a plank" {
   expect broken_rule(other, db => db.planks.remove(("w1", 4))).contains(rule)
   expect broken_rule(other, db => db.prices.put(("w1", 4), price_of(other, 1))).contains(rule)
   expect broken_rule("eli", db => db.prices.put(("w1", 4), price_of("amos", 1))).contains(rule)
+}
+
+test "each plank has a log and its sawyer's price" {
+  (rule, unpriced) = ("each plank has a log", SavedPlank { size: sized("72", "30", "2") })
+  expect broken_rule("eli", db => db.planks.put(("w1", 5), unpriced)).contains(rule)
+  expect broken_rule("eli", db => db.prices.remove(("w1", 4))).contains(rule)
+  expect broken_rule("eli", db => db.planks.remove(("w1", 4))).contains(rule)
+  expect broken_rule("eli", db => offer(edit db, each(0, 100))).contains(rule)
+  expect broken_rule("eli", db => offer(edit db, 99)) == ""
+}
+
+test "a log isn't removed without its planks and their prices" {
+  var unsold = State {}
+  unsold.logs.insert("w1", log_of("eli"))
+  offer(edit unsold, 1)
+  expect broken_rule_from(unsold, "eli", db => db.logs.remove("w1"))
+    .contains("each plank has a log")
+  expect broken_rule_from(unsold, "eli", db => {
+    db.logs.remove("w1")
+    db.planks.remove(("w1", 1))
+    db.prices.remove(("w1", 1))
+  }) == ""
 }
 
 test "only a buyer can place an order" {
