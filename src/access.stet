@@ -81,29 +81,89 @@ pub fn log_to_change(db: State, user: User, id: Str) -> SavedLog {
 // This is the only way to read a saved price. It returns none if the price is another sawyer's.
 pub fn price(user: User, stored: Private<Price>) -> Price? {
   claim (result is not none) == (stored.owner == user.id or user.role > roles.Role.sawyer.rank())
+  claim if result is some(amount) { stored == Private(stored.owner, amount) }
 
   reader_id = if roles.is_buyer(user.role) { stored.owner } else { user.id }
   stored.read(private_rows.read_as(reader_id))
 }
 
-fn priced(db: State, user: User, key: PlankKey, saved: SavedPlank) -> Plank? {
-  Plank { number: key.1, size: saved.size, price: try price(user, try db.prices.get(key)) }
+// The log has a plank with this number, size and price, and it's sold for that top or for none.
+pub spec fn is_saved(db: State, log_id: Str, plank: Plank, sold_for: Text?) -> Bool {
+  db.planks.row((log_id, plank.number)) == SavedPlank { size: plank.size, sold_for }
+    and db.prices.row((log_id, plank.number)) is some(stored)
+    and stored == Private(stored.owner, plank.price)
 }
 
-// These are in the order of their numbers. Another sawyer gets none of them.
-pub fn planks_on_offer(db: State, user: User, log_id: Str) -> List<Plank> {
-  if db.logs.get(log_id) is some(saved) and db.not_selling.has(saved.sawyer_id) { return [] }
+// This is for a user who may see the plank's log. It panics rather than leave a plank out, which
+// would lower a total without a word.
+fn priced(db: State, user: User, key: PlankKey, saved: SavedPlank) -> Plank {
+  claim result.number == key.1
+  claim if db.planks.row(key) == saved { is_saved(db, key.0, result, saved.sold_for) }
 
-  db.planks.all().under(log_id).to_list().filter_map(((key, saved)) => {
-    if saved.sold_for is none { priced(db, user, key, saved) } else { none }
-  })
+  stored = db.prices.get(key) else panic("each plank is saved with a price")
+  amount = price(user, stored) else panic("whoever may see a log may read its prices")
+  Plank { number: key.1, size: saved.size, price: amount }
+}
+
+fn saved_planks(db: State, user: User, log_id: Str) -> List<(PlankKey, SavedPlank)> {
+  claim every (key, saved) in result { key.0 == log_id and db.planks.row(key) == saved }
+  claim every later in 0..result.size {
+    every earlier in 0..later { result[earlier].0.1 < result[later].0.1 }
+  }
+
+  claim if may_see_log(db, user, log_id) {
+    every number: Int {
+      if db.planks.row((log_id, number)) is not none {
+        any (key, _) in result { key.1 == number }
+      }
+    }
+  } else {
+    result.is_empty()
+  }
+
+  if may_see_log(db, user, log_id) { db.planks.all().under(log_id).to_list() } else { [] }
+}
+
+pub fn planks_on_offer(db: State, user: User, log_id: Str) -> List<Plank> {
+  claim if is_shown_offers(db, user, log_id) {
+    are_offers(db, log_id, result)
+  } else {
+    result.is_empty()
+  }
+
+  sawyer_id = db.logs.get(log_id)?.sawyer_id else return []
+  if db.not_selling.has(sawyer_id) { return [] }
+
+  saved_planks(db, user, log_id)
+    .filter(((_, saved)) => saved.sold_for is none)
+    .map(((key, saved)) => priced(db, user, key, saved))
+}
+
+// The log's sawyer is still selling, and the user is that sawyer or one of the shop's people.
+pub spec fn is_shown_offers(db: State, user: User, log_id: Str) -> Bool {
+  db.logs.row(log_id) is some(saved)
+    and db.not_selling.row(saved.sawyer_id) is none
+    and (user.role > 0 or saved.sawyer_id == user.id)
+}
+
+// These are all of the log's unsold planks and no others, each once, in the order of their numbers.
+pub spec fn are_offers(db: State, log_id: Str, planks: [Plank]) -> Bool {
+  (every plank in planks { is_saved(db, log_id, plank, none) })
+    and (every later in 0..planks.size {
+      every earlier in 0..later { planks[earlier].number < planks[later].number }
+    })
+    and every number: Int {
+      if db.planks.row((log_id, number)) is some(saved) and saved.sold_for is none {
+        any plank in planks { plank.number == number }
+      }
+    }
 }
 
 // Each comes with the id of the top that it was sold for.
 pub fn sold_planks(db: State, user: User, log_id: Str) -> List<(Plank, Text)> {
-  db.planks.all().under(log_id).to_list().filter_map(((key, saved)) => {
+  saved_planks(db, user, log_id).filter_map(((key, saved)) => {
     top_id = try saved.sold_for
-    some((try priced(db, user, key, saved), top_id))
+    some((priced(db, user, key, saved), top_id))
   })
 }
 
@@ -114,7 +174,7 @@ pub fn plank_to_change(db: State, user: User, key: PlankKey) -> Plank {
     fail calls.invalid("The shop has already bought that plank.")
   }
 
-  priced(db, user, key, saved) else panic("a plank is saved with its sawyer's price")
+  priced(db, user, key, saved)
 }
 
 // ## Orders
@@ -140,8 +200,8 @@ pub fn order_to_change(db: State, user: User, top_id: Str) -> Order {
 }
 
 pub fn planks_in(db: State, user: User, placed: Order) -> List<Plank> {
-  placed.numbers.filter_map(number => {
+  placed.numbers.map(number => {
     key = (placed.log_id, number)
-    priced(db, user, key, try db.planks.get(key))
+    priced(db, user, key, db.planks.get(key) else panic("an order lists only saved planks"))
   })
 }

@@ -15,7 +15,12 @@ pub fn with_rank(rank: Int) -> Role {
   Role.all.filter(role => role.rank() <= rank).max_by(role => role.rank()) else :sawyer
 }
 
-pub fn is_buyer(rank: Int) -> Bool { rank >= Role.buyer.rank() }
+pub fn is_buyer(rank: Int) -> Bool {
+  // Anyone may join, and a new account's rank is 0.
+  claim result == (rank > 0)
+
+  rank >= Role.buyer.rank()
+}
 
 pub fn check_at_least(rank: Int, least: Role) {
   if rank < least.rank() { fail calls.forbidden("You aren't allowed to do that.") }
