@@ -43,6 +43,10 @@ pub fn choose_set(top: Top, offered: [Plank]) -> List<Plank>? {
     }
   }
 
+  claim if result is some(set) and offered.all_distinct(plank => plank.number) {
+    set.all_distinct(plank => plank.number)
+  }
+
   // No plank is passed over for a narrower one.
   claim if result is some(set) {
     every other in usable {

@@ -54,6 +54,17 @@ pub fn posting_to_change(db: State, user: User, id: Str) -> Posting {
 // A buyer gets every current sawyer's logs, and a sawyer only their own. They come with their ids,
 // oldest first.
 pub fn logs(db: State, user: User) -> List<(Text, SavedLog)> {
+  claim every (id, saved) in result {
+    db.logs.row(id) == saved and (user.role > 0 or saved.sawyer_id == user.id)
+  }
+
+  claim result.all_distinct(((id, _)) => id)
+  claim every id: Text {
+    if is_shown_offers(db, user, id) {
+      any row in result { row.0 == id }
+    }
+  }
+
   if roles.is_buyer(user.role) {
     return db.logs.all().to_list().filter(((_, saved)) => not db.not_selling.has(saved.sawyer_id))
   }

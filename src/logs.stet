@@ -18,7 +18,20 @@ pub data ListedLog {
   sold: List<SoldPlank>,
 }
 
+// This is a saved log, with just the planks that it has on offer to this user.
+pub spec fn is_as_saved(db: State, user: User, log: ListedLog) -> Bool {
+  db.logs.row(log.id)?.details == log.details
+    and if access.is_shown_offers(db, user, log.id) {
+      access.are_offers(db, log.id, log.on_offer)
+    } else {
+      log.on_offer.is_empty()
+    }
+}
+
 fn listed(db: State, user: User, id: Str, saved: SavedLog) -> ListedLog {
+  claim result.id == id
+  claim if db.logs.row(id) == saved { is_as_saved(db, user, result) }
+
   ListedLog {
     id,
     sawyer: account.name_of(db, saved.sawyer_id),
@@ -29,11 +42,26 @@ fn listed(db: State, user: User, id: Str, saved: SavedLog) -> ListedLog {
 }
 
 pub fn find(db: State, user: User, id: Str) -> ListedLog {
+  claim if succeeds { result.id == id and is_as_saved(db, user, result) }
+
   listed(db, user, id, access.log(db, user, id))
+}
+
+// Every log whose planks are on offer to this user is here once, as it's saved.
+pub spec fn is_whole_board(db: State, user: User, offered: [ListedLog]) -> Bool {
+  (every log in offered { is_as_saved(db, user, log) })
+    and offered.all_distinct(log => log.id)
+    and every id: Text {
+      if access.is_shown_offers(db, user, id) {
+        any log in offered { log.id == id }
+      }
+    }
 }
 
 // Gives the newest first.
 pub fn visible_to(db: State, user: User) -> List<ListedLog> {
+  claim is_whole_board(db, user, result)
+
   access.logs(db, user).reversed().map(((id, saved)) => listed(db, user, id, saved))
 }
 

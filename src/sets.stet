@@ -1,8 +1,11 @@
 // What each log can do for a top: make it, or fall short.
+import server/backend { User }
 import ../share/lumber { LogDetails, Plank, Top }
 import ../share/matching { Misfit }
 import ../share/tally
+import ./access
 import ./logs { ListedLog }
+import ./state { State }
 
 // Planks from one log that make a top, widest first.
 pub data PlankSet { key log_id: Text, sawyer: Text, log: LogDetails, planks: List<Plank> }
@@ -17,6 +20,18 @@ pub data Shortfall {
   misfits: List<Misfit>,
 }
 
+// The brief's rule, said of the saved rows. The planks are all on offer from one log of the top's
+// wood, and none is there twice. Each is long and thick enough, and trimmed they span the top.
+pub spec fn is_sound(db: State, top: Top, set: PlankSet) -> Bool {
+  db.logs.row(set.log_id)?.details == set.log
+    and set.log.wood == top.wood
+    and (every plank in set.planks {
+      access.is_saved(db, set.log_id, plank, none) and matching.is_usable(top, plank)
+    })
+    and set.planks.all_distinct(plank => plank.number)
+    and matching.span(top, set.planks) >= top.size.width.sixteenths
+}
+
 pub spec fn can_make(top: Top, log: ListedLog) -> Bool {
   log.details.wood == top.wood and matching.reach(top, log.on_offer) >= top.size.width.sixteenths
 }
@@ -25,6 +40,7 @@ pub fn set_from(top: Top, log: ListedLog) -> PlankSet? {
   claim (result is not none) == can_make(top, log)
   claim if result is some(set) {
     set.log_id == log.id
+      and set.log == log.details
       and log.details.wood == top.wood
       and every plank in set.planks { log.on_offer.has(plank) }
   }
@@ -34,6 +50,13 @@ pub fn set_from(top: Top, log: ListedLog) -> PlankSet? {
   if log.details.wood != top.wood { return none }
   planks = try matching.choose_set(top, log.on_offer)
   PlankSet { log_id: log.id, sawyer: log.sawyer, log: log.details, planks }
+}
+
+pub proof fn set_from_saved_log_is_sound(db: State, user: User, top: Top, log: ListedLog) {
+  require logs.is_as_saved(db, user, log)
+  claim if set_from(top, log) is some(set) { is_sound(db, top, set) }
+
+  prove log.on_offer.all_distinct(plank => plank.number)
 }
 
 // Gives the cheapest first, and settles a tie by the least waste.
@@ -138,11 +161,7 @@ spec fn can_make_without(set: PlankSet, top: Top, log: ListedLog) -> Bool {
   log.details.wood == top.wood and matching.reach(top, left) >= top.size.width.sixteenths
 }
 
-pub spec fn logs_differ(offered: [ListedLog]) -> Bool {
-  every later in 0..offered.size {
-    every earlier in 0..later { offered[earlier].id != offered[later].id }
-  }
-}
+spec fn logs_differ(offered: [ListedLog]) -> Bool { offered.all_distinct(log => log.id) }
 
 spec fn sets_differ(suggested: [PlankSet]) -> Bool {
   every set in suggested {

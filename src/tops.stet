@@ -42,9 +42,35 @@ fn is_needed_sooner(top: Top, other: Top) -> Bool {
 }
 
 export query compare(user: User, db: State, id: Text) -> Comparison {
+  spec board = logs.visible_to(db, user)
+  claim if user.role > 0 and db.tops.row(id) is not none { succeeds }
+  claim if succeeds {
+    db.tops.row(id)?.top == result.top
+      and result.sets == sets.suggest(result.top, board)
+      and result.shortfalls == sets.shortfalls(result.top, board)
+  }
+
+  claim if succeeds {
+    every set in result.sets { sets.is_sound(db, result.top, set) }
+  }
+
+  claim if succeeds {
+    every log in board {
+      if sets.can_make(result.top, log) {
+        any set in result.sets { set.log_id == log.id }
+      }
+    }
+  }
+
   Posting { top, posted_at } = access.posting(db, user, id)
   offered = logs.visible_to(db, user)
   suggested = sets.suggest(top, offered)
+  prove every log in offered {
+    if sets.set_from(top, log) is some(set) { sets.is_sound(db, top, set) }
+  } by {
+    sets.set_from_saved_log_is_sound(db, user, top, log)
+  }
+
   other_tops = soonest_first(db, user).filter(((other_id, _)) => other_id != id)
   Comparison {
     id,
