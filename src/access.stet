@@ -23,12 +23,22 @@ const top_is_gone = "That top is no longer on the board."
 
 // Everyone who is signed in may see the tops that still need lumber. They come with their ids.
 pub fn open_tops(db: State, _user: User) -> List<(Text, Top)> {
-  var open = List<(Text, Top)>()
-  for row in db.tops.all() {
-    if not db.orders.has(row.key()) { open.push((row.key(), row.value().top)) }
-  }
+  claim are_open_tops(db, result)
 
-  open
+  db.tops.all()
+    .to_list()
+    .filter(((id, _)) => not db.orders.has(id))
+    .map(((id, posted)) => (id, posted.top))
+}
+
+// These are all the tops that have no order, and no others.
+pub spec fn are_open_tops(db: State, open: [(Text, Top)]) -> Bool {
+  (every (id, top) in open { db.tops.row(id)?.top == top and db.orders.row(id) is none })
+    and every id: Text {
+      if db.tops.row(id) is some(posted) and db.orders.row(id) is none {
+        open.has((id, posted.top))
+      }
+    }
 }
 
 // Once a top has its order, the only sawyer who may see it is the one who fills that.

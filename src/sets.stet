@@ -161,9 +161,9 @@ spec fn can_make_without(set: PlankSet, top: Top, log: ListedLog) -> Bool {
   log.details.wood == top.wood and matching.reach(top, left) >= top.size.width.sixteenths
 }
 
-spec fn logs_differ(offered: [ListedLog]) -> Bool { offered.all_distinct(log => log.id) }
+pub spec fn logs_differ(offered: [ListedLog]) -> Bool { offered.all_distinct(log => log.id) }
 
-spec fn sets_differ(suggested: [PlankSet]) -> Bool {
+pub spec fn sets_differ(suggested: [PlankSet]) -> Bool {
   every set in suggested {
     every other in suggested { set.log_id != other.log_id or set == other }
   }

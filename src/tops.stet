@@ -2,8 +2,9 @@
 import calls { Edit, Seen }
 import server/backend { Tx, User }
 import ../share/lumber { Top }
+import ../share/tally
 import ./access
-import ./logs
+import ./logs { ListedLog }
 import ./sets { Conflict, PlankSet, Shortfall }
 import ./state { Posting, State }
 
@@ -21,15 +22,38 @@ pub data Comparison {
 }
 
 export query list(user: User, db: State) -> List<PostedTop> {
+  spec board = logs.visible_to(db, user)
+  claim succeeds and access.are_open_tops(db, result.map(posted => (posted.id, posted.top)))
+  claim succeeds and every posted in result { sums_up(posted, board) }
+
   offered = logs.visible_to(db, user)
-  soonest_first(db, user).map(((id, top)) => {
-    suggested = sets.suggest(top, offered)
-    PostedTop { id, top, set_count: suggested.size, cheapest: suggested.first() }
-  })
+  soonest_first(db, user).map(((id, top)) => summary(id, top, offered))
+}
+
+fn summary(id: Text, top: Top, offered: [ListedLog]) -> PostedTop {
+  claim result.id == id and result.top == top and sums_up(result, offered)
+
+  suggested = sets.suggest(top, offered)
+  PostedTop { id, top, set_count: suggested.size, cheapest: suggested.first() }
+}
+
+// What "2 sets, from $330.50" promises: two logs can make the top, one of them at that price, and
+// neither for less.
+spec fn sums_up(posted: PostedTop, offered: [ListedLog]) -> Bool {
+  if posted.set_count != offered.count(log => sets.can_make(posted.top, log)) { return false }
+  cheapest = posted.cheapest else return posted.set_count == 0
+
+  (any log in offered { sets.set_from(posted.top, log) == cheapest }) and every log in offered {
+    if sets.set_from(posted.top, log) is some(set) {
+      tally.cents(set.planks) >= tally.cents(cheapest.planks)
+    }
+  }
 }
 
 // Tops with no date come last.
 fn soonest_first(db: State, user: User) -> List<(Text, Top)> {
+  claim access.are_open_tops(db, result)
+
   var open = access.open_tops(db, user)
   open.sort_with((a, b) => is_needed_sooner(a.1, b.1))
   open
@@ -62,6 +86,10 @@ export query compare(user: User, db: State, id: Text) -> Comparison {
     }
   }
 
+  claim if succeeds {
+    are_fair_warnings(db, id, result.sets, board, result.conflicts)
+  }
+
   Posting { top, posted_at } = access.posting(db, user, id)
   offered = logs.visible_to(db, user)
   suggested = sets.suggest(top, offered)
@@ -71,16 +99,65 @@ export query compare(user: User, db: State, id: Text) -> Comparison {
     sets.set_from_saved_log_is_sound(db, user, top, log)
   }
 
-  other_tops = soonest_first(db, user).filter(((other_id, _)) => other_id != id)
   Comparison {
     id,
     top,
     posted_at,
     is_ordered: db.orders.has(id),
     sets: suggested,
-    conflicts: other_tops.filter_map(((_, other)) => sets.conflict_with(other, suggested, offered)),
+    conflicts: conflicts(db, user, id, suggested, offered),
     shortfalls: sets.shortfalls(top, offered),
   }
+}
+
+// Says which other tops each of a top's sets would leave without any.
+fn conflicts(
+  db: State,
+  user: User,
+  top_id: Str,
+  suggested: [PlankSet],
+  offered: [ListedLog],
+) -> List<Conflict> {
+  claim if sets.logs_differ(offered) and sets.sets_differ(suggested) {
+    are_fair_warnings(db, top_id, suggested, offered, result)
+  }
+
+  soonest_first(db, user)
+    .filter(((id, _)) => id != top_id)
+    .filter_map(((_, other)) => sets.conflict_with(other, suggested, offered))
+}
+
+// There's a warning wherever a set would strand another top that's on the board, and nowhere else.
+spec fn are_fair_warnings(
+  db: State,
+  top_id: Str,
+  suggested: [PlankSet],
+  offered: [ListedLog],
+  warnings: [Conflict],
+) -> Bool {
+  (every warning in warnings {
+    any id: Text { id != top_id and is_due(db, id, suggested, offered, warning) }
+  })
+    and every id: Text {
+      every warning: Conflict {
+        if id != top_id and is_due(db, id, suggested, offered, warning) { warnings.has(warning) }
+      }
+    }
+}
+
+spec fn is_due(
+  db: State,
+  other_id: Text,
+  suggested: [PlankSet],
+  offered: [ListedLog],
+  warning: Conflict,
+) -> Bool {
+  db.tops.row(other_id) is some(other)
+    and db.orders.row(other_id) is none
+    and other.top.title == warning.title
+    and any set in suggested {
+      set.log_id == warning.log_id and sets.strands(set, other.top, offered)
+    }
 }
 
 pub type Outcome = makes(PlankSet) | falls_short(Shortfall)
