@@ -221,6 +221,11 @@ pub fn order_to_change(db: State, user: User, top_id: Str) -> Order {
 }
 
 pub fn planks_in(db: State, user: User, placed: Order) -> List<Plank> {
+  claim result.map(plank => Int(plank.number)) == placed.numbers
+  claim every plank in result {
+    is_saved(db, placed.log_id, plank, db.planks.row((placed.log_id, plank.number))?.sold_for)
+  }
+
   placed.numbers.map(number => {
     key = (placed.log_id, number)
     priced(db, user, key, db.planks.get(key) else panic("an order lists only saved planks"))

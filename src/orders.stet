@@ -17,11 +17,34 @@ pub data ListedOrder {
   received_at: Moment?,
 }
 
+// The top has an order for just this set's planks, and each is sold for it at that size and price.
+spec fn is_ordered(db: State, top_id: Text, top: Top, set: PlankSet) -> Bool {
+  db.tops.row(top_id)?.top == top
+    and db.orders.row(top_id) is some(order)
+    and order.log_id == set.log_id
+    and order.log == set.log
+    and order.numbers == set.planks.map(plank => Int(plank.number))
+    and every plank in set.planks { access.is_saved(db, set.log_id, plank, top_id) }
+}
+
+// `accept` claims that what the buyer saw is ordered, and the queries claim it of what they show.
+// This says that those have to be the same.
+pub proof fn order_shows_the_deal(db: State, deal: Deal, shown: ListedOrder) {
+  require is_ordered(db, deal.top_id, deal.top, deal.set)
+  require is_ordered(db, deal.top_id, shown.top, shown.set)
+  claim shown.top == deal.top and shown.set.log == deal.set.log
+  claim shown.set.planks == deal.set.planks
+}
+
 fn sawyer_of(db: State, user: User, order: Order) -> Text {
   access.log(db, user, order.log_id).sawyer_id
 }
 
 fn listed(db: State, user: User, top_id: Str, order: Order) -> ListedOrder {
+  claim if succeeds and db.is_valid() and db.orders.row(top_id) == order {
+    result.top_id == top_id and is_ordered(db, top_id, result.top, result.set)
+  }
+
   sawyer = account.name_of(db, sawyer_of(db, user, order))
   planks = access.planks_in(db, user, order)
   ListedOrder {
@@ -34,10 +57,16 @@ fn listed(db: State, user: User, top_id: Str, order: Order) -> ListedOrder {
 }
 
 export query list(user: User, db: State) -> List<ListedOrder> {
+  claim if succeeds and db.is_valid() {
+    every shown in result { is_ordered(db, shown.top_id, shown.top, shown.set) }
+  }
+
   access.orders(db, user).map(((top_id, order)) => listed(db, user, top_id, order))
 }
 
 export query one(user: User, db: State, top_id: Text) -> ListedOrder {
+  claim if succeeds and db.is_valid() { is_ordered(db, top_id, result.top, result.set) }
+
   listed(db, user, top_id, access.order(db, user, top_id))
 }
 
@@ -56,6 +85,21 @@ pub data Deal { top_id: Text, top: Top, set: PlankSet }
 
 // The set is worked out again from what's saved. The one from the browser is only compared with it.
 export mutation accept(user: User, edit db: State, edit tx: Tx, seen: Seen<Deal>) {
+  spec deal = seen.value
+
+  // The buyer gets just what they saw, and that makes the top.
+  claim if succeeds { is_ordered(db, deal.top_id, deal.top, deal.set) }
+  claim if succeeds { sets.is_sound(old db, deal.top, deal.set) }
+
+  // A buyer is never refused a set that's still the one suggested, for a top that still needs one.
+  claim if user.role > 0
+      and (old db).tops.row(deal.top_id)?.top == deal.top
+      and (old db).orders.row(deal.top_id) is none
+      and logs.find(old db, user, deal.set.log_id) returns log
+      and sets.set_from(deal.top, log) == deal.set {
+    succeeds
+  }
+
   (top_id, log_id) = (seen.value.top_id, seen.value.set.log_id)
   top = access.posting_to_change(db, user, top_id).top
   set = sets.set_from(top, logs.find(db, user, log_id))
@@ -81,6 +125,12 @@ export mutation receive(user: User, edit db: State, edit tx: Tx, seen: Seen<List
 
 // The planks go back on offer, and the top goes back on the board.
 export mutation cancel(user: User, edit db: State, edit tx: Tx, seen: Seen<ListedOrder>) {
+  spec set = seen.value.set
+  claim if succeeds {
+    db.orders.row(seen.value.top_id) is none
+      and every plank in set.planks { access.is_saved(db, set.log_id, plank, none) }
+  }
+
   top_id = seen.value.top_id
   order = access.order_to_change(db, user, top_id)
   seen.check_unchanged(listed(db, user, top_id, order))
