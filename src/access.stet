@@ -200,6 +200,11 @@ pub fn plank_to_change(db: State, user: User, key: PlankKey) -> Plank {
 
 // ## Orders
 
+pub spec fn is_shown_order(db: State, user: User, top_id: Str) -> Bool {
+  db.orders.row(top_id) is some(placed)
+    and (user.role > 0 or db.logs.row(placed.log_id)?.sawyer_id == user.id)
+}
+
 // A buyer sees every order, and a sawyer only those that they fill. They come with their tops' ids.
 pub fn orders(db: State, user: User) -> List<(Text, Order)> {
   db.orders.all().to_list().filter(((_, placed)) => may_see_log(db, user, placed.log_id))

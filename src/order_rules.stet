@@ -10,6 +10,14 @@ spec fn State.orders_hold_their_planks(self) -> Bool {
   }
 }
 
+spec fn State.orders_are_whole(self) -> Bool {
+  every top_id: Text {
+    if @orders.row(top_id) is some(order) {
+      @tops.row(top_id) is not none and order.numbers.size > 0
+    }
+  }
+}
+
 pub proof fn no_plank_serves_two_tables(db: State, key: PlankKey, top_id: Text, other_id: Text) {
   claim if db.is_valid() and db.order_lists(top_id, key) and db.order_lists(other_id, key) {
     top_id == other_id
@@ -31,6 +39,16 @@ fn orders_have_their_planks(before: State, after: State) -> Bool {
   after.orders.all_changes(before.orders, (top_id, old_order, new_order) => {
     (none, some(placed)) = (old_order, new_order) else return true
     after.holds_planks(top_id, placed)
+  })
+}
+
+// `terms_stay_fixed` then keeps the top and the planks for as long as the order stands.
+fn new_orders_are_whole(before: State, after: State) -> Bool {
+  claim if result and is_start(before, after) { after.orders_are_whole() }
+
+  after.orders.all_changes(before.orders, (top_id, old_order, new_order) => {
+    (none, some(placed)) = (old_order, new_order) else return true
+    after.tops.has(top_id) and not placed.numbers.is_empty()
   })
 }
 

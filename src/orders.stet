@@ -41,8 +41,11 @@ fn sawyer_of(db: State, user: User, order: Order) -> Text {
 }
 
 fn listed(db: State, user: User, top_id: Str, order: Order) -> ListedOrder {
-  claim if succeeds and db.is_valid() and db.orders.row(top_id) == order {
-    result.top_id == top_id and is_ordered(db, top_id, result.top, result.set)
+  claim if succeeds { result.top_id == top_id }
+  claim if db.is_valid()
+      and db.orders.row(top_id) == order
+      and access.is_shown_order(db, user, top_id) {
+    succeeds and is_ordered(db, top_id, result.top, result.set)
   }
 
   sawyer = account.name_of(db, sawyer_of(db, user, order))
@@ -57,14 +60,22 @@ fn listed(db: State, user: User, top_id: Str, order: Order) -> ListedOrder {
 }
 
 export query list(user: User, db: State) -> List<ListedOrder> {
-  claim if succeeds and db.is_valid() {
-    every shown in result { is_ordered(db, shown.top_id, shown.top, shown.set) }
+  claim if db.is_valid() {
+    succeeds and every shown in result { is_ordered(db, shown.top_id, shown.top, shown.set) }
+  }
+
+  // The shop is shown every order, and a sawyer just those that they fill.
+  claim if succeeds {
+    every top_id: Text {
+      (any shown in result { shown.top_id == top_id }) == access.is_shown_order(db, user, top_id)
+    }
   }
 
   access.orders(db, user).map(((top_id, order)) => listed(db, user, top_id, order))
 }
 
 export query one(user: User, db: State, top_id: Text) -> ListedOrder {
+  claim if db.is_valid() { succeeds == access.is_shown_order(db, user, top_id) }
   claim if succeeds and db.is_valid() { is_ordered(db, top_id, result.top, result.set) }
 
   listed(db, user, top_id, access.order(db, user, top_id))

@@ -67,7 +67,9 @@ pub State is store.Tables
 
 // What's true of the saved rows at all times. `State.invariants` proves that each start and each
 // change keeps it so, and other claims rest on it.
-pub spec fn State.is_valid(self) -> Bool { @orders_hold_their_planks() and @planks_are_complete() }
+pub spec fn State.is_valid(self) -> Bool {
+  @orders_are_whole() and @orders_hold_their_planks() and @planks_are_complete()
+}
 
 pub proof fn new_state_is_valid() { claim State {}.is_valid() }
 
@@ -182,12 +184,17 @@ pub State is saved_state.Stored {
     kept_no_strays = checks.keeps_rule("a plank is only sold as part of an order", no_strays)
     proved require kept_no_strays
 
+    are_whole = new_orders_are_whole(before, after)
+    kept_whole = checks.keeps_rule("an order has a top, and at least one plank", are_whole)
+    proved require kept_whole
+
     checks.guard_rule("an order's planks make its top", orders_make_their_tops(before, after))
 
     are_complete = planks_have_logs_and_prices(before, after)
     kept_complete = checks.keeps_rule("each plank has a log and its sawyer's price", are_complete)
     proved require kept_complete
 
+    prove if checks.have_passed() { takes_all and are_whole and are_complete }
     proved require if before.is_valid() and checks.have_passed() { after.is_valid() }
   }
 }

@@ -139,6 +139,12 @@ test "an order takes all of its planks, and no others" {
     .contains("part of an order")
 }
 
+test "an order has a top, and at least one plank" {
+  expect broken_rule("ruth", db => force_order(edit db, "gone", [3, 4], [3, 4]))
+    .contains("has a top")
+  expect broken_rule("ruth", db => force_order(edit db, "farm", [], [])).contains("at least one")
+}
+
 test "a sold plank isn't sold again, changed or withdrawn" {
   rule = "isn't sold again"
   expect broken_rule("ruth", db => force_order(edit db, "farm", [2, 3], [2, 3])).contains(rule)
