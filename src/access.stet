@@ -5,7 +5,7 @@ import server/backend { User }
 import server/private_rows { Private }
 import ../share/lumber { Plank, Price, Top }
 import ./roles
-import ./state { Order, PlankKey, Posting, SavedLog, SavedPlank, State }
+import ./state { Order, PlankKey, Planks, Posting, SavedLog, SavedPlank, State }
 
 pub fn check_buyer(user: User) {
   if not roles.is_buyer(user.role) { fail calls.forbidden("Only the shop's buyer can do that.") }
@@ -126,23 +126,19 @@ fn priced(db: State, user: User, key: PlankKey, saved: SavedPlank) -> Plank {
   Plank { number: key.1, size: saved.size, price: amount }
 }
 
-fn saved_planks(db: State, user: User, log_id: Str) -> List<(PlankKey, SavedPlank)> {
-  claim every (key, saved) in result { key.0 == log_id and db.planks.row(key) == saved }
+fn saved_planks(planks: Planks, log_id: Str) -> List<(PlankKey, SavedPlank)> {
+  claim every (key, saved) in result { key.0 == log_id and planks.row(key) == saved }
   claim every later in 0..result.size {
     every earlier in 0..later { result[earlier].0.1 < result[later].0.1 }
   }
 
-  claim if may_see_log(db, user, log_id) {
-    every number: Int {
-      if db.planks.row((log_id, number)) is not none {
-        any (key, _) in result { key.1 == number }
-      }
+  claim every number: Int {
+    if planks.row((log_id, number)) is not none {
+      any (key, _) in result { key.1 == number }
     }
-  } else {
-    result.is_empty()
   }
 
-  if may_see_log(db, user, log_id) { db.planks.all().under(log_id).to_list() } else { [] }
+  planks.all().under(log_id).to_list()
 }
 
 pub fn planks_on_offer(db: State, user: User, log_id: Str) -> List<Plank> {
@@ -153,9 +149,9 @@ pub fn planks_on_offer(db: State, user: User, log_id: Str) -> List<Plank> {
   }
 
   sawyer_id = db.logs.get(log_id)?.sawyer_id else return []
-  if db.not_selling.has(sawyer_id) { return [] }
+  if db.not_selling.has(sawyer_id) or not may_see_log(db, user, log_id) { return [] }
 
-  saved_planks(db, user, log_id)
+  saved_planks(db.planks, log_id)
     .filter(((_, saved)) => saved.sold_for is none)
     .map(((key, saved)) => priced(db, user, key, saved))
 }
@@ -182,10 +178,12 @@ pub spec fn are_offers(db: State, log_id: Str, planks: [Plank]) -> Bool {
 
 // Each comes with the id of the top that it was sold for.
 pub fn sold_planks(db: State, user: User, log_id: Str) -> List<(Plank, Text)> {
-  saved_planks(db, user, log_id).filter_map(((key, saved)) => {
-    top_id = try saved.sold_for
-    some((priced(db, user, key, saved), top_id))
-  })
+  if not may_see_log(db, user, log_id) { return [] }
+
+  // Prices are only read in a `map`, where the proofs in privacy.stet can follow them.
+  saved_planks(db.planks, log_id)
+    .filter_map(((key, saved)) => some((key, saved, try saved.sold_for)))
+    .map(((key, saved, top_id)) => (priced(db, user, key, saved), top_id))
 }
 
 pub fn plank_to_change(db: State, user: User, key: PlankKey) -> Plank {

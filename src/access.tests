@@ -3,7 +3,7 @@ import server/access_test { Customer }
 import server/scenarios { Reply, TestClient, anonymous, checkpoint }
 import server/two_worlds
 import ../share/lumber { LogDetails, Price, Top, Wood }
-import ./account { joined, mailed_code, signed_in }
+import ./account { Contact, joined, mailed_code, signed_in }
 import ./fixtures { accepting, farm_table, offer_amoss_log, offer_log, plank, walnut }
 import ./main { play }
 import ./orders { Deal, ListedOrder }
@@ -46,8 +46,9 @@ test "only staff can tell what a member's email address is" with scenarios {
   })
 }
 
-// Eli's planks undercut Amos's in one world, and cost more in the other. One of them is then sold.
-test "nothing that a sawyer reads or does tells them another's prices" with scenarios {
+// Eli's planks undercut Amos's in one world, and cost more in the other. His phone differs too. One
+// of the planks is then sold.
+test "nothing that a sawyer reads or does tells them another's prices or phone" with scenarios {
   set_time_limit(5m)
   two_worlds.run(play, worlds => {
     (buyer, eli, amos) = (signed_in("admin"), joined("eli"), joined("amos"))
@@ -56,8 +57,8 @@ test "nothing that a sawyer reads or does tells them another's prices" with scen
     _ = worlds.secretly_either(
       owner: eli,
       outsiders: [amos, anonymous()],
-      () => offer_two_slabs(eli, log_id, 100),
-      () => offer_two_slabs(eli, log_id, 900),
+      () => offer_two_slabs(eli, log_id, 100, "330-555-0142"),
+      () => offer_two_slabs(eli, log_id, 900, "330-555-0199"),
     )
 
     set = buyer.send(Server.tops.compare(top_ids[0])).sets.first_where(it => it.log_id == log_id)
@@ -75,7 +76,9 @@ fn reset_a_password() {
   anonymous().send(Server.reset.set_password(mailed_code("levi", since), "another-password"))
 }
 
-fn offer_two_slabs(sawyer: TestClient, log_id: Text, price: Price) -> Reply {
+fn offer_two_slabs(sawyer: TestClient, log_id: Text, price: Price, phone: Str) -> Reply {
+  contact = sawyer.send(Server.account.my_contact())
+  _ = sawyer.send(Server.account.update_contact(Edit.of(contact, Contact { ..contact, phone })))
   sawyer.send(Server.planks.offer(log_id, plank(1, "96", "40", "2", price)))
   sawyer.post_call(Server.planks.offer(log_id, plank(2, "96", "40", "2", price)))
 }

@@ -28,7 +28,7 @@ pub spec fn is_as_saved(db: State, user: User, log: ListedLog) -> Bool {
     }
 }
 
-fn listed(db: State, user: User, id: Str, saved: SavedLog) -> ListedLog {
+pub fn listed(db: State, user: User, id: Str, saved: SavedLog) -> ListedLog {
   claim result.id == id
   claim if db.logs.row(id) == saved { is_as_saved(db, user, result) }
 

@@ -40,7 +40,7 @@ fn sawyer_of(db: State, user: User, order: Order) -> Text {
   access.log(db, user, order.log_id).sawyer_id
 }
 
-fn listed(db: State, user: User, top_id: Str, order: Order) -> ListedOrder {
+pub fn listed(db: State, user: User, top_id: Str, order: Order) -> ListedOrder {
   claim if succeeds { result.top_id == top_id }
   claim if db.is_valid()
       and db.orders.row(top_id) == order

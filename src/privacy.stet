@@ -1,0 +1,165 @@
+// Proves that no reply or refusal depends on a price or a phone that its caller may not see.
+// Nothing calls this code. Each proof makes one call on two States that differ only in such
+// secrets.
+import calls { Edit, Seen }
+import server/backend { Tx, User }
+import ../share/lumber { Plank, PlankNumber }
+import ./access
+import ./account
+import ./logs { ListedLog }
+import ./orders { Deal, ListedOrder }
+import ./planks { Terms }
+import ./state { Order, PlankKey, SavedLog, State }
+import ./tops
+
+// This doesn't use access.stet, or a mistake there would change the rule along with the code.
+spec fn differ_in_secrets(db: State, other: State, user: User) -> Bool {
+  db.is_valid()
+    and other.is_valid()
+    and identical(other, State { ..db, prices: other.prices, phones: other.phones })
+    and (every key: PlankKey {
+      if user.role > 0 or db.prices.row(key)?.owner == user.id {
+        identical(db.prices.row(key), other.prices.row(key))
+      } else {
+        db.prices.row(key)?.owner == other.prices.row(key)?.owner
+      }
+    })
+    and db.phones.row(user.id) == other.phones.row(user.id)
+    and every top_id: Text {
+      if db.orders.row(top_id) is some(order)
+          and db.logs.row(order.log_id) is some(log)
+          and (user.role > 0 or log.sawyer_id == user.id) {
+        db.phones.row(log.sawyer_id) == other.phones.row(log.sawyer_id)
+          and db.phones.row(order.buyer_id) == other.phones.row(order.buyer_id)
+      }
+    }
+}
+
+type Outcome<T, E> = replied(T) | refused(E)
+
+fn outcome<T, E>(call: fn() -> T fails E) -> Outcome<T, E> {
+  :replied(call() catch refusal { return :refused(refusal) })
+}
+
+fn agree<T, E>(db: State, other: State, query: fn(State) -> T fails E) -> ProofOnly<Bool> {
+  (first, second) = (outcome(() => query(db)), outcome(() => query(other)))
+  proof_only(identical(first, second))
+}
+
+// Every query that reads a price or a phone. Add a case for each new one.
+pub type Query =
+  | log(id: Text)
+  | logs
+  | order(id: Text)
+  | orders
+  | parties(id: Text)
+  | my_contact
+  | tops
+  | comparison(id: Text)
+  | prospects(id: Text)
+
+pub fn queries_keep_secrets(db: State, other: State, user: User, query: Query) -> ProofOnly<Bool>
+    fails nothing {
+  claim result
+
+  proof listings_agree(db, other, user)
+  proof lists_agree(db, other, user)
+  are_same = match query {
+    :log(id) => agree(db, other, it => logs.one(user, it, id))
+    :logs => agree(db, other, it => logs.list(user, it))
+    :order(id) => agree(db, other, it => orders.one(user, it, id))
+    :orders => agree(db, other, it => orders.list(user, it))
+    :parties(id) => agree(db, other, it => orders.parties(user, it, id))
+    :my_contact => agree(db, other, it => account.my_contact(user, it))
+    :tops => agree(db, other, it => tops.list(user, it))
+    :comparison(id) => agree(db, other, it => tops.compare(user, it, id))
+    :prospects(id) => agree(db, other, it => tops.for_log(user, it, id))
+  }
+
+  proof_only(if differ_in_secrets(db, other, user) { are_same })
+}
+
+// Every mutation that's sent a price, which could be a guess at someone else's.
+pub type Guess =
+  | offer(log_id: Text, plank: Plank)
+  | update(log_id: Text, number: PlankNumber, change: Edit<Terms>)
+  | withdraw(log_id: Text, seen: Seen<Plank>)
+  | remove_log(Seen<ListedLog>)
+  | accept(Seen<Deal>)
+  | receive(Seen<ListedOrder>)
+  | cancel(Seen<ListedOrder>)
+
+fn send(user: User, edit db: State, edit tx: Tx, guess: Guess) -> Terms? {
+  match guess {
+    :offer(log_id, plank) => planks.offer(user, edit db, log_id, plank)
+    :update(log_id, number, change) => return planks.update(user, edit db, log_id, number, change)
+    :withdraw(log_id, seen) => planks.withdraw(user, edit db, log_id, seen)
+    :remove_log(seen) => logs.remove(user, edit db, seen)
+    :accept(seen) => orders.accept(user, edit db, edit tx, seen)
+    :receive(seen) => orders.receive(user, edit db, edit tx, seen)
+    :cancel(seen) => orders.cancel(user, edit db, edit tx, seen)
+  }
+
+  none
+}
+
+pub fn guesses_tell_sawyers_nothing(
+  edit db: State,
+  edit other: State,
+  edit tx: Tx,
+  user: User,
+  guess: Guess,
+) -> ProofOnly<Bool> fails nothing {
+  claim result
+
+  if user.role > 0 { return proof_only(true) }
+  proof listings_agree(db, other, user)
+  first = outcome(() => send(user, edit db, edit tx, guess))
+  second = outcome(() => send(user, edit other, edit tx, guess))
+  proof_only(if differ_in_secrets(old db, old other, user) { identical(first, second) })
+}
+
+proof fn listings_agree(db: State, other: State, user: User) {
+  claim if differ_in_secrets(db, other, user) {
+    every id: Text {
+      every saved: SavedLog {
+        if logs.listed(db, user, id, saved) returns a
+            and logs.listed(other, user, id, saved) returns b {
+          identical(a, b)
+        }
+      }
+    }
+  }
+
+  claim if differ_in_secrets(db, other, user) {
+    every id: Text {
+      every order: Order {
+        if orders.listed(db, user, id, order) returns a
+            and orders.listed(other, user, id, order) returns b {
+          identical(a, b)
+        }
+      }
+    }
+  }
+}
+
+proof fn lists_agree(db: State, other: State, user: User) {
+  claim if differ_in_secrets(db, other, user)
+      and logs.visible_to(db, user) returns a
+      and logs.visible_to(other, user) returns b {
+    identical(a, b)
+  }
+
+  claim if differ_in_secrets(db, other, user)
+      and access.orders(db, user) returns a
+      and access.orders(other, user) returns b {
+    identical(a, b)
+  }
+
+  listings_agree(db, other, user)
+  prove if differ_in_secrets(db, other, user)
+      and access.logs(db, user) returns a
+      and access.logs(other, user) returns b {
+    identical(a, b)
+  }
+}
