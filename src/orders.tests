@@ -1,7 +1,7 @@
 import calls { Edit }
 import tasks
 import test_tabs { css }
-import server/scenarios { TestClient, anonymous, becomes_true, kill, start, wait }
+import server/scenarios { Call, TestClient, anonymous, becomes_true, kill, start, wait }
 import ../share/lumber { LogDetails }
 import ./account { joined, signed_in }
 import ./fixtures {
@@ -100,6 +100,57 @@ test "two sets race for the same table, and it gets one" {
     left = (on_offer(buyer, log_id).size, on_offer(buyer, other_log_id).size)
     expect left == (3, 4) or left == (6, 0)
   })
+}
+
+test "a sale races a new price, a withdrawal or an edit of its top, and just one goes through" {
+  play(() => {
+    Board { buyer, eli, top_id, log_id } = set_up()
+    deal = cheapest_deal(buyer, top_id)
+    last = deal.set.planks[2]
+    terms = Terms { size: last.size, price: last.price }
+    dearer = Edit.of(terms, Terms { ..terms, price: 900 })
+    wider = Edit.of(deal.top, Top { ..deal.top, size: sized("72", "38", "1 1/2") })
+    rivals = [
+      buyer.new_call(Server.orders.accept(Seen.of(deal))),
+      each(
+        eli.new_call(Server.planks.update(log_id, last.number, dearer)),
+        eli.new_call(Server.planks.withdraw(log_id, Seen.of(last))),
+        eli.new_call(Server.logs.remove(Seen.of(eli.send(Server.logs.one(log_id))))),
+        buyer.new_call(Server.tops.update(top_id, wider)),
+      ),
+    ]
+
+    is_sold = winner_of(rivals) == 0
+    ordered = buyer.send(Server.orders.list()).map(it => Deal { top_id, top: it.top, set: it.set })
+    expect if is_sold { ordered == [deal] } else { ordered.is_empty() }
+    expect buyer.send(Server.logs.list()).sum(log => log.sold.size) == if is_sold { 3 } else { 0 }
+  })
+}
+
+test "one buyer receives an order while another cancels it, and just one goes through" {
+  play(() => {
+    (Board { buyer, eli, top_id, log_id }, (ruth, _)) = (set_up(), invited("ruth", :buyer))
+    buyer.send(accepting(buyer, top_id))
+    seen = Seen.of(buyer.send(Server.orders.one(top_id)))
+    rivals = [
+      buyer.new_call(Server.orders.receive(seen)),
+      ruth.new_call(Server.orders.cancel(seen)),
+    ]
+    if winner_of(rivals) == 0 {
+      expect eli.send(Server.orders.one(top_id)).received_at is not none
+      expect on_offer(eli, log_id) == [4, 5, 6]
+    } else {
+      expect eli.send(Server.orders.list()).is_empty() and on_offer(eli, log_id).size == 6
+    }
+  })
+}
+
+// Sends two calls at once, and returns which went through. The other has to be told why it didn't.
+fn winner_of(rivals: [Call]) -> Int {
+  statuses = simulate(only: [], () => tasks.map_index(2, i => rivals[i].send().status()))
+  expect statuses.count(status => status == 200) == 1
+  expect statuses.count(status => 400 <= status < 500) == 1
+  statuses.find(200) else never
 }
 
 test "a crash or a failing disk leaves all of a set taken or none, and it's safe to try again" {
