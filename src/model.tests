@@ -1,0 +1,255 @@
+// Runs generated actions on the real server and on a plain model of NOTES.md, and compares what
+// each person is shown after each one. The model uses none of the code that it checks.
+import calls { Edit, Seen }
+import server/scenarios { Reply, TestClient, kill, start }
+import ../share/lumber { Plank, Top }
+import ./account { signed_in }
+import ./fixtures { offer_log, plank, sized, walnut }
+import ./logs
+import ./main { play }
+import ./orders { Deal }
+import ./people { invited }
+import ./planks { Terms }
+import ./roles { Role }
+import ./sets { PlankSet }
+import ./tops
+
+// There are few of each thing, so that actions often meet, and planks and sets often tie.
+type OneOfThree = Int where 0 <= it < 3
+data Sawn { number: OneOfThree, width: OneOfThree, is_long: Bool, is_dear: Bool }
+
+type Action =
+  | offer_or_change(log: OneOfThree, sawn: Sawn)
+  | withdraw(log: OneOfThree, place: OneOfThree)
+  | accept(top: OneOfThree, place: OneOfThree)
+  | accept_as_first_seen(top: OneOfThree)
+  | cancel(place: OneOfThree)
+  | receive(place: OneOfThree)
+  | switch_elis_role
+  | crash
+
+type Actions = List<Action> where it.size <= 12
+
+fn Sawn.plank(self) -> Plank {
+  (length, width) = (if @is_long { "96" } else { "72" }, ["10 1/2", "15 1/2", "20 1/2"][@width])
+  plank(@number + 1, length, width, "2", if @is_dear { 100 } else { 50 })
+}
+
+// ## The model
+
+data ModelLog { id: Text, sawyer: Text, mark: Text, planks: List<Plank> }
+data ModelOrder { deal: Deal, is_received: Bool = false }
+
+data Model {
+  tops: List<(Text, Top)> = [],
+  logs: List<ModelLog> = [],
+  orders: List<ModelOrder> = [],
+  is_eli_a_buyer: Bool = false,
+}
+
+fn Model.is_buyer(self, name: Str) -> Bool {
+  name == "admin" or (name == "eli" and @is_eli_a_buyer)
+}
+
+fn Model.may_see(self, name: Str, sawyer: Str) -> Bool { name == sawyer or @is_buyer(name) }
+
+fn Model.is_sold(self, log_id: Str, number: Int) -> Bool {
+  @orders.any(
+    it => it.deal.set.log_id == log_id and it.deal.set.planks.any(sold => sold.number == number)
+  )
+}
+
+fn Model.unsold(self, log: ModelLog) -> List<Plank> {
+  log.planks.filter(it => not @is_sold(log.id, it.number)).sorted_by(it => it.number)
+}
+
+fn Model.open_tops(self) -> List<(Text, Top)> {
+  @tops.filter(((id, _)) => @orders.all(order => order.deal.top_id != id))
+}
+
+fn Model.logs_for(self, name: Str) -> List<ModelLog> {
+  @logs.reversed().filter(log => @may_see(name, log.sawyer) and not @is_buyer(log.sawyer))
+}
+
+fn Model.set_from(self, top: Top, log: ModelLog) -> PlankSet? {
+  var left = @unsold(log).filter(it => it.size.length.sixteenths >= top.size.length.sixteenths)
+  var taken = List<Plank>()
+  while taken.sum(it => it.size.width.sixteenths - 8) < top.size.width.sixteenths {
+    widest = try left.map(it => it.size.width.sixteenths).max()
+    next =
+      copy try left.filter(it => it.size.width.sixteenths == widest).min_by(it => it.price.units)
+    left.retain(it => it.number != next.number)
+    taken.push(next)
+  }
+
+  PlankSet { log_id: log.id, sawyer: log.sawyer, log: walnut(log.mark), planks: taken }
+}
+
+// Every plank here is equally thick, so the set with the least area has the least waste.
+fn Model.sets_for(self, name: Str, top: Top) -> List<PlankSet> {
+  @logs_for(name)
+    .filter_map(log => @set_from(top, log))
+    .sorted_by(set => set.planks.sum(it => it.size.length.sixteenths * it.size.width.sixteenths))
+    .sorted_by(set => set.planks.sum(it => it.price.units))
+}
+
+// Finds the titles of the tops that a deal would leave without a set, by making that deal.
+fn Model.stranded_by(self, deal: Deal) -> List<Text> {
+  after = Model { ..self, orders: @orders + [ModelOrder { deal }] }
+  after.open_tops()
+    .filter(
+      ((_, top)) => not @sets_for("admin", top).is_empty()
+        and after.sets_for("admin", top).is_empty()
+    )
+    .map(((_, top)) => Text(top.title))
+}
+
+// ## The server beside it
+
+data Shop { clients: Map<Text, TestClient>, model: Model, at_first: Model }
+
+fn Shop.client(self, name: Str) -> TestClient { @clients.get(name) else never }
+
+fn open_shop() -> Shop {
+  (admin, (eli, _), (amos, _)) = (signed_in("admin"), invited("eli"), invited("amos"))
+  var model = Model {}
+  for (title, length, width) in [
+    ("Bench", "72", "20"), ("Desk", "72", "30"), ("Long", "96", "25"),
+  ] {
+    top = Top { title, wood: :walnut, size: sized(length, width, "2") }
+    model.tops.push((admin.send(Server.tops.post(top)), top))
+  }
+
+  clients = Map.of([("admin", admin), ("eli", eli), ("amos", amos)], it => (Text(it.0), it.1))
+  for (sawyer, mark, is_long) in [
+    ("eli", "E-1", true), ("eli", "E-2", false), ("amos", "A-1", false),
+  ] {
+    sawn = [0, 1, 2].map(n => Sawn { number: n, width: n, is_long, is_dear: false }.plank())
+    id = offer_log(clients.get(sawyer) else never, walnut(mark), sawn)
+    model.logs.push(ModelLog { id, sawyer, mark, planks: sawn })
+  }
+
+  Shop { clients, model, at_first: model }
+}
+
+// A call that isn't allowed has to be refused with a reason, and not by a panic or a broken rule.
+fn went_through(reply: Reply, is_allowed: Bool) -> Bool {
+  expect if is_allowed { reply.status() == 200 } else { 400 <= reply.status() < 500 }
+  is_allowed
+}
+
+fn Shop.offer_or_change(edit self, at: Int, new: Plank) {
+  log = copy @model.logs[at]
+  reply = match log.planks.first_where(it => it.number == new.number) {
+    some(was) => @client(log.sawyer)
+      .post_call(Server.planks.update(log.id, new.number, Edit.of(terms_of(was), terms_of(new))))
+    none => @client(log.sawyer).post_call(Server.planks.offer(log.id, new))
+  }
+
+  if went_through(
+    reply,
+    not @model.is_buyer(log.sawyer) and not @model.is_sold(log.id, new.number),
+  ) {
+    @model.logs[at].planks = log.planks.filter(it => it.number != new.number) + [new]
+  }
+}
+
+fn terms_of(offered: Plank) -> Terms { Terms { size: offered.size, price: offered.price } }
+
+fn Shop.withdraw(edit self, at: Int, place: Int) {
+  log = copy @model.logs[at]
+  gone = log.planks.get(place) else return
+  reply = @client(log.sawyer).post_call(Server.planks.withdraw(log.id, Seen.of(gone)))
+  if went_through(
+    reply,
+    not @model.is_buyer(log.sawyer) and not @model.is_sold(log.id, gone.number),
+  ) {
+    @model.logs[at].planks.remove(place)
+  }
+}
+
+// `screen` is how things stood when the buyer looked.
+fn Shop.accept(edit self, screen: Model, at: Int, place: Int) {
+  (top_id, top) = screen.tops[at]
+  deal = Deal { top_id, top, set: screen.sets_for("admin", top).get(place) else return }
+  is_current = @model.open_tops().has((top_id, top)) and @model.sets_for("admin", top).has(deal.set)
+  if went_through(@client("admin").post_call(Server.orders.accept(Seen.of(deal))), is_current) {
+    @model.orders.push(ModelOrder { deal })
+  }
+}
+
+fn Shop.settle(edit self, place: Int, is_canceling: Bool = false) {
+  if @model.orders.is_empty() { return }
+  (at, admin) = (place % @model.orders.size, @client("admin"))
+  seen = Seen.of(admin.send(Server.orders.one(@model.orders[at].deal.top_id)))
+  call = if is_canceling { Server.orders.cancel(seen) } else { Server.orders.receive(seen) }
+  if not went_through(admin.post_call(call), not @model.orders[at].is_received) { return }
+  if is_canceling { @model.orders.remove(at) } else { @model.orders[at].is_received = true }
+}
+
+fn Shop.switch_elis_role(edit self) {
+  @model.is_eli_a_buyer = not @model.is_eli_a_buyer
+  (admin, role) = (@client("admin"), if @model.is_eli_a_buyer { Role.buyer } else { Role.sawyer })
+  eli = admin.send(Server.people.list()).first_where(it => it.name == "eli") else never
+  admin.send(Server.people.set_role(eli.id, role))
+}
+
+fn Shop.expect_screens(self, name: Str) {
+  (client, model) = (@client(name), @model)
+  expect client.send(Server.logs.list())
+      .map(log => (log.id, log.on_offer, log.on_offer.size + log.sold.size))
+    == model.logs_for(name).map(log => (log.id, model.unsold(log), log.planks.size))
+  expect client.send(Server.tops.list()).map(it => (it.id, it.set_count, it.cheapest))
+    == model.open_tops().map(((id, top)) => {
+      suggested = model.sets_for(name, top)
+      (id, Int(suggested.size), copy suggested.first())
+    })
+
+  expect client.send(Server.orders.list()).map(it => ModelOrder {
+    deal: Deal { top_id: it.top_id, top: it.top, set: it.set },
+    is_received: it.received_at is not none,
+  })
+    == model.orders
+      .filter(it => model.may_see(name, it.deal.set.sawyer))
+      .sorted_by(it => it.deal.top_id)
+}
+
+fn Shop.expect_comparisons(self) {
+  for (top_id, top) in @model.open_tops() {
+    comparison = @client("admin").send(Server.tops.compare(top_id))
+    expect comparison.sets == @model.sets_for("admin", top)
+    for set in comparison.sets {
+      warned = comparison.conflicts.filter(it => it.log_id == set.log_id).map(it => it.title)
+      expect warned == @model.stranded_by(Deal { top_id, top, set })
+    }
+  }
+}
+
+fn play_both(actions: [Action]) {
+  play(() => {
+    var shop = open_shop()
+    for action in actions {
+      match action {
+        :offer_or_change(log, sawn) => shop.offer_or_change(log, sawn.plank())
+        :withdraw(log, place) => shop.withdraw(log, place)
+        :accept(top, place) => shop.accept(copy shop.model, top, place)
+        :accept_as_first_seen(top) => shop.accept(copy shop.at_first, top, 0)
+        :cancel(place) => shop.settle(place, is_canceling: true)
+        :receive(place) => shop.settle(place)
+        :switch_elis_role => shop.switch_elis_role()
+        :crash => {
+          kill()
+          start([])
+        }
+      }
+
+      for name in ["admin", "eli", "amos"] { shop.expect_screens(name) }
+      shop.expect_comparisons()
+    }
+  })
+}
+
+test "the server agrees with a plain model, whatever people do" (actions: Actions) with scenarios {
+  set_time_limit(5m)
+  play_both(actions)
+}
