@@ -10,6 +10,8 @@ import ./state { PlankKey, SavedPlank, State }
 pub data Terms { size: Dimensions, price: Price }
 
 export mutation offer(user: User, edit db: State, log_id: Text, plank: Plank) {
+  claim if succeeds { access.is_saved(db, log_id, plank, none) }
+
   _ = access.log_to_change(db, user, log_id)
   if db.planks.has((log_id, plank.number)) {
     fail calls.invalid("This log already has a plank {plank.number}.")
@@ -25,6 +27,10 @@ export mutation update(
   number: PlankNumber,
   change: Edit<Terms>,
 ) -> Terms {
+  claim if succeeds {
+    access.is_saved(db, log_id, Plank { number, size: result.size, price: result.price }, none)
+  }
+
   saved = access.plank_to_change(db, user, (log_id, number))
   terms = change.over(Terms { size: saved.size, price: saved.price })
   save(edit db, user, (log_id, number), terms)
@@ -32,6 +38,8 @@ export mutation update(
 }
 
 export mutation withdraw(user: User, edit db: State, log_id: Text, seen: Seen<Plank>) {
+  claim if succeeds { db.planks.row((log_id, seen.value.number)) is none }
+
   key: PlankKey = (log_id, seen.value.number)
   seen.check_unchanged(access.plank_to_change(db, user, key))
   remove(edit db, key)
