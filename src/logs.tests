@@ -99,3 +99,17 @@ test "a log shows which planks are sold, and which tops the rest can make"
     expect tab.texts(css("tbody td")) == ["W-1", "Walnut", "Kiln-dried", "1", "20.0", "$90.00"]
   })
 }
+
+test "the buyer sees each sawyer's lumber, and what's left of it" with scenarios, test_tabs {
+  play(() => {
+    buyer = signed_in("admin")
+    _ = (offer_elis_log(joined("eli")), offer_amoss_log(joined("amos")))
+    buyer.send(accepting(buyer, buyer.send(Server.tops.post(farm_table()))))
+
+    // Eli's planks 4, 5 and 6 are left, which have 12, 15 and 12 board feet.
+    expect buyer.open_tab("/logs").texts(css("tbody td")) == [
+      "A-7", "amos", "Walnut", "Kiln-dried", "4", "30.8", "$380.00",
+      "E-1", "eli", "Walnut", "Kiln-dried", "3", "39.0", "$220.00",
+    ]
+  })
+}

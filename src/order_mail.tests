@@ -1,9 +1,11 @@
 import calls { Seen }
 import server/scenarios { checkpoint, last_as_reply, wait }
-import ./account { joined }
-import ./fixtures { accepting, offer_amoss_log }
+import ./account { joined, signed_in }
+import ./fixtures { accepting, farm_table, offer_amoss_log, offer_elis_log }
 import ./main { play }
 import ./orders { Board, set_up }
+import ./people { invited }
+import ./tops
 
 test "only the set's sawyer is mailed when it's accepted, and again when it's canceled"
     with scenarios {
@@ -30,5 +32,23 @@ test "only the set's sawyer is mailed when it's accepted, and again when it's ca
     to_eli = since.outgoing_calls("MAIL eli@example.com")
     expect to_eli.size == 2 and last_as_reply(to_eli).contains("The order is canceled")
     expect since.outgoing_calls("MAIL amos@example.com").is_empty()
+  })
+}
+
+test "a disabled sawyer's order stands, and they aren't mailed if it's canceled" with scenarios {
+  play(() => {
+    (buyer, (eli, eli_id)) = (signed_in("admin"), invited("eli"))
+    (top_id, _) = (buyer.send(Server.tops.post(farm_table())), offer_elis_log(eli))
+    buyer.send(accepting(buyer, top_id))
+    order = buyer.send(Server.orders.one(top_id))
+    wait(20s)
+
+    buyer.send(Server.people.set_disabled(eli_id, true))
+    expect buyer.send(Server.orders.list()) == [order]
+    since = checkpoint()
+    buyer.send(Server.orders.cancel(Seen.of(order)))
+    wait(1m)
+    expect since.outgoing_calls("MAIL eli@example.com").is_empty()
+    expect buyer.send(Server.tops.compare(top_id)).sets.is_empty()
   })
 }

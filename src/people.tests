@@ -85,3 +85,15 @@ test "someone who was made a buyer by mistake, and is invited again as a sawyer,
     expect admin.send(Server.tops.compare(top_id)).sets.size == 1
   })
 }
+
+test "a withdrawn invitation's link no longer works" with scenarios {
+  play(() => {
+    (admin, since) = (signed_in("admin"), checkpoint())
+    admin.send(Server.people.invite("ann", "ann@example.com", :buyer))
+    code = mailed_code("ann", since)
+    admin.send(Server.people.withdraw(id_of(admin, "ann")))
+    expect anonymous().send(Server.reset.set_password(code, "a-password")) fails e
+      and e.kind is :invalid
+    expect admin.send(Server.people.list()).map(it => it.name) == ["Admin"]
+  })
+}

@@ -1,3 +1,4 @@
+import calls { Seen }
 import test_tabs { BrowserTab, css }
 import server/scenarios { becomes_true }
 import ./account { joined, signed_in }
@@ -123,5 +124,20 @@ test "the buyer is warned if a set would leave another top without any" with sce
       == ["Accepting this set would leave no log that can make “Long table”."]
     tab.click("Log A-7")
     expect tab.count(css(".alert")) == 0
+  })
+}
+
+test "if the set that the buyer has open goes, no other takes its place" with scenarios, test_tabs {
+  play(() => {
+    (buyer, amos) = (signed_in("admin"), joined("amos"))
+    (_, log_id) = (offer_elis_log(joined("eli")), offer_amoss_log(amos))
+    tab = buyer.open_tab("/tops/{buyer.send(Server.tops.post(farm_table()))}")
+    tab.click("Log A-7")
+    amos.send(Server.planks.withdraw(log_id, Seen.of(plank(4, "74", "10", "1 1/2", 95))))
+    expect becomes_true(15s, () => tab.has_text(css("main"), "is no longer on offer"))
+    expect not tab.has_text(css("main"), "Accept for")
+
+    tab.click("Log E-1")
+    expect tab.is_visible("Accept for $330.50")
   })
 }

@@ -150,6 +150,9 @@ test "a sold plank isn't sold again, changed or withdrawn" {
   expect broken_rule("ruth", db => force_order(edit db, "farm", [2, 3], [2, 3])).contains(rule)
   expect broken_rule("eli", db => set_sold_for(edit db, 1, none)).contains(rule)
   expect broken_rule("eli", db => db.planks.remove(("w1", 1))).contains(rule)
+
+  narrower = SavedPlank { size: sized("72", "10", "1 1/2"), sold_for: "ordered" }
+  expect broken_rule("eli", db => db.planks.put(("w1", 1), narrower)).contains(rule)
 }
 
 test "an order's planks make its top" {
@@ -161,6 +164,8 @@ test "an order's planks make its top" {
 }
 
 test "an order's top, planks and prices are fixed" {
+  wider = Posting { ..posting(), top: Top { ..farm_table(), size: sized("72", "48", "1 1/2") } }
+  expect broken_rule("ruth", db => db.tops.put("ordered", wider)).contains("are fixed")
   expect broken_rule("ruth", db => db.tops.remove("ordered")).contains("are fixed")
   expect broken_rule("ruth", db => force_order(edit db, "ordered", [1, 2, 3], [3]))
     .contains("are fixed")
@@ -185,9 +190,21 @@ test "a canceled order frees all of its planks" {
   expect broken_rule("ruth", db => force_cancel(edit db, [1])).contains("part of an order")
 }
 
-test "a received order isn't canceled" {
+fn set_received_at(edit db: State, moment: Moment?) {
+  _ = db.orders.update("ordered", order => { order.received_at = moment })
+}
+
+test "only a buyer can cancel or receive an order" {
+  expect broken_rule("ruth", db => set_received_at(edit db, Moment.epoch())) == ""
+  expect broken_rule("eli", db => set_received_at(edit db, Moment.epoch())).contains("only a buyer")
+  expect broken_rule("eli", db => force_cancel(edit db, [1, 2])).contains("only a buyer")
+}
+
+test "a received order isn't canceled, or made awaited again" {
   var received = sample_state()
-  _ = received.orders.update("ordered", order => { order.received_at = Moment.epoch() })
+  set_received_at(edit received, Moment.epoch())
+  expect broken_rule_from(received, "ruth", db => set_received_at(edit db, none))
+    .contains("a received order")
   expect broken_rule_from(received, "ruth", db => force_cancel(edit db, [1, 2]))
     .contains("a received order")
 }
