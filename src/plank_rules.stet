@@ -27,9 +27,7 @@ fn State.has_planks(self, log_id: Text) -> Bool {
     any number: Int { @planks.row((log_id, number)) is not none }
   }
 
-  keys = @planks.keys_in(:under(log_id))
-  prove if keys.size > 0 { @planks.row((log_id, keys[0].1)) is not none }
-  not keys.is_empty()
+  not @planks.keys_in(:under(log_id)).is_empty()
 }
 
 fn planks_have_logs_and_prices(before: State, after: State) -> Bool {

@@ -53,12 +53,7 @@ fn save(edit db: State, user: User, key: PlankKey, terms: Terms) {
 pub fn remove_all(edit db: State, log_id: Text) {
   claim every number: Int { db.planks.row((log_id, number)) is none }
 
-  keys = db.planks.keys_in(:under(log_id))
-  for done, key in keys {
-    invariant every at in 0..done { db.planks.row(keys[at]) is none }
-
-    remove(edit db, key)
-  }
+  for key in db.planks.keys_in(:under(log_id)) { remove(edit db, key) }
 }
 
 fn remove(edit db: State, key: PlankKey) {

@@ -157,9 +157,4 @@ proof fn lists_agree(db: State, other: State, user: User) {
   }
 
   listings_agree(db, other, user)
-  prove if differ_in_secrets(db, other, user)
-      and access.logs(db, user) returns a
-      and access.logs(other, user) returns b {
-    identical(a, b)
-  }
 }

@@ -1,5 +1,4 @@
 // What each log can do for a top: make it, or fall short.
-import server/backend { User }
 import ../share/lumber { LogDetails, Plank, Top }
 import ../share/matching { Misfit }
 import ../share/tally
@@ -50,13 +49,6 @@ pub fn set_from(top: Top, log: ListedLog) -> PlankSet? {
   if log.details.wood != top.wood { return none }
   planks = try matching.choose_set(top, log.on_offer)
   PlankSet { log_id: log.id, sawyer: log.sawyer, log: log.details, planks }
-}
-
-pub proof fn set_from_saved_log_is_sound(db: State, user: User, top: Top, log: ListedLog) {
-  require logs.is_as_saved(db, user, log)
-  claim if set_from(top, log) is some(set) { is_sound(db, top, set) }
-
-  prove log.on_offer.all_distinct(plank => plank.number)
 }
 
 // Gives the cheapest first, and settles a tie by the least waste.

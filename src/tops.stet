@@ -95,8 +95,6 @@ export query compare(user: User, db: State, id: Text) -> Comparison {
   suggested = sets.suggest(top, offered)
   prove every log in offered {
     if sets.set_from(top, log) is some(set) { sets.is_sound(db, top, set) }
-  } by {
-    sets.set_from_saved_log_is_sound(db, user, top, log)
   }
 
   Comparison {
