@@ -253,3 +253,14 @@ test "the server agrees with a plain model, whatever people do" (actions: Action
   set_time_limit(5m)
   play_both(actions)
 }
+
+// A short generated run seldom lines these up.
+test "the server agrees with the model through a stale screen, a cancellation and a resale"
+    with scenarios {
+  dearer = Sawn { number: 2, width: 2, is_long: false, is_dear: true }
+  play_both([
+    :offer_or_change(2, dearer), :accept_as_first_seen(0),
+    :accept(2, 0), :withdraw(0, 2), :switch_elis_role, :cancel(0), :accept_as_first_seen(2),
+    :switch_elis_role, :accept(1, 1), :receive(0), :crash, :cancel(0),
+  ])
+}
