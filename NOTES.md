@@ -14,6 +14,7 @@ Who may see and do what:
 - **An admin** is a buyer who also gives out roles.
 
 Sets and orders:
+- Each plank has a log and its sawyer's price, and each order has a top and at least one plank.
 - A suggested set comes from one log, of the top's wood.
 - Each of its planks is long and thick enough, and together they reach the top's full width after both edges of each are trimmed.
 - Planks are taken widest first, and no more are taken once they span the top.

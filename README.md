@@ -12,22 +12,44 @@ Sign in as that admin to post tops, or to invite a buyer under People. Anyone el
 To work on it, use `stet run --watch`, `stet test` and `stet prove`. They need Node 22.15 or later, and the test of the drawings needs Chromium.
 
 ## What's proved
-- **A log's set.** Given a log's planks on offer, the set has only those planks, each once, and the log is of the top's wood. Each plank is long and thick enough, and together they reach the full width with both edges of each trimmed. None is passed over for a narrower one, and none could be left out. Every log that can make the top gets a set. Fetching the logs and their planks is only tested, and so is the choice between equally wide planks.
-- **All or none.** Whichever mutation saves an order sells every plank that it lists, and a plank is only sold as part of an order. Canceling frees them all. That the list is the set which the buyer saw is only tested.
-- **No plank serves two tables.** No two orders ever list the same plank.
-- **A deal stays as it was made.** While an order stands, its top, its planks and their prices can't change, and a received order can't be canceled.
-- **Who may change what.** Only a buyer or an admin can change a top or an order. Only its sawyer can change a log, or its planks' sizes and prices. That rests on `roles.is_buyer`, and on the role that signing in supplies.
-- **Who may read a price.** One function can read a saved price, and it answers only the price's sawyer and the shop's people.
+What the server shows:
+- **A set comes from one log.** Each set that's suggested for a top has only unsold planks of one saved log of that wood, each once, at their saved sizes and prices. Each plank is long and thick enough, and together they reach the full width with both edges of each trimmed.
+- **Widest first.** Planks are taken and listed widest first, then the cheaper, then the lower number. None is passed over, and none could be left out.
+- **No log is missed.** Every log that the user may see, and whose sawyer is marked as selling, gets a set if its unsold planks can make the top. Each other one of that wood with planks on offer is listed as falling short, by the right amount, nearest first.
+- **The cheapest comes first.** Sets are in order of price, and then of waste. A set's price is the sum of its planks', and its waste is their volume less the top's. The board has just the tops with no order, each with its number of sets and a set that no log undercuts.
+- **The warning.** A set comes with one just when accepting it would leave no log for another top on the board that has one now.
 
-The proofs take Stet's store and accounts on trust, and cover what this version saves. That an order's planks make its top is also checked each time that one is saved.
+What the server saves:
+- **The buyer gets what they saw.** Accepting orders just the top, planks, sizes and prices that the page sent, and those planks make the top. The order is then shown with those same planks, to the shop and to its sawyer alone. A buyer isn't refused a set that's still the one suggested, for a top that's unchanged and still needs one.
+- **All or none.** Whichever mutation saves an order sells every plank that it lists, and a plank is only sold as part of an order. Canceling frees them all.
+- **No plank serves two tables.** No two orders ever list the same plank.
+- **No row is left without the rest.** Each plank has a log, and a price that belongs to that log's sawyer. Each price has a plank, and each order has a top and at least one plank. A newly offered plank is saved as it was sent.
+- **A deal stays as it was made.** While an order stands, its top, its planks, their prices and their log's mark and wood can't change, and a received order can't be canceled.
+- **Who may change what.** Only a buyer or an admin can change a top or an order. Only its sawyer can change a log, or its planks' sizes and prices.
+
+What stays private:
+- **Prices and phones.** One function can read a saved price, and it answers only the price's sawyer and the shop's people. No reply or refusal of a query about logs, tops or orders depends on another sawyer's price, so nor does a ranking. Nor does it depend on anyone else's phone, unless they're a party to an order that the user may see.
+- **Guessing.** A sawyer who sends a guess at another's price to a mutation gets the same answer whether it's right or wrong.
+
+### Where the proofs stop
+- They take Stet's store and accounts on trust, including the user and the role that signing in supplies.
+- They end at what a query returns, and begin at what a mutation is sent. They say nothing of a call that panics, of a disk that fails, or of how long a reply takes.
+- The privacy proofs cover the calls that are listed in src/privacy.stet, so a new one has to be added there. They don't show that no mutation copies a secret to where others can read it.
+- The rules about changes cover what this version saves.
+
+## What's checked as it runs
+- That an order's planks make its top is proved for accepting, and is checked each time that any code saves an order.
+- A new release tests the rows that it starts with against `State.invariants`, and doesn't start if they fail. It's proved that rows which pass are all that the proofs above need.
 
 ## What's only tested
-- **That no reply gives a price away indirectly.** A test plays one scene at two prices, and compares all that another sawyer is sent.
+- **That nothing else gives a price or a phone away.** A test plays one scene with two prices and two phones, and compares all that another sawyer is sent, by any route.
+- **That the other valid requests go through,** without a panic. src/model.tests compares the server with a plain model on generated offers, sales and cancellations.
+- **That a sawyer is marked as selling** just while their account is an enabled sawyer's. The compiler checks that only the two functions which keep that mark can set a role or disable someone.
 - **What happens between people:** races, screens that are behind, lost replies, crashes, and strangers who call the server directly.
-- **The page and the mail,** including reading sizes, and every total, waste figure, warning and drawing.
+- **The page and the mail.** That includes reading sizes, that the page shows what it was sent and sends the set that it showed, rounded figures such as board feet and percentages, sawyers' names, the order of the tops, and the drawings.
 
 ## Finding your way
-NOTES.md has the rules and the open questions. share/matching.stet chooses a set, src/state.stet has the saved data and its rules, and src/access.stet says who may see what. The other files in src/ export what the screens in site/src/ call.
+NOTES.md has the rules and the open questions. share/matching.stet chooses a set, src/state.stet has the saved data and its rules, src/access.stet says who may see what, and src/privacy.stet proves that secrets are kept. The other files in src/ export what the screens in site/src/ call.
 
 The page uses Stet's look, data tables, dialogs, toasts, icons and avatars. It leaves out extra/zoomable, since each drawing fits whole, and the combobox, since twelve woods fit a select. No row has enough buttons for a menu, and the set table chooses the open set in place of tabs, so that the sets can be sorted. A set's few planks are a list beside their drawing, and not a data table, so that they stay in the order that's drawn.
 
