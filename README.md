@@ -28,7 +28,7 @@ What the server saves:
 - **Who may change what.** Only a buyer or an admin can change a top or an order. Only its sawyer can change a log, or its planks' sizes and prices.
 
 What stays private:
-- **Prices and phones.** One function can read a saved price, and it answers only the price's sawyer and the shop's people. No reply or refusal of a query about logs, tops or orders depends on another sawyer's price, so nor does a ranking. Nor does it depend on anyone else's phone, unless they're a party to an order that the user may see.
+- **Prices and phones.** One function can read a saved price, and it answers only the price's sawyer and the shop's people. Nothing that a sawyer gets from a query about logs, tops or orders depends on another sawyer's price, not even a count, the order of a list or a refusal. Nothing that anyone gets from one depends on someone else's phone, unless that person is a party to an order that they may see.
 - **Guessing.** A sawyer who sends a guess at another's price to a mutation gets the same answer whether it's right or wrong.
 
 ### Where the proofs stop
@@ -39,14 +39,14 @@ What stays private:
 
 ## What's checked as it runs
 - That an order's planks make its top is proved for accepting, and is checked each time that any code saves an order.
-- A new release tests the rows that it starts with against `State.invariants`, and doesn't start if they fail. It's proved that rows which pass are all that the proofs above need.
+- A new release tests the rows that it starts with against `State.invariants`, and doesn't start if they fail. It's proved that those tests cover all that the proofs above assume of the rows.
 
 ## What's only tested
 - **That nothing else gives a price or a phone away.** A test plays one scene with two prices and two phones, and compares all that another sawyer is sent, by any route.
 - **That the other valid requests go through,** without a panic. src/model.tests compares the server with a plain model on generated offers, sales and cancellations.
 - **That a sawyer is marked as selling** just while their account is an enabled sawyer's. The compiler checks that only the two functions which keep that mark can set a role or disable someone.
 - **What happens between people:** races, screens that are behind, lost replies, crashes, and strangers who call the server directly.
-- **The page and the mail.** That includes reading sizes, that the page shows what it was sent and sends the set that it showed, rounded figures such as board feet and percentages, sawyers' names, the order of the tops, and the drawings.
+- **The page and the mail.** That includes reading sizes, that the page shows what it was sent and sends the set that it showed, rounded figures such as board feet and percentages, the order of the tops, and the drawings.
 
 ## Finding your way
 NOTES.md has the rules and the open questions. share/matching.stet chooses a set, src/state.stet has the saved data and its rules, src/access.stet says who may see what, and src/privacy.stet proves that secrets are kept. The other files in src/ export what the screens in site/src/ call.

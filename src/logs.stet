@@ -20,7 +20,9 @@ pub data ListedLog {
 
 // This is a saved log, with just the planks that it has on offer to this user.
 pub spec fn is_as_saved(db: State, user: User, log: ListedLog) -> Bool {
-  db.logs.row(log.id)?.details == log.details
+  db.logs.row(log.id) is some(saved)
+    and log.details == saved.details
+    and log.sawyer == (db.names.row(saved.sawyer_id) else "")
     and if access.is_shown_offers(db, user, log.id) {
       access.are_offers(db, log.id, log.on_offer)
     } else {
@@ -42,6 +44,7 @@ pub fn listed(db: State, user: User, id: Str, saved: SavedLog) -> ListedLog {
 }
 
 pub fn find(db: State, user: User, id: Str) -> ListedLog {
+  claim if access.is_shown_offers(db, user, id) { succeeds }
   claim if succeeds { result.id == id and is_as_saved(db, user, result) }
 
   listed(db, user, id, access.log(db, user, id))

@@ -40,6 +40,7 @@ pub fn set_from(top: Top, log: ListedLog) -> PlankSet? {
   claim if result is some(set) {
     set.log_id == log.id
       and set.log == log.details
+      and set.sawyer == log.sawyer
       and log.details.wood == top.wood
       and every plank in set.planks { log.on_offer.has(plank) }
   }
