@@ -1,5 +1,5 @@
 import calls { Seen }
-import server/scenarios { checkpoint, last_as_reply, wait }
+import server/scenarios { checkpoint, last_as_reply, set_peer, wait }
 import ./account { joined, signed_in }
 import ./fixtures { accepting, farm_table, offer_amoss_log, offer_elis_log }
 import ./main { play }
@@ -50,5 +50,26 @@ test "a disabled sawyer's order stands, and they aren't mailed if it's canceled"
     wait(1m)
     expect since.outgoing_calls("MAIL eli@example.com").is_empty()
     expect buyer.send(Server.tops.compare(top_id)).sets.is_empty()
+  })
+}
+
+test "after the mail has been down, the last word on a canceled order is that it's canceled"
+    with scenarios {
+  play(() => {
+    Board { buyer, top_id, .. } = set_up()
+    since = checkpoint()
+    set_peer("smtp", :down)
+    buyer.send(accepting(buyer, top_id))
+    wait(5m)
+    buyer.send(Server.orders.cancel(Seen.of(buyer.send(Server.orders.one(top_id)))))
+    wait(5m)
+    set_peer("smtp", :ok)
+    wait(1h)
+
+    mailed = since.outgoing_calls("MAIL eli@example.com").map(it => it.body).join("\n")
+    expect mailed.lines().filter(line => line.contains("these planks")) == [
+      "Please set these planks aside for the shop.",
+      "The order is canceled, and these planks are back on offer.",
+    ]
   })
 }
