@@ -1,7 +1,11 @@
 import calls { Seen }
-import server/scenarios { checkpoint, last_as_reply, set_peer, wait }
+import server/scenarios {
+  Checkpoint, PeerResponse, checkpoint, kill, last_as_reply, set_peer, start, wait,
+}
+import ../share/lumber { Top }
 import ./account { joined, signed_in }
-import ./fixtures { accepting, farm_table, offer_amoss_log, offer_elis_log }
+import ./fixtures { accepting, farm_table, offer_amoss_log, offer_elis_log, sized }
+import ./logs
 import ./main { play }
 import ./orders { Board, set_up }
 import ./people { invited }
@@ -66,10 +70,72 @@ test "after the mail has been down, the last word on a canceled order is that it
     set_peer("smtp", :ok)
     wait(1h)
 
-    mailed = since.outgoing_calls("MAIL eli@example.com").map(it => it.body).join("\n")
-    expect mailed.lines().filter(line => line.contains("these planks")) == [
+    expect lines_mailed_to_eli(since).filter(line => line.contains("these planks")) == [
       "Please set these planks aside for the shop.",
       "The order is canceled, and these planks are back on offer.",
     ]
+  })
+}
+
+fn lines_mailed_to_eli(since: Checkpoint) -> List<Text> {
+  mailed = since.outgoing_calls("MAIL eli@example.com").map(it => it.body).join("\n")
+  mailed.lines().map(line => Text(line))
+}
+
+type Relay = working | down | busy | slow | hanging_up
+
+table response(relay: Relay) -> PeerResponse {
+  :working    => :ok
+  :down       => :down
+  :busy       => :status(451)
+  :slow       => :slow(20s)
+  :hanging_up => :drop
+}
+
+// With the relay in this state, the buyer accepts a set for one of two tops, or cancels its order.
+data Turn { relay: Relay, is_bench: Bool, is_hurried: Bool, ends_in_crash: Bool }
+type Turns = List<Turn> where it.size <= 6
+
+// The planks that Eli has set aside, if he did what each mail said as it came.
+fn set_aside(since: Checkpoint) -> List<Int> {
+  var numbers = List<Int>(), is_wanted = false
+  for line in lines_mailed_to_eli(since) {
+    if line.contains("these planks") { is_wanted = line.contains("aside") }
+    number = line.strip_prefix("No. ")?.cut(':').0.to_int() else continue
+    numbers.retain(other => other != number)
+    if is_wanted { numbers.push(number) }
+  }
+
+  numbers.sorted()
+}
+
+test "a sawyer who goes by their mail ends up holding just the planks that are sold" (turns: Turns)
+    with scenarios {
+  set_time_limit(5m)
+  play(() => {
+    Board { buyer, eli, top_id, log_id } = set_up()
+    bench = Top { title: "Bench", wood: :walnut, size: sized("72", "8", "2") }
+    (bench_id, since) = (buyer.send(Server.tops.post(bench)), checkpoint())
+    for turn in turns {
+      set_peer("smtp", response(turn.relay), optional: true)
+      id = if turn.is_bench { bench_id } else { top_id }
+      comparison = buyer.send(Server.tops.compare(id))
+      if comparison.is_ordered {
+        buyer.send(Server.orders.cancel(Seen.of(buyer.send(Server.orders.one(id)))))
+      } else if not comparison.sets.is_empty() {
+        buyer.send(accepting(buyer, id))
+      }
+
+      wait(if turn.is_hurried { 1s } else { 5m })
+      if turn.ends_in_crash {
+        kill()
+        start([])
+      }
+    }
+
+    set_peer("smtp", :ok)
+    wait(1h)
+    expect set_aside(since)
+      == eli.send(Server.logs.one(log_id)).sold.map(it => Int(it.plank.number))
   })
 }
