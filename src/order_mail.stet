@@ -24,20 +24,26 @@ Letters is jobs.Queue {
 
 pub fn tell_accepted(edit tx: Tx, sawyer_id: Text, order: ListedOrder) {
   text: Text = "Please set these planks aside for the shop.\n\n{plank_list(order)}"
-  Letters {}.add(edit tx, sawyer_id, Letter {
-    sawyer_id,
-    subject: "The shop has accepted your planks",
-    text,
-  })
+  queue(edit tx, Letter { sawyer_id, subject: "The shop has accepted your planks", text })
 }
 
 pub fn tell_canceled(edit tx: Tx, sawyer_id: Text, order: ListedOrder) {
   text: Text = "The order is canceled, and these planks are back on offer.\n\n{plank_list(order)}"
-  Letters {}.add(edit tx, sawyer_id, Letter {
-    sawyer_id,
-    subject: "The shop has canceled an order",
-    text,
-  })
+  queue(edit tx, Letter { sawyer_id, subject: "The shop has canceled an order", text })
+}
+
+// Jobs run in any order, so a cancellation could overtake the order that it cancels. A sawyer
+// therefore has one letter waiting at most, and later news is added to its end.
+fn queue(edit tx: Tx, take letter: Letter) {
+  // After a rollback, a newer release's letter can't be read. That mustn't stop an order.
+  waiting = Letters {}.first_for(tx, letter.sawyer_id) catch _ { none }
+  if waiting is some(job) {
+    Letters {}.cancel(edit tx, job)
+    letter.subject = "Your orders have changed"
+    letter.text = "{job.value.text}\n\nAnd after that:\n\n{letter.text}"
+  }
+
+  Letters {}.add(edit tx, letter.sawyer_id, letter)
 }
 
 fn plank_list(order: ListedOrder) -> Text {
@@ -53,7 +59,11 @@ fn plank_list(order: ListedOrder) -> Text {
 pub fn send_letters() {
   mailer = mail_settings.mailer() catch _ { return }
   site_url = mail_settings.site_url() catch _ { return }
-  Letters {}.run_calls(database, :one_peer, job => send(mailer, site_url, job))
+  options = jobs.Options {
+    max_concurrent_per_owner: 1,  // so that a letter can't pass one that's on its way
+  }
+
+  Letters {}.run_calls(database, :one_peer, job => send(mailer, site_url, job), options: options)
 }
 
 fn send(mailer: Mailer, site_url: Href, job: jobs.Job<Letter>) {

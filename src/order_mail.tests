@@ -77,6 +77,21 @@ test "after the mail has been down, the last word on a canceled order is that it
   })
 }
 
+test "a letter isn't sent while an earlier one to that sawyer is still on its way" with scenarios {
+  play(() => {
+    Board { buyer, top_id, .. } = set_up()
+    since = checkpoint()
+    set_peer("smtp", :slow(20s))
+    buyer.send(accepting(buyer, top_id))
+    wait(5s)
+    buyer.send(Server.orders.cancel(Seen.of(buyer.send(Server.orders.one(top_id)))))
+    wait(10s)
+    expect since.outgoing_calls("MAIL eli@example.com").size == 1
+    wait(1m)
+    expect since.outgoing_calls("MAIL eli@example.com").size == 2
+  })
+}
+
 fn lines_mailed_to_eli(since: Checkpoint) -> List<Text> {
   mailed = since.outgoing_calls("MAIL eli@example.com").map(it => it.body).join("\n")
   mailed.lines().map(line => Text(line))
