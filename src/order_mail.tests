@@ -92,6 +92,19 @@ test "a letter isn't sent while an earlier one to that sawyer is still on its wa
   })
 }
 
+test "a sawyer whose mailbox was full hears of their order once it has room" with scenarios {
+  play(() => {
+    Board { buyer, top_id, .. } = set_up()
+    since = checkpoint()
+    set_peer("smtp", :status(552))
+    buyer.send(accepting(buyer, top_id))
+    wait(1h)
+    set_peer("smtp", :ok)
+    wait(1h)
+    expect set_aside(since) == [1, 2, 3]
+  })
+}
+
 fn lines_mailed_to_eli(since: Checkpoint) -> List<Text> {
   mailed = since.outgoing_calls("MAIL eli@example.com").map(it => it.body).join("\n")
   mailed.lines().map(line => Text(line))
