@@ -110,12 +110,13 @@ fn lines_mailed_to_eli(since: Checkpoint) -> List<Text> {
   mailed.lines().map(line => Text(line))
 }
 
-type Relay = working | down | busy | slow | hanging_up
+type Relay = working | down | busy | refusing | slow | hanging_up
 
 table response(relay: Relay) -> PeerResponse {
   :working    => :ok
   :down       => :down
   :busy       => :status(451)
+  :refusing   => :status(552)
   :slow       => :slow(20s)
   :hanging_up => :drop
 }
