@@ -61,6 +61,7 @@ pub fn send_letters() {
   site_url = mail_settings.site_url() catch _ { return }
   options = jobs.Options {
     max_concurrent_per_owner: 1,  // so that a letter can't pass one that's on its way
+    give_up: :not_ever,  // since a refusal may only mean a full mailbox, or a sending limit
   }
 
   Letters {}.run_calls(database, :one_peer, job => send(mailer, site_url, job), options: options)

@@ -98,7 +98,7 @@ test "a sawyer whose mailbox was full hears of their order once it has room" wit
     since = checkpoint()
     set_peer("smtp", :status(552))
     buyer.send(accepting(buyer, top_id))
-    wait(1h)
+    wait(96h)  // A queue usually gives up after three days.
     set_peer("smtp", :ok)
     wait(1h)
     expect set_aside(since) == [1, 2, 3]
