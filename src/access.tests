@@ -4,7 +4,9 @@ import server/scenarios { Reply, TestClient, anonymous, checkpoint }
 import server/two_worlds
 import ../share/lumber { LogDetails, Price, Top, Wood }
 import ./account { Contact, joined, mailed_code, signed_in }
-import ./fixtures { accepting, farm_table, offer_amoss_log, offer_log, plank, walnut }
+import ./fixtures {
+  accepting, farm_table, offer_amoss_log, offer_elis_log, offer_log, plank, walnut,
+}
 import ./main { play }
 import ./orders { Deal, ListedOrder }
 import ./people { invited }
@@ -12,6 +14,7 @@ import ./planks { Terms }
 import ./reset
 import ./sets { PlankSet }
 import ./tops
+import ./logs
 
 // This fails if a user can see or change what's another's, or use what's only for staff. It finds
 // each export by itself. What the app is meant to share is listed here.
@@ -66,6 +69,25 @@ test "nothing that a sawyer reads or does tells them another's prices or phone" 
     buyer.send(Server.orders.accept(Seen.of(Deal { top_id: top_ids[0], top: farm_table(), set })))
     for top_id in top_ids { guess_at_lumber(amos, top_id, log_id) }
     reset_a_password()
+  })
+}
+
+// Encryption hides what a reply says, but not its size.
+test "the size of a reply to the shop doesn't show whether a sawyer has guessed a rival's price"
+    with scenarios {
+  play(() => {
+    (buyer, amos) = (signed_in("admin").with_header("accept-encoding", "gzip"), joined("amos"))
+    (_, log_id) = (offer_elis_log(joined("eli")), offer_amoss_log(amos))
+    guesses: List<Price> = [120.50, 347.68]
+    sizes = guesses.map(guess => {
+      decoy = plank(9, "96", "15", "2", guess)
+      amos.send(Server.planks.offer(log_id, decoy))
+      size = buyer.post_call(Server.logs.list()).bytes().size
+      amos.send(Server.planks.withdraw(log_id, Seen.of(decoy)))
+      size
+    })
+
+    expect sizes[0] == sizes[1]
   })
 }
 
