@@ -22,6 +22,11 @@ import ./state { database }
 // No other code can look inside a saved price. This doesn't cover a copy of one.
 claim never uses private_rows.read_as except [access.price]
 
+// The shop's replies hold rival sawyers' prices side by side. If one were compressed, its size
+// would tell a sawyer who watched the network when a price of theirs matched another's.
+claim never uses compression.gzip
+claim never uses compression.compress_response
+
 // These two keep `not_selling` in step with the accounts, so no other code may change those.
 claim never uses members.set_role except [people.give_role]
 claim never uses members.disable except [people.set_disabled]
