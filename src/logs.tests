@@ -7,6 +7,7 @@ import ./fixtures {
 }
 import ./main { play }
 import ./tops
+import ./orders
 
 test "a sawyer adds a log, edits it and removes it" with scenarios, test_tabs {
   play(() => {
@@ -111,5 +112,30 @@ test "the buyer sees each sawyer's lumber, and what's left of it" with scenarios
       "A-7", "amos", "Walnut", "Kiln-dried", "4", "30.8", "$380.00",
       "E-1", "eli", "Walnut", "Kiln-dried", "3", "39.0", "$220.00",
     ]
+  })
+}
+
+test "a sawyer can list 500 logs, and another for each that they remove or the shop buys from"
+    with scenarios {
+  set_time_limit(5m)
+  play(() => {
+    (buyer, eli) = (signed_in("admin"), joined("eli"))
+    _ = offer_elis_log(eli)
+    ids = List.filled_by(499, n => eli.send(Server.logs.add(walnut("W-{n}"))))
+    one_too_many = Server.logs.add(walnut("X"))
+    expect eli.send(one_too_many) fails e and e.message.contains("500 logs")
+    _ = joined("amos").send(one_too_many)
+    _ = eli.send(Server.logs.update(ids[0], Edit.of(walnut("W-0"), walnut("First"))))
+
+    eli.send(Server.logs.remove(Seen.of(eli.send(Server.logs.one(ids[0])))))
+    _ = eli.send(Server.logs.add(walnut("Y")))
+    top_id = buyer.send(Server.tops.post(farm_table()))
+    buyer.send(accepting(buyer, top_id))
+    _ = eli.send(Server.logs.add(walnut("Z")))
+    expect eli.send(one_too_many) fails e and e.message.contains("500 logs")
+
+    // A cancellation takes Eli past the limit, and isn't refused for that.
+    buyer.send(Server.orders.cancel(Seen.of(buyer.send(Server.orders.one(top_id)))))
+    expect eli.send(Server.logs.list()).size == 501
   })
 }
