@@ -89,6 +89,15 @@ pub fn State.has_sold_planks(self, log_id: Str) -> Bool {
   @planks.all().under(log_id).values().any(plank => plank.sold_for is not none)
 }
 
+// Anyone may join, so one account mustn't be able to fill the server. A log that the shop has
+// bought from can't be removed, and so doesn't count.
+pub const max_unsold_logs = 500
+
+pub fn State.has_too_many_logs(self, sawyer_id: Text) -> Bool {
+  log_ids = @logs.all_with_key(it => it.sawyer, sawyer_id).keys()
+  log_ids.size > max_unsold_logs and log_ids.count(id => not @has_sold_planks(id)) > max_unsold_logs
+}
+
 pub const database = saved_state.Database<State>.new()
 
 // Users sign in with an email address that they've shown is theirs. Their session is in a cookie.
@@ -139,6 +148,11 @@ pub State is saved_state.Stored {
     kept_only_own_logs =
       tx.keeps_rule("only a sawyer has logs, and only they can change them", only_own_logs)
     proved require kept_only_own_logs
+
+    have_room =
+      logs.all_new_values(before.logs, log => log.sawyer_id, id => not after.has_too_many_logs(id))
+    kept_room = tx.keeps_rule("a sawyer doesn't add logs past the limit", have_room)
+    proved require kept_room
 
     only_own_planks = planks.all_changes(before.planks, (key, old_plank, new_plank) => {
       old_plank?.size == new_plank?.size or before.logs.get(key.0)?.sawyer_id == tx.user_id

@@ -93,6 +93,16 @@ test "only a sawyer has logs, and only they can change them" {
   expect broken_rule(each("amos", "ruth"), db => db.logs.remove("w1")).contains(rule)
 }
 
+test "a sawyer doesn't add logs past the limit" {
+  var db = sample_state()  // Eli's first log has sold planks.
+  for n in 0..499 { db.logs.put("{n}", log_of("eli")) }
+  expect broken_rule_from(db, "eli", it => it.logs.put("new", log_of("eli"))) == ""
+
+  db.logs.put("499", log_of("eli"))
+  expect broken_rule_from(db, "eli", it => it.logs.put("new", log_of("eli"))).contains("the limit")
+  expect broken_rule_from(db, "amos", it => it.logs.put("new", log_of("amos"))) == ""
+}
+
 test "only its sawyer can offer, change, price or withdraw a plank" {
   (rule, other) = ("only its sawyer can offer", each("amos", "ruth"))
   wider = SavedPlank { size: sized("72", "30", "2") }
