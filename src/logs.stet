@@ -6,7 +6,7 @@ import ../share/lumber { LogDetails, Plank }
 import ./access
 import ./account
 import ./planks
-import ./state { SavedLog, State }
+import ./state { max_unsold_logs, SavedLog, State }
 
 pub data SoldPlank { plank: Plank, top_id: Text }
 
@@ -77,6 +77,12 @@ export mutation add(user: User, edit db: State, edit tx: Tx, details: LogDetails
   id = tx.new_id()
   check_mark_is_free(db, user, id, details.mark)
   db.logs.insert(id, SavedLog { sawyer_id: user.id, details })
+  if db.has_too_many_logs(user.id) {
+    fail calls.invalid(
+      "You can list {max_unsold_logs} logs at a time. Remove one that you no longer have."
+    )
+  }
+
   id
 }
 
