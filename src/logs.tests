@@ -57,6 +57,14 @@ test "one sawyer can't use a mark twice, but two sawyers can share one" with sce
   })
 }
 
+test "a doubled space doesn't make a mark a different one" with scenarios {
+  play(() => {
+    eli = joined("eli")
+    _ = eli.send(Server.logs.add(walnut("W 14")))
+    expect eli.send(Server.logs.add(walnut("W  14"))) fails e and e.field == "mark"
+  })
+}
+
 test "the buyer can only look at a log, and another sawyer can't even do that" with scenarios {
   play(() => {
     (buyer, eli, amos) = (signed_in("admin"), joined("eli"), joined("amos"))
