@@ -65,6 +65,22 @@ test "a doubled space doesn't make a mark a different one" with scenarios {
   })
 }
 
+test "marks that read the same are the same, however they're typed" with scenarios {
+  play(() => {
+    eli = joined("eli")
+    _ = eli.send(Server.logs.add(walnut("W 14")))
+    other_id = eli.send(Server.logs.add(walnut("W 1 4")))
+    for gap in [" ", "   ", "\t", "\n", "\u{a0}", " \u{200b} "] {
+      for unseen in ["", "\u{200b}", "\u{ad}", "\u{200e}", "\u{feff}"] {
+        twin = walnut("{unseen}w{gap}1{unseen}4{gap}")
+        expect eli.send(Server.logs.add(twin)) fails e and e.field == "mark"
+        renaming = Server.logs.update(other_id, Edit.of(walnut("W 1 4"), twin))
+        expect eli.send(renaming) fails e and e.field == "mark"
+      }
+    }
+  })
+}
+
 test "the buyer can only look at a log, and another sawyer can't even do that" with scenarios {
   play(() => {
     (buyer, eli, amos) = (signed_in("admin"), joined("eli"), joined("amos"))
