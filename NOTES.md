@@ -34,7 +34,7 @@ Privacy:
 - Of two planks that are equally wide, the cheaper is taken first, and then the one with the lower number.
 - A plank that trimming would use up is left out.
 - Waste is all the wood that's bought and isn't in the top: edges, ends, extra width and extra thickness.
-- A sawyer can't give two of their logs the same mark, whatever its capitals.
+- A sawyer can't give two of their logs the same mark, whatever its capitals, extra spaces or invisible characters.
 - A sawyer can't add a log while they have 500, not counting those that the shop has bought from.
 - A plank has a number from 1 to 99, which no other plank of its log has. Its price is for the whole plank, in dollars.
 - Tops are listed by the day that they're needed. One whose day has passed is marked, and stays on the board.

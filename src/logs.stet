@@ -101,7 +101,7 @@ export mutation update(
     )
   }
 
-  check_mark_is_free(db, user, id, details.mark)
+  if details.mark != saved.details.mark { check_mark_is_free(db, user, id, details.mark) }
   db.logs.put(id, SavedLog { ..saved, details })
   details
 }
@@ -120,9 +120,16 @@ export mutation remove(user: User, edit db: State, seen: Seen<ListedLog>) {
 
 // If two of a sawyer's logs had one mark, an order could be filled from the wrong stack.
 fn check_mark_is_free(db: State, user: User, id: Str, mark: Str) {
+  wanted = as_read(mark)
   for (other_id, other) in access.logs(db, user) {
-    if other_id != id and unicode.name_key(other.details.mark) == unicode.name_key(mark) {
+    if other_id != id and as_read(other.details.mark) == wanted {
       fail calls.invalid("You already have a log with that mark.", field: "mark")
     }
   }
+}
+
+// Leaves out what a reader wouldn't go by: capitals, the width of a gap, and unseen characters.
+fn as_read(mark: Str) -> Text {
+  visible = unicode.split_where(mark, unicode.is_default_ignorable).join("")
+  unicode.name_key(unicode.words(visible).join(" "))
 }
