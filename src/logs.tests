@@ -6,6 +6,7 @@ import ./fixtures {
   accepting, farm_table, offer_amoss_log, offer_elis_log, offer_log, plank, sized, walnut,
 }
 import ./main { play }
+import ./people { invited }
 import ./tops
 import ./orders
 
@@ -161,5 +162,17 @@ test "a sawyer can list 500 logs, and another for each that they remove or the s
     // A cancellation takes Eli past the limit, and isn't refused for that.
     buyer.send(Server.orders.cancel(Seen.of(buyer.send(Server.orders.one(top_id)))))
     expect eli.send(Server.logs.list()).size == 501
+  })
+}
+
+test "a disabled sawyer's log doesn't say that it has no planks" with scenarios, test_tabs {
+  play(() => {
+    (buyer, (eli, eli_id)) = (signed_in("admin"), invited("eli"))
+    (_, id) = (buyer.send(Server.tops.post(farm_table())), offer_elis_log(eli))
+    buyer.send(Server.people.set_disabled(eli_id, true))
+
+    tab = buyer.open_tab("/logs/{id}")
+    expect not tab.has_text(css("main"), "No planks are listed yet.")
+    expect not tab.has_text(css("main"), "short of the width")
   })
 }
