@@ -1,5 +1,5 @@
 import test_tabs { css }
-import server/scenarios
+import server/scenarios { becomes_true }
 import ../share/lumber { Top }
 import ./account { joined, signed_in }
 import ./fixtures {
@@ -7,6 +7,7 @@ import ./fixtures {
 }
 import ./main { play }
 import ./people { invited }
+import ./roles { Role }
 import ./tops
 import ./orders
 
@@ -174,5 +175,30 @@ test "a disabled sawyer's log doesn't say that it has no planks" with scenarios,
     tab = buyer.open_tab("/logs/{id}")
     expect not tab.has_text(css("main"), "No planks are listed yet.")
     expect not tab.has_text(css("main"), "short of the width")
+  })
+}
+
+test "a log says that it's off the board just while its sawyer can't sell"
+    with scenarios, test_tabs {
+  play(() => {
+    (buyer, (eli, eli_id)) = (signed_in("admin"), invited("eli"))
+    (_, id) = (buyer.send(Server.tops.post(farm_table())), offer_elis_log(eli))
+    tab = buyer.open_tab("/logs/{id}")
+
+    var role = Role.sawyer, is_disabled = false
+    for _ in 0..3 {
+      if each(true, false) {
+        is_disabled = not is_disabled
+        buyer.send(Server.people.set_disabled(eli_id, is_disabled))
+      } else {
+        role = Role.all.filter(it => it != role)[each(0, 1)]
+        buyer.send(Server.people.set_role(eli_id, role))
+      }
+
+      can_sell = role is :sawyer and not is_disabled
+      expect becomes_true(15s, () => tab.has_text(css("main"), "off the board") != can_sell)
+      expect tab.texts(css(".prospects .badge")).join("")
+        == if can_sell { "This log makes it, for $330.50" } else { "" }
+    }
   })
 }
