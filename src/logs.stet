@@ -14,6 +14,7 @@ pub data ListedLog {
   key id: Text,
   sawyer: Text,
   details: LogDetails,
+  is_off_board: Bool,  // because its sawyer isn't selling
   on_offer: List<Plank>,
   sold: List<SoldPlank>,
 }
@@ -23,6 +24,7 @@ pub spec fn is_as_saved(db: State, user: User, log: ListedLog) -> Bool {
   db.logs.row(log.id) is some(saved)
     and log.details == saved.details
     and log.sawyer == (db.names.row(saved.sawyer_id) else "")
+    and log.is_off_board == (db.not_selling.row(saved.sawyer_id) is not none)
     and if access.is_shown_offers(db, user, log.id) {
       access.are_offers(db, log.id, log.on_offer)
     } else {
@@ -38,6 +40,7 @@ pub fn listed(db: State, user: User, id: Str, saved: SavedLog) -> ListedLog {
     id,
     sawyer: account.name_of(db, saved.sawyer_id),
     details: saved.details,
+    is_off_board: db.not_selling.has(saved.sawyer_id),
     on_offer: access.planks_on_offer(db, user, id),
     sold: access.sold_planks(db, user, id).map(((plank, top_id)) => SoldPlank { plank, top_id }),
   }

@@ -27,6 +27,15 @@ view LogScreen(id: Text) at "/logs/{id}" in Shell {
     if not @is_buyer { <LogButtons log={@log}/> }
   </header>
   if not @details.note.is_blank() { <p class="note">{@details.note}</p> }
+
+  if @log.is_off_board {
+    <p class="alert warning">
+      "This log's unsold planks are off the board, since its sawyer has been disabled or has joined the shop."
+    </p>
+    if not @log.sold.is_empty() { <PlankTable log={@log} may_change={false}/> }
+    return
+  }
+
   if not @is_buyer { <NewPlankForm log={@log}/> }
   <section>
     <h2>"Planks"</h2>

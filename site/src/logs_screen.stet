@@ -37,7 +37,7 @@ view LogsScreen() at "/logs" in Shell {
   if @all_logs.is_empty() {
     <p class="empty">
       if @is_buyer {
-        "No sawyer has offered a log yet."
+        "No logs are on offer right now."
       } else {
         "Add a log, and then list the planks that you sawed from it."
       }
