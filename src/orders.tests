@@ -299,6 +299,18 @@ test "the buyer is told if the planks go to another table while they confirm" wi
   })
 }
 
+test "a warning that arrives while the buyer confirms isn't passed over" with test_tabs {
+  play(() => {
+    Board { buyer, top_id, .. } = set_up()
+    tab = buyer.open_tab("/tops/{top_id}")
+    tab.click("Accept for $330.50")
+    _ = buyer.send(Server.tops.post(farm_table()))
+    expect becomes_true(15s, () => tab.has_text(css("main"), "would leave no log"))
+    tab.click("Accept")
+    expect buyer.send(Server.orders.list()).is_empty()
+  })
+}
+
 test "canceling an order frees its planks and its top" with test_tabs {
   play(() => {
     Board { buyer, eli, top_id, log_id } = set_up()
