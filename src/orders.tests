@@ -311,6 +311,39 @@ test "a warning that arrives while the buyer confirms isn't passed over" with te
   })
 }
 
+type Squeeze = rival_withdraws | rival_is_bought | other_top_grows
+
+test "however a set comes to strand a top, the buyer is told, and may then go on" with test_tabs {
+  play(() => {
+    (Board { buyer, top_id, .. }, amos) = (set_up(), joined("amos"))
+    desk = Top { ..farm_table(), title: "Desk" }
+    (log_id, desk_id) = (offer_amoss_log(amos), buyer.send(Server.tops.post(desk)))
+    tab = buyer.open_tab("/tops/{top_id}")
+    tab.click("Accept for $330.50")
+
+    match each(Squeeze.all) {
+      :rival_withdraws => amos.send(Server.logs.remove(Seen.of(amos.send(Server.logs.one(log_id)))))
+      :rival_is_bought => {
+        id = buyer.send(Server.tops.post(desk))
+        deal = Deal { top_id: id, top: desk, set: buyer.send(Server.tops.compare(id)).sets[1] }
+        buyer.send(Server.orders.accept(Seen.of(deal)))
+      }
+      :other_top_grows => {
+        longer = Top { ..desk, size: sized("96", "36", "1 1/2") }
+        _ = buyer.send(Server.tops.update(desk_id, Edit.of(desk, longer)))
+      }
+    }
+
+    expect becomes_true(15s, () => tab.has_text(css("main"), "no log that can make “Desk”."))
+    tab.click("Accept")
+    expect tab.address() == "/tops/{top_id}" and tab.has_text(css("#notices"), "“Desk”")
+
+    tab.click("Accept for $330.50")
+    tab.click("Accept")
+    expect tab.address() == "/orders/{top_id}"
+  })
+}
+
 test "canceling an order frees its planks and its top" with test_tabs {
   play(() => {
     Board { buyer, eli, top_id, log_id } = set_up()
