@@ -41,4 +41,4 @@ Privacy:
 - Canceling an order puts its planks back on offer and its top back on the board. No record of it is shown afterward.
 - A sawyer's unsold planks are off the board while their account is disabled, or has another role. Their orders stand.
 - A sawyer is emailed when one of their sets is accepted, and when its order is canceled, unless their account is disabled. It's tried until it goes through, or they're disabled. News that's waiting goes out as one email, oldest first, and may repeat what an earlier one said.
-- The buyer is warned, but not stopped, if accepting a set would leave another top without any.
+- The buyer is warned, but not stopped, if accepting a set would leave another top without any. If the page gets that warning while they're confirming, they have to accept again.

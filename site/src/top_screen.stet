@@ -77,13 +77,12 @@ view Sets(comparison: Comparison, is_buyer: Bool, edit log_id: Text) {
       stranded =
         comparison.conflicts.filter(it => it.log_id == set.log_id).map(it => Text("“{it.title}”"))
       if is_buyer and not stranded.is_empty() {
-        <p class="alert warning">
-          "Accepting this set would leave no log that can make {stranded.join(" or ")}."
-        </p>
+        <p class="alert warning">{warning_about(stranded)}</p>
       }
       <SetDetails top={@top} set={set}>
         if is_buyer {
-          <AcceptButton key={@log_id} deal={Deal { top_id: comparison.id, top: @top, set }}/>
+          deal = Deal { top_id: comparison.id, top: @top, set }
+          <AcceptButton key={@log_id} deal={deal} stranded={stranded}/>
         }
       </SetDetails>
     } else {
@@ -94,9 +93,21 @@ view Sets(comparison: Comparison, is_buyer: Bool, edit log_id: Text) {
   </section>
 }
 
-view AcceptButton(deal: Deal) {
+fn warning_about(stranded: [Text]) -> Text {
+  "Accepting this set would leave no log that can make {stranded.join(" or ")}."
+}
+
+view AcceptButton(deal: Deal, stranded: List<Text>) {
   live decision = calls.deciding_on(deal)
   live price = dollars(tally.price(deal.set.planks))
+  var stranded_now = List<Text>()
+
+  // A handler that waits keeps the parameters that it began with, but sees a var change.
+  task follow_stranded {
+    restart on stranded
+
+    @stranded_now = stranded
+  }
 
   <button
     class="primary"
@@ -104,6 +115,11 @@ view AcceptButton(deal: Deal) {
       question: Text = "Buy {deal.set.planks.size.with_noun("plank", "planks")} for {@price}?"
       detail: Text = "This orders the set from {deal.set.sawyer}, out of log {deal.set.log.mark}."
       if await dialog.confirm(question, detail: detail, accept: "Accept") {
+        // A warning that came meanwhile was drawn behind the dialog.
+        if @stranded_now.any(title => not stranded.has(title)) {
+          fail calls.invalid("Nothing has been ordered yet. {warning_about(@stranded_now)}")
+        }
+
         await Server.orders.accept(@decision.seen)
         router.push("/orders/{deal.top_id}")
       }
