@@ -1,9 +1,10 @@
 import test_tabs { css, role }
-import server/scenarios { wait }
+import server/scenarios { becomes_true, consistently, wait }
 import ./account { joined, signed_in }
-import ./fixtures { offer_elis_log, offer_log, plank, sized, walnut }
+import ./fixtures { accepting, offer_elis_log, offer_log, plank, sized, walnut }
 import ./main { play }
 import ./logs
+import ./orders { Board, set_up }
 
 test "a sawyer lists planks, typing only a width and a price after the first"
     with scenarios, test_tabs {
@@ -89,5 +90,19 @@ test "nobody else can offer, change or withdraw a sawyer's planks" with scenario
     tab = signed_in("admin").open_tab("/logs/{id}")
     expect tab.is_visible("$120.50")
     expect not tab.is_visible("Offer plank") and not tab.is_visible("Edit plank 1")
+  })
+}
+
+test "a plank's editor stays shut once the plank has been sold, even if the order is canceled"
+    with scenarios, test_tabs {
+  play(() => {
+    Board { buyer, eli, top_id, log_id } = set_up()
+    tab = eli.open_tab("/logs/{log_id}")
+    tab.click("Edit plank 2")
+    buyer.send(accepting(buyer, top_id))
+    expect becomes_true(15s, () => tab.count(css("dialog")) == 0)
+
+    buyer.send(Server.orders.cancel(Seen.of(buyer.send(Server.orders.one(top_id)))))
+    expect consistently(15s, () => tab.count(css("dialog")) == 0)
   })
 }
