@@ -106,3 +106,26 @@ test "a plank's editor stays shut once the plank has been sold, even if the orde
     expect consistently(15s, () => tab.count(css("dialog")) == 0)
   })
 }
+
+test "a dialog about a plank that has gone doesn't come back for the next with its number"
+    with scenarios, test_tabs {
+  play(() => {
+    Board { buyer, eli, top_id, log_id } = set_up()
+    tab = eli.open_tab("/logs/{log_id}")
+    tab.click(each("Edit plank 2", "Withdraw plank 2"))
+    if each(true, false) {
+      eli.send(Server.planks.withdraw(log_id, Seen.of(plank(2, "96", "15", "2", 120.50))))
+      wait(15s)
+      eli.send(Server.planks.offer(log_id, plank(2, "72", "6", "1", 10)))
+    } else {
+      buyer.send(accepting(buyer, top_id))
+      wait(15s)
+      buyer.send(Server.orders.cancel(Seen.of(buyer.send(Server.orders.one(top_id)))))
+    }
+
+    wait(15s)
+    expect tab.count(css("dialog")) == 0
+    tab.click("Edit plank 2")
+    expect tab.is_visible("Plank 2")
+  })
+}
