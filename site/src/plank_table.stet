@@ -62,6 +62,14 @@ pub view PlankTable(log: ListedLog, may_change: Bool) {
     on.query: @query = value,
   )
   var edited_number: Int? = none
+  live edited = log.on_offer.first_where(it => it.number == @edited_number)
+
+  // Otherwise the editor would open again if a plank with that number came back.
+  task forget_gone_plank {
+    run while @edited is none
+
+    @edited_number = none
+  }
 
   <data_table.Table table={@table} label="Planks" empty="No planks are listed yet.">
     view cell(row, field) {
@@ -84,7 +92,7 @@ pub view PlankTable(log: ListedLog, may_change: Bool) {
       }
     }
   </data_table.Table>
-  if log.on_offer.first_where(it => it.number == @edited_number) is some(plank) {
+  if @edited is some(plank) {
     <PlankEditor log_id={log.id} plank={plank} on.close={@edited_number = none}/>
   }
 }
