@@ -27,6 +27,18 @@ spec fn is_ordered(db: State, top_id: Text, top: Top, set: PlankSet) -> Bool {
     and every plank in set.planks { access.is_saved(db, set.log_id, plank, top_id) }
 }
 
+spec fn is_as_saved(db: State, shown: ListedOrder) -> Bool {
+  is_ordered(db, shown.top_id, shown.top, shown.set)
+    and db.orders.row(shown.top_id) is some(order)
+    and shown.accepted_at == order.accepted_at
+    and shown.received_at == order.received_at
+}
+
+// A letter has an order's prices, so only the sawyer of its log may be sent one.
+spec fn fills(db: State, sawyer_id: Text, order: ListedOrder) -> Bool {
+  db.logs.row(order.set.log_id)?.sawyer_id == sawyer_id
+}
+
 // `accept` claims that what the buyer saw is ordered, and the queries claim it of what they show.
 // This says that those have to be the same.
 pub proof fn order_shows_the_deal(db: State, deal: Deal, shown: ListedOrder) {
@@ -45,7 +57,7 @@ pub fn listed(db: State, user: User, top_id: Str, order: Order) -> ListedOrder {
   claim if db.is_valid()
       and db.orders.row(top_id) == order
       and access.is_shown_order(db, user, top_id) {
-    succeeds and is_ordered(db, top_id, result.top, result.set)
+    succeeds and is_as_saved(db, result)
   }
 
   sawyer = account.name_of(db, sawyer_of(db, user, order))
@@ -61,7 +73,7 @@ pub fn listed(db: State, user: User, top_id: Str, order: Order) -> ListedOrder {
 
 export query list(user: User, db: State) -> List<ListedOrder> {
   claim if db.is_valid() {
-    succeeds and every shown in result { is_ordered(db, shown.top_id, shown.top, shown.set) }
+    succeeds and every shown in result { is_as_saved(db, shown) }
   }
 
   // The shop is shown every order, and a sawyer just those that they fill.
@@ -76,14 +88,26 @@ export query list(user: User, db: State) -> List<ListedOrder> {
 
 export query one(user: User, db: State, top_id: Text) -> ListedOrder {
   claim if db.is_valid() { succeeds == access.is_shown_order(db, user, top_id) }
-  claim if succeeds and db.is_valid() { is_ordered(db, top_id, result.top, result.set) }
+  claim if succeeds and db.is_valid() { result.top_id == top_id and is_as_saved(db, result) }
 
   listed(db, user, top_id, access.order(db, user, top_id))
 }
 
 pub data Parties { sawyer: Contact, buyer: Contact }
 
+spec fn is_contact_of(db: State, user_id: Text, contact: Contact) -> Bool {
+  db.names.row(user_id) == contact.name and (db.phones.row(user_id) else "") == contact.phone
+}
+
 export query parties(user: User, db: State, top_id: Text) -> Parties {
+  claim if succeeds {
+    access.is_shown_order(db, user, top_id)
+      and db.orders.row(top_id) is some(placed)
+      and db.logs.row(placed.log_id) is some(log)
+      and is_contact_of(db, log.sawyer_id, result.sawyer)
+      and is_contact_of(db, placed.buyer_id, result.buyer)
+  }
+
   order = access.order(db, user, top_id)
   Parties {
     sawyer: account.contact_of(db, sawyer_of(db, user, order)),
@@ -101,6 +125,13 @@ export mutation accept(user: User, edit db: State, edit tx: Tx, seen: Seen<Deal>
   // The buyer gets just what they saw, and that makes the top.
   claim if succeeds { is_ordered(db, deal.top_id, deal.top, deal.set) }
   claim if succeeds { sets.is_sound(old db, deal.top, deal.set) }
+
+  // The order is awaited, and in this buyer's name, so it's their phone that the sawyer is shown.
+  claim if succeeds and db.orders.row(deal.top_id) is some(placed) {
+    placed.buyer_id == user.id and placed.received_at is none
+  }
+
+  claim before order_mail.tell_accepted(_, to, told) { fills(old db, to, told) }
 
   // A buyer is never refused a set that's still the one suggested, for a top that still needs one.
   claim if user.role > 0
@@ -128,6 +159,8 @@ export mutation accept(user: User, edit db: State, edit tx: Tx, seen: Seen<Deal>
 }
 
 export mutation receive(user: User, edit db: State, edit tx: Tx, seen: Seen<ListedOrder>) {
+  claim if succeeds { db.orders.row(seen.value.top_id)?.received_at == tx.now }
+
   top_id = seen.value.top_id
   order = access.order_to_change(db, user, top_id)
   seen.check_unchanged(listed(db, user, top_id, order))
@@ -141,6 +174,8 @@ export mutation cancel(user: User, edit db: State, edit tx: Tx, seen: Seen<Liste
     db.orders.row(seen.value.top_id) is none
       and every plank in set.planks { access.is_saved(db, set.log_id, plank, none) }
   }
+
+  claim before order_mail.tell_canceled(_, to, told) { fills(old db, to, told) }
 
   top_id = seen.value.top_id
   order = access.order_to_change(db, user, top_id)
