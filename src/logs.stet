@@ -71,9 +71,17 @@ pub fn visible_to(db: State, user: User) -> List<ListedLog> {
   access.logs(db, user).reversed().map(((id, saved)) => listed(db, user, id, saved))
 }
 
-export query list(user: User, db: State) -> List<ListedLog> { visible_to(db, user) }
+export query list(user: User, db: State) -> List<ListedLog> {
+  claim succeeds and is_whole_board(db, user, result)
 
-export query one(user: User, db: State, id: Text) -> ListedLog { find(db, user, id) }
+  visible_to(db, user)
+}
+
+export query one(user: User, db: State, id: Text) -> ListedLog {
+  claim if succeeds { result.id == id and is_as_saved(db, user, result) }
+
+  find(db, user, id)
+}
 
 export mutation add(user: User, edit db: State, edit tx: Tx, details: LogDetails) -> Text {
   access.check_sawyer(user)

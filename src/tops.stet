@@ -67,9 +67,12 @@ fn is_needed_sooner(top: Top, other: Top) -> Bool {
 
 export query compare(user: User, db: State, id: Text) -> Comparison {
   spec board = logs.visible_to(db, user)
-  claim if user.role > 0 and db.tops.row(id) is not none { succeeds }
+  spec is_open = db.orders.row(id) is none
+  claim succeeds
+    == (db.tops.row(id) is not none and (is_open or access.is_shown_order(db, user, id)))
   claim if succeeds {
     db.tops.row(id)?.top == result.top
+      and result.is_ordered != is_open
       and result.sets == sets.suggest(result.top, board)
       and result.shortfalls == sets.shortfalls(result.top, board)
   }
@@ -163,6 +166,11 @@ pub data Prospect { key top_id: Text, top: Top, outcome: Outcome }
 
 // Says how one log does for each top of its wood.
 export query for_log(user: User, db: State, log_id: Text) -> List<Prospect> {
+  claim if access.is_shown_offers(db, user, log_id) { succeeds }
+  claim if succeeds and logs.find(db, user, log_id) returns listed {
+    every prospect in result { is_borne_out(db, prospect, listed) }
+  }
+
   log = logs.find(db, user, log_id)
   soonest_first(db, user)
     .filter(((_, top)) => top.wood == log.details.wood)
@@ -174,6 +182,14 @@ export query for_log(user: User, db: State, log_id: Text) -> List<Prospect> {
 
       Prospect { top_id, top, outcome }
     })
+}
+
+spec fn is_borne_out(db: State, prospect: Prospect, log: ListedLog) -> Bool {
+  db.tops.row(prospect.top_id)?.top == prospect.top and match prospect.outcome {
+    :makes(set) => sets.set_from(prospect.top, log) == set
+    :falls_short(shortfall) =>
+      shortfall == sets.shortfall_of(prospect.top, log) and shortfall.short_by > 0
+  }
 }
 
 export mutation post(user: User, edit db: State, edit tx: Tx, top: Top) -> Text {
