@@ -14,13 +14,35 @@ import server/members
 import server/private_rows
 import server/saved_state
 import ./access
+import ./account
+import ./logs
+import ./orders
 import ./people
+import ./planks
 import ./privacy  // so that its proofs are made
 import ./routes
 import ./state { database }
+import ./tops
 
 // No other code can look inside a saved price. This doesn't cover a copy of one.
 claim never uses private_rows.read_as except [access.price]
+
+// `==` would test a guess at a saved price, so no other code can wrap one up to compare.
+claim never uses private_rows.Private.new except [planks.save]
+
+// Only the exports that privacy.stet has proofs for can read a price, or ask for a phone. Add a new
+// one there before you list it here.
+claim never uses access.price except [
+  logs.list, logs.one, logs.remove, planks.update, planks.withdraw,
+  tops.list, tops.compare, tops.for_log,
+  orders.list, orders.one, orders.accept, orders.receive, orders.cancel,
+]
+
+claim never uses account.contact_of except [
+  account.my_contact,
+  account.update_contact,
+  orders.parties,
+]
 
 // The shop's replies hold rival sawyers' prices side by side. If one were compressed, its size
 // would tell a sawyer who watched the network when a price of theirs matched another's.

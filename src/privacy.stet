@@ -5,7 +5,7 @@ import calls { Edit, Seen }
 import server/backend { Tx, User }
 import ../share/lumber { Plank, PlankNumber }
 import ./access
-import ./account
+import ./account { Contact }
 import ./logs { ListedLog }
 import ./orders { Deal, ListedOrder }
 import ./planks { Terms }
@@ -79,7 +79,7 @@ pub fn queries_keep_secrets(db: State, other: State, user: User, query: Query) -
   proof_only(if differ_in_secrets(db, other, user) { are_same })
 }
 
-// Every mutation that's sent a price, which could be a guess at someone else's.
+// Every mutation that's sent a price or a phone, which could be a guess at someone else's.
 pub type Guess =
   | offer(log_id: Text, plank: Plank)
   | update(log_id: Text, number: PlankNumber, change: Edit<Terms>)
@@ -88,6 +88,7 @@ pub type Guess =
   | accept(Seen<Deal>)
   | receive(Seen<ListedOrder>)
   | cancel(Seen<ListedOrder>)
+  | update_contact(Edit<Contact>)
 
 fn send(user: User, edit db: State, edit tx: Tx, guess: Guess) -> Terms? {
   match guess {
@@ -98,6 +99,7 @@ fn send(user: User, edit db: State, edit tx: Tx, guess: Guess) -> Terms? {
     :accept(seen) => orders.accept(user, edit db, edit tx, seen)
     :receive(seen) => orders.receive(user, edit db, edit tx, seen)
     :cancel(seen) => orders.cancel(user, edit db, edit tx, seen)
+    :update_contact(change) => _ = account.update_contact(user, edit db, change)
   }
 
   none
