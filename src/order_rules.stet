@@ -52,6 +52,13 @@ fn new_orders_are_whole(before: State, after: State) -> Bool {
   })
 }
 
+fn new_orders_list_planks_once(before: State, after: State) -> Bool {
+  after.orders.all_changes(before.orders, (_, old_order, new_order) => {
+    (none, some(placed)) = (old_order, new_order) else return true
+    placed.numbers.all(number => placed.numbers.count(it => it == number) == 1)
+  })
+}
+
 fn sold_planks_are_ordered(before: State, after: State) -> Bool {
   after.planks.all_changes(before.planks, (key, _, plank) => {
     after.order_lists(plank?.sold_for else return true, key)

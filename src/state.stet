@@ -204,6 +204,10 @@ pub State is saved_state.Stored {
 
     checks.guard_rule("an order's planks make its top", orders_make_their_tops(before, after))
 
+    no_repeats = new_orders_list_planks_once(before, after)
+    kept_no_repeats = checks.keeps_rule("an order doesn't list a plank twice", no_repeats)
+    proved require kept_no_repeats
+
     are_complete = planks_have_logs_and_prices(before, after)
     kept_complete = checks.keeps_rule("each plank has a log and its sawyer's price", are_complete)
     proved require kept_complete

@@ -155,6 +155,11 @@ test "an order has a top, and at least one plank" {
   expect broken_rule("ruth", db => force_order(edit db, "farm", [], [])).contains("at least one")
 }
 
+test "an order doesn't list a plank twice, which would charge for it twice" {
+  expect broken_rule("ruth", db => force_order(edit db, "farm", [3, 4, 3], [3, 4]))
+    .contains("twice")
+}
+
 test "a sold plank isn't sold again, changed or withdrawn" {
   rule = "isn't sold again"
   expect broken_rule("ruth", db => force_order(edit db, "farm", [2, 3], [2, 3])).contains(rule)
