@@ -4,7 +4,11 @@
 - **How much does trimming take?** The brief doesn't say. The buyer sets it for each top, and it starts at 1/4” off each of a plank's two edges.
 - **Does "long and thick enough" leave room for planing and squaring the ends?** Not here: a plank as long and as thick as the top will do. The form tells the buyer to post the size that's needed in the rough.
 - **Is a plank offered for one top, or to the shop?** To the shop. It's considered for every top of its wood until it's sold.
-- **Who may be a sawyer?** Anyone who confirms an email address, so anyone can read the posted tops. To admit only those who are invited, change share/joining.stet.
+- **Who may be a sawyer?** Anyone who confirms an email address, so anyone can read the posted tops. To admit only those who are invited, change share/joining.stet. That would also stop a stranger from cluttering the board from many accounts.
+- **May two sawyers have the same name?** They may, and can change it at any time, even on a standing order. A set shows only the name, so a stranger could pass for a sawyer whom the shop trusts. The buyer could be shown each one's email address too, or names could be unique.
+- **Should an invitation end when its sender is disabled or demoted?** It doesn't. So an admin who is leaving could invite a second address of their own, and come back by it within a week. Until that's decided, look under People for "Invited" when someone leaves.
+- **Should a sawyer's planks come back when an order is canceled?** They do, even if it was canceled because they'd been sold elsewhere, and only the sawyer can withdraw them. The buyer could be given a way to set a log aside.
+- **Is 500 logs enough for one sawyer?** The brief gives no limit, but anyone can join, so there has to be one. It's `max_unsold_logs` in src/state.stet.
 
 ## Rules that always hold
 Who may see and do what:
@@ -14,7 +18,7 @@ Who may see and do what:
 - **An admin** is a buyer who also gives out roles.
 
 Sets and orders:
-- Each plank has a log and its sawyer's price, and each order has a top and at least one plank.
+- Each plank has a log and its sawyer's price, and each order has a top and at least one plank, and lists none twice.
 - A suggested set comes from one log, of the top's wood.
 - Each of its planks is long and thick enough, and together they reach the top's full width after both edges of each are trimmed.
 - Planks are taken widest first, and no more are taken once they span the top.
@@ -31,6 +35,7 @@ Privacy:
 
 ## Other rules
 - Sizes are in inches, to the sixteenth. A finer size is refused, and not rounded.
+- A top or a plank is 18” to 288” long, 1” to 96” wide and 1/4” to 8” thick. The trim is 1/16” to 3”, and a plank costs $0.01 to $50,000.
 - Of two planks that are equally wide, the cheaper is taken first, and then the one with the lower number.
 - A plank that trimming would use up is left out.
 - Waste is all the wood that's bought and isn't in the top: edges, ends, extra width and extra thickness.
@@ -39,6 +44,6 @@ Privacy:
 - A plank has a number from 1 to 99, which no other plank of its log has. Its price is for the whole plank, in dollars.
 - Tops are listed by the day that they're needed. One whose day has passed is marked, and stays on the board.
 - Canceling an order puts its planks back on offer and its top back on the board. No record of it is shown afterward.
-- A sawyer's unsold planks are off the board while their account is disabled, or has another role. Their orders stand.
+- A sawyer's unsold planks are off the board while their account is disabled, or has another role, and each log's screen says so. Their orders stand.
 - A sawyer is emailed when one of their sets is accepted, and when its order is canceled, unless their account is disabled. It's tried until it goes through, or they're disabled. News that's waiting goes out as one email, oldest first, and may repeat what an earlier one said.
 - The buyer is warned, but not stopped, if accepting a set would leave another top without any. If the page gets that warning while they're confirming, they have to accept again.

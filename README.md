@@ -20,12 +20,13 @@ What the server shows:
 - **The warning.** A set comes with one just when accepting it would leave no log for another top on the board that has one now.
 
 What the server saves:
-- **The buyer gets what they saw.** Accepting orders just the top, planks, sizes and prices that the page sent, and those planks make the top. The order is then shown with those same planks, to the shop and to its sawyer alone. A buyer isn't refused a set that's still the one suggested, for a top that's unchanged and still needs one.
+- **The buyer gets what they saw.** Accepting orders just the top, planks, sizes and prices that the page sent, and those planks make the top. The order is in that buyer's name, and is then shown with those same planks, to the shop and to its sawyer alone. A buyer isn't refused a set that's still the one suggested, for a top that's unchanged and still needs one.
 - **All or none.** Whichever mutation saves an order sells every plank that it lists, and a plank is only sold as part of an order. Canceling frees them all.
-- **No plank serves two tables.** No two orders ever list the same plank.
+- **No plank serves two tables.** No two orders ever list the same plank, and none lists one twice.
 - **No row is left without the rest.** Each plank has a log, and a price that belongs to that log's sawyer. Each price has a plank, and each order has a top and at least one plank. A newly offered plank is saved as it was sent.
 - **A deal stays as it was made.** While an order stands, its top, its planks, their prices and their log's mark and wood can't change, and a received order can't be canceled.
 - **Who may change what.** Only a buyer or an admin can change a top or an order. Only its sawyer can change a log, or its planks' sizes and prices.
+- **Who is written to.** Accepting and canceling only ask for a letter to the sawyer of that order's log.
 
 What stays private:
 - **Prices and phones.** One function can read a saved price, and it answers only the price's sawyer and the shop's people. Nothing that a sawyer gets from a query about logs, tops or orders depends on another sawyer's price, not even a count, the order of a list or a refusal. Nothing that anyone gets from one depends on someone else's phone, unless that person is a party to an order that they may see.
@@ -34,7 +35,8 @@ What stays private:
 ### Where the proofs stop
 - They take Stet's store and accounts on trust, including the user and the role that signing in supplies.
 - They end at what a query returns, and begin at what a mutation is sent. They say nothing of a call that panics, of a disk that fails, or of how long a reply takes.
-- The privacy proofs cover the calls that are listed in src/privacy.stet, so a new one has to be added there. They don't show that no mutation copies a secret to where others can read it.
+- The privacy proofs cover the calls that are listed in src/privacy.stet. The compiler stops any other from reading a price, but not from reading the table of phones directly. They don't show that no mutation copies a secret to where others can read it.
+- They don't say that a mutation leaves alone the other rows that its caller may change, or that a log's own screen has every top and every sold plank.
 - The rules about changes cover what this version saves.
 
 ## What's checked as it runs
@@ -45,8 +47,9 @@ What stays private:
 - **That nothing else gives a price or a phone away.** A test plays one scene with two prices and two phones, and compares all that another sawyer is sent, by any route.
 - **That the other valid requests go through,** without a panic. src/model.tests compares the server with a plain model on generated offers, sales and cancellations.
 - **That a sawyer is marked as selling** just while their account is an enabled sawyer's. The compiler checks that only the two functions which keep that mark can set a role or disable someone.
+- **The limit on a sawyer's logs.** It's proved that no change adds a log without passing that test, but the count itself is only tested.
 - **What happens between people:** races, screens that are behind, lost replies, crashes, and strangers who call the server directly.
-- **The page and the mail.** That includes reading sizes, that the page shows what it was sent and sends the set that it showed, rounded figures such as board feet and percentages, the order of the tops, and the drawings.
+- **The page and the mail.** That includes reading sizes, that the page shows what it was sent and sends the set that it showed, rounded figures such as board feet and percentages, the order of the tops, and the drawings. A test fails the mail in generated ways, and checks that a sawyer who goes by their letters holds just the planks that are sold.
 
 ## Finding your way
 NOTES.md has the rules and the open questions. share/matching.stet chooses a set, src/state.stet has the saved data and its rules, src/access.stet says who may see what, and src/privacy.stet proves that secrets are kept. The other files in src/ export what the screens in site/src/ call.
