@@ -26,6 +26,7 @@ import ./tops
 
 // No other code can look inside a saved price. This doesn't cover a copy of one.
 claim never uses private_rows.read_as except [access.price]
+claim never uses private_rows.Private.read_for_index
 
 // `==` would test a guess at a saved price, so no other code can wrap one up to compare.
 claim never uses private_rows.Private.new except [planks.save]
