@@ -1,14 +1,9 @@
 # Notes
 
 ## Open questions
-- **How much does trimming take?** The brief doesn't say. The buyer sets it for each top, and it starts at 1/4” off each of a plank's two edges.
-- **Does "long and thick enough" leave room for planing and squaring the ends?** Not here: a plank as long and as thick as the top will do. The form tells the buyer to post the size that's needed in the rough.
-- **Is a plank offered for one top, or to the shop?** To the shop. It's considered for every top of its wood until it's sold.
-- **Who may be a sawyer?** Anyone who confirms an email address, so anyone can read the posted tops. To admit only those who are invited, change share/joining.stet. That would also stop a stranger from cluttering the board from many accounts.
 - **May two sawyers have the same name?** They may, and can change it at any time, even on a standing order. A set shows only the name, so a stranger could pass for a sawyer whom the shop trusts. The buyer could be shown each one's email address too, or names could be unique.
 - **Should an invitation end when its sender is disabled or demoted?** It doesn't. So an admin who is leaving could invite a second address of their own, and come back by it within a week. Until that's decided, look under People for "Invited" when someone leaves.
 - **Should a sawyer's planks come back when an order is canceled?** They do, even if it was canceled because they'd been sold elsewhere, and only the sawyer can withdraw them. The buyer could be given a way to set a log aside.
-- **Is 500 logs enough for one sawyer?** The brief gives no limit, but anyone can join, so there has to be one. It's `max_unsold_logs` in src/state.stet.
 
 ## Rules that always hold
 Who may see and do what:
@@ -34,6 +29,10 @@ Privacy:
 - A person's phone is only shown on their orders, to the shop and to that order's sawyer.
 
 ## Other rules
+- Anyone who confirms an email address may join as a sawyer, and so can read the posted tops.
+- The buyer sets the trim for each top. It starts at 1/4” off each of a plank's two edges.
+- The buyer posts the size that's needed in the rough, so a plank as long and as thick as the top will do.
+- A plank is offered to the shop, and not for one top. It's considered for every top of its wood while it's on offer.
 - Sizes are in inches, to the sixteenth. A finer size is refused, and not rounded.
 - A top or a plank is 18” to 288” long, 1” to 96” wide and 1/4” to 8” thick. The trim is 1/16” to 3”, and a plank costs $0.01 to $50,000.
 - Of two planks that are equally wide, the cheaper is taken first, and then the one with the lower number.
@@ -46,4 +45,4 @@ Privacy:
 - Canceling an order puts its planks back on offer and its top back on the board. No record of it is shown afterward.
 - A sawyer's unsold planks are off the board while their account is disabled, or has another role, and each log's screen says so. Their orders stand.
 - A sawyer is emailed when one of their sets is accepted, and when its order is canceled, unless their account is disabled. It's tried until it goes through, or they're disabled. News that's waiting goes out as one email, oldest first, and may repeat what an earlier one said.
-- The buyer is warned, but not stopped, if accepting a set would leave another top without any. If the page gets that warning while they're confirming, they have to accept again.
+- The buyer is warned, but not stopped, if accepting a set would leave another top without any. That's advice, which is checked on the page: if the page gets the warning while they're confirming, they have to accept again.
