@@ -97,3 +97,59 @@ test "a withdrawn invitation's link no longer works" with scenarios {
     expect admin.send(Server.people.list()).map(it => it.name) == ["Admin"]
   })
 }
+
+// ## Invitations whose senders have gone
+
+// Returns the code in their link.
+fn send_invitation(sender: TestClient, name: Str, role: Role) -> Text {
+  since = checkpoint()
+  sender.send(Server.people.invite(name, "{name}@example.com", role))
+  mailed_code(name, since)
+}
+
+fn link_works(code: Text) -> Bool {
+  anonymous().send(Server.reset.set_password(code, "a-password")) catch e {
+    expect e.code == "bad-link"
+    return false
+  }
+
+  true
+}
+
+fn roles_listed(staff: TestClient) -> List<Text> {
+  staff.send(Server.people.list()).map(it => Text("{it.name}: {it.role.name}")).sorted()
+}
+
+test "an admin who has been disabled can't come back by an invitation that they sent"
+    with scenarios {
+  play(() => {
+    (a, (b, b_id)) = (signed_in("admin"), invited("b", :admin))
+    code = send_invitation(b, "x", :admin)
+    a.send(Server.people.set_disabled(b_id, true))
+    expect not link_works(code)
+    expect roles_listed(a) == ["Admin: admin", "b: admin"]
+
+    wait(1h)  // An address is only mailed so often.
+    since = checkpoint()
+    anonymous().send(Server.reset.send_link("x@example.com"))
+    wait(1h)
+    expect since.outgoing_calls("MAIL x@example.com").is_empty()
+
+    a.send(Server.people.set_disabled(b_id, false))
+    expect not link_works(code)
+    expect link_works(send_invitation(a, "x", :admin))
+    expect signed_in("x").send(Server.account.is_admin())
+  })
+}
+
+test "an admin who is made a buyer keeps just the invitations that a buyer could send"
+    with scenarios {
+  play(() => {
+    (a, (b, b_id)) = (signed_in("admin"), invited("b", :admin))
+    (x_code, y_code) = (send_invitation(b, "x", :admin), send_invitation(b, "y", :sawyer))
+    expect link_works(send_invitation(b, "z", :buyer))
+    a.send(Server.people.set_role(b_id, :buyer))
+    expect not link_works(x_code) and link_works(y_code)
+    expect roles_listed(a) == ["Admin: admin", "b: buyer", "y: sawyer", "z: buyer"]
+  })
+}
