@@ -16,7 +16,7 @@ pub fn invited(name: Str, role: Role = :sawyer) -> (TestClient, Text) {
   (signed_in(name), id_of(admin, name))
 }
 
-fn id_of(staff: TestClient, name: Str) -> Text {
+pub fn id_of(staff: TestClient, name: Str) -> Text {
   everyone = staff.send(Server.people.list())
   copy (everyone.first_where(it => it.email == "{name}@example.com") else panic("not listed")).id
 }
@@ -101,13 +101,13 @@ test "a withdrawn invitation's link no longer works" with scenarios {
 // ## Invitations whose senders have gone
 
 // Returns the code in their link.
-fn send_invitation(sender: TestClient, name: Str, role: Role) -> Text {
+pub fn send_invitation(sender: TestClient, name: Str, role: Role) -> Text {
   since = checkpoint()
   sender.send(Server.people.invite(name, "{name}@example.com", role))
   mailed_code(name, since)
 }
 
-fn link_works(code: Text) -> Bool {
+pub fn link_works(code: Text) -> Bool {
   anonymous().send(Server.reset.set_password(code, "a-password")) catch e {
     expect e.code == "bad-link"
     return false

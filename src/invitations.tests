@@ -1,0 +1,163 @@
+// Runs generated changes to accounts on the real server and on a plain model, and compares who is
+// listed after each one, and whose link works.
+import server/scenarios { anonymous, kill, start, wait }
+import ./account { signed_in }
+import ./main { play }
+import ./people { id_of, invited, link_works, send_invitation }
+import ./reset
+import ./roles { Role }
+
+// Ann and Bo start as admins. Each has invited someone, and Bo has invited one for each role.
+type Name = ann | bo | new_admin | new_buyer | new_sawyer | anns_sawyer
+type Actor = first_admin | ann | bo
+
+type Action =
+  | invite(by: Actor, who: Name, role: Role)
+  | set_role(by: Actor, who: Name, role: Role)
+  | switch_disabled(by: Actor, who: Name)
+  | demote(is_bo: Bool, role: Role)
+  | disable(is_bo: Bool)
+  | use_link(Name)
+  | crash
+
+type Actions = List<Action> where it.size <= 8
+
+// `code` is none once being disabled has ended their link, though they could ask for another.
+data Invitation { sender: Text, code: Text? }
+data Account { role: Role, is_disabled: Bool = false, invitation: Invitation? = none }
+data Model { accounts: Map<Text, Account> = Map(), ended_codes: List<Text> = [] }
+
+table may_give(giver: Role, role: Role) -> Bool {
+  :admin | _       => true
+  :buyer | :sawyer => true
+  _      | _       => false
+}
+
+fn Model.can_give(self, name: Str, role: Role) -> Bool {
+  @accounts.get(name) is some(giver)
+    and not giver.is_disabled
+    and giver.invitation is none
+    and may_give(giver.role, role)
+}
+
+// Nobody changes their own account.
+fn Model.can_change(self, by: Str, who: Str) -> Bool {
+  by != who and @accounts.get(who) is some(account) and @can_give(by, account.role)
+}
+
+fn Model.invite(edit self, by: Str, who: Str, role: Role) {
+  if not @can_give(by, role) { return }
+  if @accounts.get(who) is some(was) {
+    if was.invitation is none or was.is_disabled or not @can_change(by, who) { return }
+  }
+
+  code = send_invitation(signed_in(by), who, role)
+  @accounts[who] = Account { role, invitation: Invitation { sender: by, code } }
+}
+
+fn Model.set_role(edit self, by: Str, who: Str, role: Role) {
+  if not @can_give(by, :admin) or not @can_change(by, who) { return }
+  client = signed_in(by)
+  client.send(Server.people.set_role(id_of(client, who), role))
+  edit account = @accounts.get(who) else never
+  account.role = role
+  if edit account.invitation is some(invitation) { invitation.sender = by }
+}
+
+fn Model.set_disabled(edit self, by: Str, who: Str, is_disabled: Bool) {
+  if not @can_change(by, who) { return }
+  client = signed_in(by)
+  client.send(Server.people.set_disabled(id_of(client, who), is_disabled))
+  edit account = @accounts.get(who) else never
+  account.is_disabled = is_disabled
+  if is_disabled and edit account.invitation is some(invitation) { invitation.code = none }
+}
+
+fn Model.use_link(edit self, who: Str) {
+  code = copy @accounts.get(who)?.invitation?.code else return
+  expect link_works(code)
+  edit account = @accounts.get(who) else never
+  account.invitation = none
+}
+
+fn Model.end_stale_invitations(edit self) {
+  for who, account in copy @accounts {
+    invitation = account.invitation else continue
+    if @can_give(invitation.sender, account.role) { continue }
+    _ = @accounts.swap_remove(who)
+    if invitation.code is some(code) { @ended_codes.push(code) }
+  }
+}
+
+fn Model.expect_people(self) {
+  listed = signed_in("admin").send(Server.people.list())
+  expect listed.map(it => (it.email, it.role.name, it.is_invited)).sorted()
+    == @accounts
+      .map((who, it) => (Text("{who}@example.com"), it.role.name, it.invitation is not none))
+      .sorted()
+}
+
+fn name_of(actor: Actor) -> Str {
+  if actor is :first_admin { "admin" } else { actor.name }
+}
+
+fn ann_or_bo(is_bo: Bool) -> Str {
+  if is_bo { "bo" } else { "ann" }
+}
+
+fn play_both(actions: [Action]) {
+  play(() => {
+    _ = (invited("ann", :admin), invited("bo", :admin))
+    var model = Model {}
+    for name in ["admin", "ann", "bo"] { model.accounts[name] = Account { role: :admin } }
+    model.invite("ann", "anns_sawyer", :sawyer)
+    for role in Role.all { model.invite("bo", "new_{role.name}", role) }
+
+    for action in actions {
+      match action {
+        :invite(by, who, role) => model.invite(name_of(by), who.name, role)
+        :set_role(by, who, role) => model.set_role(name_of(by), who.name, role)
+        :switch_disabled(by, who) => model.set_disabled(
+          name_of(by),
+          who.name,
+          model.accounts.get(who.name)?.is_disabled == false,
+        )
+        :demote(is_bo, role) => model.set_role("admin", ann_or_bo(is_bo), role)
+        :disable(is_bo) => model.set_disabled("admin", ann_or_bo(is_bo), true)
+        :use_link(who) => model.use_link(who.name)
+        :crash => {
+          kill()
+          start([])
+        }
+      }
+
+      model.end_stale_invitations()
+      model.expect_people()
+    }
+
+    for code in model.ended_codes { expect not link_works(code) }
+    for who in Name.all { model.use_link(who.name) }
+  })
+}
+
+test "an invitation lasts just while its sender could send it, whatever people do" (
+  actions: Actions,
+) with scenarios {
+  set_time_limit(5m)
+  play_both(actions)
+}
+
+// A short generated run seldom lines these up.
+test "an invitation's sender is whoever last invited that person or set their role" with scenarios {
+  handover: Action = each(
+    Action.invite(:ann, :new_buyer, :buyer),
+    Action.set_role(:ann, :new_sawyer, :admin),
+    Action.set_role(:ann, :new_admin, :sawyer),
+    Action.switch_disabled(:ann, :new_admin),  // This doesn't make Ann its sender.
+  )
+  is_bo = each(true, false)
+  play_both([
+    handover,
+    each(Action.disable(is_bo), Action.demote(is_bo, :buyer), Action.demote(is_bo, :sawyer)),
+  ])
+}
