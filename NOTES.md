@@ -2,7 +2,6 @@
 
 ## Open questions
 - **May two sawyers have the same name?** They may, and can change it at any time, even on a standing order. A set shows only the name, so a stranger could pass for a sawyer whom the shop trusts. The buyer could be shown each one's email address too, or names could be unique.
-- **Should an invitation end when its sender is disabled or demoted?** It doesn't. So an admin who is leaving could invite a second address of their own, and come back by it within a week. Until that's decided, look under People for "Invited" when someone leaves.
 - **Should a sawyer's planks come back when an order is canceled?** They do, even if it was canceled because they'd been sold elsewhere, and only the sawyer can withdraw them. The buyer could be given a way to set a log aside.
 
 ## Rules that always hold
@@ -11,6 +10,7 @@ Who may see and do what:
 - **A sawyer** sees the tops that still need lumber, and their own logs, planks, sets and orders. Only they can add, change or withdraw their logs and planks.
 - **A buyer** sees everything on offer. Only a buyer can post, change or remove a top, accept a set, or cancel or receive an order. A buyer can't offer planks.
 - **An admin** is a buyer who also gives out roles.
+- Nobody gets in by an invitation whose sender could no longer send it. Once they're disabled, or given too low a role, it ends as if withdrawn, and for good. Its sender is whoever last invited that person or set their role.
 
 Sets and orders:
 - Each plank has a log and its sawyer's price, and each order has a top and at least one plank, and lists none twice.

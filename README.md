@@ -9,6 +9,8 @@ A table shop's lumber board. The buyer posts the tops that are to be built, and 
 
 Sign in as that admin to post tops, or to invite a buyer under People. Anyone else who joins is a sawyer, and `SMTP=log` prints the code that they'd be mailed. Buyers can invite and disable sawyers. Admins also give roles, and can demote or disable each other.
 
+An unused invitation ends once its sender could no longer send it. Invitations that were sent before the app kept their senders stay as they are, until someone invites that person again or sets their role. So after upgrading, look under People for "Invited", and delete any that you don't expect.
+
 To work on it, use `stet run --watch`, `stet test` and `stet prove`. They need Node 22.15 or later, and the test of the drawings needs Chromium.
 
 ## What's proved

@@ -11,6 +11,7 @@ import server/config
 import server/earlier_pages
 import server/http
 import server/members
+import server/password_reset
 import server/private_rows
 import server/saved_state
 import ./access
@@ -50,7 +51,9 @@ claim never uses account.contact_of except [
 claim never uses compression.gzip
 claim never uses compression.compress_response
 
-// These two keep `not_selling` in step with the accounts, so no other code may change those.
+// These keep `not_selling` and the invitations in step with the accounts, so no other code may
+// change those.
+claim never uses password_reset.invite except [people.Invitation.save]
 claim never uses members.set_role except [people.give_role]
 claim never uses members.disable except [people.set_disabled]
 claim never uses members.enable except [people.set_disabled]

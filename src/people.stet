@@ -61,7 +61,7 @@ data Invitation { name: UserName, email: Text, role: Role }
 
 Invitation is backend.Change {
   fn save(self, staff: Staff, edit db: State, edit tx: Tx) {
-    if @role is not :sawyer { roles.check_at_least(staff.role, :admin) }
+    roles.check_at_least(staff.role, @role.least_inviter())
     member = password_reset.invite(edit tx, @email, members.as_staff(staff), database)
     give_role(staff, edit db, edit tx, member.id, @role)
     db.names.put(member.id, @name)
@@ -72,6 +72,7 @@ Invitation is backend.Change {
 export mutation withdraw(staff: Staff, edit db: State, edit tx: Tx, id: Text) {
   members.withdraw_invitation(edit tx, id, members.as_staff(staff), database)
   db.names.remove(id)
+  db.invited_by.remove(id)
   db.not_selling.remove(id)
 }
 
@@ -82,7 +83,8 @@ export mutation set_role(staff: Staff, edit db: State, edit tx: Tx, id: Text, ro
 
 pub fn give_role(staff: Staff, edit db: State, edit tx: Tx, id: Str, role: Role) {
   members.set_role(edit tx, id, role.rank(), members.as_staff(staff), database)
-  note_whether_selling(edit db, tx, id)
+  if tx.members.get(id)?.invited == true { db.invited_by.put(id, tx.user_id) }
+  follow_account(staff, edit db, edit tx, id)
 }
 
 // For someone who has left. They're signed out and can't sign in, and their rows stay.
@@ -99,7 +101,27 @@ export mutation set_disabled(
     members.enable(edit tx, id, members.as_staff(staff), database)
   }
 
+  follow_account(staff, edit db, edit tx, id)
+}
+
+// Does all that has to follow when someone is given a role, disabled or enabled.
+fn follow_account(staff: Staff, edit db: State, edit tx: Tx, id: Str) {
   note_whether_selling(edit db, tx, id)
+  for (invitee_id, sender_id) in db.invited_by.all().to_list() {
+    if sender_id == id and is_stale_invitation(tx, sender_id, invitee_id) {
+      withdraw(staff, edit db, edit tx, invitee_id)
+    }
+  }
+}
+
+// It hasn't been used, and its sender couldn't send it now.
+fn is_stale_invitation(tx: Tx, sender_id: Str, invitee_id: Str) -> Bool {
+  invitee = tx.members.get(invitee_id) else return false
+  needed = roles.with_rank(invitee.role).least_inviter()
+  could_send = tx.members.get(sender_id) is some(sender)
+    and not sender.disabled
+    and sender.role >= needed.rank()
+  invitee.invited and not could_send
 }
 
 // Someone who can no longer act as a sawyer couldn't fill an order, or withdraw their planks.

@@ -1,5 +1,6 @@
+import tasks
 import test_tabs { open_tab }
-import server/scenarios { TestClient, anonymous, checkpoint, wait }
+import server/scenarios { TestClient, anonymous, checkpoint, set_peer, wait }
 import ./account { mailed_code, signed_in }
 import ./fixtures { farm_table, offer_elis_log }
 import ./main { play }
@@ -151,5 +152,35 @@ test "an admin who is made a buyer keeps just the invitations that a buyer could
     a.send(Server.people.set_role(b_id, :buyer))
     expect not link_works(x_code) and link_works(y_code)
     expect roles_listed(a) == ["Admin: admin", "b: buyer", "y: sawyer", "z: buyer"]
+  })
+}
+
+test "an invitation that's sent just as its sender is disabled or demoted doesn't last"
+    with scenarios {
+  play(() => {
+    (a, (b, b_id)) = (signed_in("admin"), invited("b", :admin))
+    rivals = [
+      a.new_call(
+        each(Server.people.set_disabled(b_id, true), Server.people.set_role(b_id, :buyer))
+      ),
+      b.new_call(Server.people.invite("x", "x@example.com", :admin)),
+    ]
+
+    statuses = simulate(only: [], () => tasks.map_index(2, i => rivals[i].send().status()))
+    expect statuses[0] == 200 and statuses[1] < 500
+    expect a.send(Server.people.list()).map(it => it.name) == ["Admin", "b"]
+  })
+}
+
+test "an invitation that ends while the mail is down is never sent" with scenarios {
+  play(() => {
+    (a, (b, b_id), since) = (signed_in("admin"), invited("b", :admin), checkpoint())
+    set_peer("smtp", :down)
+    b.send(Server.people.invite("x", "x@example.com", :admin))
+    wait(1m)
+    a.send(Server.people.set_disabled(b_id, true))
+    set_peer("smtp", :ok)
+    wait(1h)
+    expect since.outgoing_calls("MAIL x@example.com").is_empty()
   })
 }

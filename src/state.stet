@@ -49,6 +49,10 @@ pub type State {
   pub names: store.Table<Text, UserName> = store.Table(),
   pub phones: store.Table<Text, Phone> = store.Table(),
 
+  // Who last invited someone or set their role, by the id of the one who was invited. A row only
+  // counts until they've used their link. An invitation from before these were kept has none.
+  pub invited_by: store.Table<Text, Text> = store.Table(),
+
   // The people whose planks are off the board, since they've been disabled or have joined the shop.
   pub not_selling: store.Table<Text, ()> = store.Table(),
 
@@ -118,7 +122,7 @@ pub State is saved_state.Stored {
   // This runs after every change, whichever mutation, job or sign-up made it. If a rule is broken,
   // nothing is saved.
   fn rules(before: State, after: State, edit tx: saved_state.Tx) {
-    State { names, phones, not_selling, tops, logs, planks, orders, prices } = after
+    State { names, phones, invited_by, not_selling, tops, logs, planks, orders, prices } = after
     is_buyer = roles.is_buyer(tx.role)
 
     only_own_name = names.all_changes(before.names, (member_id, _, _) => member_id == tx.user_id)
@@ -129,6 +133,13 @@ pub State is saved_state.Stored {
     only_own_phone = phones.all_changes(before.phones, (member_id, _, _) => member_id == tx.user_id)
     kept_only_own_phone = tx.keeps_rule("nobody can set someone else's phone", only_own_phone)
     proved require kept_only_own_phone
+
+    signs_own = invited_by.all_changes(before.invited_by, (_, _, sender_id) => {
+      is_buyer and (sender_id is none or sender_id == tx.user_id)
+    })
+
+    kept_senders = tx.keeps_rule("only a buyer invites, and only in their own name", signs_own)
+    proved require kept_senders
 
     only_buyers_bar = not_selling.all_changes(before.not_selling, (_, _, _) => is_buyer)
     kept_only_buyers_bar = tx.keeps_rule("only a buyer decides who may sell", only_buyers_bar)

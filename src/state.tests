@@ -73,6 +73,12 @@ test "nobody can set someone else's phone" {
   expect broken_rule(each("amos", "ruth"), db => db.phones.put("eli", "555")).contains("phone")
 }
 
+test "only a buyer invites, and only in their own name" {
+  expect broken_rule("ruth", db => db.invited_by.put("x", "ruth")) == ""
+  expect broken_rule("ruth", db => db.invited_by.put("x", "naomi")).contains("their own name")
+  expect broken_rule("eli", db => db.invited_by.put("x", "eli")).contains("only a buyer invites")
+}
+
 test "only a buyer decides who may sell" {
   expect broken_rule("ruth", db => db.not_selling.put("eli", ())) == ""
   expect broken_rule("amos", db => db.not_selling.put("eli", ())).contains("who may sell")
