@@ -1,8 +1,9 @@
 // The tops and lumber that the tests share.
-import calls { ExportCall, Seen }
+import calls { Edit, ExportCall, Seen }
 import server/scenarios { TestClient }
 import ../share/inches { inches }
 import ../share/lumber { Dimensions, LogDetails, Plank, Price, Top }
+import ./account { Contact, joined }
 import ./logs
 import ./orders { Deal }
 import ./planks
@@ -45,6 +46,22 @@ pub fn offer_elis_log(eli: TestClient) -> Text {
 // These four make the farm table with far less waste than Eli's, but cost $380.
 pub fn offer_amoss_log(amos: TestClient) -> Text {
   offer_log(amos, walnut("A-7"), [1, 2, 3, 4].map(number => plank(number, "74", "10", "1 1/2", 95)))
+}
+
+pub fn dining_table() -> Top { Top { ..farm_table(), title: "Dining" } }
+
+// Planks 1, 2 and 3 make the dining table, for $300. Plank 4 can stand in for one of them.
+pub fn offer_w14(sawyer: TestClient) -> Text {
+  wide = [1, 2, 3].map(number => plank(number, "96", "13", "2", 100))
+  offer_log(sawyer, walnut("W14"), wide + [plank(4, "96", "12", "2", 80)])
+}
+
+// `name` begins their email address.
+pub fn joined_as_eli_yoder(name: Str, phone: Str) -> TestClient {
+  sawyer = joined(name)
+  change = Edit.of(sawyer.send(Server.account.my_contact()), Contact { name: "Eli Yoder", phone })
+  _ = sawyer.send(Server.account.update_contact(change))
+  sawyer
 }
 
 pub fn cheapest_deal(buyer: TestClient, top_id: Text) -> Deal {
