@@ -1,7 +1,6 @@
 # Notes
 
 ## Open questions
-- **May two sawyers have the same name?** They may, and can change it at any time, even on a standing order. A set shows only the name, so a stranger could pass for a sawyer whom the shop trusts. The buyer could be shown each one's email address too, or names could be unique.
 - **Should a sawyer's planks come back when an order is canceled?** They do, even if it was canceled because they'd been sold elsewhere, and only the sawyer can withdraw them. The buyer could be given a way to set a log aside.
 
 ## Rules that always hold
@@ -25,11 +24,13 @@ Sets and orders:
 - An order that has been received can't be canceled.
 
 Privacy:
-- No sawyer can find out another's prices, or where their own set ranks.
+- No sawyer can find out another's prices, phone or email address, or where their own set ranks.
+- No sawyer is shown anyone else's email address.
 - A person's phone is only shown on their orders, to the shop and to that order's sawyer.
 
 ## Other rules
 - Anyone who confirms an email address may join as a sawyer, and so can read the posted tops.
+- Names may repeat. So the shop's people see the sawyer's email address beside the name on the open set, in the question before accepting, on a log's screen, and on the order and its printout. A set can't be accepted until the page has that address.
 - The buyer sets the trim for each top. It starts at 1/4” off each of a plank's two edges.
 - The buyer posts the size that's needed in the rough, so a plank as long and as thick as the top will do.
 - A plank is offered to the shop, and not for one top. It's considered for every top of its wood while it's on offer.

@@ -11,7 +11,7 @@ Sign in as that admin to post tops, or to invite a buyer under People. Anyone el
 
 An unused invitation ends once its sender could no longer send it. Invitations that were sent before the app kept their senders stay as they are, until someone invites that person again or sets their role. So after upgrading, look under People for "Invited", and delete any that you don't expect.
 
-To work on it, use `stet run --watch`, `stet test` and `stet prove`. They need Node 22.15 or later, and the test of the drawings needs Chromium.
+To work on it, use `stet run --watch`, `stet test` and `stet prove`. They need Node 22.15 or later, and the tests of the drawings and the printout need Chromium.
 
 ## What's proved
 What the server shows:

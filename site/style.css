@@ -44,6 +44,9 @@ small.danger { color: var(--destructive); font-weight: 600 }
 .set-planks { display: grid; gap: 1rem 2rem; align-items: start }
 @media print, (min-width: 52rem) { .set-planks { grid-template-columns: 3fr 2fr } }
 
+/* As a box of its own, it can't be turned around by a direction mark in the name before it. */
+.sawyer-email { display: inline-block; overflow-wrap: anywhere }
+
 .plank-buttons { display: flex; gap: 0.25rem; justify-content: end }
 .plank-buttons > button { margin-inline: 0 }
 

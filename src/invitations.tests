@@ -4,7 +4,6 @@ import server/scenarios { anonymous, kill, start, wait }
 import ./account { signed_in }
 import ./main { play }
 import ./people { id_of, invited, link_works, send_invitation }
-import ./reset
 import ./roles { Role }
 
 // Ann and Bo start as admins. Each has invited someone, and Bo has invited one for each role.

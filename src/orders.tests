@@ -391,7 +391,7 @@ test "an order shows how its sawyer and its buyer can reach each other" with tes
     tab.click("Save")
 
     expect buyer.open_tab("/orders/{top_id}").texts(css(".parties div > *")) == [
-      "Sawyer", "Eli Yoder", "330-555-0142",
+      "Sawyer", "Eli Yoder", "eli@example.com", "330-555-0142",
       "Buyer for the shop", "Admin", "No phone given",
     ]
     expect joined("amos").send(Server.orders.parties(top_id)) fails e and e.kind is :not_found

@@ -4,9 +4,10 @@
 //
 // Nothing here sets a password or an address, since whoever can do that can sign in as anyone, and
 // read what's private to them. People choose their own passwords, by a link that's mailed to them.
-import server/backend { After, Staff, Tx }
+import server/backend { After, Staff, Tx, User }
 import server/members
 import server/password_reset
+import ./access
 import ./account
 import ./account { UserName }
 import ./account_mail
@@ -47,6 +48,12 @@ export query list(staff: Staff) -> List<Person> {
     may_change: member.role < staff.role
       or (member.role == staff.role and staff.role >= Role.admin.rank() and member.id != staff.id),
   })
+}
+
+// Anyone can take any name, but has had to show that their address is theirs.
+export query sawyer_email(staff: Staff, log_id: Text) -> Text {
+  log = access.log(database.state(), User.of_staff(staff), log_id)
+  database.members().get(log.sawyer_id)?.name else panic("a sawyer's account is never removed")
 }
 
 // Adds a member, and mails them a link. Until they've used it, inviting them again sends a new one.

@@ -45,7 +45,7 @@ pub data Order {
 }
 
 pub type State {
-  // By user id. Show these to others, and not email addresses.
+  // By user id. Show these to a sawyer, and not email addresses.
   pub names: store.Table<Text, UserName> = store.Table(),
   pub phones: store.Table<Text, Phone> = store.Table(),
 

@@ -100,3 +100,16 @@ test "no screen sends a sawyer anyone else's address, or their twin's phone" {
     expect not received.contains("{twins[1 - own]}@") and not received.contains("admin@")
   })
 }
+
+test "an order's printout has its sawyer's address" {
+  play(() => {
+    buyer = signed_in("admin")
+    _ = offer_w14(joined_as_eli_yoder("eli", phones[0]))
+    top_id = buyer.send(Server.tops.post(dining_table()))
+    buyer.send(accepting(buyer, top_id))
+    tab = buyer.open_tab("/orders/{top_id}")
+    tab.set_printing(true)
+    expect not tab.is_visible("Cancel order") and tab.is_visible(css(".parties .sawyer-email"))
+    expect addresses_in(tab, ".parties") == ["eli@example.com"]
+  })
+}

@@ -10,6 +10,7 @@ import ./layout { Shell }
 import ./log_form { LogEditor }
 import ./plank_forms { NewPlankForm }
 import ./plank_table { PlankTable }
+import ./sawyer_email { SawyerEmail }
 import ./wording { dollars, in_inches }
 
 view LogScreen(id: Text) at "/logs/{id}" in Shell {
@@ -22,7 +23,10 @@ view LogScreen(id: Text) at "/logs/{id}" in Shell {
   <header>
     <hgroup>
       <h1>"Log {@details.mark}"</h1>
-      <p>"{@details.wood.label} · {@details.drying.label} · {@log.sawyer}"</p>
+      <p>
+        "{@details.wood.label} · {@details.drying.label} · {@log.sawyer}"
+        if @is_buyer { " · " <SawyerEmail log_id={id}/> }
+      </p>
     </hgroup>
     if not @is_buyer { <LogButtons log={@log}/> }
   </header>

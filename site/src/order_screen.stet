@@ -7,6 +7,7 @@ import ../../src/account { Contact }
 import ../../src/orders { ListedOrder }
 import ./layout { Shell }
 import ./needed_by { NeededBy }
+import ./sawyer_email { SawyerEmail }
 import ./set_details { SetDetails }
 import ./wording { day_of }
 
@@ -35,19 +36,22 @@ view OrderScreen(top_id: Text) at "/orders/{top_id}" in Shell {
     }
   </div>
   if not @top.note.is_blank() { <p class="note">{@top.note}</p> }
-  <SetDetails top={@top} set={@order.set}>
+  <SetDetails top={@top} set={@order.set} is_buyer={@is_buyer}>
     if @is_buyer and @order.received_at is none { <OrderButtons order={@order}/> }
   </SetDetails>
   <div class="columns parties">
-    <Party role="Sawyer" contact={@parties.sawyer}/>
+    <Party role="Sawyer" contact={@parties.sawyer}>
+      if @is_buyer { <SawyerEmail log_id={@order.set.log_id}/> }
+    </Party>
     <Party role="Buyer for the shop" contact={@parties.buyer}/>
   </div>
 }
 
-view Party(role: Str, contact: Contact) {
+view Party(role: Str, contact: Contact, children: view()) {
   <div>
     <small>{role}</small>
     <strong>{contact.name}</strong>
+    children()
     if contact.phone.is_blank() {
       <span class="muted">"No phone given"</span>
     } else {

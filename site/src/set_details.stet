@@ -4,13 +4,15 @@ import ../../share/matching
 import ../../share/tally
 import ../../src/sets { PlankSet }
 import ./drawings { SetDrawing }
+import ./sawyer_email { SawyerEmail }
 import ./wording { board_feet, dollars, in_inches }
 
 // The children are buttons that act on the set.
-pub view SetDetails(top: Top, set: PlankSet, children: view()) {
+pub view SetDetails(top: Top, set: PlankSet, is_buyer: Bool, children: view()) {
   <article class="card stack set-details">
     <div class="row">
       <h3><a href="/logs/{set.log_id}">"Log {set.log.mark}"</a> " from {set.sawyer}"</h3>
+      if is_buyer { <SawyerEmail log_id={set.log_id}/> }
       <span class="badge" class.warning={set.log.drying is :green}>{set.log.drying.label}</span>
       <div class="row end">children()</div>
     </div>

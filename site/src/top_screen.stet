@@ -7,6 +7,7 @@ import ../../share/matching { Misfit }
 import ../../share/tally
 import ../../src/account
 import ../../src/orders { Deal }
+import ../../src/people
 import ../../src/sets { Shortfall }
 import ../../src/tops { Comparison }
 import ./layout { Shell }
@@ -79,7 +80,7 @@ view Sets(comparison: Comparison, is_buyer: Bool, edit log_id: Text) {
       if is_buyer and not stranded.is_empty() {
         <p class="alert warning">{warning_about(stranded)}</p>
       }
-      <SetDetails top={@top} set={set}>
+      <SetDetails top={@top} set={set} is_buyer={is_buyer}>
         if is_buyer {
           deal = Deal { top_id: comparison.id, top: @top, set }
           <AcceptButton key={@log_id} deal={deal} stranded={stranded}/>
@@ -100,6 +101,7 @@ fn warning_about(stranded: [Text]) -> Text {
 view AcceptButton(deal: Deal, stranded: List<Text>) {
   live decision = calls.deciding_on(deal)
   live price = dollars(tally.price(deal.set.planks))
+  live sawyer_email = Server.people.sawyer_email(deal.set.log_id)
   var stranded_now = List<Text>()
 
   // A handler that waits keeps the parameters that it began with, but sees a var change.
@@ -111,9 +113,14 @@ view AcceptButton(deal: Deal, stranded: List<Text>) {
 
   <button
     class="primary"
+    disabled={@sawyer_email is none}
     on.click={
+      email = @sawyer_email else return
       question: Text = "Buy {deal.set.planks.size.with_noun("plank", "planks")} for {@price}?"
-      detail: Text = "This orders the set from {deal.set.sawyer}, out of log {deal.set.log.mark}."
+
+      // The address comes first, where nothing that the sawyer has typed can disguise it.
+      detail: Text =
+        "This orders the set from {email} ({deal.set.sawyer}), out of log {deal.set.log.mark}."
       if await dialog.confirm(question, detail: detail, accept: "Accept") {
         // A warning that came meanwhile was drawn behind the dialog.
         if @stranded_now.any(title => not stranded.has(title)) {

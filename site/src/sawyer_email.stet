@@ -1,0 +1,9 @@
+// Names may repeat, so the shop's people are shown a sawyer's email address beside theirs.
+import ../../src/people
+
+// The server refuses this to a sawyer, so only draw it for a buyer.
+pub view SawyerEmail(log_id: Text) {
+  live email = Server.people.sawyer_email(log_id)
+
+  <span class="sawyer-email">{@email else "…"}</span>
+}
