@@ -108,9 +108,16 @@ pub fn price(user: User, stored: Private<Price>) -> Price? {
   stored.read(private_rows.read_as(reader_id))
 }
 
-// The log has a plank with this number, size and price, and it's sold for that top or for none.
+// The log has a plank with this number, size and price, and it's sold for that top or is on offer.
 pub spec fn is_saved(db: State, log_id: Str, plank: Plank, sold_for: Text?) -> Bool {
-  db.planks.row((log_id, plank.number)) == SavedPlank { size: plank.size, sold_for }
+  is_saved_as(db, log_id, plank, sold_for, false)
+}
+
+pub spec fn is_saved_as(db: State, log_id: Str, plank: Plank, sold_for: Text?, is_gone: Bool) -> Bool {
+  db.planks.row((log_id, plank.number)) is some(saved)
+    and saved.size == plank.size
+    and saved.sold_for == sold_for
+    and saved.is_gone == is_gone
     and db.prices.row((log_id, plank.number)) is some(stored)
     and stored == Private(stored.owner, plank.price)
 }
@@ -119,7 +126,7 @@ pub spec fn is_saved(db: State, log_id: Str, plank: Plank, sold_for: Text?) -> B
 // would lower a total without a word.
 fn priced(db: State, user: User, key: PlankKey, saved: SavedPlank) -> Plank {
   claim result.number == key.1
-  claim if db.planks.row(key) == saved { is_saved(db, key.0, result, saved.sold_for) }
+  claim if db.planks.row(key) == saved { is_saved_as(db, key.0, result, saved.sold_for, saved.is_gone) }
 
   stored = db.prices.get(key) else panic("each plank is saved with a price")
   amount = price(user, stored) else panic("whoever may see a log may read its prices")
@@ -163,14 +170,15 @@ pub spec fn is_shown_offers(db: State, user: User, log_id: Str) -> Bool {
     and (user.role > 0 or saved.sawyer_id == user.id)
 }
 
-// These are all of the log's unsold planks and no others, each once, in the order of their numbers.
+// These are all of the log's planks that are neither sold nor gone, and no others, each once, in the
+// order of their numbers.
 pub spec fn are_offers(db: State, log_id: Str, planks: [Plank]) -> Bool {
   (every plank in planks { is_saved(db, log_id, plank, none) })
     and (every later in 0..planks.size {
       every earlier in 0..later { planks[earlier].number < planks[later].number }
     })
     and every number: Int {
-      if db.planks.row((log_id, number)) is some(saved) and saved.sold_for is none {
+      if db.planks.row((log_id, number)) is some(saved) and saved.sold_for is none and not saved.is_gone {
         any plank in planks { plank.number == number }
       }
     }

@@ -7,7 +7,7 @@ import ./account { signed_in }
 import ./fixtures { offer_log, plank, sized, walnut }
 import ./logs
 import ./main { play }
-import ./orders { Deal }
+import ./orders { Deal, ListedOrder }
 import ./people { invited }
 import ./planks { Terms }
 import ./roles { Role }
@@ -17,13 +17,14 @@ import ./tops
 // There are few of each thing, so that actions often meet, and planks and sets often tie.
 type OneOfThree = Int where 0 <= it < 3
 data Sawn { number: OneOfThree, width: OneOfThree, is_long: Bool, is_dear: Bool }
+type Ticks = List<OneOfThree> where it.size <= 3
 
 type Action =
   | offer_or_change(log: OneOfThree, sawn: Sawn)
   | withdraw(log: OneOfThree, place: OneOfThree)
   | accept(top: OneOfThree, place: OneOfThree)
   | accept_as_first_seen(top: OneOfThree)
-  | cancel(place: OneOfThree)
+  | cancel(place: OneOfThree, gone: Ticks)
   | receive(place: OneOfThree)
   | switch_elis_role
   | crash
@@ -37,7 +38,7 @@ fn Sawn.plank(self) -> Plank {
 
 // ## The model
 
-data ModelLog { id: Text, sawyer: Text, mark: Text, planks: List<Plank> }
+data ModelLog { id: Text, sawyer: Text, mark: Text, planks: List<Plank>, gone: List<Int> = [] }
 data ModelOrder { deal: Deal, is_received: Bool = false }
 
 data Model {
@@ -59,8 +60,10 @@ fn Model.is_sold(self, log_id: Str, number: Int) -> Bool {
   )
 }
 
-fn Model.unsold(self, log: ModelLog) -> List<Plank> {
-  log.planks.filter(it => not @is_sold(log.id, it.number)).sorted_by(it => it.number)
+fn Model.on_offer(self, log: ModelLog) -> List<Plank> {
+  log.planks
+    .filter(it => not @is_sold(log.id, it.number) and not log.gone.has(it.number))
+    .sorted_by(it => it.number)
 }
 
 fn Model.open_tops(self) -> List<(Text, Top)> {
@@ -72,7 +75,7 @@ fn Model.logs_for(self, name: Str) -> List<ModelLog> {
 }
 
 fn Model.set_from(self, top: Top, log: ModelLog) -> PlankSet? {
-  var left = @unsold(log).filter(it => it.size.length.sixteenths >= top.size.length.sixteenths)
+  var left = @on_offer(log).filter(it => it.size.length.sixteenths >= top.size.length.sixteenths)
   var taken = List<Plank>()
   while taken.sum(it => it.size.width.sixteenths - 8) < top.size.width.sixteenths {
     widest = try left.map(it => it.size.width.sixteenths).max()
@@ -158,13 +161,14 @@ fn terms_of(offered: Plank) -> Terms { Terms { size: offered.size, price: offere
 
 fn Shop.withdraw(edit self, at: Int, place: Int) {
   log = copy @model.logs[at]
-  gone = log.planks.get(place) else return
-  reply = @client(log.sawyer).post_call(Server.planks.withdraw(log.id, Seen.of(gone)))
+  withdrawn = log.planks.get(place) else return
+  reply = @client(log.sawyer).post_call(Server.planks.withdraw(log.id, Seen.of(withdrawn)))
   if went_through(
     reply,
-    not @model.is_buyer(log.sawyer) and not @model.is_sold(log.id, gone.number),
+    not @model.is_buyer(log.sawyer) and not @model.is_sold(log.id, withdrawn.number),
   ) {
     @model.logs[at].planks.remove(place)
+    @model.logs[at].gone.retain(number => number != withdrawn.number)
   }
 }
 
@@ -178,13 +182,29 @@ fn Shop.accept(edit self, screen: Model, at: Int, place: Int) {
   }
 }
 
-fn Shop.settle(edit self, place: Int, is_canceling: Bool = false) {
+fn Shop.seen_order(self, at: Int) -> Seen<ListedOrder> {
+  Seen.of(@client("admin").send(Server.orders.one(@model.orders[at].deal.top_id)))
+}
+
+fn Shop.receive(edit self, place: Int) {
   if @model.orders.is_empty() { return }
-  (at, admin) = (place % @model.orders.size, @client("admin"))
-  seen = Seen.of(admin.send(Server.orders.one(@model.orders[at].deal.top_id)))
-  call = if is_canceling { Server.orders.cancel(seen) } else { Server.orders.receive(seen) }
-  if not went_through(admin.post_call(call), not @model.orders[at].is_received) { return }
-  if is_canceling { @model.orders.remove(at) } else { @model.orders[at].is_received = true }
+  at = place % @model.orders.size
+  reply = @client("admin").post_call(Server.orders.receive(@seen_order(at)))
+  if went_through(reply, not @model.orders[at].is_received) { @model.orders[at].is_received = true }
+}
+
+fn Shop.cancel(edit self, place: Int, gone: List<Int>) {
+  if @model.orders.is_empty() { return }
+  at = place % @model.orders.size
+  ModelOrder { deal, is_received } = copy @model.orders[at]
+  are_ordered = gone.all(number => deal.set.planks.any(it => it.number == number))
+  reply = @client("admin").post_call(Server.orders.cancel(@seen_order(at), gone))
+  if not went_through(reply, are_ordered and not is_received) { return }
+
+  @model.orders.remove(at)
+  for edit log in @model.logs {
+    if log.id == deal.set.log_id { log.gone.extend(gone) }
+  }
 }
 
 fn Shop.switch_elis_role(edit self) {
@@ -198,7 +218,7 @@ fn Shop.expect_screens(self, name: Str) {
   (client, model) = (@client(name), @model)
   expect client.send(Server.logs.list())
       .map(log => (log.id, log.on_offer, log.on_offer.size + log.sold.size))
-    == model.logs_for(name).map(log => (log.id, model.unsold(log), log.planks.size))
+    == model.logs_for(name).map(log => (log.id, model.on_offer(log), log.planks.size))
   expect client.send(Server.tops.list()).map(it => (it.id, it.set_count, it.cheapest))
     == model.open_tops().map(((id, top)) => {
       suggested = model.sets_for(name, top)
@@ -234,8 +254,8 @@ fn play_both(actions: [Action]) {
         :withdraw(log, place) => shop.withdraw(log, place)
         :accept(top, place) => shop.accept(copy shop.model, top, place)
         :accept_as_first_seen(top) => shop.accept(copy shop.at_first, top, 0)
-        :cancel(place) => shop.settle(place, is_canceling: true)
-        :receive(place) => shop.settle(place)
+        :cancel(place, gone) => shop.cancel(place, gone.map(n => n + 1))
+        :receive(place) => shop.receive(place)
         :switch_elis_role => shop.switch_elis_role()
         :crash => {
           kill()
@@ -260,7 +280,17 @@ test "the server agrees with the model through a stale screen, a cancellation an
   dearer = Sawn { number: 2, width: 2, is_long: false, is_dear: true }
   play_both([
     :offer_or_change(2, dearer), :accept_as_first_seen(0),
-    :accept(2, 0), :withdraw(0, 2), :switch_elis_role, :cancel(0), :accept_as_first_seen(2),
-    :switch_elis_role, :accept(1, 1), :receive(0), :crash, :cancel(0),
+    :accept(2, 0), :withdraw(0, 2), :switch_elis_role, :cancel(0, []), :accept_as_first_seen(2),
+    :switch_elis_role, :accept(1, 1), :receive(0), :crash, :cancel(0, []),
   ])
+}
+
+test "the server agrees with the model on what can be done once planks are reported gone" (
+  actions: Actions,
+) with scenarios {
+  set_time_limit(5m)
+
+  // This takes planks 3 and 2 of the only log that's long enough, and reports the widest gone.
+  start_with: List<Action> = [:accept(2, 0), :cancel(0, [2])]
+  play_both(start_with + actions)
 }

@@ -167,13 +167,15 @@ export mutation receive(user: User, edit db: State, edit tx: Tx, seen: Seen<List
   db.orders.put(top_id, Order { ..order, received_at: tx.now })
 }
 
-// The planks go back on offer, and the top goes back on the board.
-export mutation cancel(user: User, edit db: State, edit tx: Tx, seen: Seen<ListedOrder>) {
+// The top goes back on the board, and its planks go back on offer, apart from those in `gone`.
+export mutation cancel(user: User, edit db: State, edit tx: Tx, seen: Seen<ListedOrder>, gone: List<Int> = []) {
   spec set = seen.value.set
   claim if succeeds {
     db.orders.row(seen.value.top_id) is none
-      and every plank in set.planks { access.is_saved(db, set.log_id, plank, none) }
+      and every plank in set.planks { access.is_saved_as(db, set.log_id, plank, none, gone.has(plank.number)) }
   }
+
+  claim if succeeds { every number in gone { any plank in set.planks { plank.number == number } } }
 
   claim before order_mail.tell_canceled(_, to, told) { fills(old db, to, told) }
 

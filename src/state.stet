@@ -29,8 +29,10 @@ pub LogIndexes is store.Indexes<Text, SavedLog> {
 // A plank's log's id, and its number.
 pub type PlankKey = (Text, Int)
 
-// `sold_for` is a top's id, or none while the plank is on offer.
-pub data SavedPlank { size: Dimensions, sold_for: Text? = none }
+// `sold_for` is a top's id. A plank is on offer unless it's sold, or the buyer has reported it
+// gone.
+pub data SavedPlank { size: Dimensions, sold_for: Text? = none, is_gone: Bool = false }
+  where sold_for is none or not is_gone
 
 pub type Planks = store.Table<PlankKey, SavedPlank>
 
@@ -176,6 +178,24 @@ pub State is saved_state.Stored {
     kept_only_own_planks =
       tx.keeps_rule("only its sawyer can offer, change, price or withdraw a plank", only_own_planks)
     proved require kept_only_own_planks
+
+    only_own_return = planks.all_changes(before.planks, (key, old_plank, new_plank) => {
+      old_plank?.is_gone != true
+        or new_plank?.is_gone == true
+        or (before.logs.get(key.0)?.sawyer_id == tx.user_id and not is_buyer)
+    })
+
+    kept_gone =
+      tx.keeps_rule("only its sawyer can put back or withdraw a gone plank", only_own_return)
+    proved require kept_gone
+
+    only_sold_go = planks.all_changes(before.planks, (_, old_plank, new_plank) => {
+      new_plank?.is_gone != true or old_plank?.is_gone == true or old_plank?.sold_for is not none
+    })
+
+    kept_reports =
+      tx.keeps_rule("a plank is only reported gone by canceling its order", only_sold_go)
+    proved require kept_reports
 
     only_buyers_order = orders.all_changes(before.orders, (_, _, _) => is_buyer)
     kept_only_buyers_order =

@@ -211,6 +211,36 @@ test "a canceled order frees all of its planks" {
   expect broken_rule("ruth", db => force_cancel(edit db, [1])).contains("part of an order")
 }
 
+fn set_gone(edit db: State, number: Int, is_gone: Bool) {
+  _ = db.planks.update(("w1", number), plank => { plank.is_gone = is_gone })
+}
+
+test "a plank is only reported gone by canceling its order" {
+  expect broken_rule("ruth", db => {
+    force_cancel(edit db, [1, 2])
+    set_gone(edit db, 2, true)
+  }) == ""
+
+  expect broken_rule(each("ruth", "eli", "amos"), db => set_gone(edit db, 3, true))
+    .contains("only reported gone")
+}
+
+test "only its sawyer can put back or withdraw a gone plank" {
+  var before = sample_state()
+  set_gone(edit before, 3, true)
+  rule = "put back or withdraw"
+  expect broken_rule_from(before, "eli", db => set_gone(edit db, 3, false)) == ""
+  expect broken_rule_from(before, each("ruth", "amos"), db => set_gone(edit db, 3, false))
+    .contains(rule)
+  expect broken_rule_from(before, "ruth", db => {
+    set_gone(edit db, 3, false)
+    force_order(edit db, "farm", [3, 4], [3, 4])
+  }).contains(rule)
+
+  before.logs.put("w1", log_of("ruth"))  // She was a sawyer before she joined the shop.
+  expect broken_rule_from(before, "ruth", db => set_gone(edit db, 3, false)).contains(rule)
+}
+
 fn set_received_at(edit db: State, moment: Moment?) {
   _ = db.orders.update("ordered", order => { order.received_at = moment })
 }
