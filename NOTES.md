@@ -1,7 +1,7 @@
 # Notes
 
 ## Open questions
-- **Should a sawyer's planks come back when an order is canceled?** They do, even if it was canceled because they'd been sold elsewhere, and only the sawyer can withdraw them. The buyer could be given a way to set a log aside.
+There are none.
 
 ## Rules that always hold
 Who may see and do what:
@@ -22,6 +22,7 @@ Sets and orders:
 - No plank serves two tables, and no table has two sets.
 - While an order stands, its top, its planks, their prices, and their log's mark and wood can't change.
 - An order that has been received can't be canceled.
+- A plank that's reported gone is never suggested or ordered until its own sawyer puts it back. It counts toward no set, shortfall or warning, for any top.
 
 Privacy:
 - No sawyer can find out another's prices, phone or email address, or where their own set ranks.
@@ -43,7 +44,7 @@ Privacy:
 - A sawyer can't add a log while they have 500, not counting those that the shop has bought from.
 - A plank has a number from 1 to 99, which no other plank of its log has. Its price is for the whole plank, in dollars.
 - Tops are listed by the day that they're needed. One whose day has passed is marked, and stays on the board.
-- Canceling an order puts its planks back on offer and its top back on the board. No record of it is shown afterward.
+- When canceling an order, the buyer may tick which of its planks are gone, and no others. None is ticked at first. In the same step, the rest go back on offer and its top goes back on the board. No record of the order is shown afterward.
 - A sawyer's unsold planks are off the board while their account is disabled, or has another role, and each log's screen says so. Their orders stand.
 - A sawyer is emailed when one of their sets is accepted, and when its order is canceled, unless their account is disabled. It's tried until it goes through, or they're disabled. News that's waiting goes out as one email, oldest first, and may repeat what an earlier one said.
 - The buyer is warned, but not stopped, if accepting a set would leave another top without any. That's advice, which is checked on the page: if the page gets the warning while they're confirming, they have to accept again.

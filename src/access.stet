@@ -159,7 +159,7 @@ pub fn planks_on_offer(db: State, user: User, log_id: Str) -> List<Plank> {
   if db.not_selling.has(sawyer_id) or not may_see_log(db, user, log_id) { return [] }
 
   saved_planks(db.planks, log_id)
-    .filter(((_, saved)) => saved.sold_for is none)
+    .filter(((_, saved)) => saved.sold_for is none and not saved.is_gone)
     .map(((key, saved)) => priced(db, user, key, saved))
 }
 

@@ -1,10 +1,13 @@
 // Planks that the buyer reports gone when they cancel an order.
+import calls { Edit, ExportCall, Seen }
 import test_tabs { css }
-import server/scenarios
+import server/scenarios { checkpoint, kill, start, wait }
 import ./account { joined, signed_in }
-import ./fixtures { dining_table, offer_w14 }
+import ./fixtures { accepting, cheapest_deal, dining_table, offer_w14, sized }
 import ./main { play }
 import ./orders { Board }
+import ./planks { Terms }
+import ./logs
 import ./tops
 
 with scenarios
@@ -30,5 +33,102 @@ test "a plank that the buyer ticks as gone isn't suggested again" with test_tabs
     expect tab.texts(css(".set-details li")).map(line => Text(line.cut(':').0))
       == ["No. 1", "No. 3", "No. 4"]
     expect tab.is_visible("Accept for $280.00")
+  })
+}
+
+fn Board.canceling(self, gone: List<Int>) -> ExportCall<()> {
+  Server.orders.cancel(Seen.of(@buyer.send(Server.orders.one(@top_id))), gone)
+}
+
+fn Board.order_and_cancel(self, gone: List<Int>) {
+  @buyer.send(accepting(@buyer, @top_id))
+  @buyer.send(@canceling(gone))
+}
+
+fn Board.suggested(self) -> List<Int> {
+  cheapest_deal(@buyer, @top_id).set.planks.map(it => Int(it.number))
+}
+
+// This is in sixteenths of an inch.
+fn Board.shortfalls(self) -> List<Int> {
+  @buyer.send(Server.tops.compare(@top_id)).shortfalls.map(it => it.short_by)
+}
+
+fn Board.reprice_plank_2(self) {
+  terms = Terms { size: sized("96", "13", "2"), price: 100 }
+  _ = @eli.send(Server.planks.update(@log_id, 2, Edit.of(terms, Terms { ..terms, price: 90 })))
+}
+
+test "a page that still shows a set with a gone plank can't order it" {
+  play(() => {
+    board = set_up()
+    as_seen = accepting(board.buyer, board.top_id)
+    board.order_and_cancel([2])
+    expect board.buyer.send(as_seen) fails e and e.code == "changed_elsewhere"
+    expect board.buyer.send(Server.orders.list()).is_empty() and board.suggested() == [1, 3, 4]
+  })
+}
+
+test "gone planks don't count toward a log's width, after a restart or an edit" {
+  play(() => {
+    board = set_up()
+    board.order_and_cancel([2])
+    board.order_and_cancel([4])
+    expect board.shortfalls() == [11 * 16]
+    kill()
+    start([])
+    expect board.shortfalls() == [11 * 16]
+    board.reprice_plank_2()
+    expect board.shortfalls() == [11 * 16]
+  })
+}
+
+test "a cancellation that reports a plank outside its order is refused, and changes nothing" {
+  play(() => {
+    board = set_up()
+    board.buyer.send(accepting(board.buyer, board.top_id))
+    wait(1m)
+    before = (board.eli.send(Server.orders.list()), board.eli.send(Server.logs.list()))
+    since = checkpoint()
+    for gone in [[4], [0], [100]] {
+      expect board.buyer.send(board.canceling(each([], [2]) + gone)) fails e and e.kind is :invalid
+    }
+
+    wait(1m)
+    expect (board.eli.send(Server.orders.list()), board.eli.send(Server.logs.list())) == before
+    expect since.outgoing_calls("MAIL eli@example.com").is_empty()
+  })
+}
+
+test "no plank is ticked at first, whatever was ticked before" with test_tabs {
+  play(() => {
+    board = set_up()
+    board.buyer.send(accepting(board.buyer, board.top_id))
+    tab = board.buyer.open_tab("/orders/{board.top_id}")
+    tab.click("Cancel order")
+    tab.click("No. 2: 96” × 13” × 2”")
+    expect tab.count(css("dialog :checked")) == 1
+    if each(true, false) { tab.click("Keep it") } else { tab.reload() }
+    tab.click("Cancel order")
+    expect tab.count(css("dialog :checked")) == 0
+  })
+}
+
+test "ticks that were meant for one order don't go to the next for that top" with test_tabs {
+  play(() => {
+    board = set_up()
+    board.buyer.send(accepting(board.buyer, board.top_id))
+    tab = board.buyer.open_tab("/orders/{board.top_id}")
+    tab.click("Cancel order")
+    tab.click("No. 2: 96” × 13” × 2”")
+
+    tab.hide()
+    board.buyer.send(board.canceling([]))
+    board.buyer.send(accepting(board.buyer, board.top_id))
+    tab.show()
+    wait(15s)
+    expect tab.count(css("dialog :checked")) == 0
+    tab.click("Cancel it")
+    expect tab.has_text(css("body"), "changed") and board.buyer.send(Server.orders.list()).size == 1
   })
 }

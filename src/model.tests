@@ -203,7 +203,9 @@ fn Shop.cancel(edit self, place: Int, gone: List<Int>) {
 
   @model.orders.remove(at)
   for edit log in @model.logs {
-    if log.id == deal.set.log_id { log.gone.extend(gone) }
+    if log.id == deal.set.log_id {
+      log.gone.extend([1, 2, 3].filter(number => gone.has(number)))
+    }
   }
 }
 
@@ -218,7 +220,8 @@ fn Shop.expect_screens(self, name: Str) {
   (client, model) = (@client(name), @model)
   expect client.send(Server.logs.list())
       .map(log => (log.id, log.on_offer, log.on_offer.size + log.sold.size))
-    == model.logs_for(name).map(log => (log.id, model.on_offer(log), log.planks.size))
+    == model.logs_for(name)
+      .map(log => (log.id, model.on_offer(log), log.planks.size - log.gone.size))
   expect client.send(Server.tops.list()).map(it => (it.id, it.set_count, it.cheapest))
     == model.open_tops().map(((id, top)) => {
       suggested = model.sets_for(name, top)

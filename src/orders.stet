@@ -168,37 +168,67 @@ export mutation receive(user: User, edit db: State, edit tx: Tx, seen: Seen<List
 }
 
 // The top goes back on the board, and its planks go back on offer, apart from those in `gone`.
-export mutation cancel(user: User, edit db: State, edit tx: Tx, seen: Seen<ListedOrder>, gone: List<Int> = []) {
+export mutation cancel(
+  user: User,
+  edit db: State,
+  edit tx: Tx,
+  seen: Seen<ListedOrder>,
+  gone: List<Int> = [],
+) {
   spec set = seen.value.set
   claim if succeeds {
-    db.orders.row(seen.value.top_id) is none
-      and every plank in set.planks { access.is_saved_as(db, set.log_id, plank, none, gone.has(plank.number)) }
+    db.orders.row(seen.value.top_id) is none and every plank in set.planks {
+      access.is_saved_as(db, set.log_id, plank, none, gone.has(plank.number))
+    }
   }
 
-  claim if succeeds { every number in gone { any plank in set.planks { plank.number == number } } }
+  claim if succeeds {
+    every number in gone {
+      any plank in set.planks { plank.number == number }
+    }
+  }
 
   claim before order_mail.tell_canceled(_, to, told) { fills(old db, to, told) }
 
   top_id = seen.value.top_id
   order = access.order_to_change(db, user, top_id)
   seen.check_unchanged(listed(db, user, top_id, order))
+  if not gone.all(number => order.numbers.has(number)) {
+    fail calls.invalid("Only this order's planks can be reported gone, so nothing was canceled.")
+  }
+
   order_mail.tell_canceled(edit tx, sawyer_of(db, user, order), listed(db, user, top_id, order))
-  reassign(edit db.planks, order, from: top_id, to: none)
+  reassign(edit db.planks, order, from: top_id, to: none, gone: gone)
   db.orders.remove(top_id)
 }
 
-// Changes which top each of an order's planks is sold for. A mutation is one transaction, so either
-// all of these changes are saved or none is.
-fn reassign(edit planks: Planks, order: Order, from: Text? = none, to: Text? = none) {
-  claim are_reassigned(old planks, planks, order.log_id, order.numbers, from, to)
+// Changes which top each of an order's planks is sold for, and marks those in `gone`. A mutation is
+// one transaction, so either all of these changes are saved or none is.
+fn reassign(
+  edit planks: Planks,
+  order: Order,
+  from: Text? = none,
+  to: Text? = none,
+  gone: [Int] = [],
+) {
+  claim are_reassigned(old planks, planks, order.log_id, order.numbers, from, to, gone)
 
   for done, number in order.numbers {
-    invariant are_reassigned(old planks, planks, order.log_id, order.numbers[..done], from, to)
+    invariant are_reassigned(
+      old planks,
+      planks,
+      order.log_id,
+      order.numbers[..done],
+      from,
+      to,
+      gone,
+    )
 
     key = (order.log_id, number)
     plank = planks.get(key) else panic("an order lists only saved planks")
     if plank.sold_for != from { panic("an order never lists another order's plank") }
-    planks.put(key, SavedPlank { ..plank, sold_for: to })
+    if plank.is_gone { panic("an order never lists a plank that's gone") }
+    planks.put(key, SavedPlank { ..plank, sold_for: to, is_gone: gone.has(number) })
   }
 }
 
@@ -209,12 +239,17 @@ spec fn are_reassigned(
   numbers: [Int],
   from: Text?,
   to: Text?,
+  gone: [Int],
 ) -> Bool {
   every key: PlankKey {
     if key.0 == log_id and numbers.has(key.1) {
       before.row(key) is some(was)
         and was.sold_for == from
-        and after.row(key) == SavedPlank { ..was, sold_for: to }
+        and not was.is_gone
+        and after.row(key) is some(now)
+        and now.size == was.size
+        and now.sold_for == to
+        and now.is_gone == gone.has(key.1)
     } else {
       after.row(key) == before.row(key)
     }

@@ -27,8 +27,10 @@ export mutation update(
   number: PlankNumber,
   change: Edit<Terms>,
 ) -> Terms {
+  // Editing a plank that's gone doesn't put it back.
+  spec was_gone = (old db).planks.row((log_id, number))?.is_gone == true
   claim if succeeds {
-    access.is_saved(db, log_id, Plank { number, size: result.size, price: result.price }, none)
+    access.is_saved_as(db, log_id, Plank { number, size: result.size, price: result.price }, none, was_gone)
   }
 
   saved = access.plank_to_change(db, user, (log_id, number))
@@ -46,7 +48,7 @@ export mutation withdraw(user: User, edit db: State, log_id: Text, seen: Seen<Pl
 }
 
 fn save(edit db: State, user: User, key: PlankKey, terms: Terms) {
-  db.planks.put(key, SavedPlank { size: terms.size })
+  db.planks.put(key, SavedPlank { size: terms.size, is_gone: db.planks.get(key)?.is_gone == true })
   db.prices.put(key, Private(user.id, terms.price))
 }
 

@@ -3,6 +3,7 @@ import calls
 import icons { Icon }
 import router
 import widgets/dialog
+import ../../share/lumber { Plank }
 import ../../src/account { Contact }
 import ../../src/orders { ListedOrder }
 import ./layout { Shell }
@@ -62,18 +63,11 @@ view Party(role: Str, contact: Contact, children: view()) {
 
 view OrderButtons(order: ListedOrder) {
   live decision = calls.deciding_on(order)
+  var is_canceling = false
 
-  fn cancel() {
-    if await dialog.confirm(
-      "Cancel this order?",
-      detail: "Its planks go back on offer, and the top goes back on the board.",
-      accept: "Cancel it",
-      decline: "Keep it",
-      is_destructive: true,
-    ) {
-      await Server.orders.cancel(@decision.seen)
-      router.replace("/tops/{order.top_id}")
-    }
+  fn cancel(gone: List<Int>) {
+    await Server.orders.cancel(@decision.seen, gone)
+    router.replace("/tops/{order.top_id}")
   }
 
   fn receive() {
@@ -87,6 +81,41 @@ view OrderButtons(order: ListedOrder) {
     }
   }
 
-  <button class="ghost" on.click={await cancel()}>"Cancel order"</button>
+  <button class="ghost" on.click={@is_canceling = true}>"Cancel order"</button>
   <button class="primary" on.click={await receive()}>"Mark as received"</button>
+  if @is_canceling {
+    // If another order takes this one's place, the key keeps these ticks off its planks.
+    <CancelDialog
+      key={order.accepted_at}
+      planks={order.set.planks}
+      on.confirm={await cancel(value)}
+      on.close={@is_canceling = false}
+    />
+  }
+}
+
+// `on.confirm` is sent the numbers of the planks that are ticked as gone.
+view CancelDialog(planks: List<Plank>, on.confirm: List<Int>, on.close) {
+  fn confirm(gone: List<Int>) { await on.confirm(gone) }
+
+  <dialog.AlertDialog aria-label="Cancel this order?" on.close={on.close()}>
+    <form data-never-store="" on.submit={await confirm(form)}>
+      <h2>"Cancel this order?"</h2>
+      <p>"The top goes back on the board, and the planks go back on offer."</p>
+      <fieldset>
+        <legend>"Tick any planks that are gone"</legend>
+        for plank in planks {
+          <label>
+            <input type="checkbox" name="gone" value="{plank.number}"/>
+            "No. {plank.number}: {plank.size.label()}"
+          </label>
+        }
+        <small class="muted">"Those stay off the board until their sawyer puts them back."</small>
+      </fieldset>
+      <footer>
+        <button type="button" autofocus on.click={on.close()}>"Keep it"</button>
+        <button class="danger">"Cancel it"</button>
+      </footer>
+    </form>
+  </dialog.AlertDialog>
 }
