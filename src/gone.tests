@@ -1,7 +1,7 @@
 // Planks that the buyer reports gone when they cancel an order.
 import calls { Edit, ExportCall, Seen }
 import test_tabs { css }
-import server/scenarios { checkpoint, kill, start, wait }
+import server/scenarios { checkpoint, kill, last_as_reply, start, wait }
 import ./account { joined, signed_in }
 import ./fixtures { accepting, cheapest_deal, dining_table, offer_w14, sized }
 import ./main { play }
@@ -131,4 +131,54 @@ test "ticks that were meant for one order don't go to the next for that top" wit
     tab.click("Cancel it")
     expect tab.has_text(css("body"), "changed") and board.buyer.send(Server.orders.list()).size == 1
   })
+}
+
+// Returns the lines of the letter about a cancellation, without the link at its end.
+fn letter_about(gone: List<Int>) -> List<Text> {
+  (board, since) = (set_up(), checkpoint())
+  board.buyer.send(accepting(board.buyer, board.top_id))
+  wait(20s)
+  board.buyer.send(board.canceling(gone))
+  wait(20s)
+  lines =
+    last_as_reply(since.outgoing_calls("MAIL eli@example.com")).body.lines().map(line => Text(line))
+  lines[..lines.size - 2]
+}
+
+test "the sawyer is told which planks are back on offer, and which were reported gone" {
+  play(() => {
+    expect letter_about([2]) == [
+      "The order is canceled, and these planks are back on offer.",
+      "",
+      "From log W14, for Dining:",
+      "No. 1: 96” × 13” × 2”, $100.00",
+      "No. 3: 96” × 13” × 2”, $100.00",
+      "Total: $200.00",
+      "",
+      "The shop reported these planks gone. If you still have one, put it back on offer under My logs.",
+      "",
+      "From log W14, for Dining:",
+      "No. 2: 96” × 13” × 2”, $100.00",
+      "Total: $100.00",
+    ]
+  })
+}
+
+test "a letter names each plank once, under the right heading, whichever are gone" {
+  play(() => {
+    gone = [1, 2, 3].filter(_ => each(false, true))
+    lines = letter_about(gone)
+    expect lines[0].starts_with("The order is canceled")
+    expect lines[0].contains("these planks are back") == (gone.size < 3)
+
+    heading = lines.find_where(line => line.contains("reported these planks gone"))
+    expect (heading is none) == gone.is_empty()
+    at = heading else lines.size
+    expect numbers_in(lines[..at]) == [1, 2, 3].filter(number => not gone.has(number))
+    expect numbers_in(lines[at..]) == gone
+  })
+}
+
+fn numbers_in(lines: [Text]) -> List<Int> {
+  lines.filter_map(line => line.strip_prefix("No. ")?.cut(':').0.to_int())
 }

@@ -6,6 +6,7 @@ import smtp
 import server/backend { Tx }
 import server/jobs
 import server/mail
+import ../share/lumber { Plank }
 import ../share/tally
 import ./mail_settings { Mailer }
 import ./orders { ListedOrder }
@@ -23,14 +24,26 @@ Letters is jobs.Queue {
 }
 
 pub fn tell_accepted(edit tx: Tx, sawyer_id: Text, order: ListedOrder) {
-  text: Text = "Please set these planks aside for the shop.\n\n{plank_list(order)}"
+  text: Text =
+    "Please set these planks aside for the shop.\n\n{plank_list(order, order.set.planks)}"
   queue(edit tx, Letter { sawyer_id, subject: "The shop has accepted your planks", text })
 }
 
-pub fn tell_canceled(edit tx: Tx, sawyer_id: Text, order: ListedOrder) {
-  text: Text = "The order is canceled, and these planks are back on offer.\n\n{plank_list(order)}"
+pub fn tell_canceled(edit tx: Tx, sawyer_id: Text, order: ListedOrder, gone: [Int]) {
+  back = order.set.planks.filter(plank => not gone.has(plank.number))
+  lost = order.set.planks.filter(plank => gone.has(plank.number))
+  var text: Text = if back.is_empty() {
+    "The order is canceled, and none of its planks is back on offer."
+  } else {
+    "The order is canceled, and these planks are back on offer.\n\n{plank_list(order, back)}"
+  }
+
+  if not lost.is_empty() { text.add("\n\n{reported_gone}\n\n{plank_list(order, lost)}") }
   queue(edit tx, Letter { sawyer_id, subject: "The shop has canceled an order", text })
 }
+
+const reported_gone =
+  "The shop reported these planks gone. If you still have one, put it back on offer under My logs."
 
 // Jobs run in any order, so a cancellation could overtake the order that it cancels. A sawyer
 // therefore has one letter waiting at most, and later news is added to its end.
@@ -46,13 +59,13 @@ fn queue(edit tx: Tx, take letter: Letter) {
   Letters {}.add(edit tx, letter.sawyer_id, letter)
 }
 
-fn plank_list(order: ListedOrder) -> Text {
+fn plank_list(order: ListedOrder, planks: [Plank]) -> Text {
   var text: Text = "From log {order.set.log.mark}, for {order.top.title}:\n"
-  for plank in order.set.planks {
+  for plank in planks {
     text.add("No. {plank.number}: {plank.size.label()}, ${plank.price}\n")
   }
 
-  text + "Total: ${tally.price(order.set.planks)}"
+  text + "Total: ${tally.price(planks)}"
 }
 
 // Sends letters until the server stops. account_mail logs what's wrong with the settings.
