@@ -45,6 +45,7 @@ Privacy:
 - A plank has a number from 1 to 99, which no other plank of its log has. Its price is for the whole plank, in dollars.
 - Tops are listed by the day that they're needed. One whose day has passed is marked, and stays on the board.
 - When canceling an order, the buyer may tick which of its planks are gone, and no others. None is ticked at first. In the same step, the rest go back on offer and its top goes back on the board. No record of the order is shown afterward.
+- A gone plank keeps its number, size and price, and its log's screen shows it as reported gone. Only its sawyer can put it back on offer or withdraw it, and editing it doesn't put it back.
 - A sawyer's unsold planks are off the board while their account is disabled, or has another role, and each log's screen says so. Their orders stand.
 - A sawyer is emailed when one of their sets is accepted, and when its order is canceled, unless their account is disabled. A cancellation says which planks are back on offer, and which were reported gone. It's tried until it goes through, or they're disabled. News that's waiting goes out as one email, oldest first, and may repeat what an earlier one said.
 - The buyer is warned, but not stopped, if accepting a set would leave another top without any. That's advice, which is checked on the page: if the page gets the warning while they're confirming, they have to accept again.

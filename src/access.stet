@@ -113,7 +113,13 @@ pub spec fn is_saved(db: State, log_id: Str, plank: Plank, sold_for: Text?) -> B
   is_saved_as(db, log_id, plank, sold_for, false)
 }
 
-pub spec fn is_saved_as(db: State, log_id: Str, plank: Plank, sold_for: Text?, is_gone: Bool) -> Bool {
+pub spec fn is_saved_as(
+  db: State,
+  log_id: Str,
+  plank: Plank,
+  sold_for: Text?,
+  is_gone: Bool,
+) -> Bool {
   db.planks.row((log_id, plank.number)) is some(saved)
     and saved.size == plank.size
     and saved.sold_for == sold_for
@@ -126,7 +132,9 @@ pub spec fn is_saved_as(db: State, log_id: Str, plank: Plank, sold_for: Text?, i
 // would lower a total without a word.
 fn priced(db: State, user: User, key: PlankKey, saved: SavedPlank) -> Plank {
   claim result.number == key.1
-  claim if db.planks.row(key) == saved { is_saved_as(db, key.0, result, saved.sold_for, saved.is_gone) }
+  claim if db.planks.row(key) == saved {
+    is_saved_as(db, key.0, result, saved.sold_for, saved.is_gone)
+  }
 
   stored = db.prices.get(key) else panic("each plank is saved with a price")
   amount = price(user, stored) else panic("whoever may see a log may read its prices")
@@ -170,28 +178,30 @@ pub spec fn is_shown_offers(db: State, user: User, log_id: Str) -> Bool {
     and (user.role > 0 or saved.sawyer_id == user.id)
 }
 
-// These are all of the log's planks that are neither sold nor gone, and no others, each once, in the
-// order of their numbers.
+// These are all of the log's planks that are neither sold nor gone, and no others, each once, in
+// the order of their numbers.
 pub spec fn are_offers(db: State, log_id: Str, planks: [Plank]) -> Bool {
   (every plank in planks { is_saved(db, log_id, plank, none) })
     and (every later in 0..planks.size {
       every earlier in 0..later { planks[earlier].number < planks[later].number }
     })
     and every number: Int {
-      if db.planks.row((log_id, number)) is some(saved) and saved.sold_for is none and not saved.is_gone {
+      if db.planks.row((log_id, number)) is some(saved)
+          and saved.sold_for is none
+          and not saved.is_gone {
         any plank in planks { plank.number == number }
       }
     }
 }
 
-// Each comes with the id of the top that it was sold for.
-pub fn sold_planks(db: State, user: User, log_id: Str) -> List<(Plank, Text)> {
+// Each comes with the id of the top that it was sold for, or with none if it was reported gone.
+pub fn planks_off_offer(db: State, user: User, log_id: Str) -> List<(Plank, Text?)> {
   if not may_see_log(db, user, log_id) { return [] }
 
   // Prices are only read in a `map`, where the proofs in privacy.stet can follow them.
   saved_planks(db.planks, log_id)
-    .filter_map(((key, saved)) => some((key, saved, try saved.sold_for)))
-    .map(((key, saved, top_id)) => (priced(db, user, key, saved), top_id))
+    .filter(((_, saved)) => saved.sold_for is not none or saved.is_gone)
+    .map(((key, saved)) => (priced(db, user, key, saved), saved.sold_for))
 }
 
 pub fn plank_to_change(db: State, user: User, key: PlankKey) -> Plank {

@@ -118,6 +118,7 @@ fn guess_at_lumber(outsider: TestClient, top_id: Text, log_id: Text) {
     terms = Terms { size: slab.size, price: slab.price }
     _ = outsider.post_call(Server.planks.offer(log_id, slab))
     _ = outsider.post_call(Server.planks.update(log_id, number, Edit.of(terms, terms)))
+    _ = outsider.post_call(Server.planks.put_back(log_id, Seen.of(slab)))
     _ = outsider.post_call(Server.planks.withdraw(log_id, Seen.of(slab)))
 
     set = PlankSet { log_id, sawyer: "eli", log: walnut("E-1"), planks: [slab] }

@@ -2,10 +2,12 @@
 import calls { Edit, ExportCall, Seen }
 import test_tabs { css }
 import server/scenarios { checkpoint, kill, last_as_reply, start, wait }
+import ../share/tally
 import ./account { joined, signed_in }
-import ./fixtures { accepting, cheapest_deal, dining_table, offer_w14, sized }
+import ./fixtures { accepting, cheapest_deal, dining_table, offer_w14, plank, sized }
 import ./main { play }
 import ./orders { Board }
+import ./people { id_of }
 import ./planks { Terms }
 import ./logs
 import ./tops
@@ -130,6 +132,69 @@ test "ticks that were meant for one order don't go to the next for that top" wit
     expect tab.count(css("dialog :checked")) == 0
     tab.click("Cancel it")
     expect tab.has_text(css("body"), "changed") and board.buyer.send(Server.orders.list()).size == 1
+  })
+}
+
+test "only its sawyer can put a gone plank back, which then has the price that they last gave it" {
+  play(() => {
+    board = set_up()
+    board.order_and_cancel([2])
+    board.order_and_cancel([4])
+    board.reprice_plank_2()
+
+    putting_back = Server.planks.put_back(board.log_id, Seen.of(plank(2, "96", "13", "2", 90)))
+    expect board.buyer.send(putting_back) fails e and e.kind is :forbidden
+    expect joined("amos").send(putting_back) fails e and e.kind is :not_found
+    at_old_price = Server.planks.put_back(board.log_id, Seen.of(plank(2, "96", "13", "2", 100)))
+    expect board.eli.send(at_old_price) fails e and e.code == "changed_elsewhere"
+    expect board.shortfalls() == [11 * 16]
+
+    board.eli.send(putting_back)
+    expect board.suggested() == [2, 1, 3]
+    expect tally.price(cheapest_deal(board.buyer, board.top_id).set.planks) == 290
+  })
+}
+
+test "a log's screen shows its gone planks, which its sawyer can edit, put back or withdraw"
+    with test_tabs {
+  play(() => {
+    board = set_up()
+    board.order_and_cancel([2])
+    board.order_and_cancel([4])
+    statuses = css("tbody td:nth-child(2)")
+    office = board.buyer.open_tab("/logs/{board.log_id}")
+    expect office.texts(css("tbody tr:nth-child(2) td"))
+      == ["No. 2", "Reported gone", "96”", "13”", "2”", "17.3", "$100.00", "$5.77"]
+    expect office.texts(css(".prospects .badge")) == ["11” short of the width"]
+    expect not office.is_visible("Put back plank 2")
+
+    tab = board.eli.open_tab("/logs/{board.log_id}")
+    expect tab.value("Plank no.") == "5" and not tab.is_visible("Put back plank 1")
+    tab.click("Edit plank 2")
+    tab.type(css("dialog [inputmode=decimal]"), "90")
+    tab.click("Save")
+    expect tab.texts(statuses) == ["On offer", "Reported gone", "On offer", "Reported gone"]
+
+    tab.click("Put back plank 2")
+    tab.click("Withdraw plank 4")
+    tab.click(css("dialog .danger"))
+    expect tab.texts(statuses) == ["On offer", "On offer", "On offer"]
+    expect tab.texts(css(".prospects .badge")) == ["This log makes it, for $290.00"]
+  })
+}
+
+test "a plank stays gone while its sawyer is disabled, and once they're back" with test_tabs {
+  play(() => {
+    board = set_up()
+    eli_id = id_of(board.buyer, "eli")
+    board.buyer.send(accepting(board.buyer, board.top_id))
+    board.buyer.send(Server.people.set_disabled(eli_id, true))
+    board.buyer.send(board.canceling([2]))
+    expect board.buyer.open_tab("/logs/{board.log_id}").texts(css("tbody td:nth-child(2)"))
+      == ["Reported gone"]
+
+    board.buyer.send(Server.people.set_disabled(eli_id, false))
+    expect board.suggested() == [1, 3, 4]
   })
 }
 

@@ -17,6 +17,7 @@ pub data ListedLog {
   is_off_board: Bool,  // because its sawyer isn't selling
   on_offer: List<Plank>,
   sold: List<SoldPlank>,
+  gone: List<Plank>,
 }
 
 // This is a saved log, with just the planks that it has on offer to this user.
@@ -36,13 +37,15 @@ pub fn listed(db: State, user: User, id: Str, saved: SavedLog) -> ListedLog {
   claim result.id == id
   claim if db.logs.row(id) == saved { is_as_saved(db, user, result) }
 
+  off_offer = access.planks_off_offer(db, user, id)
   ListedLog {
     id,
     sawyer: account.name_of(db, saved.sawyer_id),
     details: saved.details,
     is_off_board: db.not_selling.has(saved.sawyer_id),
     on_offer: access.planks_on_offer(db, user, id),
-    sold: access.sold_planks(db, user, id).map(((plank, top_id)) => SoldPlank { plank, top_id }),
+    sold: off_offer.filter_map(((plank, top_id)) => some(SoldPlank { plank, top_id: try top_id })),
+    gone: off_offer.filter(((_, top_id)) => top_id is none).map(((plank, _)) => plank),
   }
 }
 

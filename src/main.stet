@@ -35,7 +35,7 @@ claim never uses private_rows.Private.new except [planks.save]
 // Only the exports that privacy.stet has proofs for can read a price, or ask for a phone. Add a new
 // one there before you list it here.
 claim never uses access.price except [
-  logs.list, logs.one, logs.remove, planks.update, planks.withdraw,
+  logs.list, logs.one, logs.remove, planks.update, planks.withdraw, planks.put_back,
   tops.list, tops.compare, tops.for_log,
   orders.list, orders.one, orders.accept, orders.receive, orders.cancel,
 ]

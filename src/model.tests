@@ -22,6 +22,7 @@ type Ticks = List<OneOfThree> where it.size <= 3
 type Action =
   | offer_or_change(log: OneOfThree, sawn: Sawn)
   | withdraw(log: OneOfThree, place: OneOfThree)
+  | put_back(log: OneOfThree, place: OneOfThree)
   | accept(top: OneOfThree, place: OneOfThree)
   | accept_as_first_seen(top: OneOfThree)
   | cancel(place: OneOfThree, gone: Ticks)
@@ -64,6 +65,10 @@ fn Model.on_offer(self, log: ModelLog) -> List<Plank> {
   log.planks
     .filter(it => not @is_sold(log.id, it.number) and not log.gone.has(it.number))
     .sorted_by(it => it.number)
+}
+
+fn ModelLog.gone_planks(self) -> List<Plank> {
+  @planks.filter(it => @gone.has(it.number)).sorted_by(it => it.number)
 }
 
 fn Model.open_tops(self) -> List<(Text, Top)> {
@@ -172,6 +177,19 @@ fn Shop.withdraw(edit self, at: Int, place: Int) {
   }
 }
 
+fn Shop.put_back(edit self, at: Int, place: Int) {
+  log = copy @model.logs[at]
+  found = log.planks.get(place) else return
+  call = Server.planks.put_back(log.id, Seen.of(found))
+  for name in ["admin", "eli", "amos"] {
+    is_allowed =
+      name == log.sawyer and not @model.is_buyer(name) and not @model.is_sold(log.id, found.number)
+    if went_through(@client(name).post_call(call), is_allowed) {
+      @model.logs[at].gone.retain(number => number != found.number)
+    }
+  }
+}
+
 // `screen` is how things stood when the buyer looked.
 fn Shop.accept(edit self, screen: Model, at: Int, place: Int) {
   (top_id, top) = screen.tops[at]
@@ -203,9 +221,7 @@ fn Shop.cancel(edit self, place: Int, gone: List<Int>) {
 
   @model.orders.remove(at)
   for edit log in @model.logs {
-    if log.id == deal.set.log_id {
-      log.gone.extend([1, 2, 3].filter(number => gone.has(number)))
-    }
+    if log.id == deal.set.log_id { log.gone.extend(gone) }
   }
 }
 
@@ -218,10 +234,11 @@ fn Shop.switch_elis_role(edit self) {
 
 fn Shop.expect_screens(self, name: Str) {
   (client, model) = (@client(name), @model)
-  expect client.send(Server.logs.list())
-      .map(log => (log.id, log.on_offer, log.on_offer.size + log.sold.size))
+  expect client.send(Server.logs.list()).map(
+    log => (log.id, log.on_offer, log.gone, log.on_offer.size + log.gone.size + log.sold.size)
+  )
     == model.logs_for(name)
-      .map(log => (log.id, model.on_offer(log), log.planks.size - log.gone.size))
+      .map(log => (log.id, model.on_offer(log), log.gone_planks(), log.planks.size))
   expect client.send(Server.tops.list()).map(it => (it.id, it.set_count, it.cheapest))
     == model.open_tops().map(((id, top)) => {
       suggested = model.sets_for(name, top)
@@ -255,6 +272,7 @@ fn play_both(actions: [Action]) {
       match action {
         :offer_or_change(log, sawn) => shop.offer_or_change(log, sawn.plank())
         :withdraw(log, place) => shop.withdraw(log, place)
+        :put_back(log, place) => shop.put_back(log, place)
         :accept(top, place) => shop.accept(copy shop.model, top, place)
         :accept_as_first_seen(top) => shop.accept(copy shop.at_first, top, 0)
         :cancel(place, gone) => shop.cancel(place, gone.map(n => n + 1))

@@ -188,7 +188,9 @@ export mutation cancel(
     }
   }
 
-  claim before order_mail.tell_canceled(_, to, told, told_gone) { fills(old db, to, told) and told_gone == gone }
+  claim before order_mail.tell_canceled(_, to, told, told_gone) {
+    fills(old db, to, told) and told_gone == gone
+  }
 
   top_id = seen.value.top_id
   order = access.order_to_change(db, user, top_id)
@@ -197,7 +199,12 @@ export mutation cancel(
     fail calls.invalid("Only this order's planks can be reported gone, so nothing was canceled.")
   }
 
-  order_mail.tell_canceled(edit tx, sawyer_of(db, user, order), listed(db, user, top_id, order), gone)
+  order_mail.tell_canceled(
+    edit tx,
+    sawyer_of(db, user, order),
+    listed(db, user, top_id, order),
+    gone,
+  )
   reassign(edit db.planks, order, from: top_id, to: none, gone: gone)
   db.orders.remove(top_id)
 }

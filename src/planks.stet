@@ -1,4 +1,4 @@
-// Offering, changing and withdrawing a log's planks.
+// Offering, changing, withdrawing and putting back a log's planks.
 import calls { Edit, Seen }
 import server/backend { User }
 import server/private_rows { Private }
@@ -30,7 +30,13 @@ export mutation update(
   // Editing a plank that's gone doesn't put it back.
   spec was_gone = (old db).planks.row((log_id, number))?.is_gone == true
   claim if succeeds {
-    access.is_saved_as(db, log_id, Plank { number, size: result.size, price: result.price }, none, was_gone)
+    access.is_saved_as(
+      db,
+      log_id,
+      Plank { number, size: result.size, price: result.price },
+      none,
+      was_gone,
+    )
   }
 
   saved = access.plank_to_change(db, user, (log_id, number))
@@ -45,6 +51,16 @@ export mutation withdraw(user: User, edit db: State, log_id: Text, seen: Seen<Pl
   key: PlankKey = (log_id, seen.value.number)
   seen.check_unchanged(access.plank_to_change(db, user, key))
   remove(edit db, key)
+}
+
+// For a plank that the buyer has reported gone.
+export mutation put_back(user: User, edit db: State, log_id: Text, seen: Seen<Plank>) {
+  claim if succeeds { access.is_saved(db, log_id, seen.value, none) }
+
+  key: PlankKey = (log_id, seen.value.number)
+  plank = access.plank_to_change(db, user, key)
+  seen.check_unchanged(plank)
+  db.planks.put(key, SavedPlank { size: plank.size })
 }
 
 fn save(edit db: State, user: User, key: PlankKey, terms: Terms) {

@@ -84,10 +84,11 @@ pub type Guess =
   | offer(log_id: Text, plank: Plank)
   | update(log_id: Text, number: PlankNumber, change: Edit<Terms>)
   | withdraw(log_id: Text, seen: Seen<Plank>)
+  | put_back(log_id: Text, seen: Seen<Plank>)
   | remove_log(Seen<ListedLog>)
   | accept(Seen<Deal>)
   | receive(Seen<ListedOrder>)
-  | cancel(Seen<ListedOrder>)
+  | cancel(seen: Seen<ListedOrder>, gone: List<Int>)
   | update_contact(Edit<Contact>)
 
 fn send(user: User, edit db: State, edit tx: Tx, guess: Guess) -> Terms? {
@@ -95,10 +96,11 @@ fn send(user: User, edit db: State, edit tx: Tx, guess: Guess) -> Terms? {
     :offer(log_id, plank) => planks.offer(user, edit db, log_id, plank)
     :update(log_id, number, change) => return planks.update(user, edit db, log_id, number, change)
     :withdraw(log_id, seen) => planks.withdraw(user, edit db, log_id, seen)
+    :put_back(log_id, seen) => planks.put_back(user, edit db, log_id, seen)
     :remove_log(seen) => logs.remove(user, edit db, seen)
     :accept(seen) => orders.accept(user, edit db, edit tx, seen)
     :receive(seen) => orders.receive(user, edit db, edit tx, seen)
-    :cancel(seen) => orders.cancel(user, edit db, edit tx, seen)
+    :cancel(seen, gone) => orders.cancel(user, edit db, edit tx, seen, gone)
     :update_contact(change) => _ = account.update_contact(user, edit db, change)
   }
 

@@ -36,7 +36,9 @@ view LogScreen(id: Text) at "/logs/{id}" in Shell {
     <p class="alert warning">
       "This log's unsold planks are off the board, since its sawyer has been disabled or has joined the shop."
     </p>
-    if not @log.sold.is_empty() { <PlankTable log={@log} may_change={false}/> }
+    if not @log.sold.is_empty() or not @log.gone.is_empty() {
+      <PlankTable log={@log} may_change={false}/>
+    }
     return
   }
 

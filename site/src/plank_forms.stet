@@ -10,7 +10,8 @@ import ./lumber_fields { size_hint, SizeFields }
 // A log's planks mostly share a length and a thickness, so the form starts from the last one, and
 // leaves only a width and a price to type.
 pub view NewPlankForm(log: ListedLog) {
-  live last = (log.on_offer + log.sold.map(sold => sold.plank)).max_by(plank => plank.number)
+  live last =
+    (log.on_offer + log.gone + log.sold.map(sold => sold.plank)).max_by(plank => plank.number)
   var draft = Draft<Plank>.blank().preset((edit next) => start_after(edit next, @last))
 
   <form

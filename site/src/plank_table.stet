@@ -21,11 +21,12 @@ data PlankRow {
   price: Usd,
   unit_price: Usd,
   sold_for: Text?,
+  is_gone: Bool,
 }
 
 PlankRow is fields.Fields
 
-fn plank_row(plank: Plank, sold_for: Text?) -> PlankRow {
+fn plank_row(plank: Plank, sold_for: Text? = none, is_gone: Bool = false) -> PlankRow {
   PlankRow {
     number: plank.number,
     length: plank.size.length.sixteenths,
@@ -35,6 +36,7 @@ fn plank_row(plank: Plank, sold_for: Text?) -> PlankRow {
     price: plank.price,
     unit_price: tally.price_per_board_foot(plank),
     sold_for,
+    is_gone,
   }
 }
 
@@ -48,11 +50,13 @@ pub view PlankTable(log: ListedLog, may_change: Bool) {
     column("volume", "Board feet", cell_class: "wide-only"),
     column("price", "Price"),
     column("unit_price", "Per board foot", cell_class: "wide-only"),
-    data_table.actions_column("Change", width: 104),
+    data_table.actions_column("Change", width: if log.gone.is_empty() { 104 } else { 188 }),
   ].filter(it => may_change or not it.is_actions)
   var query = data_table.Query { page_size: 100 }  // A log's planks all fit on one page.
-  live rows = log.on_offer.map(plank => plank_row(plank, none))
-    + log.sold.map(sold => plank_row(sold.plank, sold.top_id))
+  live rows = log.on_offer.map(plank => plank_row(plank))
+    + log.sold.map(sold => plank_row(sold.plank, sold_for: sold.top_id))
+    + log.gone.map(plank => plank_row(plank, is_gone: true))
+  live unsold = log.on_offer + log.gone
   live table = data_table.table(
     @rows,
     row => "{row.number}",
@@ -62,10 +66,10 @@ pub view PlankTable(log: ListedLog, may_change: Bool) {
     on.query: @query = value,
   )
   var edited_number: Int? = none
-  live edited = log.on_offer.first_where(it => it.number == @edited_number)
+  live edited = @unsold.first_where(it => it.number == @edited_number)
 
   // Otherwise the editor would open again if a plank with that number came back.
-  task forget_gone_plank {
+  task forget_edited_plank {
     run while @edited is none
 
     @edited_number = none
@@ -77,6 +81,8 @@ pub view PlankTable(log: ListedLog, may_change: Bool) {
         "number" => "No. {row.number}"
         "sold_for" => if row.sold_for is some(top_id) {
           <a href="/orders/{top_id}">"Sold"</a>
+        } else if row.is_gone {
+          <span class="badge warning">"Reported gone"</span>
         } else {
           "On offer"
         }
@@ -86,8 +92,13 @@ pub view PlankTable(log: ListedLog, may_change: Bool) {
         "volume" => "{board_feet(row.volume)}"
         "price" => "{dollars(row.price)}"
         "unit_price" => "{dollars(row.unit_price)}"
-        else => if log.on_offer.first_where(it => it.number == row.number) is some(plank) {
-          <PlankButtons log_id={log.id} plank={plank} on.edit={@edited_number = row.number}/>
+        else => if @unsold.first_where(it => it.number == row.number) is some(plank) {
+          <PlankButtons
+            log_id={log.id}
+            plank={plank}
+            is_gone={row.is_gone}
+            on.edit={@edited_number = row.number}
+          />
         }
       }
     }
@@ -97,10 +108,19 @@ pub view PlankTable(log: ListedLog, may_change: Bool) {
   }
 }
 
-view PlankButtons(log_id: Text, plank: Plank, on.edit) {
+view PlankButtons(log_id: Text, plank: Plank, is_gone: Bool, on.edit) {
   live decision = calls.deciding_on(plank)
 
   <div class="plank-buttons">
+    if is_gone {
+      <button
+        class="small"
+        aria-label="Put back plank {plank.number}"
+        on.click={await Server.planks.put_back(log_id, @decision.seen)}
+      >
+        "Put back"
+      </button>
+    }
     <button
       class="ghost icon small"
       aria-label="Edit plank {plank.number}"
