@@ -244,7 +244,8 @@ pub fn order_to_change(db: State, user: User, top_id: Str) -> Order {
 pub fn planks_in(db: State, user: User, placed: Order) -> List<Plank> {
   claim result.map(plank => Int(plank.number)) == placed.numbers
   claim every plank in result {
-    is_saved(db, placed.log_id, plank, db.planks.row((placed.log_id, plank.number))?.sold_for)
+    db.planks.row((placed.log_id, plank.number)) is some(saved)
+      and is_saved_as(db, placed.log_id, plank, saved.sold_for, saved.is_gone)
   }
 
   placed.numbers.map(number => {
