@@ -5,7 +5,8 @@ import server/two_worlds
 import ../share/lumber { LogDetails, Price, Top, Wood }
 import ./account { Contact, joined, mailed_code, signed_in }
 import ./fixtures {
-  accepting, farm_table, offer_amoss_log, offer_elis_log, offer_log, plank, walnut,
+  accepting, dining_table, farm_table, joined_as_eli_yoder, offer_amoss_log, offer_elis_log,
+  offer_log, offer_w14, plank, walnut,
 }
 import ./main { play }
 import ./orders { Deal, ListedOrder }
@@ -72,6 +73,36 @@ test "nothing that a sawyer reads or does tells them another's prices or phone" 
   })
 }
 
+// The secret is which of two twins fills an order, and their phone. An outsider tries the ids that
+// the secret's owner is sent, so that's the buyer, who is sent every account's.
+test "nothing that a sawyer can ask for has the address or phone of another with their name"
+    with scenarios {
+  set_time_limit(5m)
+  two_worlds.run(play, worlds => {
+    (buyer, eli) = (signed_in("admin"), joined_as_eli_yoder("eli", "330-555-0142"))
+    top_ids = [1, 2, 3].map(_ => buyer.send(Server.tops.post(dining_table())))
+    (stranger, intruder) =
+      (joined_as_eli_yoder("stranger", ""), joined_as_eli_yoder("intruder", ""))
+    _ = offer_w14(eli)
+    buyer.send(accepting(buyer, top_ids[0]))
+    _ = worlds.secretly_either(
+      owner: buyer,
+      outsiders: [eli, anonymous()],
+      () => sell_as_twin(buyer, top_ids[1], stranger, "330-555-0199"),
+      () => sell_as_twin(buyer, top_ids[1], intruder, "330-555-0177"),
+    )
+
+    guess_at_lumber(eli, top_ids[1], buyer.send(Server.orders.one(top_ids[1])).set.log_id)
+    reset_a_password()
+  })
+}
+
+fn sell_as_twin(buyer: TestClient, top_id: Text, twin: TestClient, phone: Str) -> Reply {
+  set_phone(twin, phone)
+  _ = offer_w14(twin)
+  buyer.post_call(accepting(buyer, top_id))
+}
+
 // Encryption hides what a reply says, but not its size.
 test "the size of a reply to the shop doesn't show whether a sawyer has guessed a rival's price"
     with scenarios {
@@ -98,9 +129,13 @@ fn reset_a_password() {
   anonymous().send(Server.reset.set_password(mailed_code("levi", since), "another-password"))
 }
 
+fn set_phone(user: TestClient, phone: Str) {
+  contact = user.send(Server.account.my_contact())
+  _ = user.send(Server.account.update_contact(Edit.of(contact, Contact { ..contact, phone })))
+}
+
 fn offer_two_slabs(sawyer: TestClient, log_id: Text, price: Price, phone: Str) -> Reply {
-  contact = sawyer.send(Server.account.my_contact())
-  _ = sawyer.send(Server.account.update_contact(Edit.of(contact, Contact { ..contact, phone })))
+  set_phone(sawyer, phone)
   sawyer.send(Server.planks.offer(log_id, plank(1, "96", "40", "2", price)))
   sawyer.post_call(Server.planks.offer(log_id, plank(2, "96", "40", "2", price)))
 }
