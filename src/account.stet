@@ -17,7 +17,7 @@ pub data Contact { name: UserName, phone: Phone }
 
 pub fn contact_of(db: State, user_id: Str) -> Contact {
   name = db.names.get(user_id) else panic("every account is saved with a name")
-  Contact { name, phone: db.phones.get(user_id) else "" }
+  Contact { name, phone: db.phone_of(user_id) }
 }
 
 export query my_contact(user: User, db: State) -> Contact { contact_of(db, user.id) }
@@ -25,7 +25,7 @@ export query my_contact(user: User, db: State) -> Contact { contact_of(db, user.
 export mutation update_contact(user: User, edit db: State, change: Edit<Contact>) -> Contact {
   contact = change.over(contact_of(db, user.id))
   db.names.put(user.id, contact.name)
-  db.phones.put(user.id, contact.phone)
+  db.set_phone(user.id, contact.phone)
   contact
 }
 

@@ -40,6 +40,8 @@ claim never uses access.price except [
   orders.list, orders.one, orders.accept, orders.receive, orders.cancel,
 ]
 
+claim never uses state.State.phone_of except [account.contact_of]
+
 claim never uses account.contact_of except [
   account.my_contact,
   account.update_contact,

@@ -96,7 +96,7 @@ export query one(user: User, db: State, top_id: Text) -> ListedOrder {
 pub data Parties { sawyer: Contact, buyer: Contact }
 
 spec fn is_contact_of(db: State, user_id: Text, contact: Contact) -> Bool {
-  db.names.row(user_id) == contact.name and (db.phones.row(user_id) else "") == contact.phone
+  db.names.row(user_id) == contact.name and (db.saved_phone(user_id) else "") == contact.phone
 }
 
 export query parties(user: User, db: State, top_id: Text) -> Parties {

@@ -16,7 +16,7 @@ import ./tops
 spec fn differ_in_secrets(db: State, other: State, user: User) -> Bool {
   db.is_valid()
     and other.is_valid()
-    and identical(other, State { ..db, prices: other.prices, phones: other.phones })
+    and db.differs_only_in_prices_and_phones(other)
     and (every key: PlankKey {
       if user.role > 0 or db.prices.row(key)?.owner == user.id {
         identical(db.prices.row(key), other.prices.row(key))
@@ -24,13 +24,13 @@ spec fn differ_in_secrets(db: State, other: State, user: User) -> Bool {
         db.prices.row(key)?.owner == other.prices.row(key)?.owner
       }
     })
-    and db.phones.row(user.id) == other.phones.row(user.id)
+    and db.saved_phone(user.id) == other.saved_phone(user.id)
     and every top_id: Text {
       if db.orders.row(top_id) is some(order)
           and db.logs.row(order.log_id) is some(log)
           and (user.role > 0 or log.sawyer_id == user.id) {
-        db.phones.row(log.sawyer_id) == other.phones.row(log.sawyer_id)
-          and db.phones.row(order.buyer_id) == other.phones.row(order.buyer_id)
+        db.saved_phone(log.sawyer_id) == other.saved_phone(log.sawyer_id)
+          and db.saved_phone(order.buyer_id) == other.saved_phone(order.buyer_id)
       }
     }
 }

@@ -49,7 +49,9 @@ pub data Order {
 pub type State {
   // By user id. Show these to a sawyer, and not email addresses.
   pub names: store.Table<Text, UserName> = store.Table(),
-  pub phones: store.Table<Text, Phone> = store.Table(),
+
+  // This isn't `pub`, so that other files have to use `phone_of`, whose callers main.stet lists.
+  phones: store.Table<Text, Phone> = store.Table(),
 
   // Who last invited someone or set their role, by the id of the one who was invited. A row only
   // counts until they've used their link. An invitation from before these were kept has none.
@@ -70,6 +72,17 @@ pub type State {
 }
 
 pub State is store.Tables
+
+pub fn State.phone_of(self, user_id: Str) -> Phone { @phones.get(user_id) else "" }
+
+pub fn State.set_phone(edit self, user_id: Str, phone: Phone) { @phones.put(user_id, phone) }
+
+// Claims use these two in place of the table.
+pub spec fn State.saved_phone(self, user_id: Str) -> Text? { @phones.row(user_id) }
+
+pub spec fn State.differs_only_in_prices_and_phones(self, other: State) -> Bool {
+  identical(other, State { ..self, prices: other.prices, phones: other.phones })
+}
 
 // What's true of the saved rows at all times. `State.invariants` proves that each start and each
 // change keeps it so, and other claims rest on it.
