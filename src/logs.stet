@@ -6,7 +6,9 @@ import ../share/lumber { LogDetails, Plank }
 import ./access
 import ./account
 import ./planks
-import ./state { max_unsold_logs, SavedLog, State }
+import ./state {
+  max_unsold_logs, only_log_and_its_planks_change, only_log_changes, SavedLog, State,
+}
 
 pub data SoldPlank { plank: Plank, top_id: Text }
 
@@ -87,6 +89,12 @@ export query one(user: User, db: State, id: Text) -> ListedLog {
 }
 
 export mutation add(user: User, edit db: State, edit tx: Tx, details: LogDetails) -> Text {
+  claim if succeeds {
+    (old db).logs.row(result) is none and db.logs.row(result)?.details == details
+  }
+
+  claim if succeeds { only_log_changes(old db, db, result) }
+
   access.check_sawyer(user)
   id = tx.new_id()
   check_mark_is_free(db, user, id, details.mark)
@@ -106,6 +114,10 @@ export mutation update(
   id: Text,
   change: Edit<LogDetails>,
 ) -> LogDetails {
+  claim if succeeds {
+    db.logs.row(id)?.details == result and only_log_changes(old db, db, id)
+  }
+
   saved = access.log_to_change(db, user, id)
   details = change.over(saved.details)
   is_same_log = details.mark == saved.details.mark and details.wood == saved.details.wood
@@ -121,6 +133,9 @@ export mutation update(
 }
 
 export mutation remove(user: User, edit db: State, seen: Seen<ListedLog>) {
+  claim if succeeds { db.logs.row(seen.value.id) is none }
+  claim if succeeds { only_log_and_its_planks_change(old db, db, seen.value.id) }
+
   id = seen.value.id
   saved = access.log_to_change(db, user, id)
   if db.has_sold_planks(id) {

@@ -7,7 +7,9 @@ import ./account { Contact }
 import ./logs
 import ./order_mail
 import ./sets { PlankSet }
-import ./state { Order, PlankKey, Planks, SavedPlank, State }
+import ./state {
+  only_order_and_its_planks_change, only_order_changes, Order, PlankKey, Planks, SavedPlank, State,
+}
 
 pub data ListedOrder {
   key top_id: Text,
@@ -125,6 +127,7 @@ export mutation accept(user: User, edit db: State, edit tx: Tx, seen: Seen<Deal>
   // The buyer gets just what they saw, and that makes the top.
   claim if succeeds { is_ordered(db, deal.top_id, deal.top, deal.set) }
   claim if succeeds { sets.is_sound(old db, deal.top, deal.set) }
+  claim if succeeds { only_order_and_its_planks_change(old db, db, deal.top_id) }
 
   // The order is awaited, and in this buyer's name, so it's their phone that the sawyer is shown.
   claim if succeeds and db.orders.row(deal.top_id) is some(placed) {
@@ -160,6 +163,7 @@ export mutation accept(user: User, edit db: State, edit tx: Tx, seen: Seen<Deal>
 
 export mutation receive(user: User, edit db: State, edit tx: Tx, seen: Seen<ListedOrder>) {
   claim if succeeds { db.orders.row(seen.value.top_id)?.received_at == tx.now }
+  claim if succeeds { only_order_changes(old db, db, seen.value.top_id) }
 
   top_id = seen.value.top_id
   order = access.order_to_change(db, user, top_id)
@@ -186,6 +190,10 @@ export mutation cancel(
     every number in gone {
       any plank in set.planks { plank.number == number }
     }
+  }
+
+  claim if succeeds {
+    only_order_and_its_planks_change(old db, db, seen.value.top_id)
   }
 
   claim before order_mail.tell_canceled(_, to, told, told_gone) {

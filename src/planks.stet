@@ -4,13 +4,14 @@ import server/backend { User }
 import server/private_rows { Private }
 import ../share/lumber { Dimensions, Plank, PlankNumber, Price }
 import ./access
-import ./state { PlankKey, SavedPlank, State }
+import ./state { only_plank_changes, PlankKey, SavedPlank, State }
 
 // What a sawyer can change about a plank.
 pub data Terms { size: Dimensions, price: Price }
 
 export mutation offer(user: User, edit db: State, log_id: Text, plank: Plank) {
   claim if succeeds { access.is_saved(db, log_id, plank, none) }
+  claim if succeeds { only_plank_changes(old db, db, (log_id, plank.number)) }
 
   _ = access.log_to_change(db, user, log_id)
   if db.planks.has((log_id, plank.number)) {
@@ -39,6 +40,8 @@ export mutation update(
     )
   }
 
+  claim if succeeds { only_plank_changes(old db, db, (log_id, number)) }
+
   saved = access.plank_to_change(db, user, (log_id, number))
   terms = change.over(Terms { size: saved.size, price: saved.price })
   save(edit db, user, (log_id, number), terms)
@@ -47,6 +50,7 @@ export mutation update(
 
 export mutation withdraw(user: User, edit db: State, log_id: Text, seen: Seen<Plank>) {
   claim if succeeds { db.planks.row((log_id, seen.value.number)) is none }
+  claim if succeeds { only_plank_changes(old db, db, (log_id, seen.value.number)) }
 
   key: PlankKey = (log_id, seen.value.number)
   seen.check_unchanged(access.plank_to_change(db, user, key))
@@ -56,6 +60,7 @@ export mutation withdraw(user: User, edit db: State, log_id: Text, seen: Seen<Pl
 // For a plank that the buyer has reported gone.
 export mutation put_back(user: User, edit db: State, log_id: Text, seen: Seen<Plank>) {
   claim if succeeds { access.is_saved(db, log_id, seen.value, none) }
+  claim if succeeds { only_plank_changes(old db, db, (log_id, seen.value.number)) }
 
   key: PlankKey = (log_id, seen.value.number)
   plank = access.plank_to_change(db, user, key)

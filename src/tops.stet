@@ -6,7 +6,7 @@ import ../share/tally
 import ./access
 import ./logs { ListedLog }
 import ./sets { Conflict, PlankSet, Shortfall }
-import ./state { Posting, State }
+import ./state { only_top_changes, Posting, State }
 
 // These two have only the sets that the user may see, which for a sawyer are their own.
 pub data PostedTop { key id: Text, top: Top, set_count: Int, cheapest: PlankSet? }
@@ -193,6 +193,12 @@ spec fn is_borne_out(db: State, prospect: Prospect, log: ListedLog) -> Bool {
 }
 
 export mutation post(user: User, edit db: State, edit tx: Tx, top: Top) -> Text {
+  claim if succeeds {
+    (old db).tops.row(result) is none and db.tops.row(result)?.top == top
+  }
+
+  claim if succeeds { only_top_changes(old db, db, result) }
+
   access.check_buyer(user)
   id = tx.new_id()
   db.tops.insert(id, Posting { top, posted_at: tx.now })
@@ -200,6 +206,10 @@ export mutation post(user: User, edit db: State, edit tx: Tx, top: Top) -> Text 
 }
 
 export mutation update(user: User, edit db: State, id: Text, change: Edit<Top>) -> Top {
+  claim if succeeds {
+    db.tops.row(id)?.top == result and only_top_changes(old db, db, id)
+  }
+
   posting = access.posting_to_change(db, user, id)
   top = change.over(posting.top)
   db.tops.put(id, Posting { ..posting, top })
@@ -207,6 +217,8 @@ export mutation update(user: User, edit db: State, id: Text, change: Edit<Top>) 
 }
 
 export mutation remove(user: User, edit db: State, id: Text, seen: Seen<Top>) {
+  claim if succeeds { db.tops.row(id) is none and only_top_changes(old db, db, id) }
+
   seen.check_unchanged(access.posting_to_change(db, user, id).top)
   db.tops.remove(id)
 }

@@ -94,3 +94,13 @@ test "a top isn't changed or removed by a sawyer, or from a screen that's behind
     expect buyer.send(removing) fails e and e.code == "changed_elsewhere"
   })
 }
+
+test "removing a top leaves another that's alike in every field" with scenarios {
+  play(() => {
+    buyer = signed_in("admin")
+    (ids, removed) = ([0, 1].map(_ => buyer.send(Server.tops.post(farm_table()))), each(0, 1))
+    buyer.send(Server.tops.remove(ids[removed], Seen.of(farm_table())))
+    expect buyer.send(Server.tops.list()).map(it => (it.id, it.top))
+      == [(ids[1 - removed], farm_table())]
+  })
+}
