@@ -196,6 +196,19 @@ pub spec fn are_offers(db: State, log_id: Str, planks: [Plank]) -> Bool {
 
 // Each comes with the id of the top that it was sold for, or with none if it was reported gone.
 pub fn planks_off_offer(db: State, user: User, log_id: Str) -> List<(Plank, Text?)> {
+  claim every (plank, sold_for) in result {
+    is_saved_as(db, log_id, plank, sold_for, sold_for is none)
+  }
+
+  claim if user.role > 0 or db.logs.row(log_id)?.sawyer_id == user.id {
+    every number: Int {
+      if db.planks.row((log_id, number)) is some(saved)
+          and (saved.sold_for is not none or saved.is_gone) {
+        any (plank, sold_for) in result { plank.number == number and sold_for == saved.sold_for }
+      }
+    }
+  }
+
   if not may_see_log(db, user, log_id) { return [] }
 
   // Prices are only read in a `map`, where the proofs in privacy.stet can follow them.

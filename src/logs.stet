@@ -22,7 +22,8 @@ pub data ListedLog {
   gone: List<Plank>,
 }
 
-// This is a saved log, with just the planks that it has on offer to this user.
+// This is a saved log, with just the planks that it has on offer to this user. If they may see the
+// log, it also has just those that are sold and those that are gone.
 pub spec fn is_as_saved(db: State, user: User, log: ListedLog) -> Bool {
   db.logs.row(log.id) is some(saved)
     and log.details == saved.details
@@ -32,6 +33,27 @@ pub spec fn is_as_saved(db: State, user: User, log: ListedLog) -> Bool {
       access.are_offers(db, log.id, log.on_offer)
     } else {
       log.on_offer.is_empty()
+    }
+    and if user.role > 0 or saved.sawyer_id == user.id {
+      are_sold(db, log.id, log.sold) and are_gone(db, log.id, log.gone)
+    }
+}
+
+spec fn are_sold(db: State, log_id: Text, listed: [SoldPlank]) -> Bool {
+  (every sold in listed { access.is_saved(db, log_id, sold.plank, sold.top_id) })
+    and every number: Int {
+      if db.planks.row((log_id, number))?.sold_for is not none {
+        any sold in listed { sold.plank.number == number }
+      }
+    }
+}
+
+spec fn are_gone(db: State, log_id: Text, listed: [Plank]) -> Bool {
+  (every plank in listed { access.is_saved_as(db, log_id, plank, none, true) })
+    and every number: Int {
+      if db.planks.row((log_id, number))?.is_gone == true {
+        any plank in listed { plank.number == number }
+      }
     }
 }
 
@@ -83,6 +105,8 @@ export query list(user: User, db: State) -> List<ListedLog> {
 }
 
 export query one(user: User, db: State, id: Text) -> ListedLog {
+  claim succeeds
+    == (db.logs.row(id) is some(saved) and (user.role > 0 or saved.sawyer_id == user.id))
   claim if succeeds { result.id == id and is_as_saved(db, user, result) }
 
   find(db, user, id)

@@ -1,4 +1,5 @@
 import test_tabs { css }
+import time
 import server/scenarios { becomes_true }
 import ../share/lumber { Top }
 import ./account { joined, signed_in }
@@ -124,6 +125,24 @@ test "a log shows which planks are sold, and which tops the rest can make"
 
     tab.click("My logs")
     expect tab.texts(css("tbody td")) == ["W-1", "Walnut", "Kiln-dried", "1", "20.0", "$90.00"]
+  })
+}
+
+test "a log's screen lists a top whether or not it's needed by a day" with scenarios, test_tabs {
+  play(() => {
+    (buyer, eli) = (signed_in("admin"), joined("eli"))
+    for (title, day) in [("Whenever", ""), ("May", "2027-05-01"), ("Late", "2027-01-01")] {
+      _ = buyer.send(Server.tops.post(Top {
+        ..farm_table(),
+        title,
+        needed_by: time.Date.parse(day),
+      }))
+    }
+
+    path: Text = "/logs/{offer_elis_log(eli)}"
+    for reader in [buyer, eli] {
+      expect reader.open_tab(path).texts(css(".prospects a")) == ["Late", "May", "Whenever"]
+    }
   })
 }
 

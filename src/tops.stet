@@ -171,6 +171,14 @@ export query for_log(user: User, db: State, log_id: Text) -> List<Prospect> {
     every prospect in result { is_borne_out(db, prospect, listed) }
   }
 
+  // It has every open top of the log's wood, and no other.
+  claim if succeeds and db.logs.row(log_id) is some(saved) {
+    every id: Text {
+      (any prospect in result { prospect.top_id == id })
+        == (db.tops.row(id)?.top.wood == saved.details.wood and db.orders.row(id) is none)
+    }
+  }
+
   log = logs.find(db, user, log_id)
   soonest_first(db, user)
     .filter(((_, top)) => top.wood == log.details.wood)
