@@ -6,7 +6,7 @@ import ../share/tally
 import ./account { joined, signed_in }
 import ./fixtures { accepting, cheapest_deal, dining_table, offer_w14, plank, sized }
 import ./main { play }
-import ./orders { Board }
+import ./orders { Board, winner_of }
 import ./people { id_of }
 import ./planks { Terms }
 import ./logs
@@ -99,6 +99,43 @@ test "a cancellation that reports a plank outside its order is refused, and chan
     wait(1m)
     expect (board.eli.send(Server.orders.list()), board.eli.send(Server.logs.list())) == before
     expect since.outgoing_calls("MAIL eli@example.com").is_empty()
+  })
+}
+
+test "two cancellations race with different ticks, and just one's planks are gone" {
+  play(() => {
+    board = set_up()
+    board.buyer.send(accepting(board.buyer, board.top_id))
+    rivals = [1, 2].map(number => board.buyer.new_call(board.canceling([number])))
+    winner = winner_of(rivals)
+    expect board.suggested() == if winner == 0 { [2, 3, 4] } else { [1, 3, 4] }
+  })
+}
+
+test "a crash or a failing disk never leaves an order canceled with its gone plank on offer" {
+  play(() => {
+    board = set_up()
+    board.buyer.send(accepting(board.buyer, board.top_id))
+    call = board.canceling([2])
+    _ = simulate(() => board.buyer.post_call(call))
+    log = board.eli.send(Server.logs.one(board.log_id))
+    counts = (log.sold.size, log.gone.size, log.on_offer.size)
+    expect counts
+      == if board.eli.send(Server.orders.list()).is_empty() { (0, 1, 3) } else { (3, 0, 1) }
+  })
+}
+
+test "the ticks are saved, whatever the network does" with test_tabs {
+  play(() => {
+    board = set_up()
+    board.buyer.send(accepting(board.buyer, board.top_id))
+    tab = board.buyer.open_tab("/orders/{board.top_id}")
+    tab.click("Cancel order")
+    for number in [1, 2] { tab.click("No. {number}: 96” × 13” × 2”") }
+    tab.set_network(each(:lost_request(1), :lost_reply(1), :repeat(5s)))
+    tab.click("Cancel it")
+    wait(45s)
+    expect tab.address() == "/tops/{board.top_id}" and tab.is_visible("12” short of the width")
   })
 }
 

@@ -146,7 +146,7 @@ test "one buyer receives an order while another cancels it, and just one goes th
 }
 
 // Sends two calls at once, and returns which went through. The other has to be told why it didn't.
-fn winner_of(rivals: [Call]) -> Int {
+pub fn winner_of(rivals: [Call]) -> Int {
   statuses = simulate(only: [], () => tasks.map_index(2, i => rivals[i].send().status()))
   expect statuses.count(status => status == 200) == 1
   expect statuses.count(status => 400 <= status < 500) == 1
