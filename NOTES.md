@@ -6,10 +6,10 @@ There are none.
 ## Rules that always hold
 Who may see and do what:
 - **A visitor** can only join or sign in.
-- **A sawyer** sees the tops that still need lumber, and their own logs, planks, sets and orders. Only they can add, change or withdraw their logs and planks.
+- **A sawyer** sees the tops that still need lumber, and their own logs, planks, sets and orders. Only they can add, change or withdraw their logs and planks, or put back a plank that's gone.
 - **A buyer** sees everything on offer. Only a buyer can post, change or remove a top, accept a set, or cancel or receive an order. A buyer can't offer planks.
 - **An admin** is a buyer who also gives out roles.
-- Nobody gets in by an invitation whose sender could no longer send it. Once they're disabled, or given too low a role, it ends as if withdrawn, and for good. Its sender is whoever last invited that person or set their role.
+- Nobody gets in by an invitation whose sender could no longer send it. Once they're disabled, or given too low a role, it ends as if withdrawn, and for good. Its sender is whoever last invited that person or set their role. The exception is an invitation from before senders were kept, which has none.
 
 Sets and orders:
 - Each plank has a log and its sawyer's price, and each order has a top and at least one plank, and lists none twice.
@@ -21,6 +21,7 @@ Sets and orders:
 - The buyer gets just the planks and prices that they were shown, or is told what happened and gets nothing.
 - No plank serves two tables, and no table has two sets.
 - While an order stands, its top, its planks, their prices, and their log's mark and wood can't change.
+- A change to a top, a log, a plank or an order leaves the others alone.
 - An order that has been received can't be canceled.
 - A plank that's reported gone is never suggested or ordered until its own sawyer puts it back. It counts toward no set, shortfall or warning, for any top.
 
@@ -43,9 +44,10 @@ Privacy:
 - A sawyer can't give two of their logs the same mark, whatever its capitals, extra spaces or invisible characters.
 - A sawyer can't add a log while they have 500, not counting those that the shop has bought from.
 - A plank has a number from 1 to 99, which no other plank of its log has. Its price is for the whole plank, in dollars.
+- A log's screen has every plank that's sold or gone. While the log is on the board, it also has every open top of its wood.
 - Tops are listed by the day that they're needed. One whose day has passed is marked, and stays on the board.
 - When canceling an order, the buyer may tick which of its planks are gone, and no others. None is ticked at first. In the same step, the rest go back on offer and its top goes back on the board. No record of the order is shown afterward.
 - A gone plank keeps its number, size and price, and its log's screen shows it as reported gone. Only its sawyer can put it back on offer or withdraw it, and editing it doesn't put it back.
-- A sawyer's unsold planks are off the board while their account is disabled, or has another role, and each log's screen says so. Their orders stand.
-- A sawyer is emailed when one of their sets is accepted, and when its order is canceled, unless their account is disabled. A cancellation says which planks are back on offer, and which were reported gone. It's tried until it goes through, or they're disabled. News that's waiting goes out as one email, oldest first, and may repeat what an earlier one said.
+- A sawyer's unsold planks are off the board while their account is disabled, or has another role, and each log's screen says so. It still lists those that are sold or gone, and their orders stand.
+- A sawyer is emailed when one of their sets is accepted, and when its order is canceled, unless their account is disabled. The email about a cancellation says which planks are back on offer, and which were reported gone. Each is tried until it goes through, or they're disabled. News that's waiting goes out as one email, oldest first, and may repeat what an earlier one said.
 - The buyer is warned, but not stopped, if accepting a set would leave another top without any. That's advice, which is checked on the page: if the page gets the warning while they're confirming, they have to accept again.

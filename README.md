@@ -1,6 +1,6 @@
 # Boards for One Tabletop
 
-A table shop's lumber board. The buyer posts the tops that are to be built, and sawyers list their planks by the log that each came from. For every log, the board takes the planks that are long and thick enough, widest first, until they span the top after trimming. The buyer compares those sets by price and waste, sees each drawn to scale, and accepts one. Its sawyer gets an email, and the order can be printed for the workshop.
+A table shop's lumber board. The buyer posts the tops that are to be built, and sawyers list their planks by the log that each came from. For every log, the board takes the planks that are long and thick enough, widest first, until they span the top after trimming. The buyer compares those sets by price and waste, sees each drawn to scale, and accepts one. Its sawyer gets an email, and the order can be printed for the workshop. If the buyer cancels, they can report planks gone, and those stay off the board until their sawyer puts them back.
 
 ## Starting it
 
@@ -15,15 +15,18 @@ To work on it, use `stet run --watch`, `stet test` and `stet prove`. They need N
 
 ## What's proved
 What the server shows:
-- **A set comes from one log.** Each set that's suggested for a top has only unsold planks of one saved log of that wood, each once, at their saved sizes and prices. Each plank is long and thick enough, and together they reach the full width with both edges of each trimmed.
+- **A set comes from one log.** Each set that's suggested for a top has only planks that are on offer, which means neither sold nor reported gone. They're of one saved log of that wood, each once, at their saved sizes and prices. Each plank is long and thick enough, and together they reach the full width with both edges of each trimmed.
 - **Widest first.** Planks are taken and listed widest first, then the cheaper, then the lower number. None is passed over, and none could be left out.
-- **No log is missed.** Every log that the user may see, and whose sawyer is marked as selling, gets a set if its unsold planks can make the top. Each other one of that wood with planks on offer is listed as falling short, by the right amount, nearest first.
+- **No log is missed.** Every log that the user may see, and whose sawyer is marked as selling, gets a set if its planks on offer can make the top. Each other one of that wood with planks on offer is listed as falling short, by the right amount, nearest first.
 - **The cheapest comes first.** Sets are in order of price, and then of waste. A set's price is the sum of its planks', and its waste is their volume less the top's. The board has just the tops with no order, each with its number of sets and a set that no log undercuts.
 - **The warning.** A set comes with one just when accepting it would leave no log for another top on the board that has one now.
+- **A log's screen is sent everything.** It gets every open top of the log's wood and no other, and just the log's sold planks and its gone ones, at their saved sizes and prices.
 
 What the server saves:
 - **The buyer gets what they saw.** Accepting orders just the top, planks, sizes and prices that the page sent, and those planks make the top. The order is in that buyer's name, and is then shown with those same planks, to the shop and to its sawyer alone. A buyer isn't refused a set that's still the one suggested, for a top that's unchanged and still needs one.
-- **All or none.** Whichever mutation saves an order sells every plank that it lists, and a plank is only sold as part of an order. Canceling frees them all.
+- **All or none.** Whichever mutation saves an order sells every plank that it lists, and a plank is only sold as part of an order. Canceling marks the planks that were named as gone, and puts the rest back on offer. It's refused if it names a plank that isn't in the order.
+- **A gone plank stays gone.** A plank only becomes gone when its order is canceled, and keeps its number, size and price. It's never ordered while it's gone. Only its sawyer can put it back or withdraw it, and editing it doesn't put it back.
+- **Nothing else changes.** Each of today's mutations of a top, a log, a plank or an order leaves every other row alone, apart from a removed log's planks, and the planks of an order that's placed or canceled.
 - **No plank serves two tables.** No two orders ever list the same plank, and none lists one twice.
 - **No row is left without the rest.** Each plank has a log, and a price that belongs to that log's sawyer. Each price has a plank, and each order has a top and at least one plank. A newly offered plank is saved as it was sent.
 - **A deal stays as it was made.** While an order stands, its top, its planks, their prices and their log's mark and wood can't change, and a received order can't be canceled.
@@ -37,8 +40,8 @@ What stays private:
 ### Where the proofs stop
 - They take Stet's store and accounts on trust, including the user and the role that signing in supplies.
 - They end at what a query returns, and begin at what a mutation is sent. They say nothing of a call that panics, of a disk that fails, or of how long a reply takes.
-- The privacy proofs cover the calls that are listed in src/privacy.stet. The compiler stops any other from reading a price, but not from reading the table of phones directly. They don't show that no mutation copies a secret to where others can read it.
-- They don't say that a mutation leaves alone the other rows that its caller may change, or that a log's own screen has every top and every sold plank.
+- The privacy proofs cover the calls that are listed in src/privacy.stet. The compiler stops any other from reading a price or a phone, though new code in src/state.stet or its parts could still read the table of phones. They don't show that no mutation copies a secret to where others can read it.
+- A new mutation needs a claim of its own that it leaves other rows alone. Those about accounts have none.
 - The rules about changes cover what this version saves.
 
 ## What's checked as it runs
@@ -46,12 +49,13 @@ What stays private:
 - A new release tests the rows that it starts with against `State.invariants`, and doesn't start if they fail. It's proved that those tests cover all that the proofs above assume of the rows.
 
 ## What's only tested
-- **That nothing else gives a price or a phone away.** A test plays one scene with two prices and two phones, and compares all that another sawyer is sent, by any route.
-- **That the other valid requests go through,** without a panic. src/model.tests compares the server with a plain model on generated offers, sales and cancellations.
+- **That nothing else gives a price or a phone away, and that no sawyer learns an email address.** Tests play a scene twice, with different prices, phones or addresses, and compare all that another sawyer is sent, by any route. The two queries that send addresses are only for the shop's people.
+- **That an invitation ends when its sender could no longer send it.** src/invitations.tests compares the server with a plain model on generated changes to accounts. The compiler checks that only the code which keeps this rule can invite someone, set a role or disable someone.
+- **That the other valid requests go through,** without a panic. src/model.tests compares the server with a plain model on generated offers, sales, cancellations and planks that are gone.
 - **That a sawyer is marked as selling** just while their account is an enabled sawyer's. The compiler checks that only the two functions which keep that mark can set a role or disable someone.
 - **The limit on a sawyer's logs.** It's proved that no change adds a log without passing that test, but the count itself is only tested.
 - **What happens between people:** races, screens that are behind, lost replies, crashes, and strangers who call the server directly.
-- **The page and the mail.** That includes reading sizes, that the page shows what it was sent and sends the set that it showed, rounded figures such as board feet and percentages, the order of the tops, and the drawings. A test fails the mail in generated ways, and checks that a sawyer who goes by their letters holds just the planks that are sold.
+- **The page and the mail.** That includes reading sizes, that the page shows what it was sent and sends the set and the ticks that it showed, the address beside a sawyer's name, which planks a letter calls gone, rounded figures such as board feet and percentages, the order of the tops, and the drawings. A test fails the mail in generated ways, and checks that a sawyer who goes by their letters holds just the planks that are sold.
 
 ## Finding your way
 NOTES.md has the rules and the open questions. share/matching.stet chooses a set, src/state.stet has the saved data and its rules, src/access.stet says who may see what, and src/privacy.stet proves that secrets are kept. The other files in src/ export what the screens in site/src/ call.
@@ -59,7 +63,7 @@ NOTES.md has the rules and the open questions. share/matching.stet chooses a set
 The page uses Stet's look, data tables, dialogs, toasts, icons and avatars. It leaves out extra/zoomable, since each drawing fits whole, and the combobox, since twelve woods fit a select. No row has enough buttons for a menu, and the set table chooses the open set in place of tabs, so that the sets can be sorted. A set's few planks are a list beside their drawing, and not a data table, so that they stay in the order that's drawn.
 
 ## Putting it online
-Stet's pages are experimental. Run `stet accept` after changing a saved type.
+Stet's pages are experimental. Run `stet accept` after changing a saved type. Back up before an upgrade, since an earlier release may refuse the data afterward, as one from before gone planks does.
 
 For a hosting service, run `stet release --verify --target x86_64-linux-gnu` and then `stet deploy docker`, which adds a Dockerfile and out/backup. Ship everything in out/, and give it these settings. `stet doc DEPLOY BACKUPS` has the rest.
 - HOST=0.0.0.0 serves other machines, and PORT is 8080 by default. HOSTS lists the names that people call it by, separated by commas, such as notes.example.com or a router's nas.lan or nas.fritz.box. The server refuses any other, apart from an address or a local name such as localhost.
