@@ -4,7 +4,7 @@ import server/backend { User }
 import server/private_rows { Private }
 import ../share/lumber { Dimensions, Plank, PlankNumber, Price }
 import ./access
-import ./state { only_plank_changes, PlankKey, SavedPlank, State }
+import ./state { only_log_and_its_planks_change, only_plank_changes, PlankKey, SavedPlank, State }
 
 // What a sawyer can change about a plank.
 pub data Terms { size: Dimensions, price: Price }
@@ -75,6 +75,7 @@ fn save(edit db: State, user: User, key: PlankKey, terms: Terms) {
 
 pub fn remove_all(edit db: State, log_id: Text) {
   claim every number: Int { db.planks.row((log_id, number)) is none }
+  claim only_log_and_its_planks_change(old db, db, log_id)
 
   for key in db.planks.keys_in(:under(log_id)) { remove(edit db, key) }
 }
