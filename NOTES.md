@@ -7,18 +7,21 @@ There are none.
 Who may see and do what:
 - **A visitor** can only join or sign in.
 - **A sawyer** sees the tops that still need lumber, and their own logs, planks, sets and orders. Only they can add, change or withdraw their logs and planks, or put back a plank that's gone.
-- **A buyer** sees everything on offer. Only a buyer can post, change or remove a top, accept a set, or cancel or receive an order. A buyer can't offer planks.
+- **A buyer** sees everything on offer. Only a buyer can post, change or remove a top, choose planks, accept a set, or cancel or receive an order. A buyer can't offer planks.
 - **An admin** is a buyer who also gives out roles.
 - Nobody gets in by an invitation whose sender could no longer send it. Once they're disabled, or given too low a role, it ends as if withdrawn, and for good. Its sender is whoever last invited that person or set their role. The exception is an invitation from before senders were kept, which has none.
 
 Sets and orders:
 - Each plank has a log and its sawyer's price, and each order has a top and at least one plank, and lists none twice.
-- A suggested set comes from one log, of the top's wood.
+- A set comes from one log, of the top's wood, whether it's the widest-first set, the cheapest set or chosen by hand.
 - Each of its planks is long and thick enough, and together they reach the top's full width after both edges of each are trimmed.
-- Planks are taken widest first, and no more are taken once they span the top.
+- A widest-first set takes planks widest first, and no more once they span the top.
+- No choice of a log's planks makes the top for less than the cheapest set that the top's screen shows for that log.
+- Every set lists its planks widest first, however they were ticked or sent.
 - Every log that can make a top is suggested for it.
 - Accepting a set takes all of its planks or none.
-- The buyer gets just the planks and prices that they were shown, or is told what happened and gets nothing.
+- Accepting goes through just when the top is unchanged and still needs lumber, the log's details are unchanged, and the planks make the top and are each still on offer at the size and price shown.
+- The buyer gets just the planks and prices that they were shown, each once, or is told what happened and gets nothing.
 - No plank serves two tables, and no table has two sets.
 - While an order stands, its top, its planks, their prices, and their log's mark and wood can't change.
 - A change to a top, a log, a plank or an order leaves the others alone.
@@ -28,6 +31,7 @@ Sets and orders:
 Privacy:
 - No sawyer can find out another's prices, phone or email address, or where their own set ranks.
 - No sawyer is shown anyone else's email address.
+- Ticks reserve nothing, and no sawyer learns of them.
 - A person's phone is only shown on their orders, to the shop and to that order's sawyer.
 
 ## Other rules
@@ -38,7 +42,16 @@ Privacy:
 - A plank is offered to the shop, and not for one top. It's considered for every top of its wood while it's on offer.
 - Sizes are in inches, to the sixteenth. A finer size is refused, and not rounded.
 - A top or a plank is 18” to 288” long, 1” to 96” wide and 1/4” to 8” thick. The trim is 1/16” to 3”, and a plank costs $0.01 to $50,000.
-- Of two planks that are equally wide, the cheaper is taken first, and then the one with the lower number.
+- In widest-first order, of two planks that are equally wide, the cheaper comes first, and then the one with the lower number.
+- A log's cheapest set is the choice of its usable planks on offer that makes the top for the lowest price. Ties go to the least waste, then the fewest planks, then the set with the lowest plank number that the other lacks.
+- A top's screen has a log's cheapest set only if that costs less than its widest-first set. Both are then labeled, and the cheaper says what it saves. The order and the badges take in both kinds, and a sawyer sees both for their own logs.
+- A link names a log and a kind of set, and opens that set as it is now. If the log has just one set, either link opens it.
+- The board and a log's screen quote widest-first sets, and say that a top's screen may have a cheaper one.
+- From any open set, the buyer can choose among all that its log has on offer, starting with that set's planks. One that's too short, thin or narrow, or of the wrong wood, gives the reason and can't be ticked. The ticks are in the page's address, so they last through a reload.
+- A choice that falls short says by how much, has no figure for waste, and can't be accepted. A spare plank is allowed, and counts as waste. If the top would be spanned without the narrowest ticked plank, the page and the question before accepting say so.
+- If a ticked plank leaves the offer or stops being usable, the page names it and unticks it, and doesn't tick it again if it comes back. One that's repriced or resized, and still usable, stays ticked.
+- What's accepted is the set as it was when the question was asked, even if the page has since come to suggest another. If the set changed between being opened and being asked about, the question says so.
+- A log's details are its mark, wood, drying and note. A change to its sawyer's name, or to its other planks, doesn't stop an order.
 - A plank that trimming would use up is left out.
 - Waste is all the wood that's bought and isn't in the top: edges, ends, extra width and extra thickness.
 - A sawyer can't give two of their logs the same mark, whatever its capitals, extra spaces or invisible characters.
@@ -50,4 +63,4 @@ Privacy:
 - A gone plank keeps its number, size and price, and its log's screen shows it as reported gone. Only its sawyer can put it back on offer or withdraw it, and editing it doesn't put it back.
 - A sawyer's unsold planks are off the board while their account is disabled, or has another role, and each log's screen says so. It still lists those that are sold or gone, and their orders stand.
 - A sawyer is emailed when one of their sets is accepted, and when its order is canceled, unless their account is disabled. The email about a cancellation says which planks are back on offer, and which were reported gone. Each is tried until it goes through, or they're disabled. News that's waiting goes out as one email, oldest first, and may repeat what an earlier one said.
-- The buyer is warned, but not stopped, if accepting a set would leave another top without any. That's advice, which is checked on the page: if the page gets the warning while they're confirming, they have to accept again.
+- The buyer is warned, but not stopped, if accepting a set would leave another top without any. That goes by the very planks that are open, ticked or being confirmed. It's advice, which is checked on the page: if the page gets the warning while they're confirming, they have to accept again.
