@@ -27,6 +27,13 @@ pub fn misfit(top: Top, plank: Dimensions) -> Misfit? {
   none
 }
 
+// The order in which every set lists its planks.
+pub fn widest_first(planks: [Plank]) -> List<Plank> {
+  claim is_permutation(result, planks) and is_widest_first(result)
+
+  planks.sorted_by(plank => (-plank.size.width.sixteenths, plank.price.units, plank.number))
+}
+
 // Takes the planks that fit, widest first, until they span the top. Returns none if they never do.
 pub fn choose_set(top: Top, offered: [Plank]) -> List<Plank>? {
   spec usable = offered.filter(plank => is_usable(top, plank))
@@ -57,12 +64,7 @@ pub fn choose_set(top: Top, offered: [Plank]) -> List<Plank>? {
 
   // The set is listed widest first. Of two that are equally wide, the cheaper comes first and is
   // the one that's taken, and then the one with the lower number.
-  claim if result is some(set) {
-    every later in 0..set.size {
-      every earlier in 0..later { not is_preferred(set[later], set[earlier]) }
-    }
-  }
-
+  claim if result is some(set) { is_widest_first(set) }
   claim if result is some(set) {
     every other in usable {
       set.has(other) or every plank in set { not is_preferred(other, plank) }
@@ -76,8 +78,7 @@ pub fn choose_set(top: Top, offered: [Plank]) -> List<Plank>? {
     }
   }
 
-  var fitting = offered.filter(plank => misfit(top, plank.size) is none)
-  fitting.sort_by(plank => (-plank.size.width.sixteenths, plank.price.units, plank.number))
+  fitting = widest_first(offered.filter(plank => misfit(top, plank.size) is none))
   prove span(top, fitting) == span(top, usable)
 
   var reached = 0
@@ -111,6 +112,12 @@ pub spec fn is_usable(top: Top, plank: Plank) -> Bool {
   plank.size.length.sixteenths >= top.size.length.sixteenths
     and plank.size.thickness.sixteenths >= top.size.thickness.sixteenths
     and kept_width(top, plank) > 0
+}
+
+pub spec fn is_widest_first(set: [Plank]) -> Bool {
+  every later in 0..set.size {
+    every earlier in 0..later { not is_preferred(set[later], set[earlier]) }
+  }
 }
 
 spec fn is_preferred(plank: Plank, other: Plank) -> Bool {

@@ -56,6 +56,21 @@ pub fn offer_w14(sawyer: TestClient) -> Text {
   offer_log(sawyer, walnut("W14"), wide + [plank(4, "96", "12", "2", 80)])
 }
 
+// For the dining table, the widest first are 1, 2 and 3, and the cheapest are 1, 4 and 6.
+pub fn w20_planks() -> List<Plank> {
+  [
+    plank(1, "96", "18", "2", 180),
+    plank(2, "96", "16", "2", 160),
+    plank(3, "96", "14", "2", 140),
+    plank(4, "96", "12", "2", 110),
+    plank(5, "96", "9 1/2", "2", 85),
+    plank(6, "96", "7 1/2", "2", 60),
+    plank(7, "60", "20", "2", 50),
+  ]
+}
+
+pub fn numbers_of(listed: [Plank]) -> List<Int> { listed.map(it => Int(it.number)) }
+
 // `name` begins their email address.
 pub fn joined_as_eli_yoder(name: Str, phone: Str) -> TestClient {
   sawyer = joined(name)
