@@ -3,10 +3,11 @@ import calls { Edit, ExportCall, Seen }
 import server/scenarios { TestClient }
 import ../share/inches { inches }
 import ../share/lumber { Dimensions, LogDetails, Plank, Price, Top }
-import ./account { Contact, joined }
+import ./account { Contact, joined, signed_in }
 import ./logs
 import ./orders { Deal }
-import ./planks
+import ./planks { Terms }
+import ./sets { PlankSet }
 import ./tops
 
 pub fn sized(length: Str, width: Str, thickness: Str) -> Dimensions {
@@ -67,6 +68,50 @@ pub fn w20_planks() -> List<Plank> {
     plank(6, "96", "7 1/2", "2", 60),
     plank(7, "60", "20", "2", 50),
   ]
+}
+
+pub fn offer_w20(sawyer: TestClient) -> Text { offer_log(sawyer, walnut("W20"), w20_planks()) }
+
+// W20 makes this too, but Amos's log is too short.
+pub fn harvest_table() -> Top {
+  Top { title: "Harvest", wood: :walnut, size: sized("84", "38", "1 1/2") }
+}
+
+// The shop of the cases about W20. The dining table is posted, and Eli and Amos each have a log.
+pub data Yard { buyer: TestClient, eli: TestClient, amos: TestClient, top_id: Text, log_id: Text }
+
+pub fn open_yard() -> Yard {
+  (buyer, eli, amos) = (signed_in("admin"), joined("eli"), joined("amos"))
+  _ = offer_amoss_log(amos)
+  top_id = buyer.send(Server.tops.post(dining_table()))
+  Yard { top_id, log_id: offer_w20(eli), buyer, eli, amos }
+}
+
+// A deal for the dining table, with these of W20's planks as they were first offered.
+pub fn Yard.deal(self, numbers: [Int]) -> Deal {
+  chosen = numbers.map(number => copy w20_planks()[number - 1])
+  set = PlankSet { log_id: @log_id, sawyer: "eli", log: walnut("W20"), planks: chosen }
+  Deal { top_id: @top_id, top: dining_table(), set }
+}
+
+pub fn Yard.on_offer(self) -> List<Int> {
+  numbers_of(@buyer.send(Server.logs.one(@log_id)).on_offer)
+}
+
+pub fn Yard.ordered(self) -> List<List<Int>> {
+  @buyer.send(Server.orders.list()).map(order => numbers_of(order.set.planks))
+}
+
+// Eli changes one of W20's planks from what it was at first.
+pub fn Yard.change(self, to: Plank) {
+  was = copy w20_planks()[to.number - 1]
+  change =
+    Edit.of(Terms { size: was.size, price: was.price }, Terms { size: to.size, price: to.price })
+  _ = @eli.send(Server.planks.update(@log_id, to.number, change))
+}
+
+pub fn Yard.withdraw(self, number: Int) {
+  @eli.send(Server.planks.withdraw(@log_id, Seen.of(w20_planks()[number - 1])))
 }
 
 pub fn numbers_of(listed: [Plank]) -> List<Int> { listed.map(it => Int(it.number)) }

@@ -25,6 +25,7 @@ type Action =
   | put_back(log: OneOfThree, place: OneOfThree)
   | accept(top: OneOfThree, place: OneOfThree)
   | accept_as_first_seen(top: OneOfThree)
+  | accept_by_hand(top: OneOfThree, log: OneOfThree, places: Ticks, is_stale: Bool)
   | cancel(place: OneOfThree, gone: Ticks)
   | receive(place: OneOfThree)
   | switch_elis_role
@@ -90,7 +91,20 @@ fn Model.set_from(self, top: Top, log: ModelLog) -> PlankSet? {
     taken.push(next)
   }
 
-  PlankSet { log_id: log.id, sawyer: log.sawyer, log: walnut(log.mark), planks: taken }
+  log.set_of(taken)
+}
+
+fn ModelLog.set_of(self, chosen: List<Plank>) -> PlankSet {
+  PlankSet { log_id: @id, sawyer: @sawyer, log: walnut(@mark), planks: chosen }
+}
+
+fn Model.allows(self, deal: Deal) -> Bool {
+  log = @logs_for("admin").first_where(it => it.id == deal.set.log_id) else return false
+  (chosen, size) = (deal.set.planks, deal.top.size)
+  @open_tops().has((deal.top_id, deal.top))
+    and chosen.all(it => @on_offer(log).has(it) and chosen.count(other => other == it) == 1)
+    and chosen.all(it => it.size.length.sixteenths >= size.length.sixteenths)
+    and chosen.sum(it => it.size.width.sixteenths - 8) >= size.width.sixteenths
 }
 
 // Every plank here is equally thick, so the set with the least area has the least waste.
@@ -193,11 +207,25 @@ fn Shop.put_back(edit self, at: Int, place: Int) {
 // `screen` is how things stood when the buyer looked.
 fn Shop.accept(edit self, screen: Model, at: Int, place: Int) {
   (top_id, top) = screen.tops[at]
-  deal = Deal { top_id, top, set: screen.sets_for("admin", top).get(place) else return }
-  is_current = @model.open_tops().has((top_id, top)) and @model.sets_for("admin", top).has(deal.set)
-  if went_through(@client("admin").post_call(Server.orders.accept(Seen.of(deal))), is_current) {
-    @model.orders.push(ModelOrder { deal })
-  }
+  @send_deal(Deal { top_id, top, set: screen.sets_for("admin", top).get(place) else return })
+}
+
+// These may be too few, repeated, too short, sold or gone.
+fn Shop.accept_by_hand(edit self, screen: Model, at: Int, log_at: Int, places: [Int]) {
+  ((top_id, top), log) = (screen.tops[at], screen.logs[log_at])
+  chosen = places.filter_map(place => copy log.planks.get(place))
+  @send_deal(Deal { top_id, top, set: log.set_of(chosen) })
+}
+
+fn Shop.send_deal(edit self, take deal: Deal) {
+  reply = @client("admin").post_call(Server.orders.accept(Seen.of(deal)))
+  if not went_through(reply, @model.allows(deal)) { return }
+
+  deal.set.planks = deal.set.planks
+    .sorted_by(it => it.number)
+    .sorted_by(it => it.price.units)
+    .sorted_by(it => -it.size.width.sixteenths)
+  @model.orders.push(ModelOrder { deal })
 }
 
 fn Shop.seen_order(self, at: Int) -> Seen<ListedOrder> {
@@ -275,6 +303,10 @@ fn play_both(actions: [Action]) {
         :put_back(log, place) => shop.put_back(log, place)
         :accept(top, place) => shop.accept(copy shop.model, top, place)
         :accept_as_first_seen(top) => shop.accept(copy shop.at_first, top, 0)
+        :accept_by_hand(top, log, places, is_stale) => {
+          screen = if is_stale { copy shop.at_first } else { copy shop.model }
+          shop.accept_by_hand(screen, top, log, places.map(place => Int(place)))
+        }
         :cancel(place, gone) => shop.cancel(place, gone.map(n => n + 1))
         :receive(place) => shop.receive(place)
         :switch_elis_role => shop.switch_elis_role()

@@ -1,10 +1,12 @@
 // Orders. A top gets one when the buyer accepts a set for it.
 import calls { Seen }
 import server/backend { Tx, User }
-import ../share/lumber { Top }
+import ../share/lumber { Plank, Top }
+import ../share/matching
+import ../share/tally
 import ./access
 import ./account { Contact }
-import ./logs
+import ./logs { ListedLog }
 import ./order_mail
 import ./sets { PlankSet }
 import ./state {
@@ -120,13 +122,21 @@ export query parties(user: User, db: State, top_id: Text) -> Parties {
 // All that the buyer was shown when they chose to accept.
 pub data Deal { top_id: Text, top: Top, set: PlankSet }
 
-// The set is worked out again from what's saved. The one from the browser is only compared with it.
+// The set may be any choice of one log's planks, in any order. Its sawyer's name is ignored.
 export mutation accept(user: User, edit db: State, edit tx: Tx, seen: Seen<Deal>) {
   spec deal = seen.value
 
-  // The buyer gets just what they saw, and that makes the top.
-  claim if succeeds { is_ordered(db, deal.top_id, deal.top, deal.set) }
-  claim if succeeds { sets.is_sound(old db, deal.top, deal.set) }
+  // A buyer is refused just when the top or the log isn't as they saw it, or the planks aren't each
+  // on offer as they saw them, or don't make the top.
+  claim succeeds
+    == (user.role > 0
+      and (old db).tops.row(deal.top_id)?.top == deal.top
+      and (old db).orders.row(deal.top_id) is none
+      and access.is_shown_offers(old db, user, deal.set.log_id)
+      and sets.is_sound(old db, deal.top, deal.set))
+
+  // The buyer gets just what they saw, listed widest first.
+  claim if succeeds { is_ordered(db, deal.top_id, deal.top, in_order(deal.set)) }
   claim if succeeds { only_order_and_its_planks_change(old db, db, deal.top_id) }
 
   // The order is awaited, and in this buyer's name, so it's their phone that the sawyer is shown.
@@ -136,29 +146,59 @@ export mutation accept(user: User, edit db: State, edit tx: Tx, seen: Seen<Deal>
 
   claim before order_mail.tell_accepted(_, to, told) { fills(old db, to, told) }
 
-  // A buyer is never refused a set that's still the one suggested, for a top that still needs one.
-  claim if user.role > 0
-      and (old db).tops.row(deal.top_id)?.top == deal.top
-      and (old db).orders.row(deal.top_id) is none
-      and logs.find(old db, user, deal.set.log_id) returns log
-      and sets.set_from(deal.top, log) == deal.set {
-    succeeds
-  }
-
-  (top_id, log_id) = (seen.value.top_id, seen.value.set.log_id)
+  (top_id, set) = (seen.value.top_id, seen.value.set)
   top = access.posting_to_change(db, user, top_id).top
-  set = sets.set_from(top, logs.find(db, user, log_id))
-    else fail calls.invalid("That log can no longer make this top, so nothing was ordered.")
-  seen.check_unchanged(
-    Deal { top_id, top, set },
-    message: "That set has changed since you saw it, so nothing was ordered. Look it over again.",
-  )
+  log = logs.find(db, user, set.log_id)
+  Seen.of(seen.value.top).check_unchanged(top, message: has_changed("This top"))
+  Seen.of(set.log).check_unchanged(log.details, message: has_changed("That log"))
+  for plank in set.planks { check_on_offer(plank, log) }
+  check_makes_top(top, set)
 
-  numbers = set.planks.map(plank => Int(plank.number))
-  order = Order { log_id, log: set.log, numbers, buyer_id: user.id, accepted_at: tx.now }
+  numbers = in_order(set).planks.map(plank => Int(plank.number))
+  order = Order { log_id: log.id, log: set.log, numbers, buyer_id: user.id, accepted_at: tx.now }
   reassign(edit db.planks, order, from: none, to: top_id)
   db.orders.insert(top_id, order)
   order_mail.tell_accepted(edit tx, sawyer_of(db, user, order), listed(db, user, top_id, order))
+}
+
+fn in_order(set: PlankSet) -> PlankSet {
+  PlankSet { ..set, planks: matching.widest_first(set.planks) }
+}
+
+fn has_changed(thing: Str) -> Text {
+  "{thing} has changed since you saw it, so nothing was ordered. Look it over again."
+}
+
+fn check_on_offer(plank: Plank, log: ListedLog) {
+  offered = log.on_offer.first_where(it => it.number == plank.number)
+  message: Text = if offered is none {
+    "Plank {plank.number} is no longer on offer, so nothing was ordered."
+  } else {
+    has_changed("Plank {plank.number}")
+  }
+
+  Seen.of(some(plank)).check_unchanged(offered, message: message)
+}
+
+// The page never sends a set that fails here.
+fn check_makes_top(top: Top, set: PlankSet) {
+  if set.log.wood != top.wood {
+    fail calls.invalid("That log is the wrong wood, so nothing was ordered.")
+  }
+
+  for at, plank in set.planks {
+    if set.planks[..at].any(it => it.number == plank.number) {
+      fail calls.invalid("Plank {plank.number} is listed twice, so nothing was ordered.")
+    }
+
+    if matching.misfit(top, plank.size) is some(reason) {
+      fail calls.invalid("Plank {plank.number} is {reason.label}, so nothing was ordered.")
+    }
+  }
+
+  if tally.trimmed_width(top, set.planks) < top.size.width.sixteenths {
+    fail calls.invalid("Those planks don't span the top, so nothing was ordered.")
+  }
 }
 
 export mutation receive(user: User, edit db: State, edit tx: Tx, seen: Seen<ListedOrder>) {

@@ -44,16 +44,17 @@ test "accepting takes the set's planks, and the top leaves the board" {
   })
 }
 
-test "only a buyer can accept, and only the set that the app suggests" {
+test "only a buyer can accept, and only planks that make the top, at their saved prices" {
   play(() => {
     Board { buyer, eli, top_id, log_id } = set_up()
     expect eli.send(accepting(buyer, top_id)) fails e and e.kind is :forbidden
     expect anonymous().send(accepting(buyer, top_id)) fails e and e.kind is :signed_out
 
     var forged = cheapest_deal(buyer, top_id)
-    if each(true, false) { forged.set.planks.truncate(2) } else { forged.set.planks[0].price = 1 }
+    is_short = each(true, false)
+    if is_short { forged.set.planks.truncate(2) } else { forged.set.planks[0].price = 1 }
     expect buyer.send(Server.orders.accept(Seen.of(forged))) fails e
-      and e.code == "changed_elsewhere"
+      and if is_short { e.message.contains("don't span") } else { e.code == "changed_elsewhere" }
     expect on_offer(eli, log_id).size == 6
   })
 }
@@ -67,7 +68,7 @@ test "nothing is taken if a price has gone up, or a plank has been withdrawn" {
     expect buyer.send(as_seen) fails e and e.message.contains("has changed since you saw it")
 
     eli.send(Server.planks.withdraw(log_id, Seen.of(plank(2, "96", "15", "2", 120.50))))
-    expect buyer.send(as_seen) fails e and e.message.contains("can no longer make this top")
+    expect buyer.send(as_seen) fails e and e.message.contains("Plank 2 is no longer on offer")
     expect on_offer(eli, log_id) == [1, 3, 4, 5, 6]
   })
 }
@@ -79,7 +80,7 @@ test "three tables race for the same planks, and one gets them" {
     simulate(only: [], () => {
       replies = tasks.map_index(3, i => buyer.post_call(attempts[i]))
       expect replies.count(reply => reply.status() == 200) == 1
-      expect replies.count(reply => reply.contains("can no longer make this top")) == 2
+      expect replies.count(reply => reply.contains("Plank 2 is no longer on offer")) == 2
     })
 
     expect on_offer(eli, log_id) == [4, 5, 6] and buyer.send(Server.tops.list()).size == 3
@@ -222,7 +223,7 @@ test "a sawyer's planks leave the board while they're disabled, or are a buyer" 
     )
     expect buyer.send(Server.tops.compare(top_id)).sets.is_empty()
     expect buyer.send(Server.logs.list()).is_empty()
-    expect buyer.send(as_seen) fails e and e.message.contains("can no longer make this top")
+    expect buyer.send(as_seen) fails e and e.message.contains("Plank 2 is no longer on offer")
 
     buyer.send(Server.people.set_disabled(eli_id, false))
     buyer.send(Server.people.set_role(eli_id, :sawyer))
@@ -292,7 +293,7 @@ test "the buyer is told if the planks go to another table while they confirm" wi
       expect tab.is_visible("27 1/2” short of the width")
     } else {
       tab.click("Accept")
-      expect tab.has_text(css("#notices"), "can no longer make this top, so nothing was ordered.")
+      expect tab.has_text(css("#notices"), "Plank 2 is no longer on offer, so nothing was ordered.")
     }
 
     expect buyer.send(Server.orders.one(top_id)) fails e and e.kind is :not_found
