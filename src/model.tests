@@ -3,6 +3,7 @@
 import calls { Edit, Seen }
 import server/scenarios { Reply, TestClient, kill, start }
 import ../share/lumber { Plank, Top }
+import ../share/reliance
 import ./account { signed_in }
 import ./fixtures { offer_log, plank, sized, walnut }
 import ./logs
@@ -286,8 +287,10 @@ fn Shop.expect_comparisons(self) {
   for (top_id, top) in @model.open_tops() {
     comparison = @client("admin").send(Server.tops.compare(top_id))
     expect comparison.sets == @model.sets_for("admin", top)
-    for set in comparison.sets {
-      warned = comparison.conflicts.filter(it => it.log_id == set.log_id).map(it => it.title)
+    by_hand =
+      @model.logs_for("admin").flat_map(log => @model.on_offer(log).map(it => log.set_of([it])))
+    for set in comparison.sets + by_hand {
+      warned = reliance.stranded(comparison.reliances, set.log_id, set.planks)
       expect warned == @model.stranded_by(Deal { top_id, top, set })
     }
   }

@@ -275,8 +275,65 @@ test "a cheaper set that arrives while the buyer confirms isn't bought unseen" w
     _ = offer_log(eli, walnut("Cracked"), [plank(1, "72", "40", "2", 300)])
     expect becomes_true(15s, () => tab.has_text(css("main"), "Log Cracked"))
     tab.click("Accept")
-    expect tab.has_text(css("body"), "changed since")
-      and buyer.send(Server.orders.list()).is_empty()
+    expect tab.address() == "/orders/{top_id}" and tab.is_visible("Log E-1 from eli")
+    expect tab.is_visible("$330.50")
+  })
+}
+
+test "the set that's being confirmed is ordered, though a wider plank has changed the suggestion"
+    with test_tabs {
+  play(() => {
+    Board { buyer, eli, top_id, log_id } = set_up()
+    tab = buyer.open_tab("/tops/{top_id}")
+    tab.click("Accept for $330.50")
+    expect tab.texts(css("dialog p"))
+      == ["This orders planks 2, 3 and 1 from eli@example.com (eli), out of log E-1."]
+    eli.send(Server.planks.offer(log_id, plank(7, "96", "40", "2", 200)))
+    expect becomes_true(15s, () => tab.has_text(css("main"), "Accept for $200.00"))
+    tab.click("Accept")
+    expect tab.address() == "/orders/{top_id}" and on_offer(eli, log_id) == [4, 5, 6, 7]
+  })
+}
+
+test "the question says so if the set has changed since it was opened" with test_tabs {
+  play(() => {
+    Board { buyer, eli, top_id, log_id } = set_up()
+    tab = buyer.open_tab("/tops/{top_id}")
+    if each(true, false) {
+      green = LogDetails { ..walnut("E-1"), drying: :green }
+      _ = eli.send(Server.logs.update(log_id, Edit.of(walnut("E-1"), green)))
+    } else {
+      terms = Terms { size: sized("96", "12", "2"), price: 100 }
+      thinner = Terms { ..terms, size: sized("96", "12", "1 1/2") }
+      _ = eli.send(Server.planks.update(log_id, 1, Edit.of(terms, thinner)))
+    }
+
+    wait(15s)
+    tab.click("Accept for $330.50")
+    expect tab.has_text(css("dialog"), "This set has changed since you opened it.")
+    tab.click("Accept")
+    expect tab.address() == "/orders/{top_id}"
+  })
+}
+
+test "a warning that arrives is about the planks being confirmed, and not those now suggested"
+    with test_tabs {
+  play(() => {
+    Board { buyer, eli, top_id, log_id } = set_up()
+    tab = buyer.open_tab("/tops/{top_id}")
+    tab.click("Accept for $330.50")
+
+    // The new plank is now the farm table's set. It's too short for the one top, and the only plank
+    // that's thick enough for the other.
+    eli.send(Server.planks.offer(log_id, plank(7, "72", "40", "3", 200)))
+    is_long = each(true, false)
+    size = if is_long { sized("96", "36", "2") } else { sized("72", "36", "3") }
+    _ = buyer.send(Server.tops.post(Top { title: "Other", wood: :walnut, size }))
+    wait(15s)
+    expect tab.has_text(css("main"), "would leave no log") != is_long
+    tab.click("Accept")
+    expect tab.count(css("#notices"), showing: "“Other”") == if is_long { 1 } else { 0 }
+    expect buyer.send(Server.orders.list()).is_empty() == is_long
   })
 }
 

@@ -1,6 +1,7 @@
 // What each log can do for a top: make it, or fall short.
 import ../share/lumber { LogDetails, Plank, Top }
 import ../share/matching { Misfit }
+import ../share/reliance { Reliance }
 import ../share/tally
 import ./access
 import ./logs { ListedLog }
@@ -55,7 +56,6 @@ pub fn set_from(top: Top, log: ListedLog) -> PlankSet? {
 // Gives the cheapest first, and settles a tie by the least waste.
 pub fn suggest(top: Top, offered: [ListedLog]) -> List<PlankSet> {
   claim is_permutation(result, offered.filter_map(log => set_from(top, log)))
-  claim if logs_differ(offered) { sets_differ(result) }
   claim every later in 0..result.size {
     every earlier in 0..later { not is_better_buy(result[later], result[earlier]) }
   }
@@ -116,30 +116,20 @@ pub fn shortfall_of(top: Top, log: ListedLog) -> Shortfall {
   }
 }
 
-// Accepting the set from this log would leave the top with this title without any.
-pub data Conflict { log_id: Text, title: Text }
+// Returns none unless just one log can make the top.
+pub fn reliance_of(top: Top, offered: [ListedLog]) -> Reliance? {
+  claim if result is some(found) { found.top == top }
 
-// Taking the widest planks for a small top can spoil the only log that could make a large one.
-pub fn conflict_with(other_top: Top, suggested: [PlankSet], offered: [ListedLog]) -> Conflict? {
-  // No warning is a false alarm.
-  claim if result is some(conflict) and logs_differ(offered) {
-    conflict.title == other_top.title and any set in suggested {
-      set.log_id == conflict.log_id and strands(set, other_top, offered)
+  // Whichever planks are chosen, no warning is a false alarm, and none is missed.
+  claim if logs_differ(offered) {
+    every set: PlankSet {
+      strands(set, top, offered)
+        == (result is some(found) and found.is_broken_by(set.log_id, set.planks))
     }
   }
 
-  // No set that needs a warning goes without.
-  claim if logs_differ(offered) and sets_differ(suggested) {
-    every set in suggested {
-      if strands(set, other_top, offered) { result?.log_id == set.log_id }
-    }
-  }
-
-  [only_log] = offered.filter(log => set_from(other_top, log) is not none) else return none
-  set = try suggested.first_where(it => it.log_id == only_log.id)
-  left = only_log.on_offer.filter(plank => not set.planks.has(plank))
-  if matching.choose_set(other_top, left) is not none { return none }
-  Conflict { log_id: set.log_id, title: other_top.title }
+  [only_log] = offered.filter(log => set_from(top, log) is not none) else return none
+  Reliance { top, log_id: only_log.id, on_offer: only_log.on_offer }
 }
 
 // Some log can make the top now, and none could once this set's planks were gone.
@@ -155,9 +145,3 @@ spec fn can_make_without(set: PlankSet, top: Top, log: ListedLog) -> Bool {
 }
 
 pub spec fn logs_differ(offered: [ListedLog]) -> Bool { offered.all_distinct(log => log.id) }
-
-pub spec fn sets_differ(suggested: [PlankSet]) -> Bool {
-  every set in suggested {
-    every other in suggested { set.log_id != other.log_id or set == other }
-  }
-}

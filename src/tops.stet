@@ -2,10 +2,11 @@
 import calls { Edit, Seen }
 import server/backend { Tx, User }
 import ../share/lumber { Top }
+import ../share/reliance { Reliance }
 import ../share/tally
 import ./access
 import ./logs { ListedLog }
-import ./sets { Conflict, PlankSet, Shortfall }
+import ./sets { PlankSet, Shortfall }
 import ./state { only_top_changes, Posting, State }
 
 // These two have only the sets that the user may see, which for a sawyer are their own.
@@ -17,7 +18,7 @@ pub data Comparison {
   posted_at: Moment,
   is_ordered: Bool,
   sets: List<PlankSet>,
-  conflicts: List<Conflict>,
+  reliances: List<Reliance>,
   shortfalls: List<Shortfall>,
 }
 
@@ -90,7 +91,7 @@ export query compare(user: User, db: State, id: Text) -> Comparison {
   }
 
   claim if succeeds {
-    are_fair_warnings(db, id, result.sets, board, result.conflicts)
+    give_fair_warnings(db, id, result.top, board, result.reliances)
   }
 
   Posting { top, posted_at } = access.posting(db, user, id)
@@ -106,59 +107,49 @@ export query compare(user: User, db: State, id: Text) -> Comparison {
     posted_at,
     is_ordered: db.orders.has(id),
     sets: suggested,
-    conflicts: conflicts(db, user, id, suggested, offered),
+    reliances: reliances(db, user, id, top, offered),
     shortfalls: sets.shortfalls(top, offered),
   }
 }
 
-// Says which other tops each of a top's sets would leave without any.
-fn conflicts(
-  db: State,
-  user: User,
-  top_id: Str,
-  suggested: [PlankSet],
-  offered: [ListedLog],
-) -> List<Conflict> {
-  claim if sets.logs_differ(offered) and sets.sets_differ(suggested) {
-    are_fair_warnings(db, top_id, suggested, offered, result)
-  }
+// The other tops of this one's wood that just one log can make.
+fn reliances(db: State, user: User, top_id: Str, top: Top, offered: [ListedLog]) -> List<Reliance> {
+  claim if sets.logs_differ(offered) { give_fair_warnings(db, top_id, top, offered, result) }
 
   soonest_first(db, user)
-    .filter(((id, _)) => id != top_id)
-    .filter_map(((_, other)) => sets.conflict_with(other, suggested, offered))
+    .filter(((id, other)) => id != top_id and other.wood == top.wood)
+    .filter_map(((_, other)) => sets.reliance_of(other, offered))
 }
 
-// There's a warning wherever a set would strand another top that's on the board, and nowhere else.
-spec fn are_fair_warnings(
+// For any planks of a log of the top's wood, there's a warning wherever they'd strand another top
+// that's on the board, and nowhere else.
+spec fn give_fair_warnings(
   db: State,
   top_id: Str,
-  suggested: [PlankSet],
+  top: Top,
   offered: [ListedLog],
-  warnings: [Conflict],
+  found: [Reliance],
 ) -> Bool {
-  (every warning in warnings {
-    any id: Text { id != top_id and is_due(db, id, suggested, offered, warning) }
-  })
-    and every id: Text {
-      every warning: Conflict {
-        if id != top_id and is_due(db, id, suggested, offered, warning) { warnings.has(warning) }
-      }
+  every set: PlankSet {
+    if any log in offered { log.id == set.log_id and log.details.wood == top.wood } {
+      (every it in found {
+        if it.is_broken_by(set.log_id, set.planks) {
+          any id: Text { id != top_id and is_due(db, id, it.top, set, offered) }
+        }
+      })
+        and every id: Text {
+          every other: Top {
+            if id != top_id and is_due(db, id, other, set, offered) {
+              any it in found { it.top == other and it.is_broken_by(set.log_id, set.planks) }
+            }
+          }
+        }
     }
+  }
 }
 
-spec fn is_due(
-  db: State,
-  other_id: Text,
-  suggested: [PlankSet],
-  offered: [ListedLog],
-  warning: Conflict,
-) -> Bool {
-  db.tops.row(other_id) is some(other)
-    and db.orders.row(other_id) is none
-    and other.top.title == warning.title
-    and any set in suggested {
-      set.log_id == warning.log_id and sets.strands(set, other.top, offered)
-    }
+spec fn is_due(db: State, id: Text, other: Top, set: PlankSet, offered: [ListedLog]) -> Bool {
+  db.tops.row(id)?.top == other and db.orders.row(id) is none and sets.strands(set, other, offered)
 }
 
 pub type Outcome = makes(PlankSet) | falls_short(Shortfall)

@@ -4,18 +4,17 @@ import router
 import widgets/dialog
 import ../../share/lumber { Top }
 import ../../share/matching { Misfit }
-import ../../share/tally
 import ../../src/account
 import ../../src/orders { Deal }
-import ../../src/people
 import ../../src/sets { Shortfall }
 import ../../src/tops { Comparison }
+import ./accepting { AcceptButton, StrandingWarning }
 import ./layout { Shell }
 import ./needed_by { NeededBy }
 import ./set_details { SetDetails }
 import ./set_table { SetTable }
 import ./top_form { TopEditor }
-import ./wording { day_of, dollars, in_inches }
+import ./wording { day_of, in_inches }
 
 // `log` is the id of the log whose set is open. At first that's the cheapest.
 view TopScreen(id: Text, edit log: Text = "") at "/tops/{id}" in Shell {
@@ -75,15 +74,11 @@ view Sets(comparison: Comparison, is_buyer: Bool, edit log_id: Text) {
       on.open={@log_id = value}
     />
     if @open_set is some(set) {
-      stranded =
-        comparison.conflicts.filter(it => it.log_id == set.log_id).map(it => Text("“{it.title}”"))
-      if is_buyer and not stranded.is_empty() {
-        <p class="alert warning">{warning_about(stranded)}</p>
-      }
+      if is_buyer { <StrandingWarning set={set} reliances={comparison.reliances}/> }
       <SetDetails top={@top} set={set} is_buyer={is_buyer}>
         if is_buyer {
           deal = Deal { top_id: comparison.id, top: @top, set }
-          <AcceptButton key={@log_id} deal={deal} stranded={stranded}/>
+          <AcceptButton key={@log_id} deal={deal} shown={set.planks} reliances={comparison.reliances}/>
         }
       </SetDetails>
     } else {
@@ -92,48 +87,6 @@ view Sets(comparison: Comparison, is_buyer: Bool, edit log_id: Text) {
       </p>
     }
   </section>
-}
-
-fn warning_about(stranded: [Text]) -> Text {
-  "Accepting this set would leave no log that can make {stranded.join(" or ")}."
-}
-
-view AcceptButton(deal: Deal, stranded: List<Text>) {
-  live decision = calls.deciding_on(deal)
-  live price = dollars(tally.price(deal.set.planks))
-  live sawyer_email = Server.people.sawyer_email(deal.set.log_id)
-  var stranded_now = List<Text>()
-
-  // A handler that waits keeps the parameters that it began with, but sees a var change.
-  task follow_stranded {
-    restart on stranded
-
-    @stranded_now = stranded
-  }
-
-  <button
-    class="primary"
-    disabled={@sawyer_email is none}
-    on.click={
-      email = @sawyer_email else return
-      question: Text = "Buy {deal.set.planks.size.with_noun("plank", "planks")} for {@price}?"
-
-      // The address comes first, where nothing that the sawyer has typed can disguise it.
-      detail: Text =
-        "This orders the set from {email} ({deal.set.sawyer}), out of log {deal.set.log.mark}."
-      if await dialog.confirm(question, detail: detail, accept: "Accept") {
-        // A warning that came meanwhile was drawn behind the dialog.
-        if @stranded_now.any(title => not stranded.has(title)) {
-          fail calls.invalid("Nothing has been ordered yet. {warning_about(@stranded_now)}")
-        }
-
-        await Server.orders.accept(@decision.seen)
-        router.push("/orders/{deal.top_id}")
-      }
-    }
-  >
-    "Accept for {@price}"
-  </button>
 }
 
 view TopButtons(id: Text, top: Top) {

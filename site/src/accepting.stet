@@ -1,0 +1,77 @@
+// Accepting a set, however it was chosen.
+import calls { Seen }
+import router
+import widgets/dialog
+import ../../share/lumber { Plank }
+import ../../share/reliance { Reliance }
+import ../../share/tally
+import ../../src/orders { Deal }
+import ../../src/people
+import ../../src/sets { PlankSet }
+import ./wording { dollars, plank_numbers }
+
+pub view StrandingWarning(set: PlankSet, reliances: List<Reliance>) {
+  live stranded = reliance.stranded(reliances, set.log_id, set.planks)
+
+  if not @stranded.is_empty() { <p class="alert warning">{warning_about(@stranded)}</p> }
+}
+
+fn warning_about(stranded: [Text]) -> Text {
+  titles = stranded.map(title => Text("“{title}”"))
+  "Accepting this set would leave no log that can make {titles.join(" or ")}."
+}
+
+// `shown` is all the planks that the buyer is looking at. This sends the deal as it was when the
+// question was asked, whatever the page has come to show behind that.
+pub view AcceptButton(deal: Deal, shown: List<Plank>, reliances: List<Reliance>) {
+  live price = dollars(tally.price(deal.set.planks))
+  live sawyer_email = Server.people.sawyer_email(deal.set.log_id)
+  var at_first = Deal { ..deal, set: PlankSet { ..deal.set, planks: shown } }
+  var reliances_now = List<Reliance>()
+
+  // A handler that waits keeps the parameters that it began with, but sees a var change.
+  task follow_reliances {
+    restart on reliances
+
+    @reliances_now = reliances
+  }
+
+  <button
+    class="primary"
+    disabled={@sawyer_email is none}
+    on.click={
+      (email, set) = (@sawyer_email else return, deal.set)
+      question: Text = "Buy {set.planks.size.with_noun("plank", "planks")} for {@price}?"
+      if await dialog.confirm(question, detail: detail(deal, @at_first, email), accept: "Accept") {
+        // A warning that came meanwhile was drawn behind the dialog, if at all.
+        warned = reliance.stranded(reliances, set.log_id, set.planks)
+        stranded = reliance.stranded(@reliances_now, set.log_id, set.planks)
+        if stranded.any(title => not warned.has(title)) {
+          fail calls.invalid("Nothing has been ordered yet. {warning_about(stranded)}")
+        }
+
+        await Server.orders.accept(Seen.of(deal))
+        router.push("/orders/{deal.top_id}")
+      }
+    }
+  >
+    "Accept for {@price}"
+  </button>
+}
+
+// What the sawyer has typed comes last, where it can't disguise their address or the rest.
+fn detail(deal: Deal, at_first: Deal, email: Str) -> Text {
+  set = deal.set
+  var text: Text = ""
+  if has_changed(deal, at_first) { text.add("This set has changed since you opened it. ") }
+  text.add("This orders {plank_numbers(set.planks)} from {email} ")
+  text + "({set.sawyer}), out of log {set.log.mark}."
+}
+
+// The page follows other people's changes, and the buyer may not have noticed one.
+fn has_changed(deal: Deal, at_first: Deal) -> Bool {
+  deal.top != at_first.top
+    or deal.set.log_id != at_first.set.log_id
+    or deal.set.log != at_first.set.log
+    or deal.set.planks.any(plank => not at_first.set.planks.has(plank))
+}
