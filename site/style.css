@@ -41,6 +41,8 @@ small.danger { color: var(--destructive); font-weight: 600 }
 
 .facts { --gap: 0.25rem 1.5rem }
 
+.saving { display: block; color: var(--muted-foreground) }
+
 .set-planks { display: grid; gap: 1rem 2rem; align-items: start }
 @media print, (min-width: 52rem) { .set-planks { grid-template-columns: 3fr 2fr } }
 

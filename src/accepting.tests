@@ -60,6 +60,8 @@ test "an order lists its planks widest first, and can't be placed again once one
     for _ in 0..2 {
       expect answer_to(yard.buyer, yard.deal([6, 1, 4])) == "Plank 6 is no longer on offer"
       expect yard.on_offer() == [1, 2, 3, 4, 5, 7]
+      expect yard.buyer.send(Server.tops.compare(yard.top_id)).sets[0].set
+        == yard.deal([2, 4, 5]).set
       kill()
       start([])
     }

@@ -6,7 +6,7 @@ import ../share/lumber { LogDetails, Price, Top, Wood }
 import ./account { Contact, joined, mailed_code, signed_in }
 import ./fixtures {
   accepting, dining_table, farm_table, joined_as_eli_yoder, offer_amoss_log, offer_elis_log,
-  offer_log, offer_w14, plank, walnut,
+  offer_log, offer_w14, plank, walnut, widest_first_sets,
 }
 import ./main { play }
 import ./orders { Deal, ListedOrder }
@@ -65,8 +65,7 @@ test "nothing that a sawyer reads or does tells them another's prices or phone" 
       () => offer_two_slabs(eli, log_id, 900, "330-555-0199"),
     )
 
-    set = buyer.send(Server.tops.compare(top_ids[0])).sets.first_where(it => it.log_id == log_id)
-      else never
+    set = widest_first_sets(buyer, top_ids[0]).first_where(it => it.log_id == log_id) else never
     buyer.send(Server.orders.accept(Seen.of(Deal { top_id: top_ids[0], top: farm_table(), set })))
     for top_id in top_ids { guess_at_lumber(amos, top_id, log_id) }
     reset_a_password()

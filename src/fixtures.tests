@@ -32,7 +32,8 @@ pub fn offer_log(sawyer: TestClient, details: LogDetails, sawn: [Plank]) -> Text
   id
 }
 
-// Planks 2, 3 and 1 make the farm table, for $330.50. The two widest are too short and too thin.
+// Widest first, planks 2, 3 and 1 make the farm table, for $330.50. Plank 4 in place of 1 saves
+// $30. The two widest are too short and too thin.
 pub fn offer_elis_log(eli: TestClient) -> Text {
   offer_log(eli, walnut("E-1"), [
     plank(1, "96", "12", "2", 100),
@@ -51,7 +52,7 @@ pub fn offer_amoss_log(amos: TestClient) -> Text {
 
 pub fn dining_table() -> Top { Top { ..farm_table(), title: "Dining" } }
 
-// Planks 1, 2 and 3 make the dining table, for $300. Plank 4 can stand in for one of them.
+// Widest first, planks 1, 2 and 3 make the dining table, for $300. Plank 4 in place of 3 saves $20.
 pub fn offer_w14(sawyer: TestClient) -> Text {
   wide = [1, 2, 3].map(number => plank(number, "96", "13", "2", 100))
   offer_log(sawyer, walnut("W14"), wide + [plank(4, "96", "12", "2", 80)])
@@ -124,12 +125,19 @@ pub fn joined_as_eli_yoder(name: Str, phone: Str) -> TestClient {
   sawyer
 }
 
-pub fn cheapest_deal(buyer: TestClient, top_id: Text) -> Deal {
-  comparison = buyer.send(Server.tops.compare(top_id))
-  Deal { top_id, top: comparison.top, set: comparison.sets[0] }
+// Each log's widest-first set, with the lowest price first.
+pub fn widest_first_sets(buyer: TestClient, top_id: Text) -> List<PlankSet> {
+  buyer.send(Server.tops.compare(top_id)).sets
+    .filter(it => it.kind is :widest_first)
+    .map(it => it.set)
 }
 
-// The call that accepts a top's cheapest set, as that is now.
+pub fn widest_first_deal(buyer: TestClient, top_id: Text) -> Deal {
+  top = buyer.send(Server.tops.compare(top_id)).top
+  Deal { top_id, top, set: widest_first_sets(buyer, top_id)[0] }
+}
+
+// The call that accepts the first of a top's widest-first sets, as that is now.
 pub fn accepting(buyer: TestClient, top_id: Text) -> ExportCall<()> {
-  Server.orders.accept(Seen.of(cheapest_deal(buyer, top_id)))
+  Server.orders.accept(Seen.of(widest_first_deal(buyer, top_id)))
 }

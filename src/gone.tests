@@ -4,7 +4,7 @@ import test_tabs { css }
 import server/scenarios { checkpoint, kill, last_as_reply, start, wait }
 import ../share/tally
 import ./account { joined, signed_in }
-import ./fixtures { accepting, cheapest_deal, dining_table, offer_w14, plank, sized }
+import ./fixtures { accepting, widest_first_deal, dining_table, offer_w14, plank, sized }
 import ./main { play }
 import ./orders { Board, winner_of }
 import ./people { id_of }
@@ -24,6 +24,7 @@ test "a plank that the buyer ticks as gone isn't suggested again" with test_tabs
     Board { buyer, top_id, .. } = set_up()
     tab = buyer.open_tab("/tops/{top_id}")
     for is_ticking in [false, true] {
+      tab.click("Log W14 · Widest first")
       tab.click("Accept for $300.00")
       tab.click("Accept")
       tab.click("Cancel order")
@@ -48,7 +49,7 @@ fn Board.order_and_cancel(self, gone: List<Int>) {
 }
 
 fn Board.suggested(self) -> List<Int> {
-  cheapest_deal(@buyer, @top_id).set.planks.map(it => Int(it.number))
+  widest_first_deal(@buyer, @top_id).set.planks.map(it => Int(it.number))
 }
 
 // This is in sixteenths of an inch.
@@ -188,7 +189,7 @@ test "only its sawyer can put a gone plank back, which then has the price that t
 
     board.eli.send(putting_back)
     expect board.suggested() == [2, 1, 3]
-    expect tally.price(cheapest_deal(board.buyer, board.top_id).set.planks) == 290
+    expect tally.price(widest_first_deal(board.buyer, board.top_id).set.planks) == 290
   })
 }
 

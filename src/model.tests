@@ -5,6 +5,7 @@ import server/scenarios { Reply, TestClient, kill, start }
 import ../share/lumber { Plank, Top }
 import ../share/reliance
 import ./account { signed_in }
+import ./cheapest { slow_cheapest }
 import ./fixtures { offer_log, plank, sized, walnut }
 import ./logs
 import ./main { play }
@@ -12,7 +13,7 @@ import ./orders { Deal, ListedOrder }
 import ./people { invited }
 import ./planks { Terms }
 import ./roles { Role }
-import ./sets { PlankSet }
+import ./sets { PlankSet, Suggestion }
 import ./tops
 
 // There are few of each thing, so that actions often meet, and planks and sets often tie.
@@ -108,12 +109,27 @@ fn Model.allows(self, deal: Deal) -> Bool {
     and chosen.sum(it => it.size.width.sixteenths - 8) >= size.width.sixteenths
 }
 
+fn cents_for(set: PlankSet) -> Int { set.planks.sum(it => it.price.units) }
+
 // Every plank here is equally thick, so the set with the least area has the least waste.
+fn area_of(set: PlankSet) -> Int {
+  set.planks.sum(it => it.size.length.sixteenths * it.size.width.sixteenths)
+}
+
 fn Model.sets_for(self, name: Str, top: Top) -> List<PlankSet> {
-  @logs_for(name)
-    .filter_map(log => @set_from(top, log))
-    .sorted_by(set => set.planks.sum(it => it.size.length.sixteenths * it.size.width.sixteenths))
-    .sorted_by(set => set.planks.sum(it => it.price.units))
+  @logs_for(name).filter_map(log => @set_from(top, log)).sorted_by(area_of).sorted_by(cents_for)
+}
+
+fn Model.suggestions_for(self, name: Str, top: Top) -> List<Suggestion> {
+  var found = List<Suggestion>()
+  for log in @logs_for(name) {
+    widest = @set_from(top, log) else continue
+    found.push(Suggestion { kind: :widest_first, set: widest })
+    best = log.set_of(slow_cheapest(top, @on_offer(log)) else never)
+    if cents_for(best) < cents_for(widest) { found.push(Suggestion { kind: :cheapest, set: best }) }
+  }
+
+  found.sorted_by(it => area_of(it.set)).sorted_by(it => cents_for(it.set))
 }
 
 // Finds the titles of the tops that a deal would leave without a set, by making that deal.
@@ -208,7 +224,11 @@ fn Shop.put_back(edit self, at: Int, place: Int) {
 // `screen` is how things stood when the buyer looked.
 fn Shop.accept(edit self, screen: Model, at: Int, place: Int) {
   (top_id, top) = screen.tops[at]
-  @send_deal(Deal { top_id, top, set: screen.sets_for("admin", top).get(place) else return })
+  @send_deal(Deal {
+    top_id,
+    top,
+    set: screen.suggestions_for("admin", top).get(place)?.set else return,
+  })
 }
 
 // These may be too few, repeated, too short, sold or gone.
@@ -286,10 +306,12 @@ fn Shop.expect_screens(self, name: Str) {
 fn Shop.expect_comparisons(self) {
   for (top_id, top) in @model.open_tops() {
     comparison = @client("admin").send(Server.tops.compare(top_id))
-    expect comparison.sets == @model.sets_for("admin", top)
+    expect comparison.sets == @model.suggestions_for("admin", top)
+    expect @client("amos").send(Server.tops.compare(top_id)).sets
+      == @model.suggestions_for("amos", top)
     by_hand =
       @model.logs_for("admin").flat_map(log => @model.on_offer(log).map(it => log.set_of([it])))
-    for set in comparison.sets + by_hand {
+    for set in comparison.sets.map(it => it.set) + by_hand {
       warned = reliance.stranded(comparison.reliances, set.log_id, set.planks)
       expect warned == @model.stranded_by(Deal { top_id, top, set })
     }
@@ -339,6 +361,21 @@ test "the server agrees with the model through a stale screen, a cancellation an
     :accept(2, 0), :withdraw(0, 2), :switch_elis_role, :cancel(0, []), :accept_as_first_seen(2),
     :switch_elis_role, :accept(1, 1), :receive(0), :crash, :cancel(0, []),
   ])
+}
+
+test "the server agrees with the model on cheapest sets, and on planks that are chosen by hand" (
+  actions: Actions,
+) with scenarios {
+  set_time_limit(5m)
+
+  // The widest plank of two logs is made dear, so that each has two sets for the bench.
+  dear = Sawn { number: 2, width: 2, is_long: true, is_dear: true }
+  start_with: List<Action> = [
+    :offer_or_change(0, dear),
+    :offer_or_change(2, dear),
+    :accept_by_hand(1, 1, [0, 2, 1], false),
+  ]
+  play_both(start_with + actions)
 }
 
 test "the server agrees with the model on what can be done once planks are reported gone" (

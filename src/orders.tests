@@ -5,8 +5,8 @@ import server/scenarios { Call, TestClient, anonymous, becomes_true, kill, start
 import ../share/lumber { LogDetails }
 import ./account { joined, signed_in }
 import ./fixtures {
-  accepting, cheapest_deal, farm_table, offer_amoss_log, offer_elis_log, offer_log, plank, sized,
-  walnut,
+  accepting, widest_first_deal, farm_table, offer_amoss_log, offer_elis_log, offer_log, plank,
+  sized, walnut, widest_first_sets,
 }
 import ./main { play }
 import ./people { invited }
@@ -50,7 +50,7 @@ test "only a buyer can accept, and only planks that make the top, at their saved
     expect eli.send(accepting(buyer, top_id)) fails e and e.kind is :forbidden
     expect anonymous().send(accepting(buyer, top_id)) fails e and e.kind is :signed_out
 
-    var forged = cheapest_deal(buyer, top_id)
+    var forged = widest_first_deal(buyer, top_id)
     is_short = each(true, false)
     if is_short { forged.set.planks.truncate(2) } else { forged.set.planks[0].price = 1 }
     expect buyer.send(Server.orders.accept(Seen.of(forged))) fails e
@@ -91,8 +91,7 @@ test "two sets race for the same table, and it gets one" {
   play(() => {
     Board { buyer, top_id, log_id, .. } = set_up()
     other_log_id = offer_amoss_log(joined("amos"))
-    deals = buyer.send(Server.tops.compare(top_id)).sets
-      .map(set => Deal { top_id, top: farm_table(), set })
+    deals = widest_first_sets(buyer, top_id).map(set => Deal { top_id, top: farm_table(), set })
     simulate(only: [], () => {
       replies = tasks.map_index(2, i => buyer.post_call(Server.orders.accept(Seen.of(deals[i]))))
       expect replies.count(reply => reply.contains("already been accepted")) == 1
@@ -106,7 +105,7 @@ test "two sets race for the same table, and it gets one" {
 test "a sale races a new price, a withdrawal or an edit of its top, and just one goes through" {
   play(() => {
     Board { buyer, eli, top_id, log_id } = set_up()
-    deal = cheapest_deal(buyer, top_id)
+    deal = widest_first_deal(buyer, top_id)
     last = deal.set.planks[2]
     terms = Terms { size: last.size, price: last.price }
     dearer = Edit.of(terms, Terms { ..terms, price: 900 })
@@ -257,8 +256,8 @@ test "the buyer accepts the dearer set, and only its sawyer sees the order" with
 
 test "a set is accepted once, whatever the network does" with test_tabs {
   play(() => {
-    Board { buyer, top_id, .. } = set_up()
-    tab = buyer.open_tab("/tops/{top_id}")
+    Board { buyer, top_id, log_id, .. } = set_up()
+    tab = buyer.open_tab("/tops/{top_id}?log={log_id}")
     tab.click("Accept for $330.50")
     tab.set_network(each(:lost_request(1), :lost_reply(1), :repeat(5s)))
     tab.click("Accept")
@@ -271,12 +270,12 @@ test "a cheaper set that arrives while the buyer confirms isn't bought unseen" w
   play(() => {
     Board { buyer, eli, top_id, .. } = set_up()
     tab = buyer.open_tab("/tops/{top_id}")
-    tab.click("Accept for $330.50")
+    tab.click("Accept for $300.50")
     _ = offer_log(eli, walnut("Cracked"), [plank(1, "72", "40", "2", 300)])
     expect becomes_true(15s, () => tab.has_text(css("main"), "Log Cracked"))
     tab.click("Accept")
     expect tab.address() == "/orders/{top_id}" and tab.is_visible("Log E-1 from eli")
-    expect tab.is_visible("$330.50")
+    expect tab.is_visible("$300.50")
   })
 }
 
@@ -284,7 +283,7 @@ test "the set that's being confirmed is ordered, though a wider plank has change
     with test_tabs {
   play(() => {
     Board { buyer, eli, top_id, log_id } = set_up()
-    tab = buyer.open_tab("/tops/{top_id}")
+    tab = buyer.open_tab("/tops/{top_id}?log={log_id}")
     tab.click("Accept for $330.50")
     expect tab.texts(css("dialog p"))
       == ["This orders planks 2, 3 and 1 from eli@example.com (eli), out of log E-1."]
@@ -298,7 +297,7 @@ test "the set that's being confirmed is ordered, though a wider plank has change
 test "the question says so if the set has changed since it was opened" with test_tabs {
   play(() => {
     Board { buyer, eli, top_id, log_id } = set_up()
-    tab = buyer.open_tab("/tops/{top_id}")
+    tab = buyer.open_tab("/tops/{top_id}?log={log_id}")
     if each(true, false) {
       green = LogDetails { ..walnut("E-1"), drying: :green }
       _ = eli.send(Server.logs.update(log_id, Edit.of(walnut("E-1"), green)))
@@ -320,7 +319,7 @@ test "a warning that arrives is about the planks being confirmed, and not those 
     with test_tabs {
   play(() => {
     Board { buyer, eli, top_id, log_id } = set_up()
-    tab = buyer.open_tab("/tops/{top_id}")
+    tab = buyer.open_tab("/tops/{top_id}?log={log_id}")
     tab.click("Accept for $330.50")
 
     // The new plank is now the farm table's set. It's too short for the one top, and the only plank
@@ -339,8 +338,8 @@ test "a warning that arrives is about the planks being confirmed, and not those 
 
 test "the buyer is told if the planks go to another table while they confirm" with test_tabs {
   play(() => {
-    Board { buyer, top_id, .. } = set_up()
-    tab = buyer.open_tab("/tops/{top_id}")
+    Board { buyer, top_id, log_id, .. } = set_up()
+    tab = buyer.open_tab("/tops/{top_id}?log={log_id}")
     tab.click("Accept for $330.50")
     buyer.send(accepting(buyer, buyer.send(Server.tops.post(farm_table()))))
     has_page_heard = each(false, true)
@@ -359,8 +358,8 @@ test "the buyer is told if the planks go to another table while they confirm" wi
 
 test "a warning that arrives while the buyer confirms isn't passed over" with test_tabs {
   play(() => {
-    Board { buyer, top_id, .. } = set_up()
-    tab = buyer.open_tab("/tops/{top_id}")
+    Board { buyer, top_id, log_id, .. } = set_up()
+    tab = buyer.open_tab("/tops/{top_id}?log={log_id}")
     tab.click("Accept for $330.50")
     _ = buyer.send(Server.tops.post(farm_table()))
     expect becomes_true(15s, () => tab.has_text(css("main"), "would leave no log"))
@@ -373,17 +372,18 @@ type Squeeze = rival_withdraws | rival_is_bought | other_top_grows
 
 test "however a set comes to strand a top, the buyer is told, and may then go on" with test_tabs {
   play(() => {
-    (Board { buyer, top_id, .. }, amos) = (set_up(), joined("amos"))
+    (Board { buyer, top_id, log_id, .. }, amos) = (set_up(), joined("amos"))
     desk = Top { ..farm_table(), title: "Desk" }
-    (log_id, desk_id) = (offer_amoss_log(amos), buyer.send(Server.tops.post(desk)))
-    tab = buyer.open_tab("/tops/{top_id}")
+    (rival_id, desk_id) = (offer_amoss_log(amos), buyer.send(Server.tops.post(desk)))
+    tab = buyer.open_tab("/tops/{top_id}?log={log_id}")
     tab.click("Accept for $330.50")
 
     match each(Squeeze.all) {
-      :rival_withdraws => amos.send(Server.logs.remove(Seen.of(amos.send(Server.logs.one(log_id)))))
+      :rival_withdraws =>
+        amos.send(Server.logs.remove(Seen.of(amos.send(Server.logs.one(rival_id)))))
       :rival_is_bought => {
         id = buyer.send(Server.tops.post(desk))
-        deal = Deal { top_id: id, top: desk, set: buyer.send(Server.tops.compare(id)).sets[1] }
+        deal = Deal { top_id: id, top: desk, set: widest_first_sets(buyer, id)[1] }
         buyer.send(Server.orders.accept(Seen.of(deal)))
       }
       :other_top_grows => {
@@ -394,7 +394,8 @@ test "however a set comes to strand a top, the buyer is told, and may then go on
 
     expect becomes_true(15s, () => tab.has_text(css("main"), "no log that can make “Desk”."))
     tab.click("Accept")
-    expect tab.address() == "/tops/{top_id}" and tab.has_text(css("#notices"), "“Desk”")
+    expect tab.address() == "/tops/{top_id}?log={log_id}"
+      and tab.has_text(css("#notices"), "“Desk”")
 
     tab.click("Accept for $330.50")
     tab.click("Accept")
@@ -409,7 +410,7 @@ test "canceling an order frees its planks and its top" with test_tabs {
     tab = buyer.open_tab("/orders/{top_id}")
     tab.click("Cancel order")
     tab.click("Cancel it")
-    expect tab.is_visible("Accept for $330.50")
+    expect tab.is_visible("Accept for $300.50")
     expect on_offer(eli, log_id).size == 6 and eli.send(Server.orders.list()).is_empty()
   })
 }

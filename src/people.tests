@@ -83,7 +83,8 @@ test "someone who was made a buyer by mistake, and is invited again as a sawyer,
     (eli, _) = invited("eli")
     _ = offer_elis_log(eli)
     top_id = admin.send(Server.tops.post(farm_table()))
-    expect admin.send(Server.tops.compare(top_id)).sets.size == 1
+    expect admin.send(Server.tops.compare(top_id)).sets.map(it => it.kind)
+      == [:cheapest, :widest_first]
   })
 }
 

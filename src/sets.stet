@@ -4,11 +4,15 @@ import ../share/matching { Misfit }
 import ../share/reliance { Reliance }
 import ../share/tally
 import ./access
+import ./cheapest
 import ./logs { ListedLog }
 import ./state { State }
 
 // Planks from one log that make a top, widest first.
 pub data PlankSet { key log_id: Text, sawyer: Text, log: LogDetails, planks: List<Plank> }
+
+pub type SetKind = widest_first | cheapest
+pub data Suggestion { kind: SetKind, set: PlankSet }
 
 // A log of the right wood whose planks don't span the top. `short_by` is in sixteenths of an inch,
 // and `misfits` has the reason for each plank that was left out.
@@ -36,6 +40,7 @@ pub spec fn can_make(top: Top, log: ListedLog) -> Bool {
   log.details.wood == top.wood and matching.reach(top, log.on_offer) >= top.size.width.sixteenths
 }
 
+// The log's widest-first set.
 pub fn set_from(top: Top, log: ListedLog) -> PlankSet? {
   claim (result is not none) == can_make(top, log)
   claim if result is some(set) {
@@ -53,17 +58,36 @@ pub fn set_from(top: Top, log: ListedLog) -> PlankSet? {
   PlankSet { log_id: log.id, sawyer: log.sawyer, log: log.details, planks }
 }
 
-// Gives the cheapest first, and settles a tie by the least waste.
-pub fn suggest(top: Top, offered: [ListedLog]) -> List<PlankSet> {
+// Gives each log's widest-first set. The lowest price comes first, and then the least waste.
+pub fn widest_first_sets(top: Top, offered: [ListedLog]) -> List<PlankSet> {
   claim is_permutation(result, offered.filter_map(log => set_from(top, log)))
   claim every later in 0..result.size {
     every earlier in 0..later { not is_better_buy(result[later], result[earlier]) }
   }
 
-  offered
-    .filter_map(log => set_from(top, log))
-    .sorted_by(set => (tally.price(set.planks).units, tally.volume(set.planks)))
+  offered.filter_map(log => set_from(top, log)).sorted_by(rank)
 }
+
+// Gives both kinds of set, in that same order.
+pub fn suggest(top: Top, offered: [ListedLog]) -> List<Suggestion> {
+  claim is_permutation(result, offered.flat_map(log => suggestions_from(top, log)))
+  claim every later in 0..result.size {
+    every earlier in 0..later { not is_better_buy(result[later].set, result[earlier].set) }
+  }
+
+  offered.flat_map(log => suggestions_from(top, log)).sorted_by(it => rank(it.set))
+}
+
+// A log's cheapest set is only worth showing if it costs less than its widest-first one.
+fn suggestions_from(top: Top, log: ListedLog) -> List<Suggestion> {
+  set = set_from(top, log) else return []
+  widest = Suggestion { kind: :widest_first, set }
+  planks = cheapest.choose_set(top, log.on_offer) else panic("a log with a set has a cheapest")
+  if tally.price(planks) >= tally.price(set.planks) { return [widest] }
+  [Suggestion { kind: :cheapest, set: PlankSet { ..set, planks } }, widest]
+}
+
+fn rank(set: PlankSet) -> (Int, Int) { (tally.price(set.planks).units, tally.volume(set.planks)) }
 
 spec fn is_better_buy(set: PlankSet, other: PlankSet) -> Bool {
   if tally.cents(set.planks) != tally.cents(other.planks) {

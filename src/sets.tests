@@ -1,8 +1,11 @@
 import calls { Seen }
 import test_tabs { BrowserTab, css }
-import server/scenarios { becomes_true }
+import server/scenarios { becomes_true, wait }
 import ./account { joined, signed_in }
-import ./fixtures { farm_table, offer_amoss_log, offer_elis_log, offer_log, plank, sized, walnut }
+import ./fixtures {
+  dining_table, farm_table, harvest_table, offer_amoss_log, offer_elis_log, offer_log, open_yard,
+  plank, sized, walnut,
+}
 import ./main { play }
 import ./planks
 import ./tops
@@ -18,9 +21,12 @@ test "the buyer compares each log's set by price and waste" with scenarios, test
     // The top has 27 board feet, Eli's set has 54, and Amos's has 30.8.
     tab.click("Farm table")
     expect tab.texts(css(".sets tbody td")) == [
-      "Log E-1", "eli", "Kiln-dried", "3", "50% (27.0 bd ft)", "Lowest price $330.50",
+      "Log E-1 · Cheapest", "eli", "Kiln-dried", "3", "46% (23.0 bd ft)",
+      "Lowest price $300.50 Saves $30.00",
+      "Log E-1 · Widest first", "eli", "Kiln-dried", "3", "50% (27.0 bd ft)", "$330.50",
       "Log A-7", "amos", "Kiln-dried", "4", "Least waste 12% (3.8 bd ft)", "$380.00",
     ]
+    tab.click("Log E-1 · Widest first")
     expect tab.texts(css(".set-details li")) == [
       "No. 2: 96” × 15” × 2” 14 1/2” wide once trimmed $120.50",
       "No. 3: 96” × 13 1/2” × 2” 13” wide once trimmed $110.00",
@@ -30,7 +36,8 @@ test "the buyer compares each log's set by price and waste" with scenarios, test
       == ["39”", "3” to spare", "50%", "27.0 of 54.0 board feet", "$330.50", "for 3 planks"]
 
     tab.click("Waste")
-    expect tab.texts(css(".sets td:first-child")) == ["Log A-7", "Log E-1"]
+    expect tab.texts(css(".sets td:first-child"))
+      == ["Log A-7", "Log E-1 · Cheapest", "Log E-1 · Widest first"]
     tab.click("Log A-7")
     expect tab.texts(css(".stats dd"))
       == ["38”", "2” to spare", "12%", "3.8 of 30.8 board feet", "$380.00", "for 4 planks"]
@@ -48,6 +55,7 @@ test "a set is drawn with each plank's size, and the part that goes into the top
     in_top: List<Text> = ["72.0 × 14.5", "72.0 × 13.0", "72.0 × 8.5"]
     expect drawn_sizes(tab, ".top > *") == in_top
     tab.click("Farm table")
+    tab.click("Log E-1 · Widest first")
     expect drawn_sizes(tab, ".kept") == in_top
     expect drawn_sizes(tab, ".sawn") == ["96.0 × 15.0", "96.0 × 13.5", "96.0 × 12.0"]
   })
@@ -137,7 +145,124 @@ test "if the set that the buyer has open goes, no other takes its place" with sc
     expect becomes_true(15s, () => tab.has_text(css("main"), "is no longer on offer"))
     expect not tab.has_text(css("main"), "Accept for")
 
-    tab.click("Log E-1")
+    tab.click("Log E-1 · Widest first")
     expect tab.is_visible("Accept for $330.50")
+  })
+}
+
+// ## Each log's cheapest set
+
+// The numbers of the open set's planks, as they're listed.
+pub fn listed_numbers(tab: BrowserTab) -> List<Int> {
+  tab.texts(css(".set-details li"))
+    .filter_map(line => line.strip_prefix("No. ")?.cut(':').0.to_int())
+}
+
+fn set_names(tab: BrowserTab) -> List<Text> { tab.texts(css(".sets td:first-child")) }
+
+test "a log's cheapest set is listed beside its widest-first one, and says what it saves"
+    with scenarios, test_tabs {
+  play(() => {
+    yard = open_yard()
+    tab = yard.buyer.open_tab("/tops/{yard.top_id}")
+    expect tab.texts(css(".sets tbody td")) == [
+      "Log W20 · Cheapest", "eli", "Kiln-dried", "3", "46% (23.0 bd ft)",
+      "Lowest price $350.00 Saves $130.00",
+      "Log A-7", "amos", "Kiln-dried", "4", "Least waste 12% (3.8 bd ft)", "$380.00",
+      "Log W20 · Widest first", "eli", "Kiln-dried", "3", "58% (37.0 bd ft)", "$480.00",
+    ]
+    expect listed_numbers(tab) == [1, 4, 6]
+    expect tab.is_visible(
+      "This is the log's cheapest set. It saves $130.00 on its widest-first set."
+    )
+    expect tab.texts(css(".stats dd"))
+      == ["36”", "0” to spare", "46%", "23.0 of 50.0 board feet", "$350.00", "for 3 planks"]
+
+    elis = yard.eli.open_tab("/tops/{yard.top_id}")
+    expect set_names(elis) == ["Log W20 · Cheapest", "Log W20 · Widest first"]
+    expect elis.texts(css(".sets td:last-child")) == ["$350.00 Saves $130.00", "$480.00"]
+    expect set_names(yard.amos.open_tab("/tops/{yard.top_id}")) == ["Log A-7"]
+
+    yard.change(plank(6, "96", "7 7/16", "2", 60))
+    expect becomes_true(15s, () => tab.is_visible("Accept for $355.00"))
+    expect listed_numbers(tab) == [2, 4, 5]
+  })
+}
+
+test "either kind of set can be opened, linked to and accepted" with scenarios, test_tabs {
+  play(() => {
+    yard = open_yard()
+    (kind, numbers, price) =
+      each(("Cheapest", [1, 4, 6], "$350.00"), ("Widest first", [1, 2, 3], "$480.00"))
+    first = yard.buyer.open_tab("/tops/{yard.top_id}")
+    first.click("Log W20 · {kind}")
+
+    tab = yard.buyer.open_tab(first.address())
+    expect tab.texts(css(".sets [aria-current]")) == ["Log W20 · {kind}"]
+    expect listed_numbers(tab) == numbers
+    tab.click("Accept for {price}")
+    tab.click("Accept")
+    expect listed_numbers(tab) == numbers and yard.ordered() == [numbers]
+  })
+}
+
+test "a log has two sets only while one costs less, and either link opens its only one"
+    with scenarios, test_tabs {
+  play(() => {
+    (buyer, eli) = (signed_in("admin"), joined("eli"))
+    slab = plank(1, "96", "40", "2", 400)
+    alike = [3, 4, 5].map(number => plank(number, "96", "19", "2", 150))
+    log_id = offer_log(eli, walnut("T"), [slab, plank(2, "120", "19", "2", 150)] + alike)
+    tab = buyer.open_tab("/tops/{buyer.send(Server.tops.post(dining_table()))}")
+    tab.click("Log T · Widest first")
+    expect listed_numbers(tab) == [1]
+    tab.click("Log T · Cheapest")
+    expect listed_numbers(tab) == [3, 4] and tab.is_visible("Accept for $300.00")
+
+    eli.send(Server.planks.offer(log_id, plank(6, "96", "38", "2", 300)))
+    expect becomes_true(15s, () => listed_numbers(tab) == [6])
+    eli.send(Server.planks.withdraw(log_id, Seen.of(slab)))
+    expect becomes_true(15s, () => set_names(tab) == ["Log T"])
+    expect listed_numbers(tab) == [6] and not tab.has_text(css("main"), "aves")
+
+    // Plank 6 now has less waste than the widest first, but costs the same.
+    eli.send(Server.planks.offer(log_id, plank(7, "96", "39", "2", 300)))
+    expect becomes_true(15s, () => listed_numbers(tab) == [7])
+    expect set_names(tab) == ["Log T"]
+  })
+}
+
+test "a cheapest set that's being confirmed is ordered, though it's no longer suggested"
+    with scenarios, test_tabs {
+  play(() => {
+    yard = open_yard()
+    tab = yard.buyer.open_tab("/tops/{yard.top_id}?log={yard.log_id}&set=cheapest")
+    tab.click("Accept for $350.00")
+    yard.eli.send(Server.planks.offer(yard.log_id, plank(8, "96", "40", "2", 100)))
+    wait(15s)
+    expect tab.count(css(".sets tbody tr")) == 2
+    tab.click("Accept")
+    expect yard.ordered() == [[1, 4, 6]]
+  })
+}
+
+test "one of a log's sets may strand a top while the other doesn't" with scenarios, test_tabs {
+  play(() => {
+    yard = open_yard()
+    harvest_id = yard.buyer.send(Server.tops.post(harvest_table()))
+    tab = yard.buyer.open_tab("/tops/{yard.top_id}")
+    tab.click("Log W20 · Widest first")
+    expect tab.texts(css(".alert"))
+      == ["Accepting this set would leave no log that can make “Harvest”."]
+    for name in ["Log A-7", "Log W20 · Cheapest"] {
+      tab.click(name)
+      expect tab.count(css(".alert")) == 0
+    }
+
+    tab.click("Accept for $350.00")
+    tab.click("Accept")
+    tab.visit("/tops/{harvest_id}")
+    expect set_names(tab) == ["Log W20"] and listed_numbers(tab) == [2, 3, 5]
+    expect tab.is_visible("Accept for $385.00")
   })
 }

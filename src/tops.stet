@@ -6,7 +6,7 @@ import ../share/reliance { Reliance }
 import ../share/tally
 import ./access
 import ./logs { ListedLog }
-import ./sets { PlankSet, Shortfall }
+import ./sets { PlankSet, Shortfall, Suggestion }
 import ./state { only_top_changes, Posting, State }
 
 // These two have only the sets that the user may see, which for a sawyer are their own.
@@ -17,7 +17,7 @@ pub data Comparison {
   top: Top,
   posted_at: Moment,
   is_ordered: Bool,
-  sets: List<PlankSet>,
+  sets: List<Suggestion>,
   reliances: List<Reliance>,
   shortfalls: List<Shortfall>,
 }
@@ -34,7 +34,7 @@ export query list(user: User, db: State) -> List<PostedTop> {
 fn summary(id: Text, top: Top, offered: [ListedLog]) -> PostedTop {
   claim result.id == id and result.top == top and sums_up(result, offered)
 
-  suggested = sets.suggest(top, offered)
+  suggested = sets.widest_first_sets(top, offered)
   PostedTop { id, top, set_count: suggested.size, cheapest: suggested.first() }
 }
 
@@ -79,13 +79,13 @@ export query compare(user: User, db: State, id: Text) -> Comparison {
   }
 
   claim if succeeds {
-    every set in result.sets { sets.is_sound(db, result.top, set) }
+    every it in result.sets { sets.is_sound(db, result.top, it.set) }
   }
 
   claim if succeeds {
     every log in board {
       if sets.can_make(result.top, log) {
-        any set in result.sets { set.log_id == log.id }
+        any it in result.sets { it.kind is :widest_first and it.set.log_id == log.id }
       }
     }
   }

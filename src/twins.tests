@@ -21,7 +21,7 @@ test "the buyer can tell a stranger's set from that of a sawyer with the same na
     expect tab.has_text(css(".set-details"), "stranger@example.com")
     tab.click(css(".sets tbody tr:nth-child(2) button"))
     expect tab.has_text(css(".set-details"), "eli@example.com")
-    tab.click("Accept for $300.00")
+    tab.click("Accept for $280.00")
     expect tab.has_text(css("dialog"), "eli@example.com")
     tab.click("Accept")
     expect tab.has_text(css(".parties"), "eli@example.com")
@@ -70,12 +70,12 @@ test "a set never has another's address, and can't be accepted before its own ha
     tab = buyer.open_tab("/tops/{buyer.send(Server.tops.post(dining_table()))}")
     tab.set_network(:offline)
     tab.click(css(".sets tbody tr:nth-child(2) button"))
-    expect addresses_in(tab, "main").is_empty() and tab.is_disabled("Accept for $300.00")
+    expect addresses_in(tab, "main").is_empty() and tab.is_disabled("Accept for $280.00")
 
     wait(each(1s, 2m))
     tab.set_network(:ok)
     expect becomes_true(1m, () => addresses_in(tab, "main") == ["eli@example.com"])
-    expect tab.is_enabled("Accept for $300.00")
+    expect tab.is_enabled("Accept for $280.00")
   })
 }
 

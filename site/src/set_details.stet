@@ -8,7 +8,13 @@ import ./sawyer_email { SawyerEmail }
 import ./wording { board_feet, dollars, in_inches }
 
 // The children are buttons that act on the set.
-pub view SetDetails(top: Top, set: PlankSet, is_buyer: Bool, children: view()) {
+pub view SetDetails(
+  top: Top,
+  set: PlankSet,
+  is_buyer: Bool,
+  caption: Text? = none,
+  children: view(),
+) {
   <article class="card stack set-details">
     <div class="row">
       <h3><a href="/logs/{set.log_id}">"Log {set.log.mark}"</a> " from {set.sawyer}"</h3>
@@ -16,6 +22,7 @@ pub view SetDetails(top: Top, set: PlankSet, is_buyer: Bool, children: view()) {
       <span class="badge" class.warning={set.log.drying is :green}>{set.log.drying.label}</span>
       <div class="row end">children()</div>
     </div>
+    if caption is some(text) { <p class="caption">{text}</p> }
     if not set.log.note.is_blank() { <p class="note">{set.log.note}</p> }
     <div class="set-planks">
       <SetDrawing top={top} set={set.planks}/>

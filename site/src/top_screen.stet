@@ -6,18 +6,23 @@ import ../../share/lumber { Top }
 import ../../share/matching { Misfit }
 import ../../src/account
 import ../../src/orders { Deal }
-import ../../src/sets { Shortfall }
+import ../../src/sets { SetKind, Shortfall, Suggestion }
 import ../../src/tops { Comparison }
 import ./accepting { AcceptButton, StrandingWarning }
 import ./layout { Shell }
 import ./needed_by { NeededBy }
 import ./set_details { SetDetails }
-import ./set_table { SetTable }
+import ./set_table { SetTable, saving }
 import ./top_form { TopEditor }
-import ./wording { day_of, in_inches }
+import ./wording { day_of, dollars, in_inches }
 
-// `log` is the id of the log whose set is open. At first that's the cheapest.
-view TopScreen(id: Text, edit log: Text = "") at "/tops/{id}" in Shell {
+// `log` and `set` say which log's set is open, and of which kind. At first it's the cheapest of
+// all.
+view TopScreen(
+  id: Text,
+  edit log: Text = "",
+  edit set: SetKind = :widest_first,
+) at "/tops/{id}" in Shell {
   live is_buyer = await Server.account.is_buyer()
   live comparison = await Server.tops.compare(id)
   live top = @comparison.top
@@ -47,7 +52,7 @@ view TopScreen(id: Text, edit log: Text = "") at "/tops/{id}" in Shell {
   }
 
   if not @comparison.sets.is_empty() {
-    <Sets comparison={@comparison} is_buyer={@is_buyer} log_id={edit @log}/>
+    <Sets comparison={@comparison} is_buyer={@is_buyer} log_id={edit @log} kind={edit @set}/>
   } else if @is_buyer {
     <p class="empty">
       "No single log can make this top yet. Sets appear here as sawyers offer planks."
@@ -58,9 +63,9 @@ view TopScreen(id: Text, edit log: Text = "") at "/tops/{id}" in Shell {
   if not @comparison.shortfalls.is_empty() { <Shortfalls shortfalls={@comparison.shortfalls}/> }
 }
 
-view Sets(comparison: Comparison, is_buyer: Bool, edit log_id: Text) {
+view Sets(comparison: Comparison, is_buyer: Bool, edit log_id: Text, edit kind: SetKind) {
   live top = comparison.top
-  live open_set = comparison.sets.first_where(set => @log_id.is_empty() or set.log_id == @log_id)
+  live open = find_open(comparison.sets, @log_id, @kind)
 
   <section>
     <h2>
@@ -69,16 +74,29 @@ view Sets(comparison: Comparison, is_buyer: Bool, edit log_id: Text) {
     <SetTable
       top={@top}
       sets={comparison.sets}
-      open_id={@open_set?.log_id else ""}
+      open={@open}
       is_ranked={is_buyer}
-      on.open={@log_id = value}
+      on.open={(@log_id, @kind) = value}
     />
-    if @open_set is some(set) {
-      if is_buyer { <StrandingWarning set={set} reliances={comparison.reliances}/> }
-      <SetDetails top={@top} set={set} is_buyer={is_buyer}>
+    if @open is some(suggestion) {
+      set = suggestion.set
+      if is_buyer {
+        <StrandingWarning set={set} reliances={comparison.reliances}/>
+      }
+      <SetDetails
+        top={@top}
+        set={set}
+        is_buyer={is_buyer}
+        caption={caption(comparison.sets, suggestion)}
+      >
         if is_buyer {
           deal = Deal { top_id: comparison.id, top: @top, set }
-          <AcceptButton key={@log_id} deal={deal} shown={set.planks} reliances={comparison.reliances}/>
+          <AcceptButton
+            key={(@log_id, @kind)}
+            deal={deal}
+            shown={set.planks}
+            reliances={comparison.reliances}
+          />
         }
       </SetDetails>
     } else {
@@ -87,6 +105,20 @@ view Sets(comparison: Comparison, is_buyer: Bool, edit log_id: Text) {
       </p>
     }
   </section>
+}
+
+// The sets are in order of price, so a log's first is its cheapest, even if it has only one.
+fn find_open(sets: [Suggestion], log_id: Str, kind: SetKind) -> Suggestion? {
+  if log_id.is_empty() { return sets.first() }
+  sets.first_where(it => it.set.log_id == log_id and (kind is :cheapest or it.kind == kind))
+}
+
+fn caption(sets: [Suggestion], open: Suggestion) -> Text? {
+  saved = dollars(try saving(sets, open.set.log_id))
+  match open.kind {
+    :cheapest => "This is the log's cheapest set. It saves {saved} on its widest-first set."
+    :widest_first => "This is the log's widest-first set. Its cheapest set saves {saved}."
+  }
 }
 
 view TopButtons(id: Text, top: Top) {
