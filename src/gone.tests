@@ -217,7 +217,7 @@ test "a log's screen shows its gone planks, which its sawyer can edit, put back 
     tab.click("Withdraw plank 4")
     tab.click(css("dialog .danger"))
     expect tab.texts(statuses) == ["On offer", "On offer", "On offer"]
-    expect tab.texts(css(".prospects .badge")) == ["This log makes it, for $290.00"]
+    expect tab.texts(css(".prospects .badge")) == ["This log makes it, for $290.00 widest first"]
   })
 }
 

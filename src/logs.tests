@@ -119,7 +119,7 @@ test "a log shows which planks are sold, and which tops the rest can make"
     expect tab.texts(css("tbody td:nth-child(2)")) == ["On offer", "Sold"]
     expect tab.texts(css(".prospects a")) == ["Farm table", "Bench"]
     expect tab.texts(css(".prospects .badge"))
-      == ["16 1/2” short of the width", "This log makes it, for $90.00"]
+      == ["16 1/2” short of the width", "This log makes it, for $90.00 widest first"]
     expect tab.value("Plank no.") == "3"
     expect not tab.is_visible("Edit plank 2") and not tab.is_visible("Remove log")
 
@@ -217,7 +217,7 @@ test "a log says that it's off the board just while its sawyer can't sell"
       can_sell = role is :sawyer and not is_disabled
       expect becomes_true(15s, () => tab.has_text(css("main"), "off the board") != can_sell)
       expect tab.texts(css(".prospects .badge")).join("")
-        == if can_sell { "This log makes it, for $330.50" } else { "" }
+        == if can_sell { "This log makes it, for $330.50 widest first" } else { "" }
     }
   })
 }

@@ -288,7 +288,7 @@ fn Shop.expect_screens(self, name: Str) {
   )
     == model.logs_for(name)
       .map(log => (log.id, model.on_offer(log), log.gone_planks(), log.planks.size))
-  expect client.send(Server.tops.list()).map(it => (it.id, it.set_count, it.cheapest))
+  expect client.send(Server.tops.list()).map(it => (it.id, it.set_count, it.quoted))
     == model.open_tops().map(((id, top)) => {
       suggested = model.sets_for(name, top)
       (id, Int(suggested.size), copy suggested.first())

@@ -16,7 +16,7 @@ test "the buyer compares each log's set by price and waste" with scenarios, test
     _ = buyer.send(Server.tops.post(farm_table()))
     _ = (offer_elis_log(joined("eli")), offer_amoss_log(joined("amos")))
     tab = buyer.open_tab("/")
-    expect tab.is_visible("2 sets, from $330.50")
+    expect tab.is_visible("2 logs, $330.50 widest first")
 
     // The top has 27 board feet, Eli's set has 54, and Amos's has 30.8.
     tab.click("Farm table")
@@ -186,6 +186,20 @@ test "a log's cheapest set is listed beside its widest-first one, and says what 
     yard.change(plank(6, "96", "7 7/16", "2", 60))
     expect becomes_true(15s, () => tab.is_visible("Accept for $355.00"))
     expect listed_numbers(tab) == [2, 4, 5]
+  })
+}
+
+test "the board and a log's screen quote widest-first sets, and say that there may be cheaper"
+    with scenarios, test_tabs {
+  play(() => {
+    yard = open_yard()
+    tab = yard.buyer.open_tab("/")
+    expect tab.texts(css(".cards .badge")) == ["2 logs, $380.00 widest first"]
+    expect tab.has_text(css("hgroup"), "may include cheaper ones")
+
+    tab.visit("/logs/{yard.log_id}")
+    expect tab.texts(css(".prospects .badge")) == ["This log makes it, for $480.00 widest first"]
+    expect tab.has_text(css("main"), "Open a top to see if this log has a cheaper one.")
   })
 }
 

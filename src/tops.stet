@@ -9,8 +9,9 @@ import ./logs { ListedLog }
 import ./sets { PlankSet, Shortfall, Suggestion }
 import ./state { only_top_changes, Posting, State }
 
-// These two have only the sets that the user may see, which for a sawyer are their own.
-pub data PostedTop { key id: Text, top: Top, set_count: Int, cheapest: PlankSet? }
+// These two have only the sets that the user may see, which for a sawyer are their own. The board
+// quotes only a widest-first set, since finding the cheapest for every top would slow it.
+pub data PostedTop { key id: Text, top: Top, set_count: Int, quoted: PlankSet? }
 
 pub data Comparison {
   id: Text,
@@ -35,18 +36,18 @@ fn summary(id: Text, top: Top, offered: [ListedLog]) -> PostedTop {
   claim result.id == id and result.top == top and sums_up(result, offered)
 
   suggested = sets.widest_first_sets(top, offered)
-  PostedTop { id, top, set_count: suggested.size, cheapest: suggested.first() }
+  PostedTop { id, top, set_count: suggested.size, quoted: suggested.first() }
 }
 
-// What "2 sets, from $330.50" promises: two logs can make the top, one of them at that price, and
-// neither for less.
+// What "2 logs, $330.50 widest first" promises: two logs can make the top, and that's the lower
+// price of their widest-first sets.
 spec fn sums_up(posted: PostedTop, offered: [ListedLog]) -> Bool {
   if posted.set_count != offered.count(log => sets.can_make(posted.top, log)) { return false }
-  cheapest = posted.cheapest else return posted.set_count == 0
+  quoted = posted.quoted else return posted.set_count == 0
 
-  (any log in offered { sets.set_from(posted.top, log) == cheapest }) and every log in offered {
+  (any log in offered { sets.set_from(posted.top, log) == quoted }) and every log in offered {
     if sets.set_from(posted.top, log) is some(set) {
-      tally.cents(set.planks) >= tally.cents(cheapest.planks)
+      tally.cents(set.planks) >= tally.cents(quoted.planks)
     }
   }
 }
@@ -155,7 +156,7 @@ spec fn is_due(db: State, id: Text, other: Top, set: PlankSet, offered: [ListedL
 pub type Outcome = makes(PlankSet) | falls_short(Shortfall)
 pub data Prospect { key top_id: Text, top: Top, outcome: Outcome }
 
-// Says how one log does for each top of its wood.
+// Says how one log does for each top of its wood, taking its planks widest first.
 export query for_log(user: User, db: State, log_id: Text) -> List<Prospect> {
   claim if access.is_shown_offers(db, user, log_id) { succeeds }
   claim if succeeds and logs.find(db, user, log_id) returns listed {

@@ -53,6 +53,11 @@ view LogScreen(id: Text) at "/logs/{id}" in Shell {
     <ul class="list prospects">
       for prospect in @prospects { <ProspectRow prospect={prospect}/> }
     </ul>
+    if @prospects.any(it => it.outcome is :makes(_)) {
+      <small class="muted">
+        "These prices are for widest-first sets. Open a top to see if this log has a cheaper one."
+      </small>
+    }
   </section>
 }
 
@@ -64,7 +69,7 @@ view ProspectRow(prospect: Prospect) {
     </div>
     match prospect.outcome {
       :makes(set) => <span class="badge success">
-        "This log makes it, for {dollars(tally.price(set.planks))}"
+        "This log makes it, for {dollars(tally.price(set.planks))} widest first"
       </span>
       :falls_short(shortfall) => <span class="badge">
         "{in_inches(shortfall.short_by)} short of the width"

@@ -20,7 +20,7 @@ view TopsScreen() at "/" in Shell {
       <h1>"Tabletops to build"</h1>
       <p>
         if @is_buyer {
-          "Open a top to compare the sets that can make it, each from a single log."
+          "Prices here are for widest-first sets. Open a top to compare all its sets, which may include cheaper ones."
         } else {
           "The shop needs lumber for these. "
           <a href="/logs">"List your planks"</a>
@@ -45,7 +45,7 @@ view TopCard(posted: PostedTop, is_buyer: Bool) {
   live top = posted.top
 
   <li class="card top-card">
-    <TopDrawing top={@top} set={posted.cheapest?.planks else []}/>
+    <TopDrawing top={@top} set={posted.quoted?.planks else []}/>
     <h2><a href="/tops/{posted.id}">{@top.title}</a></h2>
     <p class="muted">"{@top.wood.label}, {@top.size.label()}"</p>
     <div class="row">
@@ -56,9 +56,9 @@ view TopCard(posted: PostedTop, is_buyer: Bool) {
 }
 
 view SetCount(posted: PostedTop, is_buyer: Bool) {
-  match (posted.cheapest, is_buyer) {
+  match (posted.quoted, is_buyer) {
     (some(set), true) => <span class="badge success">
-      "{posted.set_count.with_noun("set", "sets")}, from {dollars(tally.price(set.planks))}"
+      "{posted.set_count.with_noun("log", "logs")}, {dollars(tally.price(set.planks))} widest first"
     </span>
     (some(_), false) => <span class="badge success">
       "{posted.set_count} of your logs can make it"
