@@ -46,6 +46,25 @@ small.danger { color: var(--destructive); font-weight: 600 }
 .set-planks { display: grid; gap: 1rem 2rem; align-items: start }
 @media print, (min-width: 52rem) { .set-planks { grid-template-columns: 3fr 2fr } }
 
+/* Choosing planks. The list comes first, so that a tick never moves it. A long one scrolls, which
+   keeps the drawing near. */
+.chooser { display: grid; gap: 1rem 2rem; align-items: start }
+.chooser .set-planks { grid-template-columns: 1fr }
+@media (min-width: 52rem) { .chooser { grid-template-columns: 2fr 3fr } }
+.offers { min-width: 0 }
+.offers > div { max-height: 55dvh; overflow-y: auto; border: 1px solid var(--border); border-radius: var(--radius) }
+.offers label { display: grid; grid-template-columns: auto 1fr auto; gap: 0.75rem; align-content: center; align-items: center; min-height: 3rem; padding: 0.25rem 0.75rem }
+.offers label + label { border-top: 1px solid var(--border) }
+.offers label:has(:checked) { background: var(--muted) }
+.offers label:has(:disabled) { color: var(--muted-foreground) }
+.offers small, .choice-summary small { display: block }
+
+/* The look's bars are its header, of 3.25rem, and on a phone the nav that this has to stay above. */
+.choice-bar { position: sticky; bottom: calc(var(--look-bars) - 3.25rem); padding-block: 0.5rem; border-top: 1px solid var(--border); background: var(--background) }
+.choice-notes { max-height: 25dvh; overflow-y: auto }
+.choice-notes .alert { margin-block: 0 0.5rem; padding-block: 0.4rem }
+.choice-summary { flex: 1 }
+
 /* As a box of its own, it can't be turned around by a direction mark in the name before it. */
 .sawyer-email { display: inline-block; overflow-wrap: anywhere }
 

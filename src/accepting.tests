@@ -99,14 +99,6 @@ test "a change to the log's other planks, or to its sawyer's name, doesn't stop 
   })
 }
 
-fn Yard.edit_top(self, to: Top) {
-  _ = @buyer.send(Server.tops.update(@top_id, Edit.of(dining_table(), to)))
-}
-
-fn Yard.edit_log(self, to: LogDetails) {
-  _ = @eli.send(Server.logs.update(@log_id, Edit.of(walnut("W20"), to)))
-}
-
 test "a change to the top, the log's details or a chosen plank stops an order, and is named" {
   play(() => {
     (yard, changed) = (open_yard(), each("This top", "That log", "Plank 4"))

@@ -194,7 +194,7 @@ fn set_up_users(name: Str) -> Customer {
     staff_only: [
       "/_calls/people/*",
       "/_calls/orders/accept", "/_calls/orders/cancel", "/_calls/orders/receive",
-      "/_calls/tops/post", "/_calls/tops/update", "/_calls/tops/remove",
+      "/_calls/tops/post", "/_calls/tops/update", "/_calls/tops/remove", "/_calls/tops/choices",
     ],
     refused: [(signed_out, "/_calls/account/my_name"), (clerk, only_for_admins)],
     leavers: [(leaver, admin.new_call(Server.people.set_disabled(leaver_id, true)))],

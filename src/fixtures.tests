@@ -111,6 +111,14 @@ pub fn Yard.change(self, to: Plank) {
   _ = @eli.send(Server.planks.update(@log_id, to.number, change))
 }
 
+pub fn Yard.edit_top(self, to: Top) {
+  _ = @buyer.send(Server.tops.update(@top_id, Edit.of(dining_table(), to)))
+}
+
+pub fn Yard.edit_log(self, to: LogDetails) {
+  _ = @eli.send(Server.logs.update(@log_id, Edit.of(walnut("W20"), to)))
+}
+
 pub fn Yard.withdraw(self, number: Int) {
   @eli.send(Server.planks.withdraw(@log_id, Seen.of(w20_planks()[number - 1])))
 }

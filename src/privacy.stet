@@ -56,6 +56,7 @@ pub type Query =
   | my_contact
   | tops
   | comparison(id: Text)
+  | choices(id: Text, log_id: Text)
   | prospects(id: Text)
 
 pub fn queries_keep_secrets(db: State, other: State, user: User, query: Query) -> ProofOnly<Bool>
@@ -73,6 +74,7 @@ pub fn queries_keep_secrets(db: State, other: State, user: User, query: Query) -
     :my_contact => agree(db, other, it => account.my_contact(user, it))
     :tops => agree(db, other, it => tops.list(user, it))
     :comparison(id) => agree(db, other, it => tops.compare(user, it, id))
+    :choices(id, log_id) => agree(db, other, it => tops.choices(user, it, id, log_id))
     :prospects(id) => agree(db, other, it => tops.for_log(user, it, id))
   }
 

@@ -113,6 +113,36 @@ export query compare(user: User, db: State, id: Text) -> Comparison {
   }
 }
 
+// What the buyer needs to choose planks by hand. `log` is none once that's off the board.
+pub data Choices { top: Top, is_ordered: Bool, log: ListedLog?, reliances: List<Reliance> }
+
+export query choices(user: User, db: State, id: Text, log_id: Text) -> Choices {
+  claim succeeds == (user.role > 0 and db.tops.row(id) is not none)
+  claim if succeeds {
+    db.tops.row(id)?.top == result.top and result.is_ordered == (db.orders.row(id) is not none)
+  }
+
+  // It has all that the log has on offer, and nothing else.
+  claim if succeeds and access.is_shown_offers(db, user, log_id) { result.log is not none }
+  claim if succeeds and result.log is some(log) {
+    log.id == log_id and logs.is_as_saved(db, user, log)
+  }
+
+  claim if succeeds {
+    give_fair_warnings(db, id, result.top, logs.visible_to(db, user), result.reliances)
+  }
+
+  access.check_buyer(user)
+  top = access.posting(db, user, id).top
+  offered = logs.visible_to(db, user)
+  Choices {
+    top,
+    is_ordered: db.orders.has(id),
+    log: offered.first_where(log => log.id == log_id),
+    reliances: reliances(db, user, id, top, offered),
+  }
+}
+
 // The other tops of this one's wood that just one log can make.
 fn reliances(db: State, user: User, top_id: Str, top: Top, offered: [ListedLog]) -> List<Reliance> {
   claim if sets.logs_differ(offered) { give_fair_warnings(db, top_id, top, offered, result) }

@@ -8,7 +8,15 @@ import ../../share/tally
 import ../../src/orders { Deal }
 import ../../src/people
 import ../../src/sets { PlankSet }
-import ./wording { dollars, plank_numbers }
+import ./wording { dollars, plank_numbers, spare_plank }
+
+pub view AlreadyOrdered(top_id: Text) {
+  <p class="alert success">
+    <span>
+      "A set has been accepted for this top. " <a href="/orders/{top_id}">"See the order"</a>
+    </span>
+  </p>
+}
 
 pub view StrandingWarning(set: PlankSet, reliances: List<Reliance>) {
   live stranded = reliance.stranded(reliances, set.log_id, set.planks)
@@ -25,6 +33,7 @@ fn warning_about(stranded: [Text]) -> Text {
 // question was asked, whatever the page has come to show behind that.
 pub view AcceptButton(deal: Deal, shown: List<Plank>, reliances: List<Reliance>) {
   live price = dollars(tally.price(deal.set.planks))
+  live is_short = tally.trimmed_width(deal.top, deal.set.planks) < deal.top.size.width.sixteenths
   live sawyer_email = Server.people.sawyer_email(deal.set.log_id)
   var at_first = Deal { ..deal, set: PlankSet { ..deal.set, planks: shown } }
   var reliances_now = List<Reliance>()
@@ -38,7 +47,7 @@ pub view AcceptButton(deal: Deal, shown: List<Plank>, reliances: List<Reliance>)
 
   <button
     class="primary"
-    disabled={@sawyer_email is none}
+    disabled={@is_short or @sawyer_email is none}
     on.click={
       (email, set) = (@sawyer_email else return, deal.set)
       question: Text = "Buy {set.planks.size.with_noun("plank", "planks")} for {@price}?"
@@ -50,6 +59,7 @@ pub view AcceptButton(deal: Deal, shown: List<Plank>, reliances: List<Reliance>)
           fail calls.invalid("Nothing has been ordered yet. {warning_about(stranded)}")
         }
 
+        // allow(unchecked-edit): `deal` is what the question was about, and that told of any change.
         await Server.orders.accept(Seen.of(deal))
         router.push("/orders/{deal.top_id}")
       }
@@ -64,7 +74,8 @@ fn detail(deal: Deal, at_first: Deal, email: Str) -> Text {
   set = deal.set
   var text: Text = ""
   if has_changed(deal, at_first) { text.add("This set has changed since you opened it. ") }
-  text.add("This orders {plank_numbers(set.planks)} from {email} ")
+  if spare_plank(deal.top, set.planks) is some(sentence) { text.add("{sentence} ") }
+  text.add("This orders {plank_numbers(set.planks.map(it => Int(it.number)))} from {email} ")
   text + "({set.sawyer}), out of log {set.log.mark}."
 }
 

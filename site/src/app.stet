@@ -4,6 +4,7 @@ import calls { CallError }
 import site
 import ./layout { Layout }
 import ./account_screen
+import ./choose_screen
 import ./log_screen
 import ./logs_screen
 import ./order_screen

@@ -27,5 +27,5 @@ figure { margin: 0 }
   background: repeating-linear-gradient(-45deg, var(--stripe) 0 1.5px, transparent 0 6px)
     color-mix(in srgb, var(--wood) 20%, transparent);
 }
-.kept { position: relative; top: calc(var(--trim) * var(--unit)); display: flex; align-items: center }
+.kept { position: relative; top: calc(var(--trim) * var(--unit)); display: flex; align-items: safe center }
 .kept span { margin-inline-start: 0.5rem; padding: 0 0.4rem; border-radius: 3px; background: rgb(0 0 0 / 55%); color: white; font-size: 0.75rem; line-height: 1.4 }

@@ -25,7 +25,7 @@ pub view SetDetails(
     if caption is some(text) { <p class="caption">{text}</p> }
     if not set.log.note.is_blank() { <p class="note">{set.log.note}</p> }
     <div class="set-planks">
-      <SetDrawing top={top} set={set.planks}/>
+      if not set.planks.is_empty() { <SetDrawing top={top} set={set.planks}/> }
       <ul class="list">
         for plank in set.planks {
           <li>
@@ -44,21 +44,31 @@ pub view SetDetails(
   </article>
 }
 
+// A choice that's being made by hand may fall short, and its waste then means nothing.
 view SetTotals(top: Top, set: PlankSet) {
   live width = tally.trimmed_width(top, set.planks)
+  live to_spare = @width - top.size.width.sixteenths
 
   <dl class="stats">
     <div>
       <dt>"Width once trimmed"</dt>
       <dd>{in_inches(@width)}</dd>
-      <dd>"{in_inches(@width - top.size.width.sixteenths)} to spare"</dd>
+      if @to_spare < 0 {
+        <dd class="danger">"{in_inches(-@to_spare)} short"</dd>
+      } else {
+        <dd>"{in_inches(@to_spare)} to spare"</dd>
+      }
     </div>
     <div>
       <dt>"Waste"</dt>
-      <dd>"{tally.waste_percent(top, set.planks)}%"</dd>
-      <dd>
-        "{board_feet(tally.waste(top, set.planks))} of {board_feet(tally.volume(set.planks))} board feet"
-      </dd>
+      if @to_spare < 0 {
+        <dd>"–"</dd>
+      } else {
+        <dd>"{tally.waste_percent(top, set.planks)}%"</dd>
+        <dd>
+          "{board_feet(tally.waste(top, set.planks))} of {board_feet(tally.volume(set.planks))} board feet"
+        </dd>
+      }
     </div>
     <div>
       <dt>"Price"</dt>

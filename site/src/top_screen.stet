@@ -8,7 +8,8 @@ import ../../src/account
 import ../../src/orders { Deal }
 import ../../src/sets { SetKind, Shortfall, Suggestion }
 import ../../src/tops { Comparison }
-import ./accepting { AcceptButton, StrandingWarning }
+import ./accepting { AcceptButton, AlreadyOrdered, StrandingWarning }
+import ./choose_screen { ChooseLink }
 import ./layout { Shell }
 import ./needed_by { NeededBy }
 import ./set_details { SetDetails }
@@ -43,11 +44,7 @@ view TopScreen(
   if not @top.note.is_blank() { <p class="note">{@top.note}</p> }
 
   if @comparison.is_ordered {
-    <p class="alert success">
-      <span>
-        "A set has been accepted for this top. " <a href="/orders/{id}">"See the order"</a>
-      </span>
-    </p>
+    <AlreadyOrdered top_id={id}/>
     return
   }
 
@@ -91,6 +88,7 @@ view Sets(comparison: Comparison, is_buyer: Bool, edit log_id: Text, edit kind: 
       >
         if is_buyer {
           deal = Deal { top_id: comparison.id, top: @top, set }
+          <ChooseLink top_id={comparison.id} set={set}/>
           <AcceptButton
             key={(@log_id, @kind)}
             deal={deal}

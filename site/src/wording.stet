@@ -2,7 +2,7 @@
 import locale
 import time
 import ../../share/inches
-import ../../share/lumber { Plank, Usd }
+import ../../share/lumber { Plank, Top, Usd }
 import ../../share/tally
 
 pub fn dollars(amount: Usd) -> Text { locale.money(amount, "USD") }
@@ -15,10 +15,18 @@ pub fn board_feet(volume: Int) -> Text {
 }
 
 // Gives "plank 6", or "planks 1, 4 and 6".
-pub fn plank_numbers(planks: [Plank]) -> Text {
-  var numbers = planks.map(plank => Text("{plank.number}"))
+pub fn plank_numbers(planks: [Int]) -> Text {
+  var numbers = planks.map(number => Text("{number}"))
   last = numbers.pop() else return "no planks"
   if numbers.is_empty() { "plank {last}" } else { "planks {numbers.join(", ")} and {last}" }
+}
+
+// Returns none unless the top would be spanned without the set's last plank, which is its
+// narrowest.
+pub fn spare_plank(top: Top, set: [Plank]) -> Text? {
+  narrowest = try set.last()
+  if tally.trimmed_width(top, set[..set.size - 1]) < top.size.width.sixteenths { return none }
+  "There's a plank to spare: the top is spanned without plank {narrowest.number}."
 }
 
 pub fn day_of(moment: Moment) -> Text {

@@ -1,0 +1,168 @@
+// The buyer chooses one log's planks for a top by hand. Nothing is sent until they accept.
+import ../../share/lumber { Plank, Top }
+import ../../share/matching
+import ../../share/tally
+import ../../src/logs { ListedLog }
+import ../../src/orders { Deal }
+import ../../src/sets { PlankSet }
+import ../../src/tops { Choices }
+import ./accepting { AcceptButton, AlreadyOrdered, StrandingWarning }
+import ./layout { Shell }
+import ./set_details { SetDetails }
+import ./wording { board_feet, dollars, in_inches, plank_numbers, spare_plank }
+
+pub view ChooseLink(top_id: Text, set: PlankSet) {
+  live ticks = written(set.planks.map(plank => Int(plank.number)))
+
+  <a class="button" href="/tops/{top_id}/choose/{set.log_id}?ticks={@ticks}">"Choose planks"</a>
+}
+
+// The address has the ticked planks' numbers, as in "1-4-6".
+fn written(numbers: [Int]) -> Text { numbers.map(number => Text("{number}")).join("-") }
+
+fn numbers_in(ticks: Str) -> List<Int> {
+  Set.of(ticks.split('-').list().filter_map(part => part.to_int())).into_list()
+}
+
+view ChooseScreen(
+  id: Text,
+  log_id: Text,
+  edit ticks: Text = "",
+) at "/tops/{id}/choose/{log_id}" in Shell {
+  live choices = await Server.tops.choices(id, log_id)
+  live top = @choices.top
+
+  <title>"Choose planks for {@top.title}"</title>
+  <header>
+    <hgroup>
+      <h1>"Choose planks for {@top.title}"</h1>
+      <p>"{@top.wood.label}, {@top.size.label()}"</p>
+    </hgroup>
+    <a href="/tops/{id}?log={log_id}&set=cheapest">"Back to the sets"</a>
+  </header>
+  if @choices.is_ordered {
+    <AlreadyOrdered top_id={id}/>
+  } else {
+    <Chooser top_id={id} choices={@choices} ticks={edit @ticks}/>
+  }
+}
+
+// Says why a plank can't be ticked, as in "too short". Returns none if it can.
+fn obstacle(top: Top, log: ListedLog, plank: Plank) -> Text? {
+  if log.details.wood != top.wood { return "the wrong wood" }
+  (try matching.misfit(top, plank.size)).label
+}
+
+// A tick that the page has taken away.
+data LostTick { number: Int, reason: Text }
+
+fn lost_tick(choices: Choices, number: Int) -> LostTick? {
+  if choices.log is some(log)
+      and log.on_offer.first_where(it => it.number == number) is some(plank) {
+    return LostTick { number, reason: "became {try obstacle(choices.top, log, plank)}" }
+  }
+
+  LostTick { number, reason: "left the offer" }
+}
+
+view Chooser(top_id: Text, choices: Choices, edit ticks: Text) {
+  live numbers = numbers_in(@ticks)
+  live newly_lost = @numbers.filter_map(number => lost_tick(choices, number))
+  live kept = @numbers.filter(number => lost_tick(choices, number) is none)
+  var lost = List<LostTick>()
+
+  // The number leaves the address too, so that a plank that's given it later isn't ticked.
+  task untick_lost {
+    restart on @newly_lost
+
+    if @newly_lost.is_empty() { return }
+    @lost.extend(@newly_lost)
+    @ticks = written(@kept)
+  }
+
+  fn tick(number: Int, is_ticked: Bool) {
+    others = @kept.filter(it => it != number)
+    @lost.retain(it => it.number != number)
+    @ticks = written(if is_ticked { others + [number] } else { others })
+  }
+
+  if choices.log is not some(_) {
+    <p class="empty">"This log is no longer on the board."</p>
+    <LostTicks lost={@lost}/>
+  }
+  if choices.log is some(log) {
+    planks = matching.widest_first(log.on_offer.filter(plank => @kept.has(plank.number)))
+    set = PlankSet { log_id: log.id, sawyer: log.sawyer, log: log.details, planks }
+    <div class="chooser">
+      <fieldset class="offers" data-never-store="">
+        <legend>"On offer from log {log.details.mark}"</legend>
+        <div>
+          if log.on_offer.is_empty() { <p class="empty">"It has no planks left."</p> }
+          for plank in log.on_offer {
+            <Offer
+              plank={plank}
+              obstacle={obstacle(choices.top, log, plank)}
+              is_ticked={@kept.has(plank.number)}
+              on.tick={tick(plank.number, value)}
+            />
+          }
+        </div>
+      </fieldset>
+      <SetDetails top={choices.top} set={set} is_buyer={true}/>
+    </div>
+    <div class="choice-bar">
+      <div class="choice-notes">
+        <LostTicks lost={@lost}/>
+        <StrandingWarning set={set} reliances={choices.reliances}/>
+      </div>
+      <div class="row">
+        <Summary top={choices.top} planks={planks}/>
+        <AcceptButton
+          deal={Deal { top_id, top: choices.top, set }}
+          shown={log.on_offer}
+          reliances={choices.reliances}
+        />
+      </div>
+    </div>
+  }
+}
+
+view Offer(plank: Plank, obstacle: Text?, is_ticked: Bool, on.tick: Bool) {
+  <label>
+    <input
+      type="checkbox"
+      checked={is_ticked}
+      disabled={obstacle is not none}
+      on.change={on.tick(checked)}
+    />
+    <span>
+      "No. {plank.number}: {plank.size.label()}"
+      if obstacle is some(reason) { <small>"It's {reason}."</small> }
+    </span>
+    <span class="number">{dollars(plank.price)}</span>
+  </label>
+}
+
+view LostTicks(lost: List<LostTick>) {
+  for reason in Set.of(lost.map(it => it.reason)).into_list() {
+    numbers = lost.filter(it => it.reason == reason).map(it => it.number).sorted()
+    <p class="alert warning" role="alert">"Unticked {plank_numbers(numbers)}, which {reason}."</p>
+  }
+}
+
+// This stays in view while the list of planks scrolls.
+view Summary(top: Top, planks: List<Plank>) {
+  live width = tally.trimmed_width(top, planks)
+  live short_by = top.size.width.sixteenths - @width
+
+  <div class="choice-summary" role="status">
+    if @short_by > 0 {
+      <strong class="danger">"{in_inches(@short_by)} short of the width"</strong>
+    } else {
+      <strong>
+        "{in_inches(@width)} wide, {board_feet(tally.waste(top, planks))} bd ft of waste"
+      </strong>
+    }
+    if spare_plank(top, planks) is some(sentence) { <small>{sentence}</small> }
+  </div>
+}
