@@ -97,7 +97,7 @@ pub fn choose_set(top: Top, offered: [Plank]) -> List<Plank>? {
 }
 
 // The claims use these in place of the functions above, so that one slip can't change both.
-spec fn kept_width(top: Top, plank: Plank) -> Int {
+pub spec fn kept_width(top: Top, plank: Plank) -> Int {
   plank.size.width.sixteenths - top.trim.sixteenths - top.trim.sixteenths
 }
 
