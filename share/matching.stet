@@ -80,6 +80,9 @@ pub fn choose_set(top: Top, offered: [Plank]) -> List<Plank>? {
 
   fitting = widest_first(offered.filter(plank => misfit(top, plank.size) is none))
   prove span(top, fitting) == span(top, usable)
+  prove every plank in fitting {
+    fitting.count(it => it == plank) <= offered.count(it => it == plank)
+  }
 
   var reached = 0
   for at, plank in fitting {

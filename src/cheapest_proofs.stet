@@ -114,3 +114,18 @@ proof fn order_is_ignored(top: Top, offered: [Plank], set: [Plank], listed: [Pla
     if beats(other, listed) { beats(other, set) }
   }
 }
+
+pub proof fn choice_is_within_reach(top: Top, offered: [Plank], set: [Plank]) {
+  require every plank in set { offered.has(plank) and matching.is_usable(top, plank) }
+  require set.all_distinct(plank => plank.number)
+  claim matching.span(top, set) <= matching.reach(top, offered)
+
+  if offered.last() is some(plank) {
+    earlier = offered[..offered.size - 1]
+    if set.find(plank) is some(at) {
+      choice_is_within_reach(top, earlier, set.without(at))
+    } else {
+      choice_is_within_reach(top, earlier, set)
+    }
+  }
+}

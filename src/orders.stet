@@ -151,10 +151,12 @@ export mutation accept(user: User, edit db: State, edit tx: Tx, seen: Seen<Deal>
   log = logs.find(db, user, set.log_id)
   Seen.of(seen.value.top).check_unchanged(top, message: has_changed("This top"))
   Seen.of(set.log).check_unchanged(log.details, message: has_changed("That log"))
-  for plank in set.planks { check_on_offer(plank, log) }
+  proof sets.sound_sets_are_choices(db, user, top, log, set)
+  check_on_offer(set.planks, log.on_offer)
   check_makes_top(top, set)
 
   numbers = in_order(set).planks.map(plank => Int(plank.number))
+  prove every number in numbers { numbers.count(it => it == number) == 1 }
   order = Order { log_id: log.id, log: set.log, numbers, buyer_id: user.id, accepted_at: tx.now }
   reassign(edit db.planks, order, from: none, to: top_id)
   db.orders.insert(top_id, order)
@@ -169,24 +171,35 @@ fn has_changed(thing: Str) -> Text {
   "{thing} has changed since you saw it, so nothing was ordered. Look it over again."
 }
 
-fn check_on_offer(plank: Plank, log: ListedLog) {
-  offered = log.on_offer.first_where(it => it.number == plank.number)
-  message: Text = if offered is none {
-    "Plank {plank.number} is no longer on offer, so nothing was ordered."
+fn check_on_offer(planks: [Plank], on_offer: [Plank]) {
+  claim succeeds == every plank in planks { on_offer.has(plank) }
+
+  missing = planks.first_where(plank => not on_offer.has(plank)) else return
+  message: Text = if on_offer.any(plank => plank.number == missing.number) {
+    has_changed("Plank {missing.number}")
   } else {
-    has_changed("Plank {plank.number}")
+    "Plank {missing.number} is no longer on offer, so nothing was ordered."
   }
 
-  Seen.of(some(plank)).check_unchanged(offered, message: message)
+  fail calls.invalid(message).with_code("changed_elsewhere")
 }
 
 // The page never sends a set that fails here.
 fn check_makes_top(top: Top, set: PlankSet) {
+  claim succeeds
+    == (set.log.wood == top.wood
+      and (every plank in set.planks { matching.is_usable(top, plank) })
+      and set.planks.all_distinct(plank => plank.number)
+      and matching.span(top, set.planks) >= top.size.width.sixteenths)
+
   if set.log.wood != top.wood {
     fail calls.invalid("That log is the wrong wood, so nothing was ordered.")
   }
 
   for at, plank in set.planks {
+    invariant set.planks[..at].all_distinct(it => it.number)
+    invariant every it in set.planks[..at] { matching.is_usable(top, it) }
+
     if set.planks[..at].any(it => it.number == plank.number) {
       fail calls.invalid("Plank {plank.number} is listed twice, so nothing was ordered.")
     }

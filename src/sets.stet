@@ -1,4 +1,7 @@
 // What each log can do for a top: make it, or fall short.
+part sets_proofs
+
+import server/backend { User }
 import ../share/lumber { LogDetails, Plank, Top }
 import ../share/matching { Misfit }
 import ../share/reliance { Reliance }
@@ -80,11 +83,32 @@ pub fn suggest(top: Top, offered: [ListedLog]) -> List<Suggestion> {
 
 // A log's cheapest set is only worth showing if it costs less than its widest-first one.
 fn suggestions_from(top: Top, log: ListedLog) -> List<Suggestion> {
+  claim if log.on_offer.all_distinct(plank => plank.number) { are_its_sets(top, log, result) }
+
   set = set_from(top, log) else return []
   widest = Suggestion { kind: :widest_first, set }
   planks = cheapest.choose_set(top, log.on_offer) else panic("a log with a set has a cheapest")
   if tally.price(planks) >= tally.price(set.planks) { return [widest] }
   [Suggestion { kind: :cheapest, set: PlankSet { ..set, planks } }, widest]
+}
+
+// A log that can make the top has its widest-first set. Before that comes its cheapest, just when
+// some choice of its planks costs less.
+spec fn are_its_sets(top: Top, log: ListedLog, found: [Suggestion]) -> Bool {
+  widest = set_from(top, log) else return found.is_empty()
+  found.last() == Suggestion { kind: :widest_first, set: widest } and match found {
+    [_] => every other: List<Plank> {
+      if cheapest.is_choice(top, log.on_offer, other) {
+        tally.cents(other) >= tally.cents(widest.planks)
+      }
+    }
+    [first, _] => first.kind is :cheapest
+      and first.set == PlankSet { ..widest, planks: first.set.planks }
+      and cheapest.is_cheapest(top, log.on_offer, first.set.planks)
+      and matching.is_widest_first(first.set.planks)
+      and tally.cents(first.set.planks) < tally.cents(widest.planks)
+    else => false
+  }
 }
 
 fn rank(set: PlankSet) -> (Int, Int) { (tally.price(set.planks).units, tally.volume(set.planks)) }

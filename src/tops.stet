@@ -2,6 +2,7 @@
 import calls { Edit, Seen }
 import server/backend { Tx, User }
 import ../share/lumber { Top }
+import ../share/matching
 import ../share/reliance { Reliance }
 import ../share/tally
 import ./access
@@ -80,13 +81,26 @@ export query compare(user: User, db: State, id: Text) -> Comparison {
   }
 
   claim if succeeds {
-    every it in result.sets { sets.is_sound(db, result.top, it.set) }
+    every it in result.sets {
+      sets.is_sound(db, result.top, it.set) and matching.is_widest_first(it.set.planks)
+    }
   }
 
   claim if succeeds {
     every log in board {
       if sets.can_make(result.top, log) {
         any it in result.sets { it.kind is :widest_first and it.set.log_id == log.id }
+      }
+    }
+  }
+
+  // No choice of a log's planks makes the top for less than a set that's shown for that log.
+  claim if succeeds {
+    every other: PlankSet {
+      if sets.is_sound(db, result.top, other) and access.is_shown_offers(db, user, other.log_id) {
+        any it in result.sets {
+          it.set.log_id == other.log_id and tally.cents(it.set.planks) <= tally.cents(other.planks)
+        }
       }
     }
   }
@@ -98,9 +112,7 @@ export query compare(user: User, db: State, id: Text) -> Comparison {
   Posting { top, posted_at } = access.posting(db, user, id)
   offered = logs.visible_to(db, user)
   suggested = sets.suggest(top, offered)
-  prove every log in offered {
-    if sets.set_from(top, log) is some(set) { sets.is_sound(db, top, set) }
-  }
+  proof sets.suggestions_are_right(db, user, top, offered, suggested)
 
   Comparison {
     id,
