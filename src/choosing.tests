@@ -167,7 +167,8 @@ test "the warning about another top follows the ticks" {
 
 test "a warning that arrives while a choice is being confirmed means accepting again" {
   play(() => {
-    yard = open_yard()
+    (yard, has_namesake) = (open_yard(), each(false, true))
+    if has_namesake { _ = yard.buyer.send(Server.tops.post(harvest_table())) }
     tab = yard.choose([1, 4])
     tab.click("Accept for $410.00")
     _ = yard.buyer.send(Server.tops.post(harvest_table()))

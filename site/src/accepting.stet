@@ -55,7 +55,7 @@ pub view AcceptButton(deal: Deal, shown: List<Plank>, reliances: List<Reliance>)
         // A warning that came meanwhile was drawn behind the dialog, if at all.
         warned = reliance.stranded(reliances, set.log_id, set.planks)
         stranded = reliance.stranded(@reliances_now, set.log_id, set.planks)
-        if stranded.any(title => not warned.has(title)) {
+        if stranded.any(title => stranded.count(it => it == title) > warned.count(it => it == title)) {
           fail calls.invalid("Nothing has been ordered yet. {warning_about(stranded)}")
         }
 
