@@ -164,6 +164,9 @@ export mutation accept(user: User, edit db: State, edit tx: Tx, seen: Seen<Deal>
 }
 
 fn in_order(set: PlankSet) -> PlankSet {
+  claim result.log_id == set.log_id and result.log == set.log
+  claim is_permutation(result.planks, set.planks) and matching.is_widest_first(result.planks)
+
   PlankSet { ..set, planks: matching.widest_first(set.planks) }
 }
 
