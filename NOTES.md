@@ -49,7 +49,7 @@ Privacy:
 - The board and a log's screen quote widest-first sets, and say that a top's screen may have a cheaper one.
 - From any open set, the buyer can choose among all that its log has on offer, starting with that set's planks. One that's too short, thin or narrow, or of the wrong wood, gives the reason and can't be ticked. The ticks are in the page's address, so they last through a reload.
 - A choice that falls short says by how much, has no figure for waste, and can't be accepted. A spare plank is allowed, and counts as waste. If the top would be spanned without the narrowest ticked plank, the page and the question before accepting say so.
-- If a ticked plank leaves the offer or stops being usable, the page names it and unticks it, and doesn't tick it again if it comes back. One that's repriced or resized, and still usable, stays ticked.
+- If a ticked plank leaves the offer or stops being usable, the page names it and unticks it, and doesn't tick it again if it comes back. One that's repriced or resized, and still usable, stays ticked. A plank goes by its number, so one that's withdrawn and replaced before the page hears of it counts as edited.
 - What's accepted is the set as it was when the question was asked, even if the page has since come to suggest another. If the set changed between being opened and being asked about, the question says so.
 - A log's details are its mark, wood, drying and note. A change to its sawyer's name, or to its other planks, doesn't stop an order.
 - A plank that trimming would use up is left out.

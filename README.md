@@ -1,6 +1,6 @@
 # Boards for One Tabletop
 
-A table shop's lumber board. The buyer posts the tops that are to be built, and sawyers list their planks by the log that each came from. For every log, the board takes the planks that are long and thick enough, widest first, until they span the top after trimming. The buyer compares those sets by price and waste, sees each drawn to scale, and accepts one. Its sawyer gets an email, and the order can be printed for the workshop. If the buyer cancels, they can report planks gone, and those stay off the board until their sawyer puts them back.
+A table shop's lumber board. The buyer posts the tops that are to be built, and sawyers list their planks by the log that each came from. For every log, the board takes the planks that are long and thick enough, widest first, until they span the top after trimming. A top's screen also has each log's cheapest set, if that costs less. The buyer compares those sets by price and waste, sees each drawn to scale, and accepts one, or chooses a log's planks by hand. Its sawyer gets an email, and the order can be printed for the workshop. If the buyer cancels, they can report planks gone, and those stay off the board until their sawyer puts them back.
 
 ## Starting it
 
@@ -16,14 +16,17 @@ To work on it, use `stet run --watch`, `stet test` and `stet prove`. They need N
 ## What's proved
 What the server shows:
 - **A set comes from one log.** Each set that's suggested for a top has only planks that are on offer, which means neither sold nor reported gone. They're of one saved log of that wood, each once, at their saved sizes and prices. Each plank is long and thick enough, and together they reach the full width with both edges of each trimmed.
-- **Widest first.** Planks are taken and listed widest first, then the cheaper, then the lower number. None is passed over, and none could be left out.
-- **No log is missed.** Every log that the user may see, and whose sawyer is marked as selling, gets a set if its planks on offer can make the top. Each other one of that wood with planks on offer is listed as falling short, by the right amount, nearest first.
-- **The cheapest comes first.** Sets are in order of price, and then of waste. A set's price is the sum of its planks', and its waste is their volume less the top's. The board has just the tops with no order, each with its number of sets and a set that no log undercuts.
-- **The warning.** A set comes with one just when accepting it would leave no log for another top on the board that has one now.
+- **Widest first.** Every set lists its planks widest first, then the cheaper, then the lower number. A widest-first set takes them in that order. None is passed over, and none could be left out.
+- **No choice costs less.** No choice of a log's planks on offer makes the top for less than a set that the top's screen is sent for that log. A log has a cheapest set just when some choice costs less than its widest-first one. No other choice beats that set on price, then waste, then the number of planks, and then the lowest plank number that the other lacks.
+- **No log is missed.** Every log that the user may see, and whose sawyer is marked as selling, gets a widest-first set if its planks on offer can make the top. Each other one of that wood with planks on offer is listed as falling short, by the right amount, nearest first.
+- **The cheapest comes first.** Sets of both kinds are in order of price, and then of waste. A set's price is the sum of its planks', and its waste is their volume less the top's. The board has just the tops with no order, each with the number of logs that can make it, and the widest-first set with the lowest price.
+- **The warning.** For any planks of a log of the top's wood, suggested or ticked, what the page is sent yields a warning just when taking them would leave no log for another top on the board that has one now. That the page asks about the planks that it shows is only tested.
+- **Choosing by hand.** Only the shop's people are sent a log to choose from. It has just that log's planks on offer, at their saved sizes and prices.
 - **A log's screen is sent everything.** It gets every open top of the log's wood and no other, and just the log's sold planks and its gone ones, at their saved sizes and prices.
 
 What the server saves:
-- **The buyer gets what they saw.** Accepting orders just the top, planks, sizes and prices that the page sent, and those planks make the top. The order is in that buyer's name, and is then shown with those same planks, to the shop and to its sawyer alone. A buyer isn't refused a set that's still the one suggested, for a top that's unchanged and still needs one.
+- **The buyer gets what they saw.** Accepting orders just the top, planks, sizes and prices that the page sent, and those planks make the top. They're from one log, each once, and are listed widest first. The order is in that buyer's name, and is then shown with those same planks, to the shop and to its sawyer alone.
+- **One rule for accepting.** It goes through just when a buyer asks, the top is unchanged and still needs lumber, the log's details are unchanged, and the planks make the top and are each on offer at the size and price that were sent.
 - **All or none.** Whichever mutation saves an order sells every plank that it lists, and a plank is only sold as part of an order. Canceling marks the planks that were named as gone, and puts the rest back on offer. It's refused if it names a plank that isn't in the order.
 - **A gone plank stays gone.** A plank only becomes gone when its order is canceled, and keeps its number, size and price. It's never ordered while it's gone. Only its sawyer can put it back or withdraw it, and editing it doesn't put it back.
 - **Nothing else changes.** Each of today's mutations of a top, a log, a plank or an order leaves every other row alone, apart from a removed log's planks, and the planks of an order that's placed or canceled.
@@ -51,16 +54,17 @@ What stays private:
 ## What's only tested
 - **That nothing else gives a price or a phone away, and that no sawyer learns an email address.** Tests play a scene twice, with different prices, phones or addresses, and compare all that another sawyer is sent, by any route. The two queries that send addresses are only for the shop's people.
 - **That an invitation ends when its sender could no longer send it.** src/invitations.tests compares the server with a plain model on generated changes to accounts. The compiler checks that only the code which keeps this rule can invite someone, set a role or disable someone.
-- **That the other valid requests go through,** without a panic. src/model.tests compares the server with a plain model on generated offers, sales, cancellations and planks that are gone.
+- **That the other valid requests go through,** without a panic. src/model.tests compares the server with a plain model on generated offers, sales of every kind of set, cancellations and planks that are gone.
 - **That a sawyer is marked as selling** just while their account is an enabled sawyer's. The compiler checks that only the two functions which keep that mark can set a role or disable someone.
 - **The limit on a sawyer's logs.** It's proved that no change adds a log without passing that test, but the count itself is only tested.
 - **What happens between people:** races, screens that are behind, lost replies, crashes, and strangers who call the server directly.
-- **The page and the mail.** That includes reading sizes, that the page shows what it was sent and sends the set and the ticks that it showed, the address beside a sawyer's name, which planks a letter calls gone, rounded figures such as board feet and percentages, the order of the tops, and the drawings. A test fails the mail in generated ways, and checks that a sawyer who goes by their letters holds just the planks that are sold.
+- **Speed.** test/full_logs.py fails if the built server takes a second to answer for a 96” top with 50 logs of 99 planks. It doesn't time the browser.
+- **The page and the mail.** That includes reading sizes, that the page shows what it was sent and sends the set and the ticks that it showed, what a cheapest set saves, a choice's shortfall or spare plank, unticking a plank that's lost, the address beside a sawyer's name, which planks a letter calls gone, rounded figures such as board feet and percentages, the order of the tops, and the drawings. A test fails the mail in generated ways, and checks that a sawyer who goes by their letters holds just the planks that are sold.
 
 ## Finding your way
-NOTES.md has the rules and the open questions. share/matching.stet chooses a set, src/state.stet has the saved data and its rules, src/access.stet says who may see what, and src/privacy.stet proves that secrets are kept. The other files in src/ export what the screens in site/src/ call.
+NOTES.md has the rules and the open questions. share/matching.stet chooses a widest-first set, src/cheapest.stet finds the cheapest, src/state.stet has the saved data and its rules, src/access.stet says who may see what, and src/privacy.stet proves that secrets are kept. The other files in src/ export what the screens in site/src/ call.
 
-The page uses Stet's look, data tables, dialogs, toasts, icons and avatars. It leaves out extra/zoomable, since each drawing fits whole, and the combobox, since twelve woods fit a select. No row has enough buttons for a menu, and the set table chooses the open set in place of tabs, so that the sets can be sorted. A set's few planks are a list beside their drawing, and not a data table, so that they stay in the order that's drawn.
+The page uses Stet's look, data tables, dialogs, toasts, icons and avatars. It leaves out extra/zoomable, since each drawing fits whole, and the combobox, since twelve woods fit a select. No row has enough buttons for a menu, and the set table chooses the open set in place of tabs, so that the sets can be sorted. A set's few planks are a list beside their drawing, and not a data table, so that they stay in the order that's drawn. The planks to choose from are plain checkboxes, since a data table's selection has no disabled rows and its phone cards would be tall, and the combobox's picker is for finding an option by typing.
 
 ## Putting it online
 Stet's pages are experimental. Run `stet accept` after changing a saved type. Back up before an upgrade, since an earlier release may refuse the data afterward, as one from before gone planks does.
