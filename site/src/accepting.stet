@@ -55,7 +55,7 @@ pub view AcceptButton(deal: Deal, shown: List<Plank>, reliances: List<Reliance>)
         // A warning that came meanwhile was drawn behind the dialog, if at all.
         warned = reliance.stranded(reliances, set.log_id, set.planks)
         stranded = reliance.stranded(@reliances_now, set.log_id, set.planks)
-        if stranded.any(title => stranded.count(it => it == title) > warned.count(it => it == title)) {
+        if stranded.any(title => times_in(stranded, title) > times_in(warned, title)) {
           fail calls.invalid("Nothing has been ordered yet. {warning_about(stranded)}")
         }
 
@@ -68,6 +68,9 @@ pub view AcceptButton(deal: Deal, shown: List<Plank>, reliances: List<Reliance>)
     "Accept for {@price}"
   </button>
 }
+
+// Two tops may have the same title.
+fn times_in(titles: [Text], title: Str) -> Int { titles.count(it => it == title) }
 
 // What the sawyer has typed comes last, where it can't disguise their address or the rest.
 fn detail(deal: Deal, at_first: Deal, email: Str) -> Text {
