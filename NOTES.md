@@ -1,12 +1,12 @@
 # Notes
 
 ## Open questions
-There are none.
+- Pricing by the board foot is asked to reprice "every plank in the log", but an order's prices can't change while it stands. That rule is kept: sold planks keep their prices, even if their order is canceled later, and the rest are repriced. Is that what's wanted for a log that's partly sold?
 
 ## Rules that always hold
 Who may see and do what:
 - **A visitor** can only join or sign in.
-- **A sawyer** sees the tops that still need lumber, and their own logs, planks, sets and orders. Only they can add, change or withdraw their logs and planks, or put back a plank that's gone.
+- **A sawyer** sees the tops that still need lumber, and their own logs, planks, sets and orders. Only they can add, change, reprice or withdraw their logs and planks, or put back a plank that's gone.
 - **A buyer** sees everything on offer. Only a buyer can post, change or remove a top, choose planks, accept a set, or cancel or receive an order. A buyer can't offer planks.
 - **An admin** is a buyer who also gives out roles.
 - Nobody gets in by an invitation whose sender could no longer send it. Once they're disabled, or given too low a role, it ends as if withdrawn, and for good. Its sender is whoever last invited that person or set their role. The exception is an invitation from before senders were kept, which has none.
@@ -27,6 +27,10 @@ Sets and orders:
 - A change to a top, a log, a plank or an order leaves the others alone.
 - An order that has been received can't be canceled.
 - A plank that's reported gone is never suggested or ordered until its own sawyer puts it back. It counts toward no set, shortfall or warning, for any top.
+
+Pricing by the board foot:
+- Repricing saves just the prices that the sawyer was shown, right to the cent, or saves nothing.
+- It changes only the prices of that one log's unsold planks.
 
 Privacy:
 - No sawyer can find out another's prices, phone or email address, or where their own set ranks.
@@ -49,7 +53,7 @@ Privacy:
 - The board and a log's screen quote widest-first sets, and say that a top's screen may have a cheaper one.
 - From any open set, the buyer can choose among all that its log has on offer, starting with that set's planks. One that's too short, thin or narrow, or of the wrong wood, gives the reason and can't be ticked. The ticks are in the page's address, so they last through a reload.
 - A choice that falls short says by how much, has no figure for waste, and can't be accepted. A spare plank is allowed, and counts as waste. If the top would be spanned without the narrowest ticked plank, the page and the question before accepting say so.
-- If a ticked plank leaves the offer or stops being usable, the page names it and unticks it, and doesn't tick it again if it comes back. One that's repriced or resized, and still usable, stays ticked. A plank goes by its number, so one that's withdrawn and replaced before the page hears of it counts as edited.
+- If a ticked plank leaves the offer or stops being usable, the page names it and unticks it, and doesn't tick it again if it comes back. One that's repriced or resized, and still usable, stays ticked.
 - What's accepted is the set as it was when the question was asked, even if the page has since come to suggest another. If the set changed between being opened and being asked about, the question says so.
 - A log's details are its mark, wood, drying and note. A change to its sawyer's name, or to its other planks, doesn't stop an order.
 - A plank that trimming would use up is left out.
@@ -57,6 +61,12 @@ Privacy:
 - A sawyer can't give two of their logs the same mark, whatever its capitals, extra spaces or invisible characters.
 - A sawyer can't add a log while they have 500, not counting those that the shop has bought from.
 - A plank has a number from 1 to 99, which no other plank of its log has. Its price is for the whole plank, in dollars.
+- A plank is known by its number alone, so one that's withdrawn and replaced before a page hears of it counts as edited.
+- On a log's screen, its sawyer can price it by the board foot, at a rate of $0.01 to $1,000 in whole cents. A log with no unsold planks doesn't offer this. The rate isn't kept, and nobody is emailed.
+- At a rate, a plank costs the rate times its length, width and thickness in inches, divided by 144. That's rounded once, to the nearest cent, with half a cent going up. A gone plank is repriced too, and stays gone.
+- Before confirming a rate, the sawyer sees every plank's old and new price, and both totals. A sold plank is marked, and counts in both at the price that it keeps.
+- If an unsold plank's new price would be under $0.01 or over $50,000, nothing is saved, and the sawyer is told the lowest-numbered such plank.
+- If the log's planks are no longer as they were shown, confirming a rate saves nothing, and tells the sawyer to look again. That includes one that has been sold, freed from its order, reported gone or put back. A change to the log's details doesn't stop it.
 - A log's screen has every plank that's sold or gone. While the log is on the board, it also has every open top of its wood.
 - Tops are listed by the day that they're needed. One whose day has passed is marked, and stays on the board.
 - When canceling an order, the buyer may tick which of its planks are gone, and no others. None is ticked at first. In the same step, the rest go back on offer and its top goes back on the board. No record of the order is shown afterward.
