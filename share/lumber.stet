@@ -61,6 +61,9 @@ pub data LogDetails { mark: Mark, wood: Wood, drying: Drying = :kiln_dried, note
 pub type Usd = Decimal(2)
 pub type Price = Usd where 0.01 <= it <= 50_000, "Enter a price from $0.01 to $50,000."
 
+// Dollars for a board foot.
+pub type Rate = Usd where 0.01 <= it <= 1_000, "Enter a rate from $0.01 to $1,000."
+
 // A plank goes by its number within its log, which the sawyer writes on its end.
 pub type PlankNumber = Int where 1 <= it <= 99, "Enter a number from 1 to 99."
 

@@ -1,5 +1,5 @@
 // Adding up planks. Volumes are in cubic sixteenths of an inch, so that they're exact.
-import ./lumber { Dimensions, Plank, Top, Usd }
+import ./lumber { Dimensions, Plank, Rate, Top, Usd }
 import ./matching
 
 // A board foot is 12 by 12 by 1 inches.
@@ -24,6 +24,11 @@ pub fn price(planks: [Plank]) -> Usd {
 // This is rounded to the nearest cent.
 pub fn price_per_board_foot(plank: Plank) -> Usd {
   Usd.units(rounded_quotient(plank.price.units * board_foot, volume_of(plank.size)))
+}
+
+// This is rounded to the nearest cent, with half a cent going up.
+pub fn price_at(rate: Rate, size: Dimensions) -> Usd {
+  Usd.units(rounded_quotient(rate.units * volume_of(size), board_foot))
 }
 
 // How wide the planks are side by side, in sixteenths of an inch, once their edges are trimmed.

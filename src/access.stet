@@ -227,6 +227,18 @@ pub fn plank_to_change(db: State, user: User, key: PlankKey) -> Plank {
   priced(db, user, key, saved)
 }
 
+pub data ListedPlank { plank: Plank, sold_for: Text?, is_gone: Bool }
+
+// Gives all of a log's planks, sold and gone ones too, in the order of their numbers.
+pub fn planks_to_reprice(db: State, user: User, log_id: Str) -> List<ListedPlank> {
+  _ = log_to_change(db, user, log_id)
+  saved_planks(db.planks, log_id).map(((key, saved)) => ListedPlank {
+    plank: priced(db, user, key, saved),
+    sold_for: saved.sold_for,
+    is_gone: saved.is_gone,
+  })
+}
+
 // ## Orders
 
 pub spec fn is_shown_order(db: State, user: User, top_id: Str) -> Bool {

@@ -12,6 +12,7 @@ import ./main { play }
 import ./orders { Deal, ListedOrder }
 import ./people { invited }
 import ./planks { Terms }
+import ./repricing
 import ./reset
 import ./sets { PlankSet }
 import ./tops
@@ -146,6 +147,7 @@ fn guess_at_lumber(outsider: TestClient, top_id: Text, log_id: Text) {
   _ = outsider.post_call(Server.tops.post(top))
   _ = outsider.post_call(Server.tops.update(top_id, Edit.of(top, top)))
   _ = outsider.post_call(Server.tops.remove(top_id, Seen.of(top)))
+  _ = outsider.post_call(Server.repricing.preview(log_id, 7.25))
 
   for number in 1..=2 {
     slab = plank(number, "96", "40", "2", 100)

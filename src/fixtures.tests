@@ -2,11 +2,12 @@
 import calls { Edit, ExportCall, Seen }
 import server/scenarios { TestClient }
 import ../share/inches { inches }
-import ../share/lumber { Dimensions, LogDetails, Plank, Price, Top }
+import ../share/lumber { Dimensions, LogDetails, Plank, Price, Rate, Top, Usd }
 import ./account { Contact, joined, signed_in }
 import ./logs
 import ./orders { Deal }
 import ./planks { Terms }
+import ./repricing { Repricing }
 import ./sets { PlankSet }
 import ./tops
 
@@ -71,7 +72,15 @@ pub fn w20_planks() -> List<Plank> {
   ]
 }
 
+pub const w20_as_offered: List<Usd> = [180, 160, 140, 110, 85, 60, 50]
+pub const w20_at_7_25: List<Usd> = [174, 154.67, 135.33, 116, 91.83, 72.50, 120.83]
+
 pub fn offer_w20(sawyer: TestClient) -> Text { offer_log(sawyer, walnut("W20"), w20_planks()) }
+
+// Plank 2 is as small as a plank can be, and plank 3 as large.
+pub fn extreme_planks() -> List<Plank> {
+  [plank(1, "96", "12", "2", 100), plank(2, "18", "1", "1/4", 5), plank(3, "288", "96", "8", 900)]
+}
 
 // W20 makes this too, but Amos's log is too short.
 pub fn harvest_table() -> Top {
@@ -121,6 +130,25 @@ pub fn Yard.edit_log(self, to: LogDetails) {
 
 pub fn Yard.withdraw(self, number: Int) {
   @eli.send(Server.planks.withdraw(@log_id, Seen.of(w20_planks()[number - 1])))
+}
+
+pub fn Yard.preview(self, rate: Rate) -> Repricing {
+  @eli.send(Server.repricing.preview(@log_id, rate))
+}
+
+pub fn Yard.order(self, numbers: [Int]) {
+  @buyer.send(Server.orders.accept(Seen.of(@deal(numbers))))
+}
+
+pub fn Yard.cancel(self, gone: List<Int>) {
+  @buyer.send(Server.orders.cancel(Seen.of(@buyer.send(Server.orders.one(@top_id))), gone))
+}
+
+// The log's prices, in the order of its planks' numbers, as its own screen is sent them.
+pub fn saved_prices(viewer: TestClient, log_id: Text) -> List<Usd> {
+  log = viewer.send(Server.logs.one(log_id))
+  all = log.on_offer + log.gone + log.sold.map(it => it.plank)
+  all.sorted_by(it => it.number).map(it => Usd(it.price))
 }
 
 pub fn numbers_of(listed: [Plank]) -> List<Int> { listed.map(it => Int(it.number)) }

@@ -3,12 +3,13 @@
 // secrets.
 import calls { Edit, Seen }
 import server/backend { Tx, User }
-import ../share/lumber { Plank, PlankNumber }
+import ../share/lumber { Plank, PlankNumber, Rate }
 import ./access
 import ./account { Contact }
 import ./logs { ListedLog }
 import ./orders { Deal, ListedOrder }
 import ./planks { Terms }
+import ./repricing
 import ./state { Order, PlankKey, SavedLog, State }
 import ./tops
 
@@ -58,6 +59,7 @@ pub type Query =
   | comparison(id: Text)
   | choices(id: Text, log_id: Text)
   | prospects(id: Text)
+  | preview(log_id: Text, rate: Rate)
 
 pub fn queries_keep_secrets(db: State, other: State, user: User, query: Query) -> ProofOnly<Bool>
     fails nothing {
@@ -76,6 +78,7 @@ pub fn queries_keep_secrets(db: State, other: State, user: User, query: Query) -
     :comparison(id) => agree(db, other, it => tops.compare(user, it, id))
     :choices(id, log_id) => agree(db, other, it => tops.choices(user, it, id, log_id))
     :prospects(id) => agree(db, other, it => tops.for_log(user, it, id))
+    :preview(log_id, rate) => agree(db, other, it => repricing.preview(user, it, log_id, rate))
   }
 
   proof_only(if differ_in_secrets(db, other, user) { are_same })

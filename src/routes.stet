@@ -8,6 +8,7 @@ import ./order_mail
 import ./orders
 import ./people
 import ./planks
+import ./repricing
 import ./reset
 import ./state { database }
 import ./tops
@@ -26,6 +27,7 @@ pub fn add(edit router: backend.Router) {
   orders.add_routes(edit router)
   people.add_routes(edit router)
   planks.add_routes(edit router)
+  repricing.add_routes(edit router)
   reset.add_routes(edit router)
   tops.add_routes(edit router)
   backend.add_sign_out(edit router, database)
