@@ -12,7 +12,7 @@ import ./main { play }
 import ./orders { Deal, ListedOrder }
 import ./people { invited }
 import ./planks { Terms }
-import ./repricing
+import ./repricing { PriceChange, Repricing }
 import ./reset
 import ./sets { PlankSet }
 import ./tops
@@ -148,6 +148,13 @@ fn guess_at_lumber(outsider: TestClient, top_id: Text, log_id: Text) {
   _ = outsider.post_call(Server.tops.update(top_id, Edit.of(top, top)))
   _ = outsider.post_call(Server.tops.remove(top_id, Seen.of(top)))
   _ = outsider.post_call(Server.repricing.preview(log_id, 7.25))
+
+  changes = [1, 2].map(number => PriceChange {
+    was: ListedPlank { plank: plank(number, "96", "40", "2", 100), sold_for: none, is_gone: false },
+    new_price: 160,
+  })
+
+  _ = outsider.post_call(Server.repricing.confirm(Seen.of(Repricing { log_id, rate: 3, changes })))
 
   for number in 1..=2 {
     slab = plank(number, "96", "40", "2", 100)

@@ -136,6 +136,11 @@ pub fn Yard.preview(self, rate: Rate) -> Repricing {
   @eli.send(Server.repricing.preview(@log_id, rate))
 }
 
+// The call that saves W20's prices at this rate, as they'd be shown now.
+pub fn Yard.repricing(self, rate: Rate) -> ExportCall<()> {
+  Server.repricing.confirm(Seen.of(@preview(rate)))
+}
+
 pub fn Yard.order(self, numbers: [Int]) {
   @buyer.send(Server.orders.accept(Seen.of(@deal(numbers))))
 }

@@ -37,7 +37,7 @@ claim never uses private_rows.Private.new except [planks.save]
 // one there before you list it here.
 claim never uses access.price except [
   logs.list, logs.one, logs.remove, planks.update, planks.withdraw, planks.put_back,
-  repricing.preview,
+  repricing.preview, repricing.confirm,
   tops.list, tops.compare, tops.choices, tops.for_log,
   orders.list, orders.one, orders.accept, orders.receive, orders.cancel,
 ]

@@ -2,8 +2,9 @@
 // each person is shown after each one. The model uses none of the code that it checks.
 import calls { Edit, Seen }
 import server/scenarios { Reply, TestClient, kill, start }
-import ../share/lumber { Plank, Top }
+import ../share/lumber { Plank, Rate, Top, Usd }
 import ../share/reliance
+import ./access { ListedPlank }
 import ./account { signed_in }
 import ./cheapest { slow_cheapest }
 import ./fixtures { offer_log, plank, sized, walnut }
@@ -12,6 +13,7 @@ import ./main { play }
 import ./orders { Deal, ListedOrder }
 import ./people { invited }
 import ./planks { Terms }
+import ./repricing { PriceChange, Repricing }
 import ./roles { Role }
 import ./sets { PlankSet, Suggestion }
 import ./tops
@@ -25,6 +27,7 @@ type Action =
   | offer_or_change(log: OneOfThree, sawn: Sawn)
   | withdraw(log: OneOfThree, place: OneOfThree)
   | put_back(log: OneOfThree, place: OneOfThree)
+  | reprice(log: OneOfThree, rate: OneOfThree, is_stale: Bool)
   | accept(top: OneOfThree, place: OneOfThree)
   | accept_as_first_seen(top: OneOfThree)
   | accept_by_hand(top: OneOfThree, log: OneOfThree, places: Ticks, is_stale: Bool)
@@ -32,6 +35,9 @@ type Action =
   | receive(place: OneOfThree)
   | switch_elis_role
   | crash
+
+// The first puts every 72” plank on half a cent.
+const rates: List<Rate> = [3.33, 7.25, 1_000]
 
 type Actions = List<Action> where it.size <= 12
 
@@ -143,6 +149,30 @@ fn Model.stranded_by(self, deal: Deal) -> List<Text> {
     .map(((_, top)) => Text(top.title))
 }
 
+// Each plank's number, size and price, its top if it's sold, and whether it's gone.
+fn Model.stock_of(self, log: ModelLog) -> List<ListedPlank> {
+  log.planks.sorted_by(it => it.number).map(held => ListedPlank {
+    plank: held,
+    sold_for: @orders
+      .first_where(it => it.deal.set.log_id == log.id and it.deal.set.planks.has(held))
+      .map(it => copy it.deal.top_id),
+    is_gone: log.gone.has(held.number),
+  })
+}
+
+// Every plank here is 2” thick, and a whole number of inches long and of half inches wide.
+fn Model.repricing(self, log: ModelLog, rate: Rate) -> Repricing {
+  changes = @stock_of(log).map(was => {
+    size = was.plank.size
+    cubic_inches = (size.length.sixteenths / 16) * (size.width.sixteenths / 8)
+    (cents, rest) = (rate.units * cubic_inches / 144, rate.units * cubic_inches % 144)
+    rounded = Usd.units(if rest >= 72 { cents + 1 } else { cents })
+    PriceChange { was, new_price: if was.sold_for is none { rounded } else { was.plank.price } }
+  })
+
+  Repricing { log_id: log.id, rate, changes }
+}
+
 // ## The server beside it
 
 data Shop { clients: Map<Text, TestClient>, model: Model, at_first: Model }
@@ -217,6 +247,27 @@ fn Shop.put_back(edit self, at: Int, place: Int) {
       name == log.sawyer and not @model.is_buyer(name) and not @model.is_sold(log.id, found.number)
     if went_through(@client(name).post_call(call), is_allowed) {
       @model.logs[at].gone.retain(number => number != found.number)
+    }
+  }
+}
+
+// `screen` is how things stood when the sawyer looked.
+fn Shop.reprice(edit self, screen: Model, at: Int, rate: Rate) {
+  log = copy @model.logs[at]
+  shown = screen.repricing(screen.logs[at], rate)
+  current = @model.repricing(log, rate)
+  may_price =
+    not @model.is_buyer(log.sawyer) and log.planks.any(it => not @model.is_sold(log.id, it.number))
+  preview = Server.repricing.preview(log.id, rate)
+  if went_through(@client(log.sawyer).post_call(preview), may_price) {
+    expect @client(log.sawyer).send(preview) == current
+  }
+
+  for name in ["admin", "eli", "amos"] {
+    reply = @client(name).post_call(Server.repricing.confirm(Seen.of(shown)))
+    if went_through(reply, name == log.sawyer and may_price and shown == current) {
+      @model.logs[at].planks =
+        shown.changes.map(it => Plank { ..it.was.plank, price: it.new_price })
     }
   }
 }
@@ -326,6 +377,10 @@ fn play_both(actions: [Action]) {
         :offer_or_change(log, sawn) => shop.offer_or_change(log, sawn.plank())
         :withdraw(log, place) => shop.withdraw(log, place)
         :put_back(log, place) => shop.put_back(log, place)
+        :reprice(log, rate, is_stale) => {
+          screen = if is_stale { copy shop.at_first } else { copy shop.model }
+          shop.reprice(screen, log, rates[rate])
+        }
         :accept(top, place) => shop.accept(copy shop.model, top, place)
         :accept_as_first_seen(top) => shop.accept(copy shop.at_first, top, 0)
         :accept_by_hand(top, log, places, is_stale) => {
@@ -386,4 +441,14 @@ test "the server agrees with the model on what can be done once planks are repor
   // This takes planks 3 and 2 of the only log that's long enough, and reports the widest gone.
   start_with: List<Action> = [:accept(2, 0), :cancel(0, [2])]
   play_both(start_with + actions)
+}
+
+test "the server agrees with the model on repricing logs that have sold and gone planks"
+    with scenarios {
+  play_both([
+    :reprice(1, 0, true), :reprice(1, 1, true), :accept(2, 0), :reprice(0, 1, true),
+    :reprice(0, 1, false), :cancel(0, [2]), :reprice(0, 2, false), :crash, :put_back(0, 2),
+    :accept_by_hand(1, 2, [0, 1, 2], false), :reprice(2, 0, false), :switch_elis_role,
+    :reprice(0, 0, false),
+  ])
 }

@@ -145,11 +145,11 @@ test "one buyer receives an order while another cancels it, and just one goes th
   })
 }
 
-// Sends two calls at once, and returns which went through. The other has to be told why it didn't.
+// Sends the calls at once, and returns which went through. Each other has to be told why it didn't.
 pub fn winner_of(rivals: [Call]) -> Int {
-  statuses = simulate(only: [], () => tasks.map_index(2, i => rivals[i].send().status()))
+  statuses = simulate(only: [], () => tasks.map_index(rivals.size, i => rivals[i].send().status()))
   expect statuses.count(status => status == 200) == 1
-  expect statuses.count(status => 400 <= status < 500) == 1
+  expect statuses.count(status => 400 <= status < 500) == rivals.size - 1
   statuses.find(200) else never
 }
 

@@ -68,7 +68,8 @@ export mutation put_back(user: User, edit db: State, log_id: Text, seen: Seen<Pl
   db.planks.put(key, SavedPlank { size: plank.size })
 }
 
-fn save(edit db: State, user: User, key: PlankKey, terms: Terms) {
+// This is for a plank that the user may change, and that isn't sold.
+pub fn save(edit db: State, user: User, key: PlankKey, terms: Terms) {
   db.planks.put(key, SavedPlank { size: terms.size, is_gone: db.planks.get(key)?.is_gone == true })
   db.prices.put(key, Private(user.id, terms.price))
 }

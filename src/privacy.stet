@@ -9,7 +9,7 @@ import ./account { Contact }
 import ./logs { ListedLog }
 import ./orders { Deal, ListedOrder }
 import ./planks { Terms }
-import ./repricing
+import ./repricing { Repricing }
 import ./state { Order, PlankKey, SavedLog, State }
 import ./tops
 
@@ -90,6 +90,7 @@ pub type Guess =
   | update(log_id: Text, number: PlankNumber, change: Edit<Terms>)
   | withdraw(log_id: Text, seen: Seen<Plank>)
   | put_back(log_id: Text, seen: Seen<Plank>)
+  | reprice(Seen<Repricing>)
   | remove_log(Seen<ListedLog>)
   | accept(Seen<Deal>)
   | receive(Seen<ListedOrder>)
@@ -102,6 +103,7 @@ fn send(user: User, edit db: State, edit tx: Tx, guess: Guess) -> Terms? {
     :update(log_id, number, change) => return planks.update(user, edit db, log_id, number, change)
     :withdraw(log_id, seen) => planks.withdraw(user, edit db, log_id, seen)
     :put_back(log_id, seen) => planks.put_back(user, edit db, log_id, seen)
+    :reprice(seen) => repricing.confirm(user, edit db, seen)
     :remove_log(seen) => logs.remove(user, edit db, seen)
     :accept(seen) => orders.accept(user, edit db, edit tx, seen)
     :receive(seen) => orders.receive(user, edit db, edit tx, seen)

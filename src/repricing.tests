@@ -1,12 +1,16 @@
-import calls { Seen }
-import server/scenarios
-import ../share/lumber { Usd }
+import calls { Edit, Seen }
+import server/scenarios { anonymous, checkpoint, kill, start, wait }
+import ../share/lumber { LogDetails, Usd }
 import ./account { joined }
 import ./fixtures {
-  extreme_planks, offer_log, open_yard, plank, saved_prices, w20_as_offered, w20_at_7_25, walnut,
+  extreme_planks, numbers_of, offer_log, offer_w14, sized, open_yard, plank, saved_prices,
+  w20_as_offered, w20_at_7_25, w20_planks, walnut,
 }
 import ./main { play }
-import ./orders
+import ./logs
+import ./orders { winner_of }
+import ./planks
+import ./tops
 
 with scenarios
 
@@ -79,5 +83,167 @@ test "a log has nothing to price if it has no planks, or they're all sold" {
     }
 
     expect yard.preview(7.25) fails e and e.message.contains("nothing to price")
+  })
+}
+
+test "confirming saves the prices for good, the sets follow them, and nothing else changes" {
+  play(() => {
+    yard = open_yard()
+    other_id = offer_w14(yard.eli)
+    others = yard.buyer.send(Server.logs.list()).filter(log => log.id != yard.log_id)
+    since = checkpoint()
+    yard.eli.send(yard.repricing(7.25))
+    wait(1m)
+    for name in ["admin", "eli", "amos"] {
+      expect since.outgoing_calls("MAIL {name}@example.com").is_empty()
+    }
+
+    kill()
+    start([])
+    expect saved_prices(yard.eli, yard.log_id) == w20_at_7_25
+    expect yard.buyer.send(Server.logs.list()).filter(log => log.id != yard.log_id) == others
+    expect saved_prices(yard.eli, other_id) == [100, 100, 100, 80]
+    sets = yard.buyer.send(Server.tops.compare(yard.top_id)).sets
+      .filter(it => it.set.log_id == yard.log_id)
+    expect sets.map(it => numbers_of(it.set.planks)) == [[1, 4, 6], [1, 2, 3]]
+    expect sets.map(it => tally.price(it.set.planks)) == [362.50, 464]
+  })
+}
+
+test "a gone plank is repriced, and is still gone" {
+  play(() => {
+    yard = open_yard()
+    yard.order([1, 4, 6])
+    yard.cancel([6])
+    yard.eli.send(yard.repricing(7.25))
+    expect yard.eli.send(Server.logs.one(yard.log_id)).gone == [plank(6, "96", "7 1/2", "2", 72.50)]
+    expect saved_prices(yard.eli, yard.log_id) == w20_at_7_25
+  })
+}
+
+test "an order keeps its prices while the rest of its log is repriced" {
+  play(() => {
+    yard = open_yard()
+    yard.order([1, 4, 6])
+    if each(false, true) {
+      yard.buyer.send(
+        Server.orders.receive(Seen.of(yard.buyer.send(Server.orders.one(yard.top_id))))
+      )
+    }
+
+    orders_before = yard.buyer.send(Server.orders.list())
+    yard.eli.send(yard.repricing(7.25))
+    expect saved_prices(yard.eli, yard.log_id) == [180, 154.67, 135.33, 110, 91.83, 60, 120.83]
+    expect yard.buyer.send(Server.orders.list()) == orders_before
+  })
+}
+
+type Meanwhile = offered | withdrawn | widened | too_large | repriced | sold | freed | put_back
+
+test "nothing is saved if the log's planks have changed since the preview" {
+  play(() => {
+    (yard, meanwhile) = (open_yard(), each(Meanwhile.all))
+    if meanwhile is :freed | :put_back { yard.order([1, 4, 6]) }
+    if meanwhile is :put_back { yard.cancel([6]) }
+    confirming = yard.repricing(40)
+    match meanwhile {
+      :offered => yard.eli.send(Server.planks.offer(yard.log_id, plank(8, "96", "9", "2", 80)))
+      :withdrawn => yard.withdraw(5)
+      :widened => yard.change(plank(2, "96", "16 1/16", "2", 160))
+      :too_large => yard.change(plank(2, "288", "96", "8", 160))
+      :repriced => yard.change(plank(2, "96", "16", "2", 160.01))
+      :sold => yard.order([1, 4, 6])
+      :freed => yard.cancel([])
+      :put_back => yard.eli.send(Server.planks.put_back(yard.log_id, Seen.of(w20_planks()[5])))
+    }
+
+    before = yard.eli.send(Server.logs.list())
+    expect yard.eli.send(confirming) fails e and e.code == "changed_elsewhere"
+    expect yard.eli.send(Server.logs.list()) == before
+  })
+}
+
+test "a change to the log's details, or to another log, doesn't stop a repricing" {
+  play(() => {
+    yard = open_yard()
+    confirming = yard.repricing(7.25)
+    yard.edit_log(LogDetails { ..walnut("W21"), note: "Curly" })
+    _ = offer_w14(yard.eli)
+    yard.eli.send(confirming)
+    expect saved_prices(yard.eli, yard.log_id) == w20_at_7_25
+  })
+}
+
+test "a request with a wrong price, a wrong rate or a plank left out saves nothing" {
+  play(() => {
+    yard = open_yard()
+    yard.order([1, 4, 6])
+    var sent = yard.preview(7.25)
+    match each(0..5) {
+      0 => sent.changes[6].new_price = 120.84
+      1 => sent.changes[0].new_price = 174
+      2 => sent.rate = 7.26
+      3 => _ = sent.changes.pop()
+      else => sent.changes[0].was.sold_for = none
+    }
+
+    expect yard.eli.send(Server.repricing.confirm(Seen.of(sent))) fails e and e.kind is :invalid
+    expect saved_prices(yard.eli, yard.log_id) == w20_as_offered
+  })
+}
+
+test "a request for a rate that puts one plank out of range leaves the others' prices alone" {
+  play(() => {
+    eli = joined("eli")
+    id = offer_log(eli, walnut("W1"), extreme_planks())
+    shown = eli.send(Server.repricing.preview(id, 7.25))
+    refusals: List<(Rate, Text)> = [(0.15, "plank 2"), (32.56, "plank 3")]
+    for (rate, named) in refusals {
+      expect eli.send(Server.repricing.confirm(Seen.of(Repricing { ..shown, rate }))) fails e
+        and e.message.contains(named)
+      expect saved_prices(eli, id) == [100, 5, 900]
+    }
+  })
+}
+
+test "the buyer, another sawyer and a visitor can't preview or reprice a sawyer's log" {
+  play(() => {
+    yard = open_yard()
+    (confirming, before) = (yard.repricing(7.25), yard.buyer.send(Server.logs.list()))
+    for (other, kind) in [
+      (yard.buyer, calls.CallErrorKind.forbidden),
+      (yard.amos, calls.CallErrorKind.not_found),
+      (anonymous(), calls.CallErrorKind.signed_out),
+    ] {
+      expect other.send(Server.repricing.preview(yard.log_id, 7.25)) fails e and e.kind == kind
+      expect other.send(confirming) fails e and e.kind == kind
+    }
+
+    expect yard.buyer.send(Server.logs.list()) == before
+  })
+}
+
+test "when two rates and an order race, just one of them is saved" {
+  play(() => {
+    yard = open_yard()
+    winner = winner_of([
+      yard.eli.new_call(yard.repricing(7.25)),
+      yard.eli.new_call(yard.repricing(6)),
+      yard.buyer.new_call(Server.orders.accept(Seen.of(yard.deal([1, 4, 6])))),
+    ])
+
+    w20_at_6: List<Usd> = [144, 128, 112, 96, 76, 60, 100]
+    expect saved_prices(yard.eli, yard.log_id) == [w20_at_7_25, w20_at_6, w20_as_offered][winner]
+    expect yard.ordered().is_empty() == (winner != 2)
+  })
+}
+
+test "a crash or a failing disk never leaves a log partly repriced" {
+  play(() => {
+    yard = open_yard()
+    confirming = yard.repricing(7.25)
+    reply = simulate(() => yard.eli.post_call(confirming))
+    prices = saved_prices(yard.eli, yard.log_id)
+    expect prices == w20_at_7_25 or (prices == w20_as_offered and reply.end != :status(200))
   })
 }
