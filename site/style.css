@@ -71,6 +71,15 @@ small.danger { color: var(--destructive); font-weight: 600 }
 .plank-buttons { display: flex; gap: 0.25rem; justify-content: end }
 .plank-buttons > button { margin-inline: 0 }
 
+/* Pricing by the board foot. Only the planks scroll, so the totals and the buttons stay in view. */
+.reprice { width: 30rem }
+.price-table { max-height: max(8rem, 100dvh - 21rem) }
+.price-table td:first-child { white-space: normal }
+.price-table .badge { margin-inline: 0 }
+.price-totals { display: flex; justify-content: space-between; gap: 1rem; margin: 0 }
+.price-totals dd { margin: 0; font-size: 1.125rem; font-weight: 600 }
+.price-totals > :last-child { text-align: end }
+
 .parties > div { display: grid; align-content: start }
 
 @media print { .shell > header, main header button, .set-details button { display: none } }

@@ -10,6 +10,7 @@ import ./layout { Shell }
 import ./log_form { LogEditor }
 import ./plank_forms { NewPlankForm }
 import ./plank_table { PlankTable }
+import ./reprice_dialog { RepriceButton }
 import ./sawyer_email { SawyerEmail }
 import ./wording { dollars, in_inches }
 
@@ -44,7 +45,10 @@ view LogScreen(id: Text) at "/logs/{id}" in Shell {
 
   if not @is_buyer { <NewPlankForm log={@log}/> }
   <section>
-    <h2>"Planks"</h2>
+    <header>
+      <h2>"Planks"</h2>
+      if not @is_buyer { <RepriceButton log={@log}/> }
+    </header>
     <PlankTable log={@log} may_change={not @is_buyer}/>
   </section>
   <section>
