@@ -16,7 +16,9 @@ pub view RepriceButton(log: ListedLog) {
   if not log.on_offer.is_empty() or not log.gone.is_empty() {
     <button on.click={@is_open = true}>"Price by the board foot"</button>
   }
-  if @is_open { <RepriceDialog log_id={log.id} on.close={@is_open = false}/> }
+  if @is_open {
+    <RepriceDialog log_id={log.id} on.close={@is_open = false}/>
+  }
 }
 
 view RepriceDialog(log_id: Text, on.close) {
@@ -31,6 +33,7 @@ view RepriceDialog(log_id: Text, on.close) {
   }
 
   fn save(prices: Repricing) {
+    // allow(unchecked-edit): `prices` is the preview as it came, which no refresh changes.
     await Server.repricing.confirm(Seen.of(prices)) catch e {
       if e.code == "changed_elsewhere" { @shown = none }
       fail e
@@ -42,6 +45,7 @@ view RepriceDialog(log_id: Text, on.close) {
 
   <dialog.Dialog class="reprice" aria-label="Price by the board foot" on.close={on.close()}>
     // Both steps share one form, so that a refusal shows in it until the next press.
+    // allow(unchecked-edit): the field starts from the last rate that was typed, which isn't saved.
     <form
       data-never-store=""
       on.submit={if @shown is some(prices) { await save(prices) } else { await show_prices(form) }}
@@ -86,6 +90,7 @@ view PriceTable(prices: Repricing) {
     old_price: change.was.plank.price,
     new_price: change.new_price,
   })
+
   live columns = [
     column("name", "Plank", sortable: false),
     column("old_price", "Old", sortable: false),
@@ -111,7 +116,11 @@ view PriceTable(prices: Repricing) {
     <small class="muted">"Sold planks keep their prices, and count in both totals."</small>
   }
   <dl class="price-totals">
-    <div><dt>"Old total"</dt><dd>{dollars(Usd.units(@rows.sum(row => row.old_price.units)))}</dd></div>
-    <div><dt>"New total"</dt><dd>{dollars(Usd.units(@rows.sum(row => row.new_price.units)))}</dd></div>
+    <div>
+      <dt>"Old total"</dt><dd>{dollars(Usd.units(@rows.sum(row => row.old_price.units)))}</dd>
+    </div>
+    <div>
+      <dt>"New total"</dt><dd>{dollars(Usd.units(@rows.sum(row => row.new_price.units)))}</dd>
+    </div>
   </dl>
 }
