@@ -28,6 +28,8 @@ pub fn price_per_board_foot(plank: Plank) -> Usd {
 
 // This is rounded to the nearest cent, with half a cent going up.
 pub fn price_at(rate: Rate, size: Dimensions) -> Usd {
+  claim is_price_in(rate, size, result.units, result.units)
+
   Usd.units(rounded_quotient(rate.units * volume_of(size), board_foot))
 }
 
@@ -53,6 +55,12 @@ pub fn rounded_quotient(amount: Int, divisor: Int) -> Int { (amount + divisor / 
 
 // Claims use these in place of the functions above, so that one slip can't change both.
 pub spec fn cents(planks: [Plank]) -> Int { planks.sum(plank => plank.price.units) }
+
+// The exact price is at most half a cent below `least` cents, and under half a cent above `most`.
+pub spec fn is_price_in(rate: Rate, size: Dimensions, least: Int, most: Int) -> Bool {
+  exact = rate.units * (size.length.sixteenths * size.width.sixteenths * size.thickness.sixteenths)
+  (2 * least - 1) * 144 * 4096 <= 2 * exact < (2 * most + 1) * 144 * 4096
+}
 
 pub spec fn wood_in(planks: [Plank]) -> Int {
   planks.sum(plank => {

@@ -229,8 +229,49 @@ pub fn plank_to_change(db: State, user: User, key: PlankKey) -> Plank {
 
 pub data ListedPlank { plank: Plank, sold_for: Text?, is_gone: Bool }
 
-// Gives all of a log's planks, sold and gone ones too, in the order of their numbers.
+// These are all of the log's planks, sold and gone ones too, in the order of their numbers.
+pub spec fn are_all_planks(db: State, log_id: Str, listed: [ListedPlank]) -> Bool {
+  (every it in listed { is_saved_as(db, log_id, it.plank, it.sold_for, it.is_gone) })
+    and (every later in 0..listed.size {
+      every earlier in 0..later { listed[earlier].plank.number < listed[later].plank.number }
+    })
+    and every number: Int {
+      if db.planks.row((log_id, number)) is not none {
+        any it in listed { it.plank.number == number }
+      }
+    }
+}
+
+// There's only one way to list a log's planks.
+pub proof fn listings_are_equal(db: State, log_id: Text, a: [ListedPlank], b: [ListedPlank]) {
+  claim if are_all_planks(db, log_id, a) and are_all_planks(db, log_id, b) { a == b }
+
+  if are_all_planks(db, log_id, a) and are_all_planks(db, log_id, b) {
+    listings_begin_alike(db, log_id, a, b, a.size)
+    listings_begin_alike(db, log_id, b, a, b.size)
+  }
+}
+
+proof fn listings_begin_alike(db: State, log_id: Text, a: [ListedPlank], b: [ListedPlank], n: Int) {
+  require are_all_planks(db, log_id, a) and are_all_planks(db, log_id, b) and 0 <= n <= a.size
+  claim n <= b.size and every i in 0..n { a[i] == b[i] }
+
+  if n > 0 {
+    listings_begin_alike(db, log_id, a, b, n - 1)
+    prove any i in n - 1..b.size { b[i].plank.number == a[n - 1].plank.number }
+    prove any i in n - 1..a.size { a[i].plank.number == b[n - 1].plank.number }
+    prove a[n - 1].plank.number == b[n - 1].plank.number
+  }
+}
+
+pub spec fn is_own_log(db: State, user: User, log_id: Str) -> Bool {
+  user.role <= 0 and db.logs.row(log_id)?.sawyer_id == user.id
+}
+
 pub fn planks_to_reprice(db: State, user: User, log_id: Str) -> List<ListedPlank> {
+  claim succeeds == is_own_log(db, user, log_id)
+  claim if succeeds { are_all_planks(db, log_id, result) }
+
   _ = log_to_change(db, user, log_id)
   saved_planks(db.planks, log_id).map(((key, saved)) => ListedPlank {
     plank: priced(db, user, key, saved),

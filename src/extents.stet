@@ -23,6 +23,17 @@ pub spec fn only_log_and_its_planks_change(before: State, after: State, id: Text
     and every key: PlankKey { key.0 == id or is_same_plank(before, after, key) }
 }
 
+pub spec fn only_unsold_prices_change(before: State, after: State, log_id: Text) -> Bool {
+  identical(after, State { ..before, planks: after.planks, prices: after.prices })
+    and every key: PlankKey {
+      if key.0 == log_id and before.planks.row(key) is some(plank) and plank.sold_for is none {
+        after.planks.row(key) == plank
+      } else {
+        is_same_plank(before, after, key)
+      }
+    }
+}
+
 pub spec fn only_order_changes(before: State, after: State, top_id: Text) -> Bool {
   identical(after, State { ..before, orders: after.orders })
     and after.orders.differs_only_at(before.orders, top_id)

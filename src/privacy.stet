@@ -67,6 +67,10 @@ pub fn queries_keep_secrets(db: State, other: State, user: User, query: Query) -
 
   proof listings_agree(db, other, user)
   proof lists_agree(db, other, user)
+  if query is :preview(log_id, _) {
+    proof planks_agree(db, other, user, log_id)
+  }
+
   are_same = match query {
     :log(id) => agree(db, other, it => logs.one(user, it, id))
     :logs => agree(db, other, it => logs.list(user, it))
@@ -85,12 +89,12 @@ pub fn queries_keep_secrets(db: State, other: State, user: User, query: Query) -
 }
 
 // Every mutation that's sent a price or a phone, which could be a guess at someone else's.
+// Repricing has a proof of its own below, since one for them all is too large for the prover.
 pub type Guess =
   | offer(log_id: Text, plank: Plank)
   | update(log_id: Text, number: PlankNumber, change: Edit<Terms>)
   | withdraw(log_id: Text, seen: Seen<Plank>)
   | put_back(log_id: Text, seen: Seen<Plank>)
-  | reprice(Seen<Repricing>)
   | remove_log(Seen<ListedLog>)
   | accept(Seen<Deal>)
   | receive(Seen<ListedOrder>)
@@ -103,7 +107,6 @@ fn send(user: User, edit db: State, edit tx: Tx, guess: Guess) -> Terms? {
     :update(log_id, number, change) => return planks.update(user, edit db, log_id, number, change)
     :withdraw(log_id, seen) => planks.withdraw(user, edit db, log_id, seen)
     :put_back(log_id, seen) => planks.put_back(user, edit db, log_id, seen)
-    :reprice(seen) => repricing.confirm(user, edit db, seen)
     :remove_log(seen) => logs.remove(user, edit db, seen)
     :accept(seen) => orders.accept(user, edit db, edit tx, seen)
     :receive(seen) => orders.receive(user, edit db, edit tx, seen)
@@ -130,6 +133,20 @@ pub fn guesses_tell_sawyers_nothing(
   proof_only(if differ_in_secrets(old db, old other, user) { identical(first, second) })
 }
 
+pub fn repricing_tells_nothing(
+  edit db: State,
+  edit other: State,
+  user: User,
+  seen: Seen<Repricing>,
+) -> ProofOnly<Bool> fails nothing {
+  claim result
+
+  proof planks_agree(db, other, user, seen.value.log_id)
+  first = outcome(() => repricing.confirm(user, edit db, seen))
+  second = outcome(() => repricing.confirm(user, edit other, seen))
+  proof_only(if differ_in_secrets(old db, old other, user) { identical(first, second) })
+}
+
 proof fn listings_agree(db: State, other: State, user: User) {
   claim if differ_in_secrets(db, other, user) {
     every id: Text {
@@ -151,6 +168,14 @@ proof fn listings_agree(db: State, other: State, user: User) {
         }
       }
     }
+  }
+}
+
+proof fn planks_agree(db: State, other: State, user: User, log_id: Text) {
+  claim if differ_in_secrets(db, other, user)
+      and access.planks_to_reprice(db, user, log_id) returns a
+      and access.planks_to_reprice(other, user, log_id) returns b {
+    identical(a, b)
   }
 }
 
