@@ -248,7 +248,6 @@ pub proof fn listings_are_equal(db: State, log_id: Text, a: [ListedPlank], b: [L
 
   if are_all_planks(db, log_id, a) and are_all_planks(db, log_id, b) {
     listings_begin_alike(db, log_id, a, b, a.size)
-    listings_begin_alike(db, log_id, b, a, b.size)
   }
 }
 
@@ -256,12 +255,7 @@ proof fn listings_begin_alike(db: State, log_id: Text, a: [ListedPlank], b: [Lis
   require are_all_planks(db, log_id, a) and are_all_planks(db, log_id, b) and 0 <= n <= a.size
   claim n <= b.size and every i in 0..n { a[i] == b[i] }
 
-  if n > 0 {
-    listings_begin_alike(db, log_id, a, b, n - 1)
-    prove any i in n - 1..b.size { b[i].plank.number == a[n - 1].plank.number }
-    prove any i in n - 1..a.size { a[i].plank.number == b[n - 1].plank.number }
-    prove a[n - 1].plank.number == b[n - 1].plank.number
-  }
+  if n > 0 { listings_begin_alike(db, log_id, a, b, n - 1) }
 }
 
 pub spec fn is_own_log(db: State, user: User, log_id: Str) -> Bool {

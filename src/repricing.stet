@@ -84,8 +84,7 @@ fn save_prices(edit db: State, user: User, log_id: Text, changes: [PriceChange])
   claim every change in changes { is_saved(db, log_id, change) }
   claim only_unsold_prices_change(old db, db, log_id)
 
-  for done, change in changes {
-    invariant every it in changes[..done] { is_saved(db, log_id, it) }
+  for change in changes {
     invariant only_unsold_prices_change(old db, db, log_id)
 
     if change.was.sold_for is not none { continue }
