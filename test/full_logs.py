@@ -1,5 +1,5 @@
 #!/usr/bin/env python3
-# Fills the built server with logs of 99 planks, and times a top of the greatest width.
+# Fills the built server with logs of 99 planks, and times a top of the greatest width, and repricing.
 import json, os, re, subprocess, sys, tempfile, time, urllib.error, urllib.request, uuid
 from concurrent.futures import ThreadPoolExecutor
 
@@ -22,6 +22,13 @@ class Client:
             if cookies := reply.headers.get_all("Set-Cookie"):
                 self.cookie = "; ".join(cookie.split(";")[0] for cookie in cookies)
             return json.loads(reply.read() or "null")
+
+    def is_refused(self, name, /, **arguments):
+        try:
+            self.call(name, **arguments)
+        except urllib.error.HTTPError as refusal:
+            return refusal.code == 400
+        return False
 
     # Takes the best of three, since other tests share the machine.
     def timed(self, name, /, **arguments):
@@ -78,6 +85,16 @@ def check(output):
     )
     buyer.timed("tops/list")
     buyer.timed("tops/for_log", log_id=log_id)
+
+    shown = eli.timed("repricing/preview", log_id=log_id, rate="6.00")
+    for rate in [None, "", 0, -5, 7.255, 1000.01]:
+        assert eli.is_refused("repricing/preview", log_id=log_id, rate=rate)
+        assert eli.is_refused("repricing/confirm", seen=shown | {"rate": rate})
+    eli.call("repricing/confirm", seen=shown)
+    assert [it["price"] for it in eli.call("logs/one", id=log_id)["on_offer"]] == list(range(33, 132))
+
+    # A preview whose old prices are its new ones can be confirmed again and again.
+    eli.timed("repricing/confirm", seen=eli.call("repricing/preview", log_id=log_id, rate="6.00"))
 
     choices = buyer.timed("tops/choices", id=top_id, log_id=log_id)
     log = choices["log"]
