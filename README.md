@@ -1,6 +1,6 @@
 # Boards for One Tabletop
 
-A table shop's lumber board. The buyer posts the tops that are to be built, and sawyers list their planks by the log that each came from. For every log, the board takes the planks that are long and thick enough, widest first, until they span the top after trimming. A top's screen also has each log's cheapest set, if that costs less. The buyer compares those sets by price and waste, sees each drawn to scale, and accepts one, or chooses a log's planks by hand. Its sawyer gets an email, and the order can be printed for the workshop. If the buyer cancels, they can report planks gone, and those stay off the board until their sawyer puts them back.
+A table shop's lumber board. The buyer posts the tops that are to be built, and sawyers list their planks by the log that each came from. For every log, the board takes the planks that are long and thick enough, widest first, until they span the top after trimming. A top's screen also has each log's cheapest set, if that costs less. The buyer compares those sets by price and waste, sees each drawn to scale, and accepts one, or chooses a log's planks by hand. Its sawyer gets an email, and the order can be printed for the workshop. If the buyer cancels, they can report planks gone, and those stay off the board until their sawyer puts them back. A sawyer can price all of a log's unsold planks at once, by the board foot.
 
 ## Starting it
 
@@ -22,6 +22,7 @@ What the server shows:
 - **The cheapest comes first.** Sets of both kinds are in order of price, and then of waste. A set's price is the sum of its planks', and its waste is their volume less the top's. The board has just the tops with no order, each with the number of logs that can make it, and the widest-first set with the lowest price.
 - **The warning.** For any planks of a log of the top's wood, suggested or ticked, what the page is sent yields a warning just when taking them would leave no log for another top on the board that has one now. That the page asks about the planks that it shows is only tested.
 - **Choosing by hand.** Only the shop's people are sent a log to choose from. It has just that log's planks on offer, at their saved sizes and prices.
+- **Prices by the board foot.** A preview has every plank of the log, with its saved price and its new one. An unsold plank's new price is its board feet times the rate, to the nearest cent, with half a cent going up. A sold plank keeps its price. A preview is given just when the log's own sawyer asks, the log has unsold planks, and each would cost from $0.01 to $50,000. Which plank a refusal names is only tested.
 - **A log's screen is sent everything.** It gets every open top of the log's wood and no other, and just the log's sold planks and its gone ones, at their saved sizes and prices.
 
 What the server saves:
@@ -29,7 +30,8 @@ What the server saves:
 - **One rule for accepting.** It goes through just when a buyer asks, the top is unchanged and still needs lumber, the log's details are unchanged, and the planks make the top and are each on offer at the size and price that were sent.
 - **All or none.** Whichever mutation saves an order sells every plank that it lists, and a plank is only sold as part of an order. Canceling marks the planks that were named as gone, and puts the rest back on offer. It's refused if it names a plank that isn't in the order.
 - **A gone plank stays gone.** A plank only becomes gone when its order is canceled, and keeps its number, size and price. It's never ordered while it's gone. Only its sawyer can put it back or withdraw it, and editing it doesn't put it back.
-- **Nothing else changes.** Each of today's mutations of a top, a log, a plank or an order leaves every other row alone, apart from a removed log's planks, and the planks of an order that's placed or canceled.
+- **Repricing saves what was shown.** It goes through just when the log's own sawyer sends a preview that's right for the log's planks as they are now. Each plank then has the new price that was sent, and keeps its size and whether it's sold or gone. No other log changes, and no sold plank's price. That a refusal saves nothing rests on the store.
+- **Nothing else changes.** Each of today's mutations of a top, a log, a plank or an order leaves every other row alone, apart from a removed log's planks, a repriced log's prices, and the planks of an order that's placed or canceled.
 - **No plank serves two tables.** No two orders ever list the same plank, and none lists one twice.
 - **No row is left without the rest.** Each plank has a log, and a price that belongs to that log's sawyer. Each price has a plank, and each order has a top and at least one plank. A newly offered plank is saved as it was sent.
 - **A deal stays as it was made.** While an order stands, its top, its planks, their prices and their log's mark and wood can't change, and a received order can't be canceled.
@@ -54,15 +56,15 @@ What stays private:
 ## What's only tested
 - **That nothing else gives a price or a phone away, and that no sawyer learns an email address.** Tests play a scene twice, with different prices, phones or addresses, and compare all that another sawyer is sent, by any route. The two queries that send addresses are only for the shop's people.
 - **That an invitation ends when its sender could no longer send it.** src/invitations.tests compares the server with a plain model on generated changes to accounts. The compiler checks that only the code which keeps this rule can invite someone, set a role or disable someone.
-- **That the other valid requests go through,** without a panic. src/model.tests compares the server with a plain model on generated offers, sales of every kind of set, cancellations and planks that are gone.
+- **That the other valid requests go through,** without a panic. src/model.tests compares the server with a plain model on generated offers, repricings, sales of every kind of set, cancellations and planks that are gone.
 - **That a sawyer is marked as selling** just while their account is an enabled sawyer's. The compiler checks that only the two functions which keep that mark can set a role or disable someone.
 - **The limit on a sawyer's logs.** It's proved that no change adds a log without passing that test, but the count itself is only tested.
 - **What happens between people:** races, screens that are behind, lost replies, crashes, and strangers who call the server directly.
-- **Speed.** test/full_logs.py fails if the built server takes a second to answer for a 96” top with 50 logs of 99 planks. It doesn't time the browser.
-- **The page and the mail.** That includes reading sizes, that the page shows what it was sent and sends the set and the ticks that it showed, what a cheapest set saves, a choice's shortfall or spare plank, unticking a plank that's lost, the address beside a sawyer's name, which planks a letter calls gone, rounded figures such as board feet and percentages, the order of the tops, and the drawings. A test fails the mail in generated ways, and checks that a sawyer who goes by their letters holds just the planks that are sold.
+- **Speed.** test/full_logs.py fails if the built server takes a second to answer for a 96” top with 50 logs of 99 planks, or to reprice one of those. It doesn't time the browser.
+- **The page and the mail.** That includes reading sizes, that the page shows what it was sent and sends the set and the ticks that it showed, that it confirms the preview that it showed, a repricing's totals, what a cheapest set saves, a choice's shortfall or spare plank, unticking a plank that's lost, the address beside a sawyer's name, which planks a letter calls gone, rounded figures such as board feet and percentages, the order of the tops, and the drawings. A test fails the mail in generated ways, and checks that a sawyer who goes by their letters holds just the planks that are sold.
 
 ## Finding your way
-NOTES.md has the rules and the open questions. share/matching.stet chooses a widest-first set, src/cheapest.stet finds the cheapest, src/state.stet has the saved data and its rules, src/access.stet says who may see what, and src/privacy.stet proves that secrets are kept. The other files in src/ export what the screens in site/src/ call.
+NOTES.md has the rules and the open questions. share/matching.stet chooses a widest-first set, src/cheapest.stet finds the cheapest, src/repricing.stet prices a log by the board foot, src/state.stet has the saved data and its rules, src/access.stet says who may see what, and src/privacy.stet proves that secrets are kept. The other files in src/ export what the screens in site/src/ call.
 
 The page uses Stet's look, data tables, dialogs, toasts, icons and avatars. It leaves out extra/zoomable, since each drawing fits whole, and the combobox, since twelve woods fit a select. No row has enough buttons for a menu, and the set table chooses the open set in place of tabs, so that the sets can be sorted. A set's few planks are a list beside their drawing, and not a data table, so that they stay in the order that's drawn. The planks to choose from are plain checkboxes, since a data table's selection has no disabled rows and its phone cards would be tall, and the combobox's picker is for finding an option by typing.
 
