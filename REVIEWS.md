@@ -1,0 +1,33 @@
+# Reviews
+
+## 2027-01-08, at 240128a
+I found three small bugs, all on the page. None lost data, gave a price away, or saved an order or a price other than the one that was shown.
+
+### What I tried
+- **On the built server:** 1,485 random planks repriced and checked against exact fractions; a repricing that's repeated, or sent by a rival, the buyer or a visitor; 30 races of two orders and a repricing; a kill and a restart; a data file cut in half, which it refuses; odd text in titles, marks and mail; and 600 pieces of news waiting on a full mailbox. With 500 logs of 99 planks and 100 tops, the slowest call that I timed took 0.5 s.
+- **On the page:** odd sizes, rates and dates, in English and German; lost, late and doubled requests; going back during a question; changes to planks, orders and roles under an open screen; tied sets; a printout; and phones from 320 px, upright and sideways.
+
+### Bugs, worst first
+Each was seen in a scene, in the simulated browser and in Chromium. Dining is walnut, 72 × 36 × 1 1/2, and W20 is the log of that name in src/fixtures.tests.
+
+1. **The question before accepting doesn't say that the set has changed, if it was off the screen for a while.**
+   - Input: Eli's W1 is the only log, with planks 1, 2 and 3, each 96 × 13 × 2 at $100. The buyer opens Dining, which shows that set. Eli withdraws plank 3, and 15 seconds later offers a plank 3 of 96 × 13 × 1 1/2 at $100. Once the page has that, the buyer presses "Accept for $300.00".
+   - Right: the question says "This set has changed since you opened it." NOTES.md has "If the set changed between being opened and being asked about, the question says so."
+   - What it did: it asked "Buy 3 planks for $300.00? This orders planks 1, 2 and 3 from eli@example.com (eli), out of log W1." That's word for word the question for the old set, so a buyer who had looked away gets a thinner plank unawares.
+   - It also says nothing if plank 3 comes back at $900, though it does if Eli withdraws and replaces it at once. Nor does it if the set that appears is another sawyer's, or on the screen for choosing planks, if a ticked plank is repriced while the top has someone else's order that's then canceled.
+
+2. **Ticks come back on planks that had left the offer.**
+   - Input: a buyer is choosing W20's planks for Dining, with 1, 4 and 6 ticked. Another buyer orders 1, 4 and 6 for Dining, and the first one's page says "A set has been accepted for this top." The order is then canceled, with no plank reported gone.
+   - Right: the three are named and unticked. NOTES.md has "If a ticked plank leaves the offer or stops being usable, the page names it and unticks it, and doesn't tick it again if it comes back."
+   - What it did: all three were ticked again, with no message, and "Accept for $350.00" could be pressed. That's the very set that a colleague had just canceled.
+
+3. **A board that's left open doesn't mark a top once its day has passed.**
+   - Input: Dining is needed by March 1, 2027. The buyer opens the board on that day, and leaves it open for 24 hours. Eli then withdraws W20's plank 1.
+   - Right: "Was needed by Mar 1, 2027". NOTES.md has "One whose day has passed is marked".
+   - What it did: the card took up the new price, but still said "Needed by Mar 1, 2027", unmarked, until a reload.
+
+### For the owner to decide
+README.md or NOTES.md allows each of these, but they could hurt someone. I saw each happen.
+- **A canceled order's planks go back on offer at the rate from before.** W20's planks 1, 4 and 6 are ordered, Eli reprices the log at $20, and the order is canceled. Those three are then Dining's cheapest set, at $350, where his rate makes them $1,000. This is the open question in NOTES.md.
+- **A sawyer who is disabled when their order is canceled is never told.** Eli is mailed to set planks aside, is disabled, has the order canceled, and is enabled again. No second email comes, and his Orders screen is empty. He may go on holding planks that are back on offer.
+- **Any stranger with an email address can join and read every open top's name and note,** such as "For Mrs Miller". The form for a top says that every sawyer can read them, but not that anyone can become one.
