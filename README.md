@@ -14,38 +14,43 @@ An unused invitation ends once its sender could no longer send it. Invitations t
 To work on it, use `stet run --watch`, `stet test` and `stet prove`. They need Node 22.15 or later, and the tests of the drawings and the printout need Chromium.
 
 ## What's proved
+These are rules about the server. What the page does with its answers is only tested. A plank is *on offer* if it's neither sold nor reported gone, and its sawyer is still selling, which means that they haven't been disabled or joined the shop. The shop's people are shown sets from every log, and a sawyer only from their own.
+
 What the server shows:
-- **A set comes from one log.** Each set that's suggested for a top has only planks that are on offer, which means neither sold nor reported gone. They're of one saved log of that wood, each once, at their saved sizes and prices. Each plank is long and thick enough, and together they reach the full width with both edges of each trimmed.
-- **Widest first.** Every set lists its planks widest first, then the cheaper, then the lower number. A widest-first set takes them in that order. None is passed over, and none could be left out.
-- **No choice costs less.** No choice of a log's planks on offer makes the top for less than a set that the top's screen is sent for that log. A log has a cheapest set just when some choice costs less than its widest-first one. No other choice beats that set on price, then waste, then the number of planks, and then the lowest plank number that the other lacks.
-- **No log is missed.** Every log that the user may see, and whose sawyer is marked as selling, gets a widest-first set if its planks on offer can make the top. Each other one of that wood with planks on offer is listed as falling short, by the right amount, nearest first.
-- **The cheapest comes first.** Sets of both kinds are in order of price, and then of waste. A set's price is the sum of its planks', and its waste is their volume less the top's. The board has just the tops with no order, each with the number of logs that can make it, and the widest-first set with the lowest price.
-- **The warning.** For any planks of a log of the top's wood, suggested or ticked, what the page is sent yields a warning just when taking them would leave no log for another top on the board that has one now. That the page asks about the planks that it shows is only tested.
-- **Choosing by hand.** Only the shop's people are sent a log to choose from. It has just that log's planks on offer, at their saved sizes and prices.
+- **A set comes from one log.** Each suggested set has planks on offer from one log of the top's wood, each once, at their saved sizes and prices. Each plank is long and thick enough, and together they reach the full width with both edges of each trimmed.
+- **Widest first.** Every set lists its planks widest first. Of two that are equally wide, the cheaper comes first, and then the lower number. A widest-first set takes the usable planks in that order, skips none, and stops as soon as they span the top.
+- **No choice costs less.** However you pick a log's planks, you can't make the top for less than that log's lowest-priced set on the top's screen. A separate cheapest set is shown just when it costs less than the widest-first one. Ties go to the least waste, then the fewest planks, then the set with the lowest plank number that the other lacks.
+- **No log is missed.** Every log whose planks on offer can make the top gets a widest-first set. Every other log of that wood with planks on offer is listed as falling short, by the right amount, nearest first.
+- **The cheapest comes first.** A top's sets are in order of price, and then of waste. A set's price is the sum of its planks', and its waste is their volume less the top's.
+- **The board.** It has just the tops with no order. Each comes with the number of logs that can make it, and its lowest-priced widest-first set.
+- **The warning.** The page is sent what it needs to warn the buyer just when some planks, suggested or ticked, would leave no log for another open top that has one now. That it warns about the planks that it shows, and stops for a warning that comes while the buyer confirms, is only tested.
+- **Choosing by hand.** Only the shop's people can ask to choose from a log. They get all its planks on offer to choose from, and no others, at their saved sizes and prices.
 - **Prices by the board foot.** A preview has every plank of the log, with its saved price and its new one. An unsold plank's new price is its board feet times the rate, to the nearest cent, with half a cent going up. A sold plank keeps its price. A preview is given just when the log's own sawyer asks, the log has unsold planks, and each would cost from $0.01 to $50,000. Which plank a refusal names is only tested.
-- **A log's screen is sent everything.** It gets every open top of the log's wood and no other, and just the log's sold planks and its gone ones, at their saved sizes and prices.
+- **A log's screen is sent everything.** It gets the log's planks on offer, its sold ones and its gone ones, at their saved sizes and prices. It also gets every open top of the log's wood, and no other.
 
 What the server saves:
-- **The buyer gets what they saw.** Accepting orders just the top, planks, sizes and prices that the page sent, and those planks make the top. They're from one log, each once, and are listed widest first. The order is in that buyer's name, and is then shown with those same planks, to the shop and to its sawyer alone.
-- **One rule for accepting.** It goes through just when a buyer asks, the top is unchanged and still needs lumber, the log's details are unchanged, and the planks make the top and are each on offer at the size and price that were sent.
-- **All or none.** Whichever mutation saves an order sells every plank that it lists, and a plank is only sold as part of an order. Canceling marks the planks that were named as gone, and puts the rest back on offer. It's refused if it names a plank that isn't in the order.
-- **A gone plank stays gone.** A plank only becomes gone when its order is canceled, and keeps its number, size and price. It's never ordered while it's gone. Only its sawyer can put it back or withdraw it, and editing it doesn't put it back.
-- **Repricing saves what was shown.** It goes through just when the log's own sawyer sends a preview that's right for the log's planks as they are now. Each plank then has the new price that was sent, and keeps its size and whether it's sold or gone. No other log changes, and no sold plank's price. That a refusal saves nothing rests on the store.
-- **Nothing else changes.** Each of today's mutations of a top, a log, a plank or an order leaves every other row alone, apart from a removed log's planks, a repriced log's prices, and the planks of an order that's placed or canceled.
-- **No plank serves two tables.** No two orders ever list the same plank, and none lists one twice.
-- **No row is left without the rest.** Each plank has a log, and a price that belongs to that log's sawyer. Each price has a plank, and each order has a top and at least one plank. A newly offered plank is saved as it was sent.
+- **The buyer gets what their page sent.** Accepting orders just that top and those planks, at those sizes and prices. They're from one log, each once, and make the top. The order is in that buyer's name, and is shown with those same planks, to the shop and to its sawyer alone.
+- **One rule for accepting.** It goes through just when a buyer asks, the top and the log's details are as they were sent, the top still needs lumber, and the planks make it and are each on offer at the size and price that were sent.
+- **All or none.** An order takes every plank that it lists, and a plank is only sold as part of an order. Canceling marks the planks that the buyer named as gone, and frees the rest. It's refused if it names a plank that isn't in the order.
+- **A gone plank stays gone.** A plank only becomes gone when its order is canceled, which leaves its number, size and price as they were. It's never ordered while it's gone. Only its sawyer can put it back or withdraw it, and editing or repricing it doesn't put it back.
+- **Repricing saves the preview that was sent.** It goes through just when the log's own sawyer sends a preview that's right for the log's planks as they are now. Each plank then has that preview's new price, and keeps its size and whether it's sold or gone. No other log changes, and neither does a sold plank's price.
+- **Nothing else changes.** A change to a top, a log, a plank or an order leaves all the others alone. The exceptions are that a removed log loses its planks, a repriced log gets its new prices, and an order that's placed or canceled takes or frees its planks.
+- **No plank serves two tables.** No two standing orders list the same plank, and none lists one twice.
+- **Nothing is saved in part.** Each plank has a log, and a price that belongs to that log's sawyer. Each price has a plank, and each order has a top and at least one plank. A newly offered plank is saved as it was sent. That it's refused if a plank on offer already has its number is only tested.
 - **A deal stays as it was made.** While an order stands, its top, its planks, their prices and their log's mark and wood can't change, and a received order can't be canceled.
 - **Who may change what.** Only a buyer or an admin can change a top or an order. Only its sawyer can change a log, or its planks' sizes and prices.
-- **Who is written to.** Accepting and canceling only ask for a letter to the sawyer of that order's log.
+- **Who is written to.** If accepting or canceling asks for an email, it's for that order's sawyer. That it does ask, and the email's wording and delivery, are only tested.
 
 What stays private:
-- **Prices and phones.** One function can read a saved price, and it answers only the price's sawyer and the shop's people. Nothing that a sawyer gets from a query about logs, tops or orders depends on another sawyer's price, not even a count, the order of a list or a refusal. Nothing that anyone gets from one depends on someone else's phone, unless that person is a party to an order that they may see.
-- **Guessing.** A sawyer who sends a guess at another's price to a mutation gets the same answer whether it's right or wrong.
+- **Prices.** Only its sawyer and the shop's people can read a saved price. When a sawyer asks about logs, tops or orders, nothing in the answer depends on another sawyer's price, not even a count, the order of a list or a refusal.
+- **Phones.** When anyone asks about logs, tops or orders, nothing in the answer depends on someone else's phone, unless that person is the buyer or the sawyer of an order that they may see.
+- **Guessing.** A sawyer who tries a change with a guess at another's price in it gets the same answer whether it's right or wrong.
 
 ### Where the proofs stop
-- They take Stet's store and accounts on trust, including the user and the role that signing in supplies.
+- They take Stet's store and accounts on trust, including the user and the role that signing in supplies, and that a refused change saves nothing.
 - They end at what a query returns, and begin at what a mutation is sent. They say nothing of a call that panics, of a disk that fails, or of how long a reply takes.
 - The privacy proofs cover the calls that are listed in src/privacy.stet. The compiler stops any other from reading a price or a phone, though new code in src/state.stet or its parts could still read the table of phones. They don't show that no mutation copies a secret to where others can read it.
+- They don't say that an edit to a top, a log or a plank saves what was typed, or that a screen that's behind can't overwrite, remove or receive something that has since changed.
 - A new mutation needs a claim of its own that it leaves other rows alone. Those about accounts have none.
 - The rules about changes cover what this version saves.
 
@@ -57,7 +62,7 @@ What stays private:
 - **That nothing else gives a price or a phone away, and that no sawyer learns an email address.** Tests play a scene twice, with different prices, phones or addresses, and compare all that another sawyer is sent, by any route. The two queries that send addresses are only for the shop's people.
 - **That an invitation ends when its sender could no longer send it.** src/invitations.tests compares the server with a plain model on generated changes to accounts. The compiler checks that only the code which keeps this rule can invite someone, set a role or disable someone.
 - **That the other valid requests go through,** without a panic. src/model.tests compares the server with a plain model on generated offers, repricings, sales of every kind of set, cancellations and planks that are gone.
-- **That a sawyer is marked as selling** just while their account is an enabled sawyer's. The compiler checks that only the two functions which keep that mark can set a role or disable someone.
+- **Who is still selling.** The proofs go by the app's own record of that, and tests check that it follows each account. The compiler checks that only the two functions which keep that record can set a role or disable someone.
 - **The limit on a sawyer's logs.** It's proved that no change adds a log without passing that test, but the count itself is only tested.
 - **What happens between people:** races, screens that are behind, lost replies, crashes, and strangers who call the server directly.
 - **Speed.** test/full_logs.py fails if the built server takes a second to answer for a 96” top with 50 logs of 99 planks, or to reprice one of those. It doesn't time the browser.
