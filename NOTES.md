@@ -1,7 +1,7 @@
 # Notes
 
 ## Open questions
-- Pricing by the board foot is asked to reprice "every plank in the log", but an order's prices can't change while it stands. That rule is kept: sold planks keep their prices, even if their order is canceled later, and the rest are repriced. Is that what's wanted for a log that's partly sold?
+None.
 
 ## Rules that always hold
 Who may see and do what:
@@ -31,6 +31,7 @@ Sets and orders:
 Pricing by the board foot:
 - Repricing saves just the prices that the sawyer was shown, right to the cent, or saves nothing.
 - It changes only the prices of that one log's unsold planks.
+- Sold planks keep their prices when their log is repriced, even if the order is canceled later.
 
 Privacy:
 - No sawyer can find out another's prices, phone or email address, or where their own set ranks.
