@@ -53,6 +53,11 @@ pub fn offer_amoss_log(amos: TestClient) -> Text {
 
 pub fn dining_table() -> Top { Top { ..farm_table(), title: "Dining" } }
 
+// It takes three of these planks to make the dining table.
+pub fn offer_w1(sawyer: TestClient, numbers: [Int]) -> Text {
+  offer_log(sawyer, walnut("W1"), numbers.map(number => plank(number, "96", "13", "2", 100)))
+}
+
 // Widest first, planks 1, 2 and 3 make the dining table, for $300. Plank 4 in place of 3 saves $20.
 pub fn offer_w14(sawyer: TestClient) -> Text {
   wide = [1, 2, 3].map(number => plank(number, "96", "13", "2", 100))
