@@ -28,6 +28,9 @@ Sets and orders:
 - An order that has been received can't be canceled.
 - A plank that's reported gone is never suggested or ordered until its own sawyer puts it back. It counts toward no set, shortfall or warning, for any top.
 
+Sizes:
+- A size that's refused saves nothing, and one that's shown can be typed back as it's shown.
+
 Pricing by the board foot:
 - Repricing saves just the prices that the sawyer was shown, right to the cent, or saves nothing.
 - It changes only the prices of that one log's unsold planks.
@@ -46,6 +49,7 @@ Privacy:
 - The buyer posts the size that's needed in the rough, so a plank as long and as thick as the top will do.
 - A plank is offered to the shop, and not for one top. It's considered for every top of its wood while it's on offer.
 - Sizes are in inches, to the sixteenth. A finer size is refused, and not rounded.
+- A fraction of 1 or more is refused in any size, with a message that shows how to write one. The exception is a sawyer's quarters: 4/4 to 10/4, and any even number of quarters. Those count wherever they stand, so `1 5/4` is 2 1/4”.
 - A top or a plank is 18” to 288” long, 1” to 96” wide and 1/4” to 8” thick. The trim is 1/16” to 3”, and a plank costs $0.01 to $50,000.
 - In widest-first order, of two planks that are equally wide, the cheaper comes first, and then the one with the lower number.
 - A log's cheapest set is the choice of its usable planks on offer that makes the top for the lowest price. Ties go to the least waste, then the fewest planks, then the set with the lowest plank number that the other lacks.

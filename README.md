@@ -2,6 +2,9 @@
 
 A table shop's lumber board. The buyer posts the tops that are to be built, and sawyers list their planks by the log that each came from. For every log, the board takes the planks that are long and thick enough, widest first, until they span the top after trimming. A top's screen also has each log's cheapest set, if that costs less. The buyer compares those sets by price and waste, sees each drawn to scale, and accepts one, or chooses a log's planks by hand. Its sawyer gets an email, and the order can be printed for the workshop. If the buyer cancels, they can report planks gone, and those stay off the board until their sawyer puts them back. A sawyer can price all of a log's unsold planks at once, by the board foot.
 
+## Mistakes that it can't catch
+- **A missed space that leaves a proper fraction.** `71/2` is refused, but `13/16` is always taken as written, even if 1 3/16 was meant. So are `11/16`, `15/16` and a sawyer's quarters, such as `12/4`. A size that an earlier release saved with a missed space stays as it was saved.
+
 ## Starting it
 
     stet build

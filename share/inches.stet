@@ -13,7 +13,8 @@ pub Inches is Shown {
 }
 
 pub Inches is FromText {
-  misfit = "must be inches to the nearest sixteenth, such as 1 3/4"
+  misfit =
+    "must be inches to the nearest sixteenth, such as 1 3/4, with a space before the fraction"
 
   // Reads inches, as in "1 3/4", "1.75" or a sawyer's "8/4", after any feet, as in "8' 6".
   fn read(text: Str) -> Inches? {
@@ -61,9 +62,17 @@ fn read_number(text: Str) -> Sixteenths? {
 
 fn read_whole(text: Str) -> Sixteenths? { Sixteenths.of(try text.trim().parse_digits(10)) }
 
+// A fraction of 1 or more has most likely lost a space, as "71/2" has from "7 1/2".
 fn read_fraction(text: Str) -> Sixteenths? {
   (above, some(below)) = text.cut('/') else return none
-  exactly(try read_whole(above), try read_whole(below))
+  (numerator, denominator) = (try read_whole(above), try read_whole(below))
+  if numerator >= denominator and not is_sawyers_quarters(numerator, denominator) { return none }
+  exactly(numerator, denominator)
+}
+
+// Above 10/4, an odd number may have lost a space too, as "13/4" has from "1 3/4".
+fn is_sawyers_quarters(numerator: Int, denominator: Int) -> Bool {
+  denominator == 4 and (numerator <= 10 or numerator % 2 == 0)
 }
 
 // A sixteenth is 0.0625, so four places are enough.

@@ -18,7 +18,7 @@ test "the buyer posts a top, and is told about a mistake first" with scenarios, 
     tab.click("Post")
     expect tab.texts(css(".field-error")) == [
       "Enter from 18 to 288 inches. For feet, write 8'.",
-      "This must be inches to the nearest sixteenth, such as 1 3/4.",
+      "This must be inches to the nearest sixteenth, such as 1 3/4, with a space before the fraction.",
     ]
 
     tab.type("Length", "8'")
