@@ -90,7 +90,7 @@ fn Model.end_stale_invitations(edit self) {
 
 fn Model.expect_people(self) {
   listed = signed_in("admin").send(Server.people.list())
-  expect listed.map(it => (it.email, it.role.name, it.is_invited)).sorted()
+  expect listed.map(it => (Text(it.email), it.role.name, it.is_invited)).sorted()
     == @accounts
       .map((who, it) => (Text("{who}@example.com"), it.role.name, it.invitation is not none))
       .sorted()

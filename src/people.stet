@@ -7,6 +7,7 @@
 import server/backend { After, Staff, Tx, User }
 import server/members
 import server/password_reset
+import ../share/addresses { ShownAddress }
 import ./access
 import ./account
 import ./account { UserName }
@@ -30,7 +31,7 @@ pub fn add_first_admin() {
 pub data Person {
   key id: Text,
   name: Text,
-  email: Text,
+  email: ShownAddress,
   role: Role,
   is_invited: Bool,
   is_disabled: Bool,
@@ -51,7 +52,7 @@ export query list(staff: Staff) -> List<Person> {
 }
 
 // Anyone can take any name, but has had to show that their address is theirs.
-export query sawyer_email(staff: Staff, log_id: Text) -> Text {
+export query sawyer_email(staff: Staff, log_id: Text) -> ShownAddress {
   log = access.log(database.state(), User.of_staff(staff), log_id)
   database.members().get(log.sawyer_id)?.name else panic("a sawyer's account is never removed")
 }
