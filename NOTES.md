@@ -45,6 +45,9 @@ Privacy:
 ## Other rules
 - Anyone who confirms an email address may join as a sawyer, and so can read the posted tops.
 - Names may repeat. So the shop's people see the sawyer's email address beside the name on the open set, in the question before accepting, on a log's screen, and on the order and its printout. A set can't be accepted until the page has that address.
+- Every address is shown in small letters, however it was typed or saved. Capitals don't count when signing in.
+- Nobody can join or be invited with an address that has a character outside ASCII. A domain with a part that begins `xn--` counts as one, since that's how a browser sends such a letter.
+- An account or an invitation that already has such an address still works, and so does ADMIN_EMAIL. Wherever the shop sees that address, it's followed by "[has unusual letters]".
 - The buyer sets the trim for each top. It starts at 1/4” off each of a plank's two edges.
 - The buyer posts the size that's needed in the rough, so a plank as long and as thick as the top will do.
 - A plank is offered to the shop, and not for one top. It's considered for every top of its wood while it's on offer.

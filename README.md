@@ -4,6 +4,7 @@ A table shop's lumber board. The buyer posts the tops that are to be built, and 
 
 ## Mistakes that it can't catch
 - **A missed space that leaves a proper fraction.** `71/2` is refused, but `13/16` is always taken as written, even if 1 3/16 was meant. So are `11/16`, `15/16` and a sawyer's quarters, such as `12/4`. A size that an earlier release saved with a missed space stays as it was saved.
+- **Plain addresses that look alike.** Addresses are shown in small letters, and nobody can join with a character outside ASCII. But e1i@example.com, with a digit, may still look like eli@example.com.
 
 ## Starting it
 

@@ -1,6 +1,7 @@
 // Joining, signing in, and a user's own account.
 import calls { Edit }
 import server/backend { Password, Session, User }
+import ../share/addresses { NewAddress }
 import ../share/joining { anyone_may_join }
 import ./account_mail
 import ./roles { Role }
@@ -39,7 +40,7 @@ export query is_admin(user: User) -> Bool { user.role >= Role.admin.rank() }
 export mutation join(
   edit session: Session,
   name: UserName,
-  email: Text,
+  email: NewAddress,
   password: Password,
   code: Text?,
 ) by anyone {

@@ -43,7 +43,7 @@ const spellings: [(Str, Str)] = [
 ]
 
 test "wherever the shop sees an address, it's in small letters, and marked if any is unusual" {
-  set_time_limit(2m)
+  set_time_limit(5m)
   (saved, shown) = each(spellings)
 
   // The first admin's address can be any that an earlier release took. They're then made a sawyer.

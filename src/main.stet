@@ -55,6 +55,9 @@ claim never uses account.contact_of except [
 claim never uses compression.gzip
 claim never uses compression.compress_response
 
+// Joining takes a NewAddress, as inviting does, so no other code may sign someone up.
+claim never uses backend.sign_up_with_code except [account.join]
+
 // These keep `not_selling` and the invitations in step with the accounts, so no other code may
 // change those.
 claim never uses password_reset.invite except [people.Invitation.save]

@@ -7,7 +7,7 @@
 import server/backend { After, Staff, Tx, User }
 import server/members
 import server/password_reset
-import ../share/addresses { ShownAddress }
+import ../share/addresses { NewAddress, ShownAddress }
 import ./access
 import ./account
 import ./account { UserName }
@@ -42,7 +42,7 @@ export query list(staff: Staff) -> List<Person> {
   database.members().list().items.map(member => Person {
     id: member.id,
     name: account.name_of(database.state(), member.id),
-    email: member.name,
+    email: addresses.shown(member.name),
     role: roles.with_rank(member.role),
     is_invited: member.invited,
     is_disabled: member.disabled,
@@ -54,18 +54,24 @@ export query list(staff: Staff) -> List<Person> {
 // Anyone can take any name, but has had to show that their address is theirs.
 export query sawyer_email(staff: Staff, log_id: Text) -> ShownAddress {
   log = access.log(database.state(), User.of_staff(staff), log_id)
-  database.members().get(log.sawyer_id)?.name else panic("a sawyer's account is never removed")
+  sawyer = database.members().get(log.sawyer_id) else panic("a sawyer's account is never removed")
+  addresses.shown(sawyer.name)
 }
 
 // Adds a member, and mails them a link. Until they've used it, inviting them again sends a new one.
 // Checking the mail settings needs a port, which a transaction can't use. So this returns `After`,
 // and Invitation's `save` is the transaction.
-export mutation invite(_: Staff, name: UserName, email: Text, role: Role) -> After<Invitation, ()> {
+export mutation invite(
+  _: Staff,
+  name: UserName,
+  email: NewAddress,
+  role: Role,
+) -> After<Invitation, ()> {
   account_mail.check_can_send()
   After(Invitation { name, email, role })
 }
 
-data Invitation { name: UserName, email: Text, role: Role }
+data Invitation { name: UserName, email: NewAddress, role: Role }
 
 Invitation is backend.Change {
   fn save(self, staff: Staff, edit db: State, edit tx: Tx) {

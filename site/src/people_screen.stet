@@ -2,6 +2,7 @@
 import fields
 import extra/data_table { column, DataTable }
 import widgets/dialog
+import ../../share/addresses
 import ../../src/account
 import ../../src/people { Person }
 import ../../src/roles { Role }
@@ -58,7 +59,9 @@ view PeopleTable(everyone: List<Person>, is_admin: Bool) {
 
   <DataTable table={@table} label="Accounts">
     view cell(row, field) {
-      if field != "change" {
+      if field == "email" {
+        <span class.danger={addresses.is_marked(row.email)}>{row.email}</span>
+      } else if field != "change" {
         "{@table.cell_text(row, field)}"
       } else if everyone.first_where(it => it.id == row.id and it.may_change) is some(person) {
         <PersonButtons person={person} is_admin={is_admin}/>
