@@ -4,7 +4,7 @@ import test_tabs { BrowserTab, css }
 import server/scenarios { becomes_true, checkpoint, last_as_reply, wait }
 import ../share/inches { inches }
 import ../share/lumber { LogDetails, Top }
-import ./fixtures { Yard, dining_table, harvest_table, open_yard, plank, sized, walnut }
+import ./fixtures { Yard, accepting, dining_table, harvest_table, open_yard, plank, sized, walnut }
 import ./logs
 import ./main { play }
 import ./orders { Deal }
@@ -12,6 +12,7 @@ import ./people { id_of }
 import ./planks
 import ./sets { listed_numbers }
 import ./tops
+import ./watching { is_told_of_change }
 
 with scenarios, test_tabs
 
@@ -272,6 +273,20 @@ test "the buyer who is choosing is told if the top gets another's order" {
     yard.buyer.send(Server.orders.accept(Seen.of(yard.deal([1, 4, 6]))))
     expect becomes_true(15s, () => tab.is_visible("See the order"))
     expect not tab.has_text(css("main"), "Accept for")
+  })
+}
+
+test "the question says that a ticked plank was repriced while the top had another's order" {
+  play(() => {
+    yard = open_yard()
+    tab = yard.choose([2, 3, 4, 6])
+    yard.buyer.send(accepting(yard.buyer, yard.top_id))  // This is Amos's set.
+    expect becomes_true(15s, () => tab.is_visible("See the order"))
+    yard.change(plank(4, "96", "12", "2", 120))
+    yard.cancel([])
+    wait(15s)
+    expect ticked(tab) == [1, 4, 6] and tab.is_visible("Accept for $360.00")
+    expect is_told_of_change(tab)
   })
 }
 
