@@ -28,7 +28,7 @@ fn toggle(tab: BrowserTab, number: Int) {
   tab.click(css(".offers label", showing: "No. {number}:"))
 }
 
-fn ticked(tab: BrowserTab) -> List<Int> {
+pub fn ticked(tab: BrowserTab) -> List<Int> {
   tab.texts(css(".offers label:has(:checked)"))
     .filter_map(line => line.strip_prefix("No. ")?.cut(':').0.to_int())
 }

@@ -1,11 +1,17 @@
 // What a buyer is told when things change under a screen that they've left open.
-import calls { Seen }
+import calls { Edit, Seen }
 import test_tabs { BrowserTab, css }
 import server/scenarios { wait }
+import ../share/lumber { LogDetails, Plank, Top }
 import ./account { joined, signed_in }
-import ./fixtures { dining_table, offer_w1, plank }
+import ./choosing { ticked }
+import ./fixtures { Yard, dining_table, offer_w1, open_yard, plank }
+import ./logs
 import ./main { play }
-import ./planks
+import ./orders { Deal }
+import ./people { id_of }
+import ./planks { Terms }
+import ./sets { PlankSet }
 import ./tops
 
 with scenarios, test_tabs
@@ -39,4 +45,151 @@ test "the question says that the set has changed, though the page had no set in 
     wait(15s)
     expect is_told_of_change(tab) == (replacement != :same)
   })
+}
+
+test "opening a set again starts afresh, and a set that's the first to appear hasn't changed" {
+  play(() => {
+    yard = open_yard()
+    yard.order([1, 2, 3])
+    tab = yard.buyer.open_tab("/tops/{yard.top_id}")
+    yard.cancel([])
+    wait(15s)
+    expect not is_told_of_change(tab)
+
+    for label in ["Log A-7", "Log W20 · Cheapest"] { tab.click(label) }
+    expect not is_told_of_change(tab)
+    yard.change(plank(4, "96", "12", "2", 109))
+    wait(15s)
+    expect is_told_of_change(tab)
+    for label in ["Log A-7", "Log W20 · Cheapest"] { tab.click(label) }
+    expect not is_told_of_change(tab)
+  })
+}
+
+// ## Whatever happens meanwhile
+
+// Each switch undoes itself, so that things often come back as they were.
+type Event =
+  | offer_4_as_at_first
+  | offer_4_dearer
+  | offer_4_too_thin
+  | withdraw_4
+  | switch_price_of_2
+  | switch_drying
+  | switch_note_of_top
+  | switch_elis_role
+  | order_2_4_and_5
+  | order_amoss_set
+  | cancel_order
+
+type Events = List<Event> where it.size <= 6
+
+fn Yard.replace_plank(self, number: Int, to: Plank?) {
+  was = @buyer.send(Server.logs.one(@log_id)).on_offer.first_where(it => it.number == number)
+  if was is some(it) {
+    _ = @eli.post_call(Server.planks.withdraw(@log_id, Seen.of(it)))
+  }
+
+  if to is some(it) { _ = @eli.post_call(Server.planks.offer(@log_id, it)) }
+}
+
+// Some are refused, as an order is for a top that has one, and then nothing happens.
+fn Yard.bring_about(self, event: Event) {
+  (log, comparison) =
+    (@buyer.send(Server.logs.one(@log_id)), @buyer.send(Server.tops.compare(@top_id)))
+  top = comparison.top
+  match event {
+    :offer_4_as_at_first => @replace_plank(4, plank(4, "96", "12", "2", 110))
+    :offer_4_dearer => @replace_plank(4, plank(4, "96", "12", "2", 120))
+    :offer_4_too_thin => @replace_plank(4, plank(4, "96", "12", "1", 110))
+    :withdraw_4 => @replace_plank(4, none)
+    :switch_price_of_2 => {
+      is_dear = log.on_offer.any(it => it.price == 161)
+      @replace_plank(2, plank(2, "96", "16", "2", if is_dear { 160 } else { 161 }))
+    }
+    :switch_drying => {
+      var details = copy log.details
+      details.drying = if details.drying is :green { :kiln_dried } else { :green }
+      _ = @eli.post_call(Server.logs.update(@log_id, Edit.of(log.details, details)))
+    }
+    :switch_note_of_top => {
+      noted = Top { ..top, note: if top.note.is_empty() { "No sapwood" } else { "" } }
+      _ = @buyer.post_call(Server.tops.update(@top_id, Edit.of(top, noted)))
+    }
+    :switch_elis_role => @buyer.send(
+      Server.people.set_role(id_of(@buyer, "eli"), if log.is_off_board { :sawyer } else { :buyer })
+    )
+    :order_2_4_and_5 => _ = @buyer.post_call(Server.orders.accept(Seen.of(@deal_now([2, 4, 5]))))
+    :order_amoss_set => if comparison.sets.first_where(it => it.set.sawyer == "amos") is some(it) {
+      _ = @buyer.post_call(Server.orders.accept(Seen.of(Deal {
+        top_id: @top_id,
+        top,
+        set: it.set,
+      })))
+    }
+    :cancel_order => if comparison.is_ordered { @cancel([]) }
+  }
+}
+
+// A deal for those of these planks that W20 has on offer, with everything as it's saved now.
+fn Yard.deal_now(self, numbers: [Int]) -> Deal {
+  log = @buyer.send(Server.logs.one(@log_id))
+  chosen = log.on_offer.filter(it => numbers.has(it.number))
+  set = PlankSet { log_id: @log_id, sawyer: "eli", log: log.details, planks: chosen }
+  Deal { top_id: @top_id, top: @buyer.send(Server.tops.compare(@top_id)).top, set }
+}
+
+// The deal for the lowest-priced set whose log's id begins with `log_id`.
+fn Yard.cheapest_deal(self, log_id: Str) -> Deal? {
+  comparison = @buyer.send(Server.tops.compare(@top_id))
+  set = try comparison.sets.first_where(it => it.set.log_id.starts_with(log_id))?.set
+  Deal { top_id: @top_id, top: comparison.top, set }
+}
+
+// Three screens stay open, and hear of each event: the top's, W20's cheapest set, and a choice with
+// a plank to spare.
+fn watch(events: [Event]) {
+  play(() => {
+    yard = open_yard()
+    top_path: Text = "/tops/{yard.top_id}"
+    paths = [
+      copy top_path,
+      top_path + "?log={yard.log_id}&set=cheapest",
+      top_path + "/choose/{yard.log_id}?ticks=1-3-4-6",
+    ]
+
+    tabs = paths.map(path => yard.buyer.open_tab(path))
+    at_first = yard.deals_shown(tabs[2])
+    for event in events {
+      yard.bring_about(event)
+      wait(15s)
+      for at, deal in yard.deals_shown(tabs[2]) {
+        if tabs[at].count(css("button:enabled"), showing: "Accept for") == 0 { continue }
+        expect is_told_of_change(tabs[at]) == (deal != at_first[at])
+      }
+    }
+  })
+}
+
+fn Yard.deals_shown(self, chooser: BrowserTab) -> List<Deal?> {
+  [@cheapest_deal(""), @cheapest_deal(@log_id), some(@deal_now(ticked(chooser)))]
+}
+
+test "the question says that a deal has changed just when it differs from the one that was opened" (
+  events: Events,
+) {
+  set_time_limit(5m)
+  watch(events)
+}
+
+// A short generated run seldom lines these up.
+test "a change is told, and an undone one isn't, whatever kept the set off the screen meanwhile" {
+  set_time_limit(5m)
+  (hide, restore) = each(
+    (Event.order_amoss_set, Event.cancel_order),
+    (Event.switch_elis_role, Event.switch_elis_role),
+    (Event.withdraw_4, Event.offer_4_as_at_first),
+  )
+
+  watch([:switch_drying, hide, restore, :switch_drying, :switch_price_of_2, hide, restore])
 }
