@@ -22,6 +22,7 @@ Sets and orders:
 - Accepting a set takes all of its planks or none.
 - Accepting goes through just when the top is unchanged and still needs lumber, the log's details are unchanged, and the planks make the top and are each still on offer at the size and price shown.
 - The buyer gets just the planks and prices that they were shown, each once, or is told what happened and gets nothing.
+- The buyer is told when what they're about to accept has changed from what they saw.
 - No plank serves two tables, and no table has two sets.
 - While an order stands, its top, its planks, their prices, and their log's mark and wood can't change.
 - A change to a top, a log, a plank or an order leaves the others alone.
@@ -62,7 +63,9 @@ Privacy:
 - From any open set, the buyer can choose among all that its log has on offer, starting with that set's planks. One that's too short, thin or narrow, or of the wrong wood, gives the reason and can't be ticked. The ticks are in the page's address, so they last through a reload.
 - A choice that falls short says by how much, has no figure for waste, and can't be accepted. A spare plank is allowed, and counts as waste. If the top would be spanned without the narrowest ticked plank, the page and the question before accepting say so.
 - If a ticked plank leaves the offer or stops being usable, the page names it and unticks it, and doesn't tick it again if it comes back. One that's repriced or resized, and still usable, stays ticked.
-- What's accepted is the set as it was when the question was asked, even if the page has since come to suggest another. If the set changed between being opened and being asked about, the question says so.
+- What's accepted is the set as it was when the question was asked, even if the page has since come to suggest another.
+- The question before accepting says so if the top, the log or the planks differ from when the set was opened, whatever the screen showed in between. A change that's been undone doesn't count. While choosing by hand, a tick that the page took away counts until that plank is ticked again.
+- A set is opened when its screen first shows it, and afresh when the buyer picks it from the others, goes on to choose planks, or reloads.
 - A log's details are its mark, wood, drying and note. A change to its sawyer's name, or to its other planks, doesn't stop an order.
 - A plank that trimming would use up is left out.
 - Waste is all the wood that's bought and isn't in the top: edges, ends, extra width and extra thickness.

@@ -12,7 +12,6 @@ import ./people { id_of }
 import ./planks
 import ./sets { listed_numbers }
 import ./tops
-import ./watching { is_told_of_change }
 
 with scenarios, test_tabs
 
@@ -34,6 +33,14 @@ pub fn ticked(tab: BrowserTab) -> List<Int> {
 }
 
 fn summary(tab: BrowserTab) -> List<Text> { tab.texts(css(".choice-summary > *")) }
+
+// Asks to accept, and then declines. Returns whether the question said that the set has changed.
+pub fn is_told_of_change(tab: BrowserTab) -> Bool {
+  tab.click(css("button", showing: "Accept for"))
+  is_told = tab.has_text(css("dialog"), "This set has changed since you opened it.")
+  tab.click("Cancel")
+  is_told
+}
 
 const spare_6 = "There's a plank to spare: the top is spanned without plank 6."
 

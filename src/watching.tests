@@ -4,7 +4,7 @@ import test_tabs { BrowserTab, css }
 import server/scenarios { wait }
 import ../share/lumber { LogDetails, Plank, Top }
 import ./account { joined, signed_in }
-import ./choosing { ticked }
+import ./choosing { is_told_of_change, ticked }
 import ./fixtures { Yard, dining_table, offer_w1, open_yard, plank }
 import ./logs
 import ./main { play }
@@ -15,14 +15,6 @@ import ./sets { PlankSet }
 import ./tops
 
 with scenarios, test_tabs
-
-// Asks to accept, and then declines. Returns whether the question said that the set has changed.
-pub fn is_told_of_change(tab: BrowserTab) -> Bool {
-  tab.click(css("button", showing: "Accept for"))
-  is_told = tab.has_text(css("dialog"), "This set has changed since you opened it.")
-  tab.click("Cancel")
-  is_told
-}
 
 type Replacement = thinner | dearer | amoss_log | same
 

@@ -2,7 +2,6 @@
 import calls { Seen }
 import router
 import widgets/dialog
-import ../../share/lumber { Plank }
 import ../../share/reliance { Reliance }
 import ../../share/tally
 import ../../src/orders { Deal }
@@ -29,13 +28,36 @@ fn warning_about(stranded: [Text]) -> Text {
   "Accepting this set would leave no log that can make {titles.join(" or ")}."
 }
 
-// `shown` is all the planks that the buyer is looking at. This sends the deal as it was when the
-// question was asked, whatever the page has come to show behind that.
-pub view AcceptButton(deal: Deal, shown: List<Plank>, reliances: List<Reliance>) {
+// Keeps the first deal that a screen shows, until the buyer opens a set with another `name`. Make
+// it in the screen itself, since the views inside that come and go as other people change things.
+pub helper first_shown(shown: Deal?, name: Str = "") {
+  pub var deal: Deal? = none
+  live shown_now = shown
+
+  task remember {
+    restart on name
+
+    await until @shown_now is not none
+    @deal = @shown_now
+  }
+}
+
+// The page follows other people's changes, and the buyer may not have noticed one. `opened` has all
+// the planks that they were looking at.
+pub fn differs_from(opened: Deal?, deal: Deal) -> Bool {
+  at_first = opened else return false
+  deal.top != at_first.top
+    or deal.set.log_id != at_first.set.log_id
+    or deal.set.log != at_first.set.log
+    or deal.set.planks.any(plank => not at_first.set.planks.has(plank))
+}
+
+// This sends the deal as it was when the question was asked, whatever the page has come to show
+// behind that.
+pub view AcceptButton(deal: Deal, has_changed: Bool, reliances: List<Reliance>) {
   live price = dollars(tally.price(deal.set.planks))
   live is_short = tally.trimmed_width(deal.top, deal.set.planks) < deal.top.size.width.sixteenths
   live sawyer_email = Server.people.sawyer_email(deal.set.log_id)
-  var at_first = Deal { ..deal, set: PlankSet { ..deal.set, planks: shown } }
   var reliances_now = List<Reliance>()
 
   // A handler that waits keeps the parameters that it began with, but sees a var change.
@@ -51,7 +73,11 @@ pub view AcceptButton(deal: Deal, shown: List<Plank>, reliances: List<Reliance>)
     on.click={
       (email, set) = (@sawyer_email else return, deal.set)
       question: Text = "Buy {set.planks.size.with_noun("plank", "planks")} for {@price}?"
-      if await dialog.confirm(question, detail: detail(deal, @at_first, email), accept: "Accept") {
+      if await dialog.confirm(
+        question,
+        detail: detail(deal, has_changed, email),
+        accept: "Accept",
+      ) {
         // A warning that came meanwhile was drawn behind the dialog, if at all.
         warned = reliance.stranded(reliances, set.log_id, set.planks)
         stranded = reliance.stranded(@reliances_now, set.log_id, set.planks)
@@ -73,19 +99,11 @@ pub view AcceptButton(deal: Deal, shown: List<Plank>, reliances: List<Reliance>)
 fn times_in(titles: [Text], title: Str) -> Int { titles.count(it => it == title) }
 
 // What the sawyer has typed comes last, where it can't disguise their address or the rest.
-fn detail(deal: Deal, at_first: Deal, email: Str) -> Text {
+fn detail(deal: Deal, has_changed: Bool, email: Str) -> Text {
   set = deal.set
   var text: Text = ""
-  if has_changed(deal, at_first) { text.add("This set has changed since you opened it. ") }
+  if has_changed { text.add("This set has changed since you opened it. ") }
   if spare_plank(deal.top, set.planks) is some(sentence) { text.add("{sentence} ") }
   text.add("This orders {plank_numbers(set.planks.map(it => Int(it.number)))} from {email} ")
   text + "({set.sawyer}), out of log {set.log.mark}."
-}
-
-// The page follows other people's changes, and the buyer may not have noticed one.
-fn has_changed(deal: Deal, at_first: Deal) -> Bool {
-  deal.top != at_first.top
-    or deal.set.log_id != at_first.set.log_id
-    or deal.set.log != at_first.set.log
-    or deal.set.planks.any(plank => not at_first.set.planks.has(plank))
 }

@@ -6,7 +6,7 @@ import ../../src/logs { ListedLog }
 import ../../src/orders { Deal }
 import ../../src/sets { PlankSet }
 import ../../src/tops { Choices }
-import ./accepting { AcceptButton, AlreadyOrdered, StrandingWarning }
+import ./accepting { AcceptButton, AlreadyOrdered, StrandingWarning, differs_from, first_shown }
 import ./layout { Shell }
 import ./set_details { SetDetails }
 import ./wording { board_feet, dollars, in_inches, plank_numbers, spare_plank }
@@ -31,6 +31,7 @@ view ChooseScreen(
 ) at "/tops/{id}/choose/{log_id}" in Shell {
   live choices = await Server.tops.choices(id, log_id)
   live top = @choices.top
+  live opened = first_shown(whole_offer(id, @choices))
 
   <title>"Choose planks for {@top.title}"</title>
   <header>
@@ -43,8 +44,19 @@ view ChooseScreen(
   if @choices.is_ordered {
     <AlreadyOrdered top_id={id}/>
   } else {
-    <Chooser top_id={id} choices={@choices} ticks={edit @ticks}/>
+    <Chooser top_id={id} choices={@choices} opened={@opened.deal} ticks={edit @ticks}/>
   }
+}
+
+// A deal for every plank that the screen lists. Returns none while it has no list.
+fn whole_offer(top_id: Text, choices: Choices) -> Deal? {
+  if choices.is_ordered { return none }
+  log = try choices.log
+  Deal { top_id, top: choices.top, set: set_of(log, log.on_offer) }
+}
+
+fn set_of(log: ListedLog, planks: List<Plank>) -> PlankSet {
+  PlankSet { log_id: log.id, sawyer: log.sawyer, log: log.details, planks }
 }
 
 // Says why a plank can't be ticked, as in "too short". Returns none if it can.
@@ -65,7 +77,7 @@ fn lost_tick(choices: Choices, number: Int) -> LostTick? {
   LostTick { number, reason: "left the offer" }
 }
 
-view Chooser(top_id: Text, choices: Choices, edit ticks: Text) {
+view Chooser(top_id: Text, choices: Choices, opened: Deal?, edit ticks: Text) {
   live numbers = numbers_in(@ticks)
   live newly_lost = @numbers.filter_map(number => lost_tick(choices, number))
   live kept = @numbers.filter(number => lost_tick(choices, number) is none)
@@ -92,7 +104,8 @@ view Chooser(top_id: Text, choices: Choices, edit ticks: Text) {
   }
   if choices.log is some(log) {
     planks = matching.widest_first(log.on_offer.filter(plank => @kept.has(plank.number)))
-    set = PlankSet { log_id: log.id, sawyer: log.sawyer, log: log.details, planks }
+    set = set_of(log, planks)
+    deal = Deal { top_id, top: choices.top, set }
     <div class="chooser">
       <fieldset class="offers" data-never-store="">
         <legend>"On offer from log {log.details.mark}"</legend>
@@ -118,8 +131,8 @@ view Chooser(top_id: Text, choices: Choices, edit ticks: Text) {
       <div class="row">
         <Summary top={choices.top} planks={planks}/>
         <AcceptButton
-          deal={Deal { top_id, top: choices.top, set }}
-          shown={log.on_offer}
+          deal={deal}
+          has_changed={differs_from(opened, deal) or not @lost.is_empty()}
           reliances={choices.reliances}
         />
       </div>

@@ -8,7 +8,7 @@ import ../../src/account
 import ../../src/orders { Deal }
 import ../../src/sets { SetKind, Shortfall, Suggestion }
 import ../../src/tops { Comparison }
-import ./accepting { AcceptButton, AlreadyOrdered, StrandingWarning }
+import ./accepting { AcceptButton, AlreadyOrdered, StrandingWarning, differs_from, first_shown }
 import ./choose_screen { ChooseLink }
 import ./layout { Shell }
 import ./needed_by { NeededBy }
@@ -27,6 +27,11 @@ view TopScreen(
   live is_buyer = await Server.account.is_buyer()
   live comparison = await Server.tops.compare(id)
   live top = @comparison.top
+  live open = if @comparison.is_ordered { none } else { find_open(@comparison.sets, @log, @set) }
+  live opened = first_shown(
+    @open.map(it => Deal { top_id: id, top: @top, set: it.set }),
+    name: "{@log} {@set.name}",
+  )
 
   <title>{@top.title}</title>
   <header>
@@ -49,7 +54,13 @@ view TopScreen(
   }
 
   if not @comparison.sets.is_empty() {
-    <Sets comparison={@comparison} is_buyer={@is_buyer} log_id={edit @log} kind={edit @set}/>
+    <Sets
+      comparison={@comparison}
+      is_buyer={@is_buyer}
+      open={@open}
+      opened={@opened.deal}
+      on.open={(@log, @set) = value}
+    />
   } else if @is_buyer {
     <p class="empty">
       "No single log can make this top yet. Sets appear here as sawyers offer planks."
@@ -60,9 +71,15 @@ view TopScreen(
   if not @comparison.shortfalls.is_empty() { <Shortfalls shortfalls={@comparison.shortfalls}/> }
 }
 
-view Sets(comparison: Comparison, is_buyer: Bool, edit log_id: Text, edit kind: SetKind) {
+// `opened` is the open set's deal as it was at first.
+view Sets(
+  comparison: Comparison,
+  is_buyer: Bool,
+  open: Suggestion?,
+  opened: Deal?,
+  on.open: (Text, SetKind),
+) {
   live top = comparison.top
-  live open = find_open(comparison.sets, @log_id, @kind)
 
   <section>
     <h2>
@@ -71,11 +88,11 @@ view Sets(comparison: Comparison, is_buyer: Bool, edit log_id: Text, edit kind: 
     <SetTable
       top={@top}
       sets={comparison.sets}
-      open={@open}
+      open={open}
       is_ranked={is_buyer}
-      on.open={(@log_id, @kind) = value}
+      on.open={on.open(value)}
     />
-    if @open is some(suggestion) {
+    if open is some(suggestion) {
       set = suggestion.set
       if is_buyer {
         <StrandingWarning set={set} reliances={comparison.reliances}/>
@@ -87,12 +104,11 @@ view Sets(comparison: Comparison, is_buyer: Bool, edit log_id: Text, edit kind: 
         caption={caption(comparison.sets, suggestion)}
       >
         if is_buyer {
-          deal = Deal { top_id: comparison.id, top: @top, set }
+          deal = Deal { top_id: comparison.id, top: @top, set: copy set }
           <ChooseLink top_id={comparison.id} set={set}/>
           <AcceptButton
-            key={(@log_id, @kind)}
             deal={deal}
-            shown={set.planks}
+            has_changed={differs_from(opened, deal)}
             reliances={comparison.reliances}
           />
         }
