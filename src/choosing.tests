@@ -297,6 +297,22 @@ test "the question says that a ticked plank was repriced while the top had anoth
   })
 }
 
+test "planks that another buyer orders for this top are named, and stay unticked if that's canceled" {
+  play(() => {
+    yard = open_yard()
+    (ordered, named, kept): (List<Int>, Str, List<Int>) =
+      each(([1, 4, 6], "planks 1, 4 and 6", []), ([1, 2, 3], "plank 1", [4, 6]))
+    tab = yard.choose([2, 3, 4, 6])
+    yard.order(ordered)
+    expect becomes_true(15s, () => tab.is_visible("See the order"))
+    yard.cancel([])
+    wait(15s)
+    expect ticked(tab) == kept
+    expect tab.texts(css(".alert")) == ["Unticked {named}, which left the offer."]
+    expect tab.is_disabled(css("button", showing: "Accept for"))
+  })
+}
+
 test "on a phone, a tick doesn't move the list, and the totals and Accept stay in view" {
   play(() => {
     yard = open_yard()
