@@ -5,7 +5,7 @@ import server/scenarios { wait }
 import ../share/lumber { LogDetails, Plank, Top }
 import ./account { joined, signed_in }
 import ./choosing { is_told_of_change, ticked }
-import ./fixtures { Yard, dining_table, offer_w1, open_yard, plank }
+import ./fixtures { Yard, dining_table, numbers_of, offer_w1, open_yard, plank }
 import ./logs
 import ./main { play }
 import ./orders { Deal }
@@ -76,14 +76,21 @@ type Event =
 
 type Events = List<Event> where it.size <= 6
 
+// This makes one call, so the page has no state in between to hear of.
 fn Yard.replace_plank(self, number: Int, to: Plank?) {
-  was = @buyer.send(Server.logs.one(@log_id)).on_offer.first_where(it => it.number == number)
-  if was is some(it) {
-    _ = @eli.post_call(Server.planks.withdraw(@log_id, Seen.of(it)))
+  offered = @buyer.send(Server.logs.one(@log_id)).on_offer
+  match (offered.first_where(it => it.number == number), to) {
+    (some(was), some(now)) => {
+      change = Edit.of(terms_of(was), terms_of(now))
+      _ = @eli.post_call(Server.planks.update(@log_id, number, change))
+    }
+    (some(was), none) => _ = @eli.post_call(Server.planks.withdraw(@log_id, Seen.of(was)))
+    (none, some(now)) => _ = @eli.post_call(Server.planks.offer(@log_id, now))
+    (none, none) => {}
   }
-
-  if to is some(it) { _ = @eli.post_call(Server.planks.offer(@log_id, it)) }
 }
+
+fn terms_of(offered: Plank) -> Terms { Terms { size: offered.size, price: offered.price } }
 
 // Some are refused, as an order is for a top that has one, and then nothing happens.
 fn Yard.bring_about(self, event: Event) {
@@ -138,6 +145,15 @@ fn Yard.cheapest_deal(self, log_id: Str) -> Deal? {
   Deal { top_id: @top_id, top: comparison.top, set }
 }
 
+const first_ticks: List<Int> = [1, 3, 4, 6]
+
+// The numbers in the page's messages about ticks that it has taken away.
+fn unticked(tab: BrowserTab) -> List<Int> {
+  tab.texts(css(".alert", showing: "Unticked"))
+    .flat_map(line => line.replace(",", "").words().list().filter_map(word => word.to_int()))
+    .sorted()
+}
+
 // Three screens stay open, and hear of each event: the top's, W20's cheapest set, and a choice with
 // a plank to spare.
 fn watch(events: [Event]) {
@@ -152,9 +168,17 @@ fn watch(events: [Event]) {
 
     tabs = paths.map(path => yard.buyer.open_tab(path))
     at_first = yard.deals_shown(tabs[2])
+    var kept = first_ticks
     for event in events {
       yard.bring_about(event)
       wait(15s)
+
+      // A tick lasts just while its plank has been on offer, and thick enough, all along.
+      usable = yard.deal_now(kept).set.planks.filter(it => it.size.thickness.sixteenths >= 24)
+      kept = numbers_of(usable)
+      expect unticked(tabs[2]) == first_ticks.filter(number => not kept.has(number))
+      if not tabs[2].is_visible("See the order") { expect ticked(tabs[2]) == kept }
+
       for at, deal in yard.deals_shown(tabs[2]) {
         if tabs[at].count(css("button:enabled"), showing: "Accept for") == 0 { continue }
         expect is_told_of_change(tabs[at]) == (deal != at_first[at])
@@ -167,7 +191,7 @@ fn Yard.deals_shown(self, chooser: BrowserTab) -> List<Deal?> {
   [@cheapest_deal(""), @cheapest_deal(@log_id), some(@deal_now(ticked(chooser)))]
 }
 
-test "the question says that a deal has changed just when it differs from the one that was opened" (
+test "the buyer is told of just the changes to their deal, and the ticks that they've lost" (
   events: Events,
 ) {
   set_time_limit(5m)
@@ -179,6 +203,7 @@ test "a change is told, and an undone one isn't, whatever kept the set off the s
   set_time_limit(5m)
   (hide, restore) = each(
     (Event.order_amoss_set, Event.cancel_order),
+    (Event.order_2_4_and_5, Event.cancel_order),
     (Event.switch_elis_role, Event.switch_elis_role),
     (Event.withdraw_4, Event.offer_4_as_at_first),
   )
