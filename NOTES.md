@@ -62,7 +62,7 @@ Privacy:
 - The board and a log's screen quote widest-first sets, and say that a top's screen may have a cheaper one.
 - From any open set, the buyer can choose among all that its log has on offer, starting with that set's planks. One that's too short, thin or narrow, or of the wrong wood, gives the reason and can't be ticked. The ticks are in the page's address, so they last through a reload.
 - A choice that falls short says by how much, has no figure for waste, and can't be accepted. A spare plank is allowed, and counts as waste. If the top would be spanned without the narrowest ticked plank, the page and the question before accepting say so.
-- If a ticked plank leaves the offer or stops being usable, the page names it and unticks it, and doesn't tick it again if it comes back. One that's repriced or resized, and still usable, stays ticked.
+- If a ticked plank leaves the offer or stops being usable, the page names it and unticks it, and doesn't tick it again if it comes back. That includes one that's ordered for this same top. One that's repriced or resized, and still usable, stays ticked.
 - What's accepted is the set as it was when the question was asked, even if the page has since come to suggest another.
 - The question before accepting says so if the top, the log or the planks differ from when the set was opened, whatever the screen showed in between. A change that's been undone doesn't count. While choosing by hand, a tick that the page took away counts until that plank is ticked again.
 - A set is opened when its screen first shows it, and afresh when the buyer picks it from the others, goes on to choose planks, or reloads.

@@ -1,7 +1,7 @@
 // Choosing a set's planks by hand.
 import calls { Edit, Seen }
 import test_tabs { BrowserTab, css }
-import server/scenarios { becomes_true, checkpoint, last_as_reply, wait }
+import server/scenarios { becomes_true, checkpoint, consistently, last_as_reply, wait }
 import ../share/inches { inches }
 import ../share/lumber { LogDetails, Top }
 import ./fixtures { Yard, accepting, dining_table, harvest_table, open_yard, plank, sized, walnut }
@@ -310,6 +310,18 @@ test "planks that another buyer orders for this top are named, and stay unticked
     expect ticked(tab) == kept
     expect tab.texts(css(".alert")) == ["Unticked {named}, which left the offer."]
     expect tab.is_disabled(css("button", showing: "Accept for"))
+  })
+}
+
+test "a buyer is never told that the planks of their own order have left the offer" {
+  play(() => {
+    yard = open_yard()
+    tab = yard.choose([1, 4])
+    tab.click("Accept for $410.00")
+    tab.set_network(:late_request(2s), only: "/_calls/orders/one")
+    tab.click("Accept")
+    expect consistently(10s, () => not tab.screen().contains("Unticked"))
+    expect tab.address() == "/orders/{yard.top_id}"
   })
 }
 

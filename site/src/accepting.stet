@@ -29,7 +29,7 @@ fn warning_about(stranded: [Text]) -> Text {
 }
 
 // Keeps the first deal that a screen shows, until the buyer opens a set with another `name`. Make
-// it in the screen itself, since the views inside that come and go as other people change things.
+// it in a view that lasts as long as the screen, whatever other people change.
 pub helper first_shown(shown: Deal?, name: Str = "") {
   pub var deal: Deal? = none
   live shown_now = shown
@@ -54,7 +54,7 @@ pub fn differs_from(opened: Deal?, deal: Deal) -> Bool {
 
 // This sends the deal as it was when the question was asked, whatever the page has come to show
 // behind that.
-pub view AcceptButton(deal: Deal, has_changed: Bool, reliances: List<Reliance>) {
+pub view AcceptButton(deal: Deal, has_changed: Bool, reliances: List<Reliance>, on.order) {
   live price = dollars(tally.price(deal.set.planks))
   live is_short = tally.trimmed_width(deal.top, deal.set.planks) < deal.top.size.width.sixteenths
   live sawyer_email = Server.people.sawyer_email(deal.set.log_id)
@@ -87,6 +87,7 @@ pub view AcceptButton(deal: Deal, has_changed: Bool, reliances: List<Reliance>) 
 
         // allow(unchecked-edit): `deal` is what the question was about, and that told of any change.
         await Server.orders.accept(Seen.of(deal))
+        await on.order()
         router.push("/orders/{deal.top_id}")
       }
     }

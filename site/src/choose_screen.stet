@@ -31,7 +31,6 @@ view ChooseScreen(
 ) at "/tops/{id}/choose/{log_id}" in Shell {
   live choices = await Server.tops.choices(id, log_id)
   live top = @choices.top
-  live opened = first_shown(whole_offer(id, @choices))
 
   <title>"Choose planks for {@top.title}"</title>
   <header>
@@ -41,11 +40,7 @@ view ChooseScreen(
     </hgroup>
     <a href="/tops/{id}?log={log_id}&set=cheapest">"Back to the sets"</a>
   </header>
-  if @choices.is_ordered {
-    <AlreadyOrdered top_id={id}/>
-  } else {
-    <Chooser top_id={id} choices={@choices} opened={@opened.deal} ticks={edit @ticks}/>
-  }
+  <Chooser top_id={id} choices={@choices} ticks={edit @ticks}/>
 }
 
 // A deal for every plank that the screen lists. Returns none while it has no list.
@@ -77,11 +72,16 @@ fn lost_tick(choices: Choices, number: Int) -> LostTick? {
   LostTick { number, reason: "left the offer" }
 }
 
-view Chooser(top_id: Text, choices: Choices, opened: Deal?, edit ticks: Text) {
+// This lasts as long as the screen, so it follows the offer even while the top has an order.
+view Chooser(top_id: Text, choices: Choices, edit ticks: Text) {
+  live opened = first_shown(whole_offer(top_id, choices))
   live numbers = numbers_in(@ticks)
   live newly_lost = @numbers.filter_map(number => lost_tick(choices, number))
   live kept = @numbers.filter(number => lost_tick(choices, number) is none)
   var lost = List<LostTick>()
+
+  // This screen stays up while the buyer's own order is loading, and those planks aren't lost.
+  var is_own_order = false
 
   // The number leaves the address too, so that a plank that's given it later isn't ticked.
   task untick_lost {
@@ -98,11 +98,10 @@ view Chooser(top_id: Text, choices: Choices, opened: Deal?, edit ticks: Text) {
     @ticks = written(if is_ticked { others + [number] } else { others })
   }
 
-  if choices.log is not some(_) {
-    <p class="empty">"This log is no longer on the board."</p>
-    <LostTicks lost={@lost}/>
-  }
-  if choices.log is some(log) {
+  if choices.is_ordered {
+    <AlreadyOrdered top_id={top_id}/>
+    if not @is_own_order { <LostTicks lost={@lost}/> }
+  } else if choices.log is some(log) {
     planks = matching.widest_first(log.on_offer.filter(plank => @kept.has(plank.number)))
     set = set_of(log, planks)
     deal = Deal { top_id, top: choices.top, set }
@@ -132,11 +131,15 @@ view Chooser(top_id: Text, choices: Choices, opened: Deal?, edit ticks: Text) {
         <Summary top={choices.top} planks={planks}/>
         <AcceptButton
           deal={deal}
-          has_changed={differs_from(opened, deal) or not @lost.is_empty()}
+          has_changed={differs_from(@opened.deal, deal) or not @lost.is_empty()}
           reliances={choices.reliances}
+          on.order={@is_own_order = true}
         />
       </div>
     </div>
+  } else {
+    <p class="empty">"This log is no longer on the board."</p>
+    <LostTicks lost={@lost}/>
   }
 }
 
