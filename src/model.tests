@@ -2,7 +2,7 @@
 // each person is shown after each one. The model uses none of the code that it checks.
 import calls { Edit, Seen }
 import server/scenarios { Reply, TestClient, kill, start }
-import ../share/lumber { Plank, Rate, Top, Usd }
+import ../share/lumber { LogDetails, Plank, Rate, Top, Usd }
 import ../share/reliance
 import ./access { ListedPlank }
 import ./account { signed_in }
@@ -28,6 +28,7 @@ type Action =
   | withdraw(log: OneOfThree, place: OneOfThree)
   | put_back(log: OneOfThree, place: OneOfThree)
   | reprice(log: OneOfThree, rate: OneOfThree, is_stale: Bool)
+  | correct(log: OneOfThree, is_green: Bool, has_note: Bool)
   | accept(top: OneOfThree, place: OneOfThree)
   | accept_as_first_seen(top: OneOfThree)
   | accept_by_hand(top: OneOfThree, log: OneOfThree, places: Ticks, is_stale: Bool)
@@ -48,7 +49,14 @@ fn Sawn.plank(self) -> Plank {
 
 // ## The model
 
-data ModelLog { id: Text, sawyer: Text, mark: Text, planks: List<Plank>, gone: List<Int> = [] }
+data ModelLog {
+  id: Text,
+  sawyer: Text,
+  details: LogDetails,
+  planks: List<Plank>,
+  gone: List<Int> = [],
+}
+
 data ModelOrder { deal: Deal, is_received: Bool = false }
 
 data Model {
@@ -103,13 +111,14 @@ fn Model.set_from(self, top: Top, log: ModelLog) -> PlankSet? {
 }
 
 fn ModelLog.set_of(self, chosen: List<Plank>) -> PlankSet {
-  PlankSet { log_id: @id, sawyer: @sawyer, log: walnut(@mark), planks: chosen }
+  PlankSet { log_id: @id, sawyer: @sawyer, log: @details, planks: chosen }
 }
 
 fn Model.allows(self, deal: Deal) -> Bool {
   log = @logs_for("admin").first_where(it => it.id == deal.set.log_id) else return false
   (chosen, size) = (deal.set.planks, deal.top.size)
   @open_tops().has((deal.top_id, deal.top))
+    and deal.set.log == log.details
     and chosen.all(it => @on_offer(log).has(it) and chosen.count(other => other == it) == 1)
     and chosen.all(it => it.size.length.sixteenths >= size.length.sixteenths)
     and chosen.sum(it => it.size.width.sixteenths - 8) >= size.width.sixteenths
@@ -147,6 +156,12 @@ fn Model.stranded_by(self, deal: Deal) -> List<Text> {
         and after.sets_for("admin", top).is_empty()
     )
     .map(((_, top)) => Text(top.title))
+}
+
+fn Model.correction_of(self, order: ModelOrder) -> LogDetails? {
+  was = order.deal.set.log
+  now = (@logs.first_where(it => it.id == order.deal.set.log_id) else never).details
+  if order.is_received or (now.drying == was.drying and now.note == was.note) { none } else { now }
 }
 
 // Each plank's number, size and price, its top if it's sold, and whether it's gone.
@@ -195,7 +210,7 @@ fn open_shop() -> Shop {
   ] {
     sawn = [0, 1, 2].map(n => Sawn { number: n, width: n, is_long, is_dear: false }.plank())
     id = offer_log(clients.get(sawyer) else never, walnut(mark), sawn)
-    model.logs.push(ModelLog { id, sawyer, mark, planks: sawn })
+    model.logs.push(ModelLog { id, sawyer, details: walnut(mark), planks: sawn })
   }
 
   Shop { clients, model, at_first: model }
@@ -249,6 +264,18 @@ fn Shop.put_back(edit self, at: Int, place: Int) {
       @model.logs[at].gone.retain(number => number != found.number)
     }
   }
+}
+
+fn Shop.correct(edit self, at: Int, is_green: Bool, has_note: Bool) {
+  log = copy @model.logs[at]
+  details = LogDetails {
+    ..log.details,
+    drying: if is_green { :green } else { :kiln_dried },
+    note: if has_note { "Powderpost beetle" } else { "" },
+  }
+
+  reply = @client(log.sawyer).post_call(Server.logs.update(log.id, Edit.of(log.details, details)))
+  if went_through(reply, not @model.is_buyer(log.sawyer)) { @model.logs[at].details = details }
 }
 
 // `screen` is how things stood when the sawyer looked.
@@ -345,13 +372,16 @@ fn Shop.expect_screens(self, name: Str) {
       (id, Int(suggested.size), copy suggested.first())
     })
 
-  expect client.send(Server.orders.list()).map(it => ModelOrder {
+  listed = client.send(Server.orders.list())
+  expected = model.orders
+    .filter(it => model.may_see(name, it.deal.set.sawyer))
+    .sorted_by(it => it.deal.top_id)
+  expect listed.map(it => ModelOrder {
     deal: Deal { top_id: it.top_id, top: it.top, set: it.set },
     is_received: it.received_at is not none,
-  })
-    == model.orders
-      .filter(it => model.may_see(name, it.deal.set.sawyer))
-      .sorted_by(it => it.deal.top_id)
+  }) == expected
+
+  expect listed.map(it => it.correction) == expected.map(it => model.correction_of(it))
 }
 
 fn Shop.expect_comparisons(self) {
@@ -381,6 +411,7 @@ fn play_both(actions: [Action]) {
           screen = if is_stale { copy shop.at_first } else { copy shop.model }
           shop.reprice(screen, log, rates[rate])
         }
+        :correct(log, is_green, has_note) => shop.correct(log, is_green, has_note)
         :accept(top, place) => shop.accept(copy shop.model, top, place)
         :accept_as_first_seen(top) => shop.accept(copy shop.at_first, top, 0)
         :accept_by_hand(top, log, places, is_stale) => {
@@ -450,5 +481,22 @@ test "the server agrees with the model on repricing logs that have sold and gone
     :reprice(0, 1, false), :cancel(0, [2]), :reprice(0, 2, false), :crash, :put_back(0, 2),
     :accept_by_hand(1, 2, [0, 1, 2], false), :reprice(2, 0, false), :switch_elis_role,
     :reprice(0, 0, false),
+  ])
+}
+
+test "the server agrees with the model on orders from one log, placed before and after a correction"
+    with scenarios {
+  play_both([
+    :accept_by_hand(0, 0, [2], false),
+    :correct(0, true, false),
+    :accept_by_hand(2, 0, [0, 1], true),
+    :accept_by_hand(2, 0, [0, 1], false),
+    :correct(1, true, true),
+    :correct(0, false, false),
+    :crash,
+    :correct(0, false, true),
+    :switch_elis_role,
+    :receive(0),
+    :cancel(1, []),
   ])
 }

@@ -1,7 +1,7 @@
 // Orders. A top gets one when the buyer accepts a set for it.
 import calls { Seen }
 import server/backend { Tx, User }
-import ../share/lumber { Plank, Top }
+import ../share/lumber { LogDetails, Plank, Top }
 import ../share/matching
 import ../share/tally
 import ./access
@@ -19,6 +19,9 @@ pub data ListedOrder {
   set: PlankSet,
   accepted_at: Moment,
   received_at: Moment?,
+
+  // What the log says now, if the order is awaited and that isn't what was accepted.
+  correction: LogDetails? = none,
 }
 
 // The top has an order for just this set's planks, and each is sold for it at that size and price.
@@ -36,6 +39,15 @@ spec fn is_as_saved(db: State, shown: ListedOrder) -> Bool {
     and db.orders.row(shown.top_id) is some(order)
     and shown.accepted_at == order.accepted_at
     and shown.received_at == order.received_at
+    and tells_of_changes(db, shown)
+}
+
+// Whoever is waiting for an order has its log as it's saved, and no false alarm. A received order
+// has just what was accepted.
+spec fn tells_of_changes(db: State, shown: ListedOrder) -> Bool {
+  if shown.received_at is not none { return shown.correction is none }
+  db.logs.row(shown.set.log_id)?.details == (shown.correction else shown.set.log)
+    and shown.correction != shown.set.log
 }
 
 // A letter has an order's prices, so only the sawyer of its log may be sent one.
