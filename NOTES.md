@@ -25,6 +25,7 @@ Sets and orders:
 - The buyer is told when what they're about to accept has changed from what they saw.
 - No plank serves two tables, and no table has two sets.
 - While an order stands, its top, its planks, their prices, and their log's mark and wood can't change.
+- While an order is awaited, the shop and its sawyer are shown when its log's drying or note differs from what was accepted.
 - A change to a top, a log, a plank or an order leaves the others alone.
 - An order that has been received can't be canceled.
 - A plank that's reported gone is never suggested or ordered until its own sawyer puts it back. It counts toward no set, shortfall or warning, for any top.
@@ -80,6 +81,8 @@ Privacy:
 - If the log's planks are no longer as they were shown, confirming a rate saves nothing, and tells the sawyer to look again. That includes one that has been sold, freed from its order, reported gone or put back. A change to the log's details doesn't stop it.
 - A log's screen has every plank that's sold or gone. While the log is on the board, it also has every open top of its wood.
 - Tops are listed by the day that they're needed. One whose day has passed is marked, and stays on the board.
+- An order keeps the log's details as they were accepted. While it's awaited and the log's drying or note differs, the order and its printout also give what the log says now, and Orders marks it "Log changed". That goes if the log is put back as it was, or the order is received. Nobody is emailed.
+- Such a change doesn't stop the buyer from canceling or receiving the order. If they receive it before their page has shown the change, a notice gives what the log says now, until they dismiss it.
 - When canceling an order, the buyer may tick which of its planks are gone, and no others. None is ticked at first. In the same step, the rest go back on offer and its top goes back on the board. No record of the order is shown afterward.
 - A gone plank keeps its number, size and price, and its log's screen shows it as reported gone. Only its sawyer can put it back on offer or withdraw it, and editing it doesn't put it back.
 - A sawyer's unsold planks are off the board while their account is disabled, or has another role, and each log's screen says so. It still lists those that are sold or gone, and their orders stand.

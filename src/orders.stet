@@ -76,7 +76,9 @@ pub fn listed(db: State, user: User, top_id: Str, order: Order) -> ListedOrder {
     succeeds and is_as_saved(db, result)
   }
 
-  sawyer = account.name_of(db, sawyer_of(db, user, order))
+  log = access.log(db, user, order.log_id)
+  sawyer = account.name_of(db, log.sawyer_id)
+  is_corrected = order.received_at is none and log.details != order.log
   planks = access.planks_in(db, user, order)
   ListedOrder {
     top_id,
@@ -84,6 +86,7 @@ pub fn listed(db: State, user: User, top_id: Str, order: Order) -> ListedOrder {
     set: PlankSet { log_id: order.log_id, sawyer, log: order.log, planks },
     accepted_at: order.accepted_at,
     received_at: order.received_at,
+    correction: if is_corrected { log.details } else { none },
   }
 }
 
@@ -229,14 +232,27 @@ fn check_makes_top(top: Top, set: PlankSet) {
   }
 }
 
-export mutation receive(user: User, edit db: State, edit tx: Tx, seen: Seen<ListedOrder>) {
+// A correction to the log isn't a change to the order, so it doesn't stop the buyer.
+fn check_same_order(seen: Seen<ListedOrder>, current: ListedOrder) {
+  seen.check_unchanged(ListedOrder { ..current, correction: seen.value.correction })
+}
+
+// Returns the correction that the order had, since it won't be shown again and may be news.
+export mutation receive(
+  user: User,
+  edit db: State,
+  edit tx: Tx,
+  seen: Seen<ListedOrder>,
+) -> LogDetails? {
   claim if succeeds { db.orders.row(seen.value.top_id)?.received_at == tx.now }
   claim if succeeds { only_order_changes(old db, db, seen.value.top_id) }
 
   top_id = seen.value.top_id
   order = access.order_to_change(db, user, top_id)
-  seen.check_unchanged(listed(db, user, top_id, order))
+  awaited = listed(db, user, top_id, order)
+  check_same_order(seen, awaited)
   db.orders.put(top_id, Order { ..order, received_at: tx.now })
+  awaited.correction
 }
 
 // The top goes back on the board, and its planks go back on offer, apart from those in `gone`.
@@ -270,7 +286,7 @@ export mutation cancel(
 
   top_id = seen.value.top_id
   order = access.order_to_change(db, user, top_id)
-  seen.check_unchanged(listed(db, user, top_id, order))
+  check_same_order(seen, listed(db, user, top_id, order))
   if not gone.all(number => order.numbers.has(number)) {
     fail calls.invalid("Only this order's planks can be reported gone, so nothing was canceled.")
   }

@@ -109,7 +109,7 @@ fn send(user: User, edit db: State, edit tx: Tx, guess: Guess) -> Terms? {
     :put_back(log_id, seen) => planks.put_back(user, edit db, log_id, seen)
     :remove_log(seen) => logs.remove(user, edit db, seen)
     :accept(seen) => orders.accept(user, edit db, edit tx, seen)
-    :receive(seen) => orders.receive(user, edit db, edit tx, seen)
+    :receive(seen) => _ = orders.receive(user, edit db, edit tx, seen)
     :cancel(seen, gone) => orders.cancel(user, edit db, edit tx, seen, gone)
     :update_contact(change) => _ = account.update_contact(user, edit db, change)
   }

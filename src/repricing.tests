@@ -126,7 +126,7 @@ test "an order keeps its prices while the rest of its log is repriced" {
     yard = open_yard()
     yard.order([1, 4, 6])
     if each(false, true) {
-      yard.buyer.send(
+      _ = yard.buyer.send(
         Server.orders.receive(Seen.of(yard.buyer.send(Server.orders.one(yard.top_id))))
       )
     }

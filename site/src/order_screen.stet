@@ -3,7 +3,8 @@ import calls
 import icons { Icon }
 import router
 import widgets/dialog
-import ../../share/lumber { Plank }
+import widgets/toasts
+import ../../share/lumber { LogDetails, Plank }
 import ../../src/account { Contact }
 import ../../src/orders { ListedOrder }
 import ./layout { Shell }
@@ -37,7 +38,13 @@ view OrderScreen(top_id: Text) at "/orders/{top_id}" in Shell {
     }
   </div>
   if not @top.note.is_blank() { <p class="note">{@top.note}</p> }
-  <SetDetails top={@top} set={@order.set} is_buyer={@is_buyer}>
+  if @order.correction is some(now) { <LogChange accepted={@order.set.log} now={now}/> }
+  <SetDetails
+    top={@top}
+    set={@order.set}
+    is_buyer={@is_buyer}
+    caption={@order.correction.map(_ => Text("These are the details that were accepted."))}
+  >
     if @is_buyer and @order.received_at is none { <OrderButtons order={@order}/> }
   </SetDetails>
   <div class="columns parties">
@@ -46,6 +53,24 @@ view OrderScreen(top_id: Text) at "/orders/{top_id}" in Shell {
     </Party>
     <Party role="Buyer for the shop" contact={@parties.buyer}/>
   </div>
+}
+
+view LogChange(accepted: LogDetails, now: LogDetails) {
+  <div class="alert warning log-change" role="alert">
+    <p><strong>"This log has changed since the order was accepted."</strong></p>
+    <Condition lead="It was accepted as" log={accepted}/>
+    <Condition lead="It's now" log={now}/>
+  </div>
+}
+
+view Condition(lead: Str, log: LogDetails) {
+  <p>"{lead} {condition_of(log)}"</p>
+  if not log.note.is_blank() { <p class="note">{log.note}</p> }
+}
+
+// Gives "green, with no note.", or words that the note is to follow.
+fn condition_of(log: LogDetails) -> Text {
+  "{log.drying.label.lower_ascii()}, with {if log.note.is_blank() { "no note." } else { "this note:" }}"
 }
 
 view Party(role: Str, contact: Contact, children: view()) {
@@ -62,7 +87,8 @@ view Party(role: Str, contact: Contact, children: view()) {
 }
 
 view OrderButtons(order: ListedOrder) {
-  live decision = calls.deciding_on(order)
+  // A correction to the log doesn't stop the buyer.
+  live decision = calls.deciding_on(ListedOrder { ..order, correction: none })
   var is_canceling = false
 
   fn cancel(gone: List<Int>) {
@@ -77,7 +103,11 @@ view OrderButtons(order: ListedOrder) {
       accept: "Yes, all of them",
       decline: "Not yet",
     ) {
-      await Server.orders.receive(@decision.seen)
+      // `order` is as it was before the question. A later correction would never be seen.
+      if await Server.orders.receive(@decision.seen) is some(log) and log != order.correction {
+        news: Text = "Log {log.mark} has just changed. It's now {condition_of(log)} {log.note}"
+        toasts.show(news, kind: :warning, duration: 0s)
+      }
     }
   }
 

@@ -31,6 +31,7 @@ data OrderRow {
   numbers: Text,
   accepted_at: Moment,
   is_awaited: Bool,
+  is_corrected: Bool,
   status: Text,
   price: Usd,
 }
@@ -49,6 +50,7 @@ fn order_row(order: ListedOrder) -> OrderRow {
       .join(", "),
     accepted_at: order.accepted_at,
     is_awaited: order.received_at is none,
+    is_corrected: order.correction is not none,
     status: if order.received_at is none { "Awaited" } else { "Received" },
     price: tally.price(order.set.planks),
   }
@@ -71,7 +73,10 @@ view OrderTable(rows: List<OrderRow>, is_buyer: Bool) {
       match field {
         "title" => <a class="row-link" href="/orders/{row.top_id}">{row.title}</a>
         "accepted_at" => "{day_of(row.accepted_at)}"
-        "status" => <span class="badge" class.warning={row.is_awaited}>{row.status}</span>
+        "status" => {
+          <span class="badge" class.warning={row.is_awaited}>{row.status}</span>
+          if row.is_corrected { " " <span class="badge danger">"Log changed"</span> }
+        }
         "price" => "{dollars(row.price)}"
         else => "{@table.cell_text(row, field)}"
       }
