@@ -3,13 +3,13 @@ import calls { Edit, Seen }
 import test_tabs { BrowserTab, css }
 import server/scenarios { wait }
 import ../share/lumber { LogDetails, Plank, Top }
-import ./account { joined, signed_in }
+import ./account { joined, sign_in_by_form, signed_in }
 import ./choosing { is_told_of_change, ticked }
 import ./fixtures { Yard, dining_table, numbers_of, offer_w1, open_yard, plank }
 import ./logs
 import ./main { play }
 import ./orders { Deal }
-import ./people { id_of }
+import ./people { id_of, invited }
 import ./planks { Terms }
 import ./sets { PlankSet }
 import ./tops
@@ -55,6 +55,43 @@ test "opening a set again starts afresh, and a set that's the first to appear ha
     expect is_told_of_change(tab)
     for label in ["Log A-7", "Log W20 · Cheapest"] { tab.click(label) }
     expect not is_told_of_change(tab)
+
+    tab.click("Choose planks")
+    expect not is_told_of_change(tab)
+    tab.click("Orders")
+    yard.change(plank(6, "96", "7 1/2", "2", 59))
+    wait(10m)  // so that Back doesn't begin by showing the screen as it was
+    tab.back()
+    expect not is_told_of_change(tab)
+  })
+}
+
+type Absence = offline | demoted | signed_out
+
+test "the question tells of a change that came while the buyer themselves was cut off" {
+  play(() => {
+    (yard, (ruth, ruth_id), absence) = (open_yard(), invited("ruth", :buyer), each(Absence.all))
+    tab = ruth.open_tab("/tops/{yard.top_id}")
+    if each(false, true) { tab.click("Choose planks") }
+    match absence {
+      :offline => tab.set_network(:offline)
+      :demoted => yard.buyer.send(Server.people.set_role(ruth_id, :sawyer))
+      :signed_out => yard.buyer.send(Server.people.set_disabled(ruth_id, true))
+    }
+
+    wait(1m)
+    yard.change(plank(4, "96", "12", "2", 109))
+    match absence {
+      :offline => tab.set_network(:ok)
+      :demoted => yard.buyer.send(Server.people.set_role(ruth_id, :buyer))
+      :signed_out => {
+        yard.buyer.send(Server.people.set_disabled(ruth_id, false))
+        sign_in_by_form(tab, "ruth", "a-password")
+      }
+    }
+
+    wait(1m)
+    expect is_told_of_change(tab)
   })
 }
 
