@@ -294,6 +294,8 @@ test "the question says that a ticked plank was repriced while the top had anoth
     wait(15s)
     expect ticked(tab) == [1, 4, 6] and tab.is_visible("Accept for $360.00")
     expect is_told_of_change(tab)
+    toggle(tab, 5)
+    expect is_told_of_change(tab)
   })
 }
 

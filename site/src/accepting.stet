@@ -28,17 +28,25 @@ fn warning_about(stranded: [Text]) -> Text {
   "Accepting this set would leave no log that can make {titles.join(" or ")}."
 }
 
-// Keeps the first deal that a screen shows, until the buyer opens a set with another `name`. Make
-// it in a view that lasts as long as the screen, whatever other people change.
-pub helper first_shown(shown: Deal?, name: Str = "") {
-  pub var deal: Deal? = none
-  live shown_now = shown
+data Opening { name: Text, deal: Deal }
+
+// No view can keep this. Even a screen gives way to the error page while its query is refused.
+var last_opening: Opening? = none
+
+task forget_on_leaving {
+  restart on router.segments()
+
+  @last_opening = none
+}
+
+// Gives the first deal that was shown under this name, since the buyer came to the screen.
+pub helper first_shown(name: Str, shown: Deal?) {
+  pub live deal = if @last_opening?.name == name { @last_opening?.deal } else { none }
 
   task remember {
-    restart on name
+    run while @deal is none and shown is some(first)
 
-    await until @shown_now is not none
-    @deal = @shown_now
+    @last_opening = Opening { name, deal: first }
   }
 }
 

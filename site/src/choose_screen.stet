@@ -40,7 +40,7 @@ view ChooseScreen(
     </hgroup>
     <a href="/tops/{id}?log={log_id}&set=cheapest">"Back to the sets"</a>
   </header>
-  <Chooser top_id={id} choices={@choices} ticks={edit @ticks}/>
+  <Chooser top_id={id} log_id={log_id} choices={@choices} ticks={edit @ticks}/>
 }
 
 // A deal for every plank that the screen lists. Returns none while it has no list.
@@ -73,8 +73,8 @@ fn lost_tick(choices: Choices, number: Int) -> LostTick? {
 }
 
 // This lasts as long as the screen, so it follows the offer even while the top has an order.
-view Chooser(top_id: Text, choices: Choices, edit ticks: Text) {
-  live opened = first_shown(whole_offer(top_id, choices))
+view Chooser(top_id: Text, log_id: Text, choices: Choices, edit ticks: Text) {
+  live opened = first_shown("{top_id} {log_id} by hand", whole_offer(top_id, choices))
   live numbers = numbers_in(@ticks)
   live newly_lost = @numbers.filter_map(number => lost_tick(choices, number))
   live kept = @numbers.filter(number => lost_tick(choices, number) is none)

@@ -28,10 +28,11 @@ view TopScreen(
   live comparison = await Server.tops.compare(id)
   live top = @comparison.top
   live open = if @comparison.is_ordered { none } else { find_open(@comparison.sets, @log, @set) }
-  live opened = first_shown(
-    @open.map(it => Deal { top_id: id, top: @top, set: it.set }),
-    name: "{@log} {@set.name}",
-  )
+  live opened = first_shown("{id} {@log} {@set.name}", @open.map(it => Deal {
+    top_id: id,
+    top: @top,
+    set: it.set,
+  }))
 
   <title>{@top.title}</title>
   <header>
