@@ -246,6 +246,9 @@ export mutation receive(
 ) -> LogDetails? {
   claim if succeeds { db.orders.row(seen.value.top_id)?.received_at == tx.now }
   claim if succeeds { only_order_changes(old db, db, seen.value.top_id) }
+  claim if succeeds and (old db).is_valid() {
+    tells_of_changes(old db, ListedOrder { ..seen.value, correction: result })
+  }
 
   top_id = seen.value.top_id
   order = access.order_to_change(db, user, top_id)
