@@ -1,7 +1,7 @@
 # Notes
 
 ## Open questions
-None.
+- Should a sawyer's quarters be allowed after a whole number? The exception for them is applied wherever the fraction stands, so `1 5/4` is taken as 2 1/4”, though it's more likely a slip.
 
 ## Rules that always hold
 Who may see and do what:
@@ -54,7 +54,7 @@ Privacy:
 - The buyer posts the size that's needed in the rough, so a plank as long and as thick as the top will do.
 - A plank is offered to the shop, and not for one top. It's considered for every top of its wood while it's on offer.
 - Sizes are in inches, to the sixteenth. A finer size is refused, and not rounded.
-- A fraction of 1 or more is refused in any size, with a message that shows how to write one. The exception is a sawyer's quarters: 4/4 to 10/4, and any even number of quarters. Those count wherever they stand, so `1 5/4` is 2 1/4”.
+- A fraction of 1 or more is refused in any size, with a message that shows how to write one. The exception is a sawyer's quarters: 4/4 to 10/4, and any even number of quarters.
 - A top or a plank is 18” to 288” long, 1” to 96” wide and 1/4” to 8” thick. The trim is 1/16” to 3”, and a plank costs $0.01 to $50,000.
 - In widest-first order, of two planks that are equally wide, the cheaper comes first, and then the one with the lower number.
 - A log's cheapest set is the choice of its usable planks on offer that makes the top for the lowest price. Ties go to the least waste, then the fewest planks, then the set with the lowest plank number that the other lacks.
@@ -66,7 +66,7 @@ Privacy:
 - If a ticked plank leaves the offer or stops being usable, the page names it and unticks it, and doesn't tick it again if it comes back. That includes one that's ordered for this same top. One that's repriced or resized, and still usable, stays ticked.
 - What's accepted is the set as it was when the question was asked, even if the page has since come to suggest another.
 - The question before accepting says so if the top, the log or the planks differ from when the set was opened, whatever the screen showed in between. A change that's been undone doesn't count. While choosing by hand, a tick that the page took away counts until that plank is ticked again.
-- A set is opened when its screen first shows it, and afresh when the buyer picks it from the others, goes on to choose planks, or reloads.
+- A set is opened when its screen first shows it, and afresh when the buyer picks it from the others, comes from another screen, or reloads.
 - A log's details are its mark, wood, drying and note. A change to its sawyer's name, or to its other planks, doesn't stop an order.
 - A plank that trimming would use up is left out.
 - Waste is all the wood that's bought and isn't in the top: edges, ends, extra width and extra thickness.
@@ -82,7 +82,7 @@ Privacy:
 - A log's screen has every plank that's sold or gone. While the log is on the board, it also has every open top of its wood.
 - Tops are listed by the day that they're needed. One whose day has passed is marked, and stays on the board.
 - An order keeps the log's details as they were accepted. While it's awaited and the log's drying or note differs, the order and its printout also give what the log says now, and Orders marks it "Log changed". That goes if the log is put back as it was, or the order is received. Nobody is emailed.
-- Such a change doesn't stop the buyer from canceling or receiving the order. If they receive it before their page has shown the change, a notice gives what the log says now, until they dismiss it.
+- Such a change doesn't stop the buyer from canceling or receiving the order. If their page hadn't shown the change when they pressed "Mark as received", a notice then gives what the log says now, until they dismiss it.
 - When canceling an order, the buyer may tick which of its planks are gone, and no others. None is ticked at first. In the same step, the rest go back on offer and its top goes back on the board. No record of the order is shown afterward.
 - A gone plank keeps its number, size and price, and its log's screen shows it as reported gone. Only its sawyer can put it back on offer or withdraw it, and editing it doesn't put it back.
 - A sawyer's unsold planks are off the board while their account is disabled, or has another role, and each log's screen says so. It still lists those that are sold or gone, and their orders stand.

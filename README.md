@@ -1,6 +1,6 @@
 # Boards for One Tabletop
 
-A table shop's lumber board. The buyer posts the tops that are to be built, and sawyers list their planks by the log that each came from. For every log, the board takes the planks that are long and thick enough, widest first, until they span the top after trimming. A top's screen also has each log's cheapest set, if that costs less. The buyer compares those sets by price and waste, sees each drawn to scale, and accepts one, or chooses a log's planks by hand. Its sawyer gets an email, and the order can be printed for the workshop. If the buyer cancels, they can report planks gone, and those stay off the board until their sawyer puts them back. A sawyer can price all of a log's unsold planks at once, by the board foot.
+A table shop's lumber board. The buyer posts the tops that are to be built, and sawyers list their planks by the log that each came from. For every log, the board takes the planks that are long and thick enough, widest first, until they span the top after trimming. A top's screen also has each log's cheapest set, if that costs less. The buyer compares those sets by price and waste, sees each drawn to scale, and accepts one, or chooses a log's planks by hand. Its sawyer gets an email, and the order can be printed for the workshop. While it's awaited, the order says if the sawyer has changed the log's drying or note. If the buyer cancels, they can report planks gone, and those stay off the board until their sawyer puts them back. A sawyer can price all of a log's unsold planks at once, by the board foot.
 
 ## Mistakes that it can't catch
 - **A missed space that leaves a proper fraction.** `71/2` is refused, but `13/16` is always taken as written, even if 1 3/16 was meant. So are `11/16`, `15/16` and a sawyer's quarters, such as `12/4`. A size that an earlier release saved with a missed space stays as it was saved.
@@ -15,7 +15,7 @@ Sign in as that admin to post tops, or to invite a buyer under People. Anyone el
 
 An unused invitation ends once its sender could no longer send it. Invitations that were sent before the app kept their senders stay as they are, until someone invites that person again or sets their role. So after upgrading, look under People for "Invited", and delete any that you don't expect.
 
-To work on it, use `stet run --watch`, `stet test` and `stet prove`. They need Node 22.15 or later, and the tests of the drawings and the printout need Chromium.
+To work on it, use `stet run --watch`, `stet test` and `stet prove`. They need Node 22.15 or later, and the tests of the drawings, the printout and the email fields need Chromium.
 
 ## What's proved
 These are rules about the server. What the page does with its answers is only tested. A plank is *on offer* if it's neither sold nor reported gone, and its sawyer is still selling, which means that they haven't been disabled or joined the shop. The shop's people are shown sets from every log, and a sawyer only from their own.
@@ -31,6 +31,7 @@ What the server shows:
 - **Choosing by hand.** Only the shop's people can ask to choose from a log. They get all its planks on offer to choose from, and no others, at their saved sizes and prices.
 - **Prices by the board foot.** A preview has every plank of the log, with its saved price and its new one. An unsold plank's new price is its board feet times the rate, to the nearest cent, with half a cent going up. A sold plank keeps its price. A preview is given just when the log's own sawyer asks, the log has unsold planks, and each would cost from $0.01 to $50,000. Which plank a refusal names is only tested.
 - **A log's screen is sent everything.** It gets the log's planks on offer, its sold ones and its gone ones, at their saved sizes and prices. It also gets every open top of the log's wood, and no other.
+- **An awaited order tells of a changed log.** An order is sent with the log's details as they were accepted. It also has what the log says now, just when that differs and the order is still awaited. Receiving it gives the buyer that same news. That the order, its printout and Orders show it is only tested.
 
 What the server saves:
 - **The buyer gets what their page sent.** Accepting orders just that top and those planks, at those sizes and prices. They're from one log, each once, and make the top. The order is in that buyer's name, and is shown with those same planks, to the shop and to its sawyer alone.
@@ -60,20 +61,23 @@ What stays private:
 
 ## What's checked as it runs
 - That an order's planks make its top is proved for accepting, and is checked each time that any code saves an order.
+- That an address is sent to the shop with no capitals from A to Z, and is marked unless it's plain ASCII, is checked on every call. So is that nobody joins or is invited with an unusual one.
 - A new release tests the rows that it starts with against `State.invariants`, and doesn't start if they fail. It's proved that those tests cover all that the proofs above assume of the rows.
 
 ## What's only tested
 - **That nothing else gives a price or a phone away, and that no sawyer learns an email address.** Tests play a scene twice, with different prices, phones or addresses, and compare all that another sawyer is sent, by any route. The two queries that send addresses are only for the shop's people.
 - **That an invitation ends when its sender could no longer send it.** src/invitations.tests compares the server with a plain model on generated changes to accounts. The compiler checks that only the code which keeps this rule can invite someone, set a role or disable someone.
-- **That the other valid requests go through,** without a panic. src/model.tests compares the server with a plain model on generated offers, repricings, sales of every kind of set, cancellations and planks that are gone.
+- **That the other valid requests go through,** without a panic. src/model.tests compares the server with a plain model on generated offers, repricings, corrections to logs, sales of every kind of set, cancellations and planks that are gone.
 - **Who is still selling.** The proofs go by the app's own record of that, and tests check that it follows each account. The compiler checks that only the two functions which keep that record can set a role or disable someone.
 - **The limit on a sawyer's logs.** It's proved that no change adds a log without passing that test, but the count itself is only tested.
 - **What happens between people:** races, screens that are behind, lost replies, crashes, and strangers who call the server directly.
 - **Speed.** test/full_logs.py fails if the built server takes a second to answer for a 96” top with 50 logs of 99 planks, or to reprice one of those. It doesn't time the browser.
-- **The page and the mail.** That includes reading sizes, that the page shows what it was sent and sends the set and the ticks that it showed, that it confirms the preview that it showed, a repricing's totals, what a cheapest set saves, a choice's shortfall or spare plank, unticking a plank that's lost, the address beside a sawyer's name, which planks a letter calls gone, rounded figures such as board feet and percentages, the order of the tops, and the drawings. A test fails the mail in generated ways, and checks that a sawyer who goes by their letters holds just the planks that are sold.
+- **That the buyer is told what has changed.** src/watching.tests leaves three screens open through generated changes to planks, the log, the top, its order and the sawyer's role. After each, it checks the ticks, and that the question before accepting says that the set has changed just when it has.
+- **Reading sizes.** Tests try every size up to 288” as it's shown, and with its space missed.
+- **The page and the mail.** That includes that the page shows what it was sent and sends the set and the ticks that it showed, that it confirms the preview that it showed, a repricing's totals, what a cheapest set saves, a choice's shortfall or spare plank, the address beside a sawyer's name, which planks a letter calls gone, rounded figures such as board feet and percentages, the order of the tops, and the drawings. A test fails the mail in generated ways, and checks that a sawyer who goes by their letters holds just the planks that are sold.
 
 ## Finding your way
-NOTES.md has the rules and the open questions. share/matching.stet chooses a widest-first set, src/cheapest.stet finds the cheapest, src/repricing.stet prices a log by the board foot, src/state.stet has the saved data and its rules, src/access.stet says who may see what, and src/privacy.stet proves that secrets are kept. The other files in src/ export what the screens in site/src/ call.
+NOTES.md has the rules and the open questions. share/addresses.stet says which email addresses are allowed and how they're shown, share/matching.stet chooses a widest-first set, src/cheapest.stet finds the cheapest, src/repricing.stet prices a log by the board foot, src/state.stet has the saved data and its rules, src/access.stet says who may see what, and src/privacy.stet proves that secrets are kept. The other files in src/ export what the screens in site/src/ call.
 
 The page uses Stet's look, data tables, dialogs, toasts, icons and avatars. It leaves out extra/zoomable, since each drawing fits whole, and the combobox, since twelve woods fit a select. No row has enough buttons for a menu, and the set table chooses the open set in place of tabs, so that the sets can be sorted. A set's few planks are a list beside their drawing, and not a data table, so that they stay in the order that's drawn. The planks to choose from are plain checkboxes, since a data table's selection has no disabled rows and its phone cards would be tall, and the combobox's picker is for finding an option by typing.
 
