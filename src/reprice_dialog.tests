@@ -247,7 +247,10 @@ test "it's only offered to a log's sawyer, and only if there's a plank to price"
 test "on a phone, a log of 99 planks shows its prices whole, with the totals and Save in view" {
   play(() => {
     var sawn = List<Plank>()
-    for n in 1..=99 { sawn.push(plank(n, "96", "{32 + n}/8", "2", 50_000)) }
+    for n in 1..=99 {
+      sawn.push(plank(n, "96", "{4 + n / 8} {n % 8}/8", "2", 50_000))
+    }
+
     eli = joined("eli")
     id = offer_log(eli, walnut("W99"), sawn)
     tab = previewing(eli, id, "6")
