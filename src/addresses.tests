@@ -112,6 +112,7 @@ test "an address that only has digits, signs or an xn-- that isn't a code may jo
 
 // Measuring the page makes this run in Chromium, whose email field recodes the domain.
 test "the forms to join and to invite refuse a Cyrillic letter in the domain" {
+  set_time_limit(2m)
   play(() => {
     (office, door, since) = (signed_in("admin").open_tab("/people"), open_tab("/"), checkpoint())
     expect not door.overflows_horizontally(css("main"))

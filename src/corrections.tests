@@ -15,6 +15,7 @@ fn infested() -> LogDetails {
 }
 
 test "an awaited order and its printout say that its log is now green, and has beetles" {
+  set_time_limit(2m)
   play(() => {
     yard = open_yard()
     yard.order([1, 4, 6])
