@@ -2,16 +2,22 @@
 
 A table shop's lumber board. The buyer posts the tops that are to be built, and sawyers list their planks by the log that each came from. For every log, the board takes the planks that are long and thick enough, widest first, until they span the top after trimming. A top's screen also has each log's cheapest set, if that costs less. The buyer compares those sets by price and waste, sees each drawn to scale, and accepts one, or chooses a log's planks by hand. Its sawyer gets an email, and the order can be printed for the workshop. While it's awaited, the order says if the sawyer has changed the log's drying or note. If the buyer cancels, they can report planks gone, and those stay off the board until their sawyer puts them back. A sawyer can price all of a log's unsold planks at once, by the board foot.
 
-## Mistakes that it can't catch
+## Limits
 - **A missed space that leaves a proper fraction.** `71/2` is refused, but `13/16` is always taken as written, even if 1 3/16 was meant. So are `11/16`, `15/16` and a sawyer's quarters, such as `12/4`. A size that an earlier release saved with a missed space stays as it was saved.
 - **Plain addresses that look alike.** Addresses are shown in small letters, and nobody can join with a character outside ASCII. But e1i@example.com, with a digit, may still look like eli@example.com.
+- `1 5/4` is read as 2 1/4”.
+- A screen that's left open marks a top's day as passed only after a reload.
+- Search finds a price by `350`, but not by `$350.00`.
+- A very long name can push the sets' prices out of view.
+- The question before giving a sawyer a role in the shop has only their name.
+- A sawyer who is disabled when their order is canceled is never emailed about it.
 
 ## Starting it
 
     stet build
     ADMIN_EMAIL=you@example.com ADMIN_PASSWORD=… SMTP=log tmp/main    # then open http://127.0.0.1:8080
 
-Sign in as that admin to post tops, or to invite a buyer under People. Anyone else who joins is a sawyer, and `SMTP=log` prints the code that they'd be mailed. Buyers can invite and disable sawyers. Admins also give roles, and can demote or disable each other.
+Sign in as that admin to post tops, or to invite a buyer under People. Anyone else who confirms an email address may join as a sawyer, and so can read the posted tops, and `SMTP=log` prints the code that they'd be mailed. Buyers can invite and disable sawyers. Admins also give roles, and can demote or disable each other.
 
 An unused invitation ends once its sender could no longer send it. Invitations that were sent before the app kept their senders stay as they are, until someone invites that person again or sets their role. So after upgrading, look under People for "Invited", and delete any that you don't expect.
 
