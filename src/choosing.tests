@@ -345,3 +345,16 @@ test "on a phone, a tick doesn't move the list, and the totals and Accept stay i
     expect (bar.y + bar.height - nav.y).abs() <= 1 and bar.height < 100
   })
 }
+
+test "a change to a plank that isn't ticked only counts once it is" {
+  play(() => {
+    yard = open_yard()
+    tab = yard.choose([2, 3, 4, 6])
+    yard.change(plank(2, "96", "16", "2", 161))
+    wait(15s)
+    expect tab.is_visible("Accept for $350.00") and not is_told_of_change(tab)
+    toggle(tab, 2)
+    tab.click("Accept for $511.00")
+    expect tab.has_text(css("dialog"), "This set has changed since you opened it. {spare_6}")
+  })
+}

@@ -4,7 +4,7 @@ import test_tabs { css }
 import server/scenarios { checkpoint, kill, last_as_reply, start, wait }
 import ../share/tally
 import ./account { joined, signed_in }
-import ./fixtures { accepting, widest_first_deal, dining_table, offer_w14, plank, sized }
+import ./fixtures { accepting, widest_first_deal, dining_table, offer_w14, open_yard, plank, sized }
 import ./main { play }
 import ./orders { Board, winner_of }
 import ./people { id_of }
@@ -284,4 +284,16 @@ test "a letter names each plank once, under the right heading, whichever are gon
 
 fn numbers_in(lines: [Text]) -> List<Int> {
   lines.filter_map(line => line.strip_prefix("No. ")?.cut(':').0.to_int())
+}
+
+test "a log can be removed once its order is canceled, though a plank is gone" with test_tabs {
+  play(() => {
+    yard = open_yard()
+    yard.order([1, 4, 6])
+    yard.cancel([6])
+    tab = yard.eli.open_tab("/logs/{yard.log_id}")
+    tab.click("Remove log")
+    tab.click("Remove")
+    expect yard.buyer.send(Server.logs.list()).map(log => Text(log.details.mark)) == ["A-7"]
+  })
 }

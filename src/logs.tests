@@ -4,10 +4,11 @@ import server/scenarios { becomes_true }
 import ../share/lumber { Top }
 import ./account { joined, signed_in }
 import ./fixtures {
-  accepting, farm_table, offer_amoss_log, offer_elis_log, offer_log, plank, sized, walnut,
+  accepting, farm_table, offer_amoss_log, offer_elis_log, offer_log, open_yard, plank, sized,
+  walnut,
 }
 import ./main { play }
-import ./people { invited }
+import ./people { id_of, invited }
 import ./roles { Role }
 import ./tops
 import ./orders
@@ -219,5 +220,42 @@ test "a log says that it's off the board just while its sawyer can't sell"
       expect tab.texts(css(".prospects .badge")).join("")
         == if can_sell { "This log makes it, for $330.50 widest first" } else { "" }
     }
+  })
+}
+
+test "a log's planks are in one table, whether they're on offer, sold or gone"
+    with scenarios, test_tabs {
+  play(() => {
+    yard = open_yard()
+    yard.order([1, 4, 6])
+    yard.cancel([6])
+    yard.order([2, 4, 5])
+    (numbers, statuses) = (css("tbody td:first-child"), css("tbody td:nth-child(2)"))
+    tab = yard.eli.open_tab("/logs/{yard.log_id}")
+    expect tab.texts(numbers) == ["No. 1", "No. 2", "No. 3", "No. 4", "No. 5", "No. 6", "No. 7"]
+    expect tab.texts(statuses)
+      == ["On offer", "Sold", "On offer", "Sold", "Sold", "Reported gone", "On offer"]
+    tab.click(css("th button", showing: "Width"))
+    expect tab.texts(numbers) == ["No. 6", "No. 5", "No. 4", "No. 3", "No. 2", "No. 1", "No. 7"]
+    tab.click("My logs")
+    expect tab.texts(css("tbody td")) == ["W20", "Walnut", "Kiln-dried", "3", "59.3", "$370.00"]
+
+    yard.buyer.send(Server.people.set_disabled(id_of(yard.buyer, "eli"), true))
+    office = yard.buyer.open_tab("/logs/{yard.log_id}")
+    expect office.texts(numbers) == ["No. 2", "No. 4", "No. 5", "No. 6"]
+    expect office.texts(statuses) == ["Sold", "Sold", "Sold", "Reported gone"]
+  })
+}
+
+test "planks that tie in a sorted table go on offer, sold and then gone" with scenarios, test_tabs {
+  play(() => {
+    yard = open_yard()
+    yard.order([1, 4, 6])
+    yard.cancel([1])
+    yard.order([2, 4, 5])
+    tab = yard.eli.open_tab("/logs/{yard.log_id}")
+    tab.click(css("th button", showing: "Thickness"))
+    expect tab.texts(css("tbody td:first-child"))
+      == ["No. 3", "No. 6", "No. 7", "No. 2", "No. 4", "No. 5", "No. 1"]
   })
 }

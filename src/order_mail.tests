@@ -4,7 +4,7 @@ import server/scenarios {
 }
 import ../share/lumber { Top }
 import ./account { joined, signed_in }
-import ./fixtures { accepting, farm_table, offer_amoss_log, offer_elis_log, sized }
+import ./fixtures { accepting, farm_table, offer_amoss_log, offer_elis_log, open_yard, sized }
 import ./logs
 import ./main { play }
 import ./orders { Board, set_up }
@@ -166,5 +166,40 @@ test "a sawyer who goes by their mail ends up holding just the planks that are s
     wait(1h)
     expect set_aside(since)
       == eli.send(Server.logs.one(log_id)).sold.map(it => Int(it.plank.number))
+  })
+}
+
+test "an order and its cancellation that waited for the mail go out as one letter" with scenarios {
+  play(() => {
+    yard = open_yard()
+    set_peer("smtp", :down)
+    yard.order([1, 4, 6])
+    yard.cancel([6])
+    wait(5m)
+    since = checkpoint()
+    set_peer("smtp", :ok)
+    wait(1h)
+
+    expect since.outgoing_calls("MAIL eli@example.com").map(it => it.header("subject"))
+      == ["Your orders have changed"]
+    expect lines_mailed_to_eli(since).filter(line => not line.is_empty()) == [
+      "Please set these planks aside for the shop.",
+      "From log W20, for Dining:",
+      "No. 1: 96” × 18” × 2”, $180.00",
+      "No. 4: 96” × 12” × 2”, $110.00",
+      "No. 6: 96” × 7 1/2” × 2”, $60.00",
+      "Total: $350.00",
+      "And after that:",
+      "The order is canceled, and these planks are back on offer.",
+      "From log W20, for Dining:",
+      "No. 1: 96” × 18” × 2”, $180.00",
+      "No. 4: 96” × 12” × 2”, $110.00",
+      "Total: $290.00",
+      "The shop reported these planks gone. If you still have one, put it back on offer under My logs.",
+      "From log W20, for Dining:",
+      "No. 6: 96” × 7 1/2” × 2”, $60.00",
+      "Total: $60.00",
+      "Your orders as they stand now: https://app.example/orders",
+    ]
   })
 }

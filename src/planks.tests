@@ -129,3 +129,14 @@ test "a dialog about a plank that has gone doesn't come back for the next with i
     expect tab.is_visible("Plank 2")
   })
 }
+
+test "the form follows the highest-numbered plank, and has no number after 99"
+    with scenarios, test_tabs {
+  play(() => {
+    eli = joined("eli")
+    sawn = [plank(99, "84", "12", "1 1/2", 100), plank(5, "96", "12", "2", 100)]
+    tab = eli.open_tab("/logs/{offer_log(eli, walnut("W-1"), sawn)}")
+    fields = ["Plank no.", "Length", "Width", "Thickness"]
+    expect fields.map(label => tab.value(role(:field, label))) == ["", "84", "", "1 1/2"]
+  })
+}

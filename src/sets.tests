@@ -1,5 +1,6 @@
 import calls { Seen }
 import test_tabs { BrowserTab, css }
+import time
 import server/scenarios { becomes_true, wait }
 import ./account { joined, signed_in }
 import ./fixtures {
@@ -278,5 +279,34 @@ test "one of a log's sets may strand a top while the other doesn't" with scenari
     tab.visit("/tops/{harvest_id}")
     expect set_names(tab) == ["Log W20"] and listed_numbers(tab) == [2, 3, 5]
     expect tab.is_visible("Accept for $385.00")
+  })
+}
+
+test "of ten logs that fall short, a top's screen lists the nearest eight"
+    with scenarios, test_tabs {
+  play(() => {
+    (buyer, eli) = (signed_in("admin"), joined("eli"))
+    for n in 1..=10 {
+      _ = offer_log(eli, walnut("S{n}"), [plank(1, "96", "{10 + n}", "2", 100)])
+    }
+
+    tab = buyer.open_tab("/tops/{buyer.send(Server.tops.post(dining_table()))}")
+    expect tab.texts(css(".shortfalls a")) == List.filled_by(8, at => Text("Log S{10 - at}"))
+    expect tab.texts(css(".shortfalls span"))
+      == List.filled_by(8, at => Text("{16 + at} 1/2” short of the width"))
+    expect tab.is_visible("These are the nearest 8 of 10.")
+  })
+}
+
+test "one warning names every top that a set would strand, soonest first"
+    with scenarios, test_tabs {
+  play(() => {
+    yard = open_yard()
+    trestle = Top { ..harvest_table(), title: "Trestle", needed_by: time.Date.parse("2027-04-01") }
+    for top in [harvest_table(), trestle] { _ = yard.buyer.send(Server.tops.post(top)) }
+    tab = yard.buyer.open_tab("/tops/{yard.top_id}")
+    tab.click("Log W20 · Widest first")
+    expect tab.texts(css(".alert"))
+      == ["Accepting this set would leave no log that can make “Trestle” or “Harvest”."]
   })
 }
