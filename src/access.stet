@@ -4,6 +4,7 @@ import calls
 import server/backend { User }
 import server/private_rows { Private }
 import ../share/lumber { Plank, Price, Top }
+import ../share/stock { ListedPlank }
 import ./roles
 import ./state { Order, PlankKey, Planks, Posting, SavedLog, SavedPlank, State }
 
@@ -61,6 +62,13 @@ pub fn posting_to_change(db: State, user: User, id: Str) -> Posting {
 
 // ## Logs
 
+// The log's sawyer is still selling, and the user is that sawyer or one of the shop's people.
+pub spec fn is_shown_offers(db: State, user: User, log_id: Str) -> Bool {
+  db.logs.row(log_id) is some(saved)
+    and db.not_selling.row(saved.sawyer_id) is none
+    and (user.role > 0 or saved.sawyer_id == user.id)
+}
+
 // A buyer gets every current sawyer's logs, and a sawyer only their own. They come with their ids,
 // oldest first.
 pub fn logs(db: State, user: User) -> List<(Text, SavedLog)> {
@@ -92,7 +100,13 @@ pub fn log(db: State, user: User, id: Str) -> SavedLog {
   fail calls.not_found("That log isn't on the board.")
 }
 
+pub spec fn is_own_log(db: State, user: User, log_id: Str) -> Bool {
+  user.role <= 0 and db.logs.row(log_id)?.sawyer_id == user.id
+}
+
 pub fn log_to_change(db: State, user: User, id: Str) -> SavedLog {
+  claim succeeds == is_own_log(db, user, id)
+
   check_sawyer(user)
   log(db, user, id)
 }
@@ -108,24 +122,14 @@ pub fn price(user: User, stored: Private<Price>) -> Price? {
   stored.read(private_rows.read_as(reader_id))
 }
 
-// The log has a plank with this number, size and price, and it's sold for that top or is on offer.
-pub spec fn is_saved(db: State, log_id: Str, plank: Plank, sold_for: Text?) -> Bool {
-  is_saved_as(db, log_id, plank, sold_for, false)
-}
-
-pub spec fn is_saved_as(
-  db: State,
-  log_id: Str,
-  plank: Plank,
-  sold_for: Text?,
-  is_gone: Bool,
-) -> Bool {
-  db.planks.row((log_id, plank.number)) is some(saved)
-    and saved.size == plank.size
-    and saved.sold_for == sold_for
-    and saved.is_gone == is_gone
-    and db.prices.row((log_id, plank.number)) is some(stored)
-    and stored == Private(stored.owner, plank.price)
+// The log has a plank with this number, size, price and status.
+pub spec fn has_plank(db: State, log_id: Str, listed: ListedPlank) -> Bool {
+  db.planks.row((log_id, listed.plank.number)) is some(saved)
+    and saved.size == listed.plank.size
+    and saved.sold_for == listed.sold_for
+    and saved.is_gone == listed.is_gone
+    and db.prices.row((log_id, listed.plank.number)) is some(stored)
+    and stored == Private(stored.owner, listed.plank.price)
 }
 
 // This is for a user who may see the plank's log. It panics rather than leave a plank out, which
@@ -133,7 +137,11 @@ pub spec fn is_saved_as(
 fn priced(db: State, user: User, key: PlankKey, saved: SavedPlank) -> Plank {
   claim result.number == key.1
   claim if db.planks.row(key) == saved {
-    is_saved_as(db, key.0, result, saved.sold_for, saved.is_gone)
+    has_plank(db, key.0, ListedPlank {
+      plank: result,
+      sold_for: saved.sold_for,
+      is_gone: saved.is_gone,
+    })
   }
 
   stored = db.prices.get(key) else panic("each plank is saved with a price")
@@ -156,82 +164,27 @@ fn saved_planks(planks: Planks, log_id: Str) -> List<(PlankKey, SavedPlank)> {
   planks.all().under(log_id).to_list()
 }
 
-pub fn planks_on_offer(db: State, user: User, log_id: Str) -> List<Plank> {
-  claim if is_shown_offers(db, user, log_id) {
-    are_offers(db, log_id, result)
+// This is the one walk over a log's planks. It gives none to a user who may not see the log.
+pub fn planks_of(db: State, user: User, log_id: Str) -> List<ListedPlank> {
+  claim if user.role > 0 or db.logs.row(log_id)?.sawyer_id == user.id {
+    are_all_planks(db, log_id, result)
   } else {
     result.is_empty()
-  }
-
-  sawyer_id = db.logs.get(log_id)?.sawyer_id else return []
-  if db.not_selling.has(sawyer_id) or not may_see_log(db, user, log_id) { return [] }
-
-  saved_planks(db.planks, log_id)
-    .filter(((_, saved)) => saved.sold_for is none and not saved.is_gone)
-    .map(((key, saved)) => priced(db, user, key, saved))
-}
-
-// The log's sawyer is still selling, and the user is that sawyer or one of the shop's people.
-pub spec fn is_shown_offers(db: State, user: User, log_id: Str) -> Bool {
-  db.logs.row(log_id) is some(saved)
-    and db.not_selling.row(saved.sawyer_id) is none
-    and (user.role > 0 or saved.sawyer_id == user.id)
-}
-
-// These are all of the log's planks that are neither sold nor gone, and no others, each once, in
-// the order of their numbers.
-pub spec fn are_offers(db: State, log_id: Str, planks: [Plank]) -> Bool {
-  (every plank in planks { is_saved(db, log_id, plank, none) })
-    and (every later in 0..planks.size {
-      every earlier in 0..later { planks[earlier].number < planks[later].number }
-    })
-    and every number: Int {
-      if db.planks.row((log_id, number)) is some(saved)
-          and saved.sold_for is none
-          and not saved.is_gone {
-        any plank in planks { plank.number == number }
-      }
-    }
-}
-
-// Each comes with the id of the top that it was sold for, or with none if it was reported gone.
-pub fn planks_off_offer(db: State, user: User, log_id: Str) -> List<(Plank, Text?)> {
-  claim every (plank, sold_for) in result {
-    is_saved_as(db, log_id, plank, sold_for, sold_for is none)
-  }
-
-  claim if user.role > 0 or db.logs.row(log_id)?.sawyer_id == user.id {
-    every number: Int {
-      if db.planks.row((log_id, number)) is some(saved)
-          and (saved.sold_for is not none or saved.is_gone) {
-        any (plank, sold_for) in result { plank.number == number and sold_for == saved.sold_for }
-      }
-    }
   }
 
   if not may_see_log(db, user, log_id) { return [] }
 
   // Prices are only read in a `map`, where the proofs in privacy.stet can follow them.
-  saved_planks(db.planks, log_id)
-    .filter(((_, saved)) => saved.sold_for is not none or saved.is_gone)
-    .map(((key, saved)) => (priced(db, user, key, saved), saved.sold_for))
+  saved_planks(db.planks, log_id).map(((key, saved)) => ListedPlank {
+    plank: priced(db, user, key, saved),
+    sold_for: saved.sold_for,
+    is_gone: saved.is_gone,
+  })
 }
-
-pub fn plank_to_change(db: State, user: User, key: PlankKey) -> Plank {
-  _ = log_to_change(db, user, key.0)
-  saved = db.planks.get(key) else fail calls.not_found("That plank has been withdrawn.")
-  if saved.sold_for is not none {
-    fail calls.invalid("The shop has already bought that plank.")
-  }
-
-  priced(db, user, key, saved)
-}
-
-pub data ListedPlank { plank: Plank, sold_for: Text?, is_gone: Bool }
 
 // These are all of the log's planks, sold and gone ones too, in the order of their numbers.
 pub spec fn are_all_planks(db: State, log_id: Str, listed: [ListedPlank]) -> Bool {
-  (every it in listed { is_saved_as(db, log_id, it.plank, it.sold_for, it.is_gone) })
+  (every it in listed { has_plank(db, log_id, it) })
     and (every later in 0..listed.size {
       every earlier in 0..later { listed[earlier].plank.number < listed[later].plank.number }
     })
@@ -258,20 +211,14 @@ proof fn listings_begin_alike(db: State, log_id: Text, a: [ListedPlank], b: [Lis
   if n > 0 { listings_begin_alike(db, log_id, a, b, n - 1) }
 }
 
-pub spec fn is_own_log(db: State, user: User, log_id: Str) -> Bool {
-  user.role <= 0 and db.logs.row(log_id)?.sawyer_id == user.id
-}
+pub fn plank_to_change(db: State, user: User, key: PlankKey) -> Plank {
+  _ = log_to_change(db, user, key.0)
+  saved = db.planks.get(key) else fail calls.not_found("That plank has been withdrawn.")
+  if saved.sold_for is not none {
+    fail calls.invalid("The shop has already bought that plank.")
+  }
 
-pub fn planks_to_reprice(db: State, user: User, log_id: Str) -> List<ListedPlank> {
-  claim succeeds == is_own_log(db, user, log_id)
-  claim if succeeds { are_all_planks(db, log_id, result) }
-
-  _ = log_to_change(db, user, log_id)
-  saved_planks(db.planks, log_id).map(((key, saved)) => ListedPlank {
-    plank: priced(db, user, key, saved),
-    sold_for: saved.sold_for,
-    is_gone: saved.is_gone,
-  })
+  priced(db, user, key, saved)
 }
 
 // ## Orders
@@ -305,7 +252,11 @@ pub fn planks_in(db: State, user: User, placed: Order) -> List<Plank> {
   claim result.map(plank => Int(plank.number)) == placed.numbers
   claim every plank in result {
     db.planks.row((placed.log_id, plank.number)) is some(saved)
-      and is_saved_as(db, placed.log_id, plank, saved.sold_for, saved.is_gone)
+      and has_plank(db, placed.log_id, ListedPlank {
+        plank,
+        sold_for: saved.sold_for,
+        is_gone: saved.is_gone,
+      })
   }
 
   placed.numbers.map(number => {

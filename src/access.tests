@@ -150,7 +150,7 @@ fn guess_at_lumber(outsider: TestClient, top_id: Text, log_id: Text) {
   _ = outsider.post_call(Server.repricing.preview(log_id, 7.25))
 
   changes = [1, 2].map(number => PriceChange {
-    was: ListedPlank { plank: plank(number, "96", "40", "2", 100), sold_for: none, is_gone: false },
+    was: ListedPlank(plank(number, "96", "40", "2", 100), :on_offer),
     new_price: 160,
   })
 

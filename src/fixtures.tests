@@ -156,9 +156,8 @@ pub fn Yard.cancel(self, gone: List<Int>) {
 
 // The log's prices, in the order of its planks' numbers, as its own screen is sent them.
 pub fn saved_prices(viewer: TestClient, log_id: Text) -> List<Usd> {
-  log = viewer.send(Server.logs.one(log_id))
-  all = log.on_offer + log.gone + log.sold.map(it => it.plank)
-  all.sorted_by(it => it.number).map(it => Usd(it.price))
+  listed = viewer.send(Server.logs.one(log_id)).planks()
+  listed.sorted_by(it => it.plank.number).map(it => Usd(it.plank.price))
 }
 
 pub fn numbers_of(listed: [Plank]) -> List<Int> { listed.map(it => Int(it.number)) }

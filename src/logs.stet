@@ -3,23 +3,12 @@ import calls { Edit, Seen }
 import unicode
 import server/backend { Tx, User }
 import ../share/lumber { LogDetails, Plank }
+import ../share/stock { ListedLog, ListedPlank, SoldPlank, Status }
 import ./access
 import ./account
 import ./planks
 import ./state {
   max_unsold_logs, only_log_and_its_planks_change, only_log_changes, SavedLog, State,
-}
-
-pub data SoldPlank { plank: Plank, top_id: Text }
-
-pub data ListedLog {
-  key id: Text,
-  sawyer: Text,
-  details: LogDetails,
-  is_off_board: Bool,  // because its sawyer isn't selling
-  on_offer: List<Plank>,
-  sold: List<SoldPlank>,
-  gone: List<Plank>,
 }
 
 // This is a saved log, with just the planks that it has on offer to this user. If they may see the
@@ -30,7 +19,7 @@ pub spec fn is_as_saved(db: State, user: User, log: ListedLog) -> Bool {
     and log.sawyer == (db.names.row(saved.sawyer_id) else "")
     and log.is_off_board == (db.not_selling.row(saved.sawyer_id) is not none)
     and if access.is_shown_offers(db, user, log.id) {
-      access.are_offers(db, log.id, log.on_offer)
+      are_offers(db, log.id, log.on_offer)
     } else {
       log.on_offer.is_empty()
     }
@@ -39,8 +28,26 @@ pub spec fn is_as_saved(db: State, user: User, log: ListedLog) -> Bool {
     }
 }
 
+// These are all of the log's planks that are neither sold nor gone, and no others, each once, in
+// the order of their numbers.
+spec fn are_offers(db: State, log_id: Text, listed: [Plank]) -> Bool {
+  (every plank in listed { access.has_plank(db, log_id, ListedPlank(plank, :on_offer)) })
+    and (every later in 0..listed.size {
+      every earlier in 0..later { listed[earlier].number < listed[later].number }
+    })
+    and every number: Int {
+      if db.planks.row((log_id, number)) is some(saved)
+          and saved.sold_for is none
+          and not saved.is_gone {
+        any plank in listed { plank.number == number }
+      }
+    }
+}
+
 spec fn are_sold(db: State, log_id: Text, listed: [SoldPlank]) -> Bool {
-  (every sold in listed { access.is_saved(db, log_id, sold.plank, sold.top_id) })
+  (every sold in listed {
+    access.has_plank(db, log_id, ListedPlank(sold.plank, :sold(sold.top_id)))
+  })
     and every number: Int {
       if db.planks.row((log_id, number))?.sold_for is not none {
         any sold in listed { sold.plank.number == number }
@@ -49,7 +56,7 @@ spec fn are_sold(db: State, log_id: Text, listed: [SoldPlank]) -> Bool {
 }
 
 spec fn are_gone(db: State, log_id: Text, listed: [Plank]) -> Bool {
-  (every plank in listed { access.is_saved_as(db, log_id, plank, none, true) })
+  (every plank in listed { access.has_plank(db, log_id, ListedPlank(plank, :gone)) })
     and every number: Int {
       if db.planks.row((log_id, number))?.is_gone == true {
         any plank in listed { plank.number == number }
@@ -61,16 +68,21 @@ pub fn listed(db: State, user: User, id: Str, saved: SavedLog) -> ListedLog {
   claim result.id == id
   claim if db.logs.row(id) == saved { is_as_saved(db, user, result) }
 
-  off_offer = access.planks_off_offer(db, user, id)
+  held = access.planks_of(db, user, id)
+  is_off_board = db.not_selling.has(saved.sawyer_id)
   ListedLog {
     id,
     sawyer: account.name_of(db, saved.sawyer_id),
     details: saved.details,
-    is_off_board: db.not_selling.has(saved.sawyer_id),
-    on_offer: access.planks_on_offer(db, user, id),
-    sold: off_offer.filter_map(((plank, top_id)) => some(SoldPlank { plank, top_id: try top_id })),
-    gone: off_offer.filter(((_, top_id)) => top_id is none).map(((plank, _)) => plank),
+    is_off_board,
+    on_offer: if is_off_board { [] } else { planks_with(held, :on_offer) },
+    sold: held.filter_map(it => some(SoldPlank { plank: it.plank, top_id: try it.sold_for })),
+    gone: planks_with(held, :gone),
   }
+}
+
+fn planks_with(held: [ListedPlank], status: Status) -> List<Plank> {
+  held.filter(it => it.status() == status).map(it => it.plank)
 }
 
 pub fn find(db: State, user: User, id: Str) -> ListedLog {

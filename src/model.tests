@@ -4,7 +4,7 @@ import calls { Edit, Seen }
 import server/scenarios { Reply, TestClient, kill, start }
 import ../share/lumber { LogDetails, Plank, Rate, Top, Usd }
 import ../share/reliance
-import ./access { ListedPlank }
+import ../share/stock { ListedPlank }
 import ./account { signed_in }
 import ./cheapest { slow_cheapest }
 import ./fixtures { offer_log, plank, sized, walnut }

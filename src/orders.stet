@@ -3,10 +3,11 @@ import calls { Seen }
 import server/backend { Tx, User }
 import ../share/lumber { LogDetails, Plank, Top }
 import ../share/matching
+import ../share/stock { ListedPlank, Status }
 import ../share/tally
 import ./access
 import ./account { Contact }
-import ./logs { ListedLog }
+import ./logs
 import ./order_mail
 import ./sets { PlankSet }
 import ./state {
@@ -31,7 +32,9 @@ spec fn is_ordered(db: State, top_id: Text, top: Top, set: PlankSet) -> Bool {
     and order.log_id == set.log_id
     and order.log == set.log
     and order.numbers == set.planks.map(plank => Int(plank.number))
-    and every plank in set.planks { access.is_saved(db, set.log_id, plank, top_id) }
+    and every plank in set.planks {
+      access.has_plank(db, set.log_id, ListedPlank(plank, :sold(top_id)))
+    }
 }
 
 spec fn is_as_saved(db: State, shown: ListedOrder) -> Bool {
@@ -269,7 +272,8 @@ export mutation cancel(
   spec set = seen.value.set
   claim if succeeds {
     db.orders.row(seen.value.top_id) is none and every plank in set.planks {
-      access.is_saved_as(db, set.log_id, plank, none, gone.has(plank.number))
+      status: Status = if gone.has(plank.number) { :gone } else { :on_offer }
+      access.has_plank(db, set.log_id, ListedPlank(plank, status))
     }
   }
 

@@ -3,6 +3,7 @@ import calls { Edit, Seen }
 import server/backend { User }
 import server/private_rows { Private }
 import ../share/lumber { Dimensions, Plank, PlankNumber, Price }
+import ../share/stock { ListedPlank }
 import ./access
 import ./state { only_log_and_its_planks_change, only_plank_changes, PlankKey, SavedPlank, State }
 
@@ -10,7 +11,7 @@ import ./state { only_log_and_its_planks_change, only_plank_changes, PlankKey, S
 pub data Terms { size: Dimensions, price: Price }
 
 export mutation offer(user: User, edit db: State, log_id: Text, plank: Plank) {
-  claim if succeeds { access.is_saved(db, log_id, plank, none) }
+  claim if succeeds { access.has_plank(db, log_id, ListedPlank(plank, :on_offer)) }
   claim if succeeds { only_plank_changes(old db, db, (log_id, plank.number)) }
 
   _ = access.log_to_change(db, user, log_id)
@@ -31,13 +32,8 @@ export mutation update(
   // Editing a plank that's gone doesn't put it back.
   spec was_gone = (old db).planks.row((log_id, number))?.is_gone == true
   claim if succeeds {
-    access.is_saved_as(
-      db,
-      log_id,
-      Plank { number, size: result.size, price: result.price },
-      none,
-      was_gone,
-    )
+    plank = Plank { number, size: result.size, price: result.price }
+    access.has_plank(db, log_id, ListedPlank(plank, if was_gone { :gone } else { :on_offer }))
   }
 
   claim if succeeds { only_plank_changes(old db, db, (log_id, number)) }
@@ -59,7 +55,10 @@ export mutation withdraw(user: User, edit db: State, log_id: Text, seen: Seen<Pl
 
 // For a plank that the buyer has reported gone.
 export mutation put_back(user: User, edit db: State, log_id: Text, seen: Seen<Plank>) {
-  claim if succeeds { access.is_saved(db, log_id, seen.value, none) }
+  claim if succeeds {
+    access.has_plank(db, log_id, ListedPlank(seen.value, :on_offer))
+  }
+
   claim if succeeds { only_plank_changes(old db, db, (log_id, seen.value.number)) }
 
   key: PlankKey = (log_id, seen.value.number)

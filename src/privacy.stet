@@ -4,9 +4,10 @@
 import calls { Edit, Seen }
 import server/backend { Tx, User }
 import ../share/lumber { Plank, PlankNumber, Rate }
+import ../share/stock { ListedLog }
 import ./access
 import ./account { Contact }
-import ./logs { ListedLog }
+import ./logs
 import ./orders { Deal, ListedOrder }
 import ./planks { Terms }
 import ./repricing { Repricing }
@@ -173,8 +174,8 @@ proof fn listings_agree(db: State, other: State, user: User) {
 
 proof fn planks_agree(db: State, other: State, user: User, log_id: Text) {
   claim if differ_in_secrets(db, other, user)
-      and access.planks_to_reprice(db, user, log_id) returns a
-      and access.planks_to_reprice(other, user, log_id) returns b {
+      and access.planks_of(db, user, log_id) returns a
+      and access.planks_of(other, user, log_id) returns b {
     identical(a, b)
   }
 }

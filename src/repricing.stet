@@ -2,8 +2,9 @@
 import calls { Seen }
 import server/backend { User }
 import ../share/lumber { Plank, Price, Rate }
+import ../share/stock { ListedPlank }
 import ../share/tally
-import ./access { ListedPlank }
+import ./access
 import ./planks { Terms }
 import ./state { only_unsold_prices_change, State }
 
@@ -45,7 +46,8 @@ export query preview(user: User, db: State, log_id: Text, rate: Rate) -> Reprici
     result.log_id == log_id and result.rate == rate and is_right(db, result)
   }
 
-  Repricing { log_id, rate, changes: changes_at(rate, access.planks_to_reprice(db, user, log_id)) }
+  _ = access.log_to_change(db, user, log_id)
+  Repricing { log_id, rate, changes: changes_at(rate, access.planks_of(db, user, log_id)) }
 }
 
 export mutation confirm(user: User, edit db: State, seen: Seen<Repricing>) {
@@ -54,13 +56,14 @@ export mutation confirm(user: User, edit db: State, seen: Seen<Repricing>) {
 
   // Each plank ends up with the price that was shown, and is otherwise as it was.
   claim if succeeds {
-    every change in shown.changes { is_saved(db, shown.log_id, change) }
+    every change in shown.changes { is_repriced(db, shown.log_id, change) }
   }
 
   claim if succeeds { only_unsold_prices_change(old db, db, shown.log_id) }
 
   Repricing { log_id, rate, changes } = seen.value
-  listed = access.planks_to_reprice(db, user, log_id)
+  _ = access.log_to_change(db, user, log_id)
+  listed = access.planks_of(db, user, log_id)
   proof access.listings_are_equal(db, log_id, changes.map(it => it.was), listed)
   Seen.of(changes.map(it => it.was)).check_unchanged(
     listed,
@@ -81,7 +84,7 @@ fn save_prices(edit db: State, user: User, log_id: Text, changes: [PriceChange])
     it.was.sold_for is none or it.new_price == it.was.plank.price
   }
 
-  claim every change in changes { is_saved(db, log_id, change) }
+  claim every change in changes { is_repriced(db, log_id, change) }
   claim only_unsold_prices_change(old db, db, log_id)
 
   for change in changes {
@@ -93,9 +96,9 @@ fn save_prices(edit db: State, user: User, log_id: Text, changes: [PriceChange])
   }
 }
 
-spec fn is_saved(db: State, log_id: Text, change: PriceChange) -> Bool {
-  ListedPlank { plank, sold_for, is_gone } = change.was
-  access.is_saved_as(db, log_id, Plank { ..plank, price: change.new_price }, sold_for, is_gone)
+spec fn is_repriced(db: State, log_id: Text, change: PriceChange) -> Bool {
+  plank = Plank { ..change.was.plank, price: change.new_price }
+  access.has_plank(db, log_id, ListedPlank { ..change.was, plank })
 }
 
 fn changes_at(rate: Rate, listed: [ListedPlank]) -> List<PriceChange> {

@@ -5,10 +5,11 @@ import server/backend { User }
 import ../share/lumber { LogDetails, Plank, Top }
 import ../share/matching { Misfit }
 import ../share/reliance { Reliance }
+import ../share/stock { ListedLog, ListedPlank }
 import ../share/tally
 import ./access
 import ./cheapest
-import ./logs { ListedLog }
+import ./logs
 import ./state { State }
 
 // Planks from one log that make a top, widest first.
@@ -33,7 +34,8 @@ pub spec fn is_sound(db: State, top: Top, set: PlankSet) -> Bool {
   db.logs.row(set.log_id)?.details == set.log
     and set.log.wood == top.wood
     and (every plank in set.planks {
-      access.is_saved(db, set.log_id, plank, none) and matching.is_usable(top, plank)
+      access.has_plank(db, set.log_id, ListedPlank(plank, :on_offer))
+        and matching.is_usable(top, plank)
     })
     and set.planks.all_distinct(plank => plank.number)
     and matching.span(top, set.planks) >= top.size.width.sixteenths

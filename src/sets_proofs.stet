@@ -16,7 +16,7 @@ pub proof fn sound_sets_are_choices(
 
   if access.is_shown_offers(db, user, log.id) {
     prove every plank in set.planks {
-      access.is_saved(db, log.id, plank, none) == log.on_offer.has(plank)
+      access.has_plank(db, log.id, ListedPlank(plank, :on_offer)) == log.on_offer.has(plank)
     }
   }
 }

@@ -30,8 +30,7 @@ pub LogIndexes is store.Indexes<Text, SavedLog> {
 // A plank's log's id, and its number.
 pub type PlankKey = (Text, Int)
 
-// `sold_for` is a top's id. A plank is on offer unless it's sold, or the buyer has reported it
-// gone.
+// `sold_for` is a top's id. It and `is_gone` hold the plank's `Status`, from share/stock.stet.
 pub data SavedPlank { size: Dimensions, sold_for: Text? = none, is_gone: Bool = false }
   where sold_for is none or not is_gone
 

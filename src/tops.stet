@@ -4,9 +4,10 @@ import server/backend { Tx, User }
 import ../share/lumber { Top }
 import ../share/matching
 import ../share/reliance { Reliance }
+import ../share/stock { ListedLog }
 import ../share/tally
 import ./access
-import ./logs { ListedLog }
+import ./logs
 import ./sets { PlankSet, Shortfall, Suggestion }
 import ./state { only_top_changes, Posting, State }
 

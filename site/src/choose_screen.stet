@@ -2,7 +2,7 @@
 import ../../share/lumber { Plank, Top }
 import ../../share/matching
 import ../../share/tally
-import ../../src/logs { ListedLog }
+import ../../share/stock { ListedLog }
 import ../../src/orders { Deal }
 import ../../src/sets { PlankSet }
 import ../../src/tops { Choices }

@@ -3,7 +3,8 @@ import editing { Draft }
 import router
 import widgets/dialog
 import ../../share/lumber { Drying, LogDetails }
-import ../../src/logs { ListedLog }
+import ../../share/stock { ListedLog }
+import ../../src/logs
 import ./layout { Field }
 import ./lumber_fields { WoodField }
 

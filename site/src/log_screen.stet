@@ -4,7 +4,8 @@ import router
 import widgets/dialog
 import ../../share/tally
 import ../../src/account
-import ../../src/logs { ListedLog }
+import ../../share/stock { ListedLog }
+import ../../src/logs
 import ../../src/tops { Prospect }
 import ./layout { Shell }
 import ./log_form { LogEditor }
@@ -37,7 +38,7 @@ view LogScreen(id: Text) at "/logs/{id}" in Shell {
     <p class="alert warning">
       "This log's unsold planks are off the board, since its sawyer has been disabled or has joined the shop."
     </p>
-    if not @log.sold.is_empty() or not @log.gone.is_empty() {
+    if not @log.planks().is_empty() {
       <PlankTable log={@log} may_change={false}/>
     }
     return

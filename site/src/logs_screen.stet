@@ -5,7 +5,8 @@ import extra/data_table { column, DataTable }
 import ../../share/lumber { Usd }
 import ../../share/tally
 import ../../src/account
-import ../../src/logs { ListedLog }
+import ../../share/stock { ListedLog }
+import ../../src/logs
 import ./layout { Shell }
 import ./log_form { NewLogForm }
 import ./wording { board_feet, dollars }

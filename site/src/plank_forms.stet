@@ -2,7 +2,7 @@
 import editing { Draft }
 import widgets/dialog
 import ../../share/lumber { Plank, PlankNumber }
-import ../../src/logs { ListedLog }
+import ../../share/stock { ListedLog }
 import ../../src/planks { Terms }
 import ./layout { Field }
 import ./lumber_fields { size_hint, SizeFields }
@@ -10,8 +10,7 @@ import ./lumber_fields { size_hint, SizeFields }
 // A log's planks mostly share a length and a thickness, so the form starts from the last one, and
 // leaves only a width and a price to type.
 pub view NewPlankForm(log: ListedLog) {
-  live last =
-    (log.on_offer + log.gone + log.sold.map(sold => sold.plank)).max_by(plank => plank.number)
+  live last = log.planks().map(it => it.plank).max_by(plank => plank.number)
   var draft = Draft<Plank>.blank().preset((edit next) => start_after(edit next, @last))
 
   <form

@@ -6,7 +6,7 @@ import extra/data_table { column }
 import widgets/dialog
 import ../../share/lumber { Plank, Usd }
 import ../../share/tally
-import ../../src/logs { ListedLog }
+import ../../share/stock { ListedLog, ListedPlank, Status }
 import ../../src/planks
 import ./plank_forms { PlankEditor }
 import ./wording { board_feet, dollars, in_inches }
@@ -20,13 +20,13 @@ data PlankRow {
   volume: Int,
   price: Usd,
   unit_price: Usd,
-  sold_for: Text?,
-  is_gone: Bool,
+  status: Status,
 }
 
 PlankRow is fields.Fields
 
-fn plank_row(plank: Plank, sold_for: Text? = none, is_gone: Bool = false) -> PlankRow {
+fn plank_row(listed: ListedPlank) -> PlankRow {
+  plank = listed.plank
   PlankRow {
     number: plank.number,
     length: plank.size.length.sixteenths,
@@ -35,15 +35,14 @@ fn plank_row(plank: Plank, sold_for: Text? = none, is_gone: Bool = false) -> Pla
     volume: tally.volume_of(plank.size),
     price: plank.price,
     unit_price: tally.price_per_board_foot(plank),
-    sold_for,
-    is_gone,
+    status: listed.status(),
   }
 }
 
 pub view PlankTable(log: ListedLog, may_change: Bool) {
   live columns = [
     column("number", "Plank"),
-    column("sold_for", "Status", sortable: false, cell_class: "card-top"),
+    column("status", "Status", sortable: false, cell_class: "card-top"),
     column("length", "Length"),
     column("width", "Width"),
     column("thickness", "Thickness"),
@@ -53,10 +52,8 @@ pub view PlankTable(log: ListedLog, may_change: Bool) {
     data_table.actions_column("Change", width: if log.gone.is_empty() { 104 } else { 188 }),
   ].filter(it => may_change or not it.is_actions)
   var query = data_table.Query { page_size: 100 }  // A log's planks all fit on one page.
-  live rows = log.on_offer.map(plank => plank_row(plank))
-    + log.sold.map(sold => plank_row(sold.plank, sold_for: sold.top_id))
-    + log.gone.map(plank => plank_row(plank, is_gone: true))
-  live unsold = log.on_offer + log.gone
+  live rows = log.planks().map(plank_row)
+  live unsold = log.unsold()
   live table = data_table.table(
     @rows,
     row => "{row.number}",
@@ -79,12 +76,10 @@ pub view PlankTable(log: ListedLog, may_change: Bool) {
     view cell(row, field) {
       match field {
         "number" => "No. {row.number}"
-        "sold_for" => if row.sold_for is some(top_id) {
-          <a href="/orders/{top_id}">"Sold"</a>
-        } else if row.is_gone {
-          <span class="badge warning">"Reported gone"</span>
-        } else {
-          "On offer"
+        "status" => match row.status {
+          :on_offer => "On offer"
+          :sold(top_id) => <a href="/orders/{top_id}">"Sold"</a>
+          :gone => <span class="badge warning">"Reported gone"</span>
         }
         "length" => "{in_inches(row.length)}"
         "width" => "{in_inches(row.width)}"
@@ -96,7 +91,7 @@ pub view PlankTable(log: ListedLog, may_change: Bool) {
           <PlankButtons
             log_id={log.id}
             plank={plank}
-            is_gone={row.is_gone}
+            is_gone={row.status is :gone}
             on.edit={@edited_number = row.number}
           />
         }

@@ -5,7 +5,7 @@ import extra/data_table { column }
 import widgets/dialog
 import widgets/toasts
 import ../../share/lumber { Rate, Usd }
-import ../../src/logs { ListedLog }
+import ../../share/stock { ListedLog, Status }
 import ../../src/repricing { Repricing }
 import ./layout { Field }
 import ./wording { dollars }
@@ -13,7 +13,7 @@ import ./wording { dollars }
 pub view RepriceButton(log: ListedLog) {
   var is_open = false
 
-  if not log.on_offer.is_empty() or not log.gone.is_empty() {
+  if not log.unsold().is_empty() {
     <button on.click={@is_open = true}>"Price by the board foot"</button>
   }
   if @is_open {
@@ -78,15 +78,14 @@ view RepriceDialog(log_id: Text, on.close) {
   </dialog.Dialog>
 }
 
-data PriceRow { name: Text, is_sold: Bool, is_gone: Bool, old_price: Usd, new_price: Usd }
+data PriceRow { name: Text, status: Status, old_price: Usd, new_price: Usd }
 
 PriceRow is fields.Fields
 
 view PriceTable(prices: Repricing) {
   live rows = prices.changes.map(change => PriceRow {
     name: "No. {change.was.plank.number}",
-    is_sold: change.was.sold_for is not none,
-    is_gone: change.was.is_gone,
+    status: change.was.status(),
     old_price: change.was.plank.price,
     new_price: change.new_price,
   })
@@ -104,15 +103,15 @@ view PriceTable(prices: Repricing) {
       match field {
         "name" => {
           "{row.name} "
-          if row.is_sold { <span class="badge">"Sold"</span> }
-          if row.is_gone { <span class="badge warning">"Gone"</span> }
+          if row.status is :sold(_) { <span class="badge">"Sold"</span> }
+          if row.status is :gone { <span class="badge warning">"Gone"</span> }
         }
         "old_price" => "{dollars(row.old_price)}"
         else => "{dollars(row.new_price)}"
       }
     }
   </data_table.Table>
-  if @rows.any(row => row.is_sold) {
+  if @rows.any(row => row.status is :sold(_)) {
     <small class="muted">"Sold planks keep their prices, and count in both totals."</small>
   }
   <dl class="price-totals">
