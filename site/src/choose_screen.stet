@@ -9,19 +9,13 @@ import ../../src/tops { Choices }
 import ./accepting { AcceptButton, AlreadyOrdered, StrandingWarning, differs_from, first_shown }
 import ./layout { Shell }
 import ./set_details { SetDetails }
+import ./ticks { LostTick, obstacle, ticking, written }
 import ./wording { board_feet, dollars, in_inches, plank_numbers, spare_plank }
 
 pub view ChooseLink(top_id: Text, set: PlankSet) {
   live ticks = written(set.planks.map(plank => Int(plank.number)))
 
   <a class="button" href="/tops/{top_id}/choose/{set.log_id}?ticks={@ticks}">"Choose planks"</a>
-}
-
-// The address has the ticked planks' numbers, as in "1-4-6".
-fn written(numbers: [Int]) -> Text { numbers.map(number => Text("{number}")).join("-") }
-
-fn numbers_in(ticks: Str) -> List<Int> {
-  Set.of(ticks.split('-').list().filter_map(part => part.to_int())).into_list()
 }
 
 view ChooseScreen(
@@ -31,6 +25,7 @@ view ChooseScreen(
 ) at "/tops/{id}/choose/{log_id}" in Shell {
   live choices = await Server.tops.choices(id, log_id)
   live top = @choices.top
+  live ticked = ticking(@choices, @ticks, on.address: @ticks = value)
 
   <title>"Choose planks for {@top.title}"</title>
   <header>
@@ -40,7 +35,7 @@ view ChooseScreen(
     </hgroup>
     <a href="/tops/{id}?log={log_id}&set=cheapest">"Back to the sets"</a>
   </header>
-  <Chooser top_id={id} log_id={log_id} choices={@choices} ticks={edit @ticks}/>
+  <Chooser top_id={id} log_id={log_id} choices={@choices} ticked={@ticked}/>
 }
 
 // A deal for every plank that the screen lists. Returns none while it has no list.
@@ -54,55 +49,14 @@ fn set_of(log: ListedLog, planks: List<Plank>) -> PlankSet {
   PlankSet { log_id: log.id, sawyer: log.sawyer, log: log.details, planks }
 }
 
-// Says why a plank can't be ticked, as in "too short". Returns none if it can.
-fn obstacle(top: Top, log: ListedLog, plank: Plank) -> Text? {
-  if log.details.wood != top.wood { return "the wrong wood" }
-  (try matching.misfit(top, plank.size)).label
-}
-
-// A tick that the page has taken away.
-data LostTick { number: Int, reason: Text }
-
-fn lost_tick(choices: Choices, number: Int) -> LostTick? {
-  if choices.log is some(log)
-      and log.on_offer.first_where(it => it.number == number) is some(plank) {
-    return LostTick { number, reason: "became {try obstacle(choices.top, log, plank)}" }
-  }
-
-  LostTick { number, reason: "left the offer" }
-}
-
-// This lasts as long as the screen, so it follows the offer even while the top has an order.
-view Chooser(top_id: Text, log_id: Text, choices: Choices, edit ticks: Text) {
+view Chooser(top_id: Text, log_id: Text, choices: Choices, ticked: ticking) {
   live opened = first_shown("{top_id} {log_id} by hand", whole_offer(top_id, choices))
-  live numbers = numbers_in(@ticks)
-  live newly_lost = @numbers.filter_map(number => lost_tick(choices, number))
-  live kept = @numbers.filter(number => lost_tick(choices, number) is none)
-  var lost = List<LostTick>()
-
-  // This screen stays up while the buyer's own order is loading, and those planks aren't lost.
-  var is_own_order = false
-
-  // The number leaves the address too, so that a plank that's given it later isn't ticked.
-  task untick_lost {
-    restart on @newly_lost
-
-    if @newly_lost.is_empty() { return }
-    @lost.extend(@newly_lost)
-    @ticks = written(@kept)
-  }
-
-  fn tick(number: Int, is_ticked: Bool) {
-    others = @kept.filter(it => it != number)
-    @lost.retain(it => it.number != number)
-    @ticks = written(if is_ticked { others + [number] } else { others })
-  }
 
   if choices.is_ordered {
     <AlreadyOrdered top_id={top_id}/>
-    if not @is_own_order { <LostTicks lost={@lost}/> }
+    <LostTicks lost={ticked.lost}/>
   } else if choices.log is some(log) {
-    planks = matching.widest_first(log.on_offer.filter(plank => @kept.has(plank.number)))
+    planks = matching.widest_first(log.on_offer.filter(plank => ticked.numbers.has(plank.number)))
     set = set_of(log, planks)
     deal = Deal { top_id, top: choices.top, set }
     <div class="chooser">
@@ -114,8 +68,8 @@ view Chooser(top_id: Text, log_id: Text, choices: Choices, edit ticks: Text) {
             <Offer
               plank={plank}
               obstacle={obstacle(choices.top, log, plank)}
-              is_ticked={@kept.has(plank.number)}
-              on.tick={tick(plank.number, value)}
+              is_ticked={ticked.numbers.has(plank.number)}
+              on.tick={ticked.set(plank.number, value)}
             />
           }
         </div>
@@ -124,22 +78,22 @@ view Chooser(top_id: Text, log_id: Text, choices: Choices, edit ticks: Text) {
     </div>
     <div class="choice-bar">
       <div class="choice-notes">
-        <LostTicks lost={@lost}/>
+        <LostTicks lost={ticked.lost}/>
         <StrandingWarning set={set} reliances={choices.reliances}/>
       </div>
       <div class="row">
         <Summary top={choices.top} planks={planks}/>
         <AcceptButton
           deal={deal}
-          has_changed={differs_from(@opened.deal, deal) or not @lost.is_empty()}
+          has_changed={differs_from(@opened.deal, deal) or not ticked.lost.is_empty()}
           reliances={choices.reliances}
-          on.order={@is_own_order = true}
+          on.order={ticked.note_own_order()}
         />
       </div>
     </div>
   } else {
     <p class="empty">"This log is no longer on the board."</p>
-    <LostTicks lost={@lost}/>
+    <LostTicks lost={ticked.lost}/>
   }
 }
 
