@@ -28,38 +28,6 @@ fn warning_about(stranded: [Text]) -> Text {
   "Accepting this set would leave no log that can make {titles.join(" or ")}."
 }
 
-data Opening { name: Text, deal: Deal }
-
-// No view can keep this. Even a screen gives way to the error page while its query is refused.
-var last_opening: Opening? = none
-
-task forget_on_leaving {
-  restart on router.segments()
-
-  @last_opening = none
-}
-
-// Gives the first deal that was shown under this name, since the buyer came to the screen.
-pub helper first_shown(name: Str, shown: Deal?) {
-  pub live deal = if @last_opening?.name == name { @last_opening?.deal } else { none }
-
-  task remember {
-    run while @deal is none and shown is some(first)
-
-    @last_opening = Opening { name, deal: first }
-  }
-}
-
-// The page follows other people's changes, and the buyer may not have noticed one. `opened` has all
-// the planks that they were looking at.
-pub fn differs_from(opened: Deal?, deal: Deal) -> Bool {
-  at_first = opened else return false
-  deal.top != at_first.top
-    or deal.set.log_id != at_first.set.log_id
-    or deal.set.log != at_first.set.log
-    or deal.set.planks.any(plank => not at_first.set.planks.has(plank))
-}
-
 // This sends the deal as it was when the question was asked, whatever the page has come to show
 // behind that.
 pub view AcceptButton(deal: Deal, has_changed: Bool, reliances: List<Reliance>, on.order) {

@@ -1,13 +1,14 @@
 // The buyer chooses one log's planks for a top by hand. Nothing is sent until they accept.
 import ../../share/lumber { Plank, Top }
 import ../../share/matching
+import ../../share/reliance { Reliance }
 import ../../share/tally
-import ../../share/stock { ListedLog }
 import ../../src/orders { Deal }
 import ../../src/sets { PlankSet }
 import ../../src/tops { Choices }
-import ./accepting { AcceptButton, AlreadyOrdered, StrandingWarning, differs_from, first_shown }
+import ./accepting { AcceptButton, AlreadyOrdered, StrandingWarning }
 import ./layout { Shell }
+import ./opening { since_opening }
 import ./set_details { SetDetails }
 import ./ticks { LostTick, obstacle, ticking, written }
 import ./wording { board_feet, dollars, in_inches, plank_numbers, spare_plank }
@@ -26,6 +27,10 @@ view ChooseScreen(
   live choices = await Server.tops.choices(id, log_id)
   live top = @choices.top
   live ticked = ticking(@choices, @ticks, on.address: @ticks = value)
+  live listed: List<Plank> = @choices.log?.on_offer else []
+  live chosen = chosen_set(@choices, @ticked.numbers)
+  live opening =
+    since_opening(:by_hand(id, log_id), @top, @chosen, listed: @listed, lost: @ticked.lost)
 
   <title>"Choose planks for {@top.title}"</title>
   <header>
@@ -35,66 +40,71 @@ view ChooseScreen(
     </hgroup>
     <a href="/tops/{id}?log={log_id}&set=cheapest">"Back to the sets"</a>
   </header>
-  <Chooser top_id={id} log_id={log_id} choices={@choices} ticked={@ticked}/>
+  if @chosen is some(set) {
+    <Chooser
+      deal={Deal { top_id: id, top: @top, set }}
+      listed={@listed}
+      ticked={@ticked}
+      has_changed={@opening.has_changed}
+      reliances={@choices.reliances}
+    />
+  } else {
+    if @choices.is_ordered {
+      <AlreadyOrdered top_id={id}/>
+    } else {
+      <p class="empty">"This log is no longer on the board."</p>
+    }
+    <LostTicks lost={@ticked.lost}/>
+  }
 }
 
-// A deal for every plank that the screen lists. Returns none while it has no list.
-fn whole_offer(top_id: Text, choices: Choices) -> Deal? {
+// Returns none while the top has an order, or the log is off the board.
+fn chosen_set(choices: Choices, numbers: [Int]) -> PlankSet? {
   if choices.is_ordered { return none }
   log = try choices.log
-  Deal { top_id, top: choices.top, set: set_of(log, log.on_offer) }
-}
-
-fn set_of(log: ListedLog, planks: List<Plank>) -> PlankSet {
+  planks = matching.widest_first(log.on_offer.filter(plank => numbers.has(plank.number)))
   PlankSet { log_id: log.id, sawyer: log.sawyer, log: log.details, planks }
 }
 
-view Chooser(top_id: Text, log_id: Text, choices: Choices, ticked: ticking) {
-  live opened = first_shown("{top_id} {log_id} by hand", whole_offer(top_id, choices))
-
-  if choices.is_ordered {
-    <AlreadyOrdered top_id={top_id}/>
-    <LostTicks lost={ticked.lost}/>
-  } else if choices.log is some(log) {
-    planks = matching.widest_first(log.on_offer.filter(plank => ticked.numbers.has(plank.number)))
-    set = set_of(log, planks)
-    deal = Deal { top_id, top: choices.top, set }
-    <div class="chooser">
-      <fieldset class="offers" data-never-store="">
-        <legend>"On offer from log {log.details.mark}"</legend>
-        <div>
-          if log.on_offer.is_empty() { <p class="empty">"It has no planks left."</p> }
-          for plank in log.on_offer {
-            <Offer
-              plank={plank}
-              obstacle={obstacle(choices.top, log, plank)}
-              is_ticked={ticked.numbers.has(plank.number)}
-              on.tick={ticked.set(plank.number, value)}
-            />
-          }
-        </div>
-      </fieldset>
-      <SetDetails top={choices.top} set={set} is_buyer={true}/>
-    </div>
-    <div class="choice-bar">
-      <div class="choice-notes">
-        <LostTicks lost={ticked.lost}/>
-        <StrandingWarning set={set} reliances={choices.reliances}/>
+view Chooser(
+  deal: Deal,
+  listed: List<Plank>,
+  ticked: ticking,
+  has_changed: Bool,
+  reliances: List<Reliance>,
+) {
+  <div class="chooser">
+    <fieldset class="offers" data-never-store="">
+      <legend>"On offer from log {deal.set.log.mark}"</legend>
+      <div>
+        if listed.is_empty() { <p class="empty">"It has no planks left."</p> }
+        for plank in listed {
+          <Offer
+            plank={plank}
+            obstacle={obstacle(deal.top, deal.set.log, plank)}
+            is_ticked={ticked.numbers.has(plank.number)}
+            on.tick={ticked.set(plank.number, value)}
+          />
+        }
       </div>
-      <div class="row">
-        <Summary top={choices.top} planks={planks}/>
-        <AcceptButton
-          deal={deal}
-          has_changed={differs_from(@opened.deal, deal) or not ticked.lost.is_empty()}
-          reliances={choices.reliances}
-          on.order={ticked.note_own_order()}
-        />
-      </div>
+    </fieldset>
+    <SetDetails top={deal.top} set={deal.set} is_buyer={true}/>
+  </div>
+  <div class="choice-bar">
+    <div class="choice-notes">
+      <LostTicks lost={ticked.lost}/>
+      <StrandingWarning set={deal.set} reliances={reliances}/>
     </div>
-  } else {
-    <p class="empty">"This log is no longer on the board."</p>
-    <LostTicks lost={ticked.lost}/>
-  }
+    <div class="row">
+      <Summary top={deal.top} planks={deal.set.planks}/>
+      <AcceptButton
+        deal={deal}
+        has_changed={has_changed}
+        reliances={reliances}
+        on.order={ticked.note_own_order()}
+      />
+    </div>
+  </div>
 }
 
 view Offer(plank: Plank, obstacle: Text?, is_ticked: Bool, on.tick: Bool) {

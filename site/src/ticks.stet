@@ -1,7 +1,6 @@
 // The planks that the buyer has ticked, while choosing by hand.
-import ../../share/lumber { Plank, Top }
+import ../../share/lumber { LogDetails, Plank, Top }
 import ../../share/matching
-import ../../share/stock { ListedLog }
 import ../../src/tops { Choices }
 
 // The address has the ticked planks' numbers, as in "1-4-6".
@@ -12,8 +11,8 @@ fn numbers_in(address: Str) -> List<Int> {
 }
 
 // Says why a plank can't be ticked, as in "too short". Returns none if it can.
-pub fn obstacle(top: Top, log: ListedLog, plank: Plank) -> Text? {
-  if log.details.wood != top.wood { return "the wrong wood" }
+pub fn obstacle(top: Top, log: LogDetails, plank: Plank) -> Text? {
+  if log.wood != top.wood { return "the wrong wood" }
   (try matching.misfit(top, plank.size)).label
 }
 
@@ -23,7 +22,7 @@ pub data LostTick { number: Int, reason: Text }
 fn lost_tick(choices: Choices, number: Int) -> LostTick? {
   if choices.log is some(log)
       and log.on_offer.first_where(it => it.number == number) is some(plank) {
-    return LostTick { number, reason: "became {try obstacle(choices.top, log, plank)}" }
+    return LostTick { number, reason: "became {try obstacle(choices.top, log.details, plank)}" }
   }
 
   LostTick { number, reason: "left the offer" }

@@ -8,10 +8,11 @@ import ../../src/account
 import ../../src/orders { Deal }
 import ../../src/sets { SetKind, Shortfall, Suggestion }
 import ../../src/tops { Comparison }
-import ./accepting { AcceptButton, AlreadyOrdered, StrandingWarning, differs_from, first_shown }
+import ./accepting { AcceptButton, AlreadyOrdered, StrandingWarning }
 import ./choose_screen { ChooseLink }
 import ./layout { Shell }
 import ./needed_by { NeededBy }
+import ./opening { since_opening }
 import ./set_details { SetDetails }
 import ./set_table { SetTable, saving }
 import ./top_form { TopEditor }
@@ -28,11 +29,7 @@ view TopScreen(
   live comparison = await Server.tops.compare(id)
   live top = @comparison.top
   live open = if @comparison.is_ordered { none } else { find_open(@comparison.sets, @log, @set) }
-  live opened = first_shown("{id} {@log} {@set.name}", @open.map(it => Deal {
-    top_id: id,
-    top: @top,
-    set: it.set,
-  }))
+  live opening = since_opening(:suggested(id, @log, @set), @top, @open?.set)
 
   <title>{@top.title}</title>
   <header>
@@ -59,7 +56,7 @@ view TopScreen(
       comparison={@comparison}
       is_buyer={@is_buyer}
       open={@open}
-      opened={@opened.deal}
+      has_changed={@opening.has_changed}
       on.open={(@log, @set) = value}
     />
   } else if @is_buyer {
@@ -72,12 +69,11 @@ view TopScreen(
   if not @comparison.shortfalls.is_empty() { <Shortfalls shortfalls={@comparison.shortfalls}/> }
 }
 
-// `opened` is the open set's deal as it was at first.
 view Sets(
   comparison: Comparison,
   is_buyer: Bool,
   open: Suggestion?,
-  opened: Deal?,
+  has_changed: Bool,
   on.open: (Text, SetKind),
 ) {
   live top = comparison.top
@@ -107,11 +103,7 @@ view Sets(
         if is_buyer {
           deal = Deal { top_id: comparison.id, top: @top, set: copy set }
           <ChooseLink top_id={comparison.id} set={set}/>
-          <AcceptButton
-            deal={deal}
-            has_changed={differs_from(opened, deal)}
-            reliances={comparison.reliances}
-          />
+          <AcceptButton deal={deal} has_changed={has_changed} reliances={comparison.reliances}/>
         }
       </SetDetails>
     } else {
