@@ -31,7 +31,6 @@ fn warning_about(stranded: [Text]) -> Text {
 // This sends the deal as it was when the question was asked, whatever the page has come to show
 // behind that.
 pub view AcceptButton(deal: Deal, has_changed: Bool, reliances: List<Reliance>, on.order) {
-  live price = dollars(tally.price(deal.set.planks))
   live is_short = tally.trimmed_width(deal.top, deal.set.planks) < deal.top.size.width.sixteenths
   live sawyer_email = Server.people.sawyer_email(deal.set.log_id)
   var reliances_now = List<Reliance>()
@@ -43,37 +42,31 @@ pub view AcceptButton(deal: Deal, has_changed: Bool, reliances: List<Reliance>, 
     @reliances_now = reliances
   }
 
-  <button
-    class="primary"
-    disabled={@is_short or @sawyer_email is none}
-    on.click={
-      (email, set) = (@sawyer_email else return, deal.set)
-      question: Text = "Buy {set.planks.size.with_noun("plank", "planks")} for {@price}?"
-      if await dialog.confirm(
-        question,
-        detail: detail(deal, has_changed, email),
-        accept: "Accept",
-      ) {
-        // A warning that came meanwhile was drawn behind the dialog, if at all.
-        warned = reliance.stranded(reliances, set.log_id, set.planks)
-        stranded = reliance.stranded(@reliances_now, set.log_id, set.planks)
-        if stranded.any(title => times_in(stranded, title) > times_in(warned, title)) {
-          fail calls.invalid("Nothing has been ordered yet. {warning_about(stranded)}")
-        }
+  fn accept() {
+    email = @sawyer_email else return
+    if not await is_confirmed(deal, has_changed, email) { return }
+    check_no_new_warning(deal.set, reliances, @reliances_now)
+    await place_order(deal)
+  }
 
-        // allow(unchecked-edit): `deal` is what the question was about, and that told of any change.
-        await Server.orders.accept(Seen.of(deal))
-        await on.order()
-        router.push("/orders/{deal.top_id}")
-      }
-    }
-  >
-    "Accept for {@price}"
+  fn place_order(asked_about: Deal) {
+    // allow(unchecked-edit): the question was about this very deal, and told of any change.
+    await Server.orders.accept(Seen.of(asked_about))
+    await on.order()
+    router.push("/orders/{asked_about.top_id}")
+  }
+
+  <button class="primary" disabled={@is_short or @sawyer_email is none} on.click={await accept()}>
+    "Accept for {dollars(tally.price(deal.set.planks))}"
   </button>
 }
 
-// Two tops may have the same title.
-fn times_in(titles: [Text], title: Str) -> Int { titles.count(it => it == title) }
+fn is_confirmed(deal: Deal, has_changed: Bool, email: Str) -> Bool {
+  planks = deal.set.planks
+  question: Text =
+    "Buy {planks.size.with_noun("plank", "planks")} for {dollars(tally.price(planks))}?"
+  await dialog.confirm(question, detail: detail(deal, has_changed, email), accept: "Accept")
+}
 
 // What the sawyer has typed comes last, where it can't disguise their address or the rest.
 fn detail(deal: Deal, has_changed: Bool, email: Str) -> Text {
@@ -84,3 +77,15 @@ fn detail(deal: Deal, has_changed: Bool, email: Str) -> Text {
   text.add("This orders {plank_numbers(set.planks.map(it => Int(it.number)))} from {email} ")
   text + "({set.sawyer}), out of log {set.log.mark}."
 }
+
+// A warning that came during the question was drawn behind the dialog, if at all.
+fn check_no_new_warning(set: PlankSet, when_asked: [Reliance], now: [Reliance]) {
+  warned = reliance.stranded(when_asked, set.log_id, set.planks)
+  stranded = reliance.stranded(now, set.log_id, set.planks)
+  if stranded.any(title => times_in(stranded, title) > times_in(warned, title)) {
+    fail calls.invalid("Nothing has been ordered yet. {warning_about(stranded)}")
+  }
+}
+
+// Two tops may have the same title.
+fn times_in(titles: [Text], title: Str) -> Int { titles.count(it => it == title) }
