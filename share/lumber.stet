@@ -68,3 +68,6 @@ pub type Rate = Usd where 0.01 <= it <= 1_000, "Enter a rate from $0.01 to $1,00
 pub type PlankNumber = Int where 1 <= it <= 99, "Enter a number from 1 to 99."
 
 pub data Plank { key number: PlankNumber, size: Dimensions, price: Price }
+
+// Planks from one log that make a top, widest first.
+pub data PlankSet { key log_id: Text, sawyer: Text, log: LogDetails, planks: List<Plank> }

@@ -80,8 +80,8 @@ small.danger { color: var(--destructive); font-weight: 600 }
 .price-totals dd { margin: 0; font-size: 1.125rem; font-weight: 600 }
 .price-totals > :last-child { text-align: end }
 
-.log-change { display: grid; gap: 0.25rem }
-.log-change > p { margin: 0 }
+.correction { display: grid; gap: 0.25rem }
+.correction > p { margin: 0 }
 
 .parties > div { display: grid; align-content: start }
 

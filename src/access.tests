@@ -2,21 +2,21 @@ import calls { Edit, Seen }
 import server/access_test { Customer }
 import server/scenarios { Reply, TestClient, anonymous, checkpoint }
 import server/two_worlds
-import ../share/lumber { LogDetails, Price, Top, Wood }
+import ../share/listed_order { ListedOrder }
+import ../share/lumber { LogDetails, PlankSet, Price, Top, Wood }
 import ./account { Contact, joined, mailed_code, signed_in }
 import ./fixtures {
   accepting, dining_table, farm_table, joined_as_eli_yoder, offer_amoss_log, offer_elis_log,
   offer_log, offer_w14, plank, walnut, widest_first_sets,
 }
+import ./logs
 import ./main { play }
-import ./orders { Deal, ListedOrder }
+import ./orders { Deal }
 import ./people { invited }
 import ./planks { Terms }
 import ./repricing { PriceChange, Repricing }
 import ./reset
-import ./sets { PlankSet }
 import ./tops
-import ./logs
 
 // This fails if a user can see or change what's another's, or use what's only for staff. It finds
 // each export by itself. What the app is meant to share is listed here.

@@ -33,17 +33,12 @@ export mutation cancel(
 
   top_id = seen.value.top_id
   order = access.order_to_change(db, user, top_id)
-  check_same_order(seen, listed(db, user, top_id, order))
+  awaited = listed_as_seen(db, user, order, seen)
   if not gone.all(number => order.numbers.has(number)) {
     fail calls.invalid("Only this order's planks can be reported gone, so nothing was canceled.")
   }
 
-  order_mail.tell_canceled(
-    edit tx,
-    sawyer_of(db, user, order),
-    listed(db, user, top_id, order),
-    gone,
-  )
+  order_mail.tell_canceled(edit tx, sawyer_of(db, user, order), awaited, gone)
   reassign(edit db.planks, order, from: top_id, to: none, gone: gone)
   db.orders.remove(top_id)
 }

@@ -24,7 +24,7 @@ test "an awaited order and its printout say that its log is now green, and has b
     wait(15s)
     for tab in tabs {
       tab.set_printing(true)
-      expect tab.texts(css(".log-change p")) == [
+      expect tab.texts(css(".correction p")) == [
         "This log has changed since the order was accepted.",
         "It was accepted as kiln-dried, with no note.",
         "It's now green, with this note:",
@@ -60,7 +60,7 @@ test "Orders marks the order until its log is put back, and nobody else hears of
     for tab in tabs {
       expect badges(tab) == ["Awaited"]
       tab.click("Dining")
-      expect tab.count(css(".log-change")) == 0
+      expect tab.count(css(".correction")) == 0
     }
   })
 }
@@ -74,7 +74,7 @@ test "a note that's taken off a log is a change too" {
     yard.buyer.send(Server.orders.accept(Seen.of(deal)))
     unnoted = LogDetails { ..infested(), note: "" }
     _ = yard.eli.send(Server.logs.update(yard.log_id, Edit.of(infested(), unnoted)))
-    expect yard.buyer.open_tab("/orders/{yard.top_id}").texts(css(".log-change p"))[1..] == [
+    expect yard.buyer.open_tab("/orders/{yard.top_id}").texts(css(".correction p"))[1..] == [
       "It was accepted as green, with this note:",
       "Powderpost beetle",
       "It's now green, with no note.",
@@ -103,7 +103,7 @@ test "a corrected order is received at once, with its accepted details, and the 
     tab = decide(yard, timing, "Mark as received", "Yes, all of them")
     expect tab.is_visible("Received Mar 1, 2027")
     expect tab.texts(css(".set-details .badge")) == ["Kiln-dried"]
-    expect not tab.has_text(css("main"), "Powderpost") and tab.count(css(".log-change")) == 0
+    expect not tab.has_text(css("main"), "Powderpost") and tab.count(css(".correction")) == 0
 
     wait(1m)
     news = "Log W20 has just changed. It's now green, with this note: Powderpost beetle"

@@ -2,13 +2,12 @@
 import calls { Edit, ExportCall, Seen }
 import server/scenarios { TestClient }
 import ../share/inches { inches }
-import ../share/lumber { Dimensions, LogDetails, Plank, Price, Rate, Top, Usd }
+import ../share/lumber { Dimensions, LogDetails, Plank, PlankSet, Price, Rate, Top, Usd }
 import ./account { Contact, joined, signed_in }
 import ./logs
 import ./orders { Deal }
 import ./planks { Terms }
 import ./repricing { Repricing }
-import ./sets { PlankSet }
 import ./tops
 
 pub fn sized(length: Str, width: Str, thickness: Str) -> Dimensions {

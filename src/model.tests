@@ -2,7 +2,8 @@
 // each person is shown after each one. The model uses none of the code that it checks.
 import calls { Edit, Seen }
 import server/scenarios { Reply, TestClient, kill, start }
-import ../share/lumber { LogDetails, Plank, Rate, Top, Usd }
+import ../share/listed_order { ListedOrder }
+import ../share/lumber { LogDetails, Plank, PlankSet, Rate, Top, Usd }
 import ../share/reliance
 import ../share/stock { ListedPlank }
 import ./account { signed_in }
@@ -10,12 +11,12 @@ import ./cheapest { slow_cheapest }
 import ./fixtures { offer_log, plank, sized, walnut }
 import ./logs
 import ./main { play }
-import ./orders { Deal, ListedOrder }
+import ./orders { Deal }
 import ./people { invited }
 import ./planks { Terms }
 import ./repricing { PriceChange, Repricing }
 import ./roles { Role }
-import ./sets { PlankSet, Suggestion }
+import ./sets { Suggestion }
 import ./tops
 
 // There are few of each thing, so that actions often meet, and planks and sets often tie.

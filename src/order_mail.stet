@@ -6,10 +6,10 @@ import smtp
 import server/backend { Tx }
 import server/jobs
 import server/mail
+import ../share/listed_order { ListedOrder }
 import ../share/lumber { Plank }
 import ../share/tally
 import ./mail_settings { Mailer }
-import ./orders { ListedOrder }
 import ./state { database }
 
 // A letter is written when it's queued, because a canceled order is gone by the time it's sent.

@@ -7,7 +7,8 @@ part reassigning
 
 import calls { Seen }
 import server/backend { Tx, User }
-import ../share/lumber { LogDetails, Plank, Top }
+import ../share/listed_order { ListedOrder }
+import ../share/lumber { LogDetails, Plank, PlankSet, Top }
 import ../share/matching
 import ../share/stock { ListedPlank, Status }
 import ../share/tally
@@ -15,20 +16,9 @@ import ./access
 import ./account { Contact }
 import ./logs
 import ./order_mail
-import ./sets { PlankSet }
+import ./sets
 import ./state {
   only_order_and_its_planks_change, only_order_changes, Order, PlankKey, Planks, SavedPlank, State,
-}
-
-pub data ListedOrder {
-  key top_id: Text,
-  top: Top,
-  set: PlankSet,
-  accepted_at: Moment,
-  received_at: Moment?,
-
-  // What the log says now, if the order is awaited and that isn't what was accepted.
-  correction: LogDetails? = none,
 }
 
 // The top has an order for just this set's planks, and each is sold for it at that size and price.
@@ -48,12 +38,12 @@ spec fn is_as_saved(db: State, shown: ListedOrder) -> Bool {
     and db.orders.row(shown.top_id) is some(order)
     and shown.accepted_at == order.accepted_at
     and shown.received_at == order.received_at
-    and tells_of_changes(db, shown)
+    and has_right_correction(db, shown)
 }
 
 // Whoever is waiting for an order has its log as it's saved, and no false alarm. A received order
 // has just what was accepted.
-spec fn tells_of_changes(db: State, shown: ListedOrder) -> Bool {
+spec fn has_right_correction(db: State, shown: ListedOrder) -> Bool {
   if shown.received_at is not none { return shown.correction is none }
   db.logs.row(shown.set.log_id)?.details == (shown.correction else shown.set.log)
     and shown.correction != shown.set.log
@@ -78,7 +68,6 @@ pub fn listed(db: State, user: User, top_id: Str, order: Order) -> ListedOrder {
 
   log = access.log(db, user, order.log_id)
   sawyer = account.name_of(db, log.sawyer_id)
-  is_corrected = order.received_at is none and log.details != order.log
   planks = access.planks_in(db, user, order)
   ListedOrder {
     top_id,
@@ -86,8 +75,12 @@ pub fn listed(db: State, user: User, top_id: Str, order: Order) -> ListedOrder {
     set: PlankSet { log_id: order.log_id, sawyer, log: order.log, planks },
     accepted_at: order.accepted_at,
     received_at: order.received_at,
-    correction: if is_corrected { log.details } else { none },
+    correction: correction_of(order, log.details),
   }
+}
+
+fn correction_of(order: Order, log_now: LogDetails) -> LogDetails? {
+  if order.received_at is none and log_now != order.log { log_now } else { none }
 }
 
 export query list(user: User, db: State) -> List<ListedOrder> {
@@ -134,7 +127,9 @@ export query parties(user: User, db: State, top_id: Text) -> Parties {
   }
 }
 
-// A correction to the log isn't a change to the order, so it doesn't stop the buyer.
-fn check_same_order(seen: Seen<ListedOrder>, current: ListedOrder) {
-  seen.check_unchanged(ListedOrder { ..current, correction: seen.value.correction })
+// Lists an order that's to be received or canceled, and fails unless it's as the buyer saw it.
+fn listed_as_seen(db: State, user: User, order: Order, seen: Seen<ListedOrder>) -> ListedOrder {
+  current = listed(db, user, seen.value.top_id, order)
+  Seen.of(seen.value.terms()).check_unchanged(current.terms())
+  current
 }

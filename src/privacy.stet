@@ -3,12 +3,13 @@
 // secrets.
 import calls { Edit, Seen }
 import server/backend { Tx, User }
+import ../share/listed_order { ListedOrder }
 import ../share/lumber { Plank, PlankNumber, Rate }
 import ../share/stock { ListedLog }
 import ./access
 import ./account { Contact }
 import ./logs
-import ./orders { Deal, ListedOrder }
+import ./orders { Deal }
 import ./planks { Terms }
 import ./repricing { Repricing }
 import ./state { Order, PlankKey, SavedLog, State }

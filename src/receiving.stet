@@ -11,13 +11,12 @@ export mutation receive(
   claim if succeeds { db.orders.row(seen.value.top_id)?.received_at == tx.now }
   claim if succeeds { only_order_changes(old db, db, seen.value.top_id) }
   claim if succeeds and (old db).is_valid() {
-    tells_of_changes(old db, ListedOrder { ..seen.value, correction: result })
+    has_right_correction(old db, ListedOrder { ..seen.value, correction: result })
   }
 
   top_id = seen.value.top_id
   order = access.order_to_change(db, user, top_id)
-  awaited = listed(db, user, top_id, order)
-  check_same_order(seen, awaited)
+  awaited = listed_as_seen(db, user, order, seen)
   db.orders.put(top_id, Order { ..order, received_at: tx.now })
   awaited.correction
 }

@@ -2,7 +2,7 @@
 part sets_proofs
 
 import server/backend { User }
-import ../share/lumber { LogDetails, Plank, Top }
+import ../share/lumber { Plank, PlankSet, Top }
 import ../share/matching { Misfit }
 import ../share/reliance { Reliance }
 import ../share/stock { ListedLog, ListedPlank }
@@ -11,9 +11,6 @@ import ./access
 import ./cheapest
 import ./logs
 import ./state { State }
-
-// Planks from one log that make a top, widest first.
-pub data PlankSet { key log_id: Text, sawyer: Text, log: LogDetails, planks: List<Plank> }
 
 pub type SetKind = widest_first | cheapest
 pub data Suggestion { kind: SetKind, set: PlankSet }

@@ -2,6 +2,7 @@ import calls { Seen }
 import test_tabs { BrowserTab, css }
 import time
 import server/scenarios { becomes_true, wait }
+import ../share/lumber { LogDetails }
 import ./account { joined, signed_in }
 import ./fixtures {
   dining_table, farm_table, harvest_table, offer_amoss_log, offer_elis_log, offer_log, open_yard,

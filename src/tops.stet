@@ -1,14 +1,14 @@
 // The tabletops that the shop needs lumber for.
 import calls { Edit, Seen }
 import server/backend { Tx, User }
-import ../share/lumber { Top }
+import ../share/lumber { PlankSet, Top }
 import ../share/matching
 import ../share/reliance { Reliance }
 import ../share/stock { ListedLog }
 import ../share/tally
 import ./access
 import ./logs
-import ./sets { PlankSet, Shortfall, Suggestion }
+import ./sets { Shortfall, Suggestion }
 import ./state { only_top_changes, Posting, State }
 
 // These two have only the sets that the user may see, which for a sawyer are their own. The board

@@ -2,7 +2,7 @@
 import calls { Edit, Seen }
 import test_tabs { BrowserTab, css }
 import server/scenarios { wait }
-import ../share/lumber { LogDetails, Plank, Top }
+import ../share/lumber { LogDetails, Plank, PlankSet, Top }
 import ./account { joined, sign_in_by_form, signed_in }
 import ./choosing { is_told_of_change, ticked }
 import ./fixtures { Yard, dining_table, numbers_of, offer_w1, open_yard, plank }
@@ -11,7 +11,6 @@ import ./main { play }
 import ./orders { Deal }
 import ./people { id_of, invited }
 import ./planks { Terms }
-import ./sets { PlankSet }
 import ./tops
 
 with scenarios, test_tabs

@@ -2,11 +2,11 @@
 import calls { Seen }
 import router
 import widgets/dialog
+import ../../share/lumber { PlankSet }
 import ../../share/reliance { Reliance }
 import ../../share/tally
 import ../../src/orders { Deal }
 import ../../src/people
-import ../../src/sets { PlankSet }
 import ./wording { dollars, plank_numbers, spare_plank }
 
 pub view AlreadyOrdered(top_id: Text) {

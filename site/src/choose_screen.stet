@@ -1,10 +1,9 @@
 // The buyer chooses one log's planks for a top by hand. Nothing is sent until they accept.
-import ../../share/lumber { Plank, Top }
+import ../../share/lumber { Plank, PlankSet, Top }
 import ../../share/matching
 import ../../share/reliance { Reliance }
 import ../../share/tally
 import ../../src/orders { Deal }
-import ../../src/sets { PlankSet }
 import ../../src/tops { Choices }
 import ./accepting { AcceptButton, AlreadyOrdered, StrandingWarning }
 import ./layout { Shell }

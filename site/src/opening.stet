@@ -1,8 +1,8 @@
 // The page follows other people's changes, and the buyer may not notice one. This is the one place
 // that decides whether a set has changed since they opened it.
 import router
-import ../../share/lumber { LogDetails, Plank, Top }
-import ../../src/sets { PlankSet, SetKind }
+import ../../share/lumber { LogDetails, Plank, PlankSet, Top }
+import ../../src/sets { SetKind }
 import ./ticks { LostTick }
 
 // Which set the address asks for. When that becomes another, a set is opened afresh.

@@ -3,10 +3,11 @@ import calls
 import icons { Icon }
 import router
 import widgets/dialog
-import widgets/toasts
-import ../../share/lumber { LogDetails, Plank }
+import ../../share/listed_order { ListedOrder }
+import ../../share/lumber { Plank }
 import ../../src/account { Contact }
-import ../../src/orders { ListedOrder }
+import ../../src/orders
+import ./corrections { Correction, announce }
 import ./layout { Shell }
 import ./needed_by { NeededBy }
 import ./sawyer_email { SawyerEmail }
@@ -38,7 +39,9 @@ view OrderScreen(top_id: Text) at "/orders/{top_id}" in Shell {
     }
   </div>
   if not @top.note.is_blank() { <p class="note">{@top.note}</p> }
-  if @order.correction is some(now) { <LogChange accepted={@order.set.log} now={now}/> }
+  if @order.correction is some(correction) {
+    <Correction accepted={@order.set.log} correction={correction}/>
+  }
   <SetDetails
     top={@top}
     set={@order.set}
@@ -55,24 +58,6 @@ view OrderScreen(top_id: Text) at "/orders/{top_id}" in Shell {
   </div>
 }
 
-view LogChange(accepted: LogDetails, now: LogDetails) {
-  <div class="alert warning log-change" role="alert">
-    <p><strong>"This log has changed since the order was accepted."</strong></p>
-    <Condition lead="It was accepted as" log={accepted}/>
-    <Condition lead="It's now" log={now}/>
-  </div>
-}
-
-view Condition(lead: Str, log: LogDetails) {
-  <p>"{lead} {condition_of(log)}"</p>
-  if not log.note.is_blank() { <p class="note">{log.note}</p> }
-}
-
-// Gives "green, with no note.", or words that the note is to follow.
-fn condition_of(log: LogDetails) -> Text {
-  "{log.drying.label.lower_ascii()}, with {if log.note.is_blank() { "no note." } else { "this note:" }}"
-}
-
 view Party(role: Str, contact: Contact, children: view()) {
   <div>
     <small>{role}</small>
@@ -87,8 +72,7 @@ view Party(role: Str, contact: Contact, children: view()) {
 }
 
 view OrderButtons(order: ListedOrder) {
-  // A correction to the log doesn't stop the buyer.
-  live decision = calls.deciding_on(ListedOrder { ..order, correction: none })
+  live decision = calls.deciding_on(order.terms())
   var is_canceling = false
 
   fn cancel(gone: List<Int>) {
@@ -104,10 +88,8 @@ view OrderButtons(order: ListedOrder) {
       decline: "Not yet",
     ) {
       // `order` is as it was before the question. A later correction would never be seen.
-      if await Server.orders.receive(@decision.seen) is some(log) and log != order.correction {
-        news: Text = "Log {log.mark} has just changed. It's now {condition_of(log)} {log.note}"
-        toasts.show(news, kind: :warning, duration: 0s)
-      }
+      latest = await Server.orders.receive(@decision.seen)
+      if latest is some(correction) and correction != order.correction { announce(correction) }
     }
   }
 

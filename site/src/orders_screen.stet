@@ -1,10 +1,11 @@
 // The sets that the shop has accepted. A sawyer sees only their own.
 import fields
 import extra/data_table { column, DataTable }
+import ../../share/listed_order { ListedOrder }
 import ../../share/lumber { Usd }
 import ../../share/tally
 import ../../src/account
-import ../../src/orders { ListedOrder }
+import ../../src/orders
 import ./layout { Shell }
 import ./wording { day_of, dollars }
 

@@ -1,8 +1,7 @@
 // One set, plank by plank.
-import ../../share/lumber { Top }
+import ../../share/lumber { PlankSet, Top }
 import ../../share/matching
 import ../../share/tally
-import ../../src/sets { PlankSet }
 import ./drawings { SetDrawing }
 import ./sawyer_email { SawyerEmail }
 import ./wording { board_feet, dollars, in_inches }
