@@ -35,7 +35,7 @@ pub fn widest_first(planks: [Plank]) -> List<Plank> {
 }
 
 // Takes the planks that fit, widest first, until they span the top. Returns none if they never do.
-pub fn choose_set(top: Top, offered: [Plank]) -> List<Plank>? {
+pub fn take_widest_first(top: Top, offered: [Plank]) -> List<Plank>? {
   spec usable = offered.filter(plank => is_usable(top, plank))
   claim (result is none) == (span(top, usable) < top.size.width.sixteenths)
   claim if result is some(set) { span(top, set) >= top.size.width.sixteenths }

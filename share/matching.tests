@@ -19,7 +19,7 @@ pub fn plank_of(
 }
 
 fn chosen(top: Top, offered: [Plank]) -> List<Int> {
-  (choose_set(top, offered) else []).map(plank => plank.number)
+  (take_widest_first(top, offered) else []).map(plank => plank.number)
 }
 
 test "the widest planks are taken, until they span the top" {
@@ -31,8 +31,8 @@ test "the widest planks are taken, until they span the top" {
 test "both edges of each plank are trimmed, and a sixteenth short is short" {
   offered = [plank_of(1, "12 1/2"), plank_of(2, "12 1/2"), plank_of(3, "12 1/2")]
   expect chosen(top_of("36"), offered) == [1, 2, 3]
-  expect choose_set(top_of("36 1/16"), offered) is none
-  expect choose_set(top_of("36"), []) is none
+  expect take_widest_first(top_of("36 1/16"), offered) is none
+  expect take_widest_first(top_of("36"), []) is none
 }
 
 test "a plank that's too short or too thin is left out, however wide it is" {

@@ -8,7 +8,7 @@ pub data Reliance { top: Top, log_id: Text, on_offer: List<Plank> }
 
 pub fn Reliance.is_broken_by(self, log_id: Str, taken: [Plank]) -> Bool {
   log_id == @log_id
-    and matching.choose_set(@top, @on_offer.filter(plank => not taken.has(plank))) is none
+    and matching.take_widest_first(@top, @on_offer.filter(plank => not taken.has(plank))) is none
 }
 
 // The titles of the tops that no log could make once these planks were taken from this one.

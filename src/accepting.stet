@@ -11,7 +11,7 @@ export mutation accept(user: User, edit db: State, edit tx: Tx, seen: Seen<Deal>
   // A buyer is refused just when the top or the log isn't as they saw it, or the planks aren't each
   // on offer as they saw them, or don't make the top.
   claim succeeds
-    == (user.role > 0
+    == (roles.is_in_shop(user.role)
       and (old db).tops.row(deal.top_id)?.top == deal.top
       and (old db).orders.row(deal.top_id) is none
       and access.is_shown_offers(old db, user, deal.set.log_id)

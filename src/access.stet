@@ -66,14 +66,14 @@ pub fn posting_to_change(db: State, user: User, id: Str) -> Posting {
 pub spec fn is_shown_offers(db: State, user: User, log_id: Str) -> Bool {
   db.logs.row(log_id) is some(saved)
     and db.not_selling.row(saved.sawyer_id) is none
-    and (user.role > 0 or saved.sawyer_id == user.id)
+    and (roles.is_in_shop(user.role) or saved.sawyer_id == user.id)
 }
 
 // A buyer gets every current sawyer's logs, and a sawyer only their own. They come with their ids,
 // oldest first.
 pub fn logs(db: State, user: User) -> List<(Text, SavedLog)> {
   claim every (id, saved) in result {
-    db.logs.row(id) == saved and (user.role > 0 or saved.sawyer_id == user.id)
+    db.logs.row(id) == saved and (roles.is_in_shop(user.role) or saved.sawyer_id == user.id)
   }
 
   claim result.all_distinct(((id, _)) => id)
@@ -101,7 +101,7 @@ pub fn log(db: State, user: User, id: Str) -> SavedLog {
 }
 
 pub spec fn is_own_log(db: State, user: User, log_id: Str) -> Bool {
-  user.role <= 0 and db.logs.row(log_id)?.sawyer_id == user.id
+  not roles.is_in_shop(user.role) and db.logs.row(log_id)?.sawyer_id == user.id
 }
 
 pub fn log_to_change(db: State, user: User, id: Str) -> SavedLog {
@@ -115,7 +115,7 @@ pub fn log_to_change(db: State, user: User, id: Str) -> SavedLog {
 
 // This is the only way to read a saved price. It returns none if the price is another sawyer's.
 pub fn price(user: User, stored: Private<Price>) -> Price? {
-  claim (result is not none) == (stored.owner == user.id or user.role > roles.Role.sawyer.rank())
+  claim (result is not none) == (stored.owner == user.id or roles.is_in_shop(user.role))
   claim if result is some(amount) { stored == Private(stored.owner, amount) }
 
   reader_id = if roles.is_buyer(user.role) { stored.owner } else { user.id }
@@ -166,7 +166,7 @@ fn saved_planks(planks: Planks, log_id: Str) -> List<(PlankKey, SavedPlank)> {
 
 // This is the one walk over a log's planks. It gives none to a user who may not see the log.
 pub fn planks_of(db: State, user: User, log_id: Str) -> List<ListedPlank> {
-  claim if user.role > 0 or db.logs.row(log_id)?.sawyer_id == user.id {
+  claim if roles.is_in_shop(user.role) or db.logs.row(log_id)?.sawyer_id == user.id {
     are_all_planks(db, log_id, result)
   } else {
     result.is_empty()
@@ -225,7 +225,7 @@ pub fn plank_to_change(db: State, user: User, key: PlankKey) -> Plank {
 
 pub spec fn is_shown_order(db: State, user: User, top_id: Str) -> Bool {
   db.orders.row(top_id) is some(placed)
-    and (user.role > 0 or db.logs.row(placed.log_id)?.sawyer_id == user.id)
+    and (roles.is_in_shop(user.role) or db.logs.row(placed.log_id)?.sawyer_id == user.id)
 }
 
 // A buyer sees every order, and a sawyer only those that they fill. They come with their tops' ids.

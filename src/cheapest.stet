@@ -87,7 +87,7 @@ fn best_set(top: Top, planks: [Plank]) -> List<Plank>? {
 }
 
 // Returns the set widest first, or none if no choice of these planks makes the top.
-pub fn choose_set(top: Top, offered: [Plank]) -> List<Plank>? {
+pub fn find(top: Top, offered: [Plank]) -> List<Plank>? {
   spec are_numbered = offered.all_distinct(plank => plank.number)
   claim if are_numbered {
     (result is none) == (matching.reach(top, offered) < top.size.width.sixteenths)

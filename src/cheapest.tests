@@ -2,7 +2,7 @@ import ../share/inches { Inches }
 import ../share/lumber { Dimensions, Usd }
 import ./fixtures { dining_table, numbers_of, plank, sized, w20_planks }
 
-fn chosen(top: Top, offered: [Plank]) -> List<Int> { numbers_of(choose_set(top, offered) else []) }
+fn chosen(top: Top, offered: [Plank]) -> List<Int> { numbers_of(find(top, offered) else []) }
 
 fn up_to(last: Size) -> List<Int> { List.filled_by(last, at => at + 1) }
 
@@ -14,8 +14,8 @@ test "the cheapest set may reach the width exactly, but not a sixteenth short of
 }
 
 test "there's no cheapest set if the usable planks fall short" {
-  expect choose_set(dining_table(), []) is none
-  expect choose_set(dining_table(), w20_planks()[3..]) is none
+  expect find(dining_table(), []) is none
+  expect find(dining_table(), w20_planks()[3..]) is none
 }
 
 test "a tie goes to the least waste, then the fewest planks, then the lowest number" {
@@ -44,10 +44,10 @@ test "the cheapest set of 99 planks is exact" {
   })
 
   top = Top { ..dining_table(), size: sized("72", "96", "1 1/2") }
-  widest = matching.choose_set(top, offered) else []
+  widest = matching.take_widest_first(top, offered) else []
   expect numbers_of(widest) == [99, 98, 97, 96, 95, 94, 93] and tally.price(widest) == 882
   expect chosen(top, offered) == [99, 98, 97, 96, 95, 86, 1]
-  expect tally.price(choose_set(top, offered) else []) == 782
+  expect tally.price(find(top, offered) else []) == 782
 }
 
 test "the largest sizes and prices add up" {
@@ -121,5 +121,5 @@ test "the cheapest set is the best of all the choices" (
     plank(1 + at * 37 % 99, length_text, "{2 * (width + 1)}", "2", price)
   })
 
-  expect choose_set(top, offered) == slow_cheapest(top, offered)
+  expect find(top, offered) == slow_cheapest(top, offered)
 }

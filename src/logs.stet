@@ -7,13 +7,14 @@ import ../share/stock { ListedLog, ListedPlank, SoldPlank, Status }
 import ./access
 import ./account
 import ./planks
+import ./roles
 import ./state {
   max_unsold_logs, only_log_and_its_planks_change, only_log_changes, SavedLog, State,
 }
 
 // This is a saved log, with just the planks that it has on offer to this user. If they may see the
 // log, it also has just those that are sold and those that are gone.
-pub spec fn is_as_saved(db: State, user: User, log: ListedLog) -> Bool {
+pub spec fn shows_saved_log(db: State, user: User, log: ListedLog) -> Bool {
   db.logs.row(log.id) is some(saved)
     and log.details == saved.details
     and log.sawyer == (db.names.row(saved.sawyer_id) else "")
@@ -23,7 +24,7 @@ pub spec fn is_as_saved(db: State, user: User, log: ListedLog) -> Bool {
     } else {
       log.on_offer.is_empty()
     }
-    and if user.role > 0 or saved.sawyer_id == user.id {
+    and if roles.is_in_shop(user.role) or saved.sawyer_id == user.id {
       are_sold(db, log.id, log.sold) and are_gone(db, log.id, log.gone)
     }
 }
@@ -66,7 +67,7 @@ spec fn are_gone(db: State, log_id: Text, listed: [Plank]) -> Bool {
 
 pub fn listed(db: State, user: User, id: Str, saved: SavedLog) -> ListedLog {
   claim result.id == id
-  claim if db.logs.row(id) == saved { is_as_saved(db, user, result) }
+  claim if db.logs.row(id) == saved { shows_saved_log(db, user, result) }
 
   held = access.planks_of(db, user, id)
   is_off_board = db.not_selling.has(saved.sawyer_id)
@@ -87,14 +88,14 @@ fn planks_with(held: [ListedPlank], status: Status) -> List<Plank> {
 
 pub fn find(db: State, user: User, id: Str) -> ListedLog {
   claim if access.is_shown_offers(db, user, id) { succeeds }
-  claim if succeeds { result.id == id and is_as_saved(db, user, result) }
+  claim if succeeds { result.id == id and shows_saved_log(db, user, result) }
 
   listed(db, user, id, access.log(db, user, id))
 }
 
 // Every log whose planks are on offer to this user is here once, as it's saved.
 pub spec fn is_whole_board(db: State, user: User, offered: [ListedLog]) -> Bool {
-  (every log in offered { is_as_saved(db, user, log) })
+  (every log in offered { shows_saved_log(db, user, log) })
     and offered.all_distinct(log => log.id)
     and every id: Text {
       if access.is_shown_offers(db, user, id) {
@@ -118,8 +119,9 @@ export query list(user: User, db: State) -> List<ListedLog> {
 
 export query one(user: User, db: State, id: Text) -> ListedLog {
   claim succeeds
-    == (db.logs.row(id) is some(saved) and (user.role > 0 or saved.sawyer_id == user.id))
-  claim if succeeds { result.id == id and is_as_saved(db, user, result) }
+    == (db.logs.row(id) is some(saved)
+      and (roles.is_in_shop(user.role) or saved.sawyer_id == user.id))
+  claim if succeeds { result.id == id and shows_saved_log(db, user, result) }
 
   find(db, user, id)
 }

@@ -97,7 +97,7 @@ fn Model.logs_for(self, name: Str) -> List<ModelLog> {
   @logs.reversed().filter(log => @may_see(name, log.sawyer) and not @is_buyer(log.sawyer))
 }
 
-fn Model.set_from(self, top: Top, log: ModelLog) -> PlankSet? {
+fn Model.widest_first_set(self, top: Top, log: ModelLog) -> PlankSet? {
   var left = @on_offer(log).filter(it => it.size.length.sixteenths >= top.size.length.sixteenths)
   var taken = List<Plank>()
   while taken.sum(it => it.size.width.sixteenths - 8) < top.size.width.sixteenths {
@@ -133,13 +133,16 @@ fn area_of(set: PlankSet) -> Int {
 }
 
 fn Model.sets_for(self, name: Str, top: Top) -> List<PlankSet> {
-  @logs_for(name).filter_map(log => @set_from(top, log)).sorted_by(area_of).sorted_by(cents_for)
+  @logs_for(name)
+    .filter_map(log => @widest_first_set(top, log))
+    .sorted_by(area_of)
+    .sorted_by(cents_for)
 }
 
 fn Model.suggestions_for(self, name: Str, top: Top) -> List<Suggestion> {
   var found = List<Suggestion>()
   for log in @logs_for(name) {
-    widest = @set_from(top, log) else continue
+    widest = @widest_first_set(top, log) else continue
     found.push(Suggestion { kind: :widest_first, set: widest })
     best = log.set_of(slow_cheapest(top, @on_offer(log)) else never)
     if cents_for(best) < cents_for(widest) { found.push(Suggestion { kind: :cheapest, set: best }) }

@@ -16,6 +16,7 @@ import ./access
 import ./account { Contact }
 import ./logs
 import ./order_mail
+import ./roles
 import ./sets
 import ./state {
   only_order_and_its_planks_change, only_order_changes, Order, PlankKey, Planks, SavedPlank, State,
@@ -33,7 +34,7 @@ spec fn is_ordered(db: State, top_id: Text, top: Top, set: PlankSet) -> Bool {
     }
 }
 
-spec fn is_as_saved(db: State, shown: ListedOrder) -> Bool {
+spec fn shows_saved_order(db: State, shown: ListedOrder) -> Bool {
   is_ordered(db, shown.top_id, shown.top, shown.set)
     and db.orders.row(shown.top_id) is some(order)
     and shown.accepted_at == order.accepted_at
@@ -63,7 +64,7 @@ pub fn listed(db: State, user: User, top_id: Str, order: Order) -> ListedOrder {
   claim if db.is_valid()
       and db.orders.row(top_id) == order
       and access.is_shown_order(db, user, top_id) {
-    succeeds and is_as_saved(db, result)
+    succeeds and shows_saved_order(db, result)
   }
 
   log = access.log(db, user, order.log_id)
@@ -85,7 +86,7 @@ fn correction_of(order: Order, log_now: LogDetails) -> LogDetails? {
 
 export query list(user: User, db: State) -> List<ListedOrder> {
   claim if db.is_valid() {
-    succeeds and every shown in result { is_as_saved(db, shown) }
+    succeeds and every shown in result { shows_saved_order(db, shown) }
   }
 
   // The shop is shown every order, and a sawyer just those that they fill.
@@ -100,7 +101,7 @@ export query list(user: User, db: State) -> List<ListedOrder> {
 
 export query one(user: User, db: State, top_id: Text) -> ListedOrder {
   claim if db.is_valid() { succeeds == access.is_shown_order(db, user, top_id) }
-  claim if succeeds and db.is_valid() { result.top_id == top_id and is_as_saved(db, result) }
+  claim if succeeds and db.is_valid() { result.top_id == top_id and shows_saved_order(db, result) }
 
   listed(db, user, top_id, access.order(db, user, top_id))
 }

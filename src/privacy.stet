@@ -12,6 +12,7 @@ import ./logs
 import ./orders { Deal }
 import ./planks { Terms }
 import ./repricing { Repricing }
+import ./roles
 import ./state { Order, PlankKey, SavedLog, State }
 import ./tops
 
@@ -21,7 +22,7 @@ spec fn differ_in_secrets(db: State, other: State, user: User) -> Bool {
     and other.is_valid()
     and db.differs_only_in_prices_and_phones(other)
     and (every key: PlankKey {
-      if user.role > 0 or db.prices.row(key)?.owner == user.id {
+      if roles.is_in_shop(user.role) or db.prices.row(key)?.owner == user.id {
         identical(db.prices.row(key), other.prices.row(key))
       } else {
         db.prices.row(key)?.owner == other.prices.row(key)?.owner
@@ -31,7 +32,7 @@ spec fn differ_in_secrets(db: State, other: State, user: User) -> Bool {
     and every top_id: Text {
       if db.orders.row(top_id) is some(order)
           and db.logs.row(order.log_id) is some(log)
-          and (user.role > 0 or log.sawyer_id == user.id) {
+          and (roles.is_in_shop(user.role) or log.sawyer_id == user.id) {
         db.saved_phone(log.sawyer_id) == other.saved_phone(log.sawyer_id)
           and db.saved_phone(order.buyer_id) == other.saved_phone(order.buyer_id)
       }
@@ -67,10 +68,10 @@ pub fn queries_keep_secrets(db: State, other: State, user: User, query: Query) -
     fails nothing {
   claim result
 
-  proof listings_agree(db, other, user)
-  proof lists_agree(db, other, user)
+  proof each_log_and_order_agrees(db, other, user)
+  proof all_logs_and_orders_agree(db, other, user)
   if query is :preview(log_id, _) {
-    proof planks_agree(db, other, user, log_id)
+    proof one_logs_planks_agree(db, other, user, log_id)
   }
 
   are_same = match query {
@@ -128,8 +129,8 @@ pub fn guesses_tell_sawyers_nothing(
 ) -> ProofOnly<Bool> fails nothing {
   claim result
 
-  if user.role > 0 { return proof_only(true) }
-  proof listings_agree(db, other, user)
+  if roles.is_buyer(user.role) { return proof_only(true) }
+  proof each_log_and_order_agrees(db, other, user)
   first = outcome(() => send(user, edit db, edit tx, guess))
   second = outcome(() => send(user, edit other, edit tx, guess))
   proof_only(if differ_in_secrets(old db, old other, user) { identical(first, second) })
@@ -143,13 +144,14 @@ pub fn repricing_tells_nothing(
 ) -> ProofOnly<Bool> fails nothing {
   claim result
 
-  proof planks_agree(db, other, user, seen.value.log_id)
+  proof one_logs_planks_agree(db, other, user, seen.value.log_id)
   first = outcome(() => repricing.confirm(user, edit db, seen))
   second = outcome(() => repricing.confirm(user, edit other, seen))
   proof_only(if differ_in_secrets(old db, old other, user) { identical(first, second) })
 }
 
-proof fn listings_agree(db: State, other: State, user: User) {
+// Any one log, and any one order, is listed alike from both States.
+proof fn each_log_and_order_agrees(db: State, other: State, user: User) {
   claim if differ_in_secrets(db, other, user) {
     every id: Text {
       every saved: SavedLog {
@@ -173,7 +175,8 @@ proof fn listings_agree(db: State, other: State, user: User) {
   }
 }
 
-proof fn planks_agree(db: State, other: State, user: User, log_id: Text) {
+// So are one log's planks, which are all that repricing reads.
+proof fn one_logs_planks_agree(db: State, other: State, user: User, log_id: Text) {
   claim if differ_in_secrets(db, other, user)
       and access.planks_of(db, user, log_id) returns a
       and access.planks_of(other, user, log_id) returns b {
@@ -181,7 +184,8 @@ proof fn planks_agree(db: State, other: State, user: User, log_id: Text) {
   }
 }
 
-proof fn lists_agree(db: State, other: State, user: User) {
+// So are the whole lists of the logs and of the orders that the user may see.
+proof fn all_logs_and_orders_agree(db: State, other: State, user: User) {
   claim if differ_in_secrets(db, other, user)
       and logs.visible_to(db, user) returns a
       and logs.visible_to(other, user) returns b {
@@ -194,5 +198,5 @@ proof fn lists_agree(db: State, other: State, user: User) {
     identical(a, b)
   }
 
-  listings_agree(db, other, user)
+  each_log_and_order_agrees(db, other, user)
 }

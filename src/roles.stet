@@ -21,9 +21,12 @@ pub fn with_rank(rank: Int) -> Role {
   Role.all.filter(role => role.rank() <= rank).max_by(role => role.rank()) else :sawyer
 }
 
+// Claims use this in place of `is_buyer`. Anyone may join, and a new account's rank is 0, so only
+// someone whom an admin has brought into the shop has a higher one.
+pub spec fn is_in_shop(rank: Int) -> Bool { rank > 0 }
+
 pub fn is_buyer(rank: Int) -> Bool {
-  // Anyone may join, and a new account's rank is 0.
-  claim result == (rank > 0)
+  claim result == is_in_shop(rank)
 
   rank >= Role.buyer.rank()
 }

@@ -42,8 +42,7 @@ pub spec fn can_make(top: Top, log: ListedLog) -> Bool {
   log.details.wood == top.wood and matching.reach(top, log.on_offer) >= top.size.width.sixteenths
 }
 
-// The log's widest-first set.
-pub fn set_from(top: Top, log: ListedLog) -> PlankSet? {
+pub fn widest_first_set(top: Top, log: ListedLog) -> PlankSet? {
   claim (result is not none) == can_make(top, log)
   claim if result is some(set) {
     set.log_id == log.id
@@ -53,21 +52,23 @@ pub fn set_from(top: Top, log: ListedLog) -> PlankSet? {
       and every plank in set.planks { log.on_offer.has(plank) }
   }
 
-  claim if log.details.wood == top.wood { result?.planks == matching.choose_set(top, log.on_offer) }
+  claim if log.details.wood == top.wood {
+    result?.planks == matching.take_widest_first(top, log.on_offer)
+  }
 
   if log.details.wood != top.wood { return none }
-  planks = try matching.choose_set(top, log.on_offer)
+  planks = try matching.take_widest_first(top, log.on_offer)
   PlankSet { log_id: log.id, sawyer: log.sawyer, log: log.details, planks }
 }
 
 // Gives each log's widest-first set. The lowest price comes first, and then the least waste.
 pub fn widest_first_sets(top: Top, offered: [ListedLog]) -> List<PlankSet> {
-  claim is_permutation(result, offered.filter_map(log => set_from(top, log)))
+  claim is_permutation(result, offered.filter_map(log => widest_first_set(top, log)))
   claim every later in 0..result.size {
     every earlier in 0..later { not is_better_buy(result[later], result[earlier]) }
   }
 
-  offered.filter_map(log => set_from(top, log)).sorted_by(rank)
+  offered.filter_map(log => widest_first_set(top, log)).sorted_by(rank)
 }
 
 // Gives both kinds of set, in that same order.
@@ -84,9 +85,9 @@ pub fn suggest(top: Top, offered: [ListedLog]) -> List<Suggestion> {
 fn suggestions_from(top: Top, log: ListedLog) -> List<Suggestion> {
   claim if log.on_offer.all_distinct(plank => plank.number) { are_its_sets(top, log, result) }
 
-  set = set_from(top, log) else return []
+  set = widest_first_set(top, log) else return []
   widest = Suggestion { kind: :widest_first, set }
-  planks = cheapest.choose_set(top, log.on_offer) else panic("a log with a set has a cheapest")
+  planks = cheapest.find(top, log.on_offer) else panic("a log with a set has a cheapest")
   if tally.price(planks) >= tally.price(set.planks) { return [widest] }
   [Suggestion { kind: :cheapest, set: PlankSet { ..set, planks } }, widest]
 }
@@ -94,7 +95,7 @@ fn suggestions_from(top: Top, log: ListedLog) -> List<Suggestion> {
 // A log that can make the top has its widest-first set. Before that comes its cheapest, just when
 // some choice of its planks costs less.
 spec fn are_its_sets(top: Top, log: ListedLog, found: [Suggestion]) -> Bool {
-  widest = set_from(top, log) else return found.is_empty()
+  widest = widest_first_set(top, log) else return found.is_empty()
   found.last() == Suggestion { kind: :widest_first, set: widest } and match found {
     [_] => every other: List<Plank> {
       if cheapest.is_choice(top, log.on_offer, other) {
@@ -175,7 +176,7 @@ pub fn reliance_of(top: Top, offered: [ListedLog]) -> Reliance? {
     }
   }
 
-  [only_log] = offered.filter(log => set_from(top, log) is not none) else return none
+  [only_log] = offered.filter(log => widest_first_set(top, log) is not none) else return none
   Reliance { top, log_id: only_log.id, on_offer: only_log.on_offer }
 }
 

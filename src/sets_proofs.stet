@@ -8,7 +8,7 @@ pub proof fn sound_sets_are_choices(
   log: ListedLog,
   set: PlankSet,
 ) {
-  require logs.is_as_saved(db, user, log) and set.log_id == log.id
+  require logs.shows_saved_log(db, user, log) and set.log_id == log.id
   claim (access.is_shown_offers(db, user, log.id) and is_sound(db, top, set))
     == (set.log == log.details
       and set.log.wood == top.wood
@@ -40,7 +40,7 @@ spec fn is_served(db: State, user: User, top: Top, log: ListedLog, found: [Sugge
 }
 
 proof fn log_is_served(db: State, user: User, top: Top, log: ListedLog, found: [Suggestion]) {
-  require logs.is_as_saved(db, user, log) and are_its_sets(top, log, found)
+  require logs.shows_saved_log(db, user, log) and are_its_sets(top, log, found)
   claim is_served(db, user, top, log, found)
 
   prove log.on_offer.all_distinct(plank => plank.number)

@@ -8,6 +8,7 @@ import ../share/stock { ListedLog }
 import ../share/tally
 import ./access
 import ./logs
+import ./roles
 import ./sets { Shortfall, Suggestion }
 import ./state { only_top_changes, Posting, State }
 
@@ -47,11 +48,12 @@ spec fn sums_up(posted: PostedTop, offered: [ListedLog]) -> Bool {
   if posted.set_count != offered.count(log => sets.can_make(posted.top, log)) { return false }
   quoted = posted.quoted else return posted.set_count == 0
 
-  (any log in offered { sets.set_from(posted.top, log) == quoted }) and every log in offered {
-    if sets.set_from(posted.top, log) is some(set) {
-      tally.cents(set.planks) >= tally.cents(quoted.planks)
+  (any log in offered { sets.widest_first_set(posted.top, log) == quoted })
+    and every log in offered {
+      if sets.widest_first_set(posted.top, log) is some(set) {
+        tally.cents(set.planks) >= tally.cents(quoted.planks)
+      }
     }
-  }
 }
 
 // Tops with no date come last.
@@ -130,7 +132,7 @@ export query compare(user: User, db: State, id: Text) -> Comparison {
 pub data Choices { top: Top, is_ordered: Bool, log: ListedLog?, reliances: List<Reliance> }
 
 export query choices(user: User, db: State, id: Text, log_id: Text) -> Choices {
-  claim succeeds == (user.role > 0 and db.tops.row(id) is not none)
+  claim succeeds == (roles.is_in_shop(user.role) and db.tops.row(id) is not none)
   claim if succeeds {
     db.tops.row(id)?.top == result.top and result.is_ordered == (db.orders.row(id) is not none)
   }
@@ -138,7 +140,7 @@ export query choices(user: User, db: State, id: Text, log_id: Text) -> Choices {
   // It has all that the log has on offer, and nothing else.
   claim if succeeds and access.is_shown_offers(db, user, log_id) { result.log is not none }
   claim if succeeds and result.log is some(log) {
-    log.id == log_id and logs.is_as_saved(db, user, log)
+    log.id == log_id and logs.shows_saved_log(db, user, log)
   }
 
   claim if succeeds {
@@ -178,12 +180,14 @@ spec fn give_fair_warnings(
     if any log in offered { log.id == set.log_id and log.details.wood == top.wood } {
       (every it in found {
         if it.is_broken_by(set.log_id, set.planks) {
-          any id: Text { id != top_id and is_due(db, id, it.top, set, offered) }
+          any id: Text {
+            id != top_id and is_open_and_stranded(db, id, it.top, set, offered)
+          }
         }
       })
         and every id: Text {
           every other: Top {
-            if id != top_id and is_due(db, id, other, set, offered) {
+            if id != top_id and is_open_and_stranded(db, id, other, set, offered) {
               any it in found { it.top == other and it.is_broken_by(set.log_id, set.planks) }
             }
           }
@@ -192,7 +196,14 @@ spec fn give_fair_warnings(
   }
 }
 
-spec fn is_due(db: State, id: Text, other: Top, set: PlankSet, offered: [ListedLog]) -> Bool {
+// The other top still needs lumber, and this set would take away its last log.
+spec fn is_open_and_stranded(
+  db: State,
+  id: Text,
+  other: Top,
+  set: PlankSet,
+  offered: [ListedLog],
+) -> Bool {
   db.tops.row(id)?.top == other and db.orders.row(id) is none and sets.strands(set, other, offered)
 }
 
@@ -218,7 +229,7 @@ export query for_log(user: User, db: State, log_id: Text) -> List<Prospect> {
   soonest_first(db, user)
     .filter(((_, top)) => top.wood == log.details.wood)
     .map(((top_id, top)) => {
-      outcome: Outcome = match sets.set_from(top, log) {
+      outcome: Outcome = match sets.widest_first_set(top, log) {
         some(set) => :makes(set)
         none => :falls_short(sets.shortfall_of(top, log))
       }
@@ -229,7 +240,7 @@ export query for_log(user: User, db: State, log_id: Text) -> List<Prospect> {
 
 spec fn is_borne_out(db: State, prospect: Prospect, log: ListedLog) -> Bool {
   db.tops.row(prospect.top_id)?.top == prospect.top and match prospect.outcome {
-    :makes(set) => sets.set_from(prospect.top, log) == set
+    :makes(set) => sets.widest_first_set(prospect.top, log) == set
     :falls_short(shortfall) =>
       shortfall == sets.shortfall_of(prospect.top, log) and shortfall.short_by > 0
   }
