@@ -54,16 +54,8 @@ pub fn take_widest_first(top: Top, offered: [Plank]) -> List<Plank>? {
     set.all_distinct(plank => plank.number)
   }
 
-  // No plank is passed over for a narrower one.
-  claim if result is some(set) {
-    every other in usable {
-      set.has(other)
-        or every plank in set { plank.size.width.sixteenths >= other.size.width.sixteenths }
-    }
-  }
-
-  // The set is listed widest first. Of two that are equally wide, the cheaper comes first and is
-  // the one that's taken, and then the one with the lower number.
+  // The set is listed widest first, and no plank is passed over for a narrower one. Of two that are
+  // equally wide, the cheaper comes first and is taken, and then the one with the lower number.
   claim if result is some(set) { is_widest_first(set) }
   claim if result is some(set) {
     every other in usable {

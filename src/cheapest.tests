@@ -58,7 +58,7 @@ test "the largest sizes and prices add up" {
 
 // ## Against trying every choice
 
-// Of two sets, this says whether the first wins, in the ticket's words.
+// Of two sets, this says whether the first wins, by the rule in NOTES.md.
 fn beats(set: [Plank], other: [Plank]) -> Bool {
   if score(set) != score(other) { return score(set) < score(other) }
   lowest = (set.filter(it => not other.has(it)) + other.filter(it => not set.has(it))).min_by(

@@ -61,20 +61,12 @@ test "one sawyer can't use a mark twice, but two sawyers can share one" with sce
   })
 }
 
-test "a doubled space doesn't make a mark a different one" with scenarios {
-  play(() => {
-    eli = joined("eli")
-    _ = eli.send(Server.logs.add(walnut("W 14")))
-    expect eli.send(Server.logs.add(walnut("W  14"))) fails e and e.field == "mark"
-  })
-}
-
 test "marks that read the same are the same, however they're typed" with scenarios {
   play(() => {
     eli = joined("eli")
     _ = eli.send(Server.logs.add(walnut("W 14")))
     other_id = eli.send(Server.logs.add(walnut("W 1 4")))
-    for gap in [" ", "   ", "\t", "\n", "\u{a0}", " \u{200b} "] {
+    for gap in [" ", "  ", "   ", "\t", "\n", "\u{a0}", " \u{200b} "] {
       for unseen in ["", "\u{200b}", "\u{ad}", "\u{200e}", "\u{feff}"] {
         twin = walnut("{unseen}w{gap}1{unseen}4{gap}")
         expect eli.send(Server.logs.add(twin)) fails e and e.field == "mark"
