@@ -1,5 +1,3 @@
-pub fn inches(text: Str) -> Inches { Inches.read(text) else panic("that isn't a measurement") }
-
 test "inches are read as woodworkers write them" {
   expect Inches.read(each("1 3/4", "1-3/4", "1.75", "7/4", " 1  3/4\" ", "1 3/4\u{2033}"))
     == Inches(28)

@@ -1,4 +1,4 @@
-import ./matching { plank_of, top_of }
+import ./helpers { plank_of, top_of }
 
 test "waste counts the edges, the ends, and the extra width and thickness" {
   // The top has 27 board feet. These have 40 × 96 × 2 / 144 = 53.3, of which 26.3 are left over.

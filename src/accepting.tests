@@ -1,14 +1,12 @@
 // The one rule for accepting, whichever way a set was chosen.
-import calls { Edit, Seen }
+import calls { Edit }
 import tasks
 import server/scenarios { TestClient, checkpoint, kill, start, wait }
-import ../share/lumber { LogDetails, Top }
-import ./account { Contact }
-import ./fixtures { Yard, dining_table, harvest_table, open_yard, plank, walnut }
-import ./logs
+import ./helpers/samples { dining_table, harvest_table, plank, walnut }
+import ./helpers/users { id_of, invited }
+import ./helpers/yard { open_yard }
 import ./main { play }
-import ./orders { Deal }
-import ./people { id_of, invited }
+import ./people
 import ./planks
 import ./tops
 

@@ -3,16 +3,17 @@ import server/access_test { Customer }
 import server/scenarios { Reply, TestClient, anonymous, checkpoint }
 import server/two_worlds
 import ../share/listed_order { ListedOrder }
-import ../share/lumber { LogDetails, PlankSet, Price, Top, Wood }
-import ./account { Contact, joined, mailed_code, signed_in }
-import ./fixtures {
-  accepting, dining_table, farm_table, joined_as_eli_yoder, offer_amoss_log, offer_elis_log,
-  offer_log, offer_w14, plank, walnut, widest_first_sets,
+import ../share/lumber { LogDetails, PlankSet, Wood }
+import ./account { Contact }
+import ./helpers/requests { accepting, widest_first_sets }
+import ./helpers/samples {
+  dining_table, farm_table, offer_amoss_log, offer_elis_log, offer_log, offer_w14, plank, walnut,
 }
+import ./helpers/users { invited, joined, joined_as_eli_yoder, mailed_code, signed_in }
 import ./logs
 import ./main { play }
 import ./orders { Deal }
-import ./people { invited }
+import ./people
 import ./planks { Terms }
 import ./repricing { PriceChange, Repricing }
 import ./reset

@@ -1,12 +1,13 @@
 // The shop goes by a sawyer's email address, so a stranger's mustn't read as theirs.
 import test_tabs { css, open_tab }
 import server/scenarios { TestClient, anonymous, as_user, checkpoint, wait }
-import ./account { joined, signed_in }
-import ./fixtures { dining_table, offer_w1 }
-import ./main { play, play_with_admin }
-import ./people { link_works, send_invitation }
-import ./tops
+import ./account
+import ./helpers/samples { dining_table, offer_w1 }
+import ./helpers/users { joined, link_works, send_invitation, signed_in }
 import ./logs
+import ./main { play, play_with_admin }
+import ./people
+import ./tops
 
 with scenarios, test_tabs
 

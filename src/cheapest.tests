@@ -1,6 +1,6 @@
 import ../share/inches { Inches }
 import ../share/lumber { Dimensions, Usd }
-import ./fixtures { dining_table, numbers_of, plank, sized, w20_planks }
+import ./helpers/samples { dining_table, numbers_of, plank, sized, w20_planks }
 
 fn chosen(top: Top, offered: [Plank]) -> List<Int> { numbers_of(find(top, offered) else []) }
 

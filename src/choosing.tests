@@ -1,16 +1,19 @@
 // Choosing a set's planks by hand.
-import calls { Edit, Seen }
+import calls { Seen }
 import test_tabs { BrowserTab, css }
 import server/scenarios { becomes_true, checkpoint, consistently, last_as_reply, wait }
-import ../share/inches { inches }
+import ../share/helpers { inches }
 import ../share/lumber { LogDetails, Top }
-import ./fixtures { Yard, accepting, dining_table, harvest_table, open_yard, plank, sized, walnut }
+import ./helpers/reading { is_told_of_change, listed_numbers, ticked }
+import ./helpers/requests { accepting }
+import ./helpers/samples { dining_table, harvest_table, plank, sized, walnut }
+import ./helpers/users { id_of }
+import ./helpers/yard { Yard, open_yard }
 import ./logs
 import ./main { play }
 import ./orders { Deal }
-import ./people { id_of }
+import ./people
 import ./planks
-import ./sets { listed_numbers }
 import ./tops
 
 with scenarios, test_tabs
@@ -27,20 +30,7 @@ fn toggle(tab: BrowserTab, number: Int) {
   tab.click(css(".offers label", showing: "No. {number}:"))
 }
 
-pub fn ticked(tab: BrowserTab) -> List<Int> {
-  tab.texts(css(".offers label:has(:checked)"))
-    .filter_map(line => line.strip_prefix("No. ")?.cut(':').0.to_int())
-}
-
 fn summary(tab: BrowserTab) -> List<Text> { tab.texts(css(".choice-summary > *")) }
-
-// Asks to accept, and then declines. Returns whether the question said that the set has changed.
-pub fn is_told_of_change(tab: BrowserTab) -> Bool {
-  tab.click(css("button", showing: "Accept for"))
-  is_told = tab.has_text(css("dialog"), "This set has changed since you opened it.")
-  tab.click("Cancel")
-  is_told
-}
 
 const spare_6 = "There's a plank to spare: the top is spanned without plank 6."
 

@@ -3,7 +3,8 @@ import calls { Edit, Seen }
 import test_tabs { BrowserTab, css }
 import server/scenarios { checkpoint, wait }
 import ../share/lumber { LogDetails }
-import ./fixtures { Yard, open_yard, walnut }
+import ./helpers/samples { walnut }
+import ./helpers/yard { Yard, open_yard }
 import ./logs
 import ./main { play }
 import ./orders

@@ -3,13 +3,16 @@ import calls { Edit, ExportCall, Seen }
 import test_tabs { css }
 import server/scenarios { checkpoint, kill, last_as_reply, start, wait }
 import ../share/tally
-import ./account { joined, signed_in }
-import ./fixtures { accepting, widest_first_deal, dining_table, offer_w14, open_yard, plank, sized }
-import ./main { play }
-import ./orders { Board, winner_of }
-import ./people { id_of }
-import ./planks { Terms }
+import ./helpers/reading { listed_numbers, plank_numbers_in }
+import ./helpers/requests { accepting, widest_first_deal, winner_of }
+import ./helpers/samples { dining_table, offer_w14, plank, sized }
+import ./helpers/users { id_of, joined, signed_in }
+import ./helpers/yard { open_yard }
 import ./logs
+import ./main { play }
+import ./orders { Board }
+import ./people
+import ./planks { Terms }
 import ./tops
 
 with scenarios
@@ -33,8 +36,7 @@ test "a plank that the buyer ticks as gone isn't suggested again" with test_tabs
       tab.click("Cancel it")
     }
 
-    expect tab.texts(css(".set-details li")).map(line => Text(line.cut(':').0))
-      == ["No. 1", "No. 3", "No. 4"]
+    expect listed_numbers(tab) == [1, 3, 4]
     expect tab.is_visible("Accept for $280.00")
   })
 }
@@ -277,13 +279,9 @@ test "a letter names each plank once, under the right heading, whichever are gon
     heading = lines.find_where(line => line.contains("reported these planks gone"))
     expect (heading is none) == gone.is_empty()
     at = heading else lines.size
-    expect numbers_in(lines[..at]) == [1, 2, 3].filter(number => not gone.has(number))
-    expect numbers_in(lines[at..]) == gone
+    expect plank_numbers_in(lines[..at]) == [1, 2, 3].filter(number => not gone.has(number))
+    expect plank_numbers_in(lines[at..]) == gone
   })
-}
-
-fn numbers_in(lines: [Text]) -> List<Int> {
-  lines.filter_map(line => line.strip_prefix("No. ")?.cut(':').0.to_int())
 }
 
 test "a log can be removed once its order is canceled, though a plank is gone" with test_tabs {

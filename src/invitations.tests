@@ -1,9 +1,9 @@
 // Runs generated changes to accounts on the real server and on a plain model, and compares who is
 // listed after each one, and whose link works.
-import server/scenarios { anonymous, kill, start, wait }
-import ./account { signed_in }
+import server/scenarios { kill, start }
+import ./helpers/users { id_of, invited, link_works, send_invitation, signed_in }
 import ./main { play }
-import ./people { id_of, invited, link_works, send_invitation }
+import ./people
 import ./roles { Role }
 
 // Ann and Bo start as admins. Each has invited someone, and Bo has invited one for each role.

@@ -2,16 +2,17 @@ import test_tabs { css }
 import time
 import server/scenarios { becomes_true }
 import ../share/lumber { Top }
-import ./account { joined, signed_in }
-import ./fixtures {
-  accepting, farm_table, offer_amoss_log, offer_elis_log, offer_log, open_yard, plank, sized,
-  walnut,
+import ./helpers/requests { accepting }
+import ./helpers/samples {
+  farm_table, offer_amoss_log, offer_elis_log, offer_log, plank, sized, walnut,
 }
+import ./helpers/users { id_of, invited, joined, signed_in }
+import ./helpers/yard { open_yard }
 import ./main { play }
-import ./people { id_of, invited }
+import ./orders
+import ./people
 import ./roles { Role }
 import ./tops
-import ./orders
 
 test "a sawyer adds a log, edits it and removes it" with scenarios, test_tabs {
   play(() => {

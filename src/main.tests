@@ -1,6 +1,6 @@
-// Scenes run the real main on a simulated network, disk and clock. orders.tests has examples.
+// Scenes run the real main on a simulated network, disk and clock. AGENTS.md says where each goes.
 import server/scenarios
-import ./account { joined }  // so that stet eval has it
+import ./helpers/users { joined }  // so that stet eval has it
 
 // Starts the server and runs a scene.
 pub fn play(scene: fn()) { play_with_admin("admin@example.com", scene) }

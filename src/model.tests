@@ -6,14 +6,14 @@ import ../share/listed_order { ListedOrder }
 import ../share/lumber { LogDetails, Plank, PlankSet, Rate, Top, Usd }
 import ../share/reliance
 import ../share/stock { ListedPlank }
-import ./account { signed_in }
 import ./cheapest { slow_cheapest }
-import ./fixtures { offer_log, plank, sized, walnut }
+import ./helpers/samples { offer_log, plank, sized, terms_of, walnut }
+import ./helpers/users { invited, signed_in }
 import ./logs
 import ./main { play }
 import ./orders { Deal }
-import ./people { invited }
-import ./planks { Terms }
+import ./people
+import ./planks
 import ./repricing { PriceChange, Repricing }
 import ./roles { Role }
 import ./sets { Suggestion }
@@ -241,8 +241,6 @@ fn Shop.offer_or_change(edit self, at: Int, new: Plank) {
     @model.logs[at].planks = log.planks.filter(it => it.number != new.number) + [new]
   }
 }
-
-fn terms_of(offered: Plank) -> Terms { Terms { size: offered.size, price: offered.price } }
 
 fn Shop.withdraw(edit self, at: Int, place: Int) {
   log = copy @model.logs[at]

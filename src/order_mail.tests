@@ -3,12 +3,15 @@ import server/scenarios {
   Checkpoint, PeerResponse, checkpoint, kill, last_as_reply, set_peer, start, wait,
 }
 import ../share/lumber { Top }
-import ./account { joined, signed_in }
-import ./fixtures { accepting, farm_table, offer_amoss_log, offer_elis_log, open_yard, sized }
+import ./helpers/reading { plank_number_in }
+import ./helpers/requests { accepting }
+import ./helpers/samples { farm_table, offer_amoss_log, offer_elis_log, sized }
+import ./helpers/users { invited, joined, signed_in }
+import ./helpers/yard { open_yard }
 import ./logs
 import ./main { play }
 import ./orders { Board, set_up }
-import ./people { invited }
+import ./people
 import ./tops
 
 test "only the set's sawyer is mailed when it's accepted, and again when it's canceled"
@@ -130,7 +133,7 @@ fn set_aside(since: Checkpoint) -> List<Int> {
   var numbers = List<Int>(), is_wanted = false
   for line in lines_mailed_to_eli(since) {
     if line.contains("these planks") { is_wanted = line.contains("aside") }
-    number = line.strip_prefix("No. ")?.cut(':').0.to_int() else continue
+    number = plank_number_in(line) else continue
     numbers.retain(other => other != number)
     if is_wanted { numbers.push(number) }
   }

@@ -1,15 +1,14 @@
 import calls { Edit }
 import tasks
 import test_tabs { css }
-import server/scenarios { Call, TestClient, anonymous, becomes_true, kill, start, wait }
-import ../share/lumber { LogDetails }
-import ./account { joined, signed_in }
-import ./fixtures {
-  accepting, widest_first_deal, farm_table, offer_amoss_log, offer_elis_log, offer_log, plank,
-  sized, walnut, widest_first_sets,
+import server/scenarios { TestClient, anonymous, becomes_true, kill, start, wait }
+import ./helpers/requests { accepting, widest_first_deal, widest_first_sets, winner_of }
+import ./helpers/samples {
+  farm_table, offer_amoss_log, offer_elis_log, offer_log, plank, sized, walnut,
 }
+import ./helpers/users { invited, joined, signed_in }
 import ./main { play }
-import ./people { invited }
+import ./people
 import ./planks { Terms }
 import ./tops
 
@@ -143,14 +142,6 @@ test "one buyer receives an order while another cancels it, and just one goes th
       expect eli.send(Server.orders.list()).is_empty() and on_offer(eli, log_id).size == 6
     }
   })
-}
-
-// Sends the calls at once, and returns which went through. Each other has to be told why it didn't.
-pub fn winner_of(rivals: [Call]) -> Int {
-  statuses = simulate(only: [], () => tasks.map_index(rivals.size, i => rivals[i].send().status()))
-  expect statuses.count(status => status == 200) == 1
-  expect statuses.count(status => 400 <= status < 500) == rivals.size - 1
-  statuses.find(200) else never
 }
 
 test "a crash or a failing disk leaves all of a set taken or none, and it's safe to try again" {

@@ -1,26 +1,11 @@
 import tasks
-import test_tabs { open_tab }
+import test_tabs
 import server/scenarios { TestClient, anonymous, checkpoint, set_peer, wait }
-import ./account { mailed_code, signed_in }
-import ./fixtures { farm_table, offer_elis_log }
+import ./helpers/samples { farm_table, offer_elis_log }
+import ./helpers/users { id_of, invited, link_works, mailed_code, send_invitation, signed_in }
 import ./main { play }
-import ./people
 import ./reset
-import ./roles { Role }
 import ./tops
-
-// Returns someone whom the admin has invited, and their account's id.
-pub fn invited(name: Str, role: Role = :sawyer) -> (TestClient, Text) {
-  (admin, since) = (signed_in("admin"), checkpoint())
-  admin.send(Server.people.invite(name, "{name}@example.com", role))
-  anonymous().send(Server.reset.set_password(mailed_code(name, since), "a-password"))
-  (signed_in(name), id_of(admin, name))
-}
-
-pub fn id_of(staff: TestClient, name: Str) -> Text {
-  everyone = staff.send(Server.people.list())
-  copy (everyone.first_where(it => it.email == "{name}@example.com") else panic("not listed")).id
-}
 
 test "an admin invites someone as a buyer, demotes them, and disables them"
     with scenarios, test_tabs {
@@ -101,22 +86,6 @@ test "a withdrawn invitation's link no longer works" with scenarios {
 }
 
 // ## Invitations whose senders have gone
-
-// Returns the code in their link.
-pub fn send_invitation(sender: TestClient, name: Str, role: Role) -> Text {
-  since = checkpoint()
-  sender.send(Server.people.invite(name, "{name}@example.com", role))
-  mailed_code(name, since)
-}
-
-pub fn link_works(code: Text) -> Bool {
-  anonymous().send(Server.reset.set_password(code, "a-password")) catch e {
-    expect e.code == "bad-link"
-    return false
-  }
-
-  true
-}
 
 fn roles_listed(staff: TestClient) -> List<Text> {
   staff.send(Server.people.list()).map(it => Text("{it.name}: {it.role.name}")).sorted()

@@ -1,9 +1,10 @@
 import test_tabs { css, role }
 import server/scenarios { becomes_true, consistently, wait }
-import ./account { joined, signed_in }
-import ./fixtures { accepting, offer_elis_log, offer_log, plank, sized, walnut }
-import ./main { play }
+import ./helpers/requests { accepting }
+import ./helpers/samples { offer_elis_log, offer_log, plank, sized, walnut }
+import ./helpers/users { joined, signed_in }
 import ./logs
+import ./main { play }
 import ./orders { Board, set_up }
 
 test "a sawyer lists planks, typing only a width and a price after the first"

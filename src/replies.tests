@@ -2,13 +2,15 @@
 import calls { Seen }
 import server/scenarios { kill, start }
 import ../share/lumber { LogDetails }
-import ./fixtures { Yard, open_yard, walnut, widest_first_deal, dining_table, accepting }
+import ./helpers/requests { accepting }
+import ./helpers/samples { dining_table, walnut }
+import ./helpers/yard { Yard, open_yard }
 import ./logs
 import ./main { play }
 import ./orders
 import ./people
-import ./tops
 import ./repricing
+import ./tops
 
 with scenarios
 

@@ -2,15 +2,13 @@
 import test_tabs { BrowserTab, css, role }
 import server/scenarios { TestClient, anonymous, becomes_true, wait }
 import ../share/lumber { Plank }
-import ./account { joined }
-import ./fixtures {
-  Yard, extreme_planks, offer_log, open_yard, plank, saved_prices, w20_as_offered, w20_at_7_25,
-  walnut,
-}
-import ./main { play }
-import ./people { invited }
-import ./planks
+import ./helpers/requests { saved_prices }
+import ./helpers/samples { extreme_planks, offer_log, plank, w20_as_offered, w20_at_7_25, walnut }
+import ./helpers/users { invited, joined }
+import ./helpers/yard { open_yard }
 import ./logs
+import ./main { play }
+import ./planks
 
 with scenarios, test_tabs
 

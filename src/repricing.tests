@@ -1,15 +1,15 @@
-import calls { Edit, Seen }
 import server/scenarios { anonymous, checkpoint, kill, start, wait }
 import ../share/lumber { LogDetails, Usd }
-import ./account { joined }
-import ./fixtures {
-  extreme_planks, numbers_of, offer_log, offer_w14, sized, open_yard, plank, saved_prices,
-  w20_as_offered, w20_at_7_25, w20_planks, walnut,
+import ./helpers/requests { saved_prices, winner_of }
+import ./helpers/samples {
+  extreme_planks, numbers_of, offer_log, offer_w14, plank, w20_as_offered, w20_at_7_25, w20_planks,
+  walnut,
 }
-import ./main { play }
+import ./helpers/users { joined }
+import ./helpers/yard { open_yard }
 import ./logs
-import ./orders { winner_of }
-import ./planks
+import ./main { play }
+import ./orders
 import ./tops
 
 with scenarios

@@ -3,11 +3,13 @@ import test_tabs { BrowserTab, css }
 import time
 import server/scenarios { becomes_true, wait }
 import ../share/lumber { LogDetails }
-import ./account { joined, signed_in }
-import ./fixtures {
-  dining_table, farm_table, harvest_table, offer_amoss_log, offer_elis_log, offer_log, open_yard,
-  plank, sized, walnut,
+import ./helpers/reading { listed_numbers }
+import ./helpers/samples {
+  dining_table, farm_table, harvest_table, offer_amoss_log, offer_elis_log, offer_log, plank, sized,
+  walnut,
 }
+import ./helpers/users { joined, signed_in }
+import ./helpers/yard { open_yard }
 import ./main { play }
 import ./planks
 import ./tops
@@ -153,12 +155,6 @@ test "if the set that the buyer has open goes, no other takes its place" with sc
 }
 
 // ## Each log's cheapest set
-
-// The numbers of the open set's planks, as they're listed.
-pub fn listed_numbers(tab: BrowserTab) -> List<Int> {
-  tab.texts(css(".set-details li"))
-    .filter_map(line => line.strip_prefix("No. ")?.cut(':').0.to_int())
-}
 
 fn set_names(tab: BrowserTab) -> List<Text> { tab.texts(css(".sets td:first-child")) }
 

@@ -1,11 +1,11 @@
 // Sizes as people type them, on the page or straight to the server.
 import test_tabs { css, role }
 import server/scenarios
-import ./account { joined, signed_in }
-import ./fixtures { dining_table, offer_w1 }
+import ./helpers/samples { dining_table, offer_w1 }
+import ./helpers/users { joined, signed_in }
+import ./logs
 import ./main { play }
 import ./tops
-import ./logs
 
 with scenarios, test_tabs
 

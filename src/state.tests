@@ -1,6 +1,6 @@
 // These tests break each rule in `State.rules` on purpose. The mutations never do, so nothing else
 // would notice if a rule were weakened or removed.
-import ./fixtures { farm_table, sized, walnut }
+import ./helpers/samples { farm_table, sized, walnut }
 
 fn posting() -> Posting { Posting { top: farm_table(), posted_at: Moment.epoch() } }
 

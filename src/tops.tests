@@ -1,8 +1,8 @@
 import test_tabs { css }
 import time
 import server/scenarios { anonymous }
-import ./account { joined, signed_in }
-import ./fixtures { farm_table, offer_elis_log }
+import ./helpers/samples { farm_table, offer_elis_log }
+import ./helpers/users { joined, signed_in }
 import ./main { play }
 
 test "the buyer posts a top, and is told about a mistake first" with scenarios, test_tabs {

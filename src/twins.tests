@@ -2,10 +2,12 @@
 import calls { Edit }
 import test_tabs { BrowserTab, css }
 import server/scenarios { becomes_true, wait }
-import ./account { Contact, signed_in }
-import ./fixtures { accepting, dining_table, joined_as_eli_yoder, offer_w14 }
+import ./account { Contact }
+import ./helpers/requests { accepting }
+import ./helpers/samples { dining_table, offer_w14 }
+import ./helpers/users { id_of, joined_as_eli_yoder, signed_in }
 import ./main { play }
-import ./people { id_of }
+import ./people
 import ./tops
 
 with scenarios, test_tabs

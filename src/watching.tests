@@ -2,15 +2,16 @@
 import calls { Edit, Seen }
 import test_tabs { BrowserTab, css }
 import server/scenarios { wait }
-import ../share/lumber { LogDetails, Plank, PlankSet, Top }
-import ./account { joined, sign_in_by_form, signed_in }
-import ./choosing { is_told_of_change, ticked }
-import ./fixtures { Yard, dining_table, numbers_of, offer_w1, open_yard, plank }
+import ../share/lumber { Plank, PlankSet, Top }
+import ./helpers/reading { is_told_of_change, ticked }
+import ./helpers/samples { dining_table, numbers_of, offer_w1, plank, terms_of }
+import ./helpers/users { id_of, invited, joined, sign_in_by_form, signed_in }
+import ./helpers/yard { Yard, open_yard }
 import ./logs
 import ./main { play }
 import ./orders { Deal }
-import ./people { id_of, invited }
-import ./planks { Terms }
+import ./people
+import ./planks
 import ./tops
 
 with scenarios, test_tabs
@@ -125,8 +126,6 @@ fn Yard.replace_plank(self, number: Int, to: Plank?) {
     (none, none) => {}
   }
 }
-
-fn terms_of(offered: Plank) -> Terms { Terms { size: offered.size, price: offered.price } }
 
 // Some are refused, as an order is for a top that has one, and then nothing happens.
 fn Yard.bring_about(self, event: Event) {
