@@ -6,9 +6,7 @@ import ../share/listed_order { ListedOrder }
 import ../share/lumber { LogDetails, PlankSet, Wood }
 import ./account { Contact }
 import ./helpers/requests { accepting, widest_first_sets }
-import ./helpers/samples {
-  dining_table, farm_table, offer_amoss_log, offer_elis_log, offer_log, offer_w14, plank, walnut,
-}
+import ./helpers/samples { dining_table, offer_a7, offer_e1, offer_log, offer_w14, plank, walnut }
 import ./helpers/users { invited, joined, joined_as_eli_yoder, mailed_code, signed_in }
 import ./logs
 import ./main { play }
@@ -58,8 +56,8 @@ test "nothing that a sawyer reads or does tells them another's prices or phone" 
   set_time_limit(5m)
   two_worlds.run(play, worlds => {
     (buyer, eli, amos) = (signed_in("admin"), joined("eli"), joined("amos"))
-    top_ids = [1, 2].map(_ => buyer.send(Server.tops.post(farm_table())))
-    (log_id, _) = (offer_log(eli, walnut("E-1"), []), offer_amoss_log(amos))
+    top_ids = [1, 2].map(_ => buyer.send(Server.tops.post(dining_table())))
+    (log_id, _) = (offer_log(eli, walnut("E-1"), []), offer_a7(amos))
     _ = worlds.secretly_either(
       owner: eli,
       outsiders: [amos, anonymous()],
@@ -68,7 +66,7 @@ test "nothing that a sawyer reads or does tells them another's prices or phone" 
     )
 
     set = widest_first_sets(buyer, top_ids[0]).first_where(it => it.log_id == log_id) else never
-    buyer.send(Server.orders.accept(Seen.of(Deal { top_id: top_ids[0], top: farm_table(), set })))
+    buyer.send(Server.orders.accept(Seen.of(Deal { top_id: top_ids[0], top: dining_table(), set })))
     for top_id in top_ids { guess_at_lumber(amos, top_id, log_id) }
     reset_a_password()
   })
@@ -109,7 +107,7 @@ test "the size of a reply to the shop doesn't show whether a sawyer has guessed 
     with scenarios {
   play(() => {
     (buyer, amos) = (signed_in("admin").with_header("accept-encoding", "gzip"), joined("amos"))
-    (_, log_id) = (offer_elis_log(joined("eli")), offer_amoss_log(amos))
+    (_, log_id) = (offer_e1(joined("eli")), offer_a7(amos))
     guesses: List<Price> = [120.50, 347.68]
     sizes = guesses.map(guess => {
       decoy = plank(9, "96", "15", "2", guess)
@@ -144,7 +142,7 @@ fn offer_two_slabs(sawyer: TestClient, log_id: Text, price: Price, phone: Str) -
 // Sends the writes that two_worlds can't make up. They guess that a slab costs $100, in case a
 // refusal says whether that's right.
 fn guess_at_lumber(outsider: TestClient, top_id: Text, log_id: Text) {
-  (top, accepted_at) = (farm_table(), Moment.epoch())
+  (top, accepted_at) = (dining_table(), Moment.epoch())
   _ = outsider.post_call(Server.tops.post(top))
   _ = outsider.post_call(Server.tops.update(top_id, Edit.of(top, top)))
   _ = outsider.post_call(Server.tops.remove(top_id, Seen.of(top)))
@@ -189,7 +187,7 @@ fn set_up_users(name: Str) -> Customer {
 
   // Each sawyer has a wood of their own, so that each gets an order.
   wood = if name == access_test.names[0] { Wood.walnut } else { Wood.cherry }
-  top = Top { ..farm_table(), wood }
+  top = Top { ..dining_table(), wood }
   _ = offer_log(
     user,
     LogDetails { mark: name, wood },

@@ -5,27 +5,22 @@ import server/scenarios { checkpoint, kill, last_as_reply, start, wait }
 import ../share/tally
 import ./helpers/reading { listed_numbers, plank_numbers_in }
 import ./helpers/requests { accepting, widest_first_deal, winner_of }
-import ./helpers/samples { dining_table, offer_w14, plank, sized }
-import ./helpers/users { id_of, joined, signed_in }
-import ./helpers/yard { open_yard }
+import ./helpers/samples { offer_w14, plank, sized }
+import ./helpers/users { id_of }
+import ./helpers/yard { Yard, open_yard, open_yard_with }
 import ./logs
 import ./main { play }
-import ./orders { Board }
+import ./orders
 import ./people
 import ./planks { Terms }
 import ./tops
 
 with scenarios
 
-fn set_up() -> Board {
-  (buyer, eli) = (signed_in("admin"), joined("eli"))
-  Board { top_id: buyer.send(Server.tops.post(dining_table())), log_id: offer_w14(eli), buyer, eli }
-}
-
 test "a plank that the buyer ticks as gone isn't suggested again" with test_tabs {
   play(() => {
-    Board { buyer, top_id, .. } = set_up()
-    tab = buyer.open_tab("/tops/{top_id}")
+    yard = open_yard_with(offer_w14)
+    tab = yard.buyer.open_tab("/tops/{yard.top_id}")
     for is_ticking in [false, true] {
       tab.click("Log W14 · Widest first")
       tab.click("Accept for $300.00")
@@ -41,112 +36,112 @@ test "a plank that the buyer ticks as gone isn't suggested again" with test_tabs
   })
 }
 
-fn Board.canceling(self, gone: List<Int>) -> ExportCall<()> {
+fn Yard.canceling(self, gone: List<Int>) -> ExportCall<()> {
   Server.orders.cancel(Seen.of(@buyer.send(Server.orders.one(@top_id))), gone)
 }
 
-fn Board.order_and_cancel(self, gone: List<Int>) {
+fn Yard.order_and_cancel(self, gone: List<Int>) {
   @buyer.send(accepting(@buyer, @top_id))
   @buyer.send(@canceling(gone))
 }
 
-fn Board.suggested(self) -> List<Int> {
+fn Yard.suggested(self) -> List<Int> {
   widest_first_deal(@buyer, @top_id).set.planks.map(it => Int(it.number))
 }
 
 // This is in sixteenths of an inch.
-fn Board.shortfalls(self) -> List<Int> {
+fn Yard.shortfalls(self) -> List<Int> {
   @buyer.send(Server.tops.compare(@top_id)).shortfalls.map(it => it.short_by)
 }
 
-fn Board.reprice_plank_2(self) {
+fn Yard.reprice_plank_2(self) {
   terms = Terms { size: sized("96", "13", "2"), price: 100 }
   _ = @eli.send(Server.planks.update(@log_id, 2, Edit.of(terms, Terms { ..terms, price: 90 })))
 }
 
 test "a page that still shows a set with a gone plank can't order it" {
   play(() => {
-    board = set_up()
-    as_seen = accepting(board.buyer, board.top_id)
-    board.order_and_cancel([2])
-    expect board.buyer.send(as_seen) fails e and e.code == "changed_elsewhere"
-    expect board.buyer.send(Server.orders.list()).is_empty() and board.suggested() == [1, 3, 4]
+    yard = open_yard_with(offer_w14)
+    as_seen = accepting(yard.buyer, yard.top_id)
+    yard.order_and_cancel([2])
+    expect yard.buyer.send(as_seen) fails e and e.code == "changed_elsewhere"
+    expect yard.buyer.send(Server.orders.list()).is_empty() and yard.suggested() == [1, 3, 4]
   })
 }
 
 test "gone planks don't count toward a log's width, after a restart or an edit" {
   play(() => {
-    board = set_up()
-    board.order_and_cancel([2])
-    board.order_and_cancel([4])
-    expect board.shortfalls() == [11 * 16]
+    yard = open_yard_with(offer_w14)
+    yard.order_and_cancel([2])
+    yard.order_and_cancel([4])
+    expect yard.shortfalls() == [11 * 16]
     kill()
     start([])
-    expect board.shortfalls() == [11 * 16]
-    board.reprice_plank_2()
-    expect board.shortfalls() == [11 * 16]
+    expect yard.shortfalls() == [11 * 16]
+    yard.reprice_plank_2()
+    expect yard.shortfalls() == [11 * 16]
   })
 }
 
 test "a cancellation that reports a plank outside its order is refused, and changes nothing" {
   play(() => {
-    board = set_up()
-    board.buyer.send(accepting(board.buyer, board.top_id))
+    yard = open_yard_with(offer_w14)
+    yard.buyer.send(accepting(yard.buyer, yard.top_id))
     wait(1m)
-    before = (board.eli.send(Server.orders.list()), board.eli.send(Server.logs.list()))
+    before = (yard.eli.send(Server.orders.list()), yard.eli.send(Server.logs.list()))
     since = checkpoint()
     for gone in [[4], [0], [100]] {
-      expect board.buyer.send(board.canceling(each([], [2]) + gone)) fails e and e.kind is :invalid
+      expect yard.buyer.send(yard.canceling(each([], [2]) + gone)) fails e and e.kind is :invalid
     }
 
     wait(1m)
-    expect (board.eli.send(Server.orders.list()), board.eli.send(Server.logs.list())) == before
+    expect (yard.eli.send(Server.orders.list()), yard.eli.send(Server.logs.list())) == before
     expect since.outgoing_calls("MAIL eli@example.com").is_empty()
   })
 }
 
 test "two cancellations race with different ticks, and just one's planks are gone" {
   play(() => {
-    board = set_up()
-    board.buyer.send(accepting(board.buyer, board.top_id))
-    rivals = [1, 2].map(number => board.buyer.new_call(board.canceling([number])))
+    yard = open_yard_with(offer_w14)
+    yard.buyer.send(accepting(yard.buyer, yard.top_id))
+    rivals = [1, 2].map(number => yard.buyer.new_call(yard.canceling([number])))
     winner = winner_of(rivals)
-    expect board.suggested() == if winner == 0 { [2, 3, 4] } else { [1, 3, 4] }
+    expect yard.suggested() == if winner == 0 { [2, 3, 4] } else { [1, 3, 4] }
   })
 }
 
 test "a crash or a failing disk never leaves an order canceled with its gone plank on offer" {
   play(() => {
-    board = set_up()
-    board.buyer.send(accepting(board.buyer, board.top_id))
-    call = board.canceling([2])
-    _ = simulate(() => board.buyer.post_call(call))
-    log = board.eli.send(Server.logs.one(board.log_id))
+    yard = open_yard_with(offer_w14)
+    yard.buyer.send(accepting(yard.buyer, yard.top_id))
+    call = yard.canceling([2])
+    _ = simulate(() => yard.buyer.post_call(call))
+    log = yard.eli.send(Server.logs.one(yard.log_id))
     counts = (log.sold.size, log.gone.size, log.on_offer.size)
     expect counts
-      == if board.eli.send(Server.orders.list()).is_empty() { (0, 1, 3) } else { (3, 0, 1) }
+      == if yard.eli.send(Server.orders.list()).is_empty() { (0, 1, 3) } else { (3, 0, 1) }
   })
 }
 
 test "the ticks are saved, whatever the network does" with test_tabs {
   play(() => {
-    board = set_up()
-    board.buyer.send(accepting(board.buyer, board.top_id))
-    tab = board.buyer.open_tab("/orders/{board.top_id}")
+    yard = open_yard_with(offer_w14)
+    yard.buyer.send(accepting(yard.buyer, yard.top_id))
+    tab = yard.buyer.open_tab("/orders/{yard.top_id}")
     tab.click("Cancel order")
     for number in [1, 2] { tab.click("No. {number}: 96” × 13” × 2”") }
     tab.set_network(each(:lost_request(1), :lost_reply(1), :repeat(5s)))
     tab.click("Cancel it")
     wait(45s)
-    expect tab.address() == "/tops/{board.top_id}" and tab.is_visible("12” short of the width")
+    expect tab.address() == "/tops/{yard.top_id}" and tab.is_visible("12” short of the width")
   })
 }
 
 test "no plank is ticked at first, whatever was ticked before" with test_tabs {
   play(() => {
-    board = set_up()
-    board.buyer.send(accepting(board.buyer, board.top_id))
-    tab = board.buyer.open_tab("/orders/{board.top_id}")
+    yard = open_yard_with(offer_w14)
+    yard.buyer.send(accepting(yard.buyer, yard.top_id))
+    tab = yard.buyer.open_tab("/orders/{yard.top_id}")
     tab.click("Cancel order")
     tab.click("No. 2: 96” × 13” × 2”")
     expect tab.count(css("dialog :checked")) == 1
@@ -158,57 +153,57 @@ test "no plank is ticked at first, whatever was ticked before" with test_tabs {
 
 test "ticks that were meant for one order don't go to the next for that top" with test_tabs {
   play(() => {
-    board = set_up()
-    board.buyer.send(accepting(board.buyer, board.top_id))
-    tab = board.buyer.open_tab("/orders/{board.top_id}")
+    yard = open_yard_with(offer_w14)
+    yard.buyer.send(accepting(yard.buyer, yard.top_id))
+    tab = yard.buyer.open_tab("/orders/{yard.top_id}")
     tab.click("Cancel order")
     tab.click("No. 2: 96” × 13” × 2”")
 
     tab.hide()
-    board.buyer.send(board.canceling([]))
-    board.buyer.send(accepting(board.buyer, board.top_id))
+    yard.buyer.send(yard.canceling([]))
+    yard.buyer.send(accepting(yard.buyer, yard.top_id))
     tab.show()
     wait(15s)
     expect tab.count(css("dialog :checked")) == 0
     tab.click("Cancel it")
-    expect tab.has_text(css("body"), "changed") and board.buyer.send(Server.orders.list()).size == 1
+    expect tab.has_text(css("body"), "changed") and yard.buyer.send(Server.orders.list()).size == 1
   })
 }
 
 test "only its sawyer can put a gone plank back, which then has the price that they last gave it" {
   play(() => {
-    board = set_up()
-    board.order_and_cancel([2])
-    board.order_and_cancel([4])
-    board.reprice_plank_2()
+    yard = open_yard_with(offer_w14)
+    yard.order_and_cancel([2])
+    yard.order_and_cancel([4])
+    yard.reprice_plank_2()
 
-    putting_back = Server.planks.put_back(board.log_id, Seen.of(plank(2, "96", "13", "2", 90)))
-    expect board.buyer.send(putting_back) fails e and e.kind is :forbidden
-    expect joined("amos").send(putting_back) fails e and e.kind is :not_found
-    at_old_price = Server.planks.put_back(board.log_id, Seen.of(plank(2, "96", "13", "2", 100)))
-    expect board.eli.send(at_old_price) fails e and e.code == "changed_elsewhere"
-    expect board.shortfalls() == [11 * 16]
+    putting_back = Server.planks.put_back(yard.log_id, Seen.of(plank(2, "96", "13", "2", 90)))
+    expect yard.buyer.send(putting_back) fails e and e.kind is :forbidden
+    expect yard.amos.send(putting_back) fails e and e.kind is :not_found
+    at_old_price = Server.planks.put_back(yard.log_id, Seen.of(plank(2, "96", "13", "2", 100)))
+    expect yard.eli.send(at_old_price) fails e and e.code == "changed_elsewhere"
+    expect yard.shortfalls() == [11 * 16]
 
-    board.eli.send(putting_back)
-    expect board.suggested() == [2, 1, 3]
-    expect tally.price(widest_first_deal(board.buyer, board.top_id).set.planks) == 290
+    yard.eli.send(putting_back)
+    expect yard.suggested() == [2, 1, 3]
+    expect tally.price(widest_first_deal(yard.buyer, yard.top_id).set.planks) == 290
   })
 }
 
 test "a log's screen shows its gone planks, which its sawyer can edit, put back or withdraw"
     with test_tabs {
   play(() => {
-    board = set_up()
-    board.order_and_cancel([2])
-    board.order_and_cancel([4])
+    yard = open_yard_with(offer_w14)
+    yard.order_and_cancel([2])
+    yard.order_and_cancel([4])
     statuses = css("tbody td:nth-child(2)")
-    office = board.buyer.open_tab("/logs/{board.log_id}")
+    office = yard.buyer.open_tab("/logs/{yard.log_id}")
     expect office.texts(css("tbody tr:nth-child(2) td"))
       == ["No. 2", "Reported gone", "96”", "13”", "2”", "17.3", "$100.00", "$5.77"]
     expect office.texts(css(".prospects .badge")) == ["11” short of the width"]
     expect not office.is_visible("Put back plank 2")
 
-    tab = board.eli.open_tab("/logs/{board.log_id}")
+    tab = yard.eli.open_tab("/logs/{yard.log_id}")
     expect tab.value("Plank no.") == "5" and not tab.is_visible("Put back plank 1")
     tab.click("Edit plank 2")
     tab.type(css("dialog [inputmode=decimal]"), "90")
@@ -225,25 +220,25 @@ test "a log's screen shows its gone planks, which its sawyer can edit, put back 
 
 test "a plank stays gone while its sawyer is disabled, and once they're back" with test_tabs {
   play(() => {
-    board = set_up()
-    eli_id = id_of(board.buyer, "eli")
-    board.buyer.send(accepting(board.buyer, board.top_id))
-    board.buyer.send(Server.people.set_disabled(eli_id, true))
-    board.buyer.send(board.canceling([2]))
-    expect board.buyer.open_tab("/logs/{board.log_id}").texts(css("tbody td:nth-child(2)"))
+    yard = open_yard_with(offer_w14)
+    eli_id = id_of(yard.buyer, "eli")
+    yard.buyer.send(accepting(yard.buyer, yard.top_id))
+    yard.buyer.send(Server.people.set_disabled(eli_id, true))
+    yard.buyer.send(yard.canceling([2]))
+    expect yard.buyer.open_tab("/logs/{yard.log_id}").texts(css("tbody td:nth-child(2)"))
       == ["Reported gone"]
 
-    board.buyer.send(Server.people.set_disabled(eli_id, false))
-    expect board.suggested() == [1, 3, 4]
+    yard.buyer.send(Server.people.set_disabled(eli_id, false))
+    expect yard.suggested() == [1, 3, 4]
   })
 }
 
 // Returns the lines of the letter about a cancellation, without the link at its end.
 fn letter_about(gone: List<Int>) -> List<Text> {
-  (board, since) = (set_up(), checkpoint())
-  board.buyer.send(accepting(board.buyer, board.top_id))
+  (yard, since) = (open_yard_with(offer_w14), checkpoint())
+  yard.buyer.send(accepting(yard.buyer, yard.top_id))
   wait(20s)
-  board.buyer.send(board.canceling(gone))
+  yard.buyer.send(yard.canceling(gone))
   wait(20s)
   lines =
     last_as_reply(since.outgoing_calls("MAIL eli@example.com")).body.lines().map(line => Text(line))

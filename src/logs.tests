@@ -3,9 +3,7 @@ import time
 import server/scenarios { becomes_true }
 import ../share/lumber { Top }
 import ./helpers/requests { accepting }
-import ./helpers/samples {
-  farm_table, offer_amoss_log, offer_elis_log, offer_log, plank, sized, walnut,
-}
+import ./helpers/samples { dining_table, offer_a7, offer_e1, offer_log, plank, sized, walnut }
 import ./helpers/users { id_of, invited, joined, signed_in }
 import ./helpers/yard { open_yard }
 import ./main { play }
@@ -37,7 +35,7 @@ test "a sawyer adds a log, edits it and removes it" with scenarios, test_tabs {
 test "removing a log takes its planks off the board, and leaves the other logs'" with scenarios {
   play(() => {
     (buyer, eli) = (signed_in("admin"), joined("eli"))
-    (id, other_id) = (offer_elis_log(eli), offer_amoss_log(eli))
+    (id, other_id) = (offer_e1(eli), offer_a7(eli))
     eli.send(Server.logs.remove(Seen.of(eli.send(Server.logs.one(id)))))
     expect buyer.send(Server.logs.list()).map(log => (log.id, log.on_offer.size)) == [(other_id, 4)]
   })
@@ -103,15 +101,15 @@ test "a log shows which planks are sold, and which tops the rest can make"
     id = offer_log(eli, walnut("W-1"), [
       plank(1, "72", "20", "2", 90), plank(2, "72", "40", "2", 300),
     ])
-    buyer.send(accepting(buyer, buyer.send(Server.tops.post(farm_table()))))
+    buyer.send(accepting(buyer, buyer.send(Server.tops.post(dining_table()))))
     bench = Top { title: "Bench", wood: :walnut, size: sized("48", "14", "2") }
-    for top in [farm_table(), bench, Top { ..farm_table(), wood: :ash }] {
+    for top in [dining_table(), bench, Top { ..dining_table(), wood: :ash }] {
       _ = buyer.send(Server.tops.post(top))
     }
 
     tab = eli.open_tab("/logs/{id}")
     expect tab.texts(css("tbody td:nth-child(2)")) == ["On offer", "Sold"]
-    expect tab.texts(css(".prospects a")) == ["Farm table", "Bench"]
+    expect tab.texts(css(".prospects a")) == ["Dining", "Bench"]
     expect tab.texts(css(".prospects .badge"))
       == ["16 1/2” short of the width", "This log makes it, for $90.00 widest first"]
     expect tab.value("Plank no.") == "3"
@@ -127,13 +125,13 @@ test "a log's screen lists a top whether or not it's needed by a day" with scena
     (buyer, eli) = (signed_in("admin"), joined("eli"))
     for (title, day) in [("Whenever", ""), ("May", "2027-05-01"), ("Late", "2027-01-01")] {
       _ = buyer.send(Server.tops.post(Top {
-        ..farm_table(),
+        ..dining_table(),
         title,
         needed_by: time.Date.parse(day),
       }))
     }
 
-    path: Text = "/logs/{offer_elis_log(eli)}"
+    path: Text = "/logs/{offer_e1(eli)}"
     for reader in [buyer, eli] {
       expect reader.open_tab(path).texts(css(".prospects a")) == ["Late", "May", "Whenever"]
     }
@@ -143,8 +141,8 @@ test "a log's screen lists a top whether or not it's needed by a day" with scena
 test "the buyer sees each sawyer's lumber, and what's left of it" with scenarios, test_tabs {
   play(() => {
     buyer = signed_in("admin")
-    _ = (offer_elis_log(joined("eli")), offer_amoss_log(joined("amos")))
-    buyer.send(accepting(buyer, buyer.send(Server.tops.post(farm_table()))))
+    _ = (offer_e1(joined("eli")), offer_a7(joined("amos")))
+    buyer.send(accepting(buyer, buyer.send(Server.tops.post(dining_table()))))
 
     // Eli's planks 4, 5 and 6 are left, which have 12, 15 and 12 board feet.
     expect buyer.open_tab("/logs").texts(css("tbody td")) == [
@@ -159,7 +157,7 @@ test "a sawyer can list 500 logs, and another for each that they remove or the s
   set_time_limit(5m)
   play(() => {
     (buyer, eli) = (signed_in("admin"), joined("eli"))
-    _ = offer_elis_log(eli)
+    _ = offer_e1(eli)
     ids = List.filled_by(499, n => eli.send(Server.logs.add(walnut("W-{n}"))))
     one_too_many = Server.logs.add(walnut("X"))
     expect eli.send(one_too_many) fails e and e.message.contains("500 logs")
@@ -168,7 +166,7 @@ test "a sawyer can list 500 logs, and another for each that they remove or the s
 
     eli.send(Server.logs.remove(Seen.of(eli.send(Server.logs.one(ids[0])))))
     _ = eli.send(Server.logs.add(walnut("Y")))
-    top_id = buyer.send(Server.tops.post(farm_table()))
+    top_id = buyer.send(Server.tops.post(dining_table()))
     buyer.send(accepting(buyer, top_id))
     _ = eli.send(Server.logs.add(walnut("Z")))
     expect eli.send(one_too_many) fails e and e.message.contains("500 logs")
@@ -182,7 +180,7 @@ test "a sawyer can list 500 logs, and another for each that they remove or the s
 test "a disabled sawyer's log doesn't say that it has no planks" with scenarios, test_tabs {
   play(() => {
     (buyer, (eli, eli_id)) = (signed_in("admin"), invited("eli"))
-    (_, id) = (buyer.send(Server.tops.post(farm_table())), offer_elis_log(eli))
+    (_, id) = (buyer.send(Server.tops.post(dining_table())), offer_e1(eli))
     buyer.send(Server.people.set_disabled(eli_id, true))
 
     tab = buyer.open_tab("/logs/{id}")
@@ -195,7 +193,7 @@ test "a log says that it's off the board just while its sawyer can't sell"
     with scenarios, test_tabs {
   play(() => {
     (buyer, (eli, eli_id)) = (signed_in("admin"), invited("eli"))
-    (_, id) = (buyer.send(Server.tops.post(farm_table())), offer_elis_log(eli))
+    (_, id) = (buyer.send(Server.tops.post(dining_table())), offer_e1(eli))
     tab = buyer.open_tab("/logs/{id}")
 
     var role = Role.sawyer, is_disabled = false

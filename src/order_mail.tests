@@ -5,27 +5,27 @@ import server/scenarios {
 import ../share/lumber { Top }
 import ./helpers/reading { plank_number_in }
 import ./helpers/requests { accepting }
-import ./helpers/samples { farm_table, offer_amoss_log, offer_elis_log, sized }
-import ./helpers/users { invited, joined, signed_in }
-import ./helpers/yard { open_yard }
+import ./helpers/samples { dining_table, offer_a7, offer_e1, sized }
+import ./helpers/users { invited, signed_in }
+import ./helpers/yard { open_yard, open_yard_with }
 import ./logs
 import ./main { play }
-import ./orders { Board, set_up }
+import ./orders
 import ./people
 import ./tops
 
 test "only the set's sawyer is mailed when it's accepted, and again when it's canceled"
     with scenarios {
   play(() => {
-    Board { buyer, top_id, .. } = set_up()
-    _ = offer_amoss_log(joined("amos"))
+    yard = open_yard_with(offer_e1)
+    _ = offer_a7(yard.amos)
     since = checkpoint()
-    buyer.send(accepting(buyer, top_id))
+    yard.buyer.send(accepting(yard.buyer, yard.top_id))
     wait(20s)
     expect last_as_reply(since.outgoing_calls("MAIL eli@example.com")).body.lines() == [
       "Please set these planks aside for the shop.",
       "",
-      "From log E-1, for Farm table:",
+      "From log E-1, for Dining:",
       "No. 2: 96” × 15” × 2”, $120.50",
       "No. 3: 96” × 13 1/2” × 2”, $110.00",
       "No. 1: 96” × 12” × 2”, $100.00",
@@ -34,7 +34,7 @@ test "only the set's sawyer is mailed when it's accepted, and again when it's ca
       "Your orders as they stand now: https://app.example/orders",
     ]
 
-    buyer.send(Server.orders.cancel(Seen.of(buyer.send(Server.orders.one(top_id)))))
+    yard.buyer.send(Server.orders.cancel(Seen.of(yard.buyer.send(Server.orders.one(yard.top_id)))))
     wait(20s)
     to_eli = since.outgoing_calls("MAIL eli@example.com")
     expect to_eli.size == 2 and last_as_reply(to_eli).contains("The order is canceled")
@@ -45,7 +45,7 @@ test "only the set's sawyer is mailed when it's accepted, and again when it's ca
 test "a disabled sawyer's order stands, and they aren't mailed if it's canceled" with scenarios {
   play(() => {
     (buyer, (eli, eli_id)) = (signed_in("admin"), invited("eli"))
-    (top_id, _) = (buyer.send(Server.tops.post(farm_table())), offer_elis_log(eli))
+    (top_id, _) = (buyer.send(Server.tops.post(dining_table())), offer_e1(eli))
     buyer.send(accepting(buyer, top_id))
     order = buyer.send(Server.orders.one(top_id))
     wait(20s)
@@ -63,12 +63,12 @@ test "a disabled sawyer's order stands, and they aren't mailed if it's canceled"
 test "after the mail has been down, the last word on a canceled order is that it's canceled"
     with scenarios {
   play(() => {
-    Board { buyer, top_id, .. } = set_up()
+    yard = open_yard_with(offer_e1)
     since = checkpoint()
     set_peer("smtp", :down)
-    buyer.send(accepting(buyer, top_id))
+    yard.buyer.send(accepting(yard.buyer, yard.top_id))
     wait(5m)
-    buyer.send(Server.orders.cancel(Seen.of(buyer.send(Server.orders.one(top_id)))))
+    yard.buyer.send(Server.orders.cancel(Seen.of(yard.buyer.send(Server.orders.one(yard.top_id)))))
     wait(5m)
     set_peer("smtp", :ok)
     wait(1h)
@@ -82,12 +82,12 @@ test "after the mail has been down, the last word on a canceled order is that it
 
 test "a letter isn't sent while an earlier one to that sawyer is still on its way" with scenarios {
   play(() => {
-    Board { buyer, top_id, .. } = set_up()
+    yard = open_yard_with(offer_e1)
     since = checkpoint()
     set_peer("smtp", :slow(20s))
-    buyer.send(accepting(buyer, top_id))
+    yard.buyer.send(accepting(yard.buyer, yard.top_id))
     wait(5s)
-    buyer.send(Server.orders.cancel(Seen.of(buyer.send(Server.orders.one(top_id)))))
+    yard.buyer.send(Server.orders.cancel(Seen.of(yard.buyer.send(Server.orders.one(yard.top_id)))))
     wait(10s)
     expect since.outgoing_calls("MAIL eli@example.com").size == 1
     wait(1m)
@@ -97,10 +97,10 @@ test "a letter isn't sent while an earlier one to that sawyer is still on its wa
 
 test "a sawyer whose mailbox was full hears of their order once it has room" with scenarios {
   play(() => {
-    Board { buyer, top_id, .. } = set_up()
+    yard = open_yard_with(offer_e1)
     since = checkpoint()
     set_peer("smtp", :status(552))
-    buyer.send(accepting(buyer, top_id))
+    yard.buyer.send(accepting(yard.buyer, yard.top_id))
     wait(96h)  // A queue usually gives up after three days.
     set_peer("smtp", :ok)
     wait(1h)
@@ -145,17 +145,17 @@ test "a sawyer who goes by their mail ends up holding just the planks that are s
     with scenarios {
   set_time_limit(5m)
   play(() => {
-    Board { buyer, eli, top_id, log_id } = set_up()
+    yard = open_yard_with(offer_e1)
     bench = Top { title: "Bench", wood: :walnut, size: sized("72", "8", "2") }
-    (bench_id, since) = (buyer.send(Server.tops.post(bench)), checkpoint())
+    (bench_id, since) = (yard.buyer.send(Server.tops.post(bench)), checkpoint())
     for turn in turns {
       set_peer("smtp", response(turn.relay), optional: true)
-      id = if turn.is_bench { bench_id } else { top_id }
-      comparison = buyer.send(Server.tops.compare(id))
+      id = if turn.is_bench { bench_id } else { yard.top_id }
+      comparison = yard.buyer.send(Server.tops.compare(id))
       if comparison.is_ordered {
-        buyer.send(Server.orders.cancel(Seen.of(buyer.send(Server.orders.one(id)))))
+        yard.buyer.send(Server.orders.cancel(Seen.of(yard.buyer.send(Server.orders.one(id)))))
       } else if not comparison.sets.is_empty() {
-        buyer.send(accepting(buyer, id))
+        yard.buyer.send(accepting(yard.buyer, id))
       }
 
       wait(if turn.is_hurried { 1s } else { 5m })
@@ -168,7 +168,7 @@ test "a sawyer who goes by their mail ends up holding just the planks that are s
     set_peer("smtp", :ok)
     wait(1h)
     expect set_aside(since)
-      == eli.send(Server.logs.one(log_id)).sold.map(it => Int(it.plank.number))
+      == yard.eli.send(Server.logs.one(yard.log_id)).sold.map(it => Int(it.plank.number))
   })
 }
 

@@ -1,12 +1,11 @@
 import calls { Edit }
 import tasks
 import test_tabs { css }
-import server/scenarios { TestClient, anonymous, becomes_true, kill, start, wait }
+import server/scenarios { anonymous, becomes_true, kill, start, wait }
 import ./helpers/requests { accepting, widest_first_deal, widest_first_sets, winner_of }
-import ./helpers/samples {
-  farm_table, offer_amoss_log, offer_elis_log, offer_log, plank, sized, walnut,
-}
-import ./helpers/users { invited, joined, signed_in }
+import ./helpers/samples { dining_table, offer_a7, offer_e1, offer_log, plank, sized, walnut }
+import ./helpers/users { invited, signed_in }
+import ./helpers/yard { open_yard_with }
 import ./main { play }
 import ./people
 import ./planks { Terms }
@@ -14,199 +13,192 @@ import ./tops
 
 with scenarios
 
-pub data Board { buyer: TestClient, eli: TestClient, top_id: Text, log_id: Text }
-
-// The farm table is posted, and Eli's planks 2, 3 and 1 can make it.
-pub fn set_up() -> Board {
-  (buyer, eli) = (signed_in("admin"), joined("eli"))
-  Board {
-    top_id: buyer.send(Server.tops.post(farm_table())),
-    log_id: offer_elis_log(eli),
-    buyer,
-    eli,
-  }
-}
-
-fn on_offer(sawyer: TestClient, log_id: Text) -> List<Int> {
-  sawyer.send(Server.logs.one(log_id)).on_offer.map(it => Int(it.number))
-}
-
 test "accepting takes the set's planks, and the top leaves the board" {
   play(() => {
-    Board { buyer, eli, top_id, log_id } = set_up()
-    buyer.send(accepting(buyer, top_id))
+    yard = open_yard_with(offer_e1)
+    yard.buyer.send(accepting(yard.buyer, yard.top_id))
     kill()
     start([])
-    expect on_offer(eli, log_id) == [4, 5, 6]
-    expect eli.send(Server.tops.list()).is_empty()
-    expect joined("amos").send(Server.tops.compare(top_id)) fails e and e.kind is :not_found
+    expect yard.on_offer() == [4, 5, 6]
+    expect yard.eli.send(Server.tops.list()).is_empty()
+    expect yard.amos.send(Server.tops.compare(yard.top_id)) fails e and e.kind is :not_found
   })
 }
 
 test "only a buyer can accept, and only planks that make the top, at their saved prices" {
   play(() => {
-    Board { buyer, eli, top_id, log_id } = set_up()
-    expect eli.send(accepting(buyer, top_id)) fails e and e.kind is :forbidden
-    expect anonymous().send(accepting(buyer, top_id)) fails e and e.kind is :signed_out
+    yard = open_yard_with(offer_e1)
+    expect yard.eli.send(accepting(yard.buyer, yard.top_id)) fails e and e.kind is :forbidden
+    expect anonymous().send(accepting(yard.buyer, yard.top_id)) fails e and e.kind is :signed_out
 
-    var forged = widest_first_deal(buyer, top_id)
+    var forged = widest_first_deal(yard.buyer, yard.top_id)
     is_short = each(true, false)
     if is_short { forged.set.planks.truncate(2) } else { forged.set.planks[0].price = 1 }
-    expect buyer.send(Server.orders.accept(Seen.of(forged))) fails e
+    expect yard.buyer.send(Server.orders.accept(Seen.of(forged))) fails e
       and if is_short { e.message.contains("don't span") } else { e.code == "changed_elsewhere" }
-    expect on_offer(eli, log_id).size == 6
+    expect yard.on_offer().size == 6
   })
 }
 
 test "nothing is taken if a price has gone up, or a plank has been withdrawn" {
   play(() => {
-    Board { buyer, eli, top_id, log_id } = set_up()
-    as_seen = accepting(buyer, top_id)
+    yard = open_yard_with(offer_e1)
+    as_seen = accepting(yard.buyer, yard.top_id)
     terms = Terms { size: sized("96", "12", "2"), price: 100 }
-    _ = eli.send(Server.planks.update(log_id, 1, Edit.of(terms, Terms { ..terms, price: 900 })))
-    expect buyer.send(as_seen) fails e and e.message.contains("has changed since you saw it")
+    _ = yard.eli.send(Server.planks.update(yard.log_id, 1, Edit.of(terms, Terms {
+      ..terms,
+      price: 900,
+    })))
 
-    eli.send(Server.planks.withdraw(log_id, Seen.of(plank(2, "96", "15", "2", 120.50))))
-    expect buyer.send(as_seen) fails e and e.message.contains("Plank 2 is no longer on offer")
-    expect on_offer(eli, log_id) == [1, 3, 4, 5, 6]
+    expect yard.buyer.send(as_seen) fails e and e.message.contains("has changed since you saw it")
+
+    yard.eli.send(Server.planks.withdraw(yard.log_id, Seen.of(plank(2, "96", "15", "2", 120.50))))
+    expect yard.buyer.send(as_seen) fails e and e.message.contains("Plank 2 is no longer on offer")
+    expect yard.on_offer() == [1, 3, 4, 5, 6]
   })
 }
 
 test "three tables race for the same planks, and one gets them" {
   play(() => {
-    Board { buyer, eli, log_id, .. } = set_up()
-    attempts = [1, 2, 3].map(_ => accepting(buyer, buyer.send(Server.tops.post(farm_table()))))
+    yard = open_yard_with(offer_e1)
+    attempts =
+      [1, 2, 3].map(_ => accepting(yard.buyer, yard.buyer.send(Server.tops.post(dining_table()))))
     simulate(only: [], () => {
-      replies = tasks.map_index(3, i => buyer.post_call(attempts[i]))
+      replies = tasks.map_index(3, i => yard.buyer.post_call(attempts[i]))
       expect replies.count(reply => reply.status() == 200) == 1
       expect replies.count(reply => reply.contains("Plank 2 is no longer on offer")) == 2
     })
 
-    expect on_offer(eli, log_id) == [4, 5, 6] and buyer.send(Server.tops.list()).size == 3
+    expect yard.on_offer() == [4, 5, 6] and yard.buyer.send(Server.tops.list()).size == 3
   })
 }
 
 test "two sets race for the same table, and it gets one" {
   play(() => {
-    Board { buyer, top_id, log_id, .. } = set_up()
-    other_log_id = offer_amoss_log(joined("amos"))
-    deals = widest_first_sets(buyer, top_id).map(set => Deal { top_id, top: farm_table(), set })
+    yard = open_yard_with(offer_e1)
+    other_log_id = offer_a7(yard.amos)
+    deals = widest_first_sets(yard.buyer, yard.top_id)
+      .map(set => Deal { top_id: yard.top_id, top: dining_table(), set })
     simulate(only: [], () => {
-      replies = tasks.map_index(2, i => buyer.post_call(Server.orders.accept(Seen.of(deals[i]))))
+      replies =
+        tasks.map_index(2, i => yard.buyer.post_call(Server.orders.accept(Seen.of(deals[i]))))
       expect replies.count(reply => reply.contains("already been accepted")) == 1
     })
 
-    left = (on_offer(buyer, log_id).size, on_offer(buyer, other_log_id).size)
+    left = (yard.on_offer().size, yard.buyer.send(Server.logs.one(other_log_id)).on_offer.size)
     expect left == (3, 4) or left == (6, 0)
   })
 }
 
 test "a sale races a new price, a withdrawal or an edit of its top, and just one goes through" {
   play(() => {
-    Board { buyer, eli, top_id, log_id } = set_up()
-    deal = widest_first_deal(buyer, top_id)
+    yard = open_yard_with(offer_e1)
+    deal = widest_first_deal(yard.buyer, yard.top_id)
     last = deal.set.planks[2]
     terms = Terms { size: last.size, price: last.price }
     dearer = Edit.of(terms, Terms { ..terms, price: 900 })
     wider = Edit.of(deal.top, Top { ..deal.top, size: sized("72", "38", "1 1/2") })
     rivals = [
-      buyer.new_call(Server.orders.accept(Seen.of(deal))),
+      yard.buyer.new_call(Server.orders.accept(Seen.of(deal))),
       each(
-        eli.new_call(Server.planks.update(log_id, last.number, dearer)),
-        eli.new_call(Server.planks.withdraw(log_id, Seen.of(last))),
-        eli.new_call(Server.logs.remove(Seen.of(eli.send(Server.logs.one(log_id))))),
-        buyer.new_call(Server.tops.update(top_id, wider)),
+        yard.eli.new_call(Server.planks.update(yard.log_id, last.number, dearer)),
+        yard.eli.new_call(Server.planks.withdraw(yard.log_id, Seen.of(last))),
+        yard.eli.new_call(Server.logs.remove(Seen.of(yard.eli.send(Server.logs.one(yard.log_id))))),
+        yard.buyer.new_call(Server.tops.update(yard.top_id, wider)),
       ),
     ]
 
     is_sold = winner_of(rivals) == 0
-    ordered = buyer.send(Server.orders.list()).map(it => Deal { top_id, top: it.top, set: it.set })
+    ordered = yard.buyer.send(Server.orders.list())
+      .map(it => Deal { top_id: yard.top_id, top: it.top, set: it.set })
     expect if is_sold { ordered == [deal] } else { ordered.is_empty() }
-    expect buyer.send(Server.logs.list()).sum(log => log.sold.size) == if is_sold { 3 } else { 0 }
+    expect yard.buyer.send(Server.logs.list()).sum(log => log.sold.size)
+      == if is_sold { 3 } else { 0 }
   })
 }
 
 test "one buyer receives an order while another cancels it, and just one goes through" {
   play(() => {
-    (Board { buyer, eli, top_id, log_id }, (ruth, _)) = (set_up(), invited("ruth", :buyer))
-    buyer.send(accepting(buyer, top_id))
-    seen = Seen.of(buyer.send(Server.orders.one(top_id)))
+    (yard, (ruth, _)) = (open_yard_with(offer_e1), invited("ruth", :buyer))
+    yard.buyer.send(accepting(yard.buyer, yard.top_id))
+    seen = Seen.of(yard.buyer.send(Server.orders.one(yard.top_id)))
     rivals = [
-      buyer.new_call(Server.orders.receive(seen)),
+      yard.buyer.new_call(Server.orders.receive(seen)),
       ruth.new_call(Server.orders.cancel(seen)),
     ]
     if winner_of(rivals) == 0 {
-      expect eli.send(Server.orders.one(top_id)).received_at is not none
-      expect on_offer(eli, log_id) == [4, 5, 6]
+      expect yard.eli.send(Server.orders.one(yard.top_id)).received_at is not none
+      expect yard.on_offer() == [4, 5, 6]
     } else {
-      expect eli.send(Server.orders.list()).is_empty() and on_offer(eli, log_id).size == 6
+      expect yard.eli.send(Server.orders.list()).is_empty() and yard.on_offer().size == 6
     }
   })
 }
 
 test "a crash or a failing disk leaves all of a set taken or none, and it's safe to try again" {
   play(() => {
-    Board { buyer, eli, top_id, log_id } = set_up()
-    (call, same_request) = (accepting(buyer, top_id), buyer.with_header("idempotency-key", "k1"))
+    yard = open_yard_with(offer_e1)
+    (call, same_request) =
+      (accepting(yard.buyer, yard.top_id), yard.buyer.with_header("idempotency-key", "k1"))
     _ = simulate(() => same_request.post_call(call))
-    left = on_offer(eli, log_id)
+    left = yard.on_offer()
     expect left == [4, 5, 6] or left == [1, 2, 3, 4, 5, 6]
     same_request.send(call)
-    expect on_offer(eli, log_id) == [4, 5, 6]
+    expect yard.on_offer() == [4, 5, 6]
   })
 }
 
 test "what was bought can't be changed afterward, by the sawyer or the buyer" {
   play(() => {
-    Board { buyer, eli, top_id, log_id } = set_up()
-    buyer.send(accepting(buyer, top_id))
+    yard = open_yard_with(offer_e1)
+    yard.buyer.send(accepting(yard.buyer, yard.top_id))
 
     terms = Terms { size: sized("96", "12", "2"), price: 100 }
-    dearer = Server.planks.update(log_id, 1, Edit.of(terms, Terms { ..terms, price: 900 }))
-    expect eli.send(dearer) fails e and e.message.contains("already bought")
+    dearer = Server.planks.update(yard.log_id, 1, Edit.of(terms, Terms { ..terms, price: 900 }))
+    expect yard.eli.send(dearer) fails e and e.message.contains("already bought")
     first = plank(1, "96", "12", "2", 100)
-    expect eli.send(Server.planks.withdraw(log_id, Seen.of(first))) fails e
+    expect yard.eli.send(Server.planks.withdraw(yard.log_id, Seen.of(first))) fails e
       and e.message.contains("already bought")
-    expect eli.send(Server.planks.offer(log_id, first)) fails e
+    expect yard.eli.send(Server.planks.offer(yard.log_id, first)) fails e
       and e.message.contains("already has")
 
-    removing = Server.logs.remove(Seen.of(eli.send(Server.logs.one(log_id))))
-    expect eli.send(removing) fails e and e.message.contains("can't be removed")
+    removing = Server.logs.remove(Seen.of(yard.eli.send(Server.logs.one(yard.log_id))))
+    expect yard.eli.send(removing) fails e and e.message.contains("can't be removed")
     to_pine = Edit.of(walnut("E-1"), LogDetails { mark: "E-1", wood: :pine })
-    expect eli.send(Server.logs.update(log_id, to_pine)) fails e
+    expect yard.eli.send(Server.logs.update(yard.log_id, to_pine)) fails e
       and e.message.contains("have to stay")
-    expect buyer.send(Server.tops.remove(top_id, Seen.of(farm_table()))) fails e
+    expect yard.buyer.send(Server.tops.remove(yard.top_id, Seen.of(dining_table()))) fails e
       and e.message.contains("already been accepted")
   })
 }
 
 test "a log's drying can change after a sale, but the order keeps what was accepted" {
   play(() => {
-    Board { buyer, eli, top_id, log_id } = set_up()
-    buyer.send(accepting(buyer, top_id))
+    yard = open_yard_with(offer_e1)
+    yard.buyer.send(accepting(yard.buyer, yard.top_id))
     green = LogDetails { ..walnut("E-1"), drying: :green }
-    expect eli.send(Server.logs.update(log_id, Edit.of(walnut("E-1"), green))) == green
-    expect buyer.send(Server.orders.one(top_id)).set.log == walnut("E-1")
+    expect yard.eli.send(Server.logs.update(yard.log_id, Edit.of(walnut("E-1"), green))) == green
+    expect yard.buyer.send(Server.orders.one(yard.top_id)).set.log == walnut("E-1")
   })
 }
 
 test "a late cancellation doesn't undo a newer order for the same top" {
   play(() => {
-    Board { buyer, eli, top_id, log_id } = set_up()
-    buyer.send(accepting(buyer, top_id))
-    first = Seen.of(buyer.send(Server.orders.one(top_id)))
-    buyer.send(Server.orders.cancel(first))
-    buyer.send(accepting(buyer, top_id))
-    expect buyer.send(Server.orders.cancel(first)) fails e and e.code == "changed_elsewhere"
-    expect buyer.send(Server.orders.receive(first)) fails e and e.code == "changed_elsewhere"
-    expect on_offer(eli, log_id) == [4, 5, 6]
+    yard = open_yard_with(offer_e1)
+    yard.buyer.send(accepting(yard.buyer, yard.top_id))
+    first = Seen.of(yard.buyer.send(Server.orders.one(yard.top_id)))
+    yard.buyer.send(Server.orders.cancel(first))
+    yard.buyer.send(accepting(yard.buyer, yard.top_id))
+    expect yard.buyer.send(Server.orders.cancel(first)) fails e and e.code == "changed_elsewhere"
+    expect yard.buyer.send(Server.orders.receive(first)) fails e and e.code == "changed_elsewhere"
+    expect yard.on_offer() == [4, 5, 6]
   })
 }
 
 test "a sawyer's planks leave the board while they're disabled, or are a buyer" {
   play(() => {
     (buyer, (eli, eli_id)) = (signed_in("admin"), invited("eli"))
-    (top_id, _) = (buyer.send(Server.tops.post(farm_table())), offer_elis_log(eli))
+    (top_id, _) = (buyer.send(Server.tops.post(dining_table())), offer_e1(eli))
     as_seen = accepting(buyer, top_id)
     buyer.send(
       each(Server.people.set_disabled(eli_id, true), Server.people.set_role(eli_id, :buyer))
@@ -225,47 +217,47 @@ test "a sawyer's planks leave the board while they're disabled, or are a buyer" 
 
 test "the buyer accepts the dearer set, and only its sawyer sees the order" with test_tabs {
   play(() => {
-    Board { buyer, eli, top_id, .. } = set_up()
-    amos = joined("amos")
-    _ = offer_amoss_log(amos)
-    expect not eli.open_tab("/tops/{top_id}").has_text(css("main"), "Accept")
+    yard = open_yard_with(offer_e1)
+    _ = offer_a7(yard.amos)
+    expect not yard.eli.open_tab("/tops/{yard.top_id}").has_text(css("main"), "Accept")
 
-    tab = buyer.open_tab("/tops/{top_id}")
+    tab = yard.buyer.open_tab("/tops/{yard.top_id}")
     tab.click("Log A-7")
     tab.click("Accept for $380.00")
     expect tab.is_visible("Buy 4 planks for $380.00?")
     tab.click("Accept")
-    expect tab.address() == "/orders/{top_id}" and tab.is_visible("Log A-7 from amos")
+    expect tab.address() == "/orders/{yard.top_id}" and tab.is_visible("Log A-7 from amos")
     expect tab.count(css(".set-details li")) == 4 and tab.is_visible("$380.00")
 
-    expect amos.open_tab("/orders").texts(css("tbody td"))
-      == ["Farm table", "A-7", "1, 2, 3, 4", "Mar 1, 2027", "Awaited", "$380.00"]
-    expect eli.open_tab("/orders").has_text(css(".empty"), "When the shop accepts")
-    expect eli.send(Server.orders.one(top_id)) fails e and e.kind is :not_found
+    expect yard.amos.open_tab("/orders").texts(css("tbody td"))
+      == ["Dining", "A-7", "1, 2, 3, 4", "Mar 1, 2027", "Awaited", "$380.00"]
+    expect yard.eli.open_tab("/orders").has_text(css(".empty"), "When the shop accepts")
+    expect yard.eli.send(Server.orders.one(yard.top_id)) fails e and e.kind is :not_found
   })
 }
 
 test "a set is accepted once, whatever the network does" with test_tabs {
   play(() => {
-    Board { buyer, top_id, log_id, .. } = set_up()
-    tab = buyer.open_tab("/tops/{top_id}?log={log_id}")
+    yard = open_yard_with(offer_e1)
+    tab = yard.buyer.open_tab("/tops/{yard.top_id}?log={yard.log_id}")
     tab.click("Accept for $330.50")
     tab.set_network(each(:lost_request(1), :lost_reply(1), :repeat(5s)))
     tab.click("Accept")
     wait(45s)
-    expect buyer.send(Server.orders.list()).size == 1 and tab.address() == "/orders/{top_id}"
+    expect yard.buyer.send(Server.orders.list()).size == 1
+      and tab.address() == "/orders/{yard.top_id}"
   })
 }
 
 test "a cheaper set that arrives while the buyer confirms isn't bought unseen" with test_tabs {
   play(() => {
-    Board { buyer, eli, top_id, .. } = set_up()
-    tab = buyer.open_tab("/tops/{top_id}")
+    yard = open_yard_with(offer_e1)
+    tab = yard.buyer.open_tab("/tops/{yard.top_id}")
     tab.click("Accept for $300.50")
-    _ = offer_log(eli, walnut("Cracked"), [plank(1, "72", "40", "2", 300)])
+    _ = offer_log(yard.eli, walnut("Cracked"), [plank(1, "72", "40", "2", 300)])
     expect becomes_true(15s, () => tab.has_text(css("main"), "Log Cracked"))
     tab.click("Accept")
-    expect tab.address() == "/orders/{top_id}" and tab.is_visible("Log E-1 from eli")
+    expect tab.address() == "/orders/{yard.top_id}" and tab.is_visible("Log E-1 from eli")
     expect tab.is_visible("$300.50")
   })
 }
@@ -273,66 +265,66 @@ test "a cheaper set that arrives while the buyer confirms isn't bought unseen" w
 test "the set that's being confirmed is ordered, though a wider plank has changed the suggestion"
     with test_tabs {
   play(() => {
-    Board { buyer, eli, top_id, log_id } = set_up()
-    tab = buyer.open_tab("/tops/{top_id}?log={log_id}")
+    yard = open_yard_with(offer_e1)
+    tab = yard.buyer.open_tab("/tops/{yard.top_id}?log={yard.log_id}")
     tab.click("Accept for $330.50")
     expect tab.texts(css("dialog p"))
       == ["This orders planks 2, 3 and 1 from eli@example.com (eli), out of log E-1."]
-    eli.send(Server.planks.offer(log_id, plank(7, "96", "40", "2", 200)))
+    yard.eli.send(Server.planks.offer(yard.log_id, plank(7, "96", "40", "2", 200)))
     expect becomes_true(15s, () => tab.has_text(css("main"), "Accept for $200.00"))
     tab.click("Accept")
-    expect tab.address() == "/orders/{top_id}" and on_offer(eli, log_id) == [4, 5, 6, 7]
+    expect tab.address() == "/orders/{yard.top_id}" and yard.on_offer() == [4, 5, 6, 7]
   })
 }
 
 test "the question says so if the set has changed since it was opened" with test_tabs {
   play(() => {
-    Board { buyer, eli, top_id, log_id } = set_up()
-    tab = buyer.open_tab("/tops/{top_id}?log={log_id}")
+    yard = open_yard_with(offer_e1)
+    tab = yard.buyer.open_tab("/tops/{yard.top_id}?log={yard.log_id}")
     if each(true, false) {
       green = LogDetails { ..walnut("E-1"), drying: :green }
-      _ = eli.send(Server.logs.update(log_id, Edit.of(walnut("E-1"), green)))
+      _ = yard.eli.send(Server.logs.update(yard.log_id, Edit.of(walnut("E-1"), green)))
     } else {
       terms = Terms { size: sized("96", "12", "2"), price: 100 }
       thinner = Terms { ..terms, size: sized("96", "12", "1 1/2") }
-      _ = eli.send(Server.planks.update(log_id, 1, Edit.of(terms, thinner)))
+      _ = yard.eli.send(Server.planks.update(yard.log_id, 1, Edit.of(terms, thinner)))
     }
 
     wait(15s)
     tab.click("Accept for $330.50")
     expect tab.has_text(css("dialog"), "This set has changed since you opened it.")
     tab.click("Accept")
-    expect tab.address() == "/orders/{top_id}"
+    expect tab.address() == "/orders/{yard.top_id}"
   })
 }
 
 test "a warning that arrives is about the planks being confirmed, and not those now suggested"
     with test_tabs {
   play(() => {
-    Board { buyer, eli, top_id, log_id } = set_up()
-    tab = buyer.open_tab("/tops/{top_id}?log={log_id}")
+    yard = open_yard_with(offer_e1)
+    tab = yard.buyer.open_tab("/tops/{yard.top_id}?log={yard.log_id}")
     tab.click("Accept for $330.50")
 
-    // The new plank is now the farm table's set. It's too short for the one top, and the only plank
-    // that's thick enough for the other.
-    eli.send(Server.planks.offer(log_id, plank(7, "72", "40", "3", 200)))
+    // The new plank is now the dining table's set. It's too short for the one top, and the only
+    // plank that's thick enough for the other.
+    yard.eli.send(Server.planks.offer(yard.log_id, plank(7, "72", "40", "3", 200)))
     is_long = each(true, false)
     size = if is_long { sized("96", "36", "2") } else { sized("72", "36", "3") }
-    _ = buyer.send(Server.tops.post(Top { title: "Other", wood: :walnut, size }))
+    _ = yard.buyer.send(Server.tops.post(Top { title: "Other", wood: :walnut, size }))
     wait(15s)
     expect tab.has_text(css("main"), "would leave no log") != is_long
     tab.click("Accept")
     expect tab.count(css("#notices"), showing: "“Other”") == if is_long { 1 } else { 0 }
-    expect buyer.send(Server.orders.list()).is_empty() == is_long
+    expect yard.buyer.send(Server.orders.list()).is_empty() == is_long
   })
 }
 
 test "the buyer is told if the planks go to another table while they confirm" with test_tabs {
   play(() => {
-    Board { buyer, top_id, log_id, .. } = set_up()
-    tab = buyer.open_tab("/tops/{top_id}?log={log_id}")
+    yard = open_yard_with(offer_e1)
+    tab = yard.buyer.open_tab("/tops/{yard.top_id}?log={yard.log_id}")
     tab.click("Accept for $330.50")
-    buyer.send(accepting(buyer, buyer.send(Server.tops.post(farm_table()))))
+    yard.buyer.send(accepting(yard.buyer, yard.buyer.send(Server.tops.post(dining_table()))))
     has_page_heard = each(false, true)
     if has_page_heard {
       wait(15s)
@@ -343,19 +335,19 @@ test "the buyer is told if the planks go to another table while they confirm" wi
       expect tab.has_text(css("#notices"), "Plank 2 is no longer on offer, so nothing was ordered.")
     }
 
-    expect buyer.send(Server.orders.one(top_id)) fails e and e.kind is :not_found
+    expect yard.buyer.send(Server.orders.one(yard.top_id)) fails e and e.kind is :not_found
   })
 }
 
 test "a warning that arrives while the buyer confirms isn't passed over" with test_tabs {
   play(() => {
-    Board { buyer, top_id, log_id, .. } = set_up()
-    tab = buyer.open_tab("/tops/{top_id}?log={log_id}")
+    yard = open_yard_with(offer_e1)
+    tab = yard.buyer.open_tab("/tops/{yard.top_id}?log={yard.log_id}")
     tab.click("Accept for $330.50")
-    _ = buyer.send(Server.tops.post(farm_table()))
+    _ = yard.buyer.send(Server.tops.post(dining_table()))
     expect becomes_true(15s, () => tab.has_text(css("main"), "would leave no log"))
     tab.click("Accept")
-    expect buyer.send(Server.orders.list()).is_empty()
+    expect yard.buyer.send(Server.orders.list()).is_empty()
   })
 }
 
@@ -363,87 +355,87 @@ type Squeeze = rival_withdraws | rival_is_bought | other_top_grows
 
 test "however a set comes to strand a top, the buyer is told, and may then go on" with test_tabs {
   play(() => {
-    (Board { buyer, top_id, log_id, .. }, amos) = (set_up(), joined("amos"))
-    desk = Top { ..farm_table(), title: "Desk" }
-    (rival_id, desk_id) = (offer_amoss_log(amos), buyer.send(Server.tops.post(desk)))
-    tab = buyer.open_tab("/tops/{top_id}?log={log_id}")
+    yard = open_yard_with(offer_e1)
+    desk = Top { ..dining_table(), title: "Desk" }
+    (rival_id, desk_id) = (offer_a7(yard.amos), yard.buyer.send(Server.tops.post(desk)))
+    tab = yard.buyer.open_tab("/tops/{yard.top_id}?log={yard.log_id}")
     tab.click("Accept for $330.50")
 
     match each(Squeeze.all) {
       :rival_withdraws =>
-        amos.send(Server.logs.remove(Seen.of(amos.send(Server.logs.one(rival_id)))))
+        yard.amos.send(Server.logs.remove(Seen.of(yard.amos.send(Server.logs.one(rival_id)))))
       :rival_is_bought => {
-        id = buyer.send(Server.tops.post(desk))
-        deal = Deal { top_id: id, top: desk, set: widest_first_sets(buyer, id)[1] }
-        buyer.send(Server.orders.accept(Seen.of(deal)))
+        id = yard.buyer.send(Server.tops.post(desk))
+        deal = Deal { top_id: id, top: desk, set: widest_first_sets(yard.buyer, id)[1] }
+        yard.buyer.send(Server.orders.accept(Seen.of(deal)))
       }
       :other_top_grows => {
         longer = Top { ..desk, size: sized("96", "36", "1 1/2") }
-        _ = buyer.send(Server.tops.update(desk_id, Edit.of(desk, longer)))
+        _ = yard.buyer.send(Server.tops.update(desk_id, Edit.of(desk, longer)))
       }
     }
 
     expect becomes_true(15s, () => tab.has_text(css("main"), "no log that can make “Desk”."))
     tab.click("Accept")
-    expect tab.address() == "/tops/{top_id}?log={log_id}"
+    expect tab.address() == "/tops/{yard.top_id}?log={yard.log_id}"
       and tab.has_text(css("#notices"), "“Desk”")
 
     tab.click("Accept for $330.50")
     tab.click("Accept")
-    expect tab.address() == "/orders/{top_id}"
+    expect tab.address() == "/orders/{yard.top_id}"
   })
 }
 
 test "canceling an order frees its planks and its top" with test_tabs {
   play(() => {
-    Board { buyer, eli, top_id, log_id } = set_up()
-    buyer.send(accepting(buyer, top_id))
-    tab = buyer.open_tab("/orders/{top_id}")
+    yard = open_yard_with(offer_e1)
+    yard.buyer.send(accepting(yard.buyer, yard.top_id))
+    tab = yard.buyer.open_tab("/orders/{yard.top_id}")
     tab.click("Cancel order")
     tab.click("Cancel it")
     expect tab.is_visible("Accept for $300.50")
-    expect on_offer(eli, log_id).size == 6 and eli.send(Server.orders.list()).is_empty()
+    expect yard.on_offer().size == 6 and yard.eli.send(Server.orders.list()).is_empty()
   })
 }
 
 test "only the buyer can receive or cancel an order, and a received one stays" with test_tabs {
   play(() => {
-    Board { buyer, eli, top_id, .. } = set_up()
-    buyer.send(accepting(buyer, top_id))
-    awaited = Seen.of(eli.send(Server.orders.one(top_id)))
-    expect eli.send(Server.orders.receive(awaited)) fails e and e.kind is :forbidden
-    expect eli.send(Server.orders.cancel(awaited)) fails e and e.kind is :forbidden
+    yard = open_yard_with(offer_e1)
+    yard.buyer.send(accepting(yard.buyer, yard.top_id))
+    awaited = Seen.of(yard.eli.send(Server.orders.one(yard.top_id)))
+    expect yard.eli.send(Server.orders.receive(awaited)) fails e and e.kind is :forbidden
+    expect yard.eli.send(Server.orders.cancel(awaited)) fails e and e.kind is :forbidden
 
     wait(24h)
-    expect eli.open_tab("/orders/{top_id}").count(css(".set-details button")) == 0
-    tab = buyer.open_tab("/orders/{top_id}")
+    expect yard.eli.open_tab("/orders/{yard.top_id}").count(css(".set-details button")) == 0
+    tab = yard.buyer.open_tab("/orders/{yard.top_id}")
     tab.click("Mark as received")
     tab.click("Yes, all of them")
     expect tab.is_visible("Accepted Mar 1, 2027") and tab.is_visible("Received Mar 2, 2027")
     expect not tab.is_visible("Cancel order")
-    received = Seen.of(buyer.send(Server.orders.one(top_id)))
-    expect buyer.send(Server.orders.cancel(received)) fails e
+    received = Seen.of(yard.buyer.send(Server.orders.one(yard.top_id)))
+    expect yard.buyer.send(Server.orders.cancel(received)) fails e
       and e.message.contains("already been received")
 
     tab.click("Orders")
     expect tab.texts(css("tbody td"))
-      == ["Farm table", "eli", "E-1", "1, 2, 3", "Mar 1, 2027", "Received", "$330.50"]
+      == ["Dining", "eli", "E-1", "1, 2, 3", "Mar 1, 2027", "Received", "$330.50"]
   })
 }
 
 test "an order shows how its sawyer and its buyer can reach each other" with test_tabs {
   play(() => {
-    Board { buyer, eli, top_id, .. } = set_up()
-    buyer.send(accepting(buyer, top_id))
-    tab = eli.open_tab("/account")
+    yard = open_yard_with(offer_e1)
+    yard.buyer.send(accepting(yard.buyer, yard.top_id))
+    tab = yard.eli.open_tab("/account")
     tab.type("Name", "Eli Yoder")
     tab.type("Phone", "330-555-0142")
     tab.click("Save")
 
-    expect buyer.open_tab("/orders/{top_id}").texts(css(".parties div > *")) == [
+    expect yard.buyer.open_tab("/orders/{yard.top_id}").texts(css(".parties div > *")) == [
       "Sawyer", "Eli Yoder", "eli@example.com", "330-555-0142",
       "Buyer for the shop", "Admin", "No phone given",
     ]
-    expect joined("amos").send(Server.orders.parties(top_id)) fails e and e.kind is :not_found
+    expect yard.amos.send(Server.orders.parties(yard.top_id)) fails e and e.kind is :not_found
   })
 }

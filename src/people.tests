@@ -1,7 +1,7 @@
 import tasks
 import test_tabs
 import server/scenarios { TestClient, anonymous, checkpoint, set_peer, wait }
-import ./helpers/samples { farm_table, offer_elis_log }
+import ./helpers/samples { dining_table, offer_e1 }
 import ./helpers/users { id_of, invited, link_works, mailed_code, send_invitation, signed_in }
 import ./main { play }
 import ./reset
@@ -66,8 +66,8 @@ test "someone who was made a buyer by mistake, and is invited again as a sawyer,
     admin.send(Server.people.set_role(id_of(admin, "eli"), :buyer))
     wait(1m)  // so that the first invitation has been mailed
     (eli, _) = invited("eli")
-    _ = offer_elis_log(eli)
-    top_id = admin.send(Server.tops.post(farm_table()))
+    _ = offer_e1(eli)
+    top_id = admin.send(Server.tops.post(dining_table()))
     expect admin.send(Server.tops.compare(top_id)).sets.map(it => it.kind)
       == [:cheapest, :widest_first]
   })

@@ -1,11 +1,12 @@
 import test_tabs { css, role }
 import server/scenarios { becomes_true, consistently, wait }
 import ./helpers/requests { accepting }
-import ./helpers/samples { offer_elis_log, offer_log, plank, sized, walnut }
+import ./helpers/samples { offer_e1, offer_log, plank, sized, walnut }
 import ./helpers/users { joined, signed_in }
+import ./helpers/yard { open_yard_with }
 import ./logs
 import ./main { play }
-import ./orders { Board, set_up }
+import ./orders
 
 test "a sawyer lists planks, typing only a width and a price after the first"
     with scenarios, test_tabs {
@@ -35,7 +36,7 @@ test "a sawyer lists planks, typing only a width and a price after the first"
 test "a sawyer changes a plank's price, and withdraws it" with scenarios, test_tabs {
   play(() => {
     eli = joined("eli")
-    tab = eli.open_tab("/logs/{offer_elis_log(eli)}")
+    tab = eli.open_tab("/logs/{offer_e1(eli)}")
     tab.click("Edit plank 4")
     tab.type(css("dialog [inputmode=decimal]"), "0")
     tab.click("Save")
@@ -53,7 +54,7 @@ test "a sawyer changes a plank's price, and withdraws it" with scenarios, test_t
 test "a plank is offered once, whatever the network does" with scenarios, test_tabs {
   play(() => {
     eli = joined("eli")
-    id = offer_elis_log(eli)
+    id = offer_e1(eli)
     tab = eli.open_tab("/logs/{id}")
     tab.type(role(:field, "Width"), "10")
     tab.type("Price ($)", "80")
@@ -67,14 +68,14 @@ test "a plank is offered once, whatever the network does" with scenarios, test_t
 test "a log can't have two planks with one number" with scenarios {
   play(() => {
     eli = joined("eli")
-    again = Server.planks.offer(offer_elis_log(eli), plank(2, "96", "10", "2", 80))
+    again = Server.planks.offer(offer_e1(eli), plank(2, "96", "10", "2", 80))
     expect eli.send(again) fails e and e.message == "This log already has a plank 2."
   })
 }
 
 test "nobody else can offer, change or withdraw a sawyer's planks" with scenarios, test_tabs {
   play(() => {
-    id = offer_elis_log(joined("eli"))
+    id = offer_e1(joined("eli"))
     terms = Terms { size: sized("96", "12", "2"), price: 100 }
     for (other, kind) in [
       (signed_in("admin"), calls.CallErrorKind.forbidden),
@@ -97,13 +98,13 @@ test "nobody else can offer, change or withdraw a sawyer's planks" with scenario
 test "a plank's editor stays shut once the plank has been sold, even if the order is canceled"
     with scenarios, test_tabs {
   play(() => {
-    Board { buyer, eli, top_id, log_id } = set_up()
-    tab = eli.open_tab("/logs/{log_id}")
+    yard = open_yard_with(offer_e1)
+    tab = yard.eli.open_tab("/logs/{yard.log_id}")
     tab.click("Edit plank 2")
-    buyer.send(accepting(buyer, top_id))
+    yard.buyer.send(accepting(yard.buyer, yard.top_id))
     expect becomes_true(15s, () => tab.count(css("dialog")) == 0)
 
-    buyer.send(Server.orders.cancel(Seen.of(buyer.send(Server.orders.one(top_id)))))
+    yard.buyer.send(Server.orders.cancel(Seen.of(yard.buyer.send(Server.orders.one(yard.top_id)))))
     expect consistently(15s, () => tab.count(css("dialog")) == 0)
   })
 }
@@ -111,17 +112,19 @@ test "a plank's editor stays shut once the plank has been sold, even if the orde
 test "a dialog about a plank that has gone doesn't come back for the next with its number"
     with scenarios, test_tabs {
   play(() => {
-    Board { buyer, eli, top_id, log_id } = set_up()
-    tab = eli.open_tab("/logs/{log_id}")
+    yard = open_yard_with(offer_e1)
+    tab = yard.eli.open_tab("/logs/{yard.log_id}")
     tab.click(each("Edit plank 2", "Withdraw plank 2"))
     if each(true, false) {
-      eli.send(Server.planks.withdraw(log_id, Seen.of(plank(2, "96", "15", "2", 120.50))))
+      yard.eli.send(Server.planks.withdraw(yard.log_id, Seen.of(plank(2, "96", "15", "2", 120.50))))
       wait(15s)
-      eli.send(Server.planks.offer(log_id, plank(2, "72", "6", "1", 10)))
+      yard.eli.send(Server.planks.offer(yard.log_id, plank(2, "72", "6", "1", 10)))
     } else {
-      buyer.send(accepting(buyer, top_id))
+      yard.buyer.send(accepting(yard.buyer, yard.top_id))
       wait(15s)
-      buyer.send(Server.orders.cancel(Seen.of(buyer.send(Server.orders.one(top_id)))))
+      yard.buyer.send(
+        Server.orders.cancel(Seen.of(yard.buyer.send(Server.orders.one(yard.top_id))))
+      )
     }
 
     wait(15s)

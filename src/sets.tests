@@ -5,8 +5,7 @@ import server/scenarios { becomes_true, wait }
 import ../share/lumber { LogDetails }
 import ./helpers/reading { listed_numbers }
 import ./helpers/samples {
-  dining_table, farm_table, harvest_table, offer_amoss_log, offer_elis_log, offer_log, plank, sized,
-  walnut,
+  dining_table, harvest_table, offer_a7, offer_e1, offer_log, plank, sized, walnut,
 }
 import ./helpers/users { joined, signed_in }
 import ./helpers/yard { open_yard }
@@ -17,13 +16,13 @@ import ./tops
 test "the buyer compares each log's set by price and waste" with scenarios, test_tabs {
   play(() => {
     buyer = signed_in("admin")
-    _ = buyer.send(Server.tops.post(farm_table()))
-    _ = (offer_elis_log(joined("eli")), offer_amoss_log(joined("amos")))
+    _ = buyer.send(Server.tops.post(dining_table()))
+    _ = (offer_e1(joined("eli")), offer_a7(joined("amos")))
     tab = buyer.open_tab("/")
     expect tab.is_visible("2 logs, $330.50 widest first")
 
     // The top has 27 board feet, Eli's set has 54, and Amos's has 30.8.
-    tab.click("Farm table")
+    tab.click("Dining")
     expect tab.texts(css(".sets tbody td")) == [
       "Log E-1 · Cheapest", "eli", "Kiln-dried", "3", "46% (23.0 bd ft)",
       "Lowest price $300.50 Saves $30.00",
@@ -52,13 +51,13 @@ test "a set is drawn with each plank's size, and the part that goes into the top
     with scenarios, test_tabs {
   play(() => {
     buyer = signed_in("admin")
-    _ = (buyer.send(Server.tops.post(farm_table())), offer_elis_log(joined("eli")))
+    _ = (buyer.send(Server.tops.post(dining_table())), offer_e1(joined("eli")))
     tab = buyer.open_tab("/")
 
     // The last plank only has to give 8 1/2” of its 11 1/2”.
     in_top: List<Text> = ["72.0 × 14.5", "72.0 × 13.0", "72.0 × 8.5"]
     expect drawn_sizes(tab, ".top > *") == in_top
-    tab.click("Farm table")
+    tab.click("Dining")
     tab.click("Log E-1 · Widest first")
     expect drawn_sizes(tab, ".kept") == in_top
     expect drawn_sizes(tab, ".sawn") == ["96.0 × 15.0", "96.0 × 13.5", "96.0 × 12.0"]
@@ -75,7 +74,7 @@ fn drawn_sizes(tab: BrowserTab, parts: Str) -> List<Text> {
 test "planks from two logs, or of another wood, never make a set" with scenarios, test_tabs {
   play(() => {
     (buyer, eli) = (signed_in("admin"), joined("eli"))
-    top_id = buyer.send(Server.tops.post(farm_table()))
+    top_id = buyer.send(Server.tops.post(dining_table()))
     first = offer_log(eli, walnut("E-1"), [plank(1, "72", "33", "2", 200)])
     _ = offer_log(eli, LogDetails { mark: "C-1", wood: :cherry }, [plank(1, "72", "40", "2", 200)])
     _ = offer_log(eli, walnut("No planks"), [])
@@ -103,14 +102,14 @@ test "planks from two logs, or of another wood, never make a set" with scenarios
 test "a sawyer sees only their own sets, with no ranking" with scenarios, test_tabs {
   play(() => {
     amos = joined("amos")
-    _ = signed_in("admin").send(Server.tops.post(farm_table()))
-    _ = offer_elis_log(joined("eli"))
+    _ = signed_in("admin").send(Server.tops.post(dining_table()))
+    _ = offer_e1(joined("eli"))
     tab = amos.open_tab("/")
     expect tab.is_visible("No set from you yet")
 
-    _ = (offer_amoss_log(amos), offer_log(amos, walnut("A-8"), [plank(1, "72", "40", "2", 500)]))
+    _ = (offer_a7(amos), offer_log(amos, walnut("A-8"), [plank(1, "72", "40", "2", 500)]))
     expect becomes_true(15s, () => tab.is_visible("2 of your logs can make it"))
-    tab.click("Farm table")
+    tab.click("Dining")
     expect tab.texts(css(".sets td:last-child")) == ["$380.00", "$500.00"]
   })
 }
@@ -118,7 +117,7 @@ test "a sawyer sees only their own sets, with no ranking" with scenarios, test_t
 test "the buyer is warned if a set would leave another top without any" with scenarios, test_tabs {
   play(() => {
     buyer = signed_in("admin")
-    _ = (offer_elis_log(joined("eli")), offer_amoss_log(joined("amos")))
+    _ = (offer_e1(joined("eli")), offer_a7(joined("amos")))
 
     // Only Eli's log is long enough for the first two, but his plank 4 would be left for the shelf.
     for (title, length, width) in [
@@ -131,7 +130,7 @@ test "the buyer is warned if a set would leave another top without any" with sce
       }))
     }
 
-    tab = buyer.open_tab("/tops/{buyer.send(Server.tops.post(farm_table()))}")
+    tab = buyer.open_tab("/tops/{buyer.send(Server.tops.post(dining_table()))}")
     expect tab.texts(css(".alert"))
       == ["Accepting this set would leave no log that can make “Long table”."]
     tab.click("Log A-7")
@@ -142,8 +141,8 @@ test "the buyer is warned if a set would leave another top without any" with sce
 test "if the set that the buyer has open goes, no other takes its place" with scenarios, test_tabs {
   play(() => {
     (buyer, amos) = (signed_in("admin"), joined("amos"))
-    (_, log_id) = (offer_elis_log(joined("eli")), offer_amoss_log(amos))
-    tab = buyer.open_tab("/tops/{buyer.send(Server.tops.post(farm_table()))}")
+    (_, log_id) = (offer_e1(joined("eli")), offer_a7(amos))
+    tab = buyer.open_tab("/tops/{buyer.send(Server.tops.post(dining_table()))}")
     tab.click("Log A-7")
     amos.send(Server.planks.withdraw(log_id, Seen.of(plank(4, "74", "10", "1 1/2", 95))))
     expect becomes_true(15s, () => tab.has_text(css("main"), "is no longer on offer"))

@@ -1,12 +1,12 @@
 // These tests break each rule in `State.rules` on purpose. The mutations never do, so nothing else
 // would notice if a rule were weakened or removed.
-import ./helpers/samples { farm_table, sized, walnut }
+import ./helpers/samples { dining_table, sized, walnut }
 
-fn posting() -> Posting { Posting { top: farm_table(), posted_at: Moment.epoch() } }
+fn posting() -> Posting { Posting { top: dining_table(), posted_at: Moment.epoch() } }
 
 fn log_of(sawyer_id: Str) -> SavedLog { SavedLog { sawyer_id, details: walnut("W-1") } }
 
-// Two of these planks make the farm table.
+// Two of these planks make the dining table.
 fn offer(edit db: State, number: Int) {
   offer_sized(edit db, number, sized("72", "18 1/2", "1 1/2"))
 }
@@ -35,12 +35,12 @@ fn set_sold_for(edit db: State, number: Int, top_id: Text?) {
   _ = db.planks.update(("w1", number), plank => { plank.sold_for = top_id })
 }
 
-// Eli's planks 1 and 2 are sold for the top "ordered", and the top "farm" still needs lumber.
+// Eli's planks 1 and 2 are sold for the top "ordered", and the top "dining" still needs lumber.
 // Planks 3 and 4 would make it, and the last three are each a sixteenth too small.
 fn sample_state() -> State {
   var db = State {}
-  for id in ["farm", "ordered"] { db.tops.insert(id, posting()) }
-  db.tops.insert("cherry", Posting { ..posting(), top: Top { ..farm_table(), wood: :cherry } })
+  for id in ["dining", "ordered"] { db.tops.insert(id, posting()) }
+  db.tops.insert("cherry", Posting { ..posting(), top: Top { ..dining_table(), wood: :cherry } })
   db.logs.insert("w1", log_of("eli"))
   for number in 1..=4 { offer(edit db, number) }
   offer_sized(edit db, 7, sized("71 15/16", "18 1/2", "1 1/2"))
@@ -87,7 +87,7 @@ test "only a buyer decides who may sell" {
 test "only a buyer can post, change or remove a top" {
   expect broken_rule("ruth", db => db.tops.put("new", posting())) == ""
   expect broken_rule("eli", db => db.tops.put("new", posting())).contains("only a buyer can post")
-  expect broken_rule("eli", db => db.tops.remove("farm")).contains("only a buyer can post")
+  expect broken_rule("eli", db => db.tops.remove("dining")).contains("only a buyer can post")
 }
 
 test "only a sawyer has logs, and only they can change them" {
@@ -143,32 +143,32 @@ test "a log isn't removed without its planks and their prices" {
 }
 
 test "only a buyer can place an order" {
-  expect broken_rule("ruth", db => force_order(edit db, "farm", [3, 4], [3, 4])) == ""
-  expect broken_rule("eli", db => force_order(edit db, "farm", [3, 4], [3, 4]))
+  expect broken_rule("ruth", db => force_order(edit db, "dining", [3, 4], [3, 4])) == ""
+  expect broken_rule("eli", db => force_order(edit db, "dining", [3, 4], [3, 4]))
     .contains("only a buyer")
 }
 
 test "an order takes all of its planks, and no others" {
-  expect broken_rule("ruth", db => force_order(edit db, "farm", [3, 4, 8], [3, 4]))
+  expect broken_rule("ruth", db => force_order(edit db, "dining", [3, 4, 8], [3, 4]))
     .contains("takes all")
-  expect broken_rule("ruth", db => set_sold_for(edit db, 3, each("farm", "ordered")))
+  expect broken_rule("ruth", db => set_sold_for(edit db, 3, each("dining", "ordered")))
     .contains("part of an order")
 }
 
 test "an order has a top, and at least one plank" {
   expect broken_rule("ruth", db => force_order(edit db, "gone", [3, 4], [3, 4]))
     .contains("has a top")
-  expect broken_rule("ruth", db => force_order(edit db, "farm", [], [])).contains("at least one")
+  expect broken_rule("ruth", db => force_order(edit db, "dining", [], [])).contains("at least one")
 }
 
 test "an order doesn't list a plank twice, which would charge for it twice" {
-  expect broken_rule("ruth", db => force_order(edit db, "farm", [3, 4, 3], [3, 4]))
+  expect broken_rule("ruth", db => force_order(edit db, "dining", [3, 4, 3], [3, 4]))
     .contains("twice")
 }
 
 test "a sold plank isn't sold again, changed or withdrawn" {
   rule = "isn't sold again"
-  expect broken_rule("ruth", db => force_order(edit db, "farm", [2, 3], [2, 3])).contains(rule)
+  expect broken_rule("ruth", db => force_order(edit db, "dining", [2, 3], [2, 3])).contains(rule)
   expect broken_rule("eli", db => set_sold_for(edit db, 1, none)).contains(rule)
   expect broken_rule("eli", db => db.planks.remove(("w1", 1))).contains(rule)
 
@@ -178,14 +178,14 @@ test "a sold plank isn't sold again, changed or withdrawn" {
 
 test "an order's planks make its top" {
   numbers: List<Int> = [3, each(3, 7, 8, 9)]
-  expect broken_rule("ruth", db => force_order(edit db, "farm", numbers, numbers))
+  expect broken_rule("ruth", db => force_order(edit db, "dining", numbers, numbers))
     .contains("make its top")
   expect broken_rule("ruth", db => force_order(edit db, "cherry", [3, 4], [3, 4]))
     .contains("make its top")
 }
 
 test "an order's top, planks and prices are fixed" {
-  wider = Posting { ..posting(), top: Top { ..farm_table(), size: sized("72", "48", "1 1/2") } }
+  wider = Posting { ..posting(), top: Top { ..dining_table(), size: sized("72", "48", "1 1/2") } }
   expect broken_rule("ruth", db => db.tops.put("ordered", wider)).contains("are fixed")
   expect broken_rule("ruth", db => db.tops.remove("ordered")).contains("are fixed")
   expect broken_rule("ruth", db => force_order(edit db, "ordered", [1, 2, 3], [3]))
@@ -234,7 +234,7 @@ test "only its sawyer can put back or withdraw a gone plank" {
     .contains(rule)
   expect broken_rule_from(before, "ruth", db => {
     set_gone(edit db, 3, false)
-    force_order(edit db, "farm", [3, 4], [3, 4])
+    force_order(edit db, "dining", [3, 4], [3, 4])
   }).contains(rule)
 
   before.logs.put("w1", log_of("ruth"))  // She was a sawyer before she joined the shop.

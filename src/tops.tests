@@ -1,7 +1,7 @@
 import test_tabs { css }
 import time
 import server/scenarios { anonymous }
-import ./helpers/samples { farm_table, offer_elis_log }
+import ./helpers/samples { dining_table, offer_e1 }
 import ./helpers/users { joined, signed_in }
 import ./main { play }
 
@@ -10,7 +10,7 @@ test "the buyer posts a top, and is told about a mistake first" with scenarios, 
     tab = signed_in("admin").open_tab("/")
     expect tab.has_text(css(".empty"), "No tops need lumber right now.")
     tab.click("Post a top")
-    tab.type("Name", "Farm table")
+    tab.type("Name", "Dining")
     tab.type("Wood", "Walnut")
     tab.type("Length", "8")
     tab.type("Width", "42.5")
@@ -33,7 +33,7 @@ test "a sawyer sees the tops, soonest first, and can't post one" with scenarios,
     (buyer, eli) = (signed_in("admin"), joined("eli"))
     for (title, day) in [("Whenever", ""), ("May", "2027-05-01"), ("April", "2027-04-01")] {
       _ = buyer.send(Server.tops.post(Top {
-        ..farm_table(),
+        ..dining_table(),
         title,
         needed_by: time.Date.parse(day),
       }))
@@ -42,7 +42,7 @@ test "a sawyer sees the tops, soonest first, and can't post one" with scenarios,
     tab = eli.open_tab("/")
     expect tab.texts(css(".cards h2")) == ["April", "May", "Whenever"]
     expect not tab.is_visible("Post a top")
-    expect eli.send(Server.tops.post(farm_table())) fails e and e.kind is :forbidden
+    expect eli.send(Server.tops.post(dining_table())) fails e and e.kind is :forbidden
     expect anonymous().send(Server.tops.list()) fails e and e.kind is :signed_out
   })
 }
@@ -53,7 +53,7 @@ test "a top stays on the board after its date, and says that it's late" with sce
 
     // A scene starts on March 1.
     for day in ["2027-02-28", "2027-03-01"] {
-      _ = buyer.send(Server.tops.post(Top { ..farm_table(), needed_by: time.Date.parse(day) }))
+      _ = buyer.send(Server.tops.post(Top { ..dining_table(), needed_by: time.Date.parse(day) }))
     }
 
     expect buyer.open_tab("/").texts(css(".cards small"))
@@ -64,8 +64,8 @@ test "a top stays on the board after its date, and says that it's late" with sce
 test "a wider trim takes another plank, and a top can be removed" with scenarios, test_tabs {
   play(() => {
     buyer = signed_in("admin")
-    _ = offer_elis_log(joined("eli"))
-    tab = buyer.open_tab("/tops/{buyer.send(Server.tops.post(farm_table()))}")
+    _ = offer_e1(joined("eli"))
+    tab = buyer.open_tab("/tops/{buyer.send(Server.tops.post(dining_table()))}")
     tab.click("Edit top")
     tab.type("Trim per edge", "1")
     tab.click("Save")
@@ -82,10 +82,11 @@ test "a wider trim takes another plank, and a top can be removed" with scenarios
 test "a top isn't changed or removed by a sawyer, or from a screen that's behind" with scenarios {
   play(() => {
     (buyer, eli) = (signed_in("admin"), joined("eli"))
-    id = buyer.send(Server.tops.post(farm_table()))
-    to_oak = Server.tops.update(id, Edit.of(farm_table(), Top { ..farm_table(), wood: :red_oak }))
-    to_ash = Server.tops.update(id, Edit.of(farm_table(), Top { ..farm_table(), wood: :ash }))
-    removing = Server.tops.remove(id, Seen.of(farm_table()))
+    id = buyer.send(Server.tops.post(dining_table()))
+    to_oak =
+      Server.tops.update(id, Edit.of(dining_table(), Top { ..dining_table(), wood: :red_oak }))
+    to_ash = Server.tops.update(id, Edit.of(dining_table(), Top { ..dining_table(), wood: :ash }))
+    removing = Server.tops.remove(id, Seen.of(dining_table()))
     expect eli.send(to_oak) fails e and e.kind is :forbidden
     expect eli.send(removing) fails e and e.kind is :forbidden
 
@@ -98,9 +99,9 @@ test "a top isn't changed or removed by a sawyer, or from a screen that's behind
 test "removing a top leaves another that's alike in every field" with scenarios {
   play(() => {
     buyer = signed_in("admin")
-    (ids, removed) = ([0, 1].map(_ => buyer.send(Server.tops.post(farm_table()))), each(0, 1))
-    buyer.send(Server.tops.remove(ids[removed], Seen.of(farm_table())))
+    (ids, removed) = ([0, 1].map(_ => buyer.send(Server.tops.post(dining_table()))), each(0, 1))
+    buyer.send(Server.tops.remove(ids[removed], Seen.of(dining_table())))
     expect buyer.send(Server.tops.list()).map(it => (it.id, it.top))
-      == [(ids[1 - removed], farm_table())]
+      == [(ids[1 - removed], dining_table())]
   })
 }

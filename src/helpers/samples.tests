@@ -10,8 +10,8 @@ pub fn sized(length: Str, width: Str, thickness: Str) -> Dimensions {
 }
 
 // Its trim is the usual 1/4”, so each plank loses half an inch.
-pub fn farm_table() -> Top {
-  Top { title: "Farm table", wood: :walnut, size: sized("72", "36", "1 1/2") }
+pub fn dining_table() -> Top {
+  Top { title: "Dining", wood: :walnut, size: sized("72", "36", "1 1/2") }
 }
 
 pub fn walnut(mark: Str) -> LogDetails { LogDetails { mark, wood: :walnut } }
@@ -27,9 +27,9 @@ pub fn offer_log(sawyer: TestClient, details: LogDetails, sawn: [Plank]) -> Text
   id
 }
 
-// Widest first, planks 2, 3 and 1 make the farm table, for $330.50. Plank 4 in place of 1 saves
+// Widest first, planks 2, 3 and 1 make the dining table, for $330.50. Plank 4 in place of 1 saves
 // $30. The two widest are too short and too thin.
-pub fn offer_elis_log(eli: TestClient) -> Text {
+pub fn offer_e1(eli: TestClient) -> Text {
   offer_log(eli, walnut("E-1"), [
     plank(1, "96", "12", "2", 100),
     plank(2, "96", "15", "2", 120.50),
@@ -40,12 +40,10 @@ pub fn offer_elis_log(eli: TestClient) -> Text {
   ])
 }
 
-// These four make the farm table with far less waste than Eli's, but cost $380.
-pub fn offer_amoss_log(amos: TestClient) -> Text {
+// These four make the dining table with far less waste than Eli's, but cost $380.
+pub fn offer_a7(amos: TestClient) -> Text {
   offer_log(amos, walnut("A-7"), [1, 2, 3, 4].map(number => plank(number, "74", "10", "1 1/2", 95)))
 }
-
-pub fn dining_table() -> Top { Top { ..farm_table(), title: "Dining" } }
 
 // It takes three of these planks to make the dining table.
 pub fn offer_w1(sawyer: TestClient, numbers: [Int]) -> Text {

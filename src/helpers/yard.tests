@@ -7,17 +7,29 @@ import ../orders { Deal }
 import ../planks { Terms }
 import ../repricing { Repricing }
 import ../tops
-import ./samples { dining_table, numbers_of, offer_amoss_log, offer_w20, w20_planks, walnut }
+import ./samples { dining_table, numbers_of, offer_a7, offer_w20, w20_planks, walnut }
 import ./users { joined, signed_in }
 
-// The shop of the cases about W20. The dining table is posted, and Eli and Amos each have a log.
+// The dining table is posted, and `log_id` is Eli's log.
 pub data Yard { buyer: TestClient, eli: TestClient, amos: TestClient, top_id: Text, log_id: Text }
 
+// Eli has W20, and Amos has A-7.
 pub fn open_yard() -> Yard {
+  yard = open_yard_with(offer_w20)
+  _ = offer_a7(yard.amos)
+  yard
+}
+
+// Eli has the log that `offer` lists, such as `offer_e1`, and Amos has none.
+pub fn open_yard_with(offer: fn(TestClient) -> Text fails calls.CallError) -> Yard {
   (buyer, eli, amos) = (signed_in("admin"), joined("eli"), joined("amos"))
-  _ = offer_amoss_log(amos)
-  top_id = buyer.send(Server.tops.post(dining_table()))
-  Yard { top_id, log_id: offer_w20(eli), buyer, eli, amos }
+  Yard {
+    top_id: buyer.send(Server.tops.post(dining_table())),
+    log_id: offer(eli),
+    buyer,
+    eli,
+    amos,
+  }
 }
 
 // A deal for the dining table, with these of W20's planks as they were first offered.
