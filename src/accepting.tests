@@ -1,13 +1,11 @@
 // The one rule for accepting, whichever way a set was chosen.
-import calls { Edit }
 import tasks
 import server/scenarios { TestClient, checkpoint, kill, start, wait }
 import ./helpers/samples { dining_table, harvest_table, plank, walnut }
-import ./helpers/users { id_of, invited }
+import ./helpers/users { id_of, invited, set_contact }
 import ./helpers/yard { open_yard }
 import ./main { play }
 import ./people
-import ./planks
 import ./tops
 
 with scenarios
@@ -34,11 +32,13 @@ test "a choice that's sent straight to the server is refused unless it makes the
     var discounted = yard.deal([1, 4, 6])
     discounted.set.planks[2].price = 59.99
     expect answer_to(yard.buyer, discounted) == "Plank 6 has changed since you saw it"
-    expect answer_to(yard.eli, yard.deal([1, 4, 6])) == "Only the shop's buyer can do that."
+
+    sound = yard.deal([1, 4, 6])
+    expect answer_to(yard.eli, sound) == "Only the shop's buyer can do that."
 
     eli_id = id_of(yard.buyer, "eli")
     yard.buyer.send(Server.people.set_disabled(eli_id, true))
-    expect answer_to(yard.buyer, yard.deal([1, 4, 6])) == "Plank 1 is no longer on offer"
+    expect answer_to(yard.buyer, sound) == "Plank 1 is no longer on offer"
     yard.buyer.send(Server.people.set_disabled(eli_id, false))
 
     wait(1m)
@@ -50,16 +50,15 @@ test "a choice that's sent straight to the server is refused unless it makes the
 test "an order lists its planks widest first, and can't be placed again once one is gone" {
   play(() => {
     yard = open_yard()
-    expect answer_to(yard.buyer, yard.deal([6, 1, 4])) == "Ordered"
+    (sent, next_cheapest) = (yard.deal([6, 1, 4]), yard.deal([2, 4, 5]))
+    expect answer_to(yard.buyer, sent) == "Ordered"
     expect yard.ordered() == [[1, 4, 6]]
 
-    order = yard.buyer.send(Server.orders.one(yard.top_id))
-    yard.buyer.send(Server.orders.cancel(Seen.of(order), [6]))
+    yard.cancel([6])
     for _ in 0..2 {
-      expect answer_to(yard.buyer, yard.deal([6, 1, 4])) == "Plank 6 is no longer on offer"
+      expect answer_to(yard.buyer, sent) == "Plank 6 is no longer on offer"
       expect yard.on_offer() == [1, 2, 3, 4, 5, 7]
-      expect yard.buyer.send(Server.tops.compare(yard.top_id)).sets[0].set
-        == yard.deal([2, 4, 5]).set
+      expect yard.comparison().sets[0].set == next_cheapest.set
       kill()
       start([])
     }
@@ -72,7 +71,7 @@ test "of ordered planks that are equally wide, the cheaper is listed first, then
     var deal = yard.deal([])
     for (number, is_cheap) in [(9, false), (10, true), (8, false)] {
       sawn = plank(number, "96", "13", "2", if is_cheap { 99 } else { 100 })
-      yard.eli.send(Server.planks.offer(yard.log_id, sawn))
+      yard.offer(sawn)
       deal.set.planks.push(sawn)
     }
 
@@ -83,16 +82,13 @@ test "of ordered planks that are equally wide, the cheaper is listed first, then
 test "a change to the log's other planks, or to its sawyer's name, doesn't stop an order" {
   play(() => {
     yard = open_yard()
-    yard.eli.send(Server.planks.offer(yard.log_id, plank(8, "96", "40", "2", 10)))
+    as_seen = yard.deal([1, 2, 3])
+    yard.offer(plank(8, "96", "40", "2", 10))
     yard.change(plank(5, "96", "30", "2", 1))
     yard.withdraw(6)
-    contact = yard.eli.send(Server.account.my_contact())
-    _ = yard.eli.send(Server.account.update_contact(Edit.of(contact, Contact {
-      ..contact,
-      name: "Elias",
-    })))
+    set_contact(yard.eli, name: "Elias")
 
-    expect answer_to(yard.buyer, yard.deal([1, 2, 3])) == "Ordered"
+    expect answer_to(yard.buyer, as_seen) == "Ordered"
     expect yard.ordered() == [[1, 2, 3]]
   })
 }
@@ -100,13 +96,14 @@ test "a change to the log's other planks, or to its sawyer's name, doesn't stop 
 test "a change to the top, the log's details or a chosen plank stops an order, and is named" {
   play(() => {
     (yard, changed) = (open_yard(), each("This top", "That log", "Plank 4"))
+    as_seen = yard.deal([1, 4, 6])
     match changed {
       "This top" => yard.edit_top(Top { ..dining_table(), note: "No sapwood" })
       "That log" => yard.edit_log(LogDetails { ..walnut("W20"), drying: :green })
       else => yard.change(plank(4, "95", "12", "2", 110))
     }
 
-    expect answer_to(yard.buyer, yard.deal([1, 4, 6])) == "{changed} has changed since you saw it"
+    expect answer_to(yard.buyer, as_seen) == "{changed} has changed since you saw it"
     expect yard.ordered().is_empty()
   })
 }

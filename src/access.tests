@@ -4,15 +4,16 @@ import server/scenarios { Reply, TestClient, anonymous, checkpoint }
 import server/two_worlds
 import ../share/listed_order { ListedOrder }
 import ../share/lumber { LogDetails, PlankSet, Wood }
-import ./account { Contact }
 import ./helpers/requests { accepting, widest_first_sets }
-import ./helpers/samples { dining_table, offer_a7, offer_e1, offer_log, offer_w14, plank, walnut }
-import ./helpers/users { invited, joined, joined_as_eli_yoder, mailed_code, signed_in }
+import ./helpers/samples {
+  dining_table, offer_a7, offer_e1, offer_log, offer_w14, plank, terms_of, walnut,
+}
+import ./helpers/users { invited, joined, joined_as_eli_yoder, mailed_code, set_contact, signed_in }
 import ./logs
 import ./main { play }
 import ./orders { Deal }
 import ./people
-import ./planks { Terms }
+import ./planks
 import ./repricing { PriceChange, Repricing }
 import ./reset
 import ./tops
@@ -97,7 +98,7 @@ test "nothing that a sawyer can ask for has the address or phone of another with
 }
 
 fn sell_as_twin(buyer: TestClient, top_id: Text, twin: TestClient, phone: Str) -> Reply {
-  set_phone(twin, phone)
+  set_contact(twin, phone: phone)
   _ = offer_w14(twin)
   buyer.post_call(accepting(buyer, top_id))
 }
@@ -128,13 +129,8 @@ fn reset_a_password() {
   anonymous().send(Server.reset.set_password(mailed_code("levi", since), "another-password"))
 }
 
-fn set_phone(user: TestClient, phone: Str) {
-  contact = user.send(Server.account.my_contact())
-  _ = user.send(Server.account.update_contact(Edit.of(contact, Contact { ..contact, phone })))
-}
-
 fn offer_two_slabs(sawyer: TestClient, log_id: Text, price: Price, phone: Str) -> Reply {
-  set_phone(sawyer, phone)
+  set_contact(sawyer, phone: phone)
   sawyer.send(Server.planks.offer(log_id, plank(1, "96", "40", "2", price)))
   sawyer.post_call(Server.planks.offer(log_id, plank(2, "96", "40", "2", price)))
 }
@@ -157,7 +153,7 @@ fn guess_at_lumber(outsider: TestClient, top_id: Text, log_id: Text) {
 
   for number in 1..=2 {
     slab = plank(number, "96", "40", "2", 100)
-    terms = Terms { size: slab.size, price: slab.price }
+    terms = terms_of(slab)
     _ = outsider.post_call(Server.planks.offer(log_id, slab))
     _ = outsider.post_call(Server.planks.update(log_id, number, Edit.of(terms, terms)))
     _ = outsider.post_call(Server.planks.put_back(log_id, Seen.of(slab)))

@@ -5,7 +5,7 @@ import server/scenarios { becomes_true, checkpoint, consistently, last_as_reply,
 import ../share/helpers { inches }
 import ../share/lumber { LogDetails, Top }
 import ./helpers/reading { is_told_of_change, listed_numbers, ticked }
-import ./helpers/requests { accepting }
+import ./helpers/requests { accepting, removing }
 import ./helpers/samples { dining_table, harvest_table, plank, sized, walnut }
 import ./helpers/users { id_of }
 import ./helpers/yard { Yard, open_yard }
@@ -13,7 +13,6 @@ import ./logs
 import ./main { play }
 import ./orders { Deal }
 import ./people
-import ./planks
 import ./tops
 
 with scenarios, test_tabs
@@ -109,7 +108,7 @@ test "choosing starts from whichever set is open, lasts through a reload, and ma
 test "there's a plank to spare if the others are exactly wide enough, but not a sixteenth less" {
   play(() => {
     (yard, is_exact) = (open_yard(), each(true, false))
-    yard.eli.send(Server.planks.offer(yard.log_id, plank(8, "96", "2", "2", 5)))
+    yard.offer(plank(8, "96", "2", "2", 5))
     if not is_exact { yard.change(plank(6, "96", "7 7/16", "2", 60)) }
     expect yard.choose([1, 6, 8]).has_text(css("main"), "spanned without plank 8") == is_exact
   })
@@ -118,10 +117,8 @@ test "there's a plank to spare if the others are exactly wide enough, but not a 
 test "a plank that's too thin or narrow can't be ticked, even by a link, and a gone one isn't there" {
   play(() => {
     yard = open_yard()
-    yard.buyer.send(Server.orders.accept(Seen.of(yard.deal([1, 4, 6]))))
-    yard.buyer.send(Server.orders.cancel(Seen.of(yard.buyer.send(Server.orders.one(yard.top_id))), [
-      6,
-    ]))
+    yard.order([1, 4, 6])
+    yard.cancel([6])
     yard.change(plank(3, "96", "14", "1", 140))
     yard.change(plank(5, "96", "1", "2", 85))
     yard.edit_top(Top { ..dining_table(), trim: inches("1/2") })
@@ -184,7 +181,7 @@ test "a choice that's being confirmed is ordered, whatever happens to the log's 
     yard = open_yard()
     tab = yard.choose([1, 4])
     tab.click("Accept for $410.00")
-    yard.eli.send(Server.planks.offer(yard.log_id, plank(8, "96", "24", "2", 200)))
+    yard.offer(plank(8, "96", "24", "2", 200))
     yard.change(plank(1, "96", "18", "2", 100))
     wait(each(0s, 15s))
     tab.click("Accept")
@@ -218,7 +215,7 @@ test "a ticked plank that leaves the offer is named and unticked, and nothing ta
     expect tab.texts(css(".alert")) == ["Unticked plank 3, which left the offer."]
     expect ticked(tab) == [2, 4] and summary(tab) == ["9” short of the width"]
 
-    yard.eli.send(Server.planks.offer(yard.log_id, plank(3, "96", "14", "2", 140)))
+    yard.offer(plank(3, "96", "14", "2", 140))
     wait(15s)
     if each(true, false) { tab.reload() }
     expect ticked(tab) == [2, 4]
@@ -247,7 +244,7 @@ test "however ticked planks are lost, each is named, and the other ticks stay" {
       }
       :wood_changed => yard.edit_log(LogDetails { ..walnut("W20"), wood: :cherry })
       :sawyer_disabled => buyer.send(Server.people.set_disabled(id_of(buyer, "eli"), true))
-      :log_removed => eli.send(Server.logs.remove(Seen.of(eli.send(Server.logs.one(log_id)))))
+      :log_removed => eli.send(removing(eli, log_id))
     }
 
     (kept, named): (List<Int>, Str) = match loss {
@@ -267,7 +264,7 @@ test "the buyer who is choosing is told if the top gets another's order" {
   play(() => {
     yard = open_yard()
     tab = yard.choose([1, 4])
-    yard.buyer.send(Server.orders.accept(Seen.of(yard.deal([1, 4, 6]))))
+    yard.order([1, 4, 6])
     expect becomes_true(15s, () => tab.is_visible("See the order"))
     expect not tab.has_text(css("main"), "Accept for")
   })
@@ -320,9 +317,7 @@ test "a buyer is never told that the planks of their own order have left the off
 test "on a phone, a tick doesn't move the list, and the totals and Accept stay in view" {
   play(() => {
     yard = open_yard()
-    for number in 8..=30 {
-      yard.eli.send(Server.planks.offer(yard.log_id, plank(number, "80", "9 7/16", "1 3/4", 1000)))
-    }
+    for number in 8..=30 { yard.offer(plank(number, "80", "9 7/16", "1 3/4", 1000)) }
 
     tab = yard.choose([])
     tab.resize(360, 700)

@@ -1,13 +1,10 @@
 // A sawyer may correct a log's drying or note while its planks are on order.
-import calls { Edit, Seen }
 import test_tabs { BrowserTab, css }
 import server/scenarios { checkpoint, wait }
 import ../share/lumber { LogDetails }
 import ./helpers/samples { walnut }
 import ./helpers/yard { Yard, open_yard }
-import ./logs
 import ./main { play }
-import ./orders
 
 with scenarios, test_tabs
 
@@ -56,7 +53,7 @@ test "Orders marks the order until its log is put back, and nobody else hears of
     expect not rivals_tab.received_text().contains("Powderpost")
     expect since.outgoing_calls("MAIL").is_empty()
 
-    _ = yard.eli.send(Server.logs.update(yard.log_id, Edit.of(infested(), walnut("W20"))))
+    yard.edit_log(walnut("W20"))
     wait(15s)
     for tab in tabs {
       expect badges(tab) == ["Awaited"]
@@ -70,11 +67,8 @@ test "a note that's taken off a log is a change too" {
   play(() => {
     yard = open_yard()
     yard.edit_log(infested())
-    var deal = yard.deal([1, 4, 6])
-    deal.set.log = infested()
-    yard.buyer.send(Server.orders.accept(Seen.of(deal)))
-    unnoted = LogDetails { ..infested(), note: "" }
-    _ = yard.eli.send(Server.logs.update(yard.log_id, Edit.of(infested(), unnoted)))
+    yard.order([1, 4, 6])
+    yard.edit_log(LogDetails { ..infested(), note: "" })
     expect yard.buyer.open_tab("/orders/{yard.top_id}").texts(css(".correction p"))[1..] == [
       "It was accepted as green, with this note:",
       "Powderpost beetle",

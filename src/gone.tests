@@ -1,19 +1,18 @@
 // Planks that the buyer reports gone when they cancel an order.
-import calls { Edit, ExportCall, Seen }
+import calls { Seen }
 import test_tabs { css }
 import server/scenarios { checkpoint, kill, last_as_reply, start, wait }
 import ../share/tally
 import ./helpers/reading { listed_numbers, plank_numbers_in }
 import ./helpers/requests { accepting, widest_first_deal, winner_of }
-import ./helpers/samples { offer_w14, plank, sized }
+import ./helpers/samples { numbers_of, offer_w14, plank }
 import ./helpers/users { id_of }
 import ./helpers/yard { Yard, open_yard, open_yard_with }
 import ./logs
 import ./main { play }
 import ./orders
 import ./people
-import ./planks { Terms }
-import ./tops
+import ./planks
 
 with scenarios
 
@@ -36,28 +35,15 @@ test "a plank that the buyer ticks as gone isn't suggested again" with test_tabs
   })
 }
 
-fn Yard.canceling(self, gone: List<Int>) -> ExportCall<()> {
-  Server.orders.cancel(Seen.of(@buyer.send(Server.orders.one(@top_id))), gone)
-}
-
 fn Yard.order_and_cancel(self, gone: List<Int>) {
   @buyer.send(accepting(@buyer, @top_id))
-  @buyer.send(@canceling(gone))
+  @cancel(gone)
 }
 
-fn Yard.suggested(self) -> List<Int> {
-  widest_first_deal(@buyer, @top_id).set.planks.map(it => Int(it.number))
-}
+fn Yard.suggested(self) -> List<Int> { numbers_of(widest_first_deal(@buyer, @top_id).set.planks) }
 
 // This is in sixteenths of an inch.
-fn Yard.shortfalls(self) -> List<Int> {
-  @buyer.send(Server.tops.compare(@top_id)).shortfalls.map(it => it.short_by)
-}
-
-fn Yard.reprice_plank_2(self) {
-  terms = Terms { size: sized("96", "13", "2"), price: 100 }
-  _ = @eli.send(Server.planks.update(@log_id, 2, Edit.of(terms, Terms { ..terms, price: 90 })))
-}
+fn Yard.shortfalls(self) -> List<Int> { @comparison().shortfalls.map(it => it.short_by) }
 
 test "a page that still shows a set with a gone plank can't order it" {
   play(() => {
@@ -78,7 +64,7 @@ test "gone planks don't count toward a log's width, after a restart or an edit" 
     kill()
     start([])
     expect yard.shortfalls() == [11 * 16]
-    yard.reprice_plank_2()
+    yard.change(plank(2, "96", "13", "2", 90))
     expect yard.shortfalls() == [11 * 16]
   })
 }
@@ -86,7 +72,7 @@ test "gone planks don't count toward a log's width, after a restart or an edit" 
 test "a cancellation that reports a plank outside its order is refused, and changes nothing" {
   play(() => {
     yard = open_yard_with(offer_w14)
-    yard.buyer.send(accepting(yard.buyer, yard.top_id))
+    yard.order([1, 2, 3])
     wait(1m)
     before = (yard.eli.send(Server.orders.list()), yard.eli.send(Server.logs.list()))
     since = checkpoint()
@@ -103,7 +89,7 @@ test "a cancellation that reports a plank outside its order is refused, and chan
 test "two cancellations race with different ticks, and just one's planks are gone" {
   play(() => {
     yard = open_yard_with(offer_w14)
-    yard.buyer.send(accepting(yard.buyer, yard.top_id))
+    yard.order([1, 2, 3])
     rivals = [1, 2].map(number => yard.buyer.new_call(yard.canceling([number])))
     winner = winner_of(rivals)
     expect yard.suggested() == if winner == 0 { [2, 3, 4] } else { [1, 3, 4] }
@@ -113,7 +99,7 @@ test "two cancellations race with different ticks, and just one's planks are gon
 test "a crash or a failing disk never leaves an order canceled with its gone plank on offer" {
   play(() => {
     yard = open_yard_with(offer_w14)
-    yard.buyer.send(accepting(yard.buyer, yard.top_id))
+    yard.order([1, 2, 3])
     call = yard.canceling([2])
     _ = simulate(() => yard.buyer.post_call(call))
     log = yard.eli.send(Server.logs.one(yard.log_id))
@@ -126,7 +112,7 @@ test "a crash or a failing disk never leaves an order canceled with its gone pla
 test "the ticks are saved, whatever the network does" with test_tabs {
   play(() => {
     yard = open_yard_with(offer_w14)
-    yard.buyer.send(accepting(yard.buyer, yard.top_id))
+    yard.order([1, 2, 3])
     tab = yard.buyer.open_tab("/orders/{yard.top_id}")
     tab.click("Cancel order")
     for number in [1, 2] { tab.click("No. {number}: 96” × 13” × 2”") }
@@ -140,7 +126,7 @@ test "the ticks are saved, whatever the network does" with test_tabs {
 test "no plank is ticked at first, whatever was ticked before" with test_tabs {
   play(() => {
     yard = open_yard_with(offer_w14)
-    yard.buyer.send(accepting(yard.buyer, yard.top_id))
+    yard.order([1, 2, 3])
     tab = yard.buyer.open_tab("/orders/{yard.top_id}")
     tab.click("Cancel order")
     tab.click("No. 2: 96” × 13” × 2”")
@@ -154,14 +140,14 @@ test "no plank is ticked at first, whatever was ticked before" with test_tabs {
 test "ticks that were meant for one order don't go to the next for that top" with test_tabs {
   play(() => {
     yard = open_yard_with(offer_w14)
-    yard.buyer.send(accepting(yard.buyer, yard.top_id))
+    yard.order([1, 2, 3])
     tab = yard.buyer.open_tab("/orders/{yard.top_id}")
     tab.click("Cancel order")
     tab.click("No. 2: 96” × 13” × 2”")
 
     tab.hide()
-    yard.buyer.send(yard.canceling([]))
-    yard.buyer.send(accepting(yard.buyer, yard.top_id))
+    yard.cancel([])
+    yard.order([1, 2, 3])
     tab.show()
     wait(15s)
     expect tab.count(css("dialog :checked")) == 0
@@ -175,7 +161,7 @@ test "only its sawyer can put a gone plank back, which then has the price that t
     yard = open_yard_with(offer_w14)
     yard.order_and_cancel([2])
     yard.order_and_cancel([4])
-    yard.reprice_plank_2()
+    yard.change(plank(2, "96", "13", "2", 90))
 
     putting_back = Server.planks.put_back(yard.log_id, Seen.of(plank(2, "96", "13", "2", 90)))
     expect yard.buyer.send(putting_back) fails e and e.kind is :forbidden
@@ -222,9 +208,9 @@ test "a plank stays gone while its sawyer is disabled, and once they're back" wi
   play(() => {
     yard = open_yard_with(offer_w14)
     eli_id = id_of(yard.buyer, "eli")
-    yard.buyer.send(accepting(yard.buyer, yard.top_id))
+    yard.order([1, 2, 3])
     yard.buyer.send(Server.people.set_disabled(eli_id, true))
-    yard.buyer.send(yard.canceling([2]))
+    yard.cancel([2])
     expect yard.buyer.open_tab("/logs/{yard.log_id}").texts(css("tbody td:nth-child(2)"))
       == ["Reported gone"]
 
@@ -236,9 +222,9 @@ test "a plank stays gone while its sawyer is disabled, and once they're back" wi
 // Returns the lines of the letter about a cancellation, without the link at its end.
 fn letter_about(gone: List<Int>) -> List<Text> {
   (yard, since) = (open_yard_with(offer_w14), checkpoint())
-  yard.buyer.send(accepting(yard.buyer, yard.top_id))
+  yard.order([1, 2, 3])
   wait(20s)
-  yard.buyer.send(yard.canceling(gone))
+  yard.cancel(gone)
   wait(20s)
   lines =
     last_as_reply(since.outgoing_calls("MAIL eli@example.com")).body.lines().map(line => Text(line))

@@ -2,12 +2,11 @@ import test_tabs { css }
 import time
 import server/scenarios { becomes_true }
 import ../share/lumber { Top }
-import ./helpers/requests { accepting }
+import ./helpers/requests { accepting, canceling, removing }
 import ./helpers/samples { dining_table, offer_a7, offer_e1, offer_log, plank, sized, walnut }
 import ./helpers/users { id_of, invited, joined, signed_in }
 import ./helpers/yard { open_yard }
 import ./main { play }
-import ./orders
 import ./people
 import ./roles { Role }
 import ./tops
@@ -36,7 +35,7 @@ test "removing a log takes its planks off the board, and leaves the other logs'"
   play(() => {
     (buyer, eli) = (signed_in("admin"), joined("eli"))
     (id, other_id) = (offer_e1(eli), offer_a7(eli))
-    eli.send(Server.logs.remove(Seen.of(eli.send(Server.logs.one(id)))))
+    eli.send(removing(eli, id))
     expect buyer.send(Server.logs.list()).map(log => (log.id, log.on_offer.size)) == [(other_id, 4)]
   })
 }
@@ -80,16 +79,16 @@ test "the buyer can only look at a log, and another sawyer can't even do that" w
   play(() => {
     (buyer, eli, amos) = (signed_in("admin"), joined("eli"), joined("amos"))
     id = eli.send(Server.logs.add(walnut("W-1")))
-    removing = Server.logs.remove(Seen.of(buyer.send(Server.logs.one(id))))
+    removal = removing(buyer, id)
     renaming = Server.logs.update(id, Edit.of(walnut("W-1"), walnut("Mine")))
 
     expect buyer.send(Server.logs.add(walnut("W-2"))) fails e and e.kind is :forbidden
-    expect buyer.send(removing) fails e and e.kind is :forbidden
+    expect buyer.send(removal) fails e and e.kind is :forbidden
     expect buyer.send(renaming) fails e and e.kind is :forbidden
 
     expect amos.send(Server.logs.list()).is_empty()
     expect amos.send(Server.logs.one(id)) fails e and e.kind is :not_found
-    expect amos.send(removing) fails e and e.kind is :not_found
+    expect amos.send(removal) fails e and e.kind is :not_found
     expect amos.send(renaming) fails e and e.kind is :not_found
   })
 }
@@ -164,7 +163,7 @@ test "a sawyer can list 500 logs, and another for each that they remove or the s
     _ = joined("amos").send(one_too_many)
     _ = eli.send(Server.logs.update(ids[0], Edit.of(walnut("W-0"), walnut("First"))))
 
-    eli.send(Server.logs.remove(Seen.of(eli.send(Server.logs.one(ids[0])))))
+    eli.send(removing(eli, ids[0]))
     _ = eli.send(Server.logs.add(walnut("Y")))
     top_id = buyer.send(Server.tops.post(dining_table()))
     buyer.send(accepting(buyer, top_id))
@@ -172,7 +171,7 @@ test "a sawyer can list 500 logs, and another for each that they remove or the s
     expect eli.send(one_too_many) fails e and e.message.contains("500 logs")
 
     // A cancellation takes Eli past the limit, and isn't refused for that.
-    buyer.send(Server.orders.cancel(Seen.of(buyer.send(Server.orders.one(top_id)))))
+    buyer.send(canceling(buyer, top_id))
     expect eli.send(Server.logs.list()).size == 501
   })
 }

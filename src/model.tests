@@ -7,6 +7,7 @@ import ../share/lumber { LogDetails, Plank, PlankSet, Rate, Top, Usd }
 import ../share/reliance
 import ../share/stock { ListedPlank }
 import ./cheapest { slow_cheapest }
+import ./helpers/requests { seen_order }
 import ./helpers/samples { offer_log, plank, sized, terms_of, walnut }
 import ./helpers/users { invited, signed_in }
 import ./logs
@@ -330,7 +331,7 @@ fn Shop.send_deal(edit self, take deal: Deal) {
 }
 
 fn Shop.seen_order(self, at: Int) -> Seen<ListedOrder> {
-  Seen.of(@client("admin").send(Server.orders.one(@model.orders[at].deal.top_id)))
+  seen_order(@client("admin"), @model.orders[at].deal.top_id)
 }
 
 fn Shop.receive(edit self, place: Int) {

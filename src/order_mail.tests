@@ -1,10 +1,9 @@
-import calls { Seen }
 import server/scenarios {
   Checkpoint, PeerResponse, checkpoint, kill, last_as_reply, set_peer, start, wait,
 }
 import ../share/lumber { Top }
 import ./helpers/reading { plank_number_in }
-import ./helpers/requests { accepting }
+import ./helpers/requests { accepting, canceling }
 import ./helpers/samples { dining_table, offer_a7, offer_e1, sized }
 import ./helpers/users { invited, signed_in }
 import ./helpers/yard { open_yard, open_yard_with }
@@ -20,7 +19,7 @@ test "only the set's sawyer is mailed when it's accepted, and again when it's ca
     yard = open_yard_with(offer_e1)
     _ = offer_a7(yard.amos)
     since = checkpoint()
-    yard.buyer.send(accepting(yard.buyer, yard.top_id))
+    yard.order([2, 3, 1])
     wait(20s)
     expect last_as_reply(since.outgoing_calls("MAIL eli@example.com")).body.lines() == [
       "Please set these planks aside for the shop.",
@@ -34,7 +33,7 @@ test "only the set's sawyer is mailed when it's accepted, and again when it's ca
       "Your orders as they stand now: https://app.example/orders",
     ]
 
-    yard.buyer.send(Server.orders.cancel(Seen.of(yard.buyer.send(Server.orders.one(yard.top_id)))))
+    yard.cancel([])
     wait(20s)
     to_eli = since.outgoing_calls("MAIL eli@example.com")
     expect to_eli.size == 2 and last_as_reply(to_eli).contains("The order is canceled")
@@ -53,7 +52,7 @@ test "a disabled sawyer's order stands, and they aren't mailed if it's canceled"
     buyer.send(Server.people.set_disabled(eli_id, true))
     expect buyer.send(Server.orders.list()) == [order]
     since = checkpoint()
-    buyer.send(Server.orders.cancel(Seen.of(order)))
+    buyer.send(canceling(buyer, top_id))
     wait(1m)
     expect since.outgoing_calls("MAIL eli@example.com").is_empty()
     expect buyer.send(Server.tops.compare(top_id)).sets.is_empty()
@@ -66,9 +65,9 @@ test "after the mail has been down, the last word on a canceled order is that it
     yard = open_yard_with(offer_e1)
     since = checkpoint()
     set_peer("smtp", :down)
-    yard.buyer.send(accepting(yard.buyer, yard.top_id))
+    yard.order([2, 3, 1])
     wait(5m)
-    yard.buyer.send(Server.orders.cancel(Seen.of(yard.buyer.send(Server.orders.one(yard.top_id)))))
+    yard.cancel([])
     wait(5m)
     set_peer("smtp", :ok)
     wait(1h)
@@ -85,9 +84,9 @@ test "a letter isn't sent while an earlier one to that sawyer is still on its wa
     yard = open_yard_with(offer_e1)
     since = checkpoint()
     set_peer("smtp", :slow(20s))
-    yard.buyer.send(accepting(yard.buyer, yard.top_id))
+    yard.order([2, 3, 1])
     wait(5s)
-    yard.buyer.send(Server.orders.cancel(Seen.of(yard.buyer.send(Server.orders.one(yard.top_id)))))
+    yard.cancel([])
     wait(10s)
     expect since.outgoing_calls("MAIL eli@example.com").size == 1
     wait(1m)
@@ -100,7 +99,7 @@ test "a sawyer whose mailbox was full hears of their order once it has room" wit
     yard = open_yard_with(offer_e1)
     since = checkpoint()
     set_peer("smtp", :status(552))
-    yard.buyer.send(accepting(yard.buyer, yard.top_id))
+    yard.order([2, 3, 1])
     wait(96h)  // A queue usually gives up after three days.
     set_peer("smtp", :ok)
     wait(1h)
@@ -153,7 +152,7 @@ test "a sawyer who goes by their mail ends up holding just the planks that are s
       id = if turn.is_bench { bench_id } else { yard.top_id }
       comparison = yard.buyer.send(Server.tops.compare(id))
       if comparison.is_ordered {
-        yard.buyer.send(Server.orders.cancel(Seen.of(yard.buyer.send(Server.orders.one(id)))))
+        yard.buyer.send(canceling(yard.buyer, id))
       } else if not comparison.sets.is_empty() {
         yard.buyer.send(accepting(yard.buyer, id))
       }

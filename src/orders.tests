@@ -2,13 +2,14 @@ import calls { Edit }
 import tasks
 import test_tabs { css }
 import server/scenarios { anonymous, becomes_true, kill, start, wait }
-import ./helpers/requests { accepting, widest_first_deal, widest_first_sets, winner_of }
+import ./helpers/requests {
+  accepting, removing, seen_order, widest_first_deal, widest_first_sets, winner_of,
+}
 import ./helpers/samples { dining_table, offer_a7, offer_e1, offer_log, plank, sized, walnut }
 import ./helpers/users { invited, signed_in }
 import ./helpers/yard { open_yard_with }
 import ./main { play }
 import ./people
-import ./planks { Terms }
 import ./tops
 
 with scenarios
@@ -44,15 +45,10 @@ test "nothing is taken if a price has gone up, or a plank has been withdrawn" {
   play(() => {
     yard = open_yard_with(offer_e1)
     as_seen = accepting(yard.buyer, yard.top_id)
-    terms = Terms { size: sized("96", "12", "2"), price: 100 }
-    _ = yard.eli.send(Server.planks.update(yard.log_id, 1, Edit.of(terms, Terms {
-      ..terms,
-      price: 900,
-    })))
-
+    yard.change(plank(1, "96", "12", "2", 900))
     expect yard.buyer.send(as_seen) fails e and e.message.contains("has changed since you saw it")
 
-    yard.eli.send(Server.planks.withdraw(yard.log_id, Seen.of(plank(2, "96", "15", "2", 120.50))))
+    yard.withdraw(2)
     expect yard.buyer.send(as_seen) fails e and e.message.contains("Plank 2 is no longer on offer")
     expect yard.on_offer() == [1, 3, 4, 5, 6]
   })
@@ -94,17 +90,14 @@ test "a sale races a new price, a withdrawal or an edit of its top, and just one
   play(() => {
     yard = open_yard_with(offer_e1)
     deal = widest_first_deal(yard.buyer, yard.top_id)
-    last = deal.set.planks[2]
-    terms = Terms { size: last.size, price: last.price }
-    dearer = Edit.of(terms, Terms { ..terms, price: 900 })
-    wider = Edit.of(deal.top, Top { ..deal.top, size: sized("72", "38", "1 1/2") })
+    wider = Top { ..deal.top, size: sized("72", "38", "1 1/2") }
     rivals = [
       yard.buyer.new_call(Server.orders.accept(Seen.of(deal))),
       each(
-        yard.eli.new_call(Server.planks.update(yard.log_id, last.number, dearer)),
-        yard.eli.new_call(Server.planks.withdraw(yard.log_id, Seen.of(last))),
-        yard.eli.new_call(Server.logs.remove(Seen.of(yard.eli.send(Server.logs.one(yard.log_id))))),
-        yard.buyer.new_call(Server.tops.update(yard.top_id, wider)),
+        yard.eli.new_call(yard.changing(plank(1, "96", "12", "2", 900))),
+        yard.eli.new_call(yard.withdrawing(1)),
+        yard.eli.new_call(removing(yard.eli, yard.log_id)),
+        yard.buyer.new_call(yard.editing_top(wider)),
       ),
     ]
 
@@ -120,8 +113,8 @@ test "a sale races a new price, a withdrawal or an edit of its top, and just one
 test "one buyer receives an order while another cancels it, and just one goes through" {
   play(() => {
     (yard, (ruth, _)) = (open_yard_with(offer_e1), invited("ruth", :buyer))
-    yard.buyer.send(accepting(yard.buyer, yard.top_id))
-    seen = Seen.of(yard.buyer.send(Server.orders.one(yard.top_id)))
+    yard.order([2, 3, 1])
+    seen = seen_order(yard.buyer, yard.top_id)
     rivals = [
       yard.buyer.new_call(Server.orders.receive(seen)),
       ruth.new_call(Server.orders.cancel(seen)),
@@ -151,22 +144,18 @@ test "a crash or a failing disk leaves all of a set taken or none, and it's safe
 test "what was bought can't be changed afterward, by the sawyer or the buyer" {
   play(() => {
     yard = open_yard_with(offer_e1)
-    yard.buyer.send(accepting(yard.buyer, yard.top_id))
+    yard.order([2, 3, 1])
 
-    terms = Terms { size: sized("96", "12", "2"), price: 100 }
-    dearer = Server.planks.update(yard.log_id, 1, Edit.of(terms, Terms { ..terms, price: 900 }))
-    expect yard.eli.send(dearer) fails e and e.message.contains("already bought")
-    first = plank(1, "96", "12", "2", 100)
-    expect yard.eli.send(Server.planks.withdraw(yard.log_id, Seen.of(first))) fails e
-      and e.message.contains("already bought")
-    expect yard.eli.send(Server.planks.offer(yard.log_id, first)) fails e
+    dearer = plank(1, "96", "12", "2", 900)
+    expect yard.eli.send(yard.changing(dearer)) fails e and e.message.contains("already bought")
+    expect yard.eli.send(yard.withdrawing(1)) fails e and e.message.contains("already bought")
+    expect yard.eli.send(yard.offering(plank(1, "96", "12", "2", 100))) fails e
       and e.message.contains("already has")
 
-    removing = Server.logs.remove(Seen.of(yard.eli.send(Server.logs.one(yard.log_id))))
-    expect yard.eli.send(removing) fails e and e.message.contains("can't be removed")
-    to_pine = Edit.of(walnut("E-1"), LogDetails { mark: "E-1", wood: :pine })
-    expect yard.eli.send(Server.logs.update(yard.log_id, to_pine)) fails e
-      and e.message.contains("have to stay")
+    expect yard.eli.send(removing(yard.eli, yard.log_id)) fails e
+      and e.message.contains("can't be removed")
+    to_pine = yard.editing_log(LogDetails { mark: "E-1", wood: :pine })
+    expect yard.eli.send(to_pine) fails e and e.message.contains("have to stay")
     expect yard.buyer.send(Server.tops.remove(yard.top_id, Seen.of(dining_table()))) fails e
       and e.message.contains("already been accepted")
   })
@@ -175,9 +164,9 @@ test "what was bought can't be changed afterward, by the sawyer or the buyer" {
 test "a log's drying can change after a sale, but the order keeps what was accepted" {
   play(() => {
     yard = open_yard_with(offer_e1)
-    yard.buyer.send(accepting(yard.buyer, yard.top_id))
+    yard.order([2, 3, 1])
     green = LogDetails { ..walnut("E-1"), drying: :green }
-    expect yard.eli.send(Server.logs.update(yard.log_id, Edit.of(walnut("E-1"), green))) == green
+    expect yard.eli.send(yard.editing_log(green)) == green
     expect yard.buyer.send(Server.orders.one(yard.top_id)).set.log == walnut("E-1")
   })
 }
@@ -185,10 +174,10 @@ test "a log's drying can change after a sale, but the order keeps what was accep
 test "a late cancellation doesn't undo a newer order for the same top" {
   play(() => {
     yard = open_yard_with(offer_e1)
-    yard.buyer.send(accepting(yard.buyer, yard.top_id))
-    first = Seen.of(yard.buyer.send(Server.orders.one(yard.top_id)))
+    yard.order([2, 3, 1])
+    first = seen_order(yard.buyer, yard.top_id)
     yard.buyer.send(Server.orders.cancel(first))
-    yard.buyer.send(accepting(yard.buyer, yard.top_id))
+    yard.order([2, 3, 1])
     expect yard.buyer.send(Server.orders.cancel(first)) fails e and e.code == "changed_elsewhere"
     expect yard.buyer.send(Server.orders.receive(first)) fails e and e.code == "changed_elsewhere"
     expect yard.on_offer() == [4, 5, 6]
@@ -270,7 +259,7 @@ test "the set that's being confirmed is ordered, though a wider plank has change
     tab.click("Accept for $330.50")
     expect tab.texts(css("dialog p"))
       == ["This orders planks 2, 3 and 1 from eli@example.com (eli), out of log E-1."]
-    yard.eli.send(Server.planks.offer(yard.log_id, plank(7, "96", "40", "2", 200)))
+    yard.offer(plank(7, "96", "40", "2", 200))
     expect becomes_true(15s, () => tab.has_text(css("main"), "Accept for $200.00"))
     tab.click("Accept")
     expect tab.address() == "/orders/{yard.top_id}" and yard.on_offer() == [4, 5, 6, 7]
@@ -282,12 +271,9 @@ test "the question says so if the set has changed since it was opened" with test
     yard = open_yard_with(offer_e1)
     tab = yard.buyer.open_tab("/tops/{yard.top_id}?log={yard.log_id}")
     if each(true, false) {
-      green = LogDetails { ..walnut("E-1"), drying: :green }
-      _ = yard.eli.send(Server.logs.update(yard.log_id, Edit.of(walnut("E-1"), green)))
+      yard.edit_log(LogDetails { ..walnut("E-1"), drying: :green })
     } else {
-      terms = Terms { size: sized("96", "12", "2"), price: 100 }
-      thinner = Terms { ..terms, size: sized("96", "12", "1 1/2") }
-      _ = yard.eli.send(Server.planks.update(yard.log_id, 1, Edit.of(terms, thinner)))
+      yard.change(plank(1, "96", "12", "1 1/2", 100))
     }
 
     wait(15s)
@@ -307,7 +293,7 @@ test "a warning that arrives is about the planks being confirmed, and not those 
 
     // The new plank is now the dining table's set. It's too short for the one top, and the only
     // plank that's thick enough for the other.
-    yard.eli.send(Server.planks.offer(yard.log_id, plank(7, "72", "40", "3", 200)))
+    yard.offer(plank(7, "72", "40", "3", 200))
     is_long = each(true, false)
     size = if is_long { sized("96", "36", "2") } else { sized("72", "36", "3") }
     _ = yard.buyer.send(Server.tops.post(Top { title: "Other", wood: :walnut, size }))
@@ -362,8 +348,7 @@ test "however a set comes to strand a top, the buyer is told, and may then go on
     tab.click("Accept for $330.50")
 
     match each(Squeeze.all) {
-      :rival_withdraws =>
-        yard.amos.send(Server.logs.remove(Seen.of(yard.amos.send(Server.logs.one(rival_id)))))
+      :rival_withdraws => yard.amos.send(removing(yard.amos, rival_id))
       :rival_is_bought => {
         id = yard.buyer.send(Server.tops.post(desk))
         deal = Deal { top_id: id, top: desk, set: widest_first_sets(yard.buyer, id)[1] }
@@ -389,7 +374,7 @@ test "however a set comes to strand a top, the buyer is told, and may then go on
 test "canceling an order frees its planks and its top" with test_tabs {
   play(() => {
     yard = open_yard_with(offer_e1)
-    yard.buyer.send(accepting(yard.buyer, yard.top_id))
+    yard.order([2, 3, 1])
     tab = yard.buyer.open_tab("/orders/{yard.top_id}")
     tab.click("Cancel order")
     tab.click("Cancel it")
@@ -401,8 +386,8 @@ test "canceling an order frees its planks and its top" with test_tabs {
 test "only the buyer can receive or cancel an order, and a received one stays" with test_tabs {
   play(() => {
     yard = open_yard_with(offer_e1)
-    yard.buyer.send(accepting(yard.buyer, yard.top_id))
-    awaited = Seen.of(yard.eli.send(Server.orders.one(yard.top_id)))
+    yard.order([2, 3, 1])
+    awaited = seen_order(yard.eli, yard.top_id)
     expect yard.eli.send(Server.orders.receive(awaited)) fails e and e.kind is :forbidden
     expect yard.eli.send(Server.orders.cancel(awaited)) fails e and e.kind is :forbidden
 
@@ -413,8 +398,7 @@ test "only the buyer can receive or cancel an order, and a received one stays" w
     tab.click("Yes, all of them")
     expect tab.is_visible("Accepted Mar 1, 2027") and tab.is_visible("Received Mar 2, 2027")
     expect not tab.is_visible("Cancel order")
-    received = Seen.of(yard.buyer.send(Server.orders.one(yard.top_id)))
-    expect yard.buyer.send(Server.orders.cancel(received)) fails e
+    expect yard.buyer.send(yard.canceling([])) fails e
       and e.message.contains("already been received")
 
     tab.click("Orders")
@@ -426,7 +410,7 @@ test "only the buyer can receive or cancel an order, and a received one stays" w
 test "an order shows how its sawyer and its buyer can reach each other" with test_tabs {
   play(() => {
     yard = open_yard_with(offer_e1)
-    yard.buyer.send(accepting(yard.buyer, yard.top_id))
+    yard.order([2, 3, 1])
     tab = yard.eli.open_tab("/account")
     tab.type("Name", "Eli Yoder")
     tab.type("Phone", "330-555-0142")

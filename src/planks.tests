@@ -1,12 +1,10 @@
 import test_tabs { css, role }
 import server/scenarios { becomes_true, consistently, wait }
-import ./helpers/requests { accepting }
 import ./helpers/samples { offer_e1, offer_log, plank, sized, walnut }
 import ./helpers/users { joined, signed_in }
 import ./helpers/yard { open_yard_with }
 import ./logs
 import ./main { play }
-import ./orders
 
 test "a sawyer lists planks, typing only a width and a price after the first"
     with scenarios, test_tabs {
@@ -101,10 +99,10 @@ test "a plank's editor stays shut once the plank has been sold, even if the orde
     yard = open_yard_with(offer_e1)
     tab = yard.eli.open_tab("/logs/{yard.log_id}")
     tab.click("Edit plank 2")
-    yard.buyer.send(accepting(yard.buyer, yard.top_id))
+    yard.order([2, 3, 1])
     expect becomes_true(15s, () => tab.count(css("dialog")) == 0)
 
-    yard.buyer.send(Server.orders.cancel(Seen.of(yard.buyer.send(Server.orders.one(yard.top_id)))))
+    yard.cancel([])
     expect consistently(15s, () => tab.count(css("dialog")) == 0)
   })
 }
@@ -116,15 +114,13 @@ test "a dialog about a plank that has gone doesn't come back for the next with i
     tab = yard.eli.open_tab("/logs/{yard.log_id}")
     tab.click(each("Edit plank 2", "Withdraw plank 2"))
     if each(true, false) {
-      yard.eli.send(Server.planks.withdraw(yard.log_id, Seen.of(plank(2, "96", "15", "2", 120.50))))
+      yard.withdraw(2)
       wait(15s)
-      yard.eli.send(Server.planks.offer(yard.log_id, plank(2, "72", "6", "1", 10)))
+      yard.offer(plank(2, "72", "6", "1", 10))
     } else {
-      yard.buyer.send(accepting(yard.buyer, yard.top_id))
+      yard.order([2, 3, 1])
       wait(15s)
-      yard.buyer.send(
-        Server.orders.cancel(Seen.of(yard.buyer.send(Server.orders.one(yard.top_id))))
-      )
+      yard.cancel([])
     }
 
     wait(15s)

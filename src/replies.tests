@@ -1,8 +1,7 @@
 // What the server replies as a whole. A tab that's still on an earlier release relies on it.
-import calls { Seen }
 import server/scenarios { kill, start }
 import ../share/lumber { LogDetails }
-import ./helpers/requests { accepting }
+import ./helpers/requests { accepting, seen_order }
 import ./helpers/samples { dining_table, walnut }
 import ./helpers/yard { Yard, open_yard }
 import ./logs
@@ -20,7 +19,7 @@ fn busy_yard() -> Yard {
   yard = open_yard()
   other_id = yard.buyer.send(Server.tops.post(dining_table()))
   yard.buyer.send(accepting(yard.buyer, other_id))
-  _ = yard.buyer.send(Server.orders.receive(Seen.of(yard.buyer.send(Server.orders.one(other_id)))))
+  _ = yard.buyer.send(Server.orders.receive(seen_order(yard.buyer, other_id)))
   yard.order([1, 4, 6])
   yard.cancel([6])
   yard.order([2, 4, 5])

@@ -8,7 +8,6 @@ import ./helpers/users { invited, joined }
 import ./helpers/yard { open_yard }
 import ./logs
 import ./main { play }
-import ./planks
 
 with scenarios, test_tabs
 
@@ -132,7 +131,7 @@ test "if the planks change while the sawyer confirms, nothing is saved, and they
     (yard, change) = (open_yard(), each(0..4))
     tab = previewing(yard.eli, yard.log_id, "7.25")
     match change {
-      0 => yard.eli.send(Server.planks.offer(yard.log_id, plank(8, "96", "12", "2", 80)))
+      0 => yard.offer(plank(8, "96", "12", "2", 80))
       1 => yard.withdraw(5)
       2 => yard.change(plank(2, "96", "12", "2", 160))
       else => yard.change(plank(2, "96", "16", "2", 150))

@@ -1,6 +1,6 @@
 import server/scenarios { anonymous, checkpoint, kill, start, wait }
 import ../share/lumber { LogDetails, Usd }
-import ./helpers/requests { saved_prices, winner_of }
+import ./helpers/requests { saved_prices, seen_order, winner_of }
 import ./helpers/samples {
   extreme_planks, numbers_of, offer_log, offer_w14, plank, w20_as_offered, w20_at_7_25, w20_planks,
   walnut,
@@ -10,7 +10,6 @@ import ./helpers/yard { open_yard }
 import ./logs
 import ./main { play }
 import ./orders
-import ./tops
 
 with scenarios
 
@@ -61,13 +60,10 @@ test "a plank may cost exactly $50,000" {
 test "a sold plank keeps its price, so it's never the reason to refuse a rate" {
   play(() => {
     yard = open_yard()
-    slab = plank(1, "288", "96", "8", 180)
-    yard.change(slab)
+    yard.change(plank(1, "288", "96", "8", 180))
     expect yard.preview(40) fails e and e.message.contains("plank 1 would cost over")
 
-    var deal = yard.deal([1])
-    deal.set.planks = [slab]
-    yard.buyer.send(Server.orders.accept(Seen.of(deal)))
+    yard.order([1])
     expect yard.preview(40).new_prices()[..2] == [180, 853.33]
   })
 }
@@ -103,8 +99,7 @@ test "confirming saves the prices for good, the sets follow them, and nothing el
     expect saved_prices(yard.eli, yard.log_id) == w20_at_7_25
     expect yard.buyer.send(Server.logs.list()).filter(log => log.id != yard.log_id) == others
     expect saved_prices(yard.eli, other_id) == [100, 100, 100, 80]
-    sets = yard.buyer.send(Server.tops.compare(yard.top_id)).sets
-      .filter(it => it.set.log_id == yard.log_id)
+    sets = yard.comparison().sets.filter(it => it.set.log_id == yard.log_id)
     expect sets.map(it => numbers_of(it.set.planks)) == [[1, 4, 6], [1, 2, 3]]
     expect sets.map(it => tally.price(it.set.planks)) == [362.50, 464]
   })
@@ -126,9 +121,7 @@ test "an order keeps its prices while the rest of its log is repriced" {
     yard = open_yard()
     yard.order([1, 4, 6])
     if each(false, true) {
-      _ = yard.buyer.send(
-        Server.orders.receive(Seen.of(yard.buyer.send(Server.orders.one(yard.top_id))))
-      )
+      _ = yard.buyer.send(Server.orders.receive(seen_order(yard.buyer, yard.top_id)))
     }
 
     orders_before = yard.buyer.send(Server.orders.list())
@@ -147,7 +140,7 @@ test "nothing is saved if the log's planks have changed since the preview" {
     if meanwhile is :put_back { yard.cancel([6]) }
     confirming = yard.repricing(40)
     match meanwhile {
-      :offered => yard.eli.send(Server.planks.offer(yard.log_id, plank(8, "96", "9", "2", 80)))
+      :offered => yard.offer(plank(8, "96", "9", "2", 80))
       :withdrawn => yard.withdraw(5)
       :widened => yard.change(plank(2, "96", "16 1/16", "2", 160))
       :too_large => yard.change(plank(2, "288", "96", "8", 160))
@@ -229,7 +222,7 @@ test "when two rates and an order race, just one of them is saved" {
     winner = winner_of([
       yard.eli.new_call(yard.repricing(7.25)),
       yard.eli.new_call(yard.repricing(6)),
-      yard.buyer.new_call(Server.orders.accept(Seen.of(yard.deal([1, 4, 6])))),
+      yard.buyer.new_call(yard.ordering([1, 4, 6])),
     ])
 
     w20_at_6: List<Usd> = [144, 128, 112, 96, 76, 60, 100]

@@ -249,7 +249,7 @@ test "a cheapest set that's being confirmed is ordered, though it's no longer su
     yard = open_yard()
     tab = yard.buyer.open_tab("/tops/{yard.top_id}?log={yard.log_id}&set=cheapest")
     tab.click("Accept for $350.00")
-    yard.eli.send(Server.planks.offer(yard.log_id, plank(8, "96", "40", "2", 100)))
+    yard.offer(plank(8, "96", "40", "2", 100))
     wait(15s)
     expect tab.count(css(".sets tbody tr")) == 2
     tab.click("Accept")

@@ -1,11 +1,9 @@
 // Two sawyers may have the same name, and logs that are alike.
-import calls { Edit }
 import test_tabs { BrowserTab, css }
 import server/scenarios { becomes_true, wait }
-import ./account { Contact }
 import ./helpers/requests { accepting }
 import ./helpers/samples { dining_table, offer_w14 }
-import ./helpers/users { id_of, joined_as_eli_yoder, signed_in }
+import ./helpers/users { id_of, joined_as_eli_yoder, set_contact, signed_in }
 import ./main { play }
 import ./people
 import ./tops
@@ -54,9 +52,7 @@ test "wherever the shop deals with a log, it's shown that log's sawyer's address
     expect addresses_in(tab, ".set-details") == address and addresses_in(tab, ".parties") == address
 
     // An order stands whatever becomes of its sawyer's name or account.
-    contact = sawyers[chosen].send(Server.account.my_contact())
-    renaming = Edit.of(contact, Contact { ..contact, name: "Amos" })
-    _ = sawyers[chosen].send(Server.account.update_contact(renaming))
+    set_contact(sawyers[chosen], name: "Amos")
     buyer.send(Server.people.set_disabled(id_of(buyer, twins[chosen]), true))
     for path in ["/orders/{top_id}", Text("/logs/{log_id}")] {
       tab.visit(path)

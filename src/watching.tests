@@ -1,18 +1,17 @@
 // What a buyer is told when things change under a screen that they've left open.
-import calls { Edit, Seen }
+import calls { Seen }
 import test_tabs { BrowserTab, css }
 import server/scenarios { wait }
-import ../share/lumber { Plank, PlankSet, Top }
+import ../share/lumber { Plank, Top }
 import ./helpers/reading { is_told_of_change, ticked }
-import ./helpers/samples { dining_table, numbers_of, offer_w1, plank, terms_of }
+import ./helpers/samples { dining_table, numbers_of, offer_w1, plank }
 import ./helpers/users { id_of, invited, joined, sign_in_by_form, signed_in }
 import ./helpers/yard { Yard, open_yard }
-import ./logs
 import ./main { play }
 import ./orders { Deal }
 import ./people
 import ./planks
-import ./tops
+import ./tops { Comparison }
 
 with scenarios, test_tabs
 
@@ -113,47 +112,33 @@ type Event =
 
 type Events = List<Event> where it.size <= 6
 
-// This makes one call, so the page has no state in between to hear of.
-fn Yard.replace_plank(self, number: Int, to: Plank?) {
-  offered = @buyer.send(Server.logs.one(@log_id)).on_offer
-  match (offered.first_where(it => it.number == number), to) {
-    (some(was), some(now)) => {
-      change = Edit.of(terms_of(was), terms_of(now))
-      _ = @eli.post_call(Server.planks.update(@log_id, number, change))
-    }
-    (some(was), none) => _ = @eli.post_call(Server.planks.withdraw(@log_id, Seen.of(was)))
-    (none, some(now)) => _ = @eli.post_call(Server.planks.offer(@log_id, now))
-    (none, none) => {}
-  }
-}
-
-// Some are refused, as an order is for a top that has one, and then nothing happens.
+// Each event is one call, so the page has no state in between to hear of. Some are refused, as an
+// order is for a top that has one, and then nothing happens.
 fn Yard.bring_about(self, event: Event) {
-  (log, comparison) =
-    (@buyer.send(Server.logs.one(@log_id)), @buyer.send(Server.tops.compare(@top_id)))
+  (log, comparison) = (@log(), @comparison())
   top = comparison.top
   match event {
-    :offer_4_as_at_first => @replace_plank(4, plank(4, "96", "12", "2", 110))
-    :offer_4_dearer => @replace_plank(4, plank(4, "96", "12", "2", 120))
-    :offer_4_too_thin => @replace_plank(4, plank(4, "96", "12", "1", 110))
-    :withdraw_4 => @replace_plank(4, none)
+    :offer_4_as_at_first => @offer_or_change(plank(4, "96", "12", "2", 110))
+    :offer_4_dearer => @offer_or_change(plank(4, "96", "12", "2", 120))
+    :offer_4_too_thin => @offer_or_change(plank(4, "96", "12", "1", 110))
+    :withdraw_4 => if @on_offer().has(4) { @withdraw(4) }
     :switch_price_of_2 => {
       is_dear = log.on_offer.any(it => it.price == 161)
-      @replace_plank(2, plank(2, "96", "16", "2", if is_dear { 160 } else { 161 }))
+      @offer_or_change(plank(2, "96", "16", "2", if is_dear { 160 } else { 161 }))
     }
     :switch_drying => {
       var details = copy log.details
       details.drying = if details.drying is :green { :kiln_dried } else { :green }
-      _ = @eli.post_call(Server.logs.update(@log_id, Edit.of(log.details, details)))
+      _ = @eli.post_call(@editing_log(details))
     }
     :switch_note_of_top => {
       noted = Top { ..top, note: if top.note.is_empty() { "No sapwood" } else { "" } }
-      _ = @buyer.post_call(Server.tops.update(@top_id, Edit.of(top, noted)))
+      _ = @buyer.post_call(@editing_top(noted))
     }
     :switch_elis_role => @buyer.send(
       Server.people.set_role(id_of(@buyer, "eli"), if log.is_off_board { :sawyer } else { :buyer })
     )
-    :order_2_4_and_5 => _ = @buyer.post_call(Server.orders.accept(Seen.of(@deal_now([2, 4, 5]))))
+    :order_2_4_and_5 => _ = @buyer.post_call(@ordering(@on_offer().filter(it => it is 2 | 4 | 5)))
     :order_amoss_set => if comparison.sets.first_where(it => it.set.sawyer == "amos") is some(it) {
       _ = @buyer.post_call(Server.orders.accept(Seen.of(Deal {
         top_id: @top_id,
@@ -165,19 +150,8 @@ fn Yard.bring_about(self, event: Event) {
   }
 }
 
-// A deal for those of these planks that W20 has on offer, with everything as it's saved now.
-fn Yard.deal_now(self, numbers: [Int]) -> Deal {
-  log = @buyer.send(Server.logs.one(@log_id))
-  chosen = log.on_offer.filter(it => numbers.has(it.number))
-  set = PlankSet { log_id: @log_id, sawyer: "eli", log: log.details, planks: chosen }
-  Deal { top_id: @top_id, top: @buyer.send(Server.tops.compare(@top_id)).top, set }
-}
-
-// The deal for the lowest-priced set whose log's id begins with `log_id`.
-fn Yard.cheapest_deal(self, log_id: Str) -> Deal? {
-  comparison = @buyer.send(Server.tops.compare(@top_id))
-  set = try comparison.sets.first_where(it => it.set.log_id.starts_with(log_id))?.set
-  Deal { top_id: @top_id, top: comparison.top, set }
+fn Yard.offer_or_change(self, sawn: Plank) {
+  if @on_offer().has(sawn.number) { @change(sawn) } else { _ = @eli.post_call(@offering(sawn)) }
 }
 
 const first_ticks: List<Int> = [1, 3, 4, 6]
@@ -209,8 +183,8 @@ fn watch(events: [Event]) {
       wait(15s)
 
       // A tick lasts just while its plank has been on offer, and thick enough, all along.
-      usable = yard.deal_now(kept).set.planks.filter(it => it.size.thickness.sixteenths >= 24)
-      kept = numbers_of(usable)
+      usable = numbers_of(yard.log().on_offer.filter(it => it.size.thickness.sixteenths >= 24))
+      kept.retain(number => usable.has(number))
       expect unticked(tabs[2]) == first_ticks.filter(number => not kept.has(number))
       if not tabs[2].is_visible("See the order") { expect ticked(tabs[2]) == kept }
 
@@ -222,8 +196,15 @@ fn watch(events: [Event]) {
   })
 }
 
+// What each of those screens would order now.
 fn Yard.deals_shown(self, chooser: BrowserTab) -> List<Deal?> {
-  [@cheapest_deal(""), @cheapest_deal(@log_id), some(@deal_now(ticked(chooser)))]
+  Comparison { top, sets, .. } = @comparison()
+  suggested = sets.map(it => Deal { top_id: @top_id, top, set: it.set })
+  [
+    copy suggested.first(),
+    copy suggested.first_where(it => it.set.log_id == @log_id),
+    some(@deal(ticked(chooser))),
+  ]
 }
 
 test "the buyer is told of just the changes to their deal, and the ticks that they've lost" (

@@ -2,6 +2,7 @@
 import calls { ExportCall, Seen }
 import tasks
 import server/scenarios { Call, TestClient }
+import ../../share/listed_order { ListedOrder }
 import ../../share/lumber { PlankSet, Usd }
 import ../logs
 import ../orders { Deal }
@@ -28,6 +29,18 @@ pub fn widest_first_deal(buyer: TestClient, top_id: Text) -> Deal {
 // The call that accepts the first of a top's widest-first sets, as that is now.
 pub fn accepting(buyer: TestClient, top_id: Text) -> ExportCall<()> {
   Server.orders.accept(Seen.of(widest_first_deal(buyer, top_id)))
+}
+
+pub fn seen_order(viewer: TestClient, top_id: Text) -> Seen<ListedOrder> {
+  Seen.of(viewer.send(Server.orders.one(top_id)))
+}
+
+pub fn canceling(buyer: TestClient, top_id: Text, gone: List<Int> = []) -> ExportCall<()> {
+  Server.orders.cancel(seen_order(buyer, top_id), gone)
+}
+
+pub fn removing(viewer: TestClient, log_id: Text) -> ExportCall<()> {
+  Server.logs.remove(Seen.of(viewer.send(Server.logs.one(log_id))))
 }
 
 // Sends the calls at once, and returns which went through. Each other has to be told why it didn't.

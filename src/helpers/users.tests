@@ -74,7 +74,13 @@ pub fn link_works(code: Text) -> Bool {
 // `name` begins their email address.
 pub fn joined_as_eli_yoder(name: Str, phone: Str) -> TestClient {
   sawyer = joined(name)
-  change = Edit.of(sawyer.send(Server.account.my_contact()), Contact { name: "Eli Yoder", phone })
-  _ = sawyer.send(Server.account.update_contact(change))
+  set_contact(sawyer, name: "Eli Yoder", phone: phone)
   sawyer
+}
+
+// What isn't given stays as it was.
+pub fn set_contact(user: TestClient, name: Str? = none, phone: Str? = none) {
+  was = user.send(Server.account.my_contact())
+  contact = Contact { name: name else was.name, phone: phone else was.phone }
+  _ = user.send(Server.account.update_contact(Edit.of(was, contact)))
 }
