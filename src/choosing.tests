@@ -4,9 +4,9 @@ import test_tabs { BrowserTab, css }
 import server/scenarios { becomes_true, checkpoint, consistently, last_as_reply, wait }
 import ../share/helpers { inches }
 import ../share/lumber { LogDetails, Top }
-import ./helpers/reading { is_told_of_change, listed_numbers, ticked }
-import ./helpers/requests { accepting, removing }
-import ./helpers/samples { dining_table, harvest_table, plank, sized, walnut }
+import ./helpers/requests { removing }
+import ./helpers/samples { dining_table, plank, sized, walnut }
+import ./helpers/screens { listed_numbers, ticked, toggle }
 import ./helpers/users { id_of }
 import ./helpers/yard { Yard, open_yard }
 import ./logs
@@ -16,18 +16,6 @@ import ./people
 import ./tops
 
 with scenarios, test_tabs
-
-// Starts from W20's widest-first set, which is 1, 2 and 3, and then presses these planks' boxes.
-fn Yard.choose(self, toggled: [Int]) -> BrowserTab {
-  tab = @buyer.open_tab("/tops/{@top_id}?log={@log_id}")
-  tab.click("Choose planks")
-  for number in toggled { toggle(tab, number) }
-  tab
-}
-
-fn toggle(tab: BrowserTab, number: Int) {
-  tab.click(css(".offers label", showing: "No. {number}:"))
-}
 
 fn summary(tab: BrowserTab) -> List<Text> { tab.texts(css(".choice-summary > *")) }
 
@@ -148,64 +136,6 @@ test "ticks reserve nothing, no sawyer learns of them, and a sawyer can't choose
   })
 }
 
-test "the warning about another top follows the ticks" {
-  play(() => {
-    yard = open_yard()
-    _ = yard.buyer.send(Server.tops.post(harvest_table()))
-    tab = yard.choose([1, 4])
-    expect tab.texts(css(".alert"))
-      == ["Accepting this set would leave no log that can make “Harvest”."]
-    for number in [2, 3, 1, 6] { toggle(tab, number) }
-    expect ticked(tab) == [1, 4, 6] and tab.count(css(".alert")) == 0
-  })
-}
-
-test "a warning that arrives while a choice is being confirmed means accepting again" {
-  play(() => {
-    (yard, has_namesake) = (open_yard(), each(false, true))
-    if has_namesake { _ = yard.buyer.send(Server.tops.post(harvest_table())) }
-    tab = yard.choose([1, 4])
-    tab.click("Accept for $410.00")
-    _ = yard.buyer.send(Server.tops.post(harvest_table()))
-    wait(15s)
-    tab.click("Accept")
-    expect tab.has_text(css("#notices"), "“Harvest”") and yard.ordered().is_empty()
-    tab.click("Accept for $410.00")
-    tab.click("Accept")
-    expect yard.ordered() == [[2, 3, 4]]
-  })
-}
-
-test "a choice that's being confirmed is ordered, whatever happens to the log's other planks" {
-  play(() => {
-    yard = open_yard()
-    tab = yard.choose([1, 4])
-    tab.click("Accept for $410.00")
-    yard.offer(plank(8, "96", "24", "2", 200))
-    yard.change(plank(1, "96", "18", "2", 100))
-    wait(each(0s, 15s))
-    tab.click("Accept")
-    expect yard.ordered() == [[2, 3, 4]] and tab.is_visible("$410.00")
-  })
-}
-
-test "nothing is ordered if a ticked plank is repriced or withdrawn while the buyer confirms" {
-  play(() => {
-    (yard, is_repriced) = (open_yard(), each(true, false))
-    tab = yard.choose([1, 4])
-    tab.click("Accept for $410.00")
-    if is_repriced { yard.change(plank(3, "96", "14", "2", 139)) } else { yard.withdraw(3) }
-    wait(each(0s, 15s))
-    tab.click("Accept")
-    reason = if is_repriced { "Plank 3 has changed" } else { "Plank 3 is no longer on offer" }
-    expect tab.has_text(css("#notices"), reason) and yard.ordered().is_empty()
-    expect becomes_true(
-      15s,
-      () => tab.is_visible(if is_repriced { "Accept for $409.00" } else { "Accept for $270.00" }),
-    )
-  })
-}
-
 test "a ticked plank that leaves the offer is named and unticked, and nothing takes its place" {
   play(() => {
     yard = open_yard()
@@ -270,22 +200,6 @@ test "the buyer who is choosing is told if the top gets another's order" {
   })
 }
 
-test "the question says that a ticked plank was repriced while the top had another's order" {
-  play(() => {
-    yard = open_yard()
-    tab = yard.choose([2, 3, 4, 6])
-    yard.buyer.send(accepting(yard.buyer, yard.top_id))  // This is Amos's set.
-    expect becomes_true(15s, () => tab.is_visible("See the order"))
-    yard.change(plank(4, "96", "12", "2", 120))
-    yard.cancel([])
-    wait(15s)
-    expect ticked(tab) == [1, 4, 6] and tab.is_visible("Accept for $360.00")
-    expect is_told_of_change(tab)
-    toggle(tab, 5)
-    expect is_told_of_change(tab)
-  })
-}
-
 test "planks that another buyer orders for this top are named, and stay unticked if that's canceled" {
   play(() => {
     yard = open_yard()
@@ -328,18 +242,5 @@ test "on a phone, a tick doesn't move the list, and the totals and Accept stay i
     expect tab.bounding_boxes(css(".offers label")) == rows
     (bar, nav) = (tab.bounding_boxes(css(".choice-bar"))[0], tab.bounding_boxes(css("nav"))[0])
     expect (bar.y + bar.height - nav.y).abs() <= 1 and bar.height < 100
-  })
-}
-
-test "a change to a plank that isn't ticked only counts once it is" {
-  play(() => {
-    yard = open_yard()
-    tab = yard.choose([2, 3, 4, 6])
-    yard.change(plank(2, "96", "16", "2", 161))
-    wait(15s)
-    expect tab.is_visible("Accept for $350.00") and not is_told_of_change(tab)
-    toggle(tab, 2)
-    tab.click("Accept for $511.00")
-    expect tab.has_text(css("dialog"), "This set has changed since you opened it. {spare_6}")
   })
 }

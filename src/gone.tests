@@ -3,9 +3,9 @@ import calls { Seen }
 import test_tabs { css }
 import server/scenarios { checkpoint, kill, last_as_reply, start, wait }
 import ../share/tally
-import ./helpers/reading { listed_numbers, plank_numbers_in }
 import ./helpers/requests { accepting, widest_first_deal, winner_of }
 import ./helpers/samples { numbers_of, offer_w14, plank }
+import ./helpers/screens { listed_numbers, plank_numbers_in }
 import ./helpers/users { id_of }
 import ./helpers/yard { Yard, open_yard, open_yard_with }
 import ./logs

@@ -2,9 +2,9 @@ import server/scenarios {
   Checkpoint, PeerResponse, checkpoint, kill, last_as_reply, set_peer, start, wait,
 }
 import ../share/lumber { Top }
-import ./helpers/reading { plank_number_in }
 import ./helpers/requests { accepting, canceling }
 import ./helpers/samples { dining_table, offer_a7, offer_e1, sized }
+import ./helpers/screens { plank_number_in }
 import ./helpers/users { invited, signed_in }
 import ./helpers/yard { open_yard, open_yard_with }
 import ./logs

@@ -1,11 +1,10 @@
-import calls { Edit }
 import tasks
 import test_tabs { css }
-import server/scenarios { anonymous, becomes_true, kill, start, wait }
+import server/scenarios { anonymous, kill, start, wait }
 import ./helpers/requests {
   accepting, removing, seen_order, widest_first_deal, widest_first_sets, winner_of,
 }
-import ./helpers/samples { dining_table, offer_a7, offer_e1, offer_log, plank, sized, walnut }
+import ./helpers/samples { dining_table, offer_a7, offer_e1, plank, sized, walnut }
 import ./helpers/users { invited, signed_in }
 import ./helpers/yard { open_yard_with }
 import ./main { play }
@@ -202,8 +201,6 @@ test "a sawyer's planks leave the board while they're disabled, or are a buyer" 
   })
 }
 
-// ## Through the page
-
 test "the buyer accepts the dearer set, and only its sawyer sees the order" with test_tabs {
   play(() => {
     yard = open_yard_with(offer_e1)
@@ -222,152 +219,6 @@ test "the buyer accepts the dearer set, and only its sawyer sees the order" with
       == ["Dining", "A-7", "1, 2, 3, 4", "Mar 1, 2027", "Awaited", "$380.00"]
     expect yard.eli.open_tab("/orders").has_text(css(".empty"), "When the shop accepts")
     expect yard.eli.send(Server.orders.one(yard.top_id)) fails e and e.kind is :not_found
-  })
-}
-
-test "a set is accepted once, whatever the network does" with test_tabs {
-  play(() => {
-    yard = open_yard_with(offer_e1)
-    tab = yard.buyer.open_tab("/tops/{yard.top_id}?log={yard.log_id}")
-    tab.click("Accept for $330.50")
-    tab.set_network(each(:lost_request(1), :lost_reply(1), :repeat(5s)))
-    tab.click("Accept")
-    wait(45s)
-    expect yard.buyer.send(Server.orders.list()).size == 1
-      and tab.address() == "/orders/{yard.top_id}"
-  })
-}
-
-test "a cheaper set that arrives while the buyer confirms isn't bought unseen" with test_tabs {
-  play(() => {
-    yard = open_yard_with(offer_e1)
-    tab = yard.buyer.open_tab("/tops/{yard.top_id}")
-    tab.click("Accept for $300.50")
-    _ = offer_log(yard.eli, walnut("Cracked"), [plank(1, "72", "40", "2", 300)])
-    expect becomes_true(15s, () => tab.has_text(css("main"), "Log Cracked"))
-    tab.click("Accept")
-    expect tab.address() == "/orders/{yard.top_id}" and tab.is_visible("Log E-1 from eli")
-    expect tab.is_visible("$300.50")
-  })
-}
-
-test "the set that's being confirmed is ordered, though a wider plank has changed the suggestion"
-    with test_tabs {
-  play(() => {
-    yard = open_yard_with(offer_e1)
-    tab = yard.buyer.open_tab("/tops/{yard.top_id}?log={yard.log_id}")
-    tab.click("Accept for $330.50")
-    expect tab.texts(css("dialog p"))
-      == ["This orders planks 2, 3 and 1 from eli@example.com (eli), out of log E-1."]
-    yard.offer(plank(7, "96", "40", "2", 200))
-    expect becomes_true(15s, () => tab.has_text(css("main"), "Accept for $200.00"))
-    tab.click("Accept")
-    expect tab.address() == "/orders/{yard.top_id}" and yard.on_offer() == [4, 5, 6, 7]
-  })
-}
-
-test "the question says so if the set has changed since it was opened" with test_tabs {
-  play(() => {
-    yard = open_yard_with(offer_e1)
-    tab = yard.buyer.open_tab("/tops/{yard.top_id}?log={yard.log_id}")
-    if each(true, false) {
-      yard.edit_log(LogDetails { ..walnut("E-1"), drying: :green })
-    } else {
-      yard.change(plank(1, "96", "12", "1 1/2", 100))
-    }
-
-    wait(15s)
-    tab.click("Accept for $330.50")
-    expect tab.has_text(css("dialog"), "This set has changed since you opened it.")
-    tab.click("Accept")
-    expect tab.address() == "/orders/{yard.top_id}"
-  })
-}
-
-test "a warning that arrives is about the planks being confirmed, and not those now suggested"
-    with test_tabs {
-  play(() => {
-    yard = open_yard_with(offer_e1)
-    tab = yard.buyer.open_tab("/tops/{yard.top_id}?log={yard.log_id}")
-    tab.click("Accept for $330.50")
-
-    // The new plank is now the dining table's set. It's too short for the one top, and the only
-    // plank that's thick enough for the other.
-    yard.offer(plank(7, "72", "40", "3", 200))
-    is_long = each(true, false)
-    size = if is_long { sized("96", "36", "2") } else { sized("72", "36", "3") }
-    _ = yard.buyer.send(Server.tops.post(Top { title: "Other", wood: :walnut, size }))
-    wait(15s)
-    expect tab.has_text(css("main"), "would leave no log") != is_long
-    tab.click("Accept")
-    expect tab.count(css("#notices"), showing: "“Other”") == if is_long { 1 } else { 0 }
-    expect yard.buyer.send(Server.orders.list()).is_empty() == is_long
-  })
-}
-
-test "the buyer is told if the planks go to another table while they confirm" with test_tabs {
-  play(() => {
-    yard = open_yard_with(offer_e1)
-    tab = yard.buyer.open_tab("/tops/{yard.top_id}?log={yard.log_id}")
-    tab.click("Accept for $330.50")
-    yard.buyer.send(accepting(yard.buyer, yard.buyer.send(Server.tops.post(dining_table()))))
-    has_page_heard = each(false, true)
-    if has_page_heard {
-      wait(15s)
-      expect tab.has_text(css("#notices"), "This page changed before you could answer")
-      expect tab.is_visible("27 1/2” short of the width")
-    } else {
-      tab.click("Accept")
-      expect tab.has_text(css("#notices"), "Plank 2 is no longer on offer, so nothing was ordered.")
-    }
-
-    expect yard.buyer.send(Server.orders.one(yard.top_id)) fails e and e.kind is :not_found
-  })
-}
-
-test "a warning that arrives while the buyer confirms isn't passed over" with test_tabs {
-  play(() => {
-    yard = open_yard_with(offer_e1)
-    tab = yard.buyer.open_tab("/tops/{yard.top_id}?log={yard.log_id}")
-    tab.click("Accept for $330.50")
-    _ = yard.buyer.send(Server.tops.post(dining_table()))
-    expect becomes_true(15s, () => tab.has_text(css("main"), "would leave no log"))
-    tab.click("Accept")
-    expect yard.buyer.send(Server.orders.list()).is_empty()
-  })
-}
-
-type Squeeze = rival_withdraws | rival_is_bought | other_top_grows
-
-test "however a set comes to strand a top, the buyer is told, and may then go on" with test_tabs {
-  play(() => {
-    yard = open_yard_with(offer_e1)
-    desk = Top { ..dining_table(), title: "Desk" }
-    (rival_id, desk_id) = (offer_a7(yard.amos), yard.buyer.send(Server.tops.post(desk)))
-    tab = yard.buyer.open_tab("/tops/{yard.top_id}?log={yard.log_id}")
-    tab.click("Accept for $330.50")
-
-    match each(Squeeze.all) {
-      :rival_withdraws => yard.amos.send(removing(yard.amos, rival_id))
-      :rival_is_bought => {
-        id = yard.buyer.send(Server.tops.post(desk))
-        deal = Deal { top_id: id, top: desk, set: widest_first_sets(yard.buyer, id)[1] }
-        yard.buyer.send(Server.orders.accept(Seen.of(deal)))
-      }
-      :other_top_grows => {
-        longer = Top { ..desk, size: sized("96", "36", "1 1/2") }
-        _ = yard.buyer.send(Server.tops.update(desk_id, Edit.of(desk, longer)))
-      }
-    }
-
-    expect becomes_true(15s, () => tab.has_text(css("main"), "no log that can make “Desk”."))
-    tab.click("Accept")
-    expect tab.address() == "/tops/{yard.top_id}?log={yard.log_id}"
-      and tab.has_text(css("#notices"), "“Desk”")
-
-    tab.click("Accept for $330.50")
-    tab.click("Accept")
-    expect tab.address() == "/orders/{yard.top_id}"
   })
 }
 

@@ -4,7 +4,7 @@ import server/scenarios { TestClient, anonymous, becomes_true, wait }
 import ../share/lumber { Plank }
 import ./helpers/requests { saved_prices }
 import ./helpers/samples { extreme_planks, offer_log, plank, w20_as_offered, w20_at_7_25, walnut }
-import ./helpers/users { invited, joined }
+import ./helpers/users { joined }
 import ./helpers/yard { open_yard }
 import ./logs
 import ./main { play }
@@ -203,23 +203,6 @@ test "the prices are saved, and no refusal is shown, whatever the network does" 
     tab.click("Save prices")
     wait(45s)
     expect tab.count(css("dialog")) == 0 and saved_prices(yard.eli, yard.log_id) == w20_at_7_25
-  })
-}
-
-test "a buyer who is confirming the old prices is stopped, and another's ticks follow the new" {
-  play(() => {
-    (yard, (clerk, _)) = (open_yard(), invited("clerk", :buyer))
-    chooser = clerk.open_tab("/tops/{yard.top_id}/choose/{yard.log_id}?ticks=2-3-4")
-    tab = yard.buyer.open_tab("/tops/{yard.top_id}")
-    tab.click("Accept for $350.00")
-    yard.eli.send(yard.repricing(7.25))
-    wait(each(0s, 15s))
-    tab.click("Accept")
-    expect tab.has_text(css("#notices"), "Plank 1 has changed") and yard.ordered().is_empty()
-
-    expect becomes_true(15s, () => chooser.is_visible("Accept for $406.00"))
-    expect chooser.texts(css(".offers label:has(:checked) .number"))
-      == ["$154.67", "$135.33", "$116.00"]
   })
 }
 

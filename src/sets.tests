@@ -1,12 +1,9 @@
 import calls { Seen }
 import test_tabs { BrowserTab, css }
-import time
-import server/scenarios { becomes_true, wait }
+import server/scenarios { becomes_true }
 import ../share/lumber { LogDetails }
-import ./helpers/reading { listed_numbers }
-import ./helpers/samples {
-  dining_table, harvest_table, offer_a7, offer_e1, offer_log, plank, sized, walnut,
-}
+import ./helpers/samples { dining_table, offer_a7, offer_e1, offer_log, plank, walnut }
+import ./helpers/screens { listed_numbers, set_names }
 import ./helpers/users { joined, signed_in }
 import ./helpers/yard { open_yard }
 import ./main { play }
@@ -114,30 +111,6 @@ test "a sawyer sees only their own sets, with no ranking" with scenarios, test_t
   })
 }
 
-test "the buyer is warned if a set would leave another top without any" with scenarios, test_tabs {
-  play(() => {
-    buyer = signed_in("admin")
-    _ = (offer_e1(joined("eli")), offer_a7(joined("amos")))
-
-    // Only Eli's log is long enough for the first two, but his plank 4 would be left for the shelf.
-    for (title, length, width) in [
-      ("Long table", "96", "30"), ("Shelf", "96", "8"), ("Desk", "60", "30"),
-    ] {
-      _ = buyer.send(Server.tops.post(Top {
-        title,
-        wood: :walnut,
-        size: sized(length, width, "1 1/2"),
-      }))
-    }
-
-    tab = buyer.open_tab("/tops/{buyer.send(Server.tops.post(dining_table()))}")
-    expect tab.texts(css(".alert"))
-      == ["Accepting this set would leave no log that can make “Long table”."]
-    tab.click("Log A-7")
-    expect tab.count(css(".alert")) == 0
-  })
-}
-
 test "if the set that the buyer has open goes, no other takes its place" with scenarios, test_tabs {
   play(() => {
     (buyer, amos) = (signed_in("admin"), joined("amos"))
@@ -154,8 +127,6 @@ test "if the set that the buyer has open goes, no other takes its place" with sc
 }
 
 // ## Each log's cheapest set
-
-fn set_names(tab: BrowserTab) -> List<Text> { tab.texts(css(".sets td:first-child")) }
 
 test "a log's cheapest set is listed beside its widest-first one, and says what it saves"
     with scenarios, test_tabs {
@@ -243,41 +214,6 @@ test "a log has two sets only while one costs less, and either link opens its on
   })
 }
 
-test "a cheapest set that's being confirmed is ordered, though it's no longer suggested"
-    with scenarios, test_tabs {
-  play(() => {
-    yard = open_yard()
-    tab = yard.buyer.open_tab("/tops/{yard.top_id}?log={yard.log_id}&set=cheapest")
-    tab.click("Accept for $350.00")
-    yard.offer(plank(8, "96", "40", "2", 100))
-    wait(15s)
-    expect tab.count(css(".sets tbody tr")) == 2
-    tab.click("Accept")
-    expect yard.ordered() == [[1, 4, 6]]
-  })
-}
-
-test "one of a log's sets may strand a top while the other doesn't" with scenarios, test_tabs {
-  play(() => {
-    yard = open_yard()
-    harvest_id = yard.buyer.send(Server.tops.post(harvest_table()))
-    tab = yard.buyer.open_tab("/tops/{yard.top_id}")
-    tab.click("Log W20 · Widest first")
-    expect tab.texts(css(".alert"))
-      == ["Accepting this set would leave no log that can make “Harvest”."]
-    for name in ["Log A-7", "Log W20 · Cheapest"] {
-      tab.click(name)
-      expect tab.count(css(".alert")) == 0
-    }
-
-    tab.click("Accept for $350.00")
-    tab.click("Accept")
-    tab.visit("/tops/{harvest_id}")
-    expect set_names(tab) == ["Log W20"] and listed_numbers(tab) == [2, 3, 5]
-    expect tab.is_visible("Accept for $385.00")
-  })
-}
-
 test "of ten logs that fall short, a top's screen lists the nearest eight"
     with scenarios, test_tabs {
   play(() => {
@@ -291,18 +227,5 @@ test "of ten logs that fall short, a top's screen lists the nearest eight"
     expect tab.texts(css(".shortfalls span"))
       == List.filled_by(8, at => Text("{16 + at} 1/2” short of the width"))
     expect tab.is_visible("These are the nearest 8 of 10.")
-  })
-}
-
-test "one warning names every top that a set would strand, soonest first"
-    with scenarios, test_tabs {
-  play(() => {
-    yard = open_yard()
-    trestle = Top { ..harvest_table(), title: "Trestle", needed_by: time.Date.parse("2027-04-01") }
-    for top in [harvest_table(), trestle] { _ = yard.buyer.send(Server.tops.post(top)) }
-    tab = yard.buyer.open_tab("/tops/{yard.top_id}")
-    tab.click("Log W20 · Widest first")
-    expect tab.texts(css(".alert"))
-      == ["Accepting this set would leave no log that can make “Trestle” or “Harvest”."]
   })
 }

@@ -2,6 +2,7 @@
 // are saved when it's called. One that ends in "ing" only makes the call, for a test to send later,
 // as someone else, or expecting a refusal.
 import calls { Edit, ExportCall, Seen }
+import test_tabs { BrowserTab }
 import server/scenarios { TestClient }
 import ../../share/lumber { LogDetails, Plank, PlankSet, Rate, Top }
 import ../../share/stock { ListedLog }
@@ -12,6 +13,7 @@ import ../repricing { Repricing }
 import ../tops { Comparison }
 import ./requests { canceling }
 import ./samples { dining_table, numbers_of, offer_a7, offer_w20, terms_of }
+import ./screens { toggle }
 import ./users { joined, signed_in }
 
 // The dining table is posted, and `log_id` is Eli's log.
@@ -112,3 +114,12 @@ pub fn Yard.order(self, numbers: [Int]) { @buyer.send(@ordering(numbers)) }
 pub fn Yard.canceling(self, gone: List<Int>) -> ExportCall<()> { canceling(@buyer, @top_id, gone) }
 
 pub fn Yard.cancel(self, gone: List<Int>) { @buyer.send(@canceling(gone)) }
+
+// Opens the screen for choosing by hand, from the log's widest-first set, and then presses these
+// planks' boxes. For W20, it starts with 1, 2 and 3 ticked.
+pub fn Yard.choose(self, toggled: [Int]) -> BrowserTab {
+  tab = @buyer.open_tab("/tops/{@top_id}?log={@log_id}")
+  tab.click("Choose planks")
+  for number in toggled { toggle(tab, number) }
+  tab
+}

@@ -1,12 +1,13 @@
-// What a buyer is told when things change under a screen that they've left open.
+// Whether the question before accepting says "This set has changed since you opened it."
 import calls { Seen }
 import test_tabs { BrowserTab, css }
-import server/scenarios { wait }
-import ../share/lumber { Plank, Top }
-import ./helpers/reading { is_told_of_change, ticked }
-import ./helpers/samples { dining_table, numbers_of, offer_w1, plank }
+import server/scenarios { becomes_true, wait }
+import ../share/lumber { LogDetails, Plank, Top }
+import ./helpers/requests { accepting }
+import ./helpers/samples { dining_table, numbers_of, offer_e1, offer_w1, plank, walnut }
+import ./helpers/screens { is_told_of_change, ticked, toggle }
 import ./helpers/users { id_of, invited, joined, sign_in_by_form, signed_in }
-import ./helpers/yard { Yard, open_yard }
+import ./helpers/yard { Yard, open_yard, open_yard_with }
 import ./main { play }
 import ./orders { Deal }
 import ./people
@@ -14,6 +15,24 @@ import ./planks
 import ./tops { Comparison }
 
 with scenarios, test_tabs
+
+test "the question says so if the set has changed since it was opened" {
+  play(() => {
+    yard = open_yard_with(offer_e1)
+    tab = yard.buyer.open_tab("/tops/{yard.top_id}?log={yard.log_id}")
+    if each(true, false) {
+      yard.edit_log(LogDetails { ..walnut("E-1"), drying: :green })
+    } else {
+      yard.change(plank(1, "96", "12", "1 1/2", 100))
+    }
+
+    wait(15s)
+    tab.click("Accept for $330.50")
+    expect tab.has_text(css("dialog"), "This set has changed since you opened it.")
+    tab.click("Accept")
+    expect tab.address() == "/orders/{yard.top_id}"
+  })
+}
 
 type Replacement = thinner | dearer | amoss_log | same
 
@@ -62,6 +81,36 @@ test "opening a set again starts afresh, and a set that's the first to appear ha
     wait(10m)  // so that Back doesn't begin by showing the screen as it was
     tab.back()
     expect not is_told_of_change(tab)
+  })
+}
+
+test "the question says that a ticked plank was repriced while the top had another's order" {
+  play(() => {
+    yard = open_yard()
+    tab = yard.choose([2, 3, 4, 6])
+    yard.buyer.send(accepting(yard.buyer, yard.top_id))  // This is Amos's set.
+    expect becomes_true(15s, () => tab.is_visible("See the order"))
+    yard.change(plank(4, "96", "12", "2", 120))
+    yard.cancel([])
+    wait(15s)
+    expect ticked(tab) == [1, 4, 6] and tab.is_visible("Accept for $360.00")
+    expect is_told_of_change(tab)
+    toggle(tab, 5)
+    expect is_told_of_change(tab)
+  })
+}
+
+test "a change to a plank that isn't ticked only counts once it is" {
+  play(() => {
+    yard = open_yard()
+    tab = yard.choose([2, 3, 4, 6])
+    yard.change(plank(2, "96", "16", "2", 161))
+    wait(15s)
+    expect tab.is_visible("Accept for $350.00") and not is_told_of_change(tab)
+    toggle(tab, 2)
+    tab.click("Accept for $511.00")
+    expect tab.has_text(css("dialog"), "This set has changed since you opened it.")
+    expect tab.has_text(css("dialog"), "the top is spanned without plank 6.")
   })
 }
 
