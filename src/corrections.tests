@@ -2,14 +2,25 @@
 import test_tabs { BrowserTab, css }
 import server/scenarios { checkpoint, wait }
 import ../share/lumber { LogDetails }
-import ./helpers/samples { walnut }
-import ./helpers/yard { Yard, open_yard }
+import ./helpers/samples { offer_e1, walnut }
+import ./helpers/yard { Yard, open_yard, open_yard_with }
 import ./main { play }
+import ./orders
 
 with scenarios, test_tabs
 
 fn infested() -> LogDetails {
   LogDetails { ..walnut("W20"), drying: :green, note: "Powderpost beetle" }
+}
+
+test "a log's drying can change after a sale, but the order keeps what was accepted" {
+  play(() => {
+    yard = open_yard_with(offer_e1)
+    yard.order([2, 3, 1])
+    green = LogDetails { ..walnut("E-1"), drying: :green }
+    expect yard.eli.send(yard.editing_log(green)) == green
+    expect yard.buyer.send(Server.orders.one(yard.top_id)).set.log == walnut("E-1")
+  })
 }
 
 test "an awaited order and its printout say that its log is now green, and has beetles" {

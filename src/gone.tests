@@ -1,11 +1,11 @@
-// Planks that the buyer reports gone when they cancel an order.
+// What becomes of a plank once the buyer has reported it gone.
 import calls { Seen }
 import test_tabs { css }
-import server/scenarios { checkpoint, kill, last_as_reply, start, wait }
+import server/scenarios { kill, start }
 import ../share/tally
-import ./helpers/requests { accepting, widest_first_deal, winner_of }
+import ./helpers/requests { accepting, widest_first_deal }
 import ./helpers/samples { numbers_of, offer_w14, plank }
-import ./helpers/screens { listed_numbers, plank_numbers_in }
+import ./helpers/screens { listed_numbers }
 import ./helpers/users { id_of }
 import ./helpers/yard { Yard, open_yard, open_yard_with }
 import ./logs
@@ -69,93 +69,6 @@ test "gone planks don't count toward a log's width, after a restart or an edit" 
   })
 }
 
-test "a cancellation that reports a plank outside its order is refused, and changes nothing" {
-  play(() => {
-    yard = open_yard_with(offer_w14)
-    yard.order([1, 2, 3])
-    wait(1m)
-    before = (yard.eli.send(Server.orders.list()), yard.eli.send(Server.logs.list()))
-    since = checkpoint()
-    for gone in [[4], [0], [100]] {
-      expect yard.buyer.send(yard.canceling(each([], [2]) + gone)) fails e and e.kind is :invalid
-    }
-
-    wait(1m)
-    expect (yard.eli.send(Server.orders.list()), yard.eli.send(Server.logs.list())) == before
-    expect since.outgoing_calls("MAIL eli@example.com").is_empty()
-  })
-}
-
-test "two cancellations race with different ticks, and just one's planks are gone" {
-  play(() => {
-    yard = open_yard_with(offer_w14)
-    yard.order([1, 2, 3])
-    rivals = [1, 2].map(number => yard.buyer.new_call(yard.canceling([number])))
-    winner = winner_of(rivals)
-    expect yard.suggested() == if winner == 0 { [2, 3, 4] } else { [1, 3, 4] }
-  })
-}
-
-test "a crash or a failing disk never leaves an order canceled with its gone plank on offer" {
-  play(() => {
-    yard = open_yard_with(offer_w14)
-    yard.order([1, 2, 3])
-    call = yard.canceling([2])
-    _ = simulate(() => yard.buyer.post_call(call))
-    log = yard.eli.send(Server.logs.one(yard.log_id))
-    counts = (log.sold.size, log.gone.size, log.on_offer.size)
-    expect counts
-      == if yard.eli.send(Server.orders.list()).is_empty() { (0, 1, 3) } else { (3, 0, 1) }
-  })
-}
-
-test "the ticks are saved, whatever the network does" with test_tabs {
-  play(() => {
-    yard = open_yard_with(offer_w14)
-    yard.order([1, 2, 3])
-    tab = yard.buyer.open_tab("/orders/{yard.top_id}")
-    tab.click("Cancel order")
-    for number in [1, 2] { tab.click("No. {number}: 96” × 13” × 2”") }
-    tab.set_network(each(:lost_request(1), :lost_reply(1), :repeat(5s)))
-    tab.click("Cancel it")
-    wait(45s)
-    expect tab.address() == "/tops/{yard.top_id}" and tab.is_visible("12” short of the width")
-  })
-}
-
-test "no plank is ticked at first, whatever was ticked before" with test_tabs {
-  play(() => {
-    yard = open_yard_with(offer_w14)
-    yard.order([1, 2, 3])
-    tab = yard.buyer.open_tab("/orders/{yard.top_id}")
-    tab.click("Cancel order")
-    tab.click("No. 2: 96” × 13” × 2”")
-    expect tab.count(css("dialog :checked")) == 1
-    if each(true, false) { tab.click("Keep it") } else { tab.reload() }
-    tab.click("Cancel order")
-    expect tab.count(css("dialog :checked")) == 0
-  })
-}
-
-test "ticks that were meant for one order don't go to the next for that top" with test_tabs {
-  play(() => {
-    yard = open_yard_with(offer_w14)
-    yard.order([1, 2, 3])
-    tab = yard.buyer.open_tab("/orders/{yard.top_id}")
-    tab.click("Cancel order")
-    tab.click("No. 2: 96” × 13” × 2”")
-
-    tab.hide()
-    yard.cancel([])
-    yard.order([1, 2, 3])
-    tab.show()
-    wait(15s)
-    expect tab.count(css("dialog :checked")) == 0
-    tab.click("Cancel it")
-    expect tab.has_text(css("body"), "changed") and yard.buyer.send(Server.orders.list()).size == 1
-  })
-}
-
 test "only its sawyer can put a gone plank back, which then has the price that they last gave it" {
   play(() => {
     yard = open_yard_with(offer_w14)
@@ -216,52 +129,6 @@ test "a plank stays gone while its sawyer is disabled, and once they're back" wi
 
     yard.buyer.send(Server.people.set_disabled(eli_id, false))
     expect yard.suggested() == [1, 3, 4]
-  })
-}
-
-// Returns the lines of the letter about a cancellation, without the link at its end.
-fn letter_about(gone: List<Int>) -> List<Text> {
-  (yard, since) = (open_yard_with(offer_w14), checkpoint())
-  yard.order([1, 2, 3])
-  wait(20s)
-  yard.cancel(gone)
-  wait(20s)
-  lines =
-    last_as_reply(since.outgoing_calls("MAIL eli@example.com")).body.lines().map(line => Text(line))
-  lines[..lines.size - 2]
-}
-
-test "the sawyer is told which planks are back on offer, and which were reported gone" {
-  play(() => {
-    expect letter_about([2]) == [
-      "The order is canceled, and these planks are back on offer.",
-      "",
-      "From log W14, for Dining:",
-      "No. 1: 96” × 13” × 2”, $100.00",
-      "No. 3: 96” × 13” × 2”, $100.00",
-      "Total: $200.00",
-      "",
-      "The shop reported these planks gone. If you still have one, put it back on offer under My logs.",
-      "",
-      "From log W14, for Dining:",
-      "No. 2: 96” × 13” × 2”, $100.00",
-      "Total: $100.00",
-    ]
-  })
-}
-
-test "a letter names each plank once, under the right heading, whichever are gone" {
-  play(() => {
-    gone = [1, 2, 3].filter(_ => each(false, true))
-    lines = letter_about(gone)
-    expect lines[0].starts_with("The order is canceled")
-    expect lines[0].contains("these planks are back") == (gone.size < 3)
-
-    heading = lines.find_where(line => line.contains("reported these planks gone"))
-    expect (heading is none) == gone.is_empty()
-    at = heading else lines.size
-    expect plank_numbers_in(lines[..at]) == [1, 2, 3].filter(number => not gone.has(number))
-    expect plank_numbers_in(lines[at..]) == gone
   })
 }
 

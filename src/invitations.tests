@@ -1,10 +1,97 @@
-// Runs generated changes to accounts on the real server and on a plain model, and compares who is
-// listed after each one, and whose link works.
-import server/scenarios { kill, start }
-import ./helpers/users { id_of, invited, link_works, send_invitation, signed_in }
+// When an invitation ends.
+import tasks
+import server/scenarios { TestClient, anonymous, checkpoint, kill, set_peer, start, wait }
+import ./account
+import ./helpers/users { id_of, invited, link_works, mailed_code, send_invitation, signed_in }
 import ./main { play }
 import ./people
+import ./reset
 import ./roles { Role }
+
+test "a withdrawn invitation's link no longer works" with scenarios {
+  play(() => {
+    (admin, since) = (signed_in("admin"), checkpoint())
+    admin.send(Server.people.invite("ann", "ann@example.com", :buyer))
+    code = mailed_code("ann", since)
+    admin.send(Server.people.withdraw(id_of(admin, "ann")))
+    expect anonymous().send(Server.reset.set_password(code, "a-password")) fails e
+      and e.kind is :invalid
+    expect admin.send(Server.people.list()).map(it => it.name) == ["Admin"]
+  })
+}
+
+fn roles_listed(staff: TestClient) -> List<Text> {
+  staff.send(Server.people.list()).map(it => Text("{it.name}: {it.role.name}")).sorted()
+}
+
+test "an admin who has been disabled can't come back by an invitation that they sent"
+    with scenarios {
+  play(() => {
+    (a, (b, b_id)) = (signed_in("admin"), invited("b", :admin))
+    code = send_invitation(b, "x", :admin)
+    a.send(Server.people.set_disabled(b_id, true))
+    expect not link_works(code)
+    expect roles_listed(a) == ["Admin: admin", "b: admin"]
+
+    wait(1h)  // An address is only mailed so often.
+    since = checkpoint()
+    anonymous().send(Server.reset.send_link("x@example.com"))
+    wait(1h)
+    expect since.outgoing_calls("MAIL x@example.com").is_empty()
+
+    a.send(Server.people.set_disabled(b_id, false))
+    expect not link_works(code)
+    expect link_works(send_invitation(a, "x", :admin))
+    expect signed_in("x").send(Server.account.is_admin())
+  })
+}
+
+test "an admin who is made a buyer keeps just the invitations that a buyer could send"
+    with scenarios {
+  play(() => {
+    (a, (b, b_id)) = (signed_in("admin"), invited("b", :admin))
+    (x_code, y_code) = (send_invitation(b, "x", :admin), send_invitation(b, "y", :sawyer))
+    expect link_works(send_invitation(b, "z", :buyer))
+    a.send(Server.people.set_role(b_id, :buyer))
+    expect not link_works(x_code) and link_works(y_code)
+    expect roles_listed(a) == ["Admin: admin", "b: buyer", "y: sawyer", "z: buyer"]
+  })
+}
+
+test "an invitation that's sent just as its sender is disabled or demoted doesn't last"
+    with scenarios {
+  play(() => {
+    (a, (b, b_id)) = (signed_in("admin"), invited("b", :admin))
+    rivals = [
+      a.new_call(
+        each(Server.people.set_disabled(b_id, true), Server.people.set_role(b_id, :buyer))
+      ),
+      b.new_call(Server.people.invite("x", "x@example.com", :admin)),
+    ]
+
+    statuses = simulate(only: [], () => tasks.map_index(2, i => rivals[i].send().status()))
+    expect statuses[0] == 200 and statuses[1] < 500
+    expect a.send(Server.people.list()).map(it => it.name) == ["Admin", "b"]
+  })
+}
+
+test "an invitation that ends while the mail is down is never sent" with scenarios {
+  play(() => {
+    (a, (b, b_id), since) = (signed_in("admin"), invited("b", :admin), checkpoint())
+    set_peer("smtp", :down)
+    b.send(Server.people.invite("x", "x@example.com", :admin))
+    wait(1m)
+    a.send(Server.people.set_disabled(b_id, true))
+    set_peer("smtp", :ok)
+    wait(1h)
+    expect since.outgoing_calls("MAIL x@example.com").is_empty()
+  })
+}
+
+// ## Against a plain model
+
+// Runs generated changes to accounts on the real server and on a plain model, and compares who is
+// listed after each one, and whose link works.
 
 // Ann and Bo start as admins. Each has invited someone, and Bo has invited one for each role.
 type Name = ann | bo | new_admin | new_buyer | new_sawyer | anns_sawyer

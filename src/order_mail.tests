@@ -3,8 +3,8 @@ import server/scenarios {
 }
 import ../share/lumber { Top }
 import ./helpers/requests { accepting, canceling }
-import ./helpers/samples { dining_table, offer_a7, offer_e1, sized }
-import ./helpers/screens { plank_number_in }
+import ./helpers/samples { dining_table, offer_a7, offer_e1, offer_w14, sized }
+import ./helpers/screens { plank_number_in, plank_numbers_in }
 import ./helpers/users { invited, signed_in }
 import ./helpers/yard { open_yard, open_yard_with }
 import ./logs
@@ -38,6 +38,53 @@ test "only the set's sawyer is mailed when it's accepted, and again when it's ca
     to_eli = since.outgoing_calls("MAIL eli@example.com")
     expect to_eli.size == 2 and last_as_reply(to_eli).contains("The order is canceled")
     expect since.outgoing_calls("MAIL amos@example.com").is_empty()
+  })
+}
+
+// Returns the lines of the letter about a cancellation, without the link at its end.
+fn letter_about(gone: List<Int>) -> List<Text> {
+  (yard, since) = (open_yard_with(offer_w14), checkpoint())
+  yard.order([1, 2, 3])
+  wait(20s)
+  yard.cancel(gone)
+  wait(20s)
+  lines =
+    last_as_reply(since.outgoing_calls("MAIL eli@example.com")).body.lines().map(line => Text(line))
+  lines[..lines.size - 2]
+}
+
+test "the sawyer is told which planks are back on offer, and which were reported gone"
+    with scenarios {
+  play(() => {
+    expect letter_about([2]) == [
+      "The order is canceled, and these planks are back on offer.",
+      "",
+      "From log W14, for Dining:",
+      "No. 1: 96” × 13” × 2”, $100.00",
+      "No. 3: 96” × 13” × 2”, $100.00",
+      "Total: $200.00",
+      "",
+      "The shop reported these planks gone. If you still have one, put it back on offer under My logs.",
+      "",
+      "From log W14, for Dining:",
+      "No. 2: 96” × 13” × 2”, $100.00",
+      "Total: $100.00",
+    ]
+  })
+}
+
+test "a letter names each plank once, under the right heading, whichever are gone" with scenarios {
+  play(() => {
+    gone = [1, 2, 3].filter(_ => each(false, true))
+    lines = letter_about(gone)
+    expect lines[0].starts_with("The order is canceled")
+    expect lines[0].contains("these planks are back") == (gone.size < 3)
+
+    heading = lines.find_where(line => line.contains("reported these planks gone"))
+    expect (heading is none) == gone.is_empty()
+    at = heading else lines.size
+    expect plank_numbers_in(lines[..at]) == [1, 2, 3].filter(number => not gone.has(number))
+    expect plank_numbers_in(lines[at..]) == gone
   })
 }
 
@@ -75,6 +122,41 @@ test "after the mail has been down, the last word on a canceled order is that it
     expect lines_mailed_to_eli(since).filter(line => line.contains("these planks")) == [
       "Please set these planks aside for the shop.",
       "The order is canceled, and these planks are back on offer.",
+    ]
+  })
+}
+
+test "an order and its cancellation that waited for the mail go out as one letter" with scenarios {
+  play(() => {
+    yard = open_yard()
+    set_peer("smtp", :down)
+    yard.order([1, 4, 6])
+    yard.cancel([6])
+    wait(5m)
+    since = checkpoint()
+    set_peer("smtp", :ok)
+    wait(1h)
+
+    expect since.outgoing_calls("MAIL eli@example.com").map(it => it.header("subject"))
+      == ["Your orders have changed"]
+    expect lines_mailed_to_eli(since).filter(line => not line.is_empty()) == [
+      "Please set these planks aside for the shop.",
+      "From log W20, for Dining:",
+      "No. 1: 96” × 18” × 2”, $180.00",
+      "No. 4: 96” × 12” × 2”, $110.00",
+      "No. 6: 96” × 7 1/2” × 2”, $60.00",
+      "Total: $350.00",
+      "And after that:",
+      "The order is canceled, and these planks are back on offer.",
+      "From log W20, for Dining:",
+      "No. 1: 96” × 18” × 2”, $180.00",
+      "No. 4: 96” × 12” × 2”, $110.00",
+      "Total: $290.00",
+      "The shop reported these planks gone. If you still have one, put it back on offer under My logs.",
+      "From log W20, for Dining:",
+      "No. 6: 96” × 7 1/2” × 2”, $60.00",
+      "Total: $60.00",
+      "Your orders as they stand now: https://app.example/orders",
     ]
   })
 }
@@ -168,40 +250,5 @@ test "a sawyer who goes by their mail ends up holding just the planks that are s
     wait(1h)
     expect set_aside(since)
       == yard.eli.send(Server.logs.one(yard.log_id)).sold.map(it => Int(it.plank.number))
-  })
-}
-
-test "an order and its cancellation that waited for the mail go out as one letter" with scenarios {
-  play(() => {
-    yard = open_yard()
-    set_peer("smtp", :down)
-    yard.order([1, 4, 6])
-    yard.cancel([6])
-    wait(5m)
-    since = checkpoint()
-    set_peer("smtp", :ok)
-    wait(1h)
-
-    expect since.outgoing_calls("MAIL eli@example.com").map(it => it.header("subject"))
-      == ["Your orders have changed"]
-    expect lines_mailed_to_eli(since).filter(line => not line.is_empty()) == [
-      "Please set these planks aside for the shop.",
-      "From log W20, for Dining:",
-      "No. 1: 96” × 18” × 2”, $180.00",
-      "No. 4: 96” × 12” × 2”, $110.00",
-      "No. 6: 96” × 7 1/2” × 2”, $60.00",
-      "Total: $350.00",
-      "And after that:",
-      "The order is canceled, and these planks are back on offer.",
-      "From log W20, for Dining:",
-      "No. 1: 96” × 18” × 2”, $180.00",
-      "No. 4: 96” × 12” × 2”, $110.00",
-      "Total: $290.00",
-      "The shop reported these planks gone. If you still have one, put it back on offer under My logs.",
-      "From log W20, for Dining:",
-      "No. 6: 96” × 7 1/2” × 2”, $60.00",
-      "Total: $60.00",
-      "Your orders as they stand now: https://app.example/orders",
-    ]
   })
 }
