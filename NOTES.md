@@ -60,7 +60,7 @@ Logs and planks:
 
 Pricing by the board foot:
 - On a log's screen, its sawyer can price it at a rate of $0.01 to $1,000 in whole cents, if it has unsold planks. The rate isn't kept, and nobody is emailed.
-- An unsold plank, even a gone one, then costs the rate times its length, width and thickness in inches, divided by 144. That's rounded once, to the nearest cent, with half a cent going up. If one would cost under $0.01 or over $50,000, the sawyer is told the lowest-numbered such plank.
+- An unsold plank, even a gone one, then costs the rate times its length, width and thickness in inches, divided by 144. That's rounded once, to the nearest cent, with half a cent going up. If one would cost under $0.01 or over $50,000, nothing is saved, and the sawyer is told the lowest-numbered such plank.
 - Before confirming, the sawyer sees every plank's old and new price, and both totals. A sold plank is marked, and counts in both.
 - If the log's planks are no longer as they were shown, confirming saves nothing, and tells the sawyer to look again. That includes one that has been sold, freed from its order, reported gone or put back, but not a change to the log's details.
 
@@ -72,7 +72,7 @@ Comparing sets:
 - A link names a log and a kind of set, and opens that set as it is now. If the log has just one set, either link opens it.
 
 Choosing by hand:
-- From any open set, the buyer can choose among all that its log has on offer, starting with that set's planks. One that's too short, thin or narrow, or of the wrong wood, gives the reason and can't be ticked. The ticks last through a reload.
+- From any open set, the buyer can choose among all that its log has on offer, starting with that set's planks. One that's too short, thin or narrow, or of the wrong wood, gives the reason and can't be ticked. The ticks are in the page's address, so they last through a reload.
 - A choice that falls short says by how much, has no figure for waste, and can't be accepted. A spare plank is allowed, and counts as waste. If the top would be spanned without the narrowest ticked plank, the page and the question before accepting say so.
 - If a ticked plank leaves the offer or stops being usable, the page names it and unticks it, and doesn't tick it again if it comes back. That includes one that's ordered for this same top. One that's repriced or resized, and still usable, stays ticked.
 

@@ -61,7 +61,7 @@ The proofs are about the server. Here a plank is *on offer* if it's neither sold
 
 The proofs take Stet's store and accounts on trust, and say nothing of a panic, a failing disk or how long a reply takes. The rules about changes cover what this version saves. The privacy proofs cover the calls that src/privacy.stet lists, and the compiler stops any other from reading a price or a phone, though new code in src/state.stet or its parts could still read the table of phones. They don't show that no change copies a secret to where others can read it.
 
-Some rules are also checked as the server runs. Each saved order is measured against its top, and a new release won't start on rows that break `State.invariants`. That an address is shown without capitals, is marked if it's unusual, and can't then be used to join, is checked on every call.
+Some rules are also checked as the server runs. Each saved order is measured against its top, and a new release won't start on rows that break `State.invariants`. On every call, the server checks that an address goes to the shop with no capitals from A to Z, that an unusual one is marked, and that nobody joins or is invited with one.
 
 ## What's only tested
 - **All that the page does is only tested.** That includes showing what it was sent, sending what it showed, saying that a set has changed, the warnings, the ticks, the totals and the drawings.
